@@ -1,0 +1,106 @@
+// Turns one server's samples into a series of readings for each resource.
+import time
+import ./amounts { Amount, Resource }
+import ./overload { Limits, Tally }
+
+// A load of none is a gap in monitoring.
+pub data Sample { at: Moment, cpu: Amount?, memory: Amount?, disk: Amount? }
+
+pub fn Sample.load(self, resource: Resource) -> Amount? {
+  match resource {
+    :cpu => @cpu
+    :memory => @memory
+    :disk => @disk
+  }
+}
+
+// The longest time that one sample can vouch for.
+pub type Interval = Duration where 0s < it <= 24h, "has to be above 0 and at most 24h"
+
+// The readings of one day in UTC, which lie side by side for the vector loop.
+type Day { date: time.Date, loads: List<Amount> }
+
+// One resource's readings. Gaps aren't stored, so no tally can take one for idle time.
+pub type Series {
+  days: List<Day>,
+  pub readonly readings: Int,
+  pub readonly peak: Amount,  // 0 if there are no readings
+  pub readonly monitored: Duration,
+}
+
+pub data History { cpu: Series, memory: Series, disk: Series }
+
+// The samples may be in any order.
+pub fn History.of(take samples: List<Sample>, interval: Interval) -> History {
+  if not is_in_order(samples) { samples.sort_by_int(sample => sample.at.micros()) }
+  History {
+    cpu: Series.of(samples, :cpu, interval),
+    memory: Series.of(samples, :memory, interval),
+    disk: Series.of(samples, :disk, interval),
+  }
+}
+
+pub fn History.series(self, resource: Resource) -> read Series {
+  match resource {
+    :cpu => @cpu
+    :memory => @memory
+    :disk => @disk
+  }
+}
+
+fn is_in_order(samples: [Sample]) -> Bool {
+  every i in 1..samples.size { samples[i - 1].at <= samples[i].at }
+}
+
+// The samples are in order of time.
+fn Series.of(samples: [Sample], resource: Resource, interval: Interval) -> Series {
+  var days = List<Day>(), readings = 0, peak: Amount = 0, monitored = 0s
+  var previous: Moment? = none, day_end = Moment.epoch()
+  for sample in samples {
+    load = sample.load(resource) else continue
+    peak = max(peak, load)
+    if previous is none or sample.at >= day_end {
+      date = time.date(sample.at)
+      days.push(Day { date, loads: [] })
+      day_end = date.start_of_day() + 24h
+    }
+
+    edit loads = days[days.size - 1].loads
+    if previous == sample.at {
+      // Exports often overlap. Counting a repeat would let idle readings dilute the busy ones.
+      loads[loads.size - 1] = max(loads[loads.size - 1], load)
+      continue
+    }
+
+    loads.push(load)
+    readings += 1
+    monitored += if previous is some(before) { min(sample.at - before, interval) } else { interval }
+    previous = sample.at
+  }
+
+  Series { days, readings, peak, monitored }
+}
+
+pub data WorstDay { date: time.Date, overloaded: Int, excess: Int }
+
+// The worst day has the greatest excess, and is the earliest of those that tie.
+pub data Overloads { total: Tally = Tally {}, worst_day: WorstDay? = none }
+
+pub fn Series.overloads(self, limits: Limits) -> Overloads {
+  var found = Overloads {}
+  if @peak <= min(limits.comfortable, limits.capacity) { return found }
+
+  for day in @days {
+    tally = overload.tally(day.loads, limits)
+    found.total.add(tally)
+    if tally.excess > (found.worst_day?.excess else 0) {
+      found.worst_day = WorstDay {
+        date: day.date,
+        overloaded: tally.overloaded,
+        excess: tally.excess,
+      }
+    }
+  }
+
+  found
+}
