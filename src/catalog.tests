@@ -1,0 +1,39 @@
+const header = "size,cpu_cores,memory_gib,disk_mb_s,monthly_price\n"
+
+fn price_problem(text: Str) -> Text {
+  _ = read_prices(text) catch e { return e.message }
+  "none"
+}
+
+test "columns are found by name, and others are ignored" {
+  text =
+    "monthly_price,size,region,disk_mb_s,memory_gib,cpu_cores\r\n7.5, tiny ,eu,10.625,0.5,2\r\n"
+  expect read_prices(text)
+    == [Machine { name: "tiny", cpu: 2000, memory: 500, disk: 10_625, price: 7.50 }]
+}
+
+test "a price list that's wrong is refused" {
+  expect price_problem("{header}a,1,1,1,1\na,2,2,2,2\n") == "the size a is listed twice"
+  expect price_problem("{header}a,0,1,1,1\n")
+    == "cpu_cores: has to be above 0 and at most 1,000,000, on line 2"
+  expect price_problem("{header}a,1,1.0005,1,1\n")
+    == "memory_gib: must be a number with at most 3 decimal places, on line 2"
+  expect price_problem("{header}a,1,1,1,-1\n")
+    == "monthly_price: has to be from 0 to 1,000,000,000, on line 2"
+  expect price_problem("{header},1,1,1,1\n") == "size: can't be blank, on line 2"
+  expect price_problem("size,cpu_cores\n")
+    == "memory_gib: there's no column with this name, on line 1"
+}
+
+test "each server has one size from the price list" {
+  machines = read_prices("{header}a,1,1,1,1\nb,2,2,2,2\n")
+  expect read_servers("server,size\nweb,b\ndb,a\n", machines)
+    == [Server { name: "web", current: 1 }, Server { name: "db", current: 0 }]
+  expect read_servers("server,size\nweb,c\n", machines) fails BadList {
+    message: "web has the size c, which has no price",
+  }
+
+  expect read_servers("server,size\nweb,a\nweb,b\n", machines) fails BadList {
+    message: "the server web is listed twice",
+  }
+}
