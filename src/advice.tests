@@ -1,0 +1,111 @@
+import ./history { Sample }
+
+// They're out of order on purpose.
+const sizes: List<Machine> = [
+  Machine { name: "large", cpu: 480, memory: 480, disk: 480, price: 40 },
+  Machine { name: "small", cpu: 120, memory: 120, disk: 120, price: 10 },
+  Machine { name: "medium", cpu: 240, memory: 240, disk: 240, price: 20 },
+  Machine { name: "medium twin", cpu: 240, memory: 240, disk: 240, price: 20 },
+]
+
+const usual = Policy { headroom: 20, tolerance: 1, min_days: 14 }
+
+fn on_day(day: Int, cpu: Amount?, memory: Amount?, disk: Amount?) -> Sample {
+  Sample { at: Moment.epoch() + 24h * day, cpu, memory, disk }
+}
+
+fn idle_days(days: Size) -> List<Sample> { List.filled_by(days, day => on_day(day, 1, 1, 1)) }
+
+fn advice_for(samples: List<Sample>, current: Size = 0) -> Advice {
+  advise(History.of(samples, 24h), sizes, current, usual)
+}
+
+fn obstacles(advice: Advice) -> List<Resource> {
+  advice.trials[advice.runner_up else return []].shortfalls()
+}
+
+test "one reading of memory rules a size out, as soon as it lacks the headroom" {
+  at_limit = advice_for(idle_days(999) + [on_day(-1, 1, 100, 1)])
+  expect (at_limit.verdict, at_limit.runner_up) == (:recommend(1), none)
+  above = advice_for(idle_days(999) + [on_day(-1, 1, 101, 1)])
+  expect (above.verdict, obstacles(above)) == (:recommend(2), [:memory])
+}
+
+test "processor and disk may lack headroom up to the tolerance" {
+  spike = on_day(-1, 400, 1, 101)
+  expect advice_for(idle_days(99) + [spike]).verdict == :recommend(1)
+  above = advice_for(idle_days(98) + [spike])
+  expect (above.verdict, above.runner_up, obstacles(above)) == (:recommend(0), 2, [:cpu])
+}
+
+test "gaps and repeats don't dilute a busy reading" {
+  gaps = List.filled_by(500, day => on_day(100 + day, none, 1, 1))
+  repeats = idle_days(20).flat_map(sample => List.filled(10, sample))
+  expect advice_for(repeats + gaps + [on_day(-1, 400, 1, 1)]).verdict == :recommend(0)
+}
+
+test "every resource needs enough history" {
+  expect advice_for([]).verdict == :too_little_history(:cpu)
+  expect advice_for(idle_days(13) + [on_day(900, 1, 1, none)]).verdict == :too_little_history(:disk)
+  expect advice_for(idle_days(14)).verdict == :recommend(1)
+}
+
+test "a server doesn't move to a size that costs the same" {
+  expect advice_for(idle_days(20) + [on_day(-1, 1, 200, 1)], current: 3).verdict == :recommend(3)
+}
+
+test "the current size isn't recommended if it lacks the headroom" {
+  expect advice_for(idle_days(20) + [on_day(-1, 1, 110, 1)], current: 1).verdict == :recommend(2)
+  advice = advice_for(idle_days(20) + [on_day(-1, 1, 401, 1)])
+  expect (advice.verdict, advice.runner_up, obstacles(advice)) == (:nothing_fits, 0, [:memory])
+}
+
+type Load = Int where 0 <= it <= 6
+type Room = Int where 1 <= it <= 9
+type Cost = Int where 0 <= it <= 3
+type Quarters = Int where 0 <= it <= 4
+type Offer { room: [Room; 3], cost: Cost }
+
+test "matches a plain model" (
+  days: List<[Load?; 3]>,
+  offers: List<Offer>,
+  last: Offer,
+  headroom: Quarters,
+  tolerance: Quarters,
+) {
+  all_offers = offers + [last]
+  readings = List.filled_by(3, resource => days.filter_map(day => day[resource]))
+  suitable = List.filled_by(all_offers.size, at => at).filter(at => [0, 1, 2].all(resource => {
+    tight =
+      readings[resource].count(load => load * (4 + headroom) > all_offers[at].room[resource] * 4)
+    if resource == 1 { tight == 0 } else { tight * 4 <= readings[resource].size * tolerance }
+  }))
+
+  machines = all_offers.map(offer => Machine {
+    name: "",
+    cpu: i32(offer.room[0]),
+    memory: i32(offer.room[1]),
+    disk: i32(offer.room[2]),
+    price: catalog.Money(offer.cost),
+  })
+
+  samples = List.filled_by(days.size, day => {
+    loads = days[day].map(load => load.map(n => Amount(i32(n))))
+    on_day(day, loads[0], loads[1], loads[2])
+  })
+
+  policy = Policy { headroom: headroom * 25, tolerance: Percent(tolerance * 25), min_days: 2 }
+  advice = advise(History.of(samples, 24h), machines, offers.size, policy)
+
+  if readings.any(loads => loads.size < 2) {
+    expect advice.verdict is :too_little_history(_)
+  } else if suitable.min_by(at => (all_offers[at].cost, at != offers.size)) is some(best) {
+    expect advice.verdict == :recommend(best)
+    next_cost =
+      all_offers.map(offer => offer.cost).filter(cost => cost < all_offers[best].cost).max()
+    expect advice.runner_up.map(at => all_offers[at].cost) == next_cost
+    expect obstacles(advice).is_empty() == (next_cost is none)
+  } else {
+    expect advice.verdict == :nothing_fits
+  }
+}
