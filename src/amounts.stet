@@ -11,3 +11,33 @@ pub const max_amount = 1_000_000_000
 // Thousandths of a resource's unit. Whole numbers make every tally exact in any order, and signed
 // ones can be compared in one vector instruction.
 pub type Amount = i32 where 0 <= it <= max_amount
+
+// Reads a number such as 12, 0.25 or 1.5e-05. Anything finer than a thousandth is rounded up, so a
+// load that's above a capacity is still above it afterward.
+pub fn parse(text: [u8]) -> Amount? {
+  lowered = text.lower_ascii()
+  (mantissa, exponent_text) = lowered.cut('e')
+  exponent = if exponent_text is some(given) { try i32.of(try given.to_int()) } else { 0 }
+  (whole, fraction) = mantissa.cut('.')
+  digits = concat([whole, fraction else []])
+  if digits.is_empty() or not digits.all(digit => digit.is_digit()) { return none }
+
+  point = whole.size + exponent + 3  // how many digits the whole thousandths take
+  var thousandths = 0, has_rest = false
+  for at, digit in digits {
+    if at < point {
+      thousandths = thousandths * 10 + (digit - '0')
+    } else if digit != '0' {
+      has_rest = true
+    }
+
+    if thousandths > max_amount { return none }
+  }
+
+  for _ in digits.size..point {
+    if thousandths == 0 or thousandths > max_amount { break }
+    thousandths *= 10
+  }
+
+  Amount.of(thousandths + Int(has_rest))
+}

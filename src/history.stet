@@ -14,6 +14,14 @@ pub fn Sample.load(self, resource: Resource) -> Amount? {
   }
 }
 
+pub fn Sample.set_load(edit self, resource: Resource, load: Amount) {
+  match resource {
+    :cpu => @cpu = load
+    :memory => @memory = load
+    :disk => @disk = load
+  }
+}
+
 // The longest time that one sample can vouch for.
 pub type Interval = Duration where 0s < it <= 24h, "has to be above 0 and at most 24h"
 

@@ -1,0 +1,99 @@
+// Reads the lines of a file of samples.
+import csv
+import time
+import ./amounts { Amount, Resource }
+import ./history { Sample }
+
+type Column = time | server | load(Resource) | ignored
+
+const needed: List<Column> = [:time, :server, :load(:cpu), :load(:memory), :load(:disk)]
+
+fn Column.title(self) -> Str {
+  match self {
+    :time => "time"
+    :server => "server"
+    :load(resource) => resource.column
+    :ignored => ""
+  }
+}
+
+// What each column of one file holds.
+pub type Layout { columns: List<Column> }
+
+pub data Row { server: Text, sample: Sample }
+
+pub type Problem =
+  | not_utf8
+  | bad_csv(csv.ErrorKind)
+  | missing_column(Text)
+  | repeated_column(Text)
+  | bad_time
+  | no_server
+  | bad_load(Resource)
+
+pub fn Problem.message(self) -> Text {
+  match self {
+    :not_utf8 => "the line isn't UTF-8"
+    :bad_csv(kind) => "{kind.message()}"
+    :missing_column(title) => "there's no column named {title}"
+    :repeated_column(title) => "two columns are named {title}"
+    :bad_time => "time has to be like 2026-03-01T14:05:00Z, or whole seconds since 1970"
+    :no_server => "server can't be blank"
+    :bad_load(resource) => "{resource.column} has to be from 0 to 1,000,000, or blank for a gap"
+  }
+}
+
+pub fn Layout.of_header(line: [u8]) -> Layout {
+  titles = split_cells(line)
+  for column in needed {
+    uses = titles.count(title => title.trim() == column.title())
+    if uses == 0 { fail Problem.missing_column(column.title()) }
+    if uses > 1 { fail Problem.repeated_column(column.title()) }
+  }
+
+  Layout {
+    columns: titles.map(
+      title => needed.first_where(column => column.title() == title.trim()) else :ignored
+    ),
+  }
+}
+
+// The line comes without its ending.
+pub fn Layout.read_row(self, line: [u8]) -> Row {
+  cells = split_cells(line)
+  if cells.size != @columns.size { fail Problem.bad_csv(:wrong_cell_count) }
+
+  var server = "", sample = Sample { at: Moment.epoch(), cpu: none, memory: none, disk: none }
+  for at, column in @columns {
+    cell = cells[at].trim()
+    match column {
+      :time => sample.at = parse_time(cell) else fail Problem.bad_time
+      :server => server = cell
+      :load(resource) => if not is_gap(cell) {
+        sample.set_load(resource, amounts.parse(cell) else fail Problem.bad_load(resource))
+      }
+      :ignored => {}
+    }
+  }
+
+  if server.is_empty() { fail Problem.no_server }
+  Row { server, sample }
+}
+
+fn split_cells(line: [u8]) -> List<Text> {
+  text = line.utf8() else fail Problem.not_utf8
+  var reader = csv.reader(text, ',')
+  _ = reader.next() catch e { fail Problem.bad_csv(e.kind) }
+  reader.row
+}
+
+fn is_gap(cell: [u8]) -> Bool { cell.is_empty() or cell.equals_no_case_ascii("nan") }
+
+// Milliseconds since 1970 would be after the year 9999, so they're refused and not misread.
+fn parse_time(cell: [u8]) -> Moment? {
+  if cell.parse_digits_max(10, time.max_millis / 1000) is some(seconds) {
+    return Moment.from_seconds(seconds)
+  }
+
+  time.parse(cell)
+}
