@@ -54,7 +54,11 @@ fn read_batch(text: [u8], layout: Layout, positions: Positions) -> Batch {
 type Source { file: io.Reader, lines: streams.LineReader }
 
 fn Source.next(edit self) -> List<u8>? {
-  if @lines.next(() => @file.next()) { @lines.take_line_with_ending() } else { none }
+  has_lines = @lines.next(() => @file.next()) catch streams.LineTooLong(_) {
+    panic("a line may be of any length")
+  }
+
+  if has_lines { @lines.take_line_with_ending() } else { none }
 }
 
 type Progress { recorded: Recorded, lines: Int }

@@ -1,0 +1,85 @@
+// Words the advice for a person to read.
+import unicode
+import ./advice { Advice }
+import ./amounts { Resource }
+import ./catalog { Machine, Money, Server }
+import ./history { History }
+
+pub data Usage { readings: Int, peak: Int, monitored: Duration }
+
+// All that's kept about a server once its readings have been tallied.
+pub data Outcome { server: Server, usage: List<Usage>, advice: Advice }
+
+pub fn Outcome.of(server: Server, history: History, take advice: Advice) -> Outcome {
+  usage = Resource.all.map(resource => {
+    series = history.series(resource)
+    Usage { readings: series.readings, peak: series.peak, monitored: series.monitored }
+  })
+
+  Outcome { server, usage, advice }
+}
+
+// A server with no recommendation stays as it is.
+fn Outcome.size_after(self) -> Size {
+  if @advice.verdict is :recommend(chosen) { chosen } else { @server.current }
+}
+
+pub fn summary(outcomes: [Outcome], machines: [Machine]) -> Text {
+  var rows: List<List<Text>> = [["SERVER", "CURRENT", "ADVICE", "SAVING", "OVERLOADS", "WHY"]]
+  var before: Money = 0, after: Money = 0
+  for outcome in outcomes {
+    rows.push(summary_row(outcome, machines))
+    before += machines[outcome.server.current].price
+    after += machines[outcome.size_after()].price
+  }
+
+  unicode.format_table(rows, [:left, :left, :left, :right, :right])
+    + "\nMonthly cost: {money(before)} now, {money(after)} as advised. Saving: {money(before - after)}.\n"
+}
+
+fn summary_row(outcome: Outcome, machines: [Machine]) -> List<Text> {
+  current = machines[outcome.server.current]
+  :recommend(chosen) = outcome.advice.verdict else return [
+    outcome.server.name,
+    current.name,
+    "unchanged",
+    "-",
+    "-",
+    reason(outcome, machines),
+  ]
+
+  trial = outcome.advice.trials[chosen]
+  overloads = Resource.all.sum(resource => trial.finding(resource).overloads.total.overloaded)
+  [
+    outcome.server.name,
+    current.name,
+    machines[chosen].name,
+    money(current.price - machines[chosen].price),
+    overloads.with_commas(),
+    reason(outcome, machines),
+  ]
+}
+
+fn reason(outcome: Outcome, machines: [Machine]) -> Text {
+  match outcome.advice.verdict {
+    :too_little_history(resource) =>
+      "too little history: {days(outcome.usage[Int(resource)].monitored)} days of {resource.name}"
+    :recommend(_) => obstacle(outcome.advice, machines) else "no size is cheaper"
+    :nothing_fits =>
+      "no size fits: {obstacle(outcome.advice, machines) else panic("a size is listed")}"
+  }
+}
+
+fn obstacle(advice: Advice, machines: [Machine]) -> Text? {
+  runner_up = try advice.runner_up
+  shortfalls = advice.trials[runner_up].shortfalls().map(resource => resource.name)
+  "{machines[runner_up].name} lacks {shortfalls.join(", ")}"
+}
+
+fn money(amount: Money) -> Text { amount.text().with_commas() }
+
+// It's rounded down, so that a history that's just too short doesn't look long enough.
+fn days(span: Duration) -> Text {
+  tenths = span.seconds() / 8640
+  "{tenths / 10}.{tenths % 10}"
+}
