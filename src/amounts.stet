@@ -12,10 +12,16 @@ pub const max_amount = 1_000_000_000
 // ones can be compared in one vector instruction.
 pub type Amount = i32 where 0 <= it <= max_amount
 
+pub type Thousandths = Decimal(3)
+
+pub fn text(thousandths: Int) -> Text {
+  Thousandths.units(thousandths).text().without_trailing_zeros().with_commas()
+}
+
 // Reads a number such as 12, 0.25 or 1.5e-05. Anything finer than a thousandth is rounded up, so a
 // load that's above a capacity is still above it afterward.
-pub fn parse(text: [u8]) -> Amount? {
-  lowered = text.lower_ascii()
+pub fn parse(number: [u8]) -> Amount? {
+  lowered = number.lower_ascii()
   (mantissa, exponent_text) = lowered.cut('e')
   exponent = if exponent_text is some(given) { try i32.of(try given.to_int()) } else { 0 }
   (whole, fraction) = mantissa.cut('.')

@@ -1,3 +1,6 @@
+expect text(1_200_500) == "1,200.5"
+expect text(100_000) == "100"
+
 expect parse("12") == 12_000
 expect parse("0.25") == 250
 expect parse(".5") == 500
@@ -13,9 +16,9 @@ test "what's finer than a thousandth is rounded up" {
 }
 
 test "anything else is refused" {
-  text =
+  number =
     each("", ".", "-1", "+1", "1,5", "1.2.3", "e3", "1e", "inf", "1000000.0001", "1e2000000000")
-  expect parse(text) is none
+  expect parse(number) is none
 }
 
 test "agrees with whole-number arithmetic" (millionths: u32) {

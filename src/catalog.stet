@@ -1,6 +1,6 @@
 // Reads the price list and the list of servers, which are small CSV files.
 import csv
-import ./amounts { Amount, Resource }
+import ./amounts { Amount, Resource, Thousandths }
 
 pub type Money = Decimal(2)
 pub type Price = Money where 0 <= it <= 1_000_000_000, "has to be from 0 to 1,000,000,000"
@@ -25,7 +25,6 @@ BadList is Shown {
 }
 
 type Name = Text where not it.is_empty(), "can't be blank"
-type Thousandths = Decimal(3)
 type Capacity = Thousandths where 0 < it <= 1_000_000, "has to be above 0 and at most 1,000,000"
 
 data PriceRow {

@@ -18,6 +18,7 @@ data Options {
   tolerance: Tolerance = 0.5,  // share of processor or disk readings that may lack that room
   min_days: MinDays = 14,      // monitored days that a server needs before it gets advice
   interval: Interval = 5m,     // the longest time that one sample stands for
+  details: Bool,               // also show each smaller size's overloads, excess and worst day
 }
 
 type SampleFiles = List<cli.FileOrDash> where it.size > 0
@@ -68,7 +69,12 @@ fn run(options: Options) {
     Outcome.of(servers[at], history, advice.advise(history, machines, servers[at].current, policy))
   })
 
-  io.with_stdout(print => print(report.summary(outcomes, machines))) catch e {
+  io.with_stdout(print => {
+    print(report.summary(outcomes, machines))
+    if options.details {
+      for outcome in outcomes { print(report.details(outcome, machines)) }
+    }
+  }) catch e {
     fail Failure.write_failed("the output is incomplete: {e.text()}")
   }
 }

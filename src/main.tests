@@ -75,6 +75,36 @@ test "each kind of advice" with scenarios {
   })
 }
 
+const batch_details = """
+  batch
+    cpu: 2 readings over 2.0 days, peak 5.25 cores
+    memory: 2 readings over 2.0 days, peak 1 GiB
+    disk: 2 readings over 2.0 days, peak 250 MB/s
+    SIZE       PRICE  RESOURCE  CAPACITY  ENOUGH  TIGHT  OVERLOADS  EXCESS  WORST DAY
+    small     300.50  cpu              2  no          2          2    3.75  2026-03-02 (1 over, excess 3.25)
+    small     300.50  memory           8  yes         0          0       0  -
+    small     300.50  disk           100  no          2          1     150  2026-03-02 (1 over, excess 150)
+    medium    600.00  cpu              4  no          1          1    1.25  2026-03-02 (1 over, excess 1.25)
+    medium    600.00  memory          16  yes         0          0       0  -
+    medium    600.00  disk           200  no          1          1      50  2026-03-02 (1 over, excess 50)
+    large   1,200.00  cpu              8  yes         0          0       0  -
+    large   1,200.00  memory          32  yes         0          0       0  -
+    large   1,200.00  disk           400  yes         0          0       0  -
+  """
+
+test "the details have each smaller size's tallies" with scenarios {
+  with_tool(() => {
+    output = run_command("{daily} --details samples").stdout
+    expect output.starts_with(summary)
+    [_, _, _, _, batch, full, huge, _, silent] =
+      output.split_text("\n\n").list() else panic("each server has a part")
+    expect batch == batch_details
+    expect full.contains("medium") and not full.contains("large")
+    expect huge.contains("large")
+    expect silent.contains("cpu: 0 readings\n") and not silent.contains("yes")
+  })
+}
+
 test "files add up, and may overlap" with scenarios {
   with_tool(() => {
     expect run_command("{daily} samples - samples", input: samples).stdout == summary

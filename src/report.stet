@@ -1,4 +1,5 @@
 // Words the advice for a person to read.
+import printf
 import unicode
 import ./advice { Advice }
 import ./amounts { Resource }
@@ -74,6 +75,61 @@ fn obstacle(advice: Advice, machines: [Machine]) -> Text? {
   runner_up = try advice.runner_up
   shortfalls = advice.trials[runner_up].shortfalls().map(resource => resource.name)
   "{machines[runner_up].name} lacks {shortfalls.join(", ")}"
+}
+
+// Shows one server's tallies for each size up to the dearer of its current and advised ones, or for
+// every size if nothing fits.
+pub fn details(outcome: Outcome, machines: [Machine]) -> Text {
+  var text = "\n{printf.replace_control_chars(outcome.server.name)}\n"
+  for resource in Resource.all {
+    usage = outcome.usage[Int(resource)]
+    text.add("  {resource.name}: {usage.readings.with_noun("reading", "readings")}")
+    if usage.readings > 0 {
+      text.add(
+        " over {days(usage.monitored)} days, peak {amounts.text(usage.peak)} {resource.unit}"
+      )
+    }
+
+    text.add("\n")
+  }
+
+  ceiling = max(machines[outcome.server.current].price, machines[outcome.size_after()].price)
+  var rows: List<List<Text>> = [
+    [
+      "SIZE", "PRICE", "RESOURCE", "CAPACITY", "ENOUGH", "TIGHT", "OVERLOADS", "EXCESS",
+      "WORST DAY",
+    ],
+  ]
+  for at in List.filled_by(machines.size, at => at).sorted_by(at => machines[at].price) {
+    if machines[at].price > ceiling and outcome.advice.verdict is not :nothing_fits { break }
+    for resource in Resource.all { rows.push(detail_row(outcome, machines[at], at, resource)) }
+  }
+
+  aligned =
+    unicode.format_table(rows, [:left, :right, :left, :right, :left, :right, :right, :right])
+  for line in aligned.lines() { text.add("  {line}\n") }
+  text
+}
+
+fn detail_row(outcome: Outcome, machine: Machine, at: Size, resource: Resource) -> List<Text> {
+  finding = outcome.advice.trials[at].finding(resource)
+  total = finding.overloads.total
+  is_judged = outcome.advice.verdict is not :too_little_history(_)
+  [
+    machine.name,
+    money(machine.price),
+    resource.name,
+    amounts.text(machine.capacity(resource)),
+    if not is_judged { "?" } else if finding.is_enough { "yes" } else { "no" },
+    total.tight.with_commas(),
+    total.overloaded.with_commas(),
+    amounts.text(total.excess),
+    match finding.overloads.worst_day {
+      some(day) =>
+        "{day.date} ({day.overloaded.with_commas()} over, excess {amounts.text(day.excess)})"
+      none => "-"
+    },
+  ]
 }
 
 fn money(amount: Money) -> Text { amount.text().with_commas() }
