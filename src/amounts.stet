@@ -47,3 +47,31 @@ pub fn parse(number: [u8]) -> Amount? {
 
   Amount.of(thousandths + Int(has_rest))
 }
+
+// Reads the digits at `at`, with any fraction, and moves past them. It's the quick way to do what
+// `parse` does, for a number that starts with a digit and has no exponent.
+pub inline fn take_decimal(bytes: [u8], edit at: Size) -> Amount? {
+  var thousandths = 0
+  while bytes.get(at) is some(digit) and digit.is_digit() {
+    thousandths = thousandths * 10 + Int(digit - '0') * 1000
+    if thousandths > max_amount { return none }
+    at += 1
+  }
+
+  if bytes.get(at) != '.' { return Amount.of(thousandths) }
+  at += 1
+  for weight in [100, 10, 1] {
+    digit = bytes.get(at) else break
+    if not digit.is_digit() { break }
+    thousandths += Int(digit - '0') * weight
+    at += 1
+  }
+
+  var has_rest = false
+  while bytes.get(at) is some(digit) and digit.is_digit() {
+    has_rest |= digit != '0'
+    at += 1
+  }
+
+  Amount.of(thousandths + Int(has_rest))
+}

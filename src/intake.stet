@@ -28,13 +28,26 @@ type Batch {
 
 type Positions = Map<List<u8>, Size>
 
+inline fn Batch.add(edit self, server: [u8], sample: Sample, positions: Positions) {
+  match positions.get(server) {
+    some(position) => @samples.push((position, sample))
+    none => @unlisted.add(server.utf8() else panic("a row that was read is UTF-8"))
+  }
+}
+
 fn read_batch(text: [u8], layout: Layout, positions: Positions) -> Batch {
   var batch = Batch {}, at: Size = 0
   while at < text.size {
+    batch.lines += 1
+    if layout.read_quickly(text, at) is some(row) {
+      batch.add(row.server, row.sample, positions)
+      at = row.end
+      continue
+    }
+
     end = at + text[at..].find_or_end('\n')
     line = text[at..end].strip_suffix("\r") else text[at..end]
     at = min(end + 1, text.size)
-    batch.lines += 1
     if line.is_empty() { continue }
 
     row = layout.read_row(line) catch problem {
@@ -42,10 +55,7 @@ fn read_batch(text: [u8], layout: Layout, positions: Positions) -> Batch {
       break
     }
 
-    match positions.get(row.server.bytes) {
-      some(position) => batch.samples.push((position, row.sample))
-      none => batch.unlisted.add(row.server)
-    }
+    batch.add(row.server, row.sample, positions)
   }
 
   batch

@@ -97,3 +97,48 @@ fn parse_time(cell: [u8]) -> Moment? {
 
   time.parse(cell)
 }
+
+// A row that borrows its server's name from the text. `end` is where the next line starts.
+pub data QuickRow { server: [u8], sample: Sample, end: Size }
+
+const ordinary = ascii_set_where(c => c is ' '..='~' and c != '"' and c != ',')
+
+// Reads the line at `start` without allocating, if it's as plain as nearly every export's are: in
+// ASCII, with a line ending, and with no exponents, or commas or quotes inside a cell. Otherwise it
+// returns none, and `read_row` decides.
+pub inline fn Layout.read_quickly(self, text: [u8], start: Size) -> QuickRow? {
+  require start <= text.size
+
+  var sample = Sample { at: Moment.epoch(), cpu: none, memory: none, disk: none }
+  var server = text[..0], at = start
+  for position, column in @columns {
+    if position > 0 and not pass_over(text, edit at, ',') { return none }
+    is_quoted = pass_over(text, edit at, '"')
+    match column {
+      :time => sample.at = try parse_time(take_cell(text, edit at))
+      :server => server = take_cell(text, edit at).trim()
+      :load(resource) => if (try text.get(at)).is_digit() {
+        sample.set_load(resource, try amounts.take_decimal(text, edit at))
+      }
+      :ignored => _ = take_cell(text, edit at)
+    }
+
+    if is_quoted and not pass_over(text, edit at, '"') { return none }
+  }
+
+  _ = pass_over(text, edit at, '\r')
+  if not pass_over(text, edit at, '\n') or server.is_empty() { return none }
+  QuickRow { server, sample, end: at }
+}
+
+inline fn pass_over(text: [u8], edit at: Size, byte: u8) -> Bool {
+  if text.get(at) != byte { return false }
+  at += 1
+  true
+}
+
+inline fn take_cell(text: [u8], edit at: Size) -> [u8] {
+  from = at
+  at = text.skip(from, ordinary)
+  text[from..at]
+}
