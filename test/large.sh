@@ -1,0 +1,18 @@
+#!/bin/sh
+# Pipes six months of samples for 200 servers, ten million rows, through the built program. One
+# reading of memory, in the very last row, has to change the advice.
+set -eu
+
+printf 'size,cpu_cores,memory_gib,disk_mb_s,monthly_price\ns,2,8,100,10\nl,8,32,400,40\n' > prices
+{ echo server,size; seq 200 | sed 's/.*/web&,l/'; } > servers
+
+awk 'BEGIN {
+  print "time,server,cpu_cores,memory_gib,disk_mb_s"
+  for (at = 0; at < 180 * 86400; at += 300)
+    for (n = 1; n <= 200; n++) printf "%d,web%d,1.25,2.5,3\n", at, n
+  print "1,web200,1,6.667,3"
+}' | "$PROGRAM" --prices prices --servers servers --details - > out
+
+grep -q '^web200  *l  *l  *0.00  *0  s lacks memory$' out
+grep -qx 'Monthly cost: 8,000.00 now, 2,030.00 as advised. Saving: 5,970.00.' out
+[ "$(grep -c 'cpu: 51,840 readings over 180.0 days' out)" = 199 ]

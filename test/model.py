@@ -1,0 +1,86 @@
+#!/usr/bin/env python3
+"""Compares the built program's vector code with plain loops, on three months of untidy samples."""
+import datetime
+import os
+import random
+import subprocess
+from fractions import Fraction
+
+random.seed(1)
+START = 1_772_323_200
+RESOURCES = ["cpu", "memory", "disk"]
+HEADER = "time,server,cpu_cores,memory_gib,disk_mb_s\n"
+
+# Each size has its capacities, in thousandths, and its price.
+SIZES = {
+    "tiny": ([1000, 2000, 50_000], 9),
+    "fast": ([8000, 4000, 100_000], 30),
+    "roomy": ([2000, 16_000, 200_000], 35),
+    "large": ([8000, 32_000, 400_000], 120),
+}
+
+
+def utc(seconds):
+    return datetime.datetime.fromtimestamp(seconds, datetime.timezone.utc)
+
+
+def record(name, days, lines):
+    """Adds a server's rows to lines, and returns each resource's loads by time."""
+    loads = [{}, {}, {}]
+    scales = [random.choice([0.05, 0.2, 0.45]) * top for top in SIZES["large"][0]]
+    for at in range(START, START + days * 86_400, 300):
+        # A sample may be lost or repeated, and so may each of its cells.
+        for _ in range(random.choices([0, 1, 2], [3, 95, 2])[0]):
+            cells = [random.choice([str(at), utc(at).isoformat()]), name]
+            for series, scale in zip(loads, scales):
+                if random.random() < 0.02:
+                    cells.append("")
+                    continue
+                load = int(random.random() * scale * (2 if random.random() < 0.008 else 1))
+                series[at] = max(series.get(at, 0), load)
+                cells.append(f"{load}e-3" if random.random() < 0.01 else f"{load / 1000}")
+            lines.append(",".join(cells) + "\n")
+    return loads
+
+
+def tally(series, capacity):
+    """Returns the tight and overloaded readings, the excess and the worst day."""
+    tight, overloaded, by_day = 0, 0, {}
+    for at, load in series.items():
+        tight += load * 120 > capacity * 100
+        if load > capacity:
+            overloaded += 1
+            by_day[at // 86_400] = by_day.get(at // 86_400, 0) + load - capacity
+    worst = str(utc(max(sorted(by_day), key=by_day.get) * 86_400).date()) if by_day else "-"
+    return tight, overloaded, sum(by_day.values()), worst
+
+
+lines = []
+fleet = {f"s{n}": record(f"s{n}", 14 if n == 0 else 90, lines) for n in range(12)}
+random.shuffle(lines)
+with open("prices", "w") as file:
+    file.write("size,cpu_cores,memory_gib,disk_mb_s,monthly_price\n")
+    for size, ((cpu, memory, disk), price) in SIZES.items():
+        file.write(f"{size},{cpu / 1000},{memory / 1000},{disk / 1000},{price}\n")
+with open("servers", "w") as file:
+    file.write("server,size\n" + "".join(f"{name},large\n" for name in fleet))
+
+command = [os.environ["PROGRAM"], "--prices", "prices", "--servers", "servers", "--details", "-"]
+output = subprocess.check_output(command, input=HEADER + "".join(lines), text=True)
+summary, _, *details = output.replace(",", "").split("\n\n")
+assert len(details) == len(fleet) == len(summary.splitlines()) - 1
+
+for (name, loads), row, detail in zip(fleet.items(), summary.splitlines()[1:], details):
+    shown = {(cells[0], cells[2]): cells[5:9] for cells in map(str.split, detail.splitlines()[5:])}
+    suitable = []
+    for size, (capacities, _) in SIZES.items():
+        fits = all(len(series) * 300 >= 14 * 86_400 for series in loads)
+        for resource, series, capacity in zip(RESOURCES, loads, capacities):
+            expected = tally(series, capacity)
+            tight, overloaded, excess, worst = shown[size, resource]
+            actual = (int(tight), int(overloaded), Fraction(excess) * 1000, worst)
+            assert actual == expected, (name, size, resource, actual, expected)
+            fits &= expected[0] * 200 <= (0 if resource == "memory" else len(series))
+        if fits:
+            suitable.append(size)
+    assert row.split()[:3] == [name, "large", (suitable + ["unchanged"])[0]], row
