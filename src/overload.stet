@@ -18,16 +18,24 @@ pub fn Tally.add(edit self, other: Tally) {
   @excess += other.excess
 }
 
+// What a plain loop would find.
+pub spec fn is_tally_of(found: Tally, loads: [Amount], limits: Limits) -> Bool {
+  found.tight == loads.count(load => load > limits.comfortable)
+    and found.overloaded == loads.count(load => load > limits.capacity)
+    and found.excess
+      == loads.sum(load => if load > limits.capacity { load - limits.capacity } else { 0 })
+}
+
 // This many 16-bit numbers can be added up in an i32.
 const block_size = 1 << 15
 
 pub fn tally(loads: [Amount], limits: Limits) -> Tally {
-  tested claim result.tight == loads.count(load => load > limits.comfortable)
-  tested claim result.overloaded == loads.count(load => load > limits.capacity)
-  tested claim result.excess == loads.sum(load => max(load - limits.capacity, 0))
+  claim is_tally_of(result, loads, limits)
 
   var total = Tally {}, at: Size = 0
   while at < loads.size {
+    invariant at <= loads.size and is_tally_of(total, loads[..at], limits)
+
     end = min(at + block_size, loads.size)
     total.add(tally_block(loads[at..end], limits))
     at = end
@@ -40,9 +48,15 @@ pub fn tally(loads: [Amount], limits: Limits) -> Tally {
 // times as fast as widening each reading to 64 bits.
 simd fn tally_block(loads: [Amount], limits: Limits) -> Tally {
   require loads.size <= block_size
+  claim is_tally_of(result, loads, limits)
 
   var tight: i32 = 0, overloaded: i32 = 0, excess_low: i32 = 0, excess_high: i32 = 0
-  for load in loads {
+  for at, load in loads {
+    invariant tight == loads[..at].count(each => each > limits.comfortable)
+    invariant overloaded == loads[..at].count(each => each > limits.capacity)
+    invariant excess_high * 0x1_0000 + excess_low
+      == loads[..at].sum(each => if each > limits.capacity { each - limits.capacity } else { 0 })
+
     tight += if load > limits.comfortable { 1 } else { 0 }
     overloaded += if load > limits.capacity { 1 } else { 0 }
     excess = max(load - limits.capacity, 0)
