@@ -35,11 +35,32 @@ pub type Series {
   pub readonly peak: Amount,  // 0 if there are no readings
   pub readonly monitored: Duration,
 }
+  claim every day in @days {
+    every load in day.loads { load <= @peak }
+  }
+
+// The peak is at least every recorded load, and only a recorded load can add a reading or history.
+pub spec fn Series.is_true_to(
+  self,
+  samples: [Sample],
+  resource: Resource,
+  interval: Interval,
+) -> Bool {
+  every sample in samples {
+    if sample.load(resource) is some(load) { load <= @peak }
+  }
+    and 0 <= @readings <= samples.count(sample => sample.load(resource) is not none)
+    and @monitored.micros() <= @readings * interval.micros()
+}
 
 pub data History { cpu: Series, memory: Series, disk: Series }
 
 // The samples may be in any order.
 pub fn History.of(take samples: List<Sample>, interval: Interval) -> History {
+  claim result.cpu.is_true_to(old samples, :cpu, interval)
+  claim result.memory.is_true_to(old samples, :memory, interval)
+  claim result.disk.is_true_to(old samples, :disk, interval)
+
   if not is_in_order(samples) { samples.sort_by_int(sample => sample.at.micros()) }
   History {
     cpu: Series.of(samples, :cpu, interval),
@@ -62,9 +83,22 @@ fn is_in_order(samples: [Sample]) -> Bool {
 
 // The samples are in order of time.
 fn Series.of(samples: [Sample], resource: Resource, interval: Interval) -> Series {
+  claim result.is_true_to(samples, resource, interval)
+
   var days = List<Day>(), readings = 0, peak: Amount = 0, monitored = 0s
   var previous: Moment? = none, day_end = Moment.epoch()
-  for sample in samples {
+  for at, sample in samples {
+    invariant every day in days {
+      every each in day.loads { each <= peak }
+    }
+
+    invariant every done in samples[..at] {
+      if done.load(resource) is some(each) { each <= peak }
+    }
+
+    invariant 0 <= readings <= samples[..at].count(done => done.load(resource) is not none)
+    invariant monitored.micros() <= readings * interval.micros()
+
     load = sample.load(resource) else continue
     peak = max(peak, load)
     if previous is none or sample.at >= day_end {
@@ -94,11 +128,38 @@ pub data WorstDay { date: time.Date, overloaded: Int, excess: Int }
 // The worst day has the greatest excess, and is the earliest of those that tie.
 pub data Overloads { total: Tally = Tally {}, worst_day: WorstDay? = none }
 
+spec fn Day.count_above(self, limit: Amount) -> Int { @loads.count(load => load > limit) }
+
+spec fn Day.excess_above(self, limit: Amount) -> Int {
+  @loads.sum(load => if load > limit { load - limit } else { 0 })
+}
+
+// What plain loops over the days' readings would find.
+spec fn Overloads.describes(self, days: [Day], limits: Limits) -> Bool {
+  @total.tight == days.sum(day => day.count_above(limits.comfortable))
+    and @total.overloaded == days.sum(day => day.count_above(limits.capacity))
+    and @total.excess == days.sum(day => day.excess_above(limits.capacity))
+    and every day in days {
+      day.excess_above(limits.capacity) <= (@worst_day?.excess else 0)
+    }
+    and if @worst_day is some(worst) {
+      worst.excess > 0 and any day in days {
+        worst.date == day.date
+          and worst.overloaded == day.count_above(limits.capacity)
+          and worst.excess == day.excess_above(limits.capacity)
+      }
+    }
+}
+
 pub fn Series.overloads(self, limits: Limits) -> Overloads {
+  claim result.describes(@days, limits)
+
   var found = Overloads {}
   if @peak <= min(limits.comfortable, limits.capacity) { return found }
 
-  for day in @days {
+  for at, day in @days {
+    invariant found.describes(@days[..at], limits)
+
     tally = overload.tally(day.loads, limits)
     found.total.add(tally)
     if tally.excess > (found.worst_day?.excess else 0) {
