@@ -101,20 +101,20 @@ fn Series.of(samples: [Sample], resource: Resource, interval: Interval) -> Serie
 
     load = sample.load(resource) else continue
     peak = max(peak, load)
+    if previous == sample.at {
+      // Exports often overlap. Counting a repeat would let idle readings dilute the busy ones.
+      edit loads = days[days.size - 1].loads
+      loads[loads.size - 1] = max(loads[loads.size - 1], load)
+      continue
+    }
+
     if previous is none or sample.at >= day_end {
       date = time.date(sample.at)
       days.push(Day { date, loads: [] })
       day_end = date.start_of_day() + 24h
     }
 
-    edit loads = days[days.size - 1].loads
-    if previous == sample.at {
-      // Exports often overlap. Counting a repeat would let idle readings dilute the busy ones.
-      loads[loads.size - 1] = max(loads[loads.size - 1], load)
-      continue
-    }
-
-    loads.push(load)
+    days[days.size - 1].loads.push(load)
     readings += 1
     monitored += if previous is some(before) { min(sample.at - before, interval) } else { interval }
     previous = sample.at

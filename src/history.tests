@@ -36,6 +36,11 @@ test "samples at the same instant are one reading, the highest" {
   expect history.cpu.overloads(limits).total == Tally { tight: 1, overloaded: 1, excess: 30 }
 }
 
+test "a repeat after the calendar's last day is one reading too" {
+  sample = Sample { at: Moment.from_seconds(400_000_000_000), cpu: 1, memory: 1, disk: 1 }
+  expect History.of([sample, sample], 5m).cpu.readings == 1
+}
+
 test "the worst day has the greatest excess, and the earliest wins a tie" {
   history = History.of(
     [
