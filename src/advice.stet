@@ -1,7 +1,7 @@
 // Tries one server's history on every size in the price list, and chooses among them.
 import ./amounts { Amount, Resource }
 import ./catalog { Machine, Price }
-import ./history { History, Overloads, Series }
+import ./history { History, Interval, Overloads, Sample, Series }
 import ./overload { Limits }
 
 pub type Headroom = Int where 0 <= it <= 1_000_000, "has to be from 0 to 1,000,000"
@@ -51,6 +51,14 @@ pub data Advice {
 
 pub fn advise(history: History, machines: [Machine], current: Size, policy: Policy) -> Advice {
   require current < machines.size
+  claim are_trials_of(result.trials, history, machines, policy)
+  claim (result.verdict is :too_little_history(_))
+    == (min(history.cpu.monitored, min(history.memory.monitored, history.disk.monitored))
+      < 24h * policy.min_days)
+  claim if result.verdict is :recommend(chosen) { is_cheapest_fit(chosen, machines, result.trials) }
+  claim if result.verdict is :nothing_fits {
+    every trial in result.trials { not trial.fits() }
+  }
 
   trials = try_sizes(history, machines, policy)
   thinnest = least_monitored(history)
@@ -68,6 +76,79 @@ pub fn advise(history: History, machines: [Machine], current: Size, policy: Poli
   }
 }
 
+// No tolerance, price, order or repeat lets any recorded memory use lose its headroom.
+pub proof fn memory_always_fits(
+  samples: List<Sample>,
+  interval: Interval,
+  machines: [Machine],
+  current: Size,
+  policy: Policy,
+) {
+  require current < machines.size
+  claim if History.of(samples, interval) returns history
+      and advise(history, machines, current, policy) returns advice
+      and advice.verdict is :recommend(chosen) {
+    every sample in samples {
+      if sample.memory is some(used) {
+        used * (100 + policy.headroom) <= machines[chosen].memory * 100
+      }
+    }
+  }
+}
+
+// However far apart its samples are, a server stays as it is if too few of them have a resource.
+pub proof fn gaps_are_not_history(
+  samples: List<Sample>,
+  interval: Interval,
+  resource: Resource,
+  machines: [Machine],
+  current: Size,
+  policy: Policy,
+) {
+  require current < machines.size
+  require samples.count(sample => sample.load(resource) is not none) * interval.micros()
+    < (24h * policy.min_days).micros()
+  claim if History.of(samples, interval) returns history
+      and advise(history, machines, current, policy) returns advice {
+    advice.verdict is :too_little_history(_)
+  }
+}
+
+spec fn is_cheapest_fit(chosen: Size, machines: [Machine], trials: [Trial]) -> Bool {
+  chosen < machines.size == trials.size and trials[chosen].fits() and every at, trial in trials {
+    if trial.fits() { machines[chosen].price <= machines[at].price }
+  }
+}
+
+spec fn are_trials_of(
+  trials: [Trial],
+  history: History,
+  machines: [Machine],
+  policy: Policy,
+) -> Bool {
+  trials.size == machines.size and every at, machine in machines {
+    is_finding_of(trials[at].cpu, history.cpu, :cpu, machine.cpu, policy)
+      and is_finding_of(trials[at].memory, history.memory, :memory, machine.memory, policy)
+      and is_finding_of(trials[at].disk, history.disk, :disk, machine.disk, policy)
+  }
+}
+
+spec fn is_finding_of(
+  finding: Finding,
+  series: Series,
+  resource: Resource,
+  capacity: Amount,
+  policy: Policy,
+) -> Bool {
+  series.has_overloads(finding.overloads, limits_for(capacity, policy.headroom))
+    and finding.is_enough
+      == if resource is :memory {
+        series.peak * (100 + policy.headroom) <= capacity * 100
+      } else {
+        finding.overloads.total.tight * 10_000 <= series.readings * policy.tolerance.units
+      }
+}
+
 fn least_monitored(history: History) -> Resource {
   var least = Resource.cpu
   if history.memory.monitored < history.series(least).monitored { least = :memory }
@@ -76,10 +157,17 @@ fn least_monitored(history: History) -> Resource {
 }
 
 fn limits_for(capacity: Amount, headroom: Headroom) -> Limits {
+  claim result.capacity == capacity
+  claim every load: Amount {
+    (load <= result.comfortable) == (load * (100 + headroom) <= capacity * 100)
+  }
+
   Limits { comfortable: i32(Int(capacity) * 100 / (100 + headroom)), capacity }
 }
 
 fn try_sizes(history: History, machines: [Machine], policy: Policy) -> List<Trial> {
+  claim are_trials_of(result, history, machines, policy)
+
   cpu = try_resource(history.cpu, :cpu, machines, policy)
   memory = try_resource(history.memory, :memory, machines, policy)
   disk = try_resource(history.disk, :disk, machines, policy)
@@ -93,8 +181,17 @@ fn try_resource(
   machines: [Machine],
   policy: Policy,
 ) -> List<Finding> {
+  claim result.size == machines.size
+  claim every at, machine in machines {
+    is_finding_of(result[at], series, resource, machine.capacity(resource), policy)
+  }
+
   var findings = List<Finding>(), by_capacity = Map<Amount, Finding>()
   for machine in machines {
+    invariant every known, finding in by_capacity {
+      is_finding_of(finding, series, resource, known, policy)
+    }
+
     capacity = machine.capacity(resource)
     if not by_capacity.has(capacity) {
       by_capacity[capacity] = try_capacity(series, resource, capacity, policy)
@@ -107,6 +204,8 @@ fn try_resource(
 }
 
 fn try_capacity(series: Series, resource: Resource, capacity: Amount, policy: Policy) -> Finding {
+  claim is_finding_of(result, series, resource, capacity, policy)
+
   limits = limits_for(capacity, policy.headroom)
   overloads = series.overloads(limits)
   is_enough = match resource {
@@ -123,6 +222,11 @@ fn try_capacity(series: Series, resource: Resource, capacity: Amount, policy: Po
 // listed.
 fn cheapest_that_fits(machines: [Machine], trials: [Trial], current: Size) -> Size? {
   require trials.size == machines.size, current < machines.size
+  claim if result is some(chosen) {
+    is_cheapest_fit(chosen, machines, trials)
+  } else {
+    every trial in trials { not trial.fits() }
+  }
 
   var best: Size? = if trials[current].fits() { current } else { none }
   for at, machine in machines {

@@ -151,8 +151,12 @@ spec fn Overloads.describes(self, days: [Day], limits: Limits) -> Bool {
     }
 }
 
+pub spec fn Series.has_overloads(self, found: Overloads, limits: Limits) -> Bool {
+  found.describes(@days, limits)
+}
+
 pub fn Series.overloads(self, limits: Limits) -> Overloads {
-  claim result.describes(@days, limits)
+  claim @has_overloads(result, limits)
 
   var found = Overloads {}
   if @peak <= min(limits.comfortable, limits.capacity) { return found }
