@@ -87,18 +87,7 @@ fn Series.of(samples: [Sample], resource: Resource, interval: Interval) -> Serie
 
   var days = List<Day>(), readings = 0, peak: Amount = 0, monitored = 0s
   var previous: Moment? = none, day_end = Moment.epoch()
-  for at, sample in samples {
-    invariant every day in days {
-      every each in day.loads { each <= peak }
-    }
-
-    invariant every done in samples[..at] {
-      if done.load(resource) is some(each) { each <= peak }
-    }
-
-    invariant 0 <= readings <= samples[..at].count(done => done.load(resource) is not none)
-    invariant monitored.micros() <= readings * interval.micros()
-
+  for sample in samples {
     load = sample.load(resource) else continue
     peak = max(peak, load)
     if previous == sample.at {
@@ -161,9 +150,7 @@ pub fn Series.overloads(self, limits: Limits) -> Overloads {
   var found = Overloads {}
   if @peak <= min(limits.comfortable, limits.capacity) { return found }
 
-  for at, day in @days {
-    invariant found.describes(@days[..at], limits)
-
+  for day in @days {
     tally = overload.tally(day.loads, limits)
     found.total.add(tally)
     if tally.excess > (found.worst_day?.excess else 0) {

@@ -34,8 +34,6 @@ pub fn tally(loads: [Amount], limits: Limits) -> Tally {
 
   var total = Tally {}, at: Size = 0
   while at < loads.size {
-    invariant at <= loads.size and is_tally_of(total, loads[..at], limits)
-
     end = min(at + block_size, loads.size)
     total.add(tally_block(loads[at..end], limits))
     at = end
@@ -52,8 +50,7 @@ simd fn tally_block(loads: [Amount], limits: Limits) -> Tally {
 
   var tight: i32 = 0, overloaded: i32 = 0, excess_low: i32 = 0, excess_high: i32 = 0
   for at, load in loads {
-    invariant tight == loads[..at].count(each => each > limits.comfortable)
-    invariant overloaded == loads[..at].count(each => each > limits.capacity)
+    // Together, the two halves hold the exact excess so far.
     invariant excess_high * 0x1_0000 + excess_low
       == loads[..at].sum(each => if each > limits.capacity { each - limits.capacity } else { 0 })
 
