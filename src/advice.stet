@@ -28,7 +28,11 @@ pub fn Trial.finding(self, resource: Resource) -> read Finding {
   }
 }
 
-pub fn Trial.fits(self) -> Bool { @cpu.is_enough and @memory.is_enough and @disk.is_enough }
+pub fn Trial.fits(self) -> Bool {
+  claim result == every resource: Resource { @finding(resource).is_enough }
+
+  @cpu.is_enough and @memory.is_enough and @disk.is_enough
+}
 
 // The resources that rule this size out.
 pub fn Trial.shortfalls(self) -> List<Resource> {
