@@ -20,3 +20,22 @@ SPEC.md is a short brief, so these were decided without the owner.
 4. A server with too little history is left unchanged.
 5. I'm never told to pay for a size when a cheaper one has enough headroom.
 6. A row that can't be read stops the run. I never get advice from only part of my data.
+
+## Other rules
+- If no size fits, the server is left unchanged, and the report says what the dearest size lacks.
+- Among sizes of equal price, the current one is recommended, and otherwise the first listed. Among
+  equally bad days, the earliest is the worst.
+- Samples of one server at the same instant are one reading, the highest for each resource.
+- History is the time that the samples cover, each for one interval, with overlaps counted once. How
+  long ago they were taken doesn't matter.
+- Every reading has the same weight, however often the server was sampled at the time.
+- Loads are rounded up to a thousandth of their unit, and may have an exponent. A capacity may have
+  three decimal places, and a price two. Loads and capacities go up to 1,000,000, and prices up to
+  1,000,000,000.
+- Names are matched exactly, apart from spaces around them. A size or a server that's listed twice is
+  refused, and so is a current size that has no price.
+- Samples of a server that isn't listed get a warning on standard error, and aren't used.
+- A row of samples has to be on one line, so a quoted cell can't hold a line break.
+- The details leave out sizes that cost more than both the current and the advised size, unless
+  nothing fits. With too little history they show the tallies, but judge no size.
+- The exit code is 0 whatever the advice is, and 3 if the output couldn't be written.

@@ -1,0 +1,6 @@
+server,size
+web,xlarge
+cache,xlarge
+reports,xlarge
+search,medium
+new,large
