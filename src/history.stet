@@ -1,10 +1,22 @@
 // Turns one server's samples into a series of readings for each resource.
 import time
-import ./amounts { Amount, Resource }
+import ./amounts { Amount, Reading, Resource, gap }
 import ./overload { Limits, Tally }
 
 // A load of none is a gap in monitoring.
 pub data Sample { at: Moment, cpu: Amount?, memory: Amount?, disk: Amount? }
+
+pub fn Sample.of(at: Moment, readings: [Reading; 3]) -> Sample {
+  Sample {
+    at,
+    cpu: Amount.of(readings[0]),
+    memory: Amount.of(readings[1]),
+    disk: Amount.of(readings[2]),
+  }
+}
+
+// They're in the order of `Resource.all`.
+pub fn Sample.readings(self) -> [Reading; 3] { [@cpu else gap, @memory else gap, @disk else gap] }
 
 pub fn Sample.load(self, resource: Resource) -> Amount? {
   match resource {

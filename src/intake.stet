@@ -6,6 +6,7 @@ import system
 import ./catalog { Server }
 import ./history { Sample }
 import ./rows { Layout, Problem }
+import ./scanner { Roster, Scanner }
 
 pub data Recorded {
   samples: List<List<Sample>>,  // one list for each listed server
@@ -19,46 +20,19 @@ pub fn Recorded.new(servers: Size) -> Recorded {
 pub data BadLine { line: Int, problem: Problem }
 
 // The rows of some whole lines. If one couldn't be read, it's the last that `lines` counts.
-type Batch {
-  samples: List<(Size, Sample)> = [],
-  unlisted: Set<Text> = Set(),
-  lines: Int = 0,
-  problem: Problem? = none,
-}
+type Batch { samples: List<(Size, Sample)>, unlisted: Set<Text>, lines: Int, problem: Problem? }
 
-type Positions = Map<List<u8>, Size>
-
-inline fn Batch.add(edit self, server: [u8], sample: Sample, positions: Positions) {
-  match positions.get(server) {
-    some(position) => @samples.push((position, sample))
-    none => @unlisted.add(server.utf8() else panic("a row that was read is UTF-8"))
-  }
-}
-
-fn read_batch(text: [u8], layout: Layout, positions: Positions) -> Batch {
-  var batch = Batch {}, at: Size = 0
-  while at < text.size {
-    batch.lines += 1
-    if layout.read_quickly(text, at) is some(row) {
-      batch.add(row.server, row.sample, positions)
-      at = row.end
-      continue
-    }
-
-    end = at + text[at..].find_or_end('\n')
-    line = text[at..end].strip_suffix("\r") else text[at..end]
-    at = min(end + 1, text.size)
-    if line.is_empty() { continue }
-
-    row = layout.read_row(line) catch problem {
-      batch.problem = problem
-      break
-    }
-
-    batch.add(row.server, row.sample, positions)
+fn read_batch(take text: List<u8>, layout: Layout, roster: Roster) -> Batch {
+  size = text.size
+  text.grow_by(scanner.margin, 0)
+  var reader = Scanner.new(roster), samples = List<(Size, Sample)>(), problem: Problem? = none
+  reader.each_row(text, size, layout, roster, (server, at, readings) => {
+    samples.push((server, Sample.of(at, readings)))
+  }) catch e {
+    problem = e
   }
 
-  batch
+  Batch { samples, unlisted: reader.unlisted, lines: reader.lines, problem }
 }
 
 type Source { file: io.Reader, lines: streams.LineReader }
@@ -91,15 +65,14 @@ pub fn add_file(
 
   header = file.read_line() else []
   layout = Layout.of_header(header) catch problem { fail BadLine { line: 1, problem } }
-  var positions: Positions = Map()
-  for position, server in servers { positions[copy server.name.bytes] = position }
+  roster = Roster.of(servers)
 
   (progress, _) = cores.fold_stream(
     Source { file, lines: streams.LineReader.new_batching(system.no_limit, batch_bytes) },
     Source.next,
     :in_order,
     Progress { recorded, lines: 1 },
-    text => read_batch(text, layout, positions),
+    text => read_batch(text, layout, roster),
     Progress.add,
   )
 

@@ -1,10 +1,11 @@
-// Reads the lines of a file of samples.
+// Reads the header of a file of samples, and any one line of it. This is the plain reader, which
+// decides what a line means. The scanner reads ordinary lines faster.
 import csv
 import time
 import ./amounts { Amount, Resource }
 import ./history { Sample }
 
-type Column = time | server | load(Resource) | ignored
+pub type Column = time | server | load(Resource) | ignored
 
 const needed: List<Column> = [:time, :server, :load(:cpu), :load(:memory), :load(:disk)]
 
@@ -18,7 +19,7 @@ fn Column.title(self) -> Str {
 }
 
 // What each column of one file holds.
-pub type Layout { columns: List<Column> }
+pub type Layout { pub readonly columns: List<Column> }
 
 pub data Row { server: Text, sample: Sample }
 
@@ -87,58 +88,13 @@ fn split_cells(line: [u8]) -> List<Text> {
   reader.row
 }
 
-fn is_gap(cell: [u8]) -> Bool { cell.is_empty() or cell.equals_no_case_ascii("nan") }
+pub fn is_gap(cell: [u8]) -> Bool { cell.is_empty() or cell.equals_no_case_ascii("nan") }
 
 // Milliseconds since 1970 would be after the year 9999, so they're refused and not misread.
-fn parse_time(cell: [u8]) -> Moment? {
+pub fn parse_time(cell: [u8]) -> Moment? {
   if cell.parse_digits_max(10, time.max_millis / 1000) is some(seconds) {
     return Moment.from_seconds(seconds)
   }
 
   time.parse(cell)
-}
-
-// A row that borrows its server's name from the text. `end` is where the next line starts.
-pub data QuickRow { server: [u8], sample: Sample, end: Size }
-
-const ordinary = ascii_set_where(c => c is ' '..='~' and c != '"' and c != ',')
-
-// Reads the line at `start` without allocating, if it's as plain as nearly every export's are: in
-// ASCII, with a line ending, and with no exponents, or commas or quotes inside a cell. Otherwise it
-// returns none, and `read_row` decides.
-pub inline fn Layout.read_quickly(self, text: [u8], start: Size) -> QuickRow? {
-  require start <= text.size
-
-  var sample = Sample { at: Moment.epoch(), cpu: none, memory: none, disk: none }
-  var server = text[..0], at = start
-  for position, column in @columns {
-    if position > 0 and not pass_over(text, edit at, ',') { return none }
-    is_quoted = pass_over(text, edit at, '"')
-    match column {
-      :time => sample.at = try parse_time(take_cell(text, edit at))
-      :server => server = take_cell(text, edit at).trim()
-      :load(resource) => if (try text.get(at)).is_digit() {
-        sample.set_load(resource, try amounts.take_decimal(text, edit at))
-      }
-      :ignored => _ = take_cell(text, edit at)
-    }
-
-    if is_quoted and not pass_over(text, edit at, '"') { return none }
-  }
-
-  _ = pass_over(text, edit at, '\r')
-  if not pass_over(text, edit at, '\n') or server.is_empty() { return none }
-  QuickRow { server, sample, end: at }
-}
-
-inline fn pass_over(text: [u8], edit at: Size, byte: u8) -> Bool {
-  if text.get(at) != byte { return false }
-  at += 1
-  true
-}
-
-inline fn take_cell(text: [u8], edit at: Size) -> [u8] {
-  from = at
-  at = text.skip(from, ordinary)
-  text[from..at]
 }
