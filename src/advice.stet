@@ -1,10 +1,9 @@
 // Tries one server's history on every size in the price list, and chooses among them.
-import ./amounts { Amount, Resource }
+import ./amounts { Resource }
 import ./catalog { Machine, Price }
-import ./history { History, Interval, Overloads, Sample, Series }
-import ./overload { Limits }
+import ./history { History, Interval, Sample, Series }
+import ./ladder { Headroom, Ladders }
 
-pub type Headroom = Int where 0 <= it <= 1_000_000, "has to be from 0 to 1,000,000"
 pub type Percent = Decimal(2)
 pub type Tolerance = Percent where 0 <= it <= 100, "has to be from 0 to 100"
 pub type MinDays = Int where it >= 1, "has to be at least 1"
@@ -15,12 +14,10 @@ pub data Policy {
   min_days: MinDays,
 }
 
-// How one resource of one size would have fared.
-pub data Finding { overloads: Overloads, is_enough: Bool }
+// Whether one size has enough of each resource.
+pub data Trial { cpu: Bool, memory: Bool, disk: Bool }
 
-pub data Trial { cpu: Finding, memory: Finding, disk: Finding }
-
-pub fn Trial.finding(self, resource: Resource) -> read Finding {
+pub fn Trial.has_enough(self, resource: Resource) -> Bool {
   match resource {
     :cpu => @cpu
     :memory => @memory
@@ -29,14 +26,14 @@ pub fn Trial.finding(self, resource: Resource) -> read Finding {
 }
 
 pub fn Trial.fits(self) -> Bool {
-  claim result == every resource: Resource { @finding(resource).is_enough }
+  claim result == every resource: Resource { @has_enough(resource) }
 
-  @cpu.is_enough and @memory.is_enough and @disk.is_enough
+  @cpu and @memory and @disk
 }
 
 // The resources that rule this size out.
 pub fn Trial.shortfalls(self) -> List<Resource> {
-  Resource.all.filter(resource => not @finding(resource).is_enough)
+  Resource.all.filter(resource => not @has_enough(resource))
 }
 
 // Sizes are named by their positions in the price list.
@@ -53,9 +50,16 @@ pub data Advice {
   runner_up: Size?,
 }
 
-pub fn advise(history: History, machines: [Machine], current: Size, policy: Policy) -> Advice {
+// The history was tallied on these ladders.
+pub fn advise(
+  history: History,
+  machines: [Machine],
+  ladders: Ladders,
+  current: Size,
+  policy: Policy,
+) -> Advice {
   require current < machines.size
-  claim are_trials_of(result.trials, history, machines, policy)
+  claim are_trials_of(result.trials, history, machines, ladders, policy)
   claim (result.verdict is :too_little_history(_))
     == (min(history.cpu.monitored, min(history.memory.monitored, history.disk.monitored))
       < 24h * policy.min_days)
@@ -64,7 +68,7 @@ pub fn advise(history: History, machines: [Machine], current: Size, policy: Poli
     every trial in result.trials { not trial.fits() }
   }
 
-  trials = try_sizes(history, machines, policy)
+  trials = try_sizes(history, machines, ladders, policy)
   thinnest = least_monitored(history)
   if history.series(thinnest).monitored < 24h * policy.min_days {
     return Advice { verdict: :too_little_history(thinnest), trials, runner_up: none }
@@ -83,14 +87,16 @@ pub fn advise(history: History, machines: [Machine], current: Size, policy: Poli
 // No tolerance, price, order or repeat lets any recorded memory use lose its headroom.
 pub proof fn memory_always_fits(
   samples: List<Sample>,
+  history: History,
   interval: Interval,
   machines: [Machine],
+  ladders: Ladders,
   current: Size,
   policy: Policy,
 ) {
   require current < machines.size
-  claim if History.of(samples, interval) returns history
-      and advise(history, machines, current, policy) returns advice
+  require history.memory.is_true_to(samples, :memory, interval)
+  claim if advise(history, machines, ladders, current, policy) returns advice
       and advice.verdict is :recommend(chosen) {
     every sample in samples {
       if sample.memory is some(used) {
@@ -103,17 +109,19 @@ pub proof fn memory_always_fits(
 // However far apart its samples are, a server stays as it is if too few of them have a resource.
 pub proof fn gaps_are_not_history(
   samples: List<Sample>,
+  history: History,
   interval: Interval,
   resource: Resource,
   machines: [Machine],
+  ladders: Ladders,
   current: Size,
   policy: Policy,
 ) {
   require current < machines.size
   require samples.count(sample => sample.load(resource) is not none) * interval.micros()
     < (24h * policy.min_days).micros()
-  claim if History.of(samples, interval) returns history
-      and advise(history, machines, current, policy) returns advice {
+  require history.series(resource).is_true_to(samples, resource, interval)
+  claim if advise(history, machines, ladders, current, policy) returns advice {
     advice.verdict is :too_little_history(_)
   }
 }
@@ -128,29 +136,26 @@ spec fn are_trials_of(
   trials: [Trial],
   history: History,
   machines: [Machine],
+  ladders: Ladders,
   policy: Policy,
 ) -> Bool {
   trials.size == machines.size and every at, machine in machines {
-    is_finding_of(trials[at].cpu, history.cpu, :cpu, machine.cpu, policy)
-      and is_finding_of(trials[at].memory, history.memory, :memory, machine.memory, policy)
-      and is_finding_of(trials[at].disk, history.disk, :disk, machine.disk, policy)
+    trials[at].memory == (history.memory.peak * (100 + policy.headroom) <= machine.memory * 100)
+      and is_judged(trials[at].cpu, history.cpu, ladders[0].rungs, at, policy)
+      and is_judged(trials[at].disk, history.disk, ladders[2].rungs, at, policy)
   }
 }
 
-spec fn is_finding_of(
-  finding: Finding,
+spec fn is_judged(
+  is_enough: Bool,
   series: Series,
-  resource: Resource,
-  capacity: Amount,
+  rungs: [Size],
+  at: Size,
   policy: Policy,
 ) -> Bool {
-  series.has_overloads(finding.overloads, limits_for(capacity, policy.headroom))
-    and finding.is_enough
-      == if resource is :memory {
-        series.peak * (100 + policy.headroom) <= capacity * 100
-      } else {
-        finding.overloads.total.tight * 10_000 <= series.readings * policy.tolerance.units
-      }
+  at < rungs.size
+    and is_enough
+      == (series.tight_on(rungs[at]) * 10_000 <= series.readings * policy.tolerance.units)
 }
 
 fn least_monitored(history: History) -> Resource {
@@ -160,66 +165,24 @@ fn least_monitored(history: History) -> Resource {
   least
 }
 
-fn limits_for(capacity: Amount, headroom: Headroom) -> Limits {
-  claim result.capacity == capacity
-  claim every load: Amount {
-    (load <= result.comfortable) == (load * (100 + headroom) <= capacity * 100)
-  }
-
-  Limits { comfortable: i32(Int(capacity) * 100 / (100 + headroom)), capacity }
-}
-
-fn try_sizes(history: History, machines: [Machine], policy: Policy) -> List<Trial> {
-  claim are_trials_of(result, history, machines, policy)
-
-  cpu = try_resource(history.cpu, :cpu, machines, policy)
-  memory = try_resource(history.memory, :memory, machines, policy)
-  disk = try_resource(history.disk, :disk, machines, policy)
-  List.filled_by(machines.size, i => Trial { cpu: cpu[i], memory: memory[i], disk: disk[i] })
-}
-
-// A long price list has few different capacities, so each of those is tallied only once.
-fn try_resource(
-  series: Series,
-  resource: Resource,
+fn try_sizes(
+  history: History,
   machines: [Machine],
+  ladders: Ladders,
   policy: Policy,
-) -> List<Finding> {
-  claim result.size == machines.size
-  claim every at, machine in machines {
-    is_finding_of(result[at], series, resource, machine.capacity(resource), policy)
-  }
+) -> List<Trial> {
+  claim are_trials_of(result, history, machines, ladders, policy)
 
-  var findings = List<Finding>(), by_capacity = Map<Amount, Finding>()
-  for machine in machines {
-    invariant every known, finding in by_capacity {
-      is_finding_of(finding, series, resource, known, policy)
-    }
-
-    capacity = machine.capacity(resource)
-    if not by_capacity.has(capacity) {
-      by_capacity[capacity] = try_capacity(series, resource, capacity, policy)
-    }
-
-    findings.push(by_capacity[capacity])
-  }
-
-  findings
+  // A server that's short of processor or disk slows down, but one that's short of memory crashes.
+  List.filled_by(machines.size, at => Trial {
+    cpu: is_tolerable(history.cpu, ladders[Int(Resource.cpu)].rungs[at], policy),
+    memory: Int(history.memory.peak) * (100 + policy.headroom) <= Int(machines[at].memory) * 100,
+    disk: is_tolerable(history.disk, ladders[Int(Resource.disk)].rungs[at], policy),
+  })
 }
 
-fn try_capacity(series: Series, resource: Resource, capacity: Amount, policy: Policy) -> Finding {
-  claim is_finding_of(result, series, resource, capacity, policy)
-
-  limits = limits_for(capacity, policy.headroom)
-  overloads = series.overloads(limits)
-  is_enough = match resource {
-    // A server that's short of processor or disk slows down, but one that's short of memory
-    // crashes.
-    :memory => series.peak <= limits.comfortable
-    :cpu | :disk => overloads.total.tight * 10_000 <= series.readings * policy.tolerance.units
-  }
-
-  Finding { overloads, is_enough }
+fn is_tolerable(series: Series, rung: Size, policy: Policy) -> Bool {
+  series.tight_on(rung) * 10_000 <= series.readings * policy.tolerance.units
 }
 
 // At equal prices the current size wins, since a move would gain nothing, and then the first

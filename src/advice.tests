@@ -1,4 +1,5 @@
-import ./history { Sample }
+import ./amounts { Amount }
+import ./recorder { Method }
 
 // They're out of order on purpose.
 const sizes: List<Machine> = [
@@ -10,14 +11,30 @@ const sizes: List<Machine> = [
 
 const usual = Policy { headroom: 20, tolerance: 1, min_days: 14 }
 
-fn on_day(day: Int, cpu: Amount?, memory: Amount?, disk: Amount?) -> Sample {
+fn on_day(
+  day: Int,
+  cpu: amounts.Amount?,
+  memory: amounts.Amount?,
+  disk: amounts.Amount?,
+) -> Sample {
   Sample { at: Moment.epoch() + 24h * day, cpu, memory, disk }
 }
 
 fn idle_days(days: Size) -> List<Sample> { List.filled_by(days, day => on_day(day, 1, 1, 1)) }
 
+fn tally_and_advise(
+  samples: List<Sample>,
+  machines: [Machine],
+  current: Size,
+  policy: Policy,
+) -> Advice {
+  ladders = ladder.for_each_resource(machines, policy.headroom)
+  history = recorder.history_of(samples, Method { ladders, interval: 24h, has_details: false })
+  advise(history, machines, ladders, current, policy)
+}
+
 fn advice_for(samples: List<Sample>, current: Size = 0) -> Advice {
-  advise(History.of(samples, 24h), sizes, current, usual)
+  tally_and_advise(samples, sizes, current, usual)
 }
 
 fn obstacles(advice: Advice) -> List<Resource> {
@@ -90,12 +107,12 @@ test "matches a plain model" (
   })
 
   samples = List.filled_by(days.size, day => {
-    loads = days[day].map(load => load.map(n => Amount(i32(n))))
+    loads = days[day].map(load => load.map(n => amounts.Amount(i32(n))))
     on_day(day, loads[0], loads[1], loads[2])
   })
 
   policy = Policy { headroom: headroom * 25, tolerance: Percent(tolerance * 25), min_days: 2 }
-  advice = advise(History.of(samples, 24h), machines, offers.size, policy)
+  advice = tally_and_advise(samples, machines, offers.size, policy)
 
   if readings.any(loads => loads.size < 2) {
     expect advice.verdict is :too_little_history(_)

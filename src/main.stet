@@ -3,10 +3,12 @@ import cli
 import io
 import parallel
 import system
-import ./advice { Headroom, MinDays, Policy, Tolerance }
+import ./advice { MinDays, Policy, Tolerance }
 import ./catalog
-import ./history { History, Interval }
+import ./history { Interval }
 import ./intake { Recorded }
+import ./ladder { Headroom }
+import ./recorder { Method }
 import ./report { Outcome }
 
 // Recommends the cheapest machine size that has enough headroom for each server's recorded load.
@@ -63,16 +65,18 @@ fn run(options: Options) {
     min_days: options.min_days,
   }
 
-  interval = options.interval
+  ladders = ladder.for_each_resource(machines, options.headroom)
+  method = Method { ladders, interval: options.interval, has_details: options.details }
   outcomes = parallel.filled_by(servers.size, at => {
-    history = History.of(recorded.samples[at], interval)
-    Outcome.of(servers[at], history, advice.advise(history, machines, servers[at].current, policy))
+    history = recorder.history_of(recorded.samples[at], method)
+    chosen = advice.advise(history, machines, ladders, servers[at].current, policy)
+    Outcome { server: servers[at], history, advice: chosen }
   })
 
   io.with_stdout(print => {
-    print(report.summary(outcomes, machines))
+    print(report.summary(outcomes, machines, ladders))
     if options.details {
-      for outcome in outcomes { print(report.details(outcome, machines)) }
+      for outcome in outcomes { print(report.details(outcome, machines, ladders)) }
     }
   }) catch e {
     fail Failure.write_failed("the output is incomplete: {e.text()}")

@@ -1,39 +1,61 @@
 import random
-import ./amounts { max_amount }
 
-fn plain_tally(loads: [Amount], limits: Limits) -> Tally {
-  var tight = 0, overloaded = 0, excess = 0
+fn plain_tally(loads: [Reading], capacity: Amount) -> Tally {
+  var overloaded = 0, excess = 0
   for load in loads {
-    if load > limits.comfortable { tight += 1 }
-    if load > limits.capacity {
+    if load > capacity {
       overloaded += 1
-      excess += load - limits.capacity
+      excess += load - capacity
     }
   }
 
-  Tally { tight, overloaded, excess }
+  Tally { overloaded, excess }
+}
+
+// Checks that the counts agree with the tallies, and returns those, with one for every limit.
+fn tallies_of(loads: [Reading], rising_limits: [Amount]) -> List<Tally> {
+  var run = Run.new(), counts = List<Int>(), tallies = List<Tally>()
+  for part in loads.chunks(run_size) {
+    run.fill(part.map(load => [max_amount, load, 0]), 1)
+    expect run.readings == part.count(load => load != gap)
+    expect run.peak == max(part.max() else 0, 0)
+    run.count_above(rising_limits, edit counts)
+    run.tally_above(rising_limits, edit tallies)
+  }
+
+  expect counts == tallies.map(tally => tally.overloaded)
+  tallies.grow_to(rising_limits.size, Tally {})
+  tallies
+}
+
+fn expect_plain_answer(loads: [Reading], limits: [Amount]) {
+  rising = limits.sorted()
+  expect tallies_of(loads, rising) == rising.map(limit => plain_tally(loads, limit))
 }
 
 test "a load that equals a limit isn't above it" {
-  expect tally([0, 80, 81, 100, 101, 250], Limits { comfortable: 80, capacity: 100 })
-    == Tally { tight: 4, overloaded: 2, excess: 151 }
+  expect tallies_of([0, 80, 81, 100, 101, 250], [80, 100])
+    == [Tally { overloaded: 4, excess: 212 }, Tally { overloaded: 2, excess: 151 }]
 }
 
-test "matches a plain loop" (loads: List<Amount>, limits: Limits) {
-  expect tally(loads, limits) == plain_tally(loads, limits)
+test "matches a plain loop" (loads: List<Reading>, limits: List<Amount>) {
+  expect_plain_answer(loads, limits.first_items(100))
 }
 
-test "matches a plain loop at the ends of vectors and blocks" {
-  size = each(0, 1, 7, 8, 9, 15, 16, 17, block_size - 1, block_size, 2 * block_size + 1)
+test "matches a plain loop at the ends of vectors and runs" {
+  size = each(0, 1, 7, 8, 9, 15, 16, 17, run_size - 1, run_size, 2 * run_size + 1)
+  top = each(50, 5_000_000, max_amount)
   var rng = random.new(7)
-  loads: List<Amount> = List.filled_by(size, _ => i32(rng.below(max_amount + 1)))
-  limits = Limits { comfortable: 300_000_000, capacity: 400_000_000 }
-  expect tally(loads, limits) == plain_tally(loads, limits)
+  loads: List<Reading> = List.filled_by(size, _ => i32(rng.below(top + 2) - 1))
+  expect_plain_answer(loads, List.filled_by(each(1, 3, 16, 70), _ => i32(rng.below(top + 1))))
 }
 
 test "the largest excesses don't overflow a lane" {
   load: Amount = each(0xffff, max_amount)
-  size = 2 * block_size + 5
-  expect tally(List.filled(size, load), Limits { comfortable: 0, capacity: 0 })
-    == Tally { tight: size, overloaded: size, excess: size * load }
+  size = 2 * run_size + 5
+  expect tallies_of(List.filled(size, load), [0])
+    == [Tally { overloaded: size, excess: size * load }]
+
+  // With a load that isn't above the limit, every load has to be looked at.
+  expect_plain_answer(List.filled_by(size, at => if at % run_size == 0 { 0 } else { load }), [0])
 }

@@ -5,31 +5,20 @@ import ./advice { Advice }
 import ./amounts { Resource }
 import ./catalog { Machine, Money, Server }
 import ./history { History }
+import ./ladder { Ladders }
 
-pub data Usage { readings: Int, peak: Int, monitored: Duration }
-
-// All that's kept about a server once its readings have been tallied.
-pub data Outcome { server: Server, usage: List<Usage>, advice: Advice }
-
-pub fn Outcome.of(server: Server, history: History, take advice: Advice) -> Outcome {
-  usage = Resource.all.map(resource => {
-    series = history.series(resource)
-    Usage { readings: series.readings, peak: series.peak, monitored: series.monitored }
-  })
-
-  Outcome { server, usage, advice }
-}
+pub data Outcome { server: Server, history: History, advice: Advice }
 
 // A server with no recommendation stays as it is.
 fn Outcome.size_after(self) -> Size {
   if @advice.verdict is :recommend(chosen) { chosen } else { @server.current }
 }
 
-pub fn summary(outcomes: [Outcome], machines: [Machine]) -> Text {
+pub fn summary(outcomes: [Outcome], machines: [Machine], ladders: Ladders) -> Text {
   var rows: List<List<Text>> = [["SERVER", "CURRENT", "ADVICE", "SAVING", "OVERLOADS", "WHY"]]
   var before: Money = 0, after: Money = 0
   for outcome in outcomes {
-    rows.push(summary_row(outcome, machines))
+    rows.push(summary_row(outcome, machines, ladders))
     before += machines[outcome.server.current].price
     after += machines[outcome.size_after()].price
   }
@@ -38,7 +27,7 @@ pub fn summary(outcomes: [Outcome], machines: [Machine]) -> Text {
     + "\nMonthly cost: {money(before)} now, {money(after)} as advised. Saving: {money(before - after)}.\n"
 }
 
-fn summary_row(outcome: Outcome, machines: [Machine]) -> List<Text> {
+fn summary_row(outcome: Outcome, machines: [Machine], ladders: Ladders) -> List<Text> {
   current = machines[outcome.server.current]
   :recommend(chosen) = outcome.advice.verdict else return [
     outcome.server.name,
@@ -49,8 +38,10 @@ fn summary_row(outcome: Outcome, machines: [Machine]) -> List<Text> {
     reason(outcome, machines),
   ]
 
-  trial = outcome.advice.trials[chosen]
-  overloads = Resource.all.sum(resource => trial.finding(resource).overloads.total.overloaded)
+  overloads = Resource.all.sum(
+    resource => outcome.history.series(resource).overloaded_on(ladders[Int(resource)].rungs[chosen])
+  )
+
   [
     outcome.server.name,
     current.name,
@@ -63,8 +54,7 @@ fn summary_row(outcome: Outcome, machines: [Machine]) -> List<Text> {
 
 fn reason(outcome: Outcome, machines: [Machine]) -> Text {
   match outcome.advice.verdict {
-    :too_little_history(resource) =>
-      "too little history: {days(outcome.usage[Int(resource)].monitored)} days of {resource.name}"
+    :too_little_history(resource) => "too little history: {days(outcome.history.series(resource).monitored)} days of {resource.name}"
     :recommend(_) => obstacle(outcome.advice, machines) else "no size is cheaper"
     :nothing_fits =>
       "no size fits: {obstacle(outcome.advice, machines) else panic("a size is listed")}"
@@ -79,14 +69,14 @@ fn obstacle(advice: Advice, machines: [Machine]) -> Text? {
 
 // Shows one server's tallies for each size up to the dearer of its current and advised ones, or for
 // every size if nothing fits.
-pub fn details(outcome: Outcome, machines: [Machine]) -> Text {
+pub fn details(outcome: Outcome, machines: [Machine], ladders: Ladders) -> Text {
   var text = "\n{printf.replace_control_chars(outcome.server.name)}\n"
   for resource in Resource.all {
-    usage = outcome.usage[Int(resource)]
-    text.add("  {resource.name}: {usage.readings.with_noun("reading", "readings")}")
-    if usage.readings > 0 {
+    series = outcome.history.series(resource)
+    text.add("  {resource.name}: {series.readings.with_noun("reading", "readings")}")
+    if series.readings > 0 {
       text.add(
-        " over {days(usage.monitored)} days, peak {amounts.text(usage.peak)} {resource.unit}"
+        " over {days(series.monitored)} days, peak {amounts.text(series.peak)} {resource.unit}"
       )
     }
 
@@ -102,7 +92,9 @@ pub fn details(outcome: Outcome, machines: [Machine]) -> Text {
   ]
   for at in List.filled_by(machines.size, at => at).sorted_by(at => machines[at].price) {
     if machines[at].price > ceiling and outcome.advice.verdict is not :nothing_fits { break }
-    for resource in Resource.all { rows.push(detail_row(outcome, machines[at], at, resource)) }
+    for resource in Resource.all {
+      rows.push(detail_row(outcome, machines[at], at, resource, ladders))
+    }
   }
 
   aligned =
@@ -111,20 +103,33 @@ pub fn details(outcome: Outcome, machines: [Machine]) -> Text {
   text
 }
 
-fn detail_row(outcome: Outcome, machine: Machine, at: Size, resource: Resource) -> List<Text> {
-  finding = outcome.advice.trials[at].finding(resource)
-  total = finding.overloads.total
+fn detail_row(
+  outcome: Outcome,
+  machine: Machine,
+  at: Size,
+  resource: Resource,
+  ladders: Ladders,
+) -> List<Text> {
+  series = outcome.history.series(resource)
+  rung = ladders[Int(resource)].rungs[at]
+  excess = series.excesses.get(rung)
   is_judged = outcome.advice.verdict is not :too_little_history(_)
   [
     machine.name,
     money(machine.price),
     resource.name,
     amounts.text(machine.capacity(resource)),
-    if not is_judged { "?" } else if finding.is_enough { "yes" } else { "no" },
-    total.tight.with_commas(),
-    total.overloaded.with_commas(),
-    amounts.text(total.excess),
-    match finding.overloads.worst_day {
+    if not is_judged {
+      "?"
+    } else if outcome.advice.trials[at].has_enough(resource) {
+      "yes"
+    } else {
+      "no"
+    },
+    series.tight_on(rung).with_commas(),
+    series.overloaded_on(rung).with_commas(),
+    amounts.text(excess?.total else 0),
+    match excess?.worst_day {
       some(day) =>
         "{day.date} ({day.overloaded.with_commas()} over, excess {amounts.text(day.excess)})"
       none => "-"

@@ -1,11 +1,25 @@
+import random
+import ./amounts { Amount }
+import ./catalog { Machine }
+import ./history { Excess, WorstDay }
+import ./plain
+
 fn cpu_at(timestamp: Str, cpu: Amount?) -> Sample {
   Sample { at: time.parse(timestamp) else panic("that's a timestamp"), cpu, memory: 1, disk: none }
 }
 
-const limits = Limits { comfortable: 80, capacity: 100 }
+// The comfortable loads are four fifths of the capacities.
+fn method_for(capacities: [Amount], interval: Interval, has_details: Bool = true) -> Method {
+  machines = capacities.map(n => Machine { name: "", cpu: n, memory: n, disk: n, price: 1 })
+  Method { ladders: ladder.for_each_resource(machines, 25), interval, has_details }
+}
+
+fn tallied(samples: List<Sample>, interval: Interval) -> History {
+  history_of(samples, method_for([100], interval))
+}
 
 test "a gap is neither a reading nor monitored time" {
-  history = History.of(
+  history = tallied(
     [
       cpu_at("2026-03-01T00:00:00Z", 7),
       cpu_at("2026-03-01T00:05:00Z", none),
@@ -20,11 +34,11 @@ test "a gap is neither a reading nor monitored time" {
 
 test "frequent samples don't add up to more time than passed" {
   samples = List.filled_by(60, second => cpu_at("2026-03-01T00:00:{second.zero_pad(2)}Z", 1))
-  expect History.of(samples, 5m).cpu.monitored == 5m + 59s
+  expect tallied(samples, 5m).cpu.monitored == 5m + 59s
 }
 
 test "samples at the same instant are one reading, the highest" {
-  history = History.of(
+  history = tallied(
     [
       cpu_at("2026-03-01T00:00:00Z", 5),
       cpu_at("2026-03-01T01:00:00+01:00", 130),
@@ -33,16 +47,17 @@ test "samples at the same instant are one reading, the highest" {
     5m,
   )
   expect (history.cpu.readings, history.cpu.monitored) == (1, 5m)
-  expect history.cpu.overloads(limits).total == Tally { tight: 1, overloaded: 1, excess: 30 }
+  expect (history.cpu.tight, history.cpu.overloaded, history.cpu.excesses[0].total)
+    == ([1], [1], 30)
 }
 
 test "a repeat after the calendar's last day is one reading too" {
   sample = Sample { at: Moment.from_seconds(400_000_000_000), cpu: 1, memory: 1, disk: 1 }
-  expect History.of([sample, sample], 5m).cpu.readings == 1
+  expect tallied([sample, sample], 5m).cpu.readings == 1
 }
 
 test "the worst day has the greatest excess, and the earliest wins a tie" {
-  history = History.of(
+  history = tallied(
     [
       cpu_at("9999-12-31T23:59:59Z", 150),
       cpu_at("1969-12-31T23:59:58Z", 101),
@@ -51,7 +66,7 @@ test "the worst day has the greatest excess, and the earliest wins a tie" {
     ],
     5m,
   )
-  worst = history.cpu.overloads(limits).worst_day else panic("there were overloads")
+  worst = history.cpu.excesses[0].worst_day
   expect ("{worst.date}", worst.overloaded, worst.excess) == ("1970-01-01", 1, 50)
 }
 
@@ -60,21 +75,22 @@ type Hour = Int where -30 <= it < 42
 type Tens = Int where 7 <= it <= 13
 
 test "matches a plain model" (rows: List<(Hour, Tens?)>) {
-  var expected = Overloads {}, readings = 0, peak = 0, is_monitored = [false; 80]
+  var tight = 0, all_overloaded = 0, total = 0, worst: WorstDay? = none
+  var readings = 0, peak = 0, is_monitored = [false; 80]
   for day in -2..2 {
     var overloaded = 0, excess = 0
     for hour in day * 24..day * 24 + 24 {
       load = 10 * (rows.filter(row => row.0 == hour).filter_map(row => row.1).max() else continue)
       (readings, peak) = (readings + 1, max(peak, load))
       is_monitored[hour + 30..hour + 33].fill(true)
-      if load > 80 { expected.total.tight += 1 }
+      if load > 80 { tight += 1 }
       if load > 100 { (overloaded, excess) = (overloaded + 1, excess + load - 100) }
     }
 
-    expected.total.overloaded += overloaded
-    expected.total.excess += excess
-    if excess > (expected.worst_day?.excess else 0) {
-      expected.worst_day = WorstDay { date: time.Date.from_day_number(day), overloaded, excess }
+    all_overloaded += overloaded
+    total += excess
+    if excess > (worst?.excess else 0) {
+      worst = WorstDay { date: time.Date.from_day_number(day), overloaded, excess }
     }
   }
 
@@ -85,8 +101,29 @@ test "matches a plain model" (rows: List<(Hour, Tens?)>) {
     disk: tens.map(n => Amount(i32(n * 10))),
   })
 
-  disk = History.of(samples, 3h).disk
-  expect disk.overloads(limits) == expected
+  disk = tallied(samples, 3h).disk
+  expect (disk.tight_on(0), disk.overloaded_on(0)) == (tight, all_overloaded)
+  expect disk.excesses.get(0) == worst.map(worst_day => Excess { total, worst_day })
   expect (disk.readings, Int(disk.peak)) == (readings, peak)
   expect disk.monitored == 1h * is_monitored.count(hour => hour)
+}
+
+// Days that fill several runs, with the odd gap, repeat and long silence.
+test "matches plain loops on long histories" (seed: u32, count: u8, has_details: Bool) {
+  var rng = random.new(seed), at = Moment.epoch() - 24h, samples = List<Sample>()
+  top = 10.pow(rng.between(1, 9))
+  step = rng.choice([1us, 1m, 5m, 1h]) else panic("there are choices")
+  for _ in 0..Int(count) * 4 {
+    at += step * if rng.below(50) == 0 { rng.below(3) * rng.below(500) } else { 1 }
+    readings = [any_reading(edit rng, top), any_reading(edit rng, top), any_reading(edit rng, top)]
+    samples.push(Sample.of(at, readings))
+  }
+
+  capacities: List<Amount> = List.filled_by(rng.between(1, 40), _ => i32(rng.below(top) + 1))
+  method = method_for(capacities, 5m, has_details)
+  expect history_of(samples, method) == plain.history_of(samples, method)
+}
+
+fn any_reading(edit rng: random.Rng, top: Int) -> Reading {
+  if rng.below(40) == 0 { gap } else { i32(rng.between(top / 4, top)) }
 }

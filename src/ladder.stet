@@ -1,0 +1,39 @@
+// A long price list has few different capacities, so each of those is tallied only once.
+import ./amounts { Amount, Resource }
+import ./catalog { Machine }
+
+pub type Headroom = Int where 0 <= it <= 1_000_000, "has to be from 0 to 1,000,000"
+
+// One resource's different capacities, from the smallest up. A position among them is a rung.
+pub data Ladder {
+  capacities: List<Amount>,   // the highest load that each rung can carry
+  comfortable: List<Amount>,  // the highest load that leaves it the requested headroom
+  rungs: List<Size>,          // the rung of each size in the price list
+}
+
+pub fn Ladder.of(machines: [Machine], resource: Resource, headroom: Headroom) -> Ladder {
+  var capacities = machines.map(machine => machine.capacity(resource)).sorted()
+  capacities.dedup()
+  rungs: List<Size> =
+    machines.map(machine => capacities.partition_point(it => it < machine.capacity(resource)))
+  Ladder { capacities, comfortable: capacities.map(it => comfortable_load(it, headroom)), rungs }
+}
+
+fn comfortable_load(capacity: Amount, headroom: Headroom) -> Amount {
+  claim every load: Amount {
+    (load <= result) == (load * (100 + headroom) <= capacity * 100)
+  }
+
+  i32(Int(capacity) * 100 / (100 + headroom))
+}
+
+// They're in the order of `Resource.all`.
+pub type Ladders = [Ladder; 3]
+
+pub fn for_each_resource(machines: [Machine], headroom: Headroom) -> Ladders {
+  [
+    Ladder.of(machines, :cpu, headroom),
+    Ladder.of(machines, :memory, headroom),
+    Ladder.of(machines, :disk, headroom),
+  ]
+}

@@ -1,0 +1,157 @@
+// Tallies servers' rows as they arrive. It holds at most one run of rows for each server, so each
+// one's rows have to come in order of time.
+import hint
+import time
+import ./amounts { Reading, Resource, gap }
+import ./draft { Coverage, Draft }
+import ./history { History, Interval, Sample }
+import ./ladder { Ladders }
+import ./overload { Run, RunSize, run_size }
+
+// What to tally. Only the details show excesses and worst days.
+pub data Method { ladders: Ladders, interval: Interval, has_details: Bool }
+
+// The little that a steady row touches. That's one with no gaps, which follows another with none
+// on the same day. Nearly all rows are steady.
+type Track {
+  latest: Moment = dawn,
+  steady_until: Moment = dawn,
+  steady_micros: Int = 0,  // what the steady rows vouch for, and the drafts don't have yet
+  waiting: RunSize = 0,    // the rows that haven't been tallied
+}
+
+const dawn = Moment.checked_from_micros(-(1 << 59)) else panic("that's the earliest moment")
+
+// One server's drafts, in the order of `Resource.all`.
+pub type Stretch {
+  drafts: [Draft; 3] = [Draft.new(), Draft.new(), Draft.new()],
+  pub readonly is_in_order: Bool = true,  // if not, the drafts mean nothing
+}
+
+pub fn Stretch.finish(take self) -> History {
+  require @is_in_order
+
+  History { cpu: @drafts[0].finish(), memory: @drafts[1].finish(), disk: @drafts[2].finish() }
+}
+
+pub type Recorder {
+  tracks: List<Track>,
+  rows: List<[Reading; 3]>,  // room for a run of each server's
+  stretches: List<Stretch>,
+  run: Run = Run.new(),
+}
+
+pub fn Recorder.new(servers: Size) -> Recorder {
+  Recorder {
+    tracks: List.filled(servers, Track {}),
+    rows: List.filled(servers * run_size, [0, 0, 0]),
+    stretches: List.filled(servers, Stretch {}),
+  }
+}
+
+pub inline fn Recorder.add(
+  edit self,
+  server: Size,
+  at: Moment,
+  readings: [Reading; 3],
+  method: Method,
+) {
+  edit track = @tracks[server]
+  if track.latest < at < track.steady_until
+      and track.waiting < run_size
+      and (readings[0] | readings[1] | readings[2]) >= 0 {
+    track.steady_micros += min(at.micros() - track.latest.micros(), method.interval.micros())
+    track.latest = at
+    @rows[server * run_size + track.waiting] = readings
+    track.waiting += 1
+  } else {
+    hint.cold_path()
+    @add_unsteady(server, at, readings, method)
+  }
+}
+
+fn Recorder.add_unsteady(
+  edit self,
+  server: Size,
+  at: Moment,
+  readings: [Reading; 3],
+  method: Method,
+) {
+  hint.no_inline()
+  @end_steady_rows(server, method.interval)
+  (latest, waiting) = (@tracks[server].latest, @tracks[server].waiting)
+  if at < latest { @stretches[server].is_in_order = false }
+  if not @stretches[server].is_in_order { return }
+
+  day = at.round_down(24h)
+  if waiting > 0 and at == latest {
+    // Exports often overlap. Counting a repeat would let idle readings dilute the busy ones.
+    for column, edit reading in @rows[server * run_size + waiting - 1] {
+      reading = max(reading, readings[column])
+    }
+  } else {
+    if waiting == run_size or latest < day { @tally_waiting(server, method) }
+    @rows[server * run_size + @tracks[server].waiting] = readings
+    @tracks[server].waiting += 1
+  }
+
+  for column, edit draft in @stretches[server].drafts {
+    if readings[column] != gap {
+      draft.cover(Coverage { first: at, last: at, monitored: method.interval }, method.interval)
+    }
+  }
+
+  @tracks[server].latest = at
+  if readings.all(reading => reading != gap) { @tracks[server].steady_until = day + 24h }
+}
+
+// Passes on the time that the steady rows vouch for.
+fn Recorder.end_steady_rows(edit self, server: Size, interval: Interval) {
+  edit track = @tracks[server]
+  if track.steady_micros > 0 {
+    monitored = interval + 1us * track.steady_micros
+    for edit draft in @stretches[server].drafts {
+      first = draft.last_reading() else panic("a steady row follows one with no gaps")
+      draft.cover(Coverage { first, last: track.latest, monitored }, interval)
+    }
+  }
+
+  (track.steady_until, track.steady_micros) = (dawn, 0)
+}
+
+fn Recorder.tally_waiting(edit self, server: Size, method: Method) {
+  edit track = @tracks[server]
+  if track.waiting == 0 { return }
+
+  date = time.date(track.latest)
+  for column, edit draft in @stretches[server].drafts {
+    @run.fill(@rows[server * run_size..][..track.waiting], column)
+    draft.add_run(@run, date, method.ladders[column], method.has_details)
+  }
+
+  track.waiting = 0
+}
+
+pub fn Recorder.finish(take self, method: Method) -> List<Stretch> {
+  for server in 0..@tracks.size {
+    @end_steady_rows(server, method.interval)
+    @tally_waiting(server, method)
+  }
+
+  @stretches
+}
+
+// Tallies one server's samples, which may be in any order.
+pub fn history_of(take samples: List<Sample>, method: Method) -> History {
+  tested claim result.cpu.is_true_to(old samples, :cpu, method.interval)
+  tested claim result.memory.is_true_to(old samples, :memory, method.interval)
+  tested claim result.disk.is_true_to(old samples, :disk, method.interval)
+
+  if not samples.is_sorted_by(sample => sample.at) {
+    samples.sort_by_int(sample => sample.at.micros())
+  }
+
+  var recorder = Recorder.new(1)
+  for sample in samples { recorder.add(0, sample.at, sample.readings(), method) }
+  recorder.finish(method).remove(0).finish()
+}
