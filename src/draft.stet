@@ -49,6 +49,31 @@ pub fn Draft.add_run(edit self, run: Run, date: time.Date, ladder: Ladder, has_d
   }
 }
 
+pub fn Draft.ends_before(self, later: Draft) -> Bool {
+  (some(earlier), some(next)) = (@coverage, later.coverage) else return true
+  earlier.last < next.first
+}
+
+pub fn Draft.append(edit self, later: Draft, interval: Interval) {
+  require @ends_before(later)
+
+  @cover(later.coverage else return, interval)
+  @series.readings += later.series.readings
+  @series.peak = max(@series.peak, later.series.peak)
+  add_each(edit @series.tight, later.series.tight, 0, (edit sum, more) => { sum += more })
+  add_each(edit @series.overloaded, later.series.overloaded, 0, (edit sum, more) => { sum += more })
+  add_each(edit @series.excesses, later.series.excesses, no_excess, add_excess)
+  for day in later.open_days {
+    @open_day(day.date)
+    add_each(edit @open_days[@open_days.size - 1].tallies, day.tallies, Tally {}, Tally.add)
+  }
+}
+
+inline fn add_each<T: Plain>(edit sums: List<T>, more: [T], zero: T, add: fn(edit T, T)) {
+  overload.grow(edit sums, more.size, zero)
+  for rung, item in more { add(edit sums[rung], item) }
+}
+
 // Makes this the latest of the open days.
 fn Draft.open_day(edit self, date: time.Date) {
   if @open_days.last()?.date == date { return }

@@ -1,9 +1,8 @@
-// Reads files of samples on all cores, and sorts their rows out by server.
+// Reads files or pipes of samples on all cores, and keeps their rows, sorted out by server.
 import cores
 import io
 import streams
 import system
-import ./catalog { Server }
 import ./history { Sample }
 import ./rows { Layout, Problem }
 import ./scanner { Roster, Scanner }
@@ -22,17 +21,17 @@ pub data BadLine { line: Int, problem: Problem }
 // The rows of some whole lines. If one couldn't be read, it's the last that `lines` counts.
 type Batch { samples: List<(Size, Sample)>, unlisted: Set<Text>, lines: Int, problem: Problem? }
 
-fn read_batch(take text: List<u8>, layout: Layout, roster: Roster) -> Batch {
+fn read_batch(take text: List<u8>, layout: Layout, roster: Roster, is_wanted: [Bool]) -> Batch {
   size = text.size
   text.grow_by(scanner.margin, 0)
   var reader = Scanner.new(roster), samples = List<(Size, Sample)>(), problem: Problem? = none
   reader.each_row(text, size, layout, roster, (server, at, readings) => {
-    samples.push((server, Sample.of(at, readings)))
+    if is_wanted[server] { samples.push((server, Sample.of(at, readings))) }
   }) catch e {
     problem = e
   }
 
-  Batch { samples, unlisted: reader.unlisted, lines: reader.lines, problem }
+  Batch { samples, unlisted: reader.take_unlisted(), lines: reader.lines, problem }
 }
 
 type Source { file: io.Reader, lines: streams.LineReader }
@@ -54,25 +53,25 @@ fn Progress.add(edit self, take batch: Batch) {
   @recorded.unlisted.add_all(batch.unlisted)
 }
 
-// Returns `recorded` with the file's rows added. A failure drops them all.
+// Returns `recorded` with the wanted servers' rows added. A failure drops them all.
 pub fn add_file(
   take recorded: Recorded,
   take file: io.Reader,
-  servers: [Server],
+  roster: Roster,
+  is_wanted: [Bool],
   batch_bytes: Size = 1 << 20,
 ) -> Recorded {
-  require recorded.samples.size == servers.size
+  require recorded.samples.size == roster.size() == is_wanted.size
 
   header = file.read_line() else []
   layout = Layout.of_header(header) catch problem { fail BadLine { line: 1, problem } }
-  roster = Roster.of(servers)
 
   (progress, _) = cores.fold_stream(
     Source { file, lines: streams.LineReader.new_batching(system.no_limit, batch_bytes) },
     Source.next,
     :in_order,
     Progress { recorded, lines: 1 },
-    text => read_batch(text, layout, roster),
+    text => read_batch(text, layout, roster, is_wanted),
     Progress.add,
   )
 

@@ -1,4 +1,5 @@
 import system { FakeDisk }
+import ./catalog { Server }
 
 with Fs, Disk, FileInfo, FileControl = FakeDisk.new()
 
@@ -7,7 +8,7 @@ const listed: List<Server> = [Server { name: "web", current: 0 }, Server { name:
 
 fn read_text(text: Str, batch_bytes: Size = 100) -> Recorded {
   io.save("samples.csv", text)
-  add_file(Recorded.new(2), io.reader("samples.csv"), listed, batch_bytes)
+  add_file(Recorded.new(2), io.reader("samples.csv"), Roster.of(listed), [true, true], batch_bytes)
 }
 
 fn seconds(samples: [Sample]) -> List<Int> { samples.map(sample => sample.at.seconds()) }

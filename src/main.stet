@@ -5,11 +5,13 @@ import parallel
 import system
 import ./advice { MinDays, Policy, Tolerance }
 import ./catalog
-import ./history { Interval }
+import ./history { History, Interval }
 import ./intake { Recorded }
 import ./ladder { Headroom }
 import ./recorder { Method }
 import ./report { Outcome }
+import ./scanner { Roster }
+import ./segments
 
 // Recommends the cheapest machine size that has enough headroom for each server's recorded load.
 data Options {
@@ -37,10 +39,49 @@ fn read_list<T: Owned>(file: cli.File, read: fn(Str) -> T fails catalog.BadList)
   read(text) catch e { fail Failure.bad_input("{file.text()}: {e.message}") }
 }
 
-fn read_samples(files: [cli.FileOrDash], servers: [catalog.Server]) -> Recorded {
-  var recorded = Recorded.new(servers.size)
+// Returns each server's history, and the other servers that had rows.
+fn read_histories(
+  files: [cli.FileOrDash],
+  servers: [catalog.Server],
+  method: Method,
+) -> (List<History>, Set<Text>) {
+  roster = Roster.of(servers)
+  paths = files.filter_map(file => file.path())
+  tallied = if paths.size == files.size {
+    segments.tally(paths, roster, method, segments.Sizes.usual(servers.size))
+  } else {
+    none
+  }
+
+  var joined = parallel.filled_by(
+    servers.size,
+    at => recorder.join((try tallied).segments, at, method.interval),
+  )
+  is_missing = joined.map(history => history is none)
+  recorded = if tallied is some(found) and not is_missing.has(true) {
+    Recorded { ..Recorded.new(servers.size), unlisted: found.unlisted }
+  } else {
+    read_samples(files, roster, is_missing)
+  }
+
+  joined.parallel_each((at, edit history) => {
+    if history is none { history = recorder.history_of(recorded.samples[at], method) }
+  })
+
+  var histories = List<History>()
+  for history in take joined { histories.push(history else panic("every history was made")) }
+  (histories, recorded.unlisted)
+}
+
+fn read_samples(files: [cli.FileOrDash], roster: Roster, is_wanted: [Bool]) -> Recorded {
+  var recorded = Recorded.new(roster.size())
   for file in files {
-    recorded = intake.add_file(recorded, io.reader_or_stdin(file.path()), servers) catch e {
+    recorded = intake.add_file(
+      recorded,
+      io.reader_or_stdin(file.path()),
+      roster,
+      is_wanted,
+    ) catch e {
       fail Failure.bad_input(match e {
         intake.BadLine(bad) => "{file.text()}: line {bad.line}: {bad.problem.message()}"
         io.Error(reason) => reason.unquoted()
@@ -54,8 +95,10 @@ fn read_samples(files: [cli.FileOrDash], servers: [catalog.Server]) -> Recorded 
 fn run(options: Options) {
   machines = read_list(options.prices, text => catalog.read_prices(text))
   servers = read_list(options.servers, text => catalog.read_servers(text, machines))
-  recorded = read_samples(options.samples, servers)
-  for name in recorded.unlisted {
+  ladders = ladder.for_each_resource(machines, options.headroom)
+  method = Method { ladders, interval: options.interval, has_details: options.details }
+  (histories, unlisted) = read_histories(options.samples, servers, method)
+  for name in unlisted {
     say("{name} isn't in {options.servers.text()}, so its samples weren't used")
   }
 
@@ -65,12 +108,10 @@ fn run(options: Options) {
     min_days: options.min_days,
   }
 
-  ladders = ladder.for_each_resource(machines, options.headroom)
-  method = Method { ladders, interval: options.interval, has_details: options.details }
-  outcomes = parallel.filled_by(servers.size, at => {
-    history = recorder.history_of(recorded.samples[at], method)
-    chosen = advice.advise(history, machines, ladders, servers[at].current, policy)
-    Outcome { server: servers[at], history, advice: chosen }
+  outcomes = parallel.filled_by(servers.size, at => Outcome {
+    server: servers[at],
+    history: histories[at],
+    advice: advice.advise(histories[at], machines, ladders, servers[at].current, policy),
   })
 
   io.with_stdout(print => {

@@ -113,6 +113,15 @@ test "files add up, and may overlap" with scenarios {
   })
 }
 
+test "one server's rows may be out of order, among others that aren't" with scenarios {
+  with_tool(() => {
+    write_file("late", "{header}2026-03-03T00:00:00Z,idle,,1,\n2026-03-01T12:00:00Z,idle,,9,\n")
+    output = run_command("{daily} --details samples late").stdout
+    expect output.contains("small lacks memory\ncache")
+    expect output == run_command("{daily} --details - late", input: samples).stdout
+  })
+}
+
 test "the options change the advice" with scenarios {
   with_tool(() => {
     expect row_of("cache", "{daily} --headroom 21 samples")

@@ -22,16 +22,24 @@ type Track {
 
 const dawn = Moment.checked_from_micros(-(1 << 59)) else panic("that's the earliest moment")
 
-// One server's drafts, in the order of `Resource.all`.
+// What one recorder saw of one server. The drafts are in the order of `Resource.all`.
 pub type Stretch {
   drafts: [Draft; 3] = [Draft.new(), Draft.new(), Draft.new()],
-  pub readonly is_in_order: Bool = true,  // if not, the drafts mean nothing
+  is_in_order: Bool = true,  // if not, the drafts mean nothing
 }
 
-pub fn Stretch.finish(take self) -> History {
-  require @is_in_order
+// Joins one server's stretches, or returns none unless all of its rows came in order of time.
+pub fn join(segments: [List<Stretch>], server: Size, interval: Interval) -> History? {
+  var drafts = Stretch {}.drafts
+  for stretches in segments {
+    if not stretches[server].is_in_order { return none }
+    for column, later in stretches[server].drafts {
+      if not drafts[column].ends_before(later) { return none }
+      drafts[column].append(later, interval)
+    }
+  }
 
-  History { cpu: @drafts[0].finish(), memory: @drafts[1].finish(), disk: @drafts[2].finish() }
+  History { cpu: drafts[0].finish(), memory: drafts[1].finish(), disk: drafts[2].finish() }
 }
 
 pub type Recorder {
@@ -39,6 +47,7 @@ pub type Recorder {
   rows: List<[Reading; 3]>,  // room for a run of each server's
   stretches: List<Stretch>,
   run: Run = Run.new(),
+  pub readonly out_of_order: Int = 0,  // how many servers' rows were
 }
 
 pub fn Recorder.new(servers: Size) -> Recorder {
@@ -80,8 +89,12 @@ fn Recorder.add_unsteady(
   hint.no_inline()
   @end_steady_rows(server, method.interval)
   (latest, waiting) = (@tracks[server].latest, @tracks[server].waiting)
-  if at < latest { @stretches[server].is_in_order = false }
   if not @stretches[server].is_in_order { return }
+  if at < latest {
+    @stretches[server].is_in_order = false
+    @out_of_order += 1
+    return
+  }
 
   day = at.round_down(24h)
   if waiting > 0 and at == latest {
@@ -153,5 +166,5 @@ pub fn history_of(take samples: List<Sample>, method: Method) -> History {
 
   var recorder = Recorder.new(1)
   for sample in samples { recorder.add(0, sample.at, sample.readings(), method) }
-  recorder.finish(method).remove(0).finish()
+  join([recorder.finish(method)], 0, method.interval) else panic("the samples were sorted")
 }

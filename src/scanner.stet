@@ -58,13 +58,15 @@ pub fn Roster.of(servers: [Server]) -> Roster {
   Roster { positions, patterns }
 }
 
+pub fn Roster.size(self) -> Size { @patterns.size }
+
 // These stand in for a server's position.
 const unlisted_server = u32.max_value() - 1
 const left_to_plain_reader = u32.max_value()
 
 pub type Scanner {
   pub readonly lines: Int = 0,  // after a failure, the bad line is the last that this counts
-  pub readonly unlisted: Set<Text> = Set(),
+  unlisted: Set<Text> = Set(),
   // Servers tend to come in the same order each time, so this has the one that last followed each.
   following: List<u32>,
   previous: u32 = 0,
@@ -81,6 +83,8 @@ pub fn Scanner.new(roster: Roster) -> Scanner {
   count = roster.patterns.size
   Scanner { following: List.filled_by(count, position => u32((position + 1) % count)) }
 }
+
+pub fn Scanner.take_unlisted(edit self) -> Set<Text> { replace(edit @unlisted, Set()) }
 
 // Passes each listed server's rows in `text[..size]` to `add`, in order, and fails at a bad line.
 pub inline fn Scanner.each_row(

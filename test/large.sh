@@ -11,7 +11,10 @@ awk 'BEGIN {
   for (at = 0; at < 180 * 86400; at += 300)
     for (n = 1; n <= 200; n++) printf "%d,web%d,1.25,2.5,3\n", at, n
   print "1,web200,1,6.667,3"
-}' | "$PROGRAM" --prices prices --servers servers --details - > out
+}' | tee samples | "$PROGRAM" --prices prices --servers servers --details - > out
+
+# A file is tallied as it's read, and then read again for the server with the late row.
+"$PROGRAM" --prices prices --servers servers --details samples | cmp - out
 
 grep -q '^web200  *l  *l  *0.00  *0  s lacks memory$' out
 grep -qx 'Monthly cost: 8,000.00 now, 2,030.00 as advised. Saving: 5,970.00.' out

@@ -67,6 +67,20 @@ with open("servers", "w") as file:
 
 command = [os.environ["PROGRAM"], "--prices", "prices", "--servers", "servers", "--details", "-"]
 output = subprocess.check_output(command, input=HEADER + "".join(lines), text=True)
+
+
+# Files that are in order of time are tallied as they're read, and have to give the same report.
+def seconds(line):
+    time = line.split(",")[0]
+    return int(time) if time.isdigit() else datetime.datetime.fromisoformat(time).timestamp()
+
+
+lines.sort(key=seconds)
+for name, part in ("early", lines[:100_000]), ("late", lines[100_000:]):
+    with open(name, "w") as file:
+        file.write(HEADER + "".join(part))
+assert subprocess.check_output(command[:-1] + ["late", "early"], text=True) == output
+
 summary, _, *details = output.replace(",", "").split("\n\n")
 assert len(details) == len(fleet) == len(summary.splitlines()) - 1
 

@@ -18,6 +18,12 @@ grep -q '^web  *l  *s  *30.00 ' out
 samples 4031 | advise - > out
 grep -q 'unchanged.*too little history: 13.9 days' out
 
+# A named pipe can only be opened and read once.
+mkfifo pipe
+samples 4032 > pipe &
+advise pipe > out
+grep -q '^web  *l  *s  *30.00 ' out
+
 samples 10 > short
 code=0
 advise short > /dev/full 2> err || code=$?

@@ -1,0 +1,171 @@
+// Tallies files of samples without keeping them. The files are put in order of time and cut into a
+// segment for each core, and each server's stretches are joined at the end.
+//
+// That can't work for a server whose rows are out of order, or for a pipe, which couldn't be read
+// again if they were. Those are left to intake, and so is saying what's wrong with a file.
+import cores
+import io
+import ./recorder { Method, Recorder, Stretch }
+import ./rows { Layout }
+import ./scanner { Roster, Scanner }
+
+pub data Tallied {
+  segments: List<List<Stretch>>,  // each has a stretch for every listed server
+  unlisted: Set<Text>,            // the other servers that had rows
+}
+
+// Tests make these small, so that a few rows are enough to cross them.
+pub data Sizes {
+  most_segments: Int where it > 0,
+  least_segment_bytes: Int where it > 0,
+  piece_bytes: Int where it > 0 = 1 << 17,  // how much is read at once, which stays in the cache
+}
+
+// A segment takes some kilobytes of memory for each server, so it should have more input than that.
+pub fn Sizes.usual(servers: Size) -> Sizes {
+  Sizes { most_segments: cores.count(), least_segment_bytes: (1 << 20) + servers * (1 << 14) }
+}
+
+// Returns none if intake has to read the files instead.
+pub fn tally(paths: [Path], roster: Roster, method: Method, sizes: Sizes) -> Tallied? {
+  found = {
+    sources = List
+      .filled_by(paths.size, at => Source.of(paths[at], at))
+      .sorted_by(source => source.first_time)
+    cores.map(cut(sources, sizes), parts => tally_segment(parts, sources, roster, method, sizes))
+  } catch _ {
+    return none
+  }
+
+  // The warnings come in the order of the command line.
+  var unlisted = Set<Text>()
+  for (_, names) in found.flat_map(segment => segment.unlisted).sorted_by(part => part.0) {
+    unlisted.add_all(names)
+  }
+
+  var segments = List<List<Stretch>>()
+  for segment in take found { segments.push(segment.stretches) }
+  Tallied { segments, unlisted }
+}
+
+type Unsuitable {}
+
+type Source {
+  path: Path,
+  position: Size,  // on the command line
+  stat: io.Stat,
+  layout: Layout,
+  first_row: Size,  // its offset
+  first_time: Moment,
+}
+
+fn Source.of(path: Path, position: Size) -> Source {
+  // Even opening a named pipe would disturb its writer.
+  stat = io.stat(path) else fail Unsuitable {}
+  if stat.kind is not :file or stat.size == 0 { fail Unsuitable {} }
+
+  file = io.open(path)
+  var reader = file.reader(max_bytes: stat.size)
+  layout = Layout.of_header(reader.read_line() else [])
+  first_row = reader.position()
+  var first_time = Moment.epoch()
+  while reader.read_line() is some(line) {
+    if line.is_empty() { continue }
+    first_time = layout.read_row(line).sample.at
+    break
+  }
+
+  Source { path, position, stat, layout, first_row, first_time }
+}
+
+// The lines of a source that start in a range of offsets.
+type Part { source: Size, from: Size, to: Size }
+
+fn cut(sources: [Source], sizes: Sizes) -> List<List<Part>> {
+  total = sources.sum(source => source.stat.size - source.first_row)
+  count = (total / sizes.least_segment_bytes).clamp(1, sizes.most_segments)
+  List.filled_by(count, segment => {
+    (start, end) = (total * segment / count, total * (segment + 1) / count)
+    var parts = List<Part>(), before = 0
+    for at, source in sources {
+      bytes = source.stat.size - source.first_row
+      (from, to) = (max(start - before, 0), min(end - before, bytes))
+      if from < to {
+        parts.push(Part { source: at, from: source.first_row + from, to: source.first_row + to })
+      }
+
+      before += bytes
+    }
+
+    parts
+  })
+}
+
+type Segment {
+  stretches: List<Stretch>,
+  unlisted: List<(Size, Set<Text>)>,  // for each part, with its source's position
+}
+
+fn tally_segment(
+  parts: [Part],
+  sources: [Source],
+  roster: Roster,
+  method: Method,
+  sizes: Sizes,
+) -> Segment {
+  var recorder = Recorder.new(roster.size()), reader = Scanner.new(roster)
+  var buffer = List<u8>.filled(sizes.piece_bytes + scanner.margin, 0)
+  var unlisted = List<(Size, Set<Text>)>()
+  for part in parts {
+    source = sources[part.source]
+    file = io.open(source.path)
+    if not file.stat().is_same_file(source.stat) { fail Unsuitable {} }
+
+    var at = next_line(file, source, part.from)
+    end = next_line(file, source, part.to)
+    while at < end {
+      size = read_lines(file, at, end, edit buffer)
+      record(buffer, size, source.layout, roster, method, edit reader, edit recorder)
+      if recorder.out_of_order * 2 > roster.size() { fail Unsuitable {} }
+      at += size
+    }
+
+    unlisted.push((source.position, reader.take_unlisted()))
+  }
+
+  Segment { stretches: recorder.finish(method), unlisted }
+}
+
+// Returns the first offset from `at` on where a line starts, or else the source's size.
+fn next_line(file: io.File, source: Source, at: Size) -> Size {
+  if at == source.first_row or at == source.stat.size { return at }
+
+  var reader = file.reader(at: at - 1, max_bytes: source.stat.size - (at - 1))
+  _ = reader.read_until('\n') else fail Unsuitable {}
+  reader.position()
+}
+
+// Reads at least one whole line into the buffer, and returns the size of the whole lines.
+fn read_lines(file: io.File, at: Size, end: Size, edit buffer: List<u8>) -> Size {
+  loop {
+    size = min(buffer.size - scanner.margin, end - at)
+    if file.read_at(at, edit buffer[..size]) < size { fail Unsuitable {} }
+    if at + size == end { return size }
+    if buffer[..size].find_last('\n') is some(last) { return last + 1 }
+    buffer.grow_by(size, 0)
+  }
+}
+
+fn record(
+  text: [u8],
+  size: Size,
+  layout: Layout,
+  roster: Roster,
+  method: Method,
+  edit reader: Scanner,
+  edit recorder: Recorder,
+) {
+  reader.each_row(text, size, layout, roster, (server, at, readings) => {
+    recorder.add(server, at, readings, method)
+  })
+}

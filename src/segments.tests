@@ -1,0 +1,100 @@
+import random
+import system { FakeDisk }
+import ./amounts { Amount, gap }
+import ./catalog { Machine, Server }
+import ./history { History, Sample }
+import ./plain
+import ./ladder
+
+with Fs, Disk, FileInfo, FileControl = FakeDisk.new()
+
+const header = "time,server,cpu_cores,memory_gib,disk_mb_s\n"
+const names: List<Text> = ["web", "db", "cache"]
+
+fn usual_method(has_details: Bool = true) -> Method {
+  capacities: List<Amount> = [2000, 5000, 8000]
+  machines = capacities.map(n => Machine { name: "", cpu: n, memory: n, disk: n, price: 1 })
+  Method { ladders: ladder.for_each_resource(machines, 20), interval: 2h, has_details }
+}
+
+fn tally_texts(texts: [Text], segments: Int, method: Method, piece_bytes: Int = 50) -> Tallied? {
+  paths: List<Path> = List.filled_by(texts.size, at => "./{at}.csv")
+  for at, text in texts { io.save(paths[at], text) }
+  roster = Roster.of(names.map(name => Server { name, current: 0 }))
+  tally(paths, roster, method, Sizes {
+    most_segments: segments,
+    least_segment_bytes: 1,
+    piece_bytes,
+  })
+}
+
+fn histories(tallied: Tallied?, method: Method) -> List<History?> {
+  List.filled_by(names.size, at => recorder.join((try tallied).segments, at, method.interval))
+}
+
+fn readings_of(texts: [Text], segments: Int) -> List<Int?> {
+  method = usual_method()
+  histories(tally_texts(texts, segments, method), method).map(history => history?.cpu.readings)
+}
+
+// With few different loads, days often tie.
+fn any_load(edit rng: random.Rng) -> i32 {
+  if rng.below(10) == 0 { gap } else { i32(rng.below(4) * 3000) }
+}
+
+test "matches plain loops wherever the files are cut" (seed: u32, steps: u8, has_details: Bool) {
+  var rng = random.new(seed), texts: List<Text> = [header], seconds = 0
+  var samples = List.filled(names.size, List<Sample>())
+  for _ in 0..steps {
+    seconds += 3600 * rng.between(1, 9)
+    for server, name in names {
+      if rng.below(5) == 0 { continue }
+      if rng.below(100) == 0 { texts.push(header) }
+      loads = [any_load(edit rng), any_load(edit rng), any_load(edit rng)]
+      cells = loads.map(load => if load == gap { "" } else { "{load / 1000}" })
+      texts[texts.size - 1].add("{seconds},{name},{cells.join(",")}\n")
+      samples[server].push(Sample.of(Moment.from_seconds(seconds), [loads[0], loads[1], loads[2]]))
+    }
+  }
+
+  method = usual_method(has_details)
+  tallied = tally_texts(texts, rng.between(1, 9), method, rng.between(1, 900))
+  expect histories(tallied, method) == samples.map(rows => some(plain.history_of(rows, method)))
+}
+
+test "every row is read once, whichever byte a cut falls on" {
+  text = "\u{feff}{header}\r\n1,db,1,1,1\r\n\n2,web,1,1,1\n3,db,1,1,1"
+  expect readings_of([header, text, header.trim()], each(1..45)) == [1, 2, 0]
+}
+
+test "files are put in order of time, but warnings keep theirs" {
+  texts: List<Text> = [
+    "{header}9,b,,,\n9,db,1,1,1\n9,a,,,\n",
+    "{header}1,c,,,\n1,db,1,1,1\n1,a,,,\n",
+  ]
+  segments = each(1, 2, 5)
+  expect readings_of(texts, segments) == [0, 2, 0]
+  expect tally_texts(texts, segments, usual_method())?.unlisted.keys() == ["b", "a", "c"]
+}
+
+test "a server whose rows are out of order is left to intake" {
+  text = "{header}1,web,1,1,1\n5,db,1,1,1\n2,web,1,1,1\n4,db,1,1,1\n"
+  expect readings_of([text], each(1..6)) == [2, none, 0]
+}
+
+test "a repeat is merged, or else its server is left to intake" {
+  text = "{header}5,db,1,1,1\n5,db,2,1,1\n"
+  expect readings_of([text], 1) == [0, 1, 0]
+  expect readings_of([text], 2) == [0, none, 0]
+}
+
+test "everything is left to intake if a file is bad, or is mostly out of order" {
+  text = each(
+    "",
+    "time\n",
+    "{header}bad\n",
+    "{header}1,db,1,1,1\n2,db,1,x,1\n",
+    "{header}2,db,1,1,1\n2,web,1,1,1\n1,db,1,1,1\n1,web,1,1,1\n",
+  )
+  expect tally_texts([header, text], 1, usual_method()) is none
+}
