@@ -4,8 +4,9 @@ import io
 import streams
 import system
 import ./history { Sample }
+import ./names { Roster }
 import ./rows { Layout, Problem }
-import ./scanner { Roster, Scanner }
+import ./scanner { Scanner }
 
 pub data Recorded {
   samples: List<List<Sample>>,  // one list for each listed server
@@ -25,8 +26,10 @@ fn read_batch(take text: List<u8>, layout: Layout, roster: Roster, is_wanted: [B
   size = text.size
   text.grow_by(scanner.margin, 0)
   var reader = Scanner.new(roster), samples = List<(Size, Sample)>(), problem: Problem? = none
-  reader.each_row(text, size, layout, roster, (server, at, readings) => {
-    if is_wanted[server] { samples.push((server, Sample.of(at, readings))) }
+  reader.each_batch(text, size, layout, roster, batch => {
+    batch.each_row(0, (server, at, readings) => {
+      if is_wanted[server] { samples.push((server, Sample.of(at, readings))) }
+    })
   }) catch e {
     problem = e
   }

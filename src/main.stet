@@ -8,9 +8,9 @@ import ./catalog
 import ./history { History, Interval }
 import ./intake { Recorded }
 import ./ladder { Headroom }
+import ./names { Roster }
 import ./recorder { Method }
 import ./report { Outcome }
-import ./scanner { Roster }
 import ./segments
 
 // Recommends the cheapest machine size that has enough headroom for each server's recorded load.

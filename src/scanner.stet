@@ -1,68 +1,52 @@
 // Reads a few hundred lines of samples at once, a column at a time, so that each loop is short and
-// the loads can be read side by side in vectors. It only takes lines that are as plain as nearly
-// every export's are: in ASCII, with no exponents, and no commas or quotes inside a cell. For any
-// other line, `Layout.read_row` decides.
+// can take a group of lines side by side. It only takes lines that are as plain as nearly every
+// export's are: in ASCII, with no exponents, and no commas or quotes inside a cell. For any other
+// line, `Layout.read_row` decides.
 import hint
 import masks
 import cpu/simd
 import cpu/simd512
 import ./amounts { Reading, Resource, gap }
-import ./catalog { Server }
-import ./rows { Layout, Problem }
+import ./names { CellSize, Pattern, Roster, ordinary, unusable }
+import ./rows { Layout }
 
-// Vectors are loaded whole, so this many bytes have to follow the lines. They may be anything.
-pub const margin = 128
-
+// How much text is read at once, which stays in the nearest cache.
 const window_bytes = 1 << 14
-const max_lines = 384
-const ordinary = ascii_set_where(c => c is ' '..='~' and c != '"' and c != ',')
+
+// A window is always as large as this, so that no offset into it needs testing. So this many bytes
+// have to follow the lines. They may be anything.
+pub const margin = window_bytes + 256
+
+pub const group_size = 16
+const max_groups = 24
+const max_lines = max_groups * group_size
 
 type LineCount = Int where 0 <= it <= max_lines
+type Offset = i32 where 0 <= it <= window_bytes + 128
 
-// The first bytes of a cell, to compare with in one instruction. `mask` has a bit for each that
-// counts.
-type PatternSize = u32 where it < 32
-type Pattern { bytes: [u8; 32] = [0; 32], mask: u32 = 0, size: PatternSize = 0 }
+// Stands in for a server's position, on a line that's blank or whose server isn't listed.
+const no_server = u32.max_value()
 
-// No cell matches this, since its first byte would have to be both a zero and the cell's ending.
-const no_pattern = Pattern { mask: 1 }
-
-fn Pattern.of(cell: [u8]) -> Pattern {
-  if cell.size > 31 { return no_pattern }
-
-  var pattern = Pattern { mask: (u32(1) << cell.size) - 1, size: u32(cell.size) }
-  pattern.bytes[..cell.size].copy_from(cell)
-  pattern
+// The rows of some lines, with an item for each line.
+pub data Batch {
+  size: LineCount = 0,
+  servers: [u32; max_lines] = [0; max_lines],
+  times: [Moment; max_lines] = [Moment.epoch(); max_lines],
+  readings: [[Reading; max_lines]; 3] = [[gap; max_lines]; 3],
 }
 
-inline fn Pattern.matches(self, text: [u8], at: Size, ending: u8) -> Bool {
-  cell = text[at..at + 32]
-  (masks.bitmask_x32(k => cell[k] != @bytes[k]) & @mask) == 0 and cell[@size] == ending
-}
-
-// The listed servers, by name.
-pub type Roster { positions: Map<List<u8>, u32>, patterns: List<Pattern> }
-
-pub fn Roster.of(servers: [Server]) -> Roster {
-  var positions = Map<List<u8>, u32>()
-  for position, server in servers { positions[copy server.name.bytes] = u32(position) }
-  patterns = servers.map(server => {
-    is_plain = server.name.bytes.span(ordinary).size == server.name.size
-    if is_plain and server.name == server.name.trim() {
-      Pattern.of(server.name)
-    } else {
-      no_pattern
+// Passes on the listed servers' rows, from the line `from` on.
+pub inline fn Batch.each_row(self, from: Size, add: fn(Size, Moment, [Reading; 3])) {
+  for line in from..@size {
+    if @servers[line] != no_server {
+      add(@servers[line], @times[line], [
+        @readings[0][line],
+        @readings[1][line],
+        @readings[2][line],
+      ])
     }
-  })
-
-  Roster { positions, patterns }
+  }
 }
-
-pub fn Roster.size(self) -> Size { @patterns.size }
-
-// These stand in for a server's position.
-const unlisted_server = u32.max_value() - 1
-const left_to_plain_reader = u32.max_value()
 
 pub type Scanner {
   pub readonly lines: Int = 0,  // after a failure, the bad line is the last that this counts
@@ -70,66 +54,68 @@ pub type Scanner {
   // Servers tend to come in the same order each time, so this has the one that last followed each.
   following: List<u32>,
   previous: u32 = 0,
-  // The rest have an item for each line in the window. Offsets count from the window's start.
-  starts: [u32; max_lines + 65] = [0; max_lines + 65],
-  cursors: [u32; max_lines] = [0; max_lines],
-  servers: [u32; max_lines] = [0; max_lines],
-  times: [Moment; max_lines] = [Moment.epoch(); max_lines],
-  readings: [[Reading; max_lines]; 3] = [[gap; max_lines]; 3],
-  is_refused: [Bool; max_lines] = [false; max_lines],
+  batch: Batch = Batch {},
+  starts: [Offset; max_lines + 65] = [0; max_lines + 65],
+  cursors: [Offset; max_lines] = [0; max_lines],
+  refused: [u16; max_groups] = [0; max_groups],  // a bit for each line that's left to `read_row`
 }
 
 pub fn Scanner.new(roster: Roster) -> Scanner {
-  count = roster.patterns.size
-  Scanner { following: List.filled_by(count, position => u32((position + 1) % count)) }
+  count = roster.size()
+  Scanner {
+    following: List.filled_by(
+      count,
+      position => u32(if position + 1 < count { position + 1 } else { 0 }),
+    ),
+  }
 }
 
 pub fn Scanner.take_unlisted(edit self) -> Set<Text> { replace(edit @unlisted, Set()) }
 
-// Passes each listed server's rows in `text[..size]` to `add`, in order, and fails at a bad line.
-pub inline fn Scanner.each_row(
+// Passes all the rows of `text[..size]` to `add`, in order, and fails at a bad line.
+pub inline fn Scanner.each_batch(
   edit self,
   text: [u8],
   size: Size,
   layout: Layout,
   roster: Roster,
-  add: fn(Size, Moment, [Reading; 3]),
+  add: fn(Batch),
 ) {
   require size + margin <= text.size
 
   var at: Size = 0
   while at < size {
-    var count = @read_window(text[at..min(at + window_bytes, size) + margin], layout, roster)
-    var next = at + @starts[count]
-    if count == 0 {
-      // This line is longer than a window, or has no ending.
-      end = at + text[at..size].find_or_end('\n')
-      @read_plainly(0, text[at..end], layout, roster)
-      (count, next) = (1, min(end + 1, size))
-    }
-
-    for line in 0..count {
-      if @servers[line] == left_to_plain_reader {
-        hint.cold_path()
-        @read_plainly(line, text[at + @starts[line]..at + @starts[line + 1] - 1], layout, roster)
-      }
-
-      if @servers[line] < unlisted_server {
-        add(@servers[line], @times[line], [
-          @readings[0][line],
-          @readings[1][line],
-          @readings[2][line],
-        ])
-      }
-    }
-
-    @lines += count
-    at = next
+    at += @read_batch(text[at..], size - at, layout, roster)
+    add(@batch)
   }
 }
 
+// Returns how many bytes it read.
+fn Scanner.read_batch(edit self, text: [u8], size: Size, layout: Layout, roster: Roster) -> Size {
+  require 0 < size, size + margin <= text.size
+  claim if succeeds { result > 0 }
+
+  @read_window(text[..margin], min(size, window_bytes), layout, roster)
+  var taken: Size = @starts[@batch.size]
+  if taken == 0 {
+    // This line is longer than a window, or has no ending.
+    end = text[..size].find_or_end('\n')
+    @read_plainly(0, text[..end], layout, roster)
+    (@batch.size, taken) = (1, min(end + 1, size))
+  } else if @refused.any(lanes => lanes != 0) {
+    for line in 0..@batch.size {
+      if @is_refused(line) {
+        @read_plainly(line, text[@starts[line]..@starts[line + 1] - 1], layout, roster)
+      }
+    }
+  }
+
+  @lines += @batch.size
+  taken
+}
+
 fn Scanner.read_plainly(edit self, line: Size, text: [u8], layout: Layout, roster: Roster) {
-  @servers[line] = unlisted_server
+  @batch.servers[line] = no_server
   cells = text.strip_suffix("\r") else text
   if cells.is_empty() { return }
 
@@ -138,42 +124,47 @@ fn Scanner.read_plainly(edit self, line: Size, text: [u8], layout: Layout, roste
     fail problem
   }
 
-  @times[line] = row.sample.at
-  for resource, reading in row.sample.readings() { @readings[resource][line] = reading }
+  @batch.times[line] = row.sample.at
+  for resource, reading in row.sample.readings() { @batch.readings[resource][line] = reading }
   match roster.positions.get(row.server.bytes) {
-    some(position) => @servers[line] = position
+    some(position) => @batch.servers[line] = position
     none => @unlisted.add(row.server)
   }
 }
 
-// Reads as many of the window's whole lines as there's room for, and returns their number.
-fn Scanner.read_window(edit self, window: [u8], layout: Layout, roster: Roster) -> LineCount {
-  count = find_lines(window, edit @starts)
-  if count == 0 { return 0 }
+// Reads some of the whole lines in `window[..size]`, if there are any.
+fn Scanner.read_window(edit self, window: [u8], size: Size, layout: Layout, roster: Roster) {
+  require window.size == margin, size <= window_bytes
 
-  @cursors.copy_from(@starts[..max_lines])
-  @is_refused.fill(false)
+  found = find_lines(window, size, edit @starts)
+  count = if found > group_size { found.round_down(group_size) } else { found }
+  @batch.size = count
+  if count == 0 { return }
+
+  // The spare lanes of a short group read the first line again.
+  @cursors[..count].copy_from(@starts[..count])
+  @cursors[count..count.round_up(group_size)].fill(0)
+  @refused.fill(0)
+
   line_ending: u8 = if window[..@starts[1]].ends_with("\r\n") { '\r' } else { '\n' }
   for position, column in layout.columns {
     ending = if position + 1 < layout.columns.size { ',' } else { line_ending }
     match column {
-      :time => @read_times(window, count, ending)
-      :server => @read_servers(window, count, ending, roster)
-      :load(resource) => @read_loads(window, count, ending, resource)
-      :ignored => @skip_cells(window, count, ending)
+      :time => @read_times(window, ending)
+      :server => @read_names(window, ending, roster)
+      :load(resource) => @read_loads(window, ending, resource)
+      :ignored => @skip_cells(window, ending)
     }
   }
 
-  @refuse_unfinished(count)
-  count
+  @refuse_unfinished()
 }
 
 // Stores where each line starts, and where the next one would.
-simd fn find_lines(window: [u8], edit starts: [u32; max_lines + 65]) -> LineCount {
-  require margin <= window.size <= window_bytes + margin
+simd fn find_lines(window: [u8], size: Size, edit starts: [Offset; max_lines + 65]) -> LineCount {
+  require window.size == margin, size <= window_bytes
 
   simd512.enable()
-  size = window.size - margin
   var count: Size = 0, at: Size = 0
   while at < size and count < max_lines {
     block = window[at..at + 64]
@@ -182,13 +173,14 @@ simd fn find_lines(window: [u8], edit starts: [u32; max_lines + 65]) -> LineCoun
 
     // Few blocks have more than two endings. Storing two regardless saves a mispredicted branch.
     for k in 0..2 {
-      starts[count + k + 1] = u32(at + 1 + endings.trailing_zeros())
+      starts[count + k + 1] = i32(at + 1 + endings.trailing_zeros())
       endings = masks.clear_first_set_bit(endings)
     }
 
     if endings != 0 {
+      hint.cold_path()
       for k in 2..found {
-        starts[count + k + 1] = u32(at + 1 + endings.trailing_zeros())
+        starts[count + k + 1] = i32(at + 1 + endings.trailing_zeros())
         endings = masks.clear_first_set_bit(endings)
       }
     }
@@ -203,79 +195,136 @@ simd fn find_lines(window: [u8], edit starts: [u32; max_lines + 65]) -> LineCoun
 }
 
 // A line is finished if no more than the LF of a CR LF is left of it.
-simd fn Scanner.refuse_unfinished(edit self, count: LineCount) {
-  for line in 0..count {
-    is_left = @is_refused[line] | (Int(@cursors[line]) + 1 < @starts[line + 1])
-    @servers[line] = if is_left { left_to_plain_reader } else { @servers[line] }
+simd fn Scanner.refuse_unfinished(edit self) {
+  simd512.enable()
+  for group in 0..@groups() {
+    first = group * group_size
+    @refused[group] |= masks.bitmask_x16(k => @cursors[first + k] + 1 < @starts[first + k + 1])
   }
 }
 
 // Rows of one instant tend to come together, so a time is only parsed when its text changes.
-simd fn Scanner.read_times(edit self, window: [u8], count: LineCount, ending: u8) {
-  var pattern = no_pattern, time = Moment.epoch(), line: Size = 0
-  while line < count {
-    while line < count and pattern.matches(window, @cursors[line], ending) {
-      @times[line] = time
-      @cursors[line] += pattern.size + 1
-      line += 1
+simd fn Scanner.read_times(edit self, window: [u8], ending: u8) {
+  require window.size == margin
+
+  simd512.enable()
+  var pattern: Pattern = [0; 32], size: CellSize = unusable, time = Moment.epoch()
+  for group in 0..@groups() {
+    first = group * group_size
+    var differences = [u8(0); 32]
+    for k in 0..group_size {
+      names.compare(window[@cursors[first + k]..], pattern, edit differences)
     }
 
-    if line == count { break }
-    from = @cursors[line]
-    if @take_cell(window, line) is some(cell) and rows.parse_time(cell) is some(parsed) {
-      (pattern, time) = (Pattern.of(window[from..@cursors[line]]), parsed)
-      @times[line] = time
-      @take_ending(window, line, ending)
-    } else {
-      @refuse(line)
+    if size != unusable and masks.bitmask_x32(k => differences[k] != 0) == 0 {
+      for k in 0..group_size { @batch.times[first + k] = time }
+      for k in 0..group_size { @cursors[first + k] += size + 1 }
+      continue
     }
 
-    line += 1
+    for line in first..min(first + group_size, @batch.size) {
+      from = @cursors[line]
+      if names.starts_with(window[from..], pattern, size, ending) {
+        @cursors[line] += size + 1
+      } else if @take_cell(window, line) is some(cell) and rows.parse_time(cell) is some(parsed) {
+        (pattern, size) = names.pattern_of(window[from..@cursors[line]], ending)
+        time = parsed
+        @take_ending(window, line, ending)
+      } else {
+        @refuse(line)
+      }
+
+      @batch.times[line] = time
+    }
   }
 }
 
-simd fn Scanner.read_servers(
+simd fn Scanner.read_names(edit self, window: [u8], ending: u8, roster: Roster) {
+  require window.size == margin
+
+  simd512.enable()
+  for group in 0..@groups() {
+    first = group * group_size
+    if ending == ',' and @take_names_as_listed(window, group, roster) { continue }
+
+    var line = first
+    end = min(first + group_size, @batch.size)
+    while line < end {
+      // Nothing in this loop waits for the text to be compared.
+      var previous = @previous
+      while line < end and previous < @following.size {
+        expected = @following[previous]
+        if not @take_name(window, line, ending, roster, expected) { break }
+        (previous, line) = (expected, line + 1)
+      }
+
+      @previous = previous
+      if line < end { @look_up_name(window, line, ending, roster) }
+      line += 1
+    }
+  }
+}
+
+// Takes a whole group's names, if they come one after another in the list of servers.
+inline fn Scanner.take_names_as_listed(
   edit self,
   window: [u8],
-  count: LineCount,
-  ending: u8,
+  group: Size,
   roster: Roster,
-) {
-  var line: Size = 0
-  while line < count {
-    var previous = @previous
-    while line < count and previous < @following.size {
-      expected = @following[previous]
-      pattern = roster.patterns[expected]
-      if not pattern.matches(window, @cursors[line], ending) { break }
-      (@servers[line], previous) = (expected, expected)
-      @cursors[line] += pattern.size + 1
-      line += 1
-    }
+) -> Bool {
+  first = group * group_size
+  expected = @following.get(@previous) else return false
+  if first + group_size > @batch.size or expected + group_size > roster.size() { return false }
 
-    @previous = previous
-    if line == count { break }
-    @look_up_server(window, line, ending, roster)
-    line += 1
+  patterns = roster.patterns[expected..][..group_size]
+  sizes = roster.sizes[expected..][..group_size]
+  var differences = [u8(0); 32]
+  for k in 0..group_size {
+    names.compare(window[@cursors[first + k]..], patterns[k], edit differences)
   }
+
+  if masks.bitmask_x32(k => differences[k] != 0) != 0 { return false }
+  if masks.bitmask_x16(k => sizes[k] == unusable) != 0 { return false }
+
+  for k in 0..group_size { @batch.servers[first + k] = expected + u32(k) }
+  for k in 0..group_size { @cursors[first + k] += sizes[k] + 1 }
+  @previous = expected + (group_size - 1)
+  true
 }
 
-inline fn Scanner.look_up_server(edit self, window: [u8], line: Size, ending: u8, roster: Roster) {
+inline fn Scanner.take_name(
+  edit self,
+  window: [u8],
+  line: Size,
+  ending: u8,
+  roster: Roster,
+  expected: u32,
+) -> Bool {
+  size = roster.sizes[expected]
+  if not names.starts_with(window[@cursors[line]..], roster.patterns[expected], size, ending) {
+    return false
+  }
+
+  @batch.servers[line] = expected
+  @cursors[line] += size + 1
+  true
+}
+
+inline fn Scanner.look_up_name(edit self, window: [u8], line: Size, ending: u8, roster: Roster) {
   // If one server's row is missing, the order hasn't changed.
   if @following.get(@previous) is some(missing) {
-    expected = @following[missing]
-    if roster.patterns[expected].matches(window, @cursors[line], ending) {
-      (@servers[line], @previous) = (expected, expected)
-      @cursors[line] += roster.patterns[expected].size + 1
+    next = @following[missing]
+    if @take_name(window, line, ending, roster, next) {
+      @previous = next
       return
     }
   }
 
   name = (@take_cell(window, line) else return).trim()
   if roster.positions.get(name) is some(position) {
-    (@servers[line], @following[@previous], @previous) = (position, position, position)
+    (@batch.servers[line], @following[@previous], @previous) = (position, position, position)
   } else if name.utf8() is some(text) and @unlisted.has(text) {
-    @servers[line] = unlisted_server
+    @batch.servers[line] = no_server
   } else {
     // The plain reader notes the new names, so that they're in the order of their lines.
     return @refuse(line)
@@ -284,66 +333,68 @@ inline fn Scanner.look_up_server(edit self, window: [u8], line: Size, ending: u8
   @take_ending(window, line, ending)
 }
 
-fn Scanner.skip_cells(edit self, window: [u8], count: LineCount, ending: u8) {
-  for line in 0..count {
+fn Scanner.skip_cells(edit self, window: [u8], ending: u8) {
+  for line in 0..@batch.size {
     if @take_cell(window, line) is not none { @take_ending(window, line, ending) }
   }
 }
 
-// Reads 16 cells at a time, if they're blank, or have up to four digits and three decimal places.
-// Each lane holds four bytes of its cell, with the first one lowest.
-simd fn Scanner.read_loads(
-  edit self,
-  window: [u8],
-  count: LineCount,
-  ending: u8,
-  resource: Resource,
-) {
-  require margin <= window.size <= window_bytes + margin
+// Reads a group's cells side by side, if they're blank, or have up to four digits and three decimal
+// places. Each lane holds four bytes of its cell, with the first one lowest.
+simd fn Scanner.read_loads(edit self, window: [u8], ending: u8, resource: Resource) {
+  require window.size == margin
 
   simd512.enable()
   simd.enable_gathers()
-  var others = [u16(0); max_lines / 16]
-  last = u32(window.size - 16)
-  for group in 0..count.ceil_div(16) {
-    first = group * 16
-    var starts = [u32(0); 16], heads = [u32(0); 16], points = [u32(0); 16], tails = [u32(0); 16]
-    var ends = [u32(0); 16], endings = [u32(0); 16]
-
-    // The lanes past the last line have stale cursors.
-    for k in 0..16 { starts[k] = min(@cursors[first + k], last) }
-    for k in 0..16 { heads[k] = window.load_le32(starts[k]) ^ zeros }
-    for k in 0..16 { points[k] = starts[k] + digit_bits(heads[k]) / 8 }
-    for k in 0..16 { tails[k] = window.load_le32(points[k]) ^ zeros }
-    for k in 0..16 {
-      whole_bits = digit_bits(heads[k])
-      has_point = (whole_bits > 0) & ((tails[k] & 0xff) == ('.' ^ '0'))
-      fraction = tails[k] & 0xffff_ff00
-      fraction_bits = if has_point { digit_bits(fraction) } else { 0 }
-      thousandths = number(heads[k] <<% ((32 - whole_bits) & 31)) * 1000
-        + if has_point {
-          number(fraction & (0xffff_ffff >> ((32 - fraction_bits) & 31)))
-        } else {
-          0
-        }
-
-      @readings[Int(resource)][first + k] = if whole_bits == 0 { gap } else { i32(thousandths) }
-      ends[k] = points[k] + fraction_bits / 8
+  var others = [u16(0); max_groups], has_thousands = false
+  for group in 0..@groups() {
+    first = group * group_size
+    var cursors: [Offset; group_size] = [0; group_size], points = [i32(0); group_size]
+    var heads = [u32(0); group_size], whole_bits = [u32(0); group_size]
+    var after_whole = [u32(0); group_size], after_point = [u32(0); group_size]
+    for k in 0..group_size { cursors[k] = @cursors[first + k] }
+    for k in 0..group_size { heads[k] = window.load_le32(cursors[k]) ^ zeros }
+    for k in 0..group_size {
+      whole_bits[k] = digit_bits(heads[k])
+      points[k] = cursors[k] + i32(whole_bits[k] / 8)
     }
 
-    for k in 0..16 { endings[k] = window.load_le32(ends[k]) & 0xff }
-    for k in 0..16 {
-      @cursors[first + k] = if endings[k] == ending { ends[k] + 1 } else { starts[k] }
+    for k in 0..group_size { after_point[k] = window[1..].load_le32(points[k]) ^ zeros }
+
+    // Only four digits leave the point out of the head. Sticking to one way saves mispredictions.
+    has_thousands = has_thousands or masks.bitmask_x16(k => whole_bits[k] == 32) != 0
+    if has_thousands {
+      for k in 0..group_size { after_whole[k] = window.load_le32(points[k]) ^ zeros }
+    } else {
+      for k in 0..group_size { after_whole[k] = heads[k] >> (whole_bits[k] & 31) }
     }
 
-    others[group] = masks.bitmask_x16(k => endings[k] != ending)
+    var readings: [Reading; group_size] = [0; group_size]
+    for k in 0..group_size {
+      is_blank = whole_bits[k] == 0
+      has_point = (if is_blank { 0 } else { after_whole[k] & 0xff }) == ('.' ^ '0')
+      tail = if has_point { after_point[k] } else { after_whole[k] }
+
+      // Four digits count as none. The cell's ending is then a digit, so it's left for later.
+      fraction_bits = if has_point { digit_bits(after_point[k]) & 31 } else { 0 }
+      whole = number(heads[k] <<% ((0 -% whole_bits[k]) & 31))
+      fraction = number((tail <<% 8) & ~(0xffff_ff00 <<% fraction_bits))
+      readings[k] = if is_blank { gap } else { i32(whole * 1000 + fraction) }
+      end = points[k] + i32(fraction_bits / 8) + if has_point { 2 } else { 1 }
+      is_ended = ((tail >> fraction_bits) & 0xff) == (u32(ending) ^ '0')
+      cursors[k] = if is_ended and end <= window_bytes { end } else { cursors[k] }
+    }
+
+    others[group] = masks.bitmask_x16(k => cursors[k] == @cursors[first + k])
+    for k in 0..group_size { @cursors[first + k] = cursors[k] }
+    for k in 0..group_size { @batch.readings[Int(resource)][first + k] = readings[k] }
   }
 
-  for group in 0..count.ceil_div(16) {
+  for group in 0..@groups() {
     var lanes = u64(others[group])
     while lanes != 0 {
-      line = group * 16 + masks.first_set_bit(lanes)
-      if line < count { @read_load(window, line, ending, resource) }
+      line = group * group_size + masks.first_set_bit(lanes)
+      if line < @batch.size { @read_load(window, line, ending, resource) }
       lanes = masks.clear_first_set_bit(lanes)
     }
   }
@@ -363,21 +414,26 @@ inline fn number(digits: u32) -> u32 {
 }
 
 inline fn Scanner.read_load(edit self, window: [u8], line: Size, ending: u8, resource: Resource) {
-  cell = @take_cell(window, line) else return
-  var at: Size = 0, reading: Reading = gap
-  if not rows.is_gap(cell) {
-    if not cell[0].is_digit() { return @refuse(line) }
-    reading = amounts.take_decimal(cell, edit at) else return @refuse(line)
-    if at < cell.size { return @refuse(line) }
+  var at: Size = @cursors[line], reading: Reading = gap
+  if window[at].is_digit() {
+    reading = amounts.take_decimal(window, edit at) else return @refuse(line)
+    @cursors[line] = i32(at)
+  } else {
+    cell = @take_cell(window, line) else return
+    if not rows.is_gap(cell) {
+      var taken: Size = 0
+      reading = amounts.take_decimal(cell, edit taken) else return @refuse(line)
+      if not cell[0].is_digit() or taken < cell.size { return @refuse(line) }
+    }
   }
 
-  @readings[Int(resource)][line] = reading
+  @batch.readings[Int(resource)][line] = reading
   @take_ending(window, line, ending)
 }
 
 // Returns the line's next cell without any quotes around it, or none if the line is refused.
 inline fn Scanner.take_cell(edit self, window: [u8], line: Size) -> [u8]? {
-  if @is_refused[line] { return none }
+  if @is_refused(line) { return none }
 
   quotes = Int(window[@cursors[line]] == '"')
   from = @cursors[line] + quotes
@@ -387,7 +443,7 @@ inline fn Scanner.take_cell(edit self, window: [u8], line: Size) -> [u8]? {
     return none
   }
 
-  @cursors[line] = u32(end + quotes)
+  @cursors[line] = i32(end + quotes)
   window[from..end]
 }
 
@@ -401,4 +457,12 @@ inline fn Scanner.take_ending(edit self, window: [u8], line: Size, ending: u8) {
   }
 }
 
-inline fn Scanner.refuse(edit self, line: Size) { @is_refused[line] = true }
+inline fn Scanner.groups(self) -> Int { (@batch.size + (group_size - 1)) / group_size }
+
+inline fn Scanner.refuse(edit self, line: Size) {
+  @refused[line / group_size] |= u16(1) << (line % group_size)
+}
+
+inline fn Scanner.is_refused(self, line: Size) -> Bool {
+  ((@refused[line / group_size] >> (line % group_size)) & 1) == 1
+}

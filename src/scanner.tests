@@ -1,17 +1,22 @@
 import random
+import ./catalog { Server }
 import ./history { Sample }
+import ./rows { Problem }
 
 const header = "time,server,cpu_cores,memory_gib,disk_mb_s"
 const long_name = "a-name-that-is-too-long-for-one-vector"
-const names: List<Text> = ["web", "web1", "web10", "web 1", "db", "caché", "a,b", long_name]
+const odd_names: List<Text> = ["web", "web1", "web10", "web 1", "db", "caché", "a,b", long_name]
+const all_names = odd_names + List.filled_by(40, n => "node{n}")
 
-fn listed() -> Roster { Roster.of(names.map(name => Server { name, current: 0 })) }
+fn listed() -> Roster {
+  Roster.of(all_names.map(name => Server { name, current: 0 }))
+}
 
 type Found {
   rows: List<(Int, Sample)> = [],
   unlisted: List<Text> = [],
   lines: Int = 0,
-  problem: Problem? = none,
+  problem: rows.Problem? = none,
 }
 
 fn read_plainly(text: [u8], layout: Layout) -> Found {
@@ -25,7 +30,7 @@ fn read_plainly(text: [u8], layout: Layout) -> Found {
       return Found { lines: found.lines, problem }
     }
 
-    match names.find(row.server) {
+    match all_names.find(row.server) {
       some(position) => found.rows.push((position, row.sample))
       none => found.unlisted.push_unique(row.server)
     }
@@ -35,13 +40,15 @@ fn read_plainly(text: [u8], layout: Layout) -> Found {
 }
 
 // The margin holds what looks like more lines, as it does when a buffer is used again.
-fn padded(text: [u8]) -> List<u8> { concat([text, "1,db,1,1,1\n".repeat(12)[..margin]]) }
+const filler_lines = "1,db,1,1,1\n".repeat(margin / 10)
+
+fn padded(text: [u8]) -> List<u8> { concat([text, filler_lines[..margin]]) }
 
 fn scan(text: [u8], layout: Layout) -> Found {
   roster = listed()
   var scanner = Scanner.new(roster), found = List<(Int, Sample)>()
-  scanner.each_row(padded(text), text.size, layout, roster, (server, at, readings) => {
-    found.push((server, Sample.of(at, readings)))
+  scanner.each_batch(padded(text), text.size, layout, roster, batch => {
+    batch.each_row(0, (server, at, readings) => found.push((server, Sample.of(at, readings))))
   }) catch problem {
     return Found { lines: scanner.lines, problem }
   }
@@ -57,8 +64,8 @@ fn is_read_quickly(line: Str) -> Bool {
   (layout, roster, text) = (Layout.of_header(header), listed(), "{line}\n".repeat(3))
   expect_plain_answer(text, layout)
   var scanner = Scanner.new(roster)
-  count = scanner.read_window(padded(text.bytes.first_items(window_bytes)), layout, roster)
-  count > 0 and not scanner.servers[..count].has(left_to_plain_reader)
+  scanner.read_window(padded(text)[..margin], min(text.size, window_bytes), layout, roster)
+  scanner.batch.size > 0 and every at in 0..scanner.batch.size { not scanner.is_refused(at) }
 }
 
 test "ordinary lines are read quickly" {
@@ -84,6 +91,36 @@ test "agrees with the plain reader after any small change to a line" {
   }
 }
 
+test "agrees with the plain reader after a small change to one line of a group" {
+  // The servers come as listed, and the third group has the change.
+  lines = List
+    .filled_by(56, at => "60,{all_names[at % all_names.size]},1.5,20.25,1000.125\n")
+    .map(line => line.replace("a,b", `"a,b"`))
+  changed = each(32, 41, 47)
+  (before, line, after) = (lines[..changed].join(""), lines[changed], lines[changed + 1..].join(""))
+  byte = each(",", "0", "\n", "\u{0}", "")
+  for at in 0..line.size {
+    expect_plain_answer(
+      concat([before, line[..at], byte, line[at + 1..], after]),
+      Layout.of_header(header),
+    )
+  }
+}
+
+test "a listed name is only matched as the plain reader would" {
+  name = each("a,b", " a", `"a"`, long_name)
+  servers =
+    List.filled_by(33, at => Server { name: if at == 20 { name } else { "n{at}" }, current: 0 })
+  (roster, layout) = (Roster.of(servers), Layout.of_header(header))
+  text = servers.map(server => "60,{server.name},1,1,1\n").join("")
+  var scanner = Scanner.new(roster), seen = List<Int>()
+  scanner.each_batch(padded(text), text.size, layout, roster, batch => {
+    batch.each_row(0, (server, _, _) => seen.push(server))
+  }) catch _ {}
+
+  expect seen.has(20) == (name == long_name)
+}
+
 test "agrees with the plain reader on any byte in a load" {
   layout = Layout.of_header(header)
   cell = each("1.5", "1234.567").bytes
@@ -106,7 +143,7 @@ test "agrees with the plain reader on any number" (whole: u32, fraction: List<u8
 fn any_cell(title: Str, edit rng: random.Rng) -> Text {
   choices: List<Text> = match title {
     "time" => ["6", "60", "600", "2026-03-01T14:05:00Z", "2026-03-01T14:05:00.000000001+01:00"]
-    "server" => names.map(name => if name == "a,b" { `"a,b"` } else { name }) + ["we", "x", "é"]
+    "server" => odd_names.map(name => if name == "a,b" { `"a,b"` } else { name }) + ["we", "x", "é"]
     "note" => ["", "x", "y".repeat(70), `"a, b"`]
     else => {
       whole = rng.below(10.pow(rng.between(1, 5)))

@@ -5,9 +5,10 @@
 // again if they were. Those are left to intake, and so is saying what's wrong with a file.
 import cores
 import io
+import ./names { Roster }
 import ./recorder { Method, Recorder, Stretch }
 import ./rows { Layout }
-import ./scanner { Roster, Scanner }
+import ./scanner { Scanner }
 
 pub data Tallied {
   segments: List<List<Stretch>>,  // each has a stretch for every listed server
@@ -165,7 +166,7 @@ fn record(
   edit reader: Scanner,
   edit recorder: Recorder,
 ) {
-  reader.each_row(text, size, layout, roster, (server, at, readings) => {
-    recorder.add(server, at, readings, method)
+  reader.each_batch(text, size, layout, roster, batch => {
+    batch.each_row(0, (server, at, readings) => recorder.add(server, at, readings, method))
   })
 }

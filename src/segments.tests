@@ -9,7 +9,7 @@ import ./ladder
 with Fs, Disk, FileInfo, FileControl = FakeDisk.new()
 
 const header = "time,server,cpu_cores,memory_gib,disk_mb_s\n"
-const names: List<Text> = ["web", "db", "cache"]
+const listed: List<Text> = ["web", "db", "cache"]
 
 fn usual_method(has_details: Bool = true) -> Method {
   capacities: List<Amount> = [2000, 5000, 8000]
@@ -20,7 +20,7 @@ fn usual_method(has_details: Bool = true) -> Method {
 fn tally_texts(texts: [Text], segments: Int, method: Method, piece_bytes: Int = 50) -> Tallied? {
   paths: List<Path> = List.filled_by(texts.size, at => "./{at}.csv")
   for at, text in texts { io.save(paths[at], text) }
-  roster = Roster.of(names.map(name => Server { name, current: 0 }))
+  roster = Roster.of(listed.map(name => Server { name, current: 0 }))
   tally(paths, roster, method, Sizes {
     most_segments: segments,
     least_segment_bytes: 1,
@@ -29,7 +29,7 @@ fn tally_texts(texts: [Text], segments: Int, method: Method, piece_bytes: Int = 
 }
 
 fn histories(tallied: Tallied?, method: Method) -> List<History?> {
-  List.filled_by(names.size, at => recorder.join((try tallied).segments, at, method.interval))
+  List.filled_by(listed.size, at => recorder.join((try tallied).segments, at, method.interval))
 }
 
 fn readings_of(texts: [Text], segments: Int) -> List<Int?> {
@@ -44,10 +44,10 @@ fn any_load(edit rng: random.Rng) -> i32 {
 
 test "matches plain loops wherever the files are cut" (seed: u32, steps: u8, has_details: Bool) {
   var rng = random.new(seed), texts: List<Text> = [header], seconds = 0
-  var samples = List.filled(names.size, List<Sample>())
+  var samples = List.filled(listed.size, List<Sample>())
   for _ in 0..steps {
     seconds += 3600 * rng.between(1, 9)
-    for server, name in names {
+    for server, name in listed {
       if rng.below(5) == 0 { continue }
       if rng.below(100) == 0 { texts.push(header) }
       loads = [any_load(edit rng), any_load(edit rng), any_load(edit rng)]
