@@ -1,11 +1,17 @@
 // One resource's tallies, while its readings are still arriving in order of time.
 import time
 import ./history { Excess, Interval, Series, WorstDay }
-import ./ladder { Ladder }
-import ./overload { Run, Tally }
+import ./overload { Run }
 
 // The times of the first and last readings, and how much time the readings vouch for.
 pub data Coverage { first: Moment, last: Moment, monitored: Duration }
+
+type Tally { overloaded: Int = 0, excess: Int = 0 }
+
+fn Tally.add(edit self, other: Tally) {
+  @overloaded += other.overloaded
+  @excess += other.excess
+}
 
 // A tally for each rung.
 type Day { date: time.Date, tallies: List<Tally> }
@@ -36,17 +42,25 @@ pub fn Draft.cover(edit self, later: Coverage, interval: Interval) {
   }
 }
 
-// The run's readings are all of one day.
-pub fn Draft.add_run(edit self, run: Run, date: time.Date, ladder: Ladder, has_details: Bool) {
+// The run's readings are all of one day. No more of that day follow, if `ends_day` is true.
+pub simd fn Draft.add_run(edit self, run: Run, date: time.Date, ends_day: Bool) {
   @series.readings += run.readings
   @series.peak = max(@series.peak, run.peak)
-  run.count_above(ladder.comfortable, edit @series.tight)
-  if has_details {
-    @open_day(date)
-    run.tally_above(ladder.capacities, edit @open_days[@open_days.size - 1].tallies)
+  add_each(edit @series.tight, run.tight, 0, (edit sum, more) => { sum += more })
+  if run.excesses.is_empty() {
+    add_each(edit @series.overloaded, run.overloaded, 0, (edit sum, more) => { sum += more })
+  } else if ends_day and @open_days.last() is some(open) and open.date != date {
+    add_day(edit @series, date, run.overloaded.size, rung => tally_on(run, rung))
   } else {
-    run.count_above(ladder.capacities, edit @series.overloaded)
+    @open_day(date)
+    edit tallies = @open_days[@open_days.size - 1].tallies
+    grow(edit tallies, run.overloaded.size, Tally {})
+    for rung in 0..run.overloaded.size { tallies[rung].add(tally_on(run, rung)) }
   }
+}
+
+inline fn tally_on(run: Run, rung: Size) -> Tally {
+  Tally { overloaded: run.overloaded[rung], excess: run.excesses[rung] }
 }
 
 pub fn Draft.ends_before(self, later: Draft) -> Bool {
@@ -69,9 +83,17 @@ pub fn Draft.append(edit self, later: Draft, interval: Interval) {
   }
 }
 
-inline fn add_each<T: Plain>(edit sums: List<T>, more: [T], zero: T, add: fn(edit T, T)) {
-  overload.grow(edit sums, more.size, zero)
+inline fn add_each<T: Plain, U: Plain>(edit sums: List<T>, more: [U], zero: T, add: fn(edit T, U)) {
+  grow(edit sums, more.size, zero)
   for rung, item in more { add(edit sums[rung], item) }
+}
+
+// There are lists like these for every server, so they get no spare room.
+inline fn grow<T: Plain>(edit list: List<T>, size: Size, item: T) {
+  if size > list.size {
+    list.reserve_exact(size - list.size)
+    list.grow_to(size, item)
+  }
 }
 
 // Makes this the latest of the open days.
@@ -85,11 +107,16 @@ fn Draft.open_day(edit self, date: time.Date) {
 }
 
 fn close_day(edit series: Series, day: Day) {
-  overload.grow(edit series.overloaded, day.tallies.size, 0)
-  overload.grow(edit series.excesses, day.tallies.size, no_excess)
-  for rung, tally in day.tallies {
+  add_day(edit series, day.date, day.tallies.size, rung => day.tallies[rung])
+}
+
+inline fn add_day(edit series: Series, date: time.Date, rungs: Size, tally_of: fn(Size) -> Tally) {
+  grow(edit series.overloaded, rungs, 0)
+  grow(edit series.excesses, rungs, no_excess)
+  for rung in 0..rungs {
+    tally = tally_of(rung)
     series.overloaded[rung] += tally.overloaded
-    worst_day = WorstDay { date: day.date, overloaded: tally.overloaded, excess: tally.excess }
+    worst_day = WorstDay { date, overloaded: tally.overloaded, excess: tally.excess }
     add_excess(edit series.excesses[rung], Excess { total: tally.excess, worst_day })
   }
 }

@@ -43,7 +43,8 @@ pub data WorstDay { date: time.Date, overloaded: Int, excess: Int }
 pub data Excess { total: Int, worst_day: WorstDay }
 
 // One resource's tallies, in which gaps count for nothing. The lists have an item for each rung of
-// the resource's ladder, but stop at the first rung that no reading was above.
+// the resource's ladder, but stop at the first rung that no reading was above. Without the
+// details, memory's are empty.
 pub data Series {
   readings: Int = 0,
   peak: Amount = 0,  // 0 if there are no readings

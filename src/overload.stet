@@ -1,98 +1,104 @@
 // The hot loops, which compare a run of readings with what each machine can carry.
 import cpu/simd512
 import ./amounts { Amount, Reading, gap, max_amount }
+import ./columns { Columns, Loads, lanes, run_size }
+import ./ladder { Ladder }
 
-// A day of five-minute samples, which is 18 of the widest vectors.
-pub const run_size = 288
+// How much to find out. Each level includes those before it.
+pub type Level = peak | counts | excesses
 
-pub type RunSize = Int where 0 <= it <= run_size
+// Sorting a run pays if more limits than this lie between its least load and its peak.
+const most_plain_limits = 20
 
-// Some readings of one resource. They lie side by side, and gaps fill up the last vector.
+// The tallies of one run. The lists have an item for each rung of the ladder, but stop at the first
+// rung that no reading was above.
 pub type Run {
-  loads: [Reading; run_size] = [gap; run_size],
-  size: RunSize = 0,
-  pub readonly readings: Int = 0,
+  pub readonly readings: i32 = 0,
   pub readonly peak: Amount = 0,
-  least: Amount = 0,
-  total: Int = 0,
+  pub readonly tight: List<i32> = [],       // readings above the comfortable load
+  pub readonly overloaded: List<i32> = [],  // readings above the capacity
+  pub readonly excesses: List<Int> = [],    // how far above it they were in all, in thousandths
+  sorted: Columns = Columns.new(),
 }
 
 pub fn Run.new() -> Run { Run {} }
 
-// Takes one column of some rows.
-pub simd fn Run.fill(edit self, rows: [[Reading; 3]], column: Int) {
-  require rows.size <= run_size, 0 <= column < 3
-
+// Replaces the tallies with those of these loads.
+pub simd fn Run.measure(edit self, loads: Loads, ladder: Ladder, level: Level) {
   simd512.enable()
-  @size = rows.size.round_up(16)
-  for at, row in rows { @loads[at] = row[column] }
-  @loads[rows.size..@size].fill(gap)
+  least = @survey(loads)
+  @tight.clear()
+  @overloaded.clear()
+  @excesses.clear()
+  if level is :peak { return }
 
-  var readings: i32 = 0, peak: Amount = 0, least: Amount = max_amount, low: i32 = 0, high: i32 = 0
-  for load in @loads[..@size] {
-    readings += if load > gap { 1 } else { 0 }
+  // Every reading is above the limits before `from`, and none is above those from `to` on.
+  (tight_from, tight_to) = rungs_between(ladder.comfortable, least, @peak)
+  (from, to) = rungs_between(ladder.capacities, least, @peak)
+  @tight.grow_to(tight_to, @readings)
+  @overloaded.grow_to(to, @readings)
+  if level is :excesses {
+    total = excess_above(loads, 0, @peak)
+    for capacity in ladder.capacities[..to] { @excesses.push(total - Int(@readings) * capacity) }
+  }
+
+  if (tight_to - tight_from) + (to - from) > most_plain_limits and @peak <= columns.max_peak {
+    @sorted.fill(loads)
+    @sorted.count_above(ladder.comfortable[tight_from..], edit @tight[tight_from..])
+    if level is :excesses {
+      @sorted.tally_above(
+        ladder.capacities[from..],
+        edit @overloaded[from..],
+        edit @excesses[from..],
+      )
+    } else {
+      @sorted.count_above(ladder.capacities[from..], edit @overloaded[from..])
+    }
+
+    return
+  }
+
+  for rung in tight_from..tight_to { @tight[rung] = count_above(loads, ladder.comfortable[rung]) }
+  for rung in from..to {
+    @overloaded[rung] = count_above(loads, ladder.capacities[rung])
+    if level is :excesses {
+      @excesses[rung] = excess_above(loads, ladder.capacities[rung], @peak)
+    }
+  }
+}
+
+// Finds the number of readings and their peak, and returns the least of them.
+inline fn Run.survey(edit self, loads: Loads) -> u32 {
+  var peak: Amount = 0, least: u32 = max_amount
+  for load in loads {
     peak = max(peak, load)
-    least = min(least, if load > gap { load } else { max_amount })
-    low += max(load, 0) & 0xffff
-    high += max(load, 0) >> 16
+    least = min(least, u32.wrap(load))  // A gap wraps round to the top.
   }
 
-  (@readings, @peak, @least, @total) = (readings, peak, least, Int(high) * 0x1_0000 + low)
+  (@readings, @peak) = (run_size - count_gaps(loads), peak)
+  least
 }
 
-// Returns how many of the rising limits have a reading above them.
-fn Run.reach(self, limits: [Amount]) -> Size { limits.partition_point(limit => limit < @peak) }
-
-// Adds the number of readings above each of the rising limits to its count.
-pub simd fn Run.count_above(self, limits: [Amount], edit counts: List<Int>) {
-  simd512.enable()
-  reach = @reach(limits)
-  grow(edit counts, reach, 0)
-  for rung in 0..reach {
-    limit = limits[rung]
-    counts[rung] += if limit < @least { @readings } else { count(@loads[..@size], limit) }
+inline fn count_gaps(loads: Loads) -> i32 {
+  var gaps: i32 = 0
+  for load in loads {
+    gaps += if load == gap { 1 } else { 0 }
   }
+
+  gaps
 }
 
-pub data Tally {
-  overloaded: Int = 0,  // readings above the capacity
-  excess: Int = 0,      // how far above the capacity they were in all, in thousandths
-}
-
-pub fn Tally.add(edit self, other: Tally) {
-  @overloaded += other.overloaded
-  @excess += other.excess
-}
-
-// Adds the readings above each of the rising capacities to its tally.
-pub simd fn Run.tally_above(self, capacities: [Amount], edit tallies: List<Tally>) {
-  simd512.enable()
-  reach = @reach(capacities)
-  grow(edit tallies, reach, Tally {})
-  for rung in 0..reach {
-    capacity = capacities[rung]
-    tallies[rung].add(
-      if capacity < @least {
-        Tally { overloaded: @readings, excess: @total - @readings * capacity }
-      } else {
-        tally(@loads[..@size], capacity)
-      }
-    )
+inline fn rungs_between(rising_limits: [Amount], least: u32, peak: Amount) -> (Size, Size) {
+  var from: i32 = 0, to: i32 = 0
+  for limit in rising_limits {
+    from += if limit < i32.wrap(least) { 1 } else { 0 }
+    to += if limit < peak { 1 } else { 0 }
   }
+
+  (min(from, to), to)
 }
 
-// There are lists like these for every server, so they get no spare room.
-pub inline fn grow<T: Plain>(edit list: List<T>, size: Size, item: T) {
-  from item
-
-  if size > list.size {
-    list.reserve_exact(size - list.size)
-    list.grow_to(size, item)
-  }
-}
-
-inline fn count(loads: [Reading], limit: Amount) -> i32 {
-  require loads.size <= run_size
+inline fn count_above(loads: Loads, limit: Amount) -> i32 {
   claim result == loads.count(load => load > limit)
 
   var above: i32 = 0
@@ -103,17 +109,20 @@ inline fn count(loads: [Reading], limit: Amount) -> i32 {
   above
 }
 
-// The excess is added up in two halves, so that every sum stays in 32-bit lanes.
-inline fn tally(loads: [Reading], capacity: Amount) -> Tally {
-  require loads.size <= run_size
-
-  var overloaded: i32 = 0, excess_low: i32 = 0, excess_high: i32 = 0
-  for load in loads {
-    overloaded += if load > capacity { 1 } else { 0 }
-    excess = max(load - capacity, 0)
-    excess_low += excess & 0xffff
-    excess_high += excess >> 16
+inline fn excess_above(loads: Loads, limit: Amount, peak: Amount) -> Int {
+  if peak <= columns.max_peak {
+    var sum: i32 = 0
+    for load in loads { sum +%= max(load, limit) }
+    return Int(sum) - Int(limit) * run_size
   }
 
-  Tally { overloaded, excess: Int(excess_high) * 0x1_0000 + excess_low }
+  // The excess is added up in two halves, so that every sum stays in 32-bit lanes.
+  var low: i32 = 0, high: i32 = 0
+  for load in loads {
+    excess = max(load - limit, 0)
+    low += excess & 0xffff
+    high += excess >> 16
+  }
+
+  Int(high) * 0x1_0000 + low
 }

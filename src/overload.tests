@@ -1,5 +1,7 @@
 import random
 
+type Tally { overloaded: Int = 0, excess: Int = 0 }
+
 fn plain_tally(loads: [Reading], capacity: Amount) -> Tally {
   var overloaded = 0, excess = 0
   for load in loads {
@@ -12,19 +14,25 @@ fn plain_tally(loads: [Reading], capacity: Amount) -> Tally {
   Tally { overloaded, excess }
 }
 
-// Checks that the counts agree with the tallies, and returns those, with one for every limit.
-fn tallies_of(loads: [Reading], rising_limits: [Amount]) -> List<Tally> {
-  var run = Run.new(), counts = List<Int>(), tallies = List<Tally>()
+// Checks that every count agrees with the tallies, and returns those, with one for every limit.
+fn tallies_of(loads: [Reading], rising_limits: List<Amount>) -> List<Tally> {
+  ladder = Ladder { capacities: rising_limits, comfortable: rising_limits, rungs: [] }
+  var run = Run.new(), tallies = List.filled(rising_limits.size, Tally {})
   for part in loads.chunks(run_size) {
-    run.fill(part.map(load => [max_amount, load, 0]), 1)
+    var filled: Loads = [gap; run_size]
+    filled[..part.size].copy_from(part)
+    run.measure(filled, ladder, :counts)
+    counts = copy run.overloaded
+    run.measure(filled, ladder, :excesses)
     expect run.readings == part.count(load => load != gap)
     expect run.peak == max(part.max() else 0, 0)
-    run.count_above(rising_limits, edit counts)
-    run.tally_above(rising_limits, edit tallies)
+    expect run.tight == counts and run.overloaded == counts and not counts.has(0)
+    for rung, count in counts {
+      tallies[rung].overloaded += count
+      tallies[rung].excess += run.excesses[rung]
+    }
   }
 
-  expect counts == tallies.map(tally => tally.overloaded)
-  tallies.grow_to(rising_limits.size, Tally {})
   tallies
 }
 
@@ -44,18 +52,19 @@ test "matches a plain loop" (loads: List<Reading>, limits: List<Amount>) {
 
 test "matches a plain loop at the ends of vectors and runs" {
   size = each(0, 1, 7, 8, 9, 15, 16, 17, run_size - 1, run_size, 2 * run_size + 1)
-  top = each(50, 5_000_000, max_amount)
+  top = each(50, columns.max_peak, max_amount)
   var rng = random.new(7)
   loads: List<Reading> = List.filled_by(size, _ => i32(rng.below(top + 2) - 1))
   expect_plain_answer(loads, List.filled_by(each(1, 3, 16, 70), _ => i32(rng.below(top + 1))))
 }
 
 test "the largest excesses don't overflow a lane" {
-  load: Amount = each(0xffff, max_amount)
+  load: Amount = each(0xffff, columns.max_peak, columns.max_peak + 1, max_amount)
   size = 2 * run_size + 5
   expect tallies_of(List.filled(size, load), [0])
     == [Tally { overloaded: size, excess: size * load }]
 
-  // With a load that isn't above the limit, every load has to be looked at.
-  expect_plain_answer(List.filled_by(size, at => if at % run_size == 0 { 0 } else { load }), [0])
+  // With a load that isn't above the limits, every load has to be looked at.
+  loads: List<Reading> = List.filled_by(size, at => if at % run_size == 0 { 0 } else { load })
+  expect_plain_answer(loads, List.filled_by(each(1, 30), limit => i32(limit)))
 }

@@ -38,6 +38,8 @@ fn series_of(in_order: [Sample], resource: Resource, method: Method) -> Series {
     previous = sample.at
   }
 
+  if resource is :memory and not method.has_details { return series }
+
   ladder = method.ladders[Int(resource)]
   series.tight = counts_above(days, ladder.comfortable)
   series.overloaded = counts_above(days, ladder.capacities)

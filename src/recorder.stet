@@ -3,13 +3,21 @@
 import hint
 import time
 import ./amounts { Reading, Resource, gap }
+import ./columns { Loads, run_size }
 import ./draft { Coverage, Draft }
 import ./history { History, Interval, Sample }
 import ./ladder { Ladders }
-import ./overload { Run, RunSize, run_size }
+import ./overload { Level, Run }
 
 // What to tally. Only the details show excesses and worst days.
 pub data Method { ladders: Ladders, interval: Interval, has_details: Bool }
+
+// The advised size holds all of the memory, so only the details show any memory above a limit.
+pub fn Method.level(self, resource: Resource) -> Level {
+  if @has_details { :excesses } else if resource is :memory { :peak } else { :counts }
+}
+
+type RunSize = Int where 0 <= it <= run_size
 
 // The little that a steady row touches. That's one with no gaps, which follows another with none
 // on the same day. Nearly all rows are steady.
@@ -73,6 +81,9 @@ pub inline fn Recorder.add(
     track.latest = at
     @rows[server * run_size + track.waiting] = readings
     track.waiting += 1
+
+    // The next few servers have about as many rows waiting.
+    @rows.prefetch((server + 8) * run_size + track.waiting + 2)
   } else {
     hint.cold_path()
     @add_unsteady(server, at, readings, method)
@@ -103,7 +114,7 @@ fn Recorder.add_unsteady(
       reading = max(reading, readings[column])
     }
   } else {
-    if waiting == run_size or latest < day { @tally_waiting(server, method) }
+    if waiting == run_size or latest < day { @tally_waiting(server, method, latest < day) }
     @rows[server * run_size + @tracks[server].waiting] = readings
     @tracks[server].waiting += 1
   }
@@ -132,14 +143,16 @@ fn Recorder.end_steady_rows(edit self, server: Size, interval: Interval) {
   (track.steady_until, track.steady_micros) = (dawn, 0)
 }
 
-fn Recorder.tally_waiting(edit self, server: Size, method: Method) {
+fn Recorder.tally_waiting(edit self, server: Size, method: Method, ends_day: Bool) {
   edit track = @tracks[server]
   if track.waiting == 0 { return }
 
   date = time.date(track.latest)
   for column, edit draft in @stretches[server].drafts {
-    @run.fill(@rows[server * run_size..][..track.waiting], column)
-    draft.add_run(@run, date, method.ladders[column], method.has_details)
+    var loads: Loads = [gap; run_size]
+    for at, row in @rows[server * run_size..][..track.waiting] { loads[at] = row[column] }
+    @run.measure(loads, method.ladders[column], method.level(Resource.all[column]))
+    draft.add_run(@run, date, ends_day)
   }
 
   track.waiting = 0
@@ -148,7 +161,7 @@ fn Recorder.tally_waiting(edit self, server: Size, method: Method) {
 pub fn Recorder.finish(take self, method: Method) -> List<Stretch> {
   for server in 0..@tracks.size {
     @end_steady_rows(server, method.interval)
-    @tally_waiting(server, method)
+    @tally_waiting(server, method, false)
   }
 
   @stretches
