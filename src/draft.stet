@@ -42,6 +42,13 @@ pub fn Draft.cover(edit self, later: Coverage, interval: Interval) {
   }
 }
 
+// A draft is only used once a day, so it has left the cache by then.
+pub inline fn Draft.prefetch(self) {
+  for rung in 0..@series.tight.size by 8 { @series.tight.prefetch(rung) }
+  for rung in 0..@series.overloaded.size by 8 { @series.overloaded.prefetch(rung) }
+  for rung in 0..@series.excesses.size by 2 { @series.excesses.prefetch(rung) }
+}
+
 // The run's readings are all of one day. No more of that day follow, if `ends_day` is true.
 pub simd fn Draft.add_run(edit self, run: Run, date: time.Date, ends_day: Bool) {
   @series.readings += run.readings

@@ -30,8 +30,8 @@ type Track {
 
 const dawn = Moment.checked_from_micros(-(1 << 59)) else panic("that's the earliest moment")
 
-// What one recorder saw of one server. The drafts are in the order of `Resource.all`.
-pub type Stretch {
+// What one recorder or grid saw of one server. The drafts are in the order of `Resource.all`.
+pub data Stretch {
   drafts: [Draft; 3] = [Draft.new(), Draft.new(), Draft.new()],
   is_in_order: Bool = true,  // if not, the drafts mean nothing
 }

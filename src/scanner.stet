@@ -25,15 +25,17 @@ type LineCount = Int where 0 <= it <= max_lines
 type Offset = i32 where 0 <= it <= window_bytes + 128
 
 // Stands in for a server's position, on a line that's blank or whose server isn't listed.
-const no_server = u32.max_value()
+pub const no_server = u32.max_value()
 
-// The rows of some lines, with an item for each line.
+// The rows of some lines, with an item for each line, and room to load a vector from the last.
 pub data Batch {
   size: LineCount = 0,
-  servers: [u32; max_lines] = [0; max_lines],
-  times: [Moment; max_lines] = [Moment.epoch(); max_lines],
-  readings: [[Reading; max_lines]; 3] = [[gap; max_lines]; 3],
+  servers: [u32; batch_room] = [0; batch_room],
+  times: [Moment; batch_room] = [Moment.epoch(); batch_room],
+  readings: [[Reading; batch_room]; 3] = [[gap; batch_room]; 3],
 }
+
+const batch_room = max_lines + group_size
 
 // Passes on the listed servers' rows, from the line `from` on.
 pub inline fn Batch.each_row(self, from: Size, add: fn(Size, Moment, [Reading; 3])) {

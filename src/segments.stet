@@ -5,10 +5,11 @@
 // again if they were. Those are left to intake, and so is saying what's wrong with a file.
 import cores
 import io
+import ./grid { Grid }
 import ./names { Roster }
 import ./recorder { Method, Recorder, Stretch }
 import ./rows { Layout }
-import ./scanner { Scanner }
+import ./scanner { Batch, Scanner }
 
 pub data Tallied {
   segments: List<List<Stretch>>,  // each has a stretch for every listed server
@@ -45,7 +46,7 @@ pub fn tally(paths: [Path], roster: Roster, method: Method, sizes: Sizes) -> Tal
   }
 
   var segments = List<List<Stretch>>()
-  for segment in take found { segments.push(segment.stretches) }
+  for segment in take found { segments.append(segment.stretches) }
   Tallied { segments, unlisted }
 }
 
@@ -103,7 +104,7 @@ fn cut(sources: [Source], sizes: Sizes) -> List<List<Part>> {
 }
 
 type Segment {
-  stretches: List<Stretch>,
+  stretches: List<List<Stretch>>,
   unlisted: List<(Size, Set<Text>)>,  // for each part, with its source's position
 }
 
@@ -114,7 +115,7 @@ fn tally_segment(
   method: Method,
   sizes: Sizes,
 ) -> Segment {
-  var recorder = Recorder.new(roster.size()), reader = Scanner.new(roster)
+  var tallier = Tallier { grid: Grid.new(roster.size()) }, reader = Scanner.new(roster)
   var buffer = List<u8>.filled(sizes.piece_bytes + scanner.margin, 0)
   var unlisted = List<(Size, Set<Text>)>()
   for part in parts {
@@ -126,15 +127,15 @@ fn tally_segment(
     end = next_line(file, source, part.to)
     while at < end {
       size = read_lines(file, at, end, edit buffer)
-      record(buffer, size, source.layout, roster, method, edit reader, edit recorder)
-      if recorder.out_of_order * 2 > roster.size() { fail Unsuitable {} }
+      reader.each_batch(buffer, size, source.layout, roster, batch => tallier.add(batch, method))
+      if tallier.out_of_order() * 2 > roster.size() { fail Unsuitable {} }
       at += size
     }
 
     unlisted.push((source.position, reader.take_unlisted()))
   }
 
-  Segment { stretches: recorder.finish(method), unlisted }
+  Segment { stretches: tallier.finish(method), unlisted }
 }
 
 // Returns the first offset from `at` on where a line starts, or else the source's size.
@@ -157,16 +158,29 @@ fn read_lines(file: io.File, at: Size, end: Size, edit buffer: List<u8>) -> Size
   }
 }
 
-fn record(
-  text: [u8],
-  size: Size,
-  layout: Layout,
-  roster: Roster,
-  method: Method,
-  edit reader: Scanner,
-  edit recorder: Recorder,
-) {
-  reader.each_batch(text, size, layout, roster, batch => {
-    batch.each_row(0, (server, at, readings) => recorder.add(server, at, readings, method))
-  })
+// A segment's rows go to a grid for as long as they suit one, and then to a recorder.
+type Tallier { grid: Grid?, recorder: Recorder? = none, finished: List<List<Stretch>> = [] }
+
+fn Tallier.add(edit self, batch: Batch, method: Method) {
+  var taken: Size = 0
+  if edit @grid is some(grid) {
+    taken = grid.add(batch, method)
+    if taken == batch.size { return }
+  }
+
+  if @grid.take() is some(grid) {
+    @finished.push(grid.finish(method))
+    @recorder = Recorder.new(@finished[0].size)
+  }
+
+  edit recorder = @recorder else panic("a recorder follows the grid")
+  batch.each_row(taken, (server, at, readings) => recorder.add(server, at, readings, method))
+}
+
+fn Tallier.out_of_order(self) -> Int { @recorder?.out_of_order else 0 }
+
+fn Tallier.finish(take self, method: Method) -> List<List<Stretch>> {
+  if @grid.take() is some(grid) { @finished.push(grid.finish(method)) }
+  if @recorder.take() is some(recorder) { @finished.push(recorder.finish(method)) }
+  @finished
 }

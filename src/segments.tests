@@ -47,13 +47,16 @@ test "matches plain loops wherever the files are cut" (seed: u32, steps: u8, has
   var samples = List.filled(listed.size, List<Sample>())
   for _ in 0..steps {
     seconds += 3600 * rng.between(1, 9)
+    if rng.below(30) == 0 { texts.push(header) }
     for server, name in listed {
       if rng.below(5) == 0 { continue }
-      if rng.below(100) == 0 { texts.push(header) }
       loads = [any_load(edit rng), any_load(edit rng), any_load(edit rng)]
       cells = loads.map(load => if load == gap { "" } else { "{load / 1000}" })
-      texts[texts.size - 1].add("{seconds},{name},{cells.join(",")}\n")
-      samples[server].push(Sample.of(Moment.from_seconds(seconds), [loads[0], loads[1], loads[2]]))
+
+      // Now and then a server's clock is ahead, so a recorder has to take over from the grid.
+      at = seconds + if rng.below(40) == 0 { 7 } else { 0 }
+      texts[texts.size - 1].add("{at},{name},{cells.join(",")}\n")
+      samples[server].push(Sample.of(Moment.from_seconds(at), [loads[0], loads[1], loads[2]]))
     }
   }
 
@@ -82,6 +85,11 @@ test "a server whose rows are out of order is left to intake" {
   expect readings_of([text], each(1..6)) == [2, none, 0]
 }
 
+test "so is one whose rows step back where the grid stops" {
+  text = "{header}2,db,1,1,1\n2,web,1,1,1\n1,db,1,1,1\n1,web,1,1,1\n"
+  expect readings_of([text], 1) == [none, none, 0]
+}
+
 test "a repeat is merged, or else its server is left to intake" {
   text = "{header}5,db,1,1,1\n5,db,2,1,1\n"
   expect readings_of([text], 1) == [0, 1, 0]
@@ -94,7 +102,7 @@ test "everything is left to intake if a file is bad, or is mostly out of order" 
     "time\n",
     "{header}bad\n",
     "{header}1,db,1,1,1\n2,db,1,x,1\n",
-    "{header}2,db,1,1,1\n2,web,1,1,1\n1,db,1,1,1\n1,web,1,1,1\n",
+    "{header}3,db,,,\n2,db,1,1,1\n2,web,1,1,1\n1,db,1,1,1\n1,web,1,1,1\n",
   )
   expect tally_texts([header, text], 1, usual_method()) is none
 }

@@ -1,0 +1,82 @@
+import random
+import ./amounts { Amount }
+import ./catalog { Machine }
+import ./history { Sample }
+import ./plain
+import ./ladder
+
+fn usual_method(has_details: Bool = true) -> Method {
+  capacities: List<Amount> = List.filled_by(30, n => i32(n * 30 + 1))
+  machines = capacities.map(n => Machine { name: "", cpu: n, memory: n, disk: n, price: 1 })
+  Method { ladders: ladder.for_each_resource(machines, 20), interval: 5m, has_details }
+}
+
+type Row { server: u32, sample: Sample }
+
+// Returns how many of the rows the grid took.
+fn add_rows(edit grid: Grid, rows: [Row], method: Method) -> Int {
+  var batch = Batch {}, taken = 0
+  for part in rows.chunks(100) {
+    batch.size = part.size
+    for line, row in part {
+      (batch.servers[line], batch.times[line]) = (row.server, row.sample.at)
+      for column, reading in row.sample.readings() { batch.readings[column][line] = reading }
+    }
+
+    lines = grid.add(batch, method)
+    taken += lines
+    if lines < part.size { break }
+  }
+
+  taken
+}
+
+fn any_row(edit rng: random.Rng, server: Int, at: Moment) -> Row {
+  var readings: [Reading; 3] = [gap; 3]
+  for edit reading in readings {
+    if rng.below(30) > 0 { reading = i32(rng.below(1000)) }
+  }
+
+  Row { server: u32(server), sample: Sample.of(at, readings) }
+}
+
+test "matches plain loops" (seed: u32, instants: u8, has_details: Bool) {
+  var rng = random.new(seed), rows = List<Row>(), at = Moment.epoch() - 1h
+  servers = rng.choice([1, 15, 16, 17, 35]) else panic("there are choices")
+  step = rng.choice([1s, 5m, 1h]) else panic("there are choices")
+  var order = List.filled_by(servers, server => server)
+  if rng.below(3) == 0 { rng.shuffle(edit order) }
+  for _ in 0..Int(instants) * 2 {
+    // An instant may be repeated, or followed by a silence.
+    at += step * if rng.below(30) == 0 { rng.below(2) * rng.below(400) } else { 1 }
+    for server in order {
+      if rng.below(20) > 0 { rows.push(any_row(edit rng, server, at)) }
+      if rng.below(50) == 0 {
+        rows.push(any_row(edit rng, scanner.no_server, Moment.epoch()))
+      }
+    }
+  }
+
+  method = usual_method(has_details)
+  var grid = Grid.new(servers)
+  expect add_rows(edit grid, rows, method) == rows.size
+  stretches = [grid.finish(method)]
+  for server in 0..servers {
+    samples = rows.filter(row => row.server == u32(server)).map(row => row.sample)
+    expect recorder.join(stretches, server, 5m) == plain.history_of(samples, method)
+  }
+}
+
+test "it stops at an instant that's out of order" {
+  var rng = random.new(1), grid = Grid.new(2)
+  rows = [(0, 5), (1, 5), (1, 7), (0, 6), (0, 8)].map(
+    ((server, second)) => any_row(edit rng, server, Moment.from_seconds(second))
+  )
+  expect add_rows(edit grid, rows, usual_method()) == 3
+}
+
+test "it soon stops if each server has its own instants" {
+  var rng = random.new(1), grid = Grid.new(50)
+  rows = List.filled_by(1000, n => any_row(edit rng, n % 50, Moment.from_seconds(n)))
+  expect add_rows(edit grid, rows, usual_method()) < 2 * lanes
+}
