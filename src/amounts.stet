@@ -19,10 +19,6 @@ pub const gap = -1
 
 pub type Thousandths = Decimal(3)
 
-pub fn text(thousandths: Int) -> Text {
-  Thousandths.units(thousandths).text().without_trailing_zeros().with_commas()
-}
-
 // Reads a number such as 12, 0.25 or 1.5e-05. Anything finer than a thousandth is rounded up, so a
 // load that's above a capacity is still above it afterward.
 pub fn parse(number: [u8]) -> Amount? {

@@ -1,6 +1,3 @@
-expect text(1_200_500) == "1,200.5"
-expect text(100_000) == "100"
-
 expect parse("12") == 12_000
 expect parse("0.25") == 250
 expect parse(".5") == 500

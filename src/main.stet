@@ -5,6 +5,7 @@ import parallel
 import system
 import ./advice { MinDays, Policy, Tolerance }
 import ./catalog
+import ./details { Sheet }
 import ./history { History, Interval }
 import ./intake { Recorded }
 import ./ladder { Headroom }
@@ -116,8 +117,18 @@ fn run(options: Options) {
 
   io.with_stdout(print => {
     print(report.summary(outcomes, machines, ladders))
-    if options.details {
-      for outcome in outcomes { print(report.details(outcome, machines, ladders)) }
+    if not options.details { return }
+
+    // A few servers' tables at a time are written on all cores, into buffers that are used again.
+    sheet = Sheet.of(machines, ladders)
+    var tables = List.filled(32, List<u8>())
+    for batch in outcomes.chunks(tables.size) {
+      tables[..batch.size].parallel_each((at, edit text) => {
+        text.clear()
+        sheet.write(batch[at], edit text)
+      })
+
+      for text in tables[..batch.size] { print(text) }
     }
   }) catch e {
     fail Failure.write_failed("the output is incomplete: {e.text()}")

@@ -1,5 +1,4 @@
 // Words the advice for a person to read.
-import printf
 import unicode
 import ./advice { Advice }
 import ./amounts { Resource }
@@ -7,10 +6,10 @@ import ./catalog { Machine, Money, Server }
 import ./history { History }
 import ./ladder { Ladders }
 
-pub data Outcome { server: Server, history: History, advice: Advice }
+pub data Outcome { server: read Server, history: read History, advice: Advice }
 
 // A server with no recommendation stays as it is.
-fn Outcome.size_after(self) -> Size {
+pub fn Outcome.size_after(self) -> Size {
   if @advice.verdict is :recommend(chosen) { chosen } else { @server.current }
 }
 
@@ -67,80 +66,10 @@ fn obstacle(advice: Advice, machines: [Machine]) -> Text? {
   "{machines[runner_up].name} lacks {shortfalls.join(", ")}"
 }
 
-// Shows one server's tallies for each size up to the dearer of its current and advised ones, or for
-// every size if nothing fits.
-pub fn details(outcome: Outcome, machines: [Machine], ladders: Ladders) -> Text {
-  var text = "\n{printf.replace_control_chars(outcome.server.name)}\n"
-  for resource in Resource.all {
-    series = outcome.history.series(resource)
-    text.add("  {resource.name}: {series.readings.with_noun("reading", "readings")}")
-    if series.readings > 0 {
-      text.add(
-        " over {days(series.monitored)} days, peak {amounts.text(series.peak)} {resource.unit}"
-      )
-    }
-
-    text.add("\n")
-  }
-
-  ceiling = max(machines[outcome.server.current].price, machines[outcome.size_after()].price)
-  var rows: List<List<Text>> = [
-    [
-      "SIZE", "PRICE", "RESOURCE", "CAPACITY", "ENOUGH", "TIGHT", "OVERLOADS", "EXCESS",
-      "WORST DAY",
-    ],
-  ]
-  for at in List.filled_by(machines.size, at => at).sorted_by(at => machines[at].price) {
-    if machines[at].price > ceiling and outcome.advice.verdict is not :nothing_fits { break }
-    for resource in Resource.all {
-      rows.push(detail_row(outcome, machines[at], at, resource, ladders))
-    }
-  }
-
-  aligned =
-    unicode.format_table(rows, [:left, :right, :left, :right, :left, :right, :right, :right])
-  for line in aligned.lines() { text.add("  {line}\n") }
-  text
-}
-
-fn detail_row(
-  outcome: Outcome,
-  machine: Machine,
-  at: Size,
-  resource: Resource,
-  ladders: Ladders,
-) -> List<Text> {
-  series = outcome.history.series(resource)
-  rung = ladders[Int(resource)].rungs[at]
-  excess = series.excesses.get(rung)
-  is_judged = outcome.advice.verdict is not :too_little_history(_)
-  [
-    machine.name,
-    money(machine.price),
-    resource.name,
-    amounts.text(machine.capacity(resource)),
-    if not is_judged {
-      "?"
-    } else if outcome.advice.trials[at].has_enough(resource) {
-      "yes"
-    } else {
-      "no"
-    },
-    series.tight_on(rung).with_commas(),
-    series.overloaded_on(rung).with_commas(),
-    amounts.text(excess?.total else 0),
-    match excess?.worst_day {
-      some(day) =>
-        "{day.date} ({day.overloaded.with_commas()} over, excess {amounts.text(day.excess)})"
-      none => "-"
-    },
-  ]
-}
-
-fn money(amount: Money) -> Text { amount.text().with_commas() }
+pub fn money(amount: Money) -> Text { amount.text().with_commas() }
 
 // It's rounded down, so that a history that's just too short doesn't look long enough.
-fn days(span: Duration) -> Text {
+pub fn days(span: Duration) -> Text {
   tenths = span.seconds() / 8640
   "{tenths / 10}.{tenths % 10}"
 }
