@@ -1,6 +1,7 @@
 // Writes each server's table of tallies. A fleet's tables run to tens of megabytes, so the cells
 // that all servers share are worded once, and those that a rung's sizes share once for each server.
 import printf
+import time
 import unicode
 import ./amounts { Resource }
 import ./catalog { Machine, Price }
@@ -143,11 +144,11 @@ fn write_tail(
   write_count_cell(series.tight_on(rung), widths.tight, edit out)
   write_count_cell(series.overloaded_on(rung), widths.overloads, edit out)
   write_amount_cell(excess?.total else 0, widths.excess, edit out)
-  day = excess?.worst_day else return out.extend("  -\n")
-  out.extend("  {day.date} (")
-  write_count(day.overloaded, edit out)
+  worst = excess?.worst_day else return out.extend("  -\n")
+  out.extend("  {time.Date.from_day_number(worst.day)} (")
+  write_count(worst.overloaded, edit out)
   out.extend(" over, excess ")
-  write_amount(day.excess, edit out)
+  write_amount(worst.excess, edit out)
   out.extend(")\n")
 }
 

@@ -70,8 +70,7 @@ fn detail_row(
     series.overloaded_on(rung).with_commas(),
     plain_amount(excess?.total else 0),
     match excess?.worst_day {
-      some(day) =>
-        "{day.date} ({day.overloaded.with_commas()} over, excess {plain_amount(day.excess)})"
+      some(day) => "{time.Date.from_day_number(day.day)} ({day.overloaded.with_commas()} over, excess {plain_amount(day.excess)})"
       none => "-"
     },
   ]

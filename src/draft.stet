@@ -14,7 +14,7 @@ fn Tally.add(edit self, other: Tally) {
 }
 
 // A tally for each rung.
-type Day { date: time.Date, tallies: List<Tally> }
+type Day { number: time.DayNumber, tallies: List<Tally> }
 
 pub type Draft {
   series: Series = Series {},
@@ -50,16 +50,16 @@ pub inline fn Draft.prefetch(self) {
 }
 
 // The run's readings are all of one day. No more of that day follow, if `ends_day` is true.
-pub simd fn Draft.add_run(edit self, run: Run, date: time.Date, ends_day: Bool) {
+pub simd fn Draft.add_run(edit self, run: Run, day: time.DayNumber, ends_day: Bool) {
   @series.readings += run.readings
   @series.peak = max(@series.peak, run.peak)
   add_each(edit @series.tight, run.tight, 0, (edit sum, more) => { sum += more })
   if run.excesses.is_empty() {
     add_each(edit @series.overloaded, run.overloaded, 0, (edit sum, more) => { sum += more })
-  } else if ends_day and @open_days.last() is some(open) and open.date != date {
-    add_day(edit @series, date, run.overloaded.size, rung => tally_on(run, rung))
+  } else if ends_day and @open_days.last() is some(open) and open.number != day {
+    add_day(edit @series, day, run.overloaded.size, rung => tally_on(run, rung))
   } else {
-    @open_day(date)
+    @open_day(day)
     edit tallies = @open_days[@open_days.size - 1].tallies
     grow(edit tallies, run.overloaded.size, Tally {})
     for rung in 0..run.overloaded.size { tallies[rung].add(tally_on(run, rung)) }
@@ -85,7 +85,7 @@ pub fn Draft.append(edit self, later: Draft, interval: Interval) {
   add_each(edit @series.overloaded, later.series.overloaded, 0, (edit sum, more) => { sum += more })
   add_each(edit @series.excesses, later.series.excesses, no_excess, add_excess)
   for day in later.open_days {
-    @open_day(day.date)
+    @open_day(day.number)
     add_each(edit @open_days[@open_days.size - 1].tallies, day.tallies, Tally {}, Tally.add)
   }
 }
@@ -104,41 +104,43 @@ inline fn grow<T: Plain>(edit list: List<T>, size: Size, item: T) {
 }
 
 // Makes this the latest of the open days.
-fn Draft.open_day(edit self, date: time.Date) {
-  if @open_days.last()?.date == date { return }
-  if @open_days.size < 2 { return @open_days.push(Day { date, tallies: [] }) }
+fn Draft.open_day(edit self, day: time.DayNumber) {
+  if @open_days.last()?.number == day { return }
+  if @open_days.size < 2 { return @open_days.push(Day { number: day, tallies: [] }) }
 
   close_day(edit @series, @open_days[1])
-  @open_days[1].date = date
+  @open_days[1].number = day
   @open_days[1].tallies.clear()
 }
 
 fn close_day(edit series: Series, day: Day) {
-  add_day(edit series, day.date, day.tallies.size, rung => day.tallies[rung])
+  add_day(edit series, day.number, day.tallies.size, rung => day.tallies[rung])
 }
 
-inline fn add_day(edit series: Series, date: time.Date, rungs: Size, tally_of: fn(Size) -> Tally) {
+inline fn add_day(
+  edit series: Series,
+  day: time.DayNumber,
+  rungs: Size,
+  tally_of: fn(Size) -> Tally,
+) {
   grow(edit series.overloaded, rungs, 0)
   grow(edit series.excesses, rungs, no_excess)
   for rung in 0..rungs {
     tally = tally_of(rung)
     series.overloaded[rung] += tally.overloaded
-    worst_day = WorstDay { date, overloaded: tally.overloaded, excess: tally.excess }
+    worst_day = WorstDay { day, overloaded: tally.overloaded, excess: tally.excess }
     add_excess(edit series.excesses[rung], Excess { total: tally.excess, worst_day })
   }
 }
 
-const no_excess = Excess {
-  total: 0,
-  worst_day: WorstDay { date: time.Date.from_day_number(0), overloaded: 0, excess: 0 },
-}
+const no_excess = Excess { total: 0, worst_day: WorstDay { day: 0, overloaded: 0, excess: 0 } }
 
 // The first day is closed last, so a tie has to be settled by the dates.
 inline fn add_excess(edit sum: Excess, more: Excess) {
   sum.total += more.total
-  (day, worst) = (more.worst_day, sum.worst_day)
-  if day.excess > worst.excess or (day.excess == worst.excess and day.date < worst.date) {
-    sum.worst_day = day
+  (other, worst) = (more.worst_day, sum.worst_day)
+  if other.excess > worst.excess or (other.excess == worst.excess and other.day < worst.day) {
+    sum.worst_day = other
   }
 }
 

@@ -63,28 +63,41 @@ inline fn Grid.add_instant(edit self, batch: Batch, from: Size) -> Size {
     // Servers that come as they're listed are stored a vector at a time.
     others = masks.bitmask_x16(k => batch.servers[line + k] != first +% u32(k))
       | masks.bitmask_x16(k => batch.times[line + k] != at)
-    count = i32(min(others.trailing_zeros(), batch.size - line))
-    if count == 1 {
+    if others == 0 and line + lanes <= batch.size {
+      store_vector(batch, line, lanes, edit cells[first..], width)
+      line += lanes
+    } else if (others & 2) == 0 {
+      count = min(others.trailing_zeros(), batch.size - line)
+      store_vector(batch, line, count, edit cells[first..], width)
+      line += count
+    } else {
       for column in 0..3 {
         edit cell = cells[column * width + first]
         cell = max(cell, batch.readings[column][line])
       }
-    } else {
-      for column in 0..3 {
-        edit row = cells[column * width + first..][..lanes]
-        var readings: [Reading; lanes] = [gap; lanes]
-        for k in 0..lanes { readings[k] = batch.readings[column][line + k] }
-        for k in 0..lanes {
-          row[k] = max(row[k], if i32(k) < count { readings[k] } else { gap })
-        }
-      }
-    }
 
-    line += count
+      line += 1
+    }
   }
 
   @rows += line - from
   line
+}
+
+inline fn store_vector(batch: Batch, line: Size, count: Int, edit cells: [Reading], width: Size) {
+  require 0 <= count <= lanes
+
+  for column in 0..3 {
+    edit row = cells[column * width..][..lanes]
+    var readings: [Reading; lanes] = [gap; lanes]
+    for k in 0..lanes { readings[k] = batch.readings[column][line + k] }
+    for k in 0..lanes {
+      row[k] = max(row[k], if i32(k) < i32(count) { readings[k] } else { gap })
+    }
+
+    // The next instant's cells have left the cache since yesterday.
+    cells.prefetch((3 + column) * width)
+  }
 }
 
 // Returns false if the instant is out of order, or if most of the cells so far have been empty.
@@ -104,7 +117,7 @@ fn Grid.start_instant(edit self, at: Moment, method: Method) -> Bool {
 
 simd fn Grid.tally(edit self, method: Method, ends_day: Bool) {
   simd512.enable()
-  date = time.date(@times.first() else return)
+  day = time.date(@times.first() else return).day_number()
   timeline = Timeline.of(@times, method.interval)
   blocks = @times.size.ceil_div(lanes)
   @cells.grow_to(blocks * lanes * 3 * @width, gap)
@@ -122,7 +135,7 @@ simd fn Grid.tally(edit self, method: Method, ends_day: Bool) {
         draft.prefetch()
         @run.measure(loads[lane], method.ladders[column], method.level(resource))
         timeline.cover(edit draft, loads[lane], @run.readings)
-        draft.add_run(@run, date, ends_day)
+        draft.add_run(@run, day, ends_day)
       }
     }
   }

@@ -36,7 +36,7 @@ pub fn Sample.set_load(edit self, resource: Resource, load: Amount) {
 // The longest time that one sample can vouch for.
 pub type Interval = Duration where 0s < it <= 24h, "has to be above 0 and at most 24h"
 
-pub data WorstDay { date: time.Date, overloaded: Int, excess: Int }
+pub data WorstDay { day: time.DayNumber, overloaded: Int, excess: Int }
 
 // How far above a capacity the readings were in all, in thousandths. The worst day has the greatest
 // excess, and is the earliest of those that tie.

@@ -61,7 +61,7 @@ fn excess_above(days: [Day], capacity: Amount) -> Excess? {
     excess = above.sum(load => Int(load - capacity))
     total += excess
     if excess > (worst_day?.excess else 0) {
-      worst_day = WorstDay { date: day.date, overloaded: above.size, excess }
+      worst_day = WorstDay { day: day.date.day_number(), overloaded: above.size, excess }
     }
   }
 

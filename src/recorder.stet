@@ -147,12 +147,12 @@ fn Recorder.tally_waiting(edit self, server: Size, method: Method, ends_day: Boo
   edit track = @tracks[server]
   if track.waiting == 0 { return }
 
-  date = time.date(track.latest)
+  day = time.date(track.latest).day_number()
   for column, edit draft in @stretches[server].drafts {
     var loads: Loads = [gap; run_size]
     for at, row in @rows[server * run_size..][..track.waiting] { loads[at] = row[column] }
     @run.measure(loads, method.ladders[column], method.level(Resource.all[column]))
-    draft.add_run(@run, date, ends_day)
+    draft.add_run(@run, day, ends_day)
   }
 
   track.waiting = 0

@@ -67,7 +67,8 @@ test "the worst day has the greatest excess, and the earliest wins a tie" {
     5m,
   )
   worst = history.cpu.excesses[0].worst_day
-  expect ("{worst.date}", worst.overloaded, worst.excess) == ("1970-01-01", 1, 50)
+  expect ("{time.Date.from_day_number(worst.day)}", worst.overloaded, worst.excess)
+    == ("1970-01-01", 1, 50)
 }
 
 // With few hours and few loads, generated samples often repeat a time, tie or touch a limit.
@@ -89,9 +90,7 @@ test "matches a plain model" (rows: List<(Hour, Tens?)>) {
 
     all_overloaded += overloaded
     total += excess
-    if excess > (worst?.excess else 0) {
-      worst = WorstDay { date: time.Date.from_day_number(day), overloaded, excess }
-    }
+    if excess > (worst?.excess else 0) { worst = WorstDay { day, overloaded, excess } }
   }
 
   samples = rows.map(((hour, tens)) => Sample {

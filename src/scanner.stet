@@ -18,6 +18,7 @@ const window_bytes = 1 << 14
 pub const margin = window_bytes + 256
 
 pub const group_size = 16
+const pair_size = 2 * group_size  // Two groups' loads are read together, to overlap their waits.
 const max_groups = 24
 const max_lines = max_groups * group_size
 
@@ -50,12 +51,20 @@ pub inline fn Batch.each_row(self, from: Size, add: fn(Size, Moment, [Reading; 3
   }
 }
 
+// The time that was parsed last.
+type KnownTime {
+  pattern: Pattern = [0; 32],
+  size: CellSize = unusable,
+  time: Moment = Moment.epoch(),
+}
+
 pub type Scanner {
   pub readonly lines: Int = 0,  // after a failure, the bad line is the last that this counts
   unlisted: Set<Text> = Set(),
   // Servers tend to come in the same order each time, so this has the one that last followed each.
   following: List<u32>,
   previous: u32 = 0,
+  latest: KnownTime = KnownTime {},
   batch: Batch = Batch {},
   starts: [Offset; max_lines + 65] = [0; max_lines + 65],
   cursors: [Offset; max_lines] = [0; max_lines],
@@ -139,13 +148,13 @@ fn Scanner.read_window(edit self, window: [u8], size: Size, layout: Layout, rost
   require window.size == margin, size <= window_bytes
 
   found = find_lines(window, size, edit @starts)
-  count = if found > group_size { found.round_down(group_size) } else { found }
+  count = if found > pair_size { found.round_down(pair_size) } else { found }
   @batch.size = count
   if count == 0 { return }
 
-  // The spare lanes of a short group read the first line again.
+  // The spare lanes of a short batch read the first line again.
   @cursors[..count].copy_from(@starts[..count])
-  @cursors[count..count.round_up(group_size)].fill(0)
+  @cursors[count..count.round_up(pair_size)].fill(0)
   @refused.fill(0)
 
   line_ending: u8 = if window[..@starts[1]].ends_with("\r\n") { '\r' } else { '\n' }
@@ -210,7 +219,8 @@ simd fn Scanner.read_times(edit self, window: [u8], ending: u8) {
   require window.size == margin
 
   simd512.enable()
-  var pattern: Pattern = [0; 32], size: CellSize = unusable, time = Moment.epoch()
+  var pattern = @latest.pattern, size = @latest.size, time = @latest.time
+  if pattern.get(size) != ending { size = unusable }
   for group in 0..@groups() {
     first = group * group_size
     var differences = [u8(0); 32]
@@ -239,6 +249,8 @@ simd fn Scanner.read_times(edit self, window: [u8], ending: u8) {
       @batch.times[line] = time
     }
   }
+
+  @latest = KnownTime { pattern, size, time }
 }
 
 simd fn Scanner.read_names(edit self, window: [u8], ending: u8, roster: Roster) {
@@ -341,38 +353,39 @@ fn Scanner.skip_cells(edit self, window: [u8], ending: u8) {
   }
 }
 
-// Reads a group's cells side by side, if they're blank, or have up to four digits and three decimal
-// places. Each lane holds four bytes of its cell, with the first one lowest.
+// Reads a pair of groups' cells side by side, if they're blank, or have up to four digits and three
+// decimal places. Each lane holds four bytes of its cell, with the first one lowest.
 simd fn Scanner.read_loads(edit self, window: [u8], ending: u8, resource: Resource) {
   require window.size == margin
 
   simd512.enable()
   simd.enable_gathers()
-  var others = [u16(0); max_groups], has_thousands = false
-  for group in 0..@groups() {
-    first = group * group_size
-    var cursors: [Offset; group_size] = [0; group_size], points = [i32(0); group_size]
-    var heads = [u32(0); group_size], whole_bits = [u32(0); group_size]
-    var after_whole = [u32(0); group_size], after_point = [u32(0); group_size]
-    for k in 0..group_size { cursors[k] = @cursors[first + k] }
-    for k in 0..group_size { heads[k] = window.load_le32(cursors[k]) ^ zeros }
-    for k in 0..group_size {
+  pairs = (@groups() + 1) / 2
+  var others = [u32(0); max_groups / 2], has_thousands = false
+  for pair in 0..pairs {
+    first = pair * pair_size
+    var cursors: [Offset; pair_size] = [0; pair_size], points = [i32(0); pair_size]
+    var heads = [u32(0); pair_size], whole_bits = [u32(0); pair_size]
+    var after_whole = [u32(0); pair_size], after_point = [u32(0); pair_size]
+    for k in 0..pair_size { cursors[k] = @cursors[first + k] }
+    for k in 0..pair_size { heads[k] = window.load_le32(cursors[k]) ^ zeros }
+    for k in 0..pair_size {
       whole_bits[k] = digit_bits(heads[k])
       points[k] = cursors[k] + i32(whole_bits[k] / 8)
     }
 
-    for k in 0..group_size { after_point[k] = window[1..].load_le32(points[k]) ^ zeros }
+    for k in 0..pair_size { after_point[k] = window[1..].load_le32(points[k]) ^ zeros }
 
     // Only four digits leave the point out of the head. Sticking to one way saves mispredictions.
-    has_thousands = has_thousands or masks.bitmask_x16(k => whole_bits[k] == 32) != 0
+    has_thousands = has_thousands or masks.bitmask_x32(k => whole_bits[k] == 32) != 0
     if has_thousands {
-      for k in 0..group_size { after_whole[k] = window.load_le32(points[k]) ^ zeros }
+      for k in 0..pair_size { after_whole[k] = window.load_le32(points[k]) ^ zeros }
     } else {
-      for k in 0..group_size { after_whole[k] = heads[k] >> (whole_bits[k] & 31) }
+      for k in 0..pair_size { after_whole[k] = heads[k] >> (whole_bits[k] & 31) }
     }
 
-    var readings: [Reading; group_size] = [0; group_size]
-    for k in 0..group_size {
+    var readings: [Reading; pair_size] = [0; pair_size]
+    for k in 0..pair_size {
       is_blank = whole_bits[k] == 0
       has_point = (if is_blank { 0 } else { after_whole[k] & 0xff }) == ('.' ^ '0')
       tail = if has_point { after_point[k] } else { after_whole[k] }
@@ -387,15 +400,15 @@ simd fn Scanner.read_loads(edit self, window: [u8], ending: u8, resource: Resour
       cursors[k] = if is_ended and end <= window_bytes { end } else { cursors[k] }
     }
 
-    others[group] = masks.bitmask_x16(k => cursors[k] == @cursors[first + k])
-    for k in 0..group_size { @cursors[first + k] = cursors[k] }
-    for k in 0..group_size { @batch.readings[Int(resource)][first + k] = readings[k] }
+    others[pair] = masks.bitmask_x32(k => cursors[k] == @cursors[first + k])
+    for k in 0..pair_size { @cursors[first + k] = cursors[k] }
+    for k in 0..pair_size { @batch.readings[Int(resource)][first + k] = readings[k] }
   }
 
-  for group in 0..@groups() {
-    var lanes = u64(others[group])
+  for pair in 0..pairs {
+    var lanes = u64(others[pair])
     while lanes != 0 {
-      line = group * group_size + masks.first_set_bit(lanes)
+      line = pair * pair_size + masks.first_set_bit(lanes)
       if line < @batch.size { @read_load(window, line, ending, resource) }
       lanes = masks.clear_first_set_bit(lanes)
     }

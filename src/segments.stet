@@ -20,7 +20,7 @@ pub data Tallied {
 pub data Sizes {
   most_segments: Int where it > 0,
   least_segment_bytes: Int where it > 0,
-  piece_bytes: Int where it > 0 = 1 << 17,  // how much is read at once, which stays in the cache
+  piece_bytes: Int where it > 0 = 1 << 18,  // how much is read at once, which stays in the cache
 }
 
 // A segment takes some kilobytes of memory for each server, so it should have more input than that.
