@@ -21,6 +21,8 @@ pub type Draft {
   coverage: Coverage? = none,
   // The first and the latest day, which aren't in `series` yet, since they may get more readings.
   open_days: List<Day> = [],
+  // The latest day that went straight into `series`, and so can't take more readings.
+  closed_day: time.DayNumber? = none,
 }
 
 pub fn Draft.new() -> Draft { Draft {} }
@@ -49,7 +51,7 @@ pub inline fn Draft.prefetch(self) {
   for rung in 0..@series.excesses.size by 2 { @series.excesses.prefetch(rung) }
 }
 
-// The run's readings are all of one day. No more of that day follow, if `ends_day` is true.
+// The run's readings are all of one day. No more of it are expected, if `ends_day` is true.
 pub simd fn Draft.add_run(edit self, run: Run, day: time.DayNumber, ends_day: Bool) {
   @series.readings += run.readings
   @series.peak = max(@series.peak, run.peak)
@@ -58,6 +60,7 @@ pub simd fn Draft.add_run(edit self, run: Run, day: time.DayNumber, ends_day: Bo
     add_each(edit @series.overloaded, run.overloaded, 0, (edit sum, more) => { sum += more })
   } else if ends_day and @open_days.last() is some(open) and open.number != day {
     add_day(edit @series, day, run.overloaded.size, rung => tally_on(run, rung))
+    @closed_day = day
   } else {
     @open_day(day)
     edit tallies = @open_days[@open_days.size - 1].tallies
@@ -70,15 +73,17 @@ inline fn tally_on(run: Run, rung: Size) -> Tally {
   Tally { overloaded: run.overloaded[rung], excess: run.excesses[rung] }
 }
 
+// A grid closes a day when any server has passed it, so another's rows may still be to come.
 pub fn Draft.ends_before(self, later: Draft) -> Bool {
   (some(earlier), some(next)) = (@coverage, later.coverage) else return true
-  earlier.last < next.first
+  earlier.last < next.first and @closed_day != time.date(next.first).day_number()
 }
 
 pub fn Draft.append(edit self, later: Draft, interval: Interval) {
   require @ends_before(later)
 
   @cover(later.coverage else return, interval)
+  @closed_day = later.closed_day else @closed_day
   @series.readings += later.series.readings
   @series.peak = max(@series.peak, later.series.peak)
   add_each(edit @series.tight, later.series.tight, 0, (edit sum, more) => { sum += more })

@@ -65,6 +65,27 @@ test "matches plain loops wherever the files are cut" (seed: u32, steps: u8, has
   expect histories(tallied, method) == samples.map(rows => some(plain.history_of(rows, method)))
 }
 
+test "a history is right or is left to intake, however clocks drift" (seed: u32, steps: u8) {
+  var rng = random.new(seed), text: Text = header, clocks = List.filled(listed.size, 0)
+  var samples = List.filled(listed.size, List<Sample>())
+
+  // The clocks agree for a while, so that the grid gets to close some days.
+  in_step = rng.below(30)
+  for step in 0..steps {
+    server = rng.below(listed.size)
+    since = if step < in_step { clocks.max() else 0 } else { clocks[server] }
+    clocks[server] = since + 21_600 * if rng.below(200) == 0 { -1 } else { rng.below(3) }
+    (at, load) = (clocks[server] + 10_000_000, i32(rng.below(4) * 3000))
+    text.add("{at},{listed[server]},{load / 1000},1,\n")
+    samples[server].push(Sample.of(Moment.from_seconds(at), [load, 1000, gap]))
+  }
+
+  method = usual_method()
+  for server, history in histories(tally_texts([text], rng.between(1, 5), method), method) {
+    expect history is none or history == plain.history_of(samples[server], method)
+  }
+}
+
 test "every row is read once, whichever byte a cut falls on" {
   text = "\u{feff}{header}\r\n1,db,1,1,1\r\n\n2,web,1,1,1\n3,db,1,1,1"
   expect readings_of([header, text, header.trim()], each(1..45)) == [1, 2, 0]
@@ -88,6 +109,14 @@ test "a server whose rows are out of order is left to intake" {
 test "so is one whose rows step back where the grid stops" {
   text = "{header}2,db,1,1,1\n2,web,1,1,1\n1,db,1,1,1\n1,web,1,1,1\n"
   expect readings_of([text], 1) == [none, none, 0]
+}
+
+test "a day isn't split by a row that comes after the grid has closed that day" {
+  rows = "0,db,9,1,1\n86400,db,9,1,1\n172800,web,1,1,1\n86700,db,9,1,1\n"
+  method = usual_method()
+  db = histories(tally_texts([header + rows], each(1..5), method), method)[1]
+  samples = [0, 86_400, 86_700].map(at => Sample.of(Moment.from_seconds(at), [9000, 1000, 1000]))
+  expect db is none or db == plain.history_of(samples, method)
 }
 
 test "a repeat is merged, or else its server is left to intake" {
