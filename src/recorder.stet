@@ -1,6 +1,5 @@
 // Tallies servers' rows as they arrive. It holds at most one run of rows for each server, so each
 // one's rows have to come in order of time.
-import hint
 import time
 import ./amounts { Reading, Resource, gap }
 import ./columns { Loads, run_size }
@@ -85,7 +84,6 @@ pub inline fn Recorder.add(
     // The next few servers have about as many rows waiting.
     @rows.prefetch((server + 8) * run_size + track.waiting + 2)
   } else {
-    hint.cold_path()
     @add_unsteady(server, at, readings, method)
   }
 }
@@ -97,7 +95,6 @@ fn Recorder.add_unsteady(
   readings: [Reading; 3],
   method: Method,
 ) {
-  hint.no_inline()
   @end_steady_rows(server, method.interval)
   (latest, waiting) = (@tracks[server].latest, @tracks[server].waiting)
   if not @stretches[server].is_in_order { return }

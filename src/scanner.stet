@@ -2,7 +2,6 @@
 // can take a group of lines side by side. It only takes lines that are as plain as nearly every
 // export's are: in ASCII, with no exponents, and no commas or quotes inside a cell. For any other
 // line, `Layout.read_row` decides.
-import hint
 import masks
 import cpu/simd
 import cpu/simd512
@@ -189,7 +188,6 @@ simd fn find_lines(window: [u8], size: Size, edit starts: [Offset; max_lines + 6
     }
 
     if endings != 0 {
-      hint.cold_path()
       for k in 2..found {
         starts[count + k + 1] = i32(at + 1 + endings.trailing_zeros())
         endings = masks.clear_first_set_bit(endings)
