@@ -67,6 +67,7 @@ pub simd fn Columns.fill(edit self, loads: Loads) {
     }
   }
 
+  // No total can overflow, given `max_peak`.
   var items = [[i32(max_amount); lanes]; 32]
   for k in 0..lanes { items[totals + 6][k] = 0 }
   for triple in reverse 0..6 {

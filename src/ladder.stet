@@ -12,6 +12,16 @@ pub data Ladder {
 }
 
 pub fn Ladder.of(machines: [Machine], resource: Resource, headroom: Headroom) -> Ladder {
+  claim result.rungs.size == machines.size and result.comfortable.size == result.capacities.size
+  claim every at, machine in machines {
+    result.rungs[at] < result.capacities.size
+      and result.capacities[result.rungs[at]] == machine.capacity(resource)
+  }
+
+  claim every rung, capacity in result.capacities {
+    result.comfortable[rung] == comfortable_load(capacity, headroom)
+  }
+
   var capacities = machines.map(machine => machine.capacity(resource)).sorted()
   capacities.dedup()
   rungs: List<Size> =

@@ -68,7 +68,10 @@ pub simd fn Run.measure(edit self, loads: Loads, ladder: Ladder, level: Level) {
 }
 
 // Finds the number of readings and their peak, and returns the least of them.
-inline fn Run.survey(edit self, loads: Loads) -> u32 {
+inline fn Run.survey(edit self, loads: Loads) -> Amount {
+  claim every load in loads { load == gap or result <= load <= @peak }
+  claim @readings == run_size - loads.count(load => load == gap)
+
   var peak: Amount = 0, least: u32 = max_amount
   for load in loads {
     peak = max(peak, load)
@@ -76,10 +79,12 @@ inline fn Run.survey(edit self, loads: Loads) -> u32 {
   }
 
   (@readings, @peak) = (run_size - count_gaps(loads), peak)
-  least
+  i32(least)
 }
 
 inline fn count_gaps(loads: Loads) -> i32 {
+  claim result == loads.count(load => load == gap)
+
   var gaps: i32 = 0
   for load in loads {
     gaps += if load == gap { 1 } else { 0 }
@@ -88,10 +93,12 @@ inline fn count_gaps(loads: Loads) -> i32 {
   gaps
 }
 
-inline fn rungs_between(rising_limits: [Amount], least: u32, peak: Amount) -> (Size, Size) {
+// Counting with vectors is faster than a binary search. With no readings, `least` is above the
+// peak.
+inline fn rungs_between(rising_limits: [Amount], least: Amount, peak: Amount) -> (Size, Size) {
   var from: i32 = 0, to: i32 = 0
   for limit in rising_limits {
-    from += if limit < i32.wrap(least) { 1 } else { 0 }
+    from += if limit < least { 1 } else { 0 }
     to += if limit < peak { 1 } else { 0 }
   }
 
@@ -109,16 +116,34 @@ inline fn count_above(loads: Loads, limit: Amount) -> i32 {
   above
 }
 
+// No load is above the peak, and nor is the limit.
 inline fn excess_above(loads: Loads, limit: Amount, peak: Amount) -> Int {
+  claim if limit <= peak and every load in loads { load <= peak } {
+    result == loads.sum(load => if load > limit { load - limit } else { 0 })
+  }
+
   if peak <= columns.max_peak {
+    // This can't overflow, and a guard would take as long as the sum.
     var sum: i32 = 0
-    for load in loads { sum +%= max(load, limit) }
+    for at, load in loads {
+      invariant if limit <= peak and every each in loads { each <= peak } {
+        0 <= sum <= at * columns.max_peak
+          and sum - at * limit
+            == loads[..at].sum(each => if each > limit { each - limit } else { 0 })
+      }
+
+      sum +%= max(load, limit)
+    }
+
     return Int(sum) - Int(limit) * run_size
   }
 
-  // The excess is added up in two halves, so that every sum stays in 32-bit lanes.
   var low: i32 = 0, high: i32 = 0
-  for load in loads {
+  for at, load in loads {
+    // The excess is added up in two halves, so that every sum stays in 32-bit lanes.
+    invariant high * 0x1_0000 + low
+      == loads[..at].sum(each => if each > limit { each - limit } else { 0 })
+
     excess = max(load - limit, 0)
     low += excess & 0xffff
     high += excess >> 16
