@@ -45,20 +45,30 @@ cell or `NaN` is a gap. Input that can't be read stops the run with exit code 2,
 In the details, OVERLOADS counts the readings above the size's capacity, without headroom. EXCESS adds
 up how far above it they were, in the resource's unit. WORST DAY is the UTC day with the most excess.
 
-Six months of five-minute samples for 500 servers (26 million rows, 1.3 GB) take about 2 seconds on
-four cores, with 300 sizes. It keeps about 25 bytes a row in memory.
+## Speed
+Six months of five-minute samples for 1,000 servers (52 million rows, 2.8 GB) take about 0.5 seconds
+and 27 MB on four cores with AVX-512, with 300 sizes. With `--details` they take 0.7 seconds and
+59 MB. Memory grows with the servers and the cores, and not with the rows. `bench/fleet.py` writes
+such a fleet.
+
+That's for files in which each server's rows are in order of time, though the files may be named in
+any order. If a server's rows aren't, the files are read again, and its samples are kept in memory, at
+about 25 bytes a row. If any samples come from standard input or a pipe, all of them are kept.
 
 ## What's proved, and what's tested
-These are proved, from the samples and lists as they were read to the choice of a size:
-- A recommended size holds every recorded use of memory, plus the headroom.
-- The SIMD counts and excess equal a plain loop's over a server's readings, for every size, and no day
-  has more excess than the worst day.
+These are proved, from a server's tallies to the choice of a size:
+- A recommended size holds the peak use of memory that was found, plus the headroom.
 - No size with enough of all three resources is cheaper than the recommended one. "No size fits" is
   only said when none has enough.
-- A resource has no more readings than were recorded, and at most one interval of history for each.
-  A server is left unchanged if any resource has too little history.
+- A server is left unchanged if the history that was found for any resource is too short.
 
-These are only tested, mostly against plain versions: reading the files, merging repeated samples,
-sorting readings into days, the exact length of a history, breaking ties, naming the resource that
-prevents going smaller, the savings, and the printed report. Overflow and indexes that aren't proved
-safe are checked at run time.
+Making those tallies is only tested, against plain loops, apart from these proved pieces:
+- Each size is matched with its own capacity, and with the highest load that leaves it the headroom.
+- The SIMD loops that compare up to 288 readings with one limit give a plain loop's count and excess.
+
+So it's only tested that the peak is the highest recorded use, that gaps add no readings or history,
+and that the overloads, excess and worst day that are shown equal a plain loop's. That includes the
+SIMD search that takes over when many limits lie among the readings. Also only tested are reading the
+files, merging repeated samples, breaking ties, naming the resource that prevents going smaller, the
+savings, and the printed report. Overflow and indexes that aren't proved safe are checked at run time,
+apart from the sums in that search, which is only used on loads too small to overflow them.
