@@ -1,6 +1,6 @@
 import random
 import system { FakeDisk }
-import ./amounts { Amount, gap }
+import ./amounts { Amount, Reading, gap }
 import ./catalog { Machine, Server }
 import ./history { History, Sample }
 import ./plain
@@ -17,10 +17,16 @@ fn usual_method(has_details: Bool = true) -> Method {
   Method { ladders: ladder.for_each_resource(machines, 20), interval: 2h, has_details }
 }
 
-fn tally_texts(texts: [Text], segments: Int, method: Method, piece_bytes: Int = 50) -> Tallied? {
+fn tally_texts(
+  texts: [Text],
+  segments: Int,
+  method: Method,
+  piece_bytes: Int = 50,
+  servers: [Text] = listed,
+) -> Tallied? {
   paths: List<Path> = List.filled_by(texts.size, at => "./{at}.csv")
   for at, text in texts { io.save(paths[at], text) }
-  roster = Roster.of(listed.map(name => Server { name, current: 0 }))
+  roster = Roster.of(servers.map(name => Server { name, current: 0 }))
   tally(paths, roster, method, Sizes {
     most_segments: segments,
     least_segment_bytes: 1,
@@ -63,6 +69,77 @@ test "matches plain loops wherever the files are cut" (seed: u32, steps: u8, has
   method = usual_method(has_details)
   tallied = tally_texts(texts, rng.between(1, 9), method, rng.between(1, 900))
   expect histories(tallied, method) == samples.map(rows => some(plain.history_of(rows, method)))
+}
+
+// More than 16 servers fill whole vectors, and more than 20 limits among a run's readings have its
+// columns sorted. The cuts fall inside instants and days. From the instant `drift` on, one server's
+// clock is ahead, so a recorder takes over.
+fn expect_plain_fleet(
+  seed: Int,
+  servers: Size,
+  instants: Size,
+  step: Duration,
+  segments: Int,
+  drift: Int,
+) {
+  var rng = random.new(seed), text: Text = header, at = Moment.epoch() + 24h - step * 9
+  var samples = List.filled(servers, List<Sample>())
+  fleet: List<Text> = List.filled_by(servers, server => "s{server}")
+  for instant in 0..instants {
+    at += step
+    for server, name in fleet {
+      if rng.below(40) == 0 { continue }
+      var loads: [Reading; 3] = [gap; 3]
+      for edit load in loads {
+        if rng.below(30) > 0 { load = i32(rng.below(99) * 1000) }
+      }
+
+      cells = loads.map(load => if load == gap { "" } else { "{load / 1000}" })
+      sample = Sample.of(at + if server == 1 and instant >= drift { 7s } else { 0s }, loads)
+      text.add("{sample.at.seconds()},{name},{cells.join(",")}\n")
+      samples[server].push(sample)
+    }
+  }
+
+  capacities: List<Amount> = List.filled_by(35, n => i32(n * 3000 + 1000))
+  machines = capacities.map(n => Machine { name: "", cpu: n, memory: n, disk: n, price: 1 })
+  ladders = ladder.for_each_resource(machines, 20)
+  for has_details in [false, true] {
+    method = Method { ladders, interval: 5m, has_details }
+    tallied = tally_texts([text], segments, method, 4096, fleet) else panic("the rows are in order")
+    expect instants == 0 or tallied.segments.size >= segments
+    for server, rows in samples {
+      expect recorder.join(tallied.segments, server, 5m) == plain.history_of(rows, method)
+    }
+  }
+}
+
+type FleetSize = Int where 15 <= it <= 35
+type Instants = Int where 0 <= it <= 40
+type Segments = Int where 1 <= it <= 5
+
+test "matches plain loops on a wide fleet and a long price list" (
+  seed: u32,
+  servers: FleetSize,
+  instants: Instants,
+  segments: Segments,
+  is_sparse: Bool,
+  drift: Instants?,
+) {
+  set_time_limit(120s)
+  expect_plain_fleet(
+    seed,
+    servers,
+    instants,
+    if is_sparse { 3h } else { 1m },
+    segments,
+    drift else instants,
+  )
+}
+
+test "matches plain loops when a wide fleet's day takes several runs" {
+  set_time_limit(120s)
+  expect_plain_fleet(1, 17, 620, 1m, each(1, 2), drift: 500)
 }
 
 test "a history is right or is left to intake, however clocks drift" (seed: u32, steps: u8) {
