@@ -9,7 +9,7 @@ pub data Ladder {
   capacities: List<Amount>,   // the highest load that each rung can carry
   comfortable: List<Amount>,  // the highest load that leaves it the requested headroom
   rungs: List<Size>,          // the rung of each size in the price list
-}
+} where comfortable.size == capacities.size and capacities.is_sorted() and comfortable.is_sorted()
 
 pub fn Ladder.of(machines: [Machine], resource: Resource, headroom: Headroom) -> Ladder {
   claim result.rungs.size == machines.size and result.comfortable.size == result.capacities.size
@@ -26,6 +26,8 @@ pub fn Ladder.of(machines: [Machine], resource: Resource, headroom: Headroom) ->
   capacities.dedup()
   rungs: List<Size> =
     machines.map(machine => capacities.partition_point(it => it < machine.capacity(resource)))
+
+  // allow(slow-guard): a run only makes three ladders.
   Ladder { capacities, comfortable: capacities.map(it => comfortable_load(it, headroom)), rungs }
 }
 

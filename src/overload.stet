@@ -1,8 +1,11 @@
 // The hot loops, which compare a run of readings with what each machine can carry.
+part proofs/overload
+
 import cpu/simd512
 import ./amounts { Amount, Reading, gap, max_amount }
 import ./columns { Columns, Loads, lanes, run_size }
 import ./ladder { Ladder }
+import ./model { is_peak, total, without_gaps }
 
 // How much to find out. Each level includes those before it.
 pub type Level = peak | counts | excesses
@@ -23,10 +26,44 @@ pub type Run {
 
 pub fn Run.new() -> Run { Run {} }
 
+// These are what plain loops would find. There are no gaps among the loads.
+pub spec fn Run.is_tally_of(self, loads: [Int], ladder: Ladder, level: Level) -> Bool {
+  @readings == loads.size
+    and is_peak(@peak, loads)
+    and (if level is :peak {
+      @tight.is_empty() and @overloaded.is_empty()
+    } else {
+      are_counts(@tight, loads, ladder.comfortable)
+        and are_counts(@overloaded, loads, ladder.capacities)
+    })
+    and if level is :excesses {
+      @excesses.size == @overloaded.size <= ladder.capacities.size
+        and every rung, excess in @excesses {
+          excess == total(loads, :excess(ladder.capacities[rung]))
+        }
+    } else {
+      @excesses.is_empty()
+    }
+}
+
+// The list stops at the first limit that no load is above.
+pub spec fn are_counts(counts: [Int], loads: [Int], limits: [Amount]) -> Bool {
+  counts.size <= limits.size and every rung, limit in limits {
+    if rung < counts.size {
+      0 < counts[rung] == total(loads, :count(limit))
+    } else {
+      total(loads, :count(limit)) == 0
+    }
+  }
+}
+
 // Replaces the tallies with those of these loads.
 pub simd fn Run.measure(edit self, loads: Loads, ladder: Ladder, level: Level) {
+  claim @is_tally_of(without_gaps(loads), ladder, level)
+
   simd512.enable()
   least = @survey(loads)
+  spec readings = without_gaps(loads)
   @tight.clear()
   @overloaded.clear()
   @excesses.clear()
@@ -35,11 +72,22 @@ pub simd fn Run.measure(edit self, loads: Loads, ladder: Ladder, level: Level) {
   // Every reading is above the limits before `from`, and none is above those from `to` on.
   (tight_from, tight_to) = rungs_between(ladder.comfortable, least, @peak)
   (from, to) = rungs_between(ladder.capacities, least, @peak)
+  proof shortcuts_hold(readings, least, @peak, ladder.comfortable, tight_from, tight_to)
+  proof shortcuts_hold(readings, least, @peak, ladder.capacities, from, to)
   @tight.grow_to(tight_to, @readings)
   @overloaded.grow_to(to, @readings)
   if level is :excesses {
-    total = excess_above(loads, 0, @peak)
-    for capacity in ladder.capacities[..to] { @excesses.push(total - Int(@readings) * capacity) }
+    sum = excess_above(loads, 0, @peak)
+    for rung, capacity in ladder.capacities[..to] {
+      invariant @excesses.size == rung
+      invariant every at in 0..rung { @excesses[at] == sum - @readings * ladder.capacities[at] }
+
+      @excesses.push(sum - Int(@readings) * capacity)
+    }
+
+    prove every rung in 0..from {
+      @excesses[rung] == total(readings, :excess(ladder.capacities[rung]))
+    }
   }
 
   if (tight_to - tight_from) + (to - from) > most_plain_limits and @peak <= columns.max_peak {
@@ -55,11 +103,40 @@ pub simd fn Run.measure(edit self, loads: Loads, ladder: Ladder, level: Level) {
       @sorted.count_above(ladder.capacities[from..], edit @overloaded[from..])
     }
 
+    prove every rung in 0..tight_to {
+      @tight[rung] == total(readings, :count(ladder.comfortable[rung]))
+    }
+
+    prove every rung in 0..to {
+      @overloaded[rung] == total(readings, :count(ladder.capacities[rung]))
+    }
+
+    prove every rung, excess in @excesses {
+      excess == total(readings, :excess(ladder.capacities[rung]))
+    }
+
     return
   }
 
-  for rung in tight_from..tight_to { @tight[rung] = count_above(loads, ladder.comfortable[rung]) }
+  for rung in tight_from..tight_to {
+    invariant every at in 0..rung {
+      @tight[at] == total(readings, :count(ladder.comfortable[at]))
+    }
+
+    @tight[rung] = count_above(loads, ladder.comfortable[rung])
+  }
+
   for rung in from..to {
+    invariant every at in 0..rung {
+      @overloaded[at] == total(readings, :count(ladder.capacities[at]))
+    }
+
+    invariant if level is :excesses {
+      every at in 0..rung {
+        @excesses[at] == total(readings, :excess(ladder.capacities[at]))
+      }
+    }
+
     @overloaded[rung] = count_above(loads, ladder.capacities[rung])
     if level is :excesses {
       @excesses[rung] = excess_above(loads, ladder.capacities[rung], @peak)
@@ -70,7 +147,8 @@ pub simd fn Run.measure(edit self, loads: Loads, ladder: Ladder, level: Level) {
 // Finds the number of readings and their peak, and returns the least of them.
 inline fn Run.survey(edit self, loads: Loads) -> Amount {
   claim every load in loads { load == gap or result <= load <= @peak }
-  claim @readings == run_size - loads.count(load => load == gap)
+  claim every load in without_gaps(loads) { result <= load }
+  claim @readings == without_gaps(loads).size and is_peak(@peak, without_gaps(loads))
 
   var peak: Amount = 0, least: u32 = max_amount
   for load in loads {
@@ -96,8 +174,15 @@ inline fn count_gaps(loads: Loads) -> i32 {
 // Counting with vectors is faster than a binary search. With no readings, `least` is above the
 // peak.
 inline fn rungs_between(rising_limits: [Amount], least: Amount, peak: Amount) -> (Size, Size) {
+  proved require rising_limits.is_sorted()
+  claim are_between(rising_limits, least, peak, result.0, result.1)
+
   var from: i32 = 0, to: i32 = 0
-  for limit in rising_limits {
+  for at, limit in rising_limits {
+    invariant 0 <= from <= at
+      and every rung in 0..at { (rising_limits[rung] < least) == (rung < from) }
+    invariant 0 <= to <= at and every rung in 0..at { (rising_limits[rung] < peak) == (rung < to) }
+
     from += if limit < least { 1 } else { 0 }
     to += if limit < peak { 1 } else { 0 }
   }
@@ -106,7 +191,7 @@ inline fn rungs_between(rising_limits: [Amount], least: Amount, peak: Amount) ->
 }
 
 inline fn count_above(loads: Loads, limit: Amount) -> i32 {
-  claim result == loads.count(load => load > limit)
+  claim result == total(loads, :count(limit))
 
   var above: i32 = 0
   for load in loads {
@@ -119,7 +204,7 @@ inline fn count_above(loads: Loads, limit: Amount) -> i32 {
 // No load is above the peak, and nor is the limit.
 inline fn excess_above(loads: Loads, limit: Amount, peak: Amount) -> Int {
   claim if limit <= peak and every load in loads { load <= peak } {
-    result == loads.sum(load => if load > limit { load - limit } else { 0 })
+    result == total(loads, :excess(limit))
   }
 
   if peak <= columns.max_peak {
