@@ -1,8 +1,10 @@
 // Tries one server's history on every size in the price list, and chooses among them.
 import ./amounts { Resource }
 import ./catalog { Machine, Price }
-import ./history { History, Interval, Sample, Series }
+import ./history { History, Sample, Series }
 import ./ladder { Headroom, Ladders }
+import ./model { is_true_to }
+import ./recorder { Method }
 
 pub type Percent = Decimal(2)
 pub type Tolerance = Percent where 0 <= it <= 100, "has to be from 0 to 100"
@@ -88,15 +90,14 @@ pub fn advise(
 pub proof fn memory_always_fits(
   samples: List<Sample>,
   history: History,
-  interval: Interval,
   machines: [Machine],
-  ladders: Ladders,
+  method: Method,
   current: Size,
   policy: Policy,
 ) {
   require current < machines.size
-  require history.memory.is_true_to(samples, :memory, interval)
-  claim if advise(history, machines, ladders, current, policy) returns advice
+  require is_true_to(history, samples, method)
+  claim if advise(history, machines, method.ladders, current, policy) returns advice
       and advice.verdict is :recommend(chosen) {
     every sample in samples {
       if sample.memory is some(used) {
@@ -104,26 +105,29 @@ pub proof fn memory_always_fits(
       }
     }
   }
+
+  model.gaps_count_for_nothing(history, samples, method, :memory)
 }
 
 // However far apart its samples are, a server stays as it is if too few of them have a resource.
 pub proof fn gaps_are_not_history(
   samples: List<Sample>,
   history: History,
-  interval: Interval,
   resource: Resource,
   machines: [Machine],
-  ladders: Ladders,
+  method: Method,
   current: Size,
   policy: Policy,
 ) {
   require current < machines.size
-  require samples.count(sample => sample.load(resource) is not none) * interval.micros()
+  require samples.count(sample => sample.load(resource) is not none) * method.interval.micros()
     < (24h * policy.min_days).micros()
-  require history.series(resource).is_true_to(samples, resource, interval)
-  claim if advise(history, machines, ladders, current, policy) returns advice {
+  require is_true_to(history, samples, method)
+  claim if advise(history, machines, method.ladders, current, policy) returns advice {
     advice.verdict is :too_little_history(_)
   }
+
+  model.gaps_count_for_nothing(history, samples, method, resource)
 }
 
 spec fn is_cheapest_fit(chosen: Size, machines: [Machine], trials: [Trial]) -> Bool {

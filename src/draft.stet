@@ -1,6 +1,6 @@
 // One resource's tallies, while its readings are still arriving in order of time.
 import time
-import ./history { Excess, Interval, Series, WorstDay }
+import ./history { Excess, Interval, Series, WorstDay, day_of }
 import ./overload { Run }
 
 // The times of the first and last readings, and how much time the readings vouch for.
@@ -76,7 +76,7 @@ inline fn tally_on(run: Run, rung: Size) -> Tally {
 // A grid closes a day when any server has passed it, so another's rows may still be to come.
 pub fn Draft.ends_before(self, later: Draft) -> Bool {
   (some(earlier), some(next)) = (@coverage, later.coverage) else return true
-  earlier.last < next.first and @closed_day != time.date(next.first).day_number()
+  earlier.last < next.first and @closed_day != day_of(next.first)
 }
 
 pub fn Draft.append(edit self, later: Draft, interval: Interval) {

@@ -2,12 +2,11 @@
 // order. That's the usual case, and it's faster than a recorder's way, since an instant's rows are
 // stored side by side, and its time is only looked at once.
 import masks
-import time
 import cpu/simd512
 import ./amounts { Reading, Resource, gap }
 import ./columns { Loads, lanes, run_size }
 import ./draft { Coverage, Draft }
-import ./history { Interval }
+import ./history { Interval, day_of }
 import ./overload { Run }
 import ./recorder { Method, Stretch }
 import ./scanner { Batch }
@@ -105,7 +104,7 @@ fn Grid.start_instant(edit self, at: Moment, method: Method) -> Bool {
   if (@instants - lanes) * @stretches.size > 4 * @rows { return false }
   if @times.last() is some(latest) {
     if at < latest { return false }
-    ends_day = latest < at.round_down(24h)
+    ends_day = day_of(latest) < day_of(at)
     if ends_day or @times.size == run_size { @tally(method, ends_day) }
   }
 
@@ -117,7 +116,7 @@ fn Grid.start_instant(edit self, at: Moment, method: Method) -> Bool {
 
 simd fn Grid.tally(edit self, method: Method, ends_day: Bool) {
   simd512.enable()
-  day = time.date(@times.first() else return).day_number()
+  day = day_of(@times.first() else return)
   timeline = Timeline.of(@times, method.interval)
   blocks = @times.size.ceil_div(lanes)
   @cells.grow_to(blocks * lanes * 3 * @width, gap)

@@ -33,6 +33,13 @@ pub fn Sample.set_load(edit self, resource: Resource, load: Amount) {
   }
 }
 
+// The day in UTC. A time outside the calendar counts as its first or last day.
+pub inline fn day_of(at: Moment) -> time.DayNumber {
+  claim result == time.date(at).day_number()
+
+  at.micros().floor_div(24h.micros()).clamp(-719_528, 2_932_896)
+}
+
 // The longest time that one sample can vouch for.
 pub type Interval = Duration where 0s < it <= 24h, "has to be above 0 and at most 24h"
 
@@ -57,20 +64,6 @@ pub data Series {
 pub fn Series.tight_on(self, rung: Size) -> Int { @tight.get(rung) else 0 }
 
 pub fn Series.overloaded_on(self, rung: Size) -> Int { @overloaded.get(rung) else 0 }
-
-// The peak is at least every recorded load, and only a recorded load can add a reading or history.
-pub spec fn Series.is_true_to(
-  self,
-  samples: [Sample],
-  resource: Resource,
-  interval: Interval,
-) -> Bool {
-  every sample in samples {
-    if sample.load(resource) is some(load) { load <= @peak }
-  }
-    and 0 <= @readings <= samples.count(sample => sample.load(resource) is not none)
-    and @monitored.micros() <= @readings * interval.micros()
-}
 
 pub data History { cpu: Series, memory: Series, disk: Series }
 

@@ -1,5 +1,90 @@
-// What the tallies mean, as plain loops over all of a server's readings. Only claims use this.
-import ./amounts { gap }
+// What a history has to say, as plain loops over all of a server's samples. Only claims use this.
+part proofs/model
+
+import time
+import ./amounts { Amount, Reading, Resource, gap }
+import ./history { Excess, History, Interval, Sample, Series }
+import ./ladder { Ladder }
+import ./overload { Level }
+import ./recorder { Method }
+
+// Every figure in the history is what plain loops would find in these samples, in any order.
+pub spec fn is_true_to(history: History, samples: [Sample], method: Method) -> Bool {
+  every resource: Resource {
+    describes(
+      history.series(resource),
+      readings_of(points_of(samples, resource)),
+      plan_for(method, resource),
+    )
+  }
+}
+
+// What a method tallies of one resource.
+pub spec data Plan { ladder: Ladder, level: Level, interval: Interval }
+
+pub spec fn plan_for(method: Method, resource: Resource) -> Plan {
+  Plan {
+    ladder: method.ladders[Int(resource)],
+    level: method.level(resource),
+    interval: method.interval,
+  }
+}
+
+pub spec fn describes(series: Series, readings: [Point], plan: Plan) -> Bool {
+  loads = loads_of(readings)
+  series.readings == readings.size
+    and is_peak(series.peak, loads)
+    and series.monitored.micros() == min(covered(readings, plan.interval), longest_duration)
+    and (plan.level is :peak or are_counts(series.tight, loads, plan.ladder.comfortable))
+    and (plan.level is :peak or are_counts(series.overloaded, loads, plan.ladder.capacities))
+    and (plan.level is not :excesses
+      or are_excesses(series.excesses, readings, plan.ladder.capacities))
+}
+
+const longest_duration = 1 << 60  // in microseconds, which is 36,000 years
+
+// One resource's load at an instant, or a gap.
+pub spec data Point { at: Moment, load: Reading }
+
+pub spec fn points_of(samples: [Sample], resource: Resource) -> [Point] {
+  samples.map(sample => Point { at: sample.at, load: sample.load(resource) else gap })
+}
+
+pub spec fn loads_of(points: [Point]) -> [Int] { points.map(point => Int(point.load)) }
+
+// There's one reading for each instant that has a load, and they're in order of time.
+pub spec fn readings_of(points: [Point]) -> [Point] {
+  last = points.last() else return []
+  others = readings_of(points[..points.size - 1])
+  if last.load == gap { return others }
+
+  others.filter(other => other.at < last.at)
+    + [Point { at: last.at, load: highest(points, last.at) }]
+    + others.filter(other => other.at > last.at)
+}
+
+// The highest load at an instant, or a gap if it has none.
+pub spec fn highest(points: [Point], at: Moment) -> Reading {
+  claim every point in points { point.at != at or point.load <= result }
+  claim result == gap or any point in points { point.at == at and point.load == result }
+
+  last = points.last() else return gap
+  max(highest(points[..points.size - 1], at), if last.at == at { last.load } else { gap })
+}
+
+// The microseconds that the readings vouch for. That's one interval each, less any overlap.
+pub spec fn covered(readings: [Point], interval: Interval) -> Int {
+  if readings.size < 2 { return readings.size * interval.micros() }
+
+  (before, last) = (readings[readings.size - 2], readings[readings.size - 1])
+  covered(readings[..readings.size - 1], interval)
+    + min(last.at.micros() - before.at.micros(), interval.micros())
+}
+
+// The peak of no loads is 0.
+pub spec fn is_peak(peak: Int, loads: [Int]) -> Bool {
+  every load in loads { load <= peak } and (peak == 0 or loads.has(peak))
+}
 
 // What to add up over some loads: how many are above a limit, or how far above it they are in all.
 pub spec type Measure = count(Int) | excess(Int)
@@ -17,16 +102,80 @@ pub spec fn total(loads: [Int], measure: Measure) -> Int {
   loads.sum(load => worth(load, measure))
 }
 
-pub spec fn without_gaps(loads: [Int]) -> [Int] { loads.filter(load => load != gap) }
+pub spec fn total_on(day: Int, readings: [Point], measure: Measure) -> Int {
+  claim result >= 0
 
-pub proof fn gaps_add_nothing(loads: [Int], measure: Measure) {
-  require worth(gap, measure) == 0
-
-  about total(without_gaps(loads), measure)
-  claim total(without_gaps(loads), measure) == total(loads, measure)
+  readings.sum(reading => if history.day_of(reading.at) == day {
+    worth(reading.load, measure)
+  } else {
+    0
+  })
 }
 
-// The peak of no loads is 0.
-pub spec fn is_peak(peak: Int, loads: [Int]) -> Bool {
-  every load in loads { load <= peak } and (peak == 0 or loads.has(peak))
+// The list stops at the first limit that no load is above.
+pub spec fn are_counts(counts: [Int], loads: [Int], limits: [Amount]) -> Bool {
+  counts.size <= limits.size and every rung, limit in limits {
+    if rung < counts.size {
+      0 < counts[rung] == total(loads, :count(limit))
+    } else {
+      total(loads, :count(limit)) == 0
+    }
+  }
+}
+
+// So does this one.
+pub spec fn are_excesses(excesses: [Excess], readings: [Point], capacities: [Amount]) -> Bool {
+  excesses.size <= capacities.size and every rung, capacity in capacities {
+    if rung < excesses.size {
+      is_excess(excesses[rung], readings, capacity)
+    } else {
+      total(loads_of(readings), :count(capacity)) == 0
+    }
+  }
+}
+
+// No day has more excess than the worst, and no earlier day has as much.
+pub spec fn is_excess(excess: Excess, readings: [Point], capacity: Amount) -> Bool {
+  worst = excess.worst_day
+  excess.total == total(loads_of(readings), :excess(capacity))
+    and worst.overloaded == total_on(worst.day, readings, :count(capacity))
+    and 0 < worst.excess == total_on(worst.day, readings, :excess(capacity))
+    and every day: time.DayNumber {
+      other = total_on(day, readings, :excess(capacity))
+      other < worst.excess or (other == worst.excess and day >= worst.day)
+    }
+}
+
+// The harm that a history mustn't do: it never hides a recorded load, and only a recorded load can
+// add a reading or history.
+pub proof fn gaps_count_for_nothing(
+  history: History,
+  samples: [Sample],
+  method: Method,
+  resource: Resource,
+) {
+  require is_true_to(history, samples, method)
+
+  spec series = history.series(resource)
+  claim every sample in samples {
+    if sample.load(resource) is some(load) { load <= series.peak }
+  }
+
+  claim series.peak == 0 or any sample in samples { sample.load(resource) == series.peak }
+  claim series.readings <= samples.count(sample => sample.load(resource) is not none)
+  claim series.monitored.micros() <= series.readings * method.interval.micros()
+
+  points = points_of(samples, resource)
+  readings = readings_of(points)
+  prove describes(series, readings, plan_for(method, resource))
+  readings_merge(points)
+  peak_is_kept(readings, points, series.peak)
+  prove every at in 0..samples.size {
+    loads_of(points)[at] == (samples[at].load(resource) else gap)
+  }
+
+  readings_are_recorded(points)
+  prove points.count(point => point.load != gap)
+    == samples.count(sample => sample.load(resource) is not none)
+  covers_an_interval_each(readings, method.interval)
 }

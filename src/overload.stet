@@ -5,7 +5,7 @@ import cpu/simd512
 import ./amounts { Amount, Reading, gap, max_amount }
 import ./columns { Columns, Loads, lanes, run_size }
 import ./ladder { Ladder }
-import ./model { is_peak, total, without_gaps }
+import ./model { are_counts, is_peak, total, without_gaps }
 
 // How much to find out. Each level includes those before it.
 pub type Level = peak | counts | excesses
@@ -44,17 +44,6 @@ pub spec fn Run.is_tally_of(self, loads: [Int], ladder: Ladder, level: Level) ->
     } else {
       @excesses.is_empty()
     }
-}
-
-// The list stops at the first limit that no load is above.
-pub spec fn are_counts(counts: [Int], loads: [Int], limits: [Amount]) -> Bool {
-  counts.size <= limits.size and every rung, limit in limits {
-    if rung < counts.size {
-      0 < counts[rung] == total(loads, :count(limit))
-    } else {
-      total(loads, :count(limit)) == 0
-    }
-  }
 }
 
 // Replaces the tallies with those of these loads.

@@ -1,11 +1,11 @@
 // Tallies servers' rows as they arrive. It holds at most one run of rows for each server, so each
 // one's rows have to come in order of time.
-import time
 import ./amounts { Reading, Resource, gap }
 import ./columns { Loads, run_size }
 import ./draft { Coverage, Draft }
-import ./history { History, Interval, Sample }
+import ./history { History, Interval, Sample, day_of }
 import ./ladder { Ladders }
+import ./model { is_true_to }
 import ./overload { Level, Run }
 
 // What to tally. Only the details show excesses and worst days.
@@ -104,14 +104,14 @@ fn Recorder.add_unsteady(
     return
   }
 
-  day = at.round_down(24h)
   if waiting > 0 and at == latest {
     // Exports often overlap. Counting a repeat would let idle readings dilute the busy ones.
     for column, edit reading in @rows[server * run_size + waiting - 1] {
       reading = max(reading, readings[column])
     }
   } else {
-    if waiting == run_size or latest < day { @tally_waiting(server, method, latest < day) }
+    ends_day = day_of(latest) < day_of(at)
+    if waiting == run_size or ends_day { @tally_waiting(server, method, ends_day) }
     @rows[server * run_size + @tracks[server].waiting] = readings
     @tracks[server].waiting += 1
   }
@@ -123,7 +123,9 @@ fn Recorder.add_unsteady(
   }
 
   @tracks[server].latest = at
-  if readings.all(reading => reading != gap) { @tracks[server].steady_until = day + 24h }
+  if readings.all(reading => reading != gap) {
+    @tracks[server].steady_until = at.round_down(24h) + 24h
+  }
 }
 
 // Passes on the time that the steady rows vouch for.
@@ -144,7 +146,7 @@ fn Recorder.tally_waiting(edit self, server: Size, method: Method, ends_day: Boo
   edit track = @tracks[server]
   if track.waiting == 0 { return }
 
-  day = time.date(track.latest).day_number()
+  day = day_of(track.latest)
   for column, edit draft in @stretches[server].drafts {
     var loads: Loads = [gap; run_size]
     for at, row in @rows[server * run_size..][..track.waiting] { loads[at] = row[column] }
@@ -166,9 +168,7 @@ pub fn Recorder.finish(take self, method: Method) -> List<Stretch> {
 
 // Tallies one server's samples, which may be in any order.
 pub fn history_of(take samples: List<Sample>, method: Method) -> History {
-  tested claim result.cpu.is_true_to(old samples, :cpu, method.interval)
-  tested claim result.memory.is_true_to(old samples, :memory, method.interval)
-  tested claim result.disk.is_true_to(old samples, :disk, method.interval)
+  tested claim is_true_to(result, old samples, method)
 
   if not samples.is_sorted_by(sample => sample.at) {
     samples.sort_by_int(sample => sample.at.micros())

@@ -1,4 +1,5 @@
 import random
+import time
 import ./amounts { Amount }
 import ./catalog { Machine }
 import ./history { Excess, WorstDay }
@@ -54,6 +55,13 @@ test "samples at the same instant are one reading, the highest" {
 test "a repeat after the calendar's last day is one reading too" {
   sample = Sample { at: Moment.from_seconds(400_000_000_000), cpu: 1, memory: 1, disk: 1 }
   expect tallied([sample, sample], 5m).cpu.readings == 1
+}
+
+test "times after the calendar's last day don't split that day" {
+  late = Sample { at: Moment.from_seconds(400_000_000_000), cpu: 102, memory: 1, disk: none }
+  samples = [cpu_at("1970-01-01T00:00:00Z", 101), cpu_at("9999-12-31T00:00:00Z", 101), late]
+  worst = tallied(samples, 5m).cpu.excesses[0].worst_day
+  expect (worst.overloaded, worst.excess) == (2, 3)
 }
 
 test "the worst day has the greatest excess, and the earliest wins a tie" {
