@@ -1,45 +1,92 @@
 // One resource's tallies, while its readings are still arriving in order of time.
+part proofs/draft
+
 import time
+import ./amounts { Amount, max_amount }
 import ./history { Excess, Interval, Series, WorstDay, day_of }
+import ./model {
+  Plan, Point, are_counts, are_excesses, are_on, covered, describes, is_excess, is_peak, is_sum,
+  loads_of, total, total_on,
+}
 import ./overload { Run }
 
-// The times of the first and last readings, and how much time the readings vouch for.
-pub data Coverage { first: Moment, last: Moment, monitored: Duration }
+// The times of the first and last readings, and how many microseconds the readings vouch for.
+pub data Coverage { first: Moment, last: Moment, micros: Int }
+
+pub spec fn covers(coverage: Coverage?, readings: [Point], interval: Interval) -> Bool {
+  found = coverage else return readings.is_empty()
+  readings.size > 0
+    and found.first == readings[0].at
+    and found.last == readings[readings.size - 1].at
+    and found.micros == covered(readings, interval)
+}
 
 type Tally { overloaded: Int = 0, excess: Int = 0 }
 
-fn Tally.add(edit self, other: Tally) {
-  @overloaded += other.overloaded
-  @excess += other.excess
-}
-
 // A tally for each rung.
-type Day { number: time.DayNumber, tallies: List<Tally> }
+type Day {
+  number: time.DayNumber,
+  tallies: List<Tally>,
+  readings: ProofOnly<List<Point>> = proof_only([]),
+}
 
 pub type Draft {
   series: Series = Series {},
-  coverage: Coverage? = none,
+  pub readonly coverage: Coverage? = none,
   // The first and the latest day, which aren't in `series` yet, since they may get more readings.
   open_days: List<Day> = [],
   // The latest day that went straight into `series`, and so can't take more readings.
-  closed_day: time.DayNumber? = none,
+  pub readonly closed_day: time.DayNumber? = none,
+  // The readings of all the runs so far, and those of them that aren't in an open day.
+  pub readonly readings: ProofOnly<List<Point>> = proof_only([]),
+  closed: ProofOnly<List<Point>> = proof_only([]),
 }
 
-pub fn Draft.new() -> Draft { Draft {} }
+// The tallies are right for the runs so far. The coverage is kept apart from them.
+pub spec fn Draft.has_tallies(self, plan: Plan) -> Bool {
+  opaque
+  loads = loads_of(@readings)
+  @series.readings == @readings.size
+    and is_peak(@series.peak, loads)
+    and (plan.level is :peak or are_counts(@series.tight, loads, plan.ladder.comfortable))
+    and (plan.level is not :counts or are_counts(@series.overloaded, loads, plan.ladder.capacities))
+    and if plan.level is :excesses {
+      @has_days(plan.ladder.capacities)
+    } else {
+      @open_days.is_empty()
+    }
+}
 
-pub fn Draft.last_reading(self) -> Moment? { @coverage?.last }
+pub spec fn Draft.is_complete(self, plan: Plan) -> Bool {
+  @has_tallies(plan) and covers(@coverage, @readings, plan.interval)
+}
+
+// More readings of this day would be tallied properly.
+pub spec fn Draft.is_open_to(self, day: Int) -> Bool {
+  (@readings.is_empty() or last_day(@readings) <= day)
+    and (@closed_day is not some(closed) or closed < day)
+}
+
+pub fn Draft.new() -> Draft {
+  claim every plan: Plan { result.is_complete(plan) }
+  claim result.readings.is_empty() and result.coverage is none and result.closed_day is none
+
+  Draft {}
+}
 
 // The later readings start no earlier than these end. Time that both vouch for is counted once.
 pub fn Draft.cover(edit self, later: Coverage, interval: Interval) {
+  claim is_extended(@coverage, old @coverage, later, interval) and @has_runs_of(old self)
+
   @coverage = match @coverage {
     none => later
     some(earlier) => Coverage {
       first: earlier.first,
       last: later.last,
-      monitored: earlier.monitored
-        + later.monitored
-        - interval
-        + min(later.first - earlier.last, interval),
+      micros: earlier.micros
+        + later.micros
+        - interval.micros()
+        + min(later.first.micros() - earlier.last.micros(), interval.micros()),
     }
   }
 }
@@ -52,20 +99,71 @@ pub inline fn Draft.prefetch(self) {
 }
 
 // The run's readings are all of one day. No more of it are expected, if `ends_day` is true.
-pub simd fn Draft.add_run(edit self, run: Run, day: time.DayNumber, ends_day: Bool) {
+pub simd fn Draft.add_run(
+  edit self,
+  run: Run,
+  day: time.DayNumber,
+  ends_day: Bool,
+  readings: ProofOnly<List<Point>>,
+  plan: ProofOnly<Plan>,
+) {
+  proved require @has_tallies(plan), @is_open_to(day)
+  proved require run.is_tally_of(loads_of(readings), plan.ladder, plan.level), are_on(day, readings)
+  claim @has_tallies(plan) and @readings == old @readings + readings
+  claim @is_open_to(if ends_day { day + 1 } else { day }) and @coverage == old @coverage
+
+  spec before = self
+  spec capacities = plan.ladder.capacities
   @series.readings += run.readings
   @series.peak = max(@series.peak, run.peak)
-  add_each(edit @series.tight, run.tight, 0, (edit sum, more) => { sum += more })
+  add_run_counts(edit @series.tight, run.tight)
   if run.excesses.is_empty() {
-    add_each(edit @series.overloaded, run.overloaded, 0, (edit sum, more) => { sum += more })
+    add_run_counts(edit @series.overloaded, run.overloaded)
+    @closed = proof_only(@closed + readings)
+    @readings = proof_only(@readings + readings)
+    proof if plan.level is :counts {
+      model.counts_add_up(
+        @series.overloaded, before.series.overloaded, run.overloaded, before.readings, readings,
+        capacities,
+      )
+    }
+
+    proof if plan.level is :excesses { quiet_run_is_added(before, self, readings, day, capacities) }
   } else if ends_day and @open_days.last() is some(open) and open.number != day {
-    add_day(edit @series, day, run.overloaded.size, rung => tally_on(run, rung))
+    proof run_is_a_day(run, day, readings, plan)
+    add_day(
+      edit @series,
+      day,
+      run.overloaded.size,
+      rung => tally_on(run, rung),
+      proof_only(tallies_of(run)),
+    )
     @closed_day = day
+    @closed = proof_only(@closed + readings)
+    @readings = proof_only(@readings + readings)
+    proof last_run_is_added(before, self, tallies_of(run), readings, day, capacities)
   } else {
-    @open_day(day)
-    edit tallies = @open_days[@open_days.size - 1].tallies
-    grow(edit tallies, run.overloaded.size, Tally {})
-    for rung in 0..run.overloaded.size { tallies[rung].add(tally_on(run, rung)) }
+    proof run_is_a_day(run, day, readings, plan)
+    proof day_is_quiet(before, day, capacities)
+    spec unopened = self
+    @add_to_day(
+      day,
+      run.overloaded.size,
+      rung => tally_on(run, rung),
+      proof_only(tallies_of(run)),
+      readings,
+      proof_only(capacities),
+    )
+    @readings = proof_only(@readings + readings)
+    proof open_run_is_added(before, self, readings, day, capacities)
+  }
+
+  proof model.peaks_add_up(before.series.peak, run.peak, before.readings, readings)
+  proof if plan.level is not :peak {
+    model.counts_add_up(
+      @series.tight, before.series.tight, run.tight, before.readings, readings,
+      plan.ladder.comfortable,
+    )
   }
 }
 
@@ -79,47 +177,189 @@ pub fn Draft.ends_before(self, later: Draft) -> Bool {
   earlier.last < next.first and @closed_day != day_of(next.first)
 }
 
-pub fn Draft.append(edit self, later: Draft, interval: Interval) {
+pub fn Draft.append(edit self, later: Draft, interval: Interval, plan: ProofOnly<Plan>) {
   require @ends_before(later)
+  proved require @is_complete(plan), later.is_complete(plan), interval == plan.interval
+  claim @is_complete(plan) and @readings == old @readings + later.readings
 
+  spec before = self
+  spec capacities = plan.ladder.capacities
   @cover(later.coverage else return, interval)
+  proof coverages_add_up(
+    @coverage, before.coverage, later.coverage, before.readings, later.readings, interval,
+  )
   @closed_day = later.closed_day else @closed_day
   @series.readings += later.series.readings
   @series.peak = max(@series.peak, later.series.peak)
-  add_each(edit @series.tight, later.series.tight, 0, (edit sum, more) => { sum += more })
-  add_each(edit @series.overloaded, later.series.overloaded, 0, (edit sum, more) => { sum += more })
-  add_each(edit @series.excesses, later.series.excesses, no_excess, add_excess)
-  for day in later.open_days {
-    @open_day(day.number)
-    add_each(edit @open_days[@open_days.size - 1].tallies, day.tallies, Tally {}, Tally.add)
+  add_counts(edit @series.tight, later.series.tight)
+  add_counts(edit @series.overloaded, later.series.overloaded)
+  add_excesses(edit @series.excesses, later.series.excesses)
+  @closed = proof_only(@closed + later.closed)
+  @readings = proof_only(@readings + later.readings)
+  proof if plan.level is :excesses { closed_days_are_appended(before, later, self, capacities) }
+
+  spec joined = self
+  for at, day in later.open_days {
+    invariant @has_only_days_changed(joined)
+    invariant if plan.level is :excesses {
+      is_appended(before, later, self, at, capacities)
+    } else {
+      @open_days.is_empty() and @series.overloaded == joined.series.overloaded
+    }
+
+    spec earlier = self
+    proof next_day_fits(before, later, self, at, capacities)
+    @add_to_day(
+      day.number,
+      day.tallies.size,
+      rung => day.tallies[rung],
+      proof_only(day.tallies),
+      day.readings,
+      proof_only(capacities),
+    )
+    proof next_day_is_appended(before, later, earlier, self, at, capacities)
+  }
+
+  proof if plan.level is :excesses { all_days_are_appended(before, later, self, capacities) }
+  proof model.peaks_add_up(before.series.peak, later.series.peak, before.readings, later.readings)
+  proof if plan.level is not :peak {
+    model.counts_add_up(
+      @series.tight, before.series.tight, later.series.tight, before.readings, later.readings,
+      plan.ladder.comfortable,
+    )
+  }
+
+  proof if plan.level is :counts {
+    model.counts_add_up(
+      @series.overloaded, before.series.overloaded, later.series.overloaded, before.readings,
+      later.readings, capacities,
+    )
   }
 }
 
-inline fn add_each<T: Plain, U: Plain>(edit sums: List<T>, more: [U], zero: T, add: fn(edit T, U)) {
-  grow(edit sums, more.size, zero)
-  for rung, item in more { add(edit sums[rung], item) }
+inline fn add_counts(edit sums: List<Int>, more: [Int]) {
+  claim is_sum(sums, old sums, more)
+
+  grow(edit sums, more.size, 0)
+  for rung, count in more { sums[rung] += count }
+}
+
+// A run's counts are narrower.
+inline fn add_run_counts(edit sums: List<Int>, more: [i32]) {
+  claim is_sum(sums, old sums, more)
+
+  grow(edit sums, more.size, 0)
+  for rung, count in more { sums[rung] += count }
+}
+
+inline fn add_excesses(edit sums: List<Excess>, more: [Excess]) {
+  claim are_joined(sums, old sums, more)
+
+  grow(edit sums, more.size, no_excess)
+  for rung, excess in more { add_excess(edit sums[rung], excess) }
 }
 
 // There are lists like these for every server, so they get no spare room.
 inline fn grow<T: Plain>(edit list: List<T>, size: Size, item: T) {
+  claim list.size == max(size, old list.size)
+  claim every at in 0..list.size {
+    identical(list[at], if at < old list.size { (old list)[at] } else { item })
+  }
+
   if size > list.size {
     list.reserve_exact(size - list.size)
     list.grow_to(size, item)
   }
 }
 
+// Adds some tallies to the latest of the open days, which this becomes.
+inline fn Draft.add_to_day(
+  edit self,
+  day: time.DayNumber,
+  rungs: Size,
+  tally_of: fn(Size) -> Tally,
+  tallies: ProofOnly<List<Tally>>,
+  readings: ProofOnly<List<Point>>,
+  capacities: ProofOnly<List<Amount>>,
+) {
+  proved require tallies.size == rungs, every rung in 0..rungs { tallies[rung] == tally_of(rung) }
+  proved require @has_parts(capacities),
+    @can_open(day, capacities),
+    is_day(day, tallies, readings, capacities)
+  claim @has_only_days_changed(old self) and @has_opened(old self, day, readings, capacities)
+
+  @open_day(day, capacities)
+  spec opened = self
+  edit open = @open_days[@open_days.size - 1]
+  grow(edit open.tallies, rungs, Tally {})
+  spec grown = open.tallies
+  for rung in 0..rungs {
+    invariant open.tallies.size == grown.size
+    invariant every at in 0..grown.size {
+      open.tallies[at].overloaded
+          == grown[at].overloaded + (if at < rung { tallies[at].overloaded } else { 0 })
+        and open.tallies[at].excess
+          == grown[at].excess + (if at < rung { tallies[at].excess } else { 0 })
+    }
+
+    more = tally_of(rung)
+    open.tallies[rung].overloaded += more.overloaded
+    open.tallies[rung].excess += more.excess
+  }
+
+  open.readings = proof_only(open.readings + readings)
+  proof day_gains_readings(
+    opened.open_days[opened.open_days.size - 1],
+    open,
+    tallies,
+    readings,
+    capacities,
+  )
+}
+
 // Makes this the latest of the open days.
-fn Draft.open_day(edit self, day: time.DayNumber) {
+fn Draft.open_day(edit self, day: time.DayNumber, capacities: ProofOnly<List<Amount>>) {
+  proved require @has_parts(capacities), @can_open(day, capacities)
+  claim @has_only_days_changed(old self) and @has_opened(old self, day, [], capacities)
+
   if @open_days.last()?.number == day { return }
   if @open_days.size < 2 { return @open_days.push(Day { number: day, tallies: [] }) }
 
-  close_day(edit @series, @open_days[1])
+  spec latest = @open_days[1]
+  close_day(edit @series, @open_days[1], @closed, capacities)
+  @closed = proof_only(@closed + latest.readings)
   @open_days[1].number = day
   @open_days[1].tallies.clear()
+  @open_days[1].readings = proof_only([])
 }
 
-fn close_day(edit series: Series, day: Day) {
-  add_day(edit series, day.number, day.tallies.size, rung => day.tallies[rung])
+// The series has the overloads of the closed readings, and gets this day's too.
+fn close_day(
+  edit series: Series,
+  day: Day,
+  closed: ProofOnly<List<Point>>,
+  capacities: ProofOnly<List<Amount>>,
+) {
+  proved require has_overloads(series, closed, capacities),
+    not is_busy(day.number, closed, capacities)
+  proved require is_day(day.number, day.tallies, day.readings, capacities)
+  claim has_overloads(series, closed + day.readings, capacities)
+    and has_only_overloads_changed(series, old series)
+  claim every other: time.DayNumber {
+    if other != day.number {
+      is_busy(other, closed + day.readings, capacities) == is_busy(other, closed, capacities)
+    }
+  }
+
+  spec before = series
+  add_day(
+    edit series,
+    day.number,
+    day.tallies.size,
+    rung => day.tallies[rung],
+    proof_only(day.tallies),
+  )
+  proof day_is_closed(before, series, day.number, day.tallies, closed, day.readings, capacities)
 }
 
 inline fn add_day(
@@ -127,21 +367,46 @@ inline fn add_day(
   day: time.DayNumber,
   rungs: Size,
   tally_of: fn(Size) -> Tally,
+  tallies: ProofOnly<List<Tally>>,
 ) {
+  proved require tallies.size == rungs, every rung in 0..rungs { tallies[rung] == tally_of(rung) }
+  claim has_day_added(series, old series, day, tallies)
+    and has_only_overloads_changed(series, old series)
+
   grow(edit series.overloaded, rungs, 0)
   grow(edit series.excesses, rungs, no_excess)
+  spec grown = series
   for rung in 0..rungs {
+    invariant series.overloaded.size == grown.overloaded.size
+      and series.excesses.size == grown.excesses.size
+    invariant every at, count in series.overloaded {
+      count == grown.overloaded[at] + if at < rung { tallies[at].overloaded } else { 0 }
+    }
+
+    invariant every at, excess in series.excesses {
+      if at < rung {
+        is_joined(excess, grown.excesses[at], tallies[at].on(day))
+      } else {
+        excess == grown.excesses[at]
+      }
+    }
+
     tally = tally_of(rung)
     series.overloaded[rung] += tally.overloaded
-    worst_day = WorstDay { day, overloaded: tally.overloaded, excess: tally.excess }
-    add_excess(edit series.excesses[rung], Excess { total: tally.excess, worst_day })
+    add_excess(edit series.excesses[rung], tally.on(day))
   }
+}
+
+inline fn Tally.on(self, day: time.DayNumber) -> Excess {
+  Excess { total: @excess, worst_day: WorstDay { day, overloaded: @overloaded, excess: @excess } }
 }
 
 const no_excess = Excess { total: 0, worst_day: WorstDay { day: 0, overloaded: 0, excess: 0 } }
 
 // The first day is closed last, so a tie has to be settled by the dates.
 inline fn add_excess(edit sum: Excess, more: Excess) {
+  claim is_joined(sum, old sum, more)
+
   sum.total += more.total
   (other, worst) = (more.worst_day, sum.worst_day)
   if other.excess > worst.excess or (other.excess == worst.excess and other.day < worst.day) {
@@ -149,9 +414,34 @@ inline fn add_excess(edit sum: Excess, more: Excess) {
   }
 }
 
-// Leaves the draft empty.
-pub fn Draft.finish(edit self) -> Series {
-  for day in @open_days.take() { close_day(edit @series, day) }
-  @series.monitored = @coverage.take()?.monitored else 0s
+// Uses up the tallies.
+pub fn Draft.finish(edit self, plan: ProofOnly<Plan>) -> Series {
+  proved require @is_complete(plan), model.is_rising(@readings)
+  claim describes(result, old @readings, plan)
+
+  spec before = self
+  spec capacities = plan.ladder.capacities
+  for at, day in @open_days {
+    invariant has_only_overloads_changed(@series, before.series)
+    invariant if plan.level is :excesses {
+      @closed == before.closed + opened(@open_days[..at])
+        and has_overloads(@series, @closed, capacities)
+        and every other in at..@open_days.size {
+          not is_busy(@open_days[other].number, @closed, capacities)
+        }
+    } else {
+      @series == before.series
+    }
+
+    close_day(edit @series, day, @closed, proof_only(capacities))
+    @closed = proof_only(@closed + day.readings)
+  }
+
+  proof if plan.level is :excesses {
+    overloads_ignore_order(@series, @closed, @readings, capacities)
+  }
+
+  proof model.covers_some_time(@readings, plan.interval)
+  @series.monitored = 1us * (@coverage?.micros else 0)
   replace(edit @series, Series {})
 }

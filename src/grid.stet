@@ -7,6 +7,7 @@ import ./amounts { Reading, Resource, gap }
 import ./columns { Loads, lanes, run_size }
 import ./draft { Coverage, Draft }
 import ./history { Interval, day_of }
+import ./model { plan_for }
 import ./overload { Run }
 import ./recorder { Method, Stretch }
 import ./scanner { Batch }
@@ -134,7 +135,7 @@ simd fn Grid.tally(edit self, method: Method, ends_day: Bool) {
         draft.prefetch()
         @run.measure(loads[lane], method.ladders[column], method.level(resource))
         timeline.cover(edit draft, loads[lane], @run.readings)
-        draft.add_run(@run, day, ends_day)
+        draft.add_run(@run, day, ends_day, proof_only([]), proof_only(plan_for(method, resource)))
       }
     }
   }
@@ -164,17 +165,19 @@ inline fn transpose(cells: [Reading], step: Size, blocks: Size, edit loads: [Loa
 type Timeline {
   times: [Moment],
   interval: Interval,
-  vouched: List<Duration>,  // what a reading at every instant up to each would vouch for
-  are_apart: Bool,          // whether each reading vouches for a whole interval
+  vouched: List<Int>,  // the microseconds that a reading at every instant up to each would cover
+  are_apart: Bool,     // whether each reading vouches for a whole interval
 }
 
 fn Timeline.of(times: [Moment], interval: Interval) -> Timeline {
-  var vouched: List<Duration> = [interval]
+  var vouched: List<Int> = [interval.micros()]
   for at in 1..times.size {
-    vouched.push(vouched[at - 1] + min(times[at] - times[at - 1], interval))
+    vouched.push(
+      vouched[at - 1] + min(times[at].micros() - times[at - 1].micros(), interval.micros())
+    )
   }
 
-  Timeline { times, interval, vouched, are_apart: vouched.last() == interval * times.size }
+  Timeline { times, interval, vouched, are_apart: vouched.last() == interval.micros() * times.size }
 }
 
 inline fn Timeline.cover(self, edit draft: Draft, run: Loads, readings: Int) {
@@ -184,15 +187,15 @@ inline fn Timeline.cover(self, edit draft: Draft, run: Loads, readings: Int) {
     var last = loads.size - 1
     while loads[last] == gap { last -= 1 }
     return draft.cover(
-      Coverage { first: @times[first], last: @times[last], monitored: @interval * readings },
+      Coverage { first: @times[first], last: @times[last], micros: @interval.micros() * readings },
       @interval,
     )
   }
 
   loop {
     end = first + (loads[first..].find_where(load => load == gap) else (loads.size - first))
-    monitored = @interval + (@vouched[end - 1] - @vouched[first])
-    draft.cover(Coverage { first: @times[first], last: @times[end - 1], monitored }, @interval)
+    micros = @interval.micros() + (@vouched[end - 1] - @vouched[first])
+    draft.cover(Coverage { first: @times[first], last: @times[end - 1], micros }, @interval)
     first = end + (loads[end..].find_where(load => load != gap) else return)
   }
 }

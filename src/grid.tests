@@ -63,7 +63,7 @@ test "matches plain loops" (seed: u32, instants: u8, has_details: Bool) {
   stretches = [grid.finish(method)]
   for server in 0..servers {
     samples = rows.filter(row => row.server == u32(server)).map(row => row.sample)
-    expect recorder.join(stretches, server, 5m) == plain.history_of(samples, method)
+    expect recorder.join(stretches, server, method) == plain.history_of(samples, method)
   }
 }
 

@@ -54,10 +54,8 @@ fn read_histories(
     none
   }
 
-  var joined = parallel.filled_by(
-    servers.size,
-    at => recorder.join((try tallied).segments, at, method.interval),
-  )
+  var joined =
+    parallel.filled_by(servers.size, at => recorder.join((try tallied).segments, at, method))
   is_missing = joined.map(history => history is none)
   recorded = if tallied is some(found) and not is_missing.has(true) {
     Recorded { ..Recorded.new(servers.size), unlisted: found.unlisted }

@@ -5,7 +5,7 @@ import ./columns { Loads, run_size }
 import ./draft { Coverage, Draft }
 import ./history { History, Interval, Sample, day_of }
 import ./ladder { Ladders }
-import ./model { is_true_to }
+import ./model { is_true_to, plan_for }
 import ./overload { Level, Run }
 
 // What to tally. Only the details show excesses and worst days.
@@ -36,17 +36,25 @@ pub data Stretch {
 }
 
 // Joins one server's stretches, or returns none unless all of its rows came in order of time.
-pub fn join(segments: [List<Stretch>], server: Size, interval: Interval) -> History? {
+pub fn join(segments: [List<Stretch>], server: Size, method: Method) -> History? {
   var drafts = Stretch {}.drafts
   for stretches in segments {
     if not stretches[server].is_in_order { return none }
     for column, later in stretches[server].drafts {
       if not drafts[column].ends_before(later) { return none }
-      drafts[column].append(later, interval)
+      drafts[column].append(
+        later,
+        method.interval,
+        proof_only(plan_for(method, Resource.all[column])),
+      )
     }
   }
 
-  History { cpu: drafts[0].finish(), memory: drafts[1].finish(), disk: drafts[2].finish() }
+  History {
+    cpu: drafts[0].finish(proof_only(plan_for(method, :cpu))),
+    memory: drafts[1].finish(proof_only(plan_for(method, :memory))),
+    disk: drafts[2].finish(proof_only(plan_for(method, :disk))),
+  }
 }
 
 pub type Recorder {
@@ -118,7 +126,10 @@ fn Recorder.add_unsteady(
 
   for column, edit draft in @stretches[server].drafts {
     if readings[column] != gap {
-      draft.cover(Coverage { first: at, last: at, monitored: method.interval }, method.interval)
+      draft.cover(
+        Coverage { first: at, last: at, micros: method.interval.micros() },
+        method.interval,
+      )
     }
   }
 
@@ -132,10 +143,10 @@ fn Recorder.add_unsteady(
 fn Recorder.end_steady_rows(edit self, server: Size, interval: Interval) {
   edit track = @tracks[server]
   if track.steady_micros > 0 {
-    monitored = interval + 1us * track.steady_micros
+    micros = interval.micros() + track.steady_micros
     for edit draft in @stretches[server].drafts {
-      first = draft.last_reading() else panic("a steady row follows one with no gaps")
-      draft.cover(Coverage { first, last: track.latest, monitored }, interval)
+      first = draft.coverage?.last else panic("a steady row follows one with no gaps")
+      draft.cover(Coverage { first, last: track.latest, micros }, interval)
     }
   }
 
@@ -151,7 +162,13 @@ fn Recorder.tally_waiting(edit self, server: Size, method: Method, ends_day: Boo
     var loads: Loads = [gap; run_size]
     for at, row in @rows[server * run_size..][..track.waiting] { loads[at] = row[column] }
     @run.measure(loads, method.ladders[column], method.level(Resource.all[column]))
-    draft.add_run(@run, day, ends_day)
+    draft.add_run(
+      @run,
+      day,
+      ends_day,
+      proof_only([]),
+      proof_only(plan_for(method, Resource.all[column])),
+    )
   }
 
   track.waiting = 0
@@ -176,5 +193,5 @@ pub fn history_of(take samples: List<Sample>, method: Method) -> History {
 
   var recorder = Recorder.new(1)
   for sample in samples { recorder.add(0, sample.at, sample.readings(), method) }
-  join([recorder.finish(method)], 0, method.interval) else panic("the samples were sorted")
+  join([recorder.finish(method)], 0, method) else panic("the samples were sorted")
 }

@@ -35,7 +35,7 @@ fn tally_texts(
 }
 
 fn histories(tallied: Tallied?, method: Method) -> List<History?> {
-  List.filled_by(listed.size, at => recorder.join((try tallied).segments, at, method.interval))
+  List.filled_by(listed.size, at => recorder.join((try tallied).segments, at, method))
 }
 
 fn readings_of(texts: [Text], segments: Int) -> List<Int?> {
@@ -109,7 +109,7 @@ fn expect_plain_fleet(
     tallied = tally_texts([text], segments, method, 4096, fleet) else panic("the rows are in order")
     expect instants == 0 or tallied.segments.size >= segments
     for server, rows in samples {
-      expect recorder.join(tallied.segments, server, 5m) == plain.history_of(rows, method)
+      expect recorder.join(tallied.segments, server, method) == plain.history_of(rows, method)
     }
   }
 }

@@ -97,3 +97,85 @@ proof fn readings_are_recorded(points: [Point]) {
 proof fn covers_an_interval_each(readings: [Point], interval: Interval) {
   claim covered(readings, interval) <= readings.size * interval.micros()
 }
+
+pub spec fn recorded(points: [Point]) -> [Point] { points.filter(point => point.load != gap) }
+
+pub spec fn are_on(day: Int, points: [Point]) -> Bool {
+  every point in points { history.day_of(point.at) == day }
+}
+
+pub proof fn covers_some_time(readings: [Point], interval: Interval) {
+  require is_rising(readings)
+  claim covered(readings, interval) >= 0
+}
+
+pub proof fn covered_by_both(a: [Point], b: [Point], interval: Interval) {
+  require a.size > 0, b.size > 0
+  claim covered(a + b, interval)
+    == covered(a, interval)
+      + covered(b, interval)
+      - interval.micros()
+      + min(b[0].at.micros() - a[a.size - 1].at.micros(), interval.micros())
+
+  if b.size > 1 { covered_by_both(a, b[..b.size - 1], interval) }
+}
+
+pub proof fn total_of_both(a: [Point], b: [Point], measure: Measure) {
+  about total(loads_of(a + b), measure)
+  claim total(loads_of(a + b), measure) == total(loads_of(a), measure) + total(loads_of(b), measure)
+}
+
+pub proof fn total_on_both(day: Int, a: [Point], b: [Point], measure: Measure) {
+  about total_on(day, a + b, measure)
+  claim total_on(day, a + b, measure) == total_on(day, a, measure) + total_on(day, b, measure)
+}
+
+pub proof fn total_on_one_day(day: Int, only: Int, points: [Point], measure: Measure) {
+  require are_on(only, points)
+  claim total_on(day, points, measure)
+    == if day == only { total(loads_of(points), measure) } else { 0 }
+}
+
+// With nothing above one limit, there's nothing above a higher one.
+pub proof fn none_above_on(day: Int, points: [Point], low: Int, limit: Int) {
+  require low <= limit,
+    total_on(day, points, :count(low)) == 0 or total(loads_of(points), :count(low)) == 0
+  claim total_on(day, points, :count(limit)) == 0 and total_on(day, points, :excess(limit)) == 0
+}
+
+pub proof fn excess_needs_overloads(loads: [Int], limit: Int) {
+  claim (total(loads, :excess(limit)) > 0) == (total(loads, :count(limit)) > 0)
+}
+
+pub proof fn order_is_ignored(a: [Point], b: [Point], measure: Measure) {
+  require is_permutation(a, b)
+  claim total(loads_of(a), measure) == total(loads_of(b), measure)
+  claim every day: time.DayNumber { total_on(day, a, measure) == total_on(day, b, measure) }
+}
+
+// Each item is the sum of the two lists' items, where they have any.
+pub spec fn is_sum(sums: [Int], a: [Int], b: [Int]) -> Bool {
+  sums.size == max(a.size, b.size)
+    and every rung, sum in sums { sum == (a.get(rung) else 0) + (b.get(rung) else 0) }
+}
+
+pub proof fn counts_add_up(
+  sums: [Int],
+  a: [Int],
+  b: [Int],
+  a_points: [Point],
+  b_points: [Point],
+  limits: [Amount],
+) {
+  require is_sum(sums, a, b),
+    are_counts(a, loads_of(a_points), limits),
+    are_counts(b, loads_of(b_points), limits)
+  claim are_counts(sums, loads_of(a_points + b_points), limits)
+}
+
+pub proof fn peaks_add_up(a_peak: Amount, b_peak: Amount, a: [Point], b: [Point]) {
+  require is_peak(a_peak, loads_of(a)), is_peak(b_peak, loads_of(b))
+  claim is_peak(max(a_peak, b_peak), loads_of(a + b))
+
+  prove loads_of(a + b) == loads_of(a) + loads_of(b)
+}
