@@ -5,8 +5,8 @@ import time
 import ./amounts { Amount, max_amount }
 import ./history { Excess, Interval, Series, WorstDay, day_of }
 import ./model {
-  Plan, Point, are_counts, are_excesses, are_on, covered, describes, is_excess, is_peak, is_sum,
-  loads_of, total, total_on,
+  Plan, Point, are_before, has_no_gaps, merges, raised, recorded, are_counts, are_excesses, are_on,
+  covered, describes, is_excess, is_peak, is_sum, loads_of, total, total_on,
 }
 import ./overload { Run }
 
@@ -67,9 +67,37 @@ pub spec fn Draft.is_open_to(self, day: Int) -> Bool {
     and (@closed_day is not some(closed) or closed < day)
 }
 
+// The draft's readings and the pending ones merge the points. The pending ones may have gaps, and
+// are of a day that the draft is open to. All of them are before `end`, which is in microseconds.
+pub spec fn Draft.awaits(
+  self,
+  pending: [Point],
+  points: [Point],
+  plan: Plan,
+  day: Int,
+  end: Int,
+) -> Bool {
+  @has_tallies(plan)
+    and has_no_gaps(@readings)
+    and merges(@readings + pending, points)
+    and are_on(day, pending)
+    and @is_open_to(day)
+    and are_before(end, @readings + pending)
+}
+
+pub spec fn Draft.is_true_to(self, points: [Point], plan: Plan) -> Bool {
+  @is_complete(plan) and has_no_gaps(@readings) and merges(@readings, points)
+}
+
+pub spec fn Draft.is_new(self) -> Bool {
+  @readings.is_empty()
+    and @coverage is none
+    and @closed_day is none
+    and every plan: Plan { @has_tallies(plan) }
+}
+
 pub fn Draft.new() -> Draft {
-  claim every plan: Plan { result.is_complete(plan) }
-  claim result.readings.is_empty() and result.coverage is none and result.closed_day is none
+  claim result.is_new()
 
   Draft {}
 }

@@ -1,11 +1,13 @@
 // Tallies servers' rows as they arrive. It holds at most one run of rows for each server, so each
 // one's rows have to come in order of time.
+part proofs/recorder
+
 import ./amounts { Reading, Resource, gap }
 import ./columns { Loads, run_size }
-import ./draft { Coverage, Draft }
+import ./draft { Coverage, Draft, covers, is_extended }
 import ./history { History, Interval, Sample, day_of }
 import ./ladder { Ladders }
-import ./model { is_true_to, plan_for }
+import ./model { Plan, Point, covered, is_true_to, plan_for, points_of, raised, recorded }
 import ./overload { Level, Run }
 
 // What to tally. Only the details show excesses and worst days.
@@ -25,6 +27,9 @@ type Track {
   steady_until: Moment = dawn,
   steady_micros: Int = 0,  // what the steady rows vouch for, and the drafts don't have yet
   waiting: RunSize = 0,    // the rows that haven't been tallied
+  // Every row that it was given, and the waiting ones, with their repeats merged.
+  samples: ProofOnly<List<Sample>> = proof_only([]),
+  pending: ProofOnly<List<Sample>> = proof_only([]),
 }
 
 const dawn = Moment.checked_from_micros(-(1 << 59)) else panic("that's the earliest moment")
@@ -33,28 +38,120 @@ const dawn = Moment.checked_from_micros(-(1 << 59)) else panic("that's the earli
 pub data Stretch {
   drafts: [Draft; 3] = [Draft.new(), Draft.new(), Draft.new()],
   is_in_order: Bool = true,  // if not, the drafts mean nothing
+  samples: ProofOnly<List<Sample>> = proof_only([]),
+}
+
+pub spec fn Stretch.is_true(self, method: Method) -> Bool {
+  not @is_in_order or every column, resource in Resource.all {
+    @drafts[column].is_true_to(points_of(@samples, resource), plan_for(method, resource))
+  }
+}
+
+// Every segment has a stretch for each server, which is true to its samples.
+pub spec fn are_true(segments: [List<Stretch>], servers: Size, method: Method) -> Bool {
+  every stretches in segments {
+    stretches.size == servers and every stretch in stretches { stretch.is_true(method) }
+  }
+}
+
+pub spec fn samples_in(segments: [List<Stretch>], server: Size) -> [Sample] {
+  last = segments.last() else return []
+  samples_in(segments[..segments.size - 1], server)
+    + if server < last.size { last[server].samples } else { [] }
 }
 
 // Joins one server's stretches, or returns none unless all of its rows came in order of time.
 pub fn join(segments: [List<Stretch>], server: Size, method: Method) -> History? {
-  var drafts = Stretch {}.drafts
-  for stretches in segments {
-    if not stretches[server].is_in_order { return none }
-    for column, later in stretches[server].drafts {
-      if not drafts[column].ends_before(later) { return none }
-      drafts[column].append(
-        later,
-        method.interval,
-        proof_only(plan_for(method, Resource.all[column])),
-      )
-    }
+  proved require every stretches in segments {
+    server < stretches.size and stretches[server].is_true(method)
   }
 
-  History {
-    cpu: drafts[0].finish(proof_only(plan_for(method, :cpu))),
-    memory: drafts[1].finish(proof_only(plan_for(method, :memory))),
-    disk: drafts[2].finish(proof_only(plan_for(method, :disk))),
+  claim if result is some(history) { is_true_to(history, samples_in(segments, server), method) }
+
+  var whole = Stretch {}
+  proof model.nothing_merges()
+  for at, stretches in segments {
+    invariant whole.is_in_order
+      and whole.is_true(method)
+      and whole.samples == samples_in(segments[..at], server)
+
+    if not whole.append(stretches[server], method) { return none }
   }
+
+  whole.finish(method)
+}
+
+// Returns false unless the later stretch's rows are in order, and come after these.
+fn Stretch.append(edit self, later: Stretch, method: Method) -> Bool {
+  proved require @is_in_order, @is_true(method), later.is_true(method)
+  claim if result {
+    @is_in_order and @is_true(method) and @samples == old @samples + later.samples
+  }
+
+  if not later.is_in_order { return false }
+  for column, resource in Resource.all {
+    invariant every done, each in Resource.all {
+      @drafts[done].is_true_to(
+        points_of(if done < column { @samples + later.samples } else { @samples }, each),
+        plan_for(method, each),
+      )
+    }
+
+    spec (earlier, next) = (@drafts[column], later.drafts[column])
+    if not @drafts[column].ends_before(later.drafts[column]) { return false }
+    @drafts[column].append(
+      later.drafts[column],
+      method.interval,
+      proof_only(plan_for(method, resource)),
+    )
+    proof model.merges_both(
+      earlier.readings,
+      points_of(@samples, resource),
+      next.readings,
+      points_of(later.samples, resource),
+    )
+    prove points_of(@samples + later.samples, resource)
+      == points_of(@samples, resource) + points_of(later.samples, resource)
+  }
+
+  @samples = proof_only(@samples + later.samples)
+  true
+}
+
+fn Stretch.finish(take self, method: Method) -> History {
+  proved require @is_in_order, @is_true(method)
+  claim is_true_to(result, @samples, method)
+
+  History {
+    cpu: series_of(
+      edit @drafts[0],
+      proof_only(points_of(@samples, :cpu)),
+      proof_only(plan_for(method, :cpu)),
+    ),
+    memory: series_of(
+      edit @drafts[1],
+      proof_only(points_of(@samples, :memory)),
+      proof_only(plan_for(method, :memory)),
+    ),
+    disk: series_of(
+      edit @drafts[2],
+      proof_only(points_of(@samples, :disk)),
+      proof_only(plan_for(method, :disk)),
+    ),
+  }
+}
+
+inline fn series_of(
+  edit draft: Draft,
+  points: ProofOnly<List<Point>>,
+  plan: ProofOnly<Plan>,
+) -> history.Series {
+  proved require draft.is_true_to(points, plan)
+  claim model.describes(result, model.readings_of(points), plan)
+
+  proof model.merged_points_rise(draft.readings, points)
+  proof model.readings_are(draft.readings, points)
+  draft.finish(plan)
 }
 
 pub type Recorder {
@@ -65,7 +162,26 @@ pub type Recorder {
   pub readonly out_of_order: Int = 0,  // how many servers' rows were
 }
 
+// Each server's drafts and waiting rows account for all of its samples.
+pub spec fn Recorder.is_true(self, servers: Size, method: Method) -> Bool {
+  @tracks.size == @stretches.size == servers
+    and @rows.size == servers * run_size
+    and every server, track in @tracks {
+      track.accounts_for(@stretches[server], method) and track.has_rows(@rows, server * run_size)
+    }
+}
+
+pub spec fn Recorder.servers(self) -> Size { @tracks.size }
+
+// All the rows of this server that it was given.
+pub spec fn Recorder.samples_of(self, server: Size) -> [Sample] {
+  if server < @tracks.size { @tracks[server].samples } else { [] }
+}
+
 pub fn Recorder.new(servers: Size) -> Recorder {
+  claim every method: Method { result.is_true(servers, method) }
+  claim every server: Size { result.samples_of(server).is_empty() }
+
   Recorder {
     tracks: List.filled(servers, Track {}),
     rows: List.filled(servers * run_size, [0, 0, 0]),
@@ -80,20 +196,32 @@ pub inline fn Recorder.add(
   readings: [Reading; 3],
   method: Method,
 ) {
+  proved require @is_true(@servers(), method)
+  claim @is_true(old @servers(), method) and @has_taken(old self, server, Sample.of(at, readings))
+
   edit track = @tracks[server]
   if track.latest < at < track.steady_until
       and track.waiting < run_size
       and (readings[0] | readings[1] | readings[2]) >= 0 {
+    spec before = track
     track.steady_micros += min(at.micros() - track.latest.micros(), method.interval.micros())
-    track.latest = at
     @rows[server * run_size + track.waiting] = readings
-    track.waiting += 1
+    track.take_row(at, readings)
+    proof steady_row_is_added(before, track, @stretches[server], at, readings, method)
 
     // The next few servers have about as many rows waiting.
     @rows.prefetch((server + 8) * run_size + track.waiting + 2)
   } else {
     @add_unsteady(server, at, readings, method)
   }
+}
+
+// The row has been stored after the waiting ones.
+inline fn Track.take_row(edit self, at: Moment, _readings: [Reading; 3]) {
+  @latest = at
+  @waiting += 1
+  @samples = proof_only(@samples + [Sample.of(at, _readings)])
+  @pending = proof_only(@pending + [Sample.of(at, _readings)])
 }
 
 fn Recorder.add_unsteady(
@@ -103,95 +231,285 @@ fn Recorder.add_unsteady(
   readings: [Reading; 3],
   method: Method,
 ) {
-  @end_steady_rows(server, method.interval)
-  (latest, waiting) = (@tracks[server].latest, @tracks[server].waiting)
-  if not @stretches[server].is_in_order { return }
-  if at < latest {
-    @stretches[server].is_in_order = false
-    @out_of_order += 1
+  proved require @is_true(@servers(), method)
+  claim @is_true(old @servers(), method) and @has_taken(old self, server, Sample.of(at, readings))
+
+  edit track = @tracks[server]
+  edit stretch = @stretches[server]
+  track.end_steady_rows(edit stretch, method)
+  if at < track.latest or not stretch.is_in_order {
+    if stretch.is_in_order { @out_of_order += 1 }
+    stretch.is_in_order = false
+    track.samples = proof_only(track.samples + [Sample.of(at, readings)])
+    prove track.accounts_for(stretch, method)
     return
   }
 
-  if waiting > 0 and at == latest {
-    // Exports often overlap. Counting a repeat would let idle readings dilute the busy ones.
-    for column, edit reading in @rows[server * run_size + waiting - 1] {
-      reading = max(reading, readings[column])
-    }
+  edit rows = @rows[server * run_size..][..run_size]
+  if track.waiting > 0 and at == track.latest {
+    track.add_repeat(edit stretch, edit rows, readings, method)
   } else {
-    ends_day = day_of(latest) < day_of(at)
-    if waiting == run_size or ends_day { @tally_waiting(server, method, ends_day) }
-    @rows[server * run_size + @tracks[server].waiting] = readings
-    @tracks[server].waiting += 1
+    track.add_later(edit stretch, edit rows, edit @run, at, readings, method)
   }
 
-  for column, edit draft in @stretches[server].drafts {
-    if readings[column] != gap {
-      draft.cover(
-        Coverage { first: at, last: at, micros: method.interval.micros() },
-        method.interval,
-      )
+  spec settled = track
+  if readings[0] != gap and readings[1] != gap and readings[2] != gap {
+    track.steady_until = at.round_down(24h) + 24h
+    proof steady_rows_may_follow(settled, track, stretch, method)
+  }
+}
+
+// Exports often overlap. Counting a repeat would let idle readings dilute the busy ones.
+inline fn Track.add_repeat(
+  edit self,
+  edit stretch: Stretch,
+  edit rows: [[Reading; 3]],
+  readings: [Reading; 3],
+  method: Method,
+) {
+  proved require @is_settled(stretch, method), @has_rows(rows, 0), stretch.is_in_order, @waiting > 0
+  claim @has_added(old self, stretch, old @latest, readings, method) and @has_rows(rows, 0)
+
+  spec (before, uncovered) = (self, stretch)
+  edit row = rows[@waiting - 1]
+  row = [max(row[0], readings[0]), max(row[1], readings[1]), max(row[2], readings[2])]
+  @samples = proof_only(@samples + [Sample.of(@latest, readings)])
+  @pending = proof_only(@pending[..@waiting - 1] + [Sample.of(@latest, row)])
+  stretch.cover(@latest, readings, method.interval)
+  proof repeat_is_added(before, self, uncovered, stretch, readings, method)
+}
+
+inline fn Track.add_later(
+  edit self,
+  edit stretch: Stretch,
+  edit rows: [[Reading; 3]],
+  edit run: Run,
+  at: Moment,
+  readings: [Reading; 3],
+  method: Method,
+) {
+  proved require @is_settled(stretch, method),
+    @has_rows(rows, 0),
+    stretch.is_in_order,
+    @waiting == 0 or @latest < at
+  claim @has_added(old self, stretch, at, readings, method) and @has_rows(rows, 0)
+
+  proof settled_rows_wait(self, stretch, method)
+  ends_day = day_of(@latest) < day_of(at)
+  if @waiting == run_size or (ends_day and @waiting > 0) {
+    @tally_waiting(edit stretch, rows, edit run, ends_day, proof_only(day_of(at)), method)
+  }
+
+  spec (before, uncovered) = (self, stretch)
+  prove @is_waiting(stretch, day_of(at), at.micros(), method)
+  rows[@waiting] = readings
+  @take_row(at, readings)
+  stretch.cover(at, readings, method.interval)
+  proof later_row_is_added(before, self, uncovered, stretch, at, readings, method)
+}
+
+// Each reading of a row vouches for an interval.
+inline fn Stretch.cover(edit self, at: Moment, readings: [Reading; 3], interval: Interval) {
+  claim @is_in_order == old @is_in_order
+  claim every column in 0..3 {
+    has_covered(
+      @drafts[column],
+      (old @drafts)[column],
+      Point { at, load: readings[column] },
+      interval,
+    )
+  }
+
+  for column in 0..3 {
+    invariant every done in 0..column {
+      has_covered(@drafts[done], (old @drafts)[done], Point { at, load: readings[done] }, interval)
     }
-  }
 
-  @tracks[server].latest = at
-  if readings.all(reading => reading != gap) {
-    @tracks[server].steady_until = at.round_down(24h) + 24h
+    invariant every next in column..3 { identical(@drafts[next], (old @drafts)[next]) }
+
+    if readings[column] != gap {
+      @drafts[column].cover(Coverage { first: at, last: at, micros: interval.micros() }, interval)
+    }
   }
 }
 
 // Passes on the time that the steady rows vouch for.
-fn Recorder.end_steady_rows(edit self, server: Size, interval: Interval) {
-  edit track = @tracks[server]
-  if track.steady_micros > 0 {
-    micros = interval.micros() + track.steady_micros
-    for edit draft in @stretches[server].drafts {
+fn Track.end_steady_rows(edit self, edit stretch: Stretch, method: Method) {
+  proved require @accounts_for(stretch, method)
+  claim @is_settled(stretch, method) and stretch.is_in_order == old stretch.is_in_order
+  claim identical(self, Track { ..old self, steady_until: dawn, steady_micros: 0 })
+
+  spec (before, uncovered) = (self, stretch)
+  if @steady_micros > 0 {
+    micros = method.interval.micros() + @steady_micros
+    for column in 0..3 {
+      invariant every done in 0..column {
+        @has_passed_on(stretch.drafts[done], uncovered.drafts[done])
+      }
+
+      invariant every next in column..3 { identical(stretch.drafts[next], uncovered.drafts[next]) }
+
+      edit draft = stretch.drafts[column]
       first = draft.coverage?.last else panic("a steady row follows one with no gaps")
-      draft.cover(Coverage { first, last: track.latest, micros }, interval)
+      draft.cover(Coverage { first, last: @latest, micros }, method.interval)
     }
   }
 
-  (track.steady_until, track.steady_micros) = (dawn, 0)
+  (@steady_until, @steady_micros) = (dawn, 0)
+  proof steady_rows_are_ended(before, self, uncovered, stretch, method)
 }
 
-fn Recorder.tally_waiting(edit self, server: Size, method: Method, ends_day: Bool) {
-  edit track = @tracks[server]
-  if track.waiting == 0 { return }
+fn Track.tally_waiting(
+  edit self,
+  edit stretch: Stretch,
+  rows: [[Reading; 3]],
+  edit run: Run,
+  ends_day: Bool,
+  next_day: ProofOnly<Int>,
+  method: Method,
+) {
+  spec end = (old @latest).micros() + 1
+  proved require @is_waiting(stretch, day_of(@latest), end, method), @has_rows(rows, 0)
+  proved require next_day >= day_of(@latest) + if ends_day { 1 } else { 0 }
+  claim @is_waiting(stretch, next_day, end, method)
+    and stretch.is_in_order == old stretch.is_in_order
+  claim @waiting == 0
+    and @samples == old @samples
+    and @latest == old @latest
+    and @steady_until == old @steady_until
+    and @steady_micros == old @steady_micros
 
-  day = day_of(track.latest)
-  for column, edit draft in @stretches[server].drafts {
+  day = day_of(@latest)
+  for column, resource in Resource.all {
+    invariant every done, each in Resource.all {
+      if done < column {
+        is_waiting(
+          stretch.drafts[done],
+          [],
+          points_of(@samples, each),
+          plan_for(method, each),
+          next_day,
+          end,
+        )
+      } else {
+        is_waiting(
+          stretch.drafts[done],
+          points_of(@pending, each),
+          points_of(@samples, each),
+          plan_for(method, each),
+          day,
+          end,
+        )
+      }
+    }
+
+    spec (before, pending, plan) =
+      (stretch.drafts[column], points_of(@pending, resource), plan_for(method, resource))
     var loads: Loads = [gap; run_size]
-    for at, row in @rows[server * run_size..][..track.waiting] { loads[at] = row[column] }
-    @run.measure(loads, method.ladders[column], method.level(Resource.all[column]))
-    draft.add_run(
-      @run,
+    for at, row in rows[..@waiting] {
+      invariant every other, load in loads {
+        load == if other < at { rows[other][column] } else { gap }
+      }
+
+      loads[at] = row[column]
+    }
+
+    proof model.run_has_the_readings(loads, pending)
+    run.measure(loads, method.ladders[column], method.level(resource))
+    stretch.drafts[column].add_run(
+      run,
       day,
       ends_day,
-      proof_only([]),
-      proof_only(plan_for(method, Resource.all[column])),
+      proof_only(recorded(pending)),
+      proof_only(plan),
+    )
+    proof draft.awaits_no_more(
+      before,
+      stretch.drafts[column],
+      pending,
+      points_of(@samples, resource),
+      plan,
+      day,
+      next_day,
+      end,
     )
   }
 
-  track.waiting = 0
+  @waiting = 0
+  @pending = proof_only([])
 }
 
 pub fn Recorder.finish(take self, method: Method) -> List<Stretch> {
+  proved require @is_true(@servers(), method)
+  claim result.size == @servers()
+  claim every server, stretch in result {
+    stretch.is_true(method) and stretch.samples == @samples_of(server)
+  }
+
+  spec before = self
   for server in 0..@tracks.size {
-    @end_steady_rows(server, method.interval)
-    @tally_waiting(server, method, false)
+    invariant @tracks.size == @stretches.size == before.tracks.size
+    invariant every done in 0..server {
+      @stretches[done].is_true(method) and @stretches[done].samples == before.tracks[done].samples
+    }
+
+    invariant every next in server..@tracks.size {
+      identical(@tracks[next], before.tracks[next])
+        and identical(@stretches[next], before.stretches[next])
+    }
+
+    @tracks[server].finish(
+      edit @stretches[server],
+      @rows[server * run_size..][..run_size],
+      edit @run,
+      method,
+    )
   }
 
   @stretches
 }
 
+inline fn Track.finish(
+  edit self,
+  edit stretch: Stretch,
+  rows: [[Reading; 3]],
+  edit run: Run,
+  method: Method,
+) {
+  proved require @accounts_for(stretch, method), @has_rows(rows, 0)
+  claim stretch.is_true(method) and stretch.samples == old @samples
+
+  @end_steady_rows(edit stretch, method)
+  proof if stretch.is_in_order { settled_rows_wait(self, stretch, method) }
+  if stretch.is_in_order and @waiting > 0 {
+    @tally_waiting(edit stretch, rows, edit run, false, proof_only(day_of(@latest)), method)
+  }
+
+  prove not stretch.is_in_order
+    or (@waiting == 0 and @is_waiting(stretch, day_of(@latest), @latest.micros() + 1, method))
+  stretch.samples = @samples
+}
+
 // Tallies one server's samples, which may be in any order.
 pub fn history_of(take samples: List<Sample>, method: Method) -> History {
-  tested claim is_true_to(result, old samples, method)
+  claim is_true_to(result, samples, method)
 
+  spec given = samples
   if not samples.is_sorted_by(sample => sample.at) {
     samples.sort_by_int(sample => sample.at.micros())
   }
 
   var recorder = Recorder.new(1)
-  for sample in samples { recorder.add(0, sample.at, sample.readings(), method) }
-  join([recorder.finish(method)], 0, method) else panic("the samples were sorted")
+  for at, sample in samples {
+    invariant recorder.is_true(1, method) and recorder.samples_of(0) == samples[..at]
+
+    prove Sample.of(sample.at, sample.readings()) == sample
+    recorder.add(0, sample.at, sample.readings(), method)
+  }
+
+  segments = [recorder.finish(method)]
+  prove samples_in(segments, 0) == samples
+  history = join(segments, 0, method) else panic("the samples were sorted")
+  proof model.samples_may_be_reordered(history, samples, given, method)
+  history
 }

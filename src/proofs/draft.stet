@@ -559,3 +559,65 @@ proof fn all_days_are_appended(earlier: Draft, later: Draft, both: Draft, capaci
     both.closed_day == (later.closed_day else earlier.closed_day)
   claim both.has_days(capacities)
 }
+
+pub proof fn awaits_later(
+  draft: Draft,
+  pending: [Point],
+  points: [Point],
+  plan: Plan,
+  end: Int,
+  point: Point,
+) {
+  spec day = day_of(point.at)
+
+  require draft.awaits(pending, points, plan, day, end), end <= point.at.micros()
+
+  claim draft.awaits(pending + [point], points + [point], plan, day, point.at.micros() + 1)
+  claim point.load != amounts.gap
+    or draft.awaits(pending + [point], points, plan, day, point.at.micros() + 1)
+
+  model.merges_later(draft.readings + pending, points, point)
+  prove draft.readings + (pending + [point]) == (draft.readings + pending) + [point]
+}
+
+pub proof fn awaits_repeats(
+  draft: Draft,
+  pending: [Point],
+  points: [Point],
+  plan: Plan,
+  day: Int,
+  end: Int,
+  repeats: [Point],
+) {
+  require draft.awaits(pending, points, plan, day, end), pending.size > 0
+
+  spec at = pending[pending.size - 1].at
+
+  require every repeat in repeats { repeat.at == at }
+
+  claim draft.awaits(raised(pending, model.highest(repeats, at)), points + repeats, plan, day, end)
+
+  model.merges_repeats(draft.readings + pending, points, repeats)
+  prove draft.readings + raised(pending, model.highest(repeats, at))
+    == raised(draft.readings + pending, model.highest(repeats, at))
+}
+
+// The pending readings have been added as a run.
+pub proof fn awaits_no_more(
+  before: Draft,
+  after: Draft,
+  pending: [Point],
+  points: [Point],
+  plan: Plan,
+  day: Int,
+  next_day: Int,
+  end: Int,
+) {
+  require before.awaits(pending, points, plan, day, end)
+  require after.has_tallies(plan),
+    after.readings == before.readings + recorded(pending),
+    after.is_open_to(next_day)
+  claim after.awaits([], points, plan, next_day, end)
+
+  model.merges_without_gaps(before.readings, pending, points)
+}

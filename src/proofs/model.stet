@@ -179,3 +179,109 @@ pub proof fn peaks_add_up(a_peak: Amount, b_peak: Amount, a: [Point], b: [Point]
 
   prove loads_of(a + b) == loads_of(a) + loads_of(b)
 }
+
+pub spec fn are_before(end: Int, points: [Point]) -> Bool {
+  every point in points { point.at.micros() < end }
+}
+
+pub proof fn nothing_merges() { claim merges([], []) }
+
+pub proof fn merged_points_rise(merged: [Point], points: [Point]) {
+  require merges(merged, points)
+  claim is_rising(merged)
+}
+
+pub proof fn merges_both(a: [Point], a_points: [Point], b: [Point], b_points: [Point]) {
+  require merges(a, a_points), merges(b, b_points)
+  require a.is_empty() or b.is_empty() or a[a.size - 1].at < b[0].at
+  claim merges(a + b, a_points + b_points)
+
+  prove is_rising(a + b)
+}
+
+pub proof fn merges_later(merged: [Point], points: [Point], point: Point) {
+  require merges(merged, points), are_before(point.at.micros(), merged)
+  claim merges(merged + [point], points + [point])
+  claim point.load != gap or merges(merged + [point], points)
+
+  prove is_rising(merged + [point])
+}
+
+// The last point's load is raised to this one, if that's higher.
+pub spec fn raised(points: [Point], load: Reading) -> [Point] {
+  require points.size > 0
+
+  last = points[points.size - 1]
+  points[..points.size - 1] + [Point { at: last.at, load: max(last.load, load) }]
+}
+
+pub proof fn merges_repeats(merged: [Point], points: [Point], repeats: [Point]) {
+  require merges(merged, points), merged.size > 0
+
+  spec at = merged[merged.size - 1].at
+
+  require every repeat in repeats { repeat.at == at }
+
+  claim merges(raised(merged, highest(repeats, at)), points + repeats)
+
+  after = raised(merged, highest(repeats, at))
+  prove is_rising(after)
+  prove every other: Moment {
+    highest(after, other) == max(highest(merged, other), highest(repeats, other))
+  }
+}
+
+proof fn highest_ignores_gaps(points: [Point], at: Moment) {
+  claim highest(recorded(points), at) == highest(points, at)
+}
+
+pub proof fn merges_without_gaps(a: [Point], b: [Point], points: [Point]) {
+  require merges(a + b, points)
+  claim merges(a + recorded(b), points)
+
+  prove is_rising(a) and is_rising(b) and every x in a {
+    every y in b { x.at < y.at }
+  }
+
+  prove is_rising(recorded(b))
+  prove is_rising(a + recorded(b))
+  prove every at: Moment { highest(a + recorded(b), at) == highest(a + b, at) } by {
+    highest_ignores_gaps(b, at)
+  }
+}
+
+pub proof fn samples_may_be_reordered(history: History, a: [Sample], b: [Sample], method: Method) {
+  require is_true_to(history, a, method), is_permutation(a, b)
+  claim is_true_to(history, b, method)
+
+  prove every resource: Resource {
+    readings_of(points_of(a, resource)) == readings_of(points_of(b, resource))
+  } by {
+    points_may_be_reordered(points_of(a, resource), points_of(b, resource))
+  }
+}
+
+proof fn points_may_be_reordered(a: [Point], b: [Point]) {
+  require is_permutation(a, b)
+  claim readings_of(a) == readings_of(b)
+
+  readings_merge(a)
+  prove every at: Moment { highest(a, at) == highest(b, at) }
+  readings_are(readings_of(a), b)
+}
+
+// The loads are the points', filled up with gaps.
+pub spec fn is_run_of(loads: [Reading], points: [Point]) -> Bool {
+  points.size <= loads.size and every at, load in loads {
+    load == if at < points.size { points[at].load } else { gap }
+  }
+}
+
+pub proof fn run_has_the_readings(loads: [Reading], points: [Point]) {
+  require is_run_of(loads, points)
+  claim without_gaps(loads) == loads_of(recorded(points))
+
+  if loads.size > 0 {
+    run_has_the_readings(loads[..loads.size - 1], points[..min(points.size, loads.size - 1)])
+  }
+}
