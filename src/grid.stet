@@ -1,19 +1,24 @@
 // Tallies rows as they arrive, if most servers are sampled at the same instants and those come in
 // order. That's the usual case, and it's faster than a recorder's way, since an instant's rows are
 // stored side by side, and its time is only looked at once.
+part proofs/grid
+
 import masks
 import cpu/simd512
 import ./amounts { Reading, Resource, gap }
 import ./columns { Loads, lanes, run_size }
-import ./draft { Coverage, Draft }
-import ./history { Interval, day_of }
-import ./model { plan_for }
+import ./draft { Coverage, Draft, covers }
+import ./history { Interval, Sample, day_of }
+import ./model { Plan, Point, covered, is_run_of, plan_for, points_of, recorded }
 import ./overload { Run }
 import ./recorder { Method, Stretch }
 import ./scanner { Batch }
 
+// The room for one resource's readings at one instant. A server's position fits in a u32.
+type Width = Int where lanes <= it <= 1 << 31
+
 pub type Grid {
-  width: Size,  // the room for one resource's readings at one instant
+  width: Width,
   // The instants that haven't been tallied, which are all of one day.
   times: List<Moment> = [],
   cells: List<Reading>,  // for each of those, each resource and each server
@@ -22,21 +27,52 @@ pub type Grid {
   // These count from the start.
   instants: Int = 0,
   rows: Int = 0,
+  // All the rows of each server that it has taken.
+  pub readonly samples: ProofOnly<List<List<Sample>>>,
+}
+
+// Each server's drafts and cells account for all of its samples.
+pub spec fn Grid.is_true(self, method: Method) -> Bool {
+  opaque
+  latest = @times.last() else return @is_new()
+  @is_waiting(day_of(latest), latest.micros() + 1, method)
+}
+
+// Each server has its rows among these lines too, and no others.
+pub spec fn Grid.has_taken(self, before: Grid, batch: Batch, from: Int, to: Int) -> Bool {
+  0 <= from <= to <= batch.size
+    and @samples.size == before.samples.size
+    and every server, samples in @samples {
+      samples == before.samples[server] + batch.samples_of(server, from, to)
+    }
 }
 
 pub fn Grid.new(servers: Size) -> Grid {
+  claim every method: Method { result.is_true(method) }
+  claim result.samples.size == servers and every samples in result.samples { samples.is_empty() }
+
   // A vector may start at the last server. An odd number of them spreads a column over the cache.
   width = ((servers.ceil_div(lanes) + 1) | 1) * lanes
   var cells = List<Reading>()
   cells.reserve_exact(run_size * 3 * width)
-  Grid { width, cells, stretches: List.filled(servers, Stretch {}) }
+  Grid {
+    width,
+    cells,
+    stretches: List.filled(servers, Stretch {}),
+    samples: proof_only(range_list(0, servers).map(_ => List<Sample>())),
+  }
 }
 
 // Returns how many of the lines it took. If that's not all, the rest don't suit a grid.
 pub simd fn Grid.add(edit self, batch: Batch, method: Method) -> Size {
+  proved require @is_true(method)
+  claim @is_true(method) and @has_taken(old self, batch, 0, result)
+
   simd512.enable()
   var line: Size = 0
   while line < batch.size {
+    invariant @is_true(method) and @has_taken(old self, batch, 0, line)
+
     if batch.servers[line] == scanner.no_server {
       line += 1
       continue
@@ -44,98 +80,204 @@ pub simd fn Grid.add(edit self, batch: Batch, method: Method) -> Size {
 
     at = batch.times[line]
     if @times.last() != at and not @start_instant(at, method) { return line }
-    line = @add_instant(batch, line)
+    spec from = line
+    line = @add_instant(batch, line, proof_only(method))
+    prove every server, samples in @samples {
+      samples == (old @samples)[server] + batch.samples_of(server, 0, line)
+    } by {
+      scanner.lines_follow(batch, server, 0, from, line)
+    }
   }
 
   line
 }
 
 // Stores rows from this line on, for as long as they have its time, and returns where they end.
+inline fn Grid.add_instant(edit self, batch: Batch, from: Size, method: ProofOnly<Method>) -> Size {
+  proved require @is_true(method), from < batch.size, @times.last() == batch.times[from]
+  claim @is_true(method) and @has_taken(old self, batch, from, result)
+
+  spec before = self
+  line = store_lines(batch, from, edit @cells[@cells.size - 3 * @width..], @width)
+  @rows += line - from
+  @samples = proof_only(
+    range_list(0, @samples.size)
+      .map(server => @samples[server] + batch.samples_of(server, from, line))
+  )
+  proof instant_is_added(before, self, batch, from, line, method)
+  line
+}
+
 // Taking the greater of two loads merges a repeat, and any load is greater than a gap.
-inline fn Grid.add_instant(edit self, batch: Batch, from: Size) -> Size {
-  (at, width) = (batch.times[from], @width)
-  edit cells = @cells[@cells.size - 3 * width..]
+inline fn store_lines(batch: Batch, from: Size, edit cells: [Reading], width: Width) -> Size {
+  proved require from < batch.size, cells.size == 3 * width
+  claim has_lines(cells, old cells, width, batch, from, result)
+
+  at = batch.times[from]
   var line = from
   while line < batch.size and batch.times[line] == at {
+    invariant has_lines(cells, old cells, width, batch, from, line)
+
     first = batch.servers[line]
     if first == scanner.no_server { break }
 
     // Servers that come as they're listed are stored a vector at a time.
+    spec (before, start) = (cells, line)
     others = masks.bitmask_x16(k => batch.servers[line + k] != first +% u32(k))
       | masks.bitmask_x16(k => batch.times[line + k] != at)
+    prove every k in 0..others.trailing_zeros() {
+      batch.servers[line + k] == first +% u32(k) and batch.times[line + k] == at
+    }
+
     if others == 0 and line + lanes <= batch.size {
-      store_vector(batch, line, lanes, edit cells[first..], width)
+      store_vector(batch, line, lanes, edit cells, first, width)
       line += lanes
     } else if (others & 2) == 0 {
       count = min(others.trailing_zeros(), batch.size - line)
-      store_vector(batch, line, count, edit cells[first..], width)
+      store_vector(batch, line, count, edit cells, first, width)
       line += count
     } else {
-      for column in 0..3 {
-        edit cell = cells[column * width + first]
-        cell = max(cell, batch.readings[column][line])
-      }
-
+      store_row(batch, line, edit cells, first, width)
       line += 1
     }
+
+    proof lines_are_stored(cells, before, old cells, width, batch, from, start, line)
   }
 
-  @rows += line - from
   line
 }
 
-inline fn store_vector(batch: Batch, line: Size, count: Int, edit cells: [Reading], width: Size) {
-  require 0 <= count <= lanes
+inline fn store_row(batch: Batch, line: Size, edit cells: [Reading], server: Size, width: Width) {
+  require server < width
+  proved require line < batch.size, cells.size == 3 * width
+  claim has_stored(cells, old cells, width, batch, line, 1, server, 3)
 
   for column in 0..3 {
-    edit row = cells[column * width..][..lanes]
+    invariant has_stored(cells, old cells, width, batch, line, 1, server, column)
+
+    edit cell = cells[column * width + server]
+    cell = max(cell, batch.readings[column][line])
+  }
+}
+
+// The lines are of the servers from `first` on.
+inline fn store_vector(
+  batch: Batch,
+  line: Size,
+  count: Int,
+  edit cells: [Reading],
+  first: Size,
+  width: Width,
+) {
+  require 0 <= count <= lanes, first + lanes <= width
+  proved require line + count <= batch.size, cells.size == 3 * width
+  claim has_stored(cells, old cells, width, batch, line, count, first, 3)
+
+  for column in 0..3 {
+    invariant has_stored(cells, old cells, width, batch, line, count, first, column)
+
+    edit row = cells[column * width + first..][..lanes]
+    spec before = row
     var readings: [Reading; lanes] = [gap; lanes]
     for k in 0..lanes { readings[k] = batch.readings[column][line + k] }
     for k in 0..lanes {
       row[k] = max(row[k], if i32(k) < i32(count) { readings[k] } else { gap })
     }
 
+    prove every k in 0..lanes {
+      row[k] == if k < count { max(before[k], batch.readings[column][line + k]) } else { before[k] }
+    }
+
     // The next instant's cells have left the cache since yesterday.
-    cells.prefetch((3 + column) * width)
+    cells.prefetch((3 + column) * width + first)
   }
 }
 
 // Returns false if the instant is out of order, or if most of the cells so far have been empty.
 fn Grid.start_instant(edit self, at: Moment, method: Method) -> Bool {
+  proved require @is_true(method), @times.last() != at
+  claim @is_true(method) and @samples == old @samples and (not result or @times.last() == at)
+
   if (@instants - lanes) * @stretches.size > 4 * @rows { return false }
+  proof if @times.is_empty() { new_grid_waits(self, day_of(at), at.micros(), method) }
   if @times.last() is some(latest) {
     if at < latest { return false }
     ends_day = day_of(latest) < day_of(at)
-    if ends_day or @times.size == run_size { @tally(method, ends_day) }
+    if ends_day or @times.size == run_size { @tally(method, ends_day, proof_only(day_of(at))) }
+    proof end_may_be_later(self, day_of(at), latest.micros() + 1, at.micros(), method)
   }
 
+  spec before = self
   @instants += 1
   @times.push(at)
   @cells.grow_by(3 * @width, gap)
+  proof instant_is_started(before, self, at, method)
   true
 }
 
-simd fn Grid.tally(edit self, method: Method, ends_day: Bool) {
+simd fn Grid.tally(edit self, method: Method, ends_day: Bool, next_day: ProofOnly<Int>) {
+  require @times.size > 0
+  spec latest = (old @times)[old @times.size - 1]
+  spec end = latest.micros() + 1
+  proved require @is_waiting(day_of(latest), end, method),
+    next_day >= day_of(latest) + if ends_day { 1 } else { 0 }
+  claim @is_waiting(next_day, end, method) and @times.is_empty() and @samples == old @samples
+
   simd512.enable()
-  day = day_of(@times.first() else return)
+  spec before = self
+  day = day_of(@times[@times.size - 1])
   timeline = Timeline.of(@times, method.interval)
   blocks = @times.size.ceil_div(lanes)
   @cells.grow_to(blocks * lanes * 3 * @width, gap)
   var loads: [Loads; lanes] = [[gap; run_size]; lanes]
   for column, resource in Resource.all {
+    invariant before.is_tallied_into(@stretches, column, 0, next_day, end, method)
+      and are_empty_from(loads, blocks * lanes)
+
     for first in 0..@stretches.size by lanes {
-      transpose(@cells[column * @width + first..], 3 * @width, blocks, edit loads)
+      invariant before.is_tallied_into(@stretches, column, first, next_day, end, method)
+        and are_empty_from(loads, blocks * lanes)
+
+      transpose(@cells, column * @width + first, 3 * @width, blocks, edit loads)
       for lane in 0..min(lanes, @stretches.size - first) {
+        invariant before.is_tallied_into(@stretches, column, first + lane, next_day, end, method)
+
         // The next servers' cells are fetched a few at a time, behind this work.
         for instant in lane * (run_size / lanes)..(lane + 1) * (run_size / lanes) {
           @cells.prefetch((instant * 3 + column) * @width + first + lanes)
         }
 
-        edit draft = @stretches[first + lane].drafts[column]
-        draft.prefetch()
+        spec server = first + lane
+        spec (pending, plan) = (before.pending(server, column), plan_for(method, resource))
+        spec earlier = @stretches
+        proof lane_is_a_run(before, @cells, loads[lane], blocks * lanes, server, column)
+        proof model.run_has_the_readings(loads[lane], pending)
+        edit own = @stretches[first + lane].drafts[column]
+        spec waiting = own
+        prove is_waiting(
+          waiting,
+          pending,
+          points_of(before.samples[server], resource),
+          plan,
+          day,
+          end,
+        )
+        own.prefetch()
         @run.measure(loads[lane], method.ladders[column], method.level(resource))
-        timeline.cover(edit draft, loads[lane], @run.readings)
-        draft.add_run(@run, day, ends_day, proof_only([]), proof_only(plan_for(method, resource)))
+        timeline.cover(edit own, loads[lane], @run.readings, proof_only(pending))
+        own.add_run(@run, day, ends_day, proof_only(recorded(pending)), proof_only(plan))
+        proof draft.awaits_no_more(
+          waiting,
+          own,
+          pending,
+          points_of(before.samples[server], resource),
+          plan,
+          day,
+          next_day,
+          end,
+        )
+        prove is_waiting(own, [], points_of(before.samples[server], resource), plan, next_day, end)
+        proof draft_is_tallied(before, earlier, @stretches, column, server, next_day, end, method)
       }
     }
   }
@@ -145,18 +287,62 @@ simd fn Grid.tally(edit self, method: Method, ends_day: Bool) {
 }
 
 // Turns some instants' readings of 16 servers into a run for each.
-inline fn transpose(cells: [Reading], step: Size, blocks: Size, edit loads: [Loads; lanes]) {
+inline fn transpose(
+  cells: [Reading],
+  from: Size,
+  step: Size,
+  blocks: Size,
+  edit loads: [Loads; lanes],
+) {
   require blocks * lanes <= run_size
+  proved require are_empty_from(loads, blocks * lanes)
+  claim are_transposed(loads, cells, from, step, blocks * lanes)
+    and are_empty_from(loads, blocks * lanes)
 
   for block in 0..blocks {
+    invariant are_transposed(loads, cells, from, step, block * lanes)
+      and are_empty_from(loads, blocks * lanes)
+
     var rows: [[Reading; lanes]; lanes] = [[gap; lanes]; lanes]
     for instant in 0..lanes {
-      row = cells[(block * lanes + instant) * step..][..lanes]
+      invariant every done in 0..instant {
+        every k in 0..lanes {
+          rows[done][k] == cell(cells, step, block * lanes + done, from + k)
+        }
+      }
+
+      row = cells[(block * lanes + instant) * step + from..][..lanes]
       for k in 0..lanes { rows[instant][k] = row[k] }
     }
 
+    spec before = loads
     for lane in 0..lanes {
-      for k in 0..lanes { loads[lane][block * lanes + k] = rows[k][lane] }
+      invariant every each in 0..lanes {
+        every at in 0..run_size {
+          loads[each][at]
+            == if each < lane and 0 <= at - block * lanes < lanes {
+              rows[at - block * lanes][each]
+            } else {
+              before[each][at]
+            }
+        }
+      }
+
+      for k in 0..lanes {
+        invariant every each in 0..lanes {
+          every at in 0..run_size {
+            loads[each][at]
+              == if each <= lane
+                  and 0 <= at - block * lanes < (if each < lane { lanes } else { k }) {
+                    rows[at - block * lanes][each]
+                  } else {
+                    before[each][at]
+                  }
+          }
+        }
+
+        loads[lane][block * lanes + k] = rows[k][lane]
+      }
     }
   }
 }
@@ -168,10 +354,19 @@ type Timeline {
   vouched: List<Int>,  // the microseconds that a reading at every instant up to each would cover
   are_apart: Bool,     // whether each reading vouches for a whole interval
 }
+  claim are_vouched(@vouched, @times, @interval)
+  claim not @are_apart or are_apart(@times, @interval)
 
 fn Timeline.of(times: [Moment], interval: Interval) -> Timeline {
+  require times.size > 0
+  claim result.times == times and result.interval == interval
+
   var vouched: List<Int> = [interval.micros()]
   for at in 1..times.size {
+    invariant are_vouched(vouched, times[..at], interval)
+      and vouched[at - 1] <= interval.micros() * at
+    invariant vouched[at - 1] < interval.micros() * at or are_apart(times[..at], interval)
+
     vouched.push(
       vouched[at - 1] + min(times[at].micros() - times[at - 1].micros(), interval.micros())
     )
@@ -180,27 +375,115 @@ fn Timeline.of(times: [Moment], interval: Interval) -> Timeline {
   Timeline { times, interval, vouched, are_apart: vouched.last() == interval.micros() * times.size }
 }
 
-inline fn Timeline.cover(self, edit draft: Draft, run: Loads, readings: Int) {
+inline fn Timeline.cover(
+  self,
+  edit own: Draft,
+  run: Loads,
+  readings: Int,
+  pending: ProofOnly<List<Point>>,
+) {
+  proved require are_at(@times, pending),
+    is_run_of(run, pending),
+    readings == recorded(pending).size
+  proved require covers(own.coverage, own.readings, @interval)
+  claim own.has_runs_of(old own)
+    and covers(own.coverage, own.readings + recorded(pending), @interval)
+
   loads = run[..@times.size]
+  proof gaps_are_skipped(pending, 0, loads.find_where(load => load != gap) else loads.size)
   var first = loads.find_where(load => load != gap) else return
   if @are_apart {
     var last = loads.size - 1
-    while loads[last] == gap { last -= 1 }
-    return draft.cover(
-      Coverage { first: @times[first], last: @times[last], micros: @interval.micros() * readings },
+    while loads[last] == gap {
+      invariant first <= last < loads.size and every at in last + 1..loads.size { loads[at] == gap }
+
+      last -= 1
+    }
+
+    spec earlier = own.coverage
+    coverage = Coverage {
+      first: @times[first],
+      last: @times[last],
+      micros: @interval.micros() * readings,
+    }
+
+    own.cover(coverage, @interval)
+    proof apart_readings_are_covered(coverage, @times, pending, first, last, @interval)
+    proof draft.coverages_add_up(
+      own.coverage,
+      earlier,
+      coverage,
+      own.readings,
+      recorded(pending),
       @interval,
     )
+    return
   }
 
   loop {
+    invariant 0 <= first < loads.size and loads[first] != gap and own.has_runs_of(old own)
+    invariant covers(own.coverage, own.readings + recorded(pending[..first]), @interval)
+
     end = first + (loads[first..].find_where(load => load == gap) else (loads.size - first))
     micros = @interval.micros() + (@vouched[end - 1] - @vouched[first])
-    draft.cover(Coverage { first: @times[first], last: @times[end - 1], micros }, @interval)
+    spec earlier = own.coverage
+    coverage = Coverage { first: @times[first], last: @times[end - 1], micros }
+    own.cover(coverage, @interval)
+    proof span_is_covered(@vouched, @times, pending, first, end, @interval)
+    proof draft.coverages_add_up(
+      own.coverage,
+      earlier,
+      coverage,
+      own.readings + recorded(pending[..first]),
+      pending[first..end],
+      @interval,
+    )
+    proof readings_are_kept(pending, first, end)
+    prove covers(own.coverage, own.readings + recorded(pending[..end]), @interval)
+    proof gaps_are_skipped(
+      pending,
+      end,
+      end + (loads[end..].find_where(load => load != gap) else (loads.size - end)),
+    )
     first = end + (loads[end..].find_where(load => load != gap) else return)
   }
 }
 
 pub fn Grid.finish(take self, method: Method) -> List<Stretch> {
-  @tally(method, false)
+  proved require @is_true(method)
+  claim result.size == @samples.size
+  claim every server, stretch in result {
+    stretch.is_true(method) and stretch.samples == @samples[server]
+  }
+
+  spec latest = @times.last() else Moment.epoch()
+  proof if @times.is_empty() {
+    new_grid_waits(self, day_of(latest), latest.micros() + 1, method)
+  }
+
+  if not @times.is_empty() { @tally(method, false, proof_only(day_of(latest))) }
+  spec tallied = self
+  prove tallied.is_waiting(day_of(latest), latest.micros() + 1, method)
+  for server in 0..@stretches.size {
+    invariant @stretches.size == @samples.size
+    invariant every done in 0..server {
+      @stretches[done].is_true(method) and @stretches[done].samples == @samples[done]
+    }
+
+    invariant every next in server..@stretches.size {
+      identical(@stretches[next], tallied.stretches[next])
+    }
+
+    @stretches[server].samples = proof_only(@samples[server])
+    proof stretch_is_done(
+      tallied,
+      @stretches[server],
+      server,
+      day_of(latest),
+      latest.micros() + 1,
+      method,
+    )
+  }
+
   @stretches
 }

@@ -6,6 +6,7 @@ import masks
 import cpu/simd
 import cpu/simd512
 import ./amounts { Reading, Resource, gap }
+import ./history { Sample }
 import ./names { CellSize, Pattern, Roster, ordinary, unusable }
 import ./rows { Layout }
 
@@ -36,6 +37,24 @@ pub data Batch {
 }
 
 const batch_room = max_lines + group_size
+
+// One server's rows, in a range of lines.
+pub spec fn Batch.samples_of(self, server: Int, from: Int, to: Int) -> [Sample] {
+  require 0 <= from, to <= batch_room
+  decreases to - from
+
+  if to <= from { return [] }
+  line = to - 1
+  sample = Sample.of(@times[line], [@readings[0][line], @readings[1][line], @readings[2][line]])
+  @samples_of(server, from, line)
+    + if @servers[line] == server and server != no_server { [sample] } else { [] }
+}
+
+pub proof fn lines_follow(batch: Batch, server: Int, from: Int, middle: Int, to: Int) {
+  require 0 <= from <= middle <= to <= batch_room
+  claim batch.samples_of(server, from, to)
+    == batch.samples_of(server, from, middle) + batch.samples_of(server, middle, to)
+}
 
 // Passes on the listed servers' rows, from the line `from` on.
 pub inline fn Batch.each_row(self, from: Size, add: fn(Size, Moment, [Reading; 3])) {

@@ -1,6 +1,5 @@
 import random
 import ./catalog { Server }
-import ./history { Sample }
 import ./rows { Problem }
 
 const header = "time,server,cpu_cores,memory_gib,disk_mb_s"

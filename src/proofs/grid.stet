@@ -1,0 +1,560 @@
+// Why a server's drafts and cells always account for the rows that a grid has taken.
+part of grid
+
+spec fn cell(cells: [Reading], step: Int, instant: Int, offset: Int) -> Reading {
+  cells.get(instant * step + offset) else gap
+}
+
+// One server's loads of one resource, at the instants that haven't been tallied.
+spec fn Grid.pending(self, server: Int, column: Int) -> [Point] {
+  opaque
+
+  claim result.size == @times.size
+  claim every instant, point in result {
+    point.at == @times[instant]
+      and point.load == cell(@cells, 3 * @width, instant, column * @width + server)
+  }
+
+  range_list(0, @times.size).map(instant => Point {
+    at: @times[instant],
+    load: cell(@cells, 3 * @width, instant, column * @width + server),
+  })
+}
+
+spec fn Grid.has_shape(self) -> Bool {
+  @stretches.size == @samples.size <= @width
+    and @times.size <= run_size
+    and @cells.size == @times.size * (3 * @width)
+    and every stretch in @stretches { stretch.is_in_order }
+}
+
+spec fn Grid.is_new(self) -> Bool {
+  @has_shape() and every server, stretch in @stretches {
+    @samples[server].is_empty() and every own in stretch.drafts { own.is_new() }
+  }
+}
+
+// Neither a draft's tallies nor its coverage include the pending readings yet.
+spec fn is_waiting(
+  own: Draft,
+  pending: [Point],
+  points: [Point],
+  plan: Plan,
+  day: Int,
+  end: Int,
+) -> Bool {
+  opaque
+  own.awaits(pending, points, plan, day, end) and covers(own.coverage, own.readings, plan.interval)
+}
+
+spec fn Grid.waits_at(self, server: Int, column: Int, day: Int, end: Int, method: Method) -> Bool {
+  require 0 <= server < @stretches.size == @samples.size, 0 <= column < 3
+
+  resource = Resource.all[column]
+  is_waiting(
+    @stretches[server].drafts[column],
+    @pending(server, column),
+    points_of(@samples[server], resource),
+    plan_for(method, resource),
+    day,
+    end,
+  )
+}
+
+spec fn Grid.is_waiting(self, day: Int, end: Int, method: Method) -> Bool {
+  @has_shape() and every server in 0..@stretches.size {
+    every column in 0..3 { @waits_at(server, column, day, end, method) }
+  }
+}
+
+proof fn new_grid_waits(grid: Grid, day: Int, end: Int, method: Method) {
+  require grid.is_true(method), grid.times.is_empty()
+  claim grid.is_waiting(day, end, method)
+
+  model.nothing_merges()
+  prove every server in 0..grid.stretches.size {
+    every column in 0..3 { grid.waits_at(server, column, day, end, method) }
+  } by {
+    prove grid.pending(server, column) == []
+    prove points_of(grid.samples[server], Resource.all[column]) == []
+  }
+}
+
+proof fn end_may_be_later(grid: Grid, day: Int, end: Int, later: Int, method: Method) {
+  require grid.is_waiting(day, end, method), end <= later
+  claim grid.is_waiting(day, later, method)
+}
+
+proof fn cell_is_before(step: Int, instant: Int, instants: Int, offset: Int) {
+  require 0 <= instant < instants, 0 <= offset < step
+  claim 0 <= instant * step + offset < instants * step
+}
+
+proof fn instant_is_started(before: Grid, after: Grid, at: Moment, method: Method) {
+  require before.is_waiting(day_of(at), at.micros(), method), before.times.size < run_size
+  require after.width == before.width,
+    identical(after.stretches, before.stretches),
+    after.samples == before.samples
+  require after.times == before.times + [at],
+    after.cells.size == before.cells.size + 3 * before.width
+  require every index, load in after.cells { load == (before.cells.get(index) else gap) }
+  claim after.is_true(method)
+
+  prove every server in 0..after.stretches.size {
+    every column in 0..3 {
+      after.waits_at(server, column, day_of(at), at.micros() + 1, method)
+    }
+  } by {
+    resource = Resource.all[column]
+    pending = before.pending(server, column)
+    prove after.pending(server, column) == pending + [Point { at, load: gap }]
+    prove before.waits_at(server, column, day_of(at), at.micros(), method)
+    draft.awaits_later(
+      before.stretches[server].drafts[column],
+      pending,
+      points_of(before.samples[server], resource),
+      plan_for(method, resource),
+      at.micros(),
+      Point { at, load: gap },
+    )
+  }
+
+  prove after.is_waiting(day_of(at), at.micros() + 1, method)
+}
+
+// One server's highest load of one resource, in a range of lines.
+spec fn highest_in(batch: Batch, server: Int, column: Int, from: Int, to: Int) -> Reading {
+  require 0 <= from, to <= batch.size, 0 <= column < 3
+  decreases to - from
+
+  if to <= from { return gap }
+  max(
+    highest_in(batch, server, column, from, to - 1),
+    if batch.servers[to - 1] == server { batch.readings[column][to - 1] } else { gap },
+  )
+}
+
+// One instant's cells have been raised to the loads of these lines, which are all of that instant.
+spec fn has_lines(
+  cells: [Reading],
+  before: [Reading],
+  width: Int,
+  batch: Batch,
+  from: Int,
+  to: Int,
+) -> Bool {
+  0 <= from <= to <= batch.size
+    and cells.size == before.size == 3 * width
+    and every line in from..to { batch.times[line] == batch.times[from] }
+    and every column in 0..3 {
+      every server in 0..width {
+        cells[column * width + server]
+          == max(before[column * width + server], highest_in(batch, server, column, from, to))
+      }
+    }
+}
+
+// The first few resources' cells have been raised, for the servers from `first` on.
+spec fn has_stored(
+  cells: [Reading],
+  before: [Reading],
+  width: Int,
+  batch: Batch,
+  line: Int,
+  count: Int,
+  first: Int,
+  columns: Int,
+) -> Bool {
+  0 <= line <= line + count <= batch.size
+    and 0 <= first <= width - count
+    and cells.size == before.size == 3 * width
+    and every column in 0..3 {
+      every server in 0..width {
+        cells[column * width + server]
+          == if column < columns and first <= server < first + count {
+            max(before[column * width + server], batch.readings[column][line + server - first])
+          } else {
+            before[column * width + server]
+          }
+      }
+    }
+}
+
+proof fn listed_servers_are_highest(
+  batch: Batch,
+  server: Int,
+  column: Int,
+  from: Int,
+  line: Int,
+  to: Int,
+  first: Int,
+) {
+  require 0 <= from <= line <= to <= batch.size, 0 <= column < 3
+  require every each in line..to { batch.servers[each] == first + each - line }
+  claim highest_in(batch, server, column, from, to) == max(
+    highest_in(batch, server, column, from, line),
+    if first <= server < first + to - line {
+      batch.readings[column][line + server - first]
+    } else {
+      gap
+    },
+  )
+
+  if to > line {
+    listed_servers_are_highest(batch, server, column, from, line, to - 1, first)
+  }
+}
+
+proof fn lines_are_stored(
+  cells: [Reading],
+  before: [Reading],
+  start: [Reading],
+  width: Int,
+  batch: Batch,
+  from: Int,
+  line: Int,
+  to: Int,
+) {
+  require has_lines(before, start, width, batch, from, line), line < batch.size
+
+  spec first = Int(batch.servers[line])
+
+  require has_stored(cells, before, width, batch, line, to - line, first, 3)
+  require every each in line..to {
+    batch.servers[each] == first + each - line and batch.times[each] == batch.times[from]
+  }
+
+  claim has_lines(cells, start, width, batch, from, to)
+
+  prove every column in 0..3 {
+    every server in 0..width {
+      cells[column * width + server]
+        == max(start[column * width + server], highest_in(batch, server, column, from, to))
+    }
+  } by {
+    listed_servers_are_highest(batch, server, column, from, line, to, first)
+  }
+}
+
+proof fn lines_are_repeats(batch: Batch, server: Int, column: Int, from: Int, to: Int, at: Moment) {
+  require 0 <= from <= to <= batch.size, 0 <= column < 3, server < scanner.no_server
+  require every line in from..to { batch.times[line] == at }
+
+  spec points = points_of(batch.samples_of(server, from, to), Resource.all[column])
+  claim every point in points { point.at == at }
+  claim model.highest(points, at) == highest_in(batch, server, column, from, to)
+
+  if to > from {
+    lines_are_repeats(batch, server, column, from, to - 1, at)
+    prove points
+      == points_of(batch.samples_of(server, from, to - 1), Resource.all[column])
+        + if batch.servers[to - 1] == server {
+          [Point { at, load: batch.readings[column][to - 1] }]
+        } else {
+          []
+        }
+  }
+}
+
+proof fn last_cell_is_raised(before: Grid, after: Grid, server: Int, column: Int, load: Reading) {
+  require before.has_shape(), before.times.size > 0, 0 <= server < before.width, 0 <= column < 3
+  require after.width == before.width,
+    after.times == before.times,
+    after.cells.size == before.cells.size
+
+  spec start = before.cells.size - 3 * before.width
+  spec offset = column * before.width + server
+
+  require 0 <= start,
+    after.cells[..start] == before.cells[..start],
+    after.cells[start + offset] == max(before.cells[start + offset], load)
+
+  claim after.pending(server, column) == model.raised(before.pending(server, column), load)
+
+  step = 3 * before.width
+  prove start == (before.times.size - 1) * step
+  prove every instant in 0..before.times.size - 1 {
+    cell(after.cells, step, instant, offset) == cell(before.cells, step, instant, offset)
+  } by {
+    cell_is_before(step, instant, before.times.size - 1, offset)
+  }
+}
+
+proof fn instant_is_added(
+  before: Grid,
+  after: Grid,
+  batch: Batch,
+  from: Int,
+  to: Int,
+  method: Method,
+) {
+  require before.is_true(method), 0 <= from < batch.size, before.times.last() == batch.times[from]
+  require after.width == before.width,
+    identical(after.stretches, before.stretches),
+    after.times == before.times
+
+  spec start = before.cells.size - 3 * before.width
+
+  require 0 <= start,
+    after.cells.size == before.cells.size,
+    after.cells[..start] == before.cells[..start]
+  require has_lines(after.cells[start..], before.cells[start..], before.width, batch, from, to),
+    after.has_taken(before, batch, from, to)
+
+  claim after.is_true(method)
+
+  at = batch.times[from]
+  (day, end) = (day_of(at), at.micros() + 1)
+  prove before.is_waiting(day, end, method)
+  prove every server in 0..after.stretches.size {
+    every column in 0..3 { after.waits_at(server, column, day, end, method) }
+  } by {
+    resource = Resource.all[column]
+    (points, repeats) = (
+      points_of(before.samples[server], resource),
+      points_of(batch.samples_of(server, from, to), resource),
+    )
+    lines_are_repeats(batch, server, column, from, to, at)
+    prove after.cells[start..][column * before.width + server] == max(
+      before.cells[start..][column * before.width + server],
+      highest_in(batch, server, column, from, to),
+    )
+    last_cell_is_raised(before, after, server, column, highest_in(batch, server, column, from, to))
+    prove before.waits_at(server, column, day, end, method)
+    draft.awaits_repeats(
+      before.stretches[server].drafts[column],
+      before.pending(server, column),
+      points,
+      plan_for(method, resource),
+      day,
+      end,
+      repeats,
+    )
+    prove points_of(after.samples[server], resource) == points + repeats
+  }
+
+  prove after.is_waiting(day, end, method)
+}
+
+spec fn are_empty_from(loads: [Loads; lanes], instants: Int) -> Bool {
+  every lane in 0..lanes {
+    every instant in 0..run_size { instant < instants or loads[lane][instant] == gap }
+  }
+}
+
+spec fn are_transposed(
+  loads: [Loads; lanes],
+  cells: [Reading],
+  from: Int,
+  step: Int,
+  instants: Int,
+) -> Bool {
+  every lane in 0..lanes {
+    every instant in 0..run_size {
+      instant >= instants or loads[lane][instant] == cell(cells, step, instant, from + lane)
+    }
+  }
+}
+
+proof fn lane_is_a_run(
+  grid: Grid,
+  padded: [Reading],
+  loads: Loads,
+  instants: Int,
+  server: Int,
+  column: Int,
+) {
+  require grid.has_shape(), 0 <= server < grid.width, 0 <= column < 3, grid.times.size <= instants
+  require padded.size >= grid.cells.size,
+    every index, load in padded { load == (grid.cells.get(index) else gap) }
+  require every instant, load in loads {
+    load
+      == if instant < instants {
+        cell(padded, 3 * grid.width, instant, column * grid.width + server)
+      } else {
+        gap
+      }
+  }
+
+  claim is_run_of(loads, grid.pending(server, column))
+    and are_at(grid.times, grid.pending(server, column))
+
+  prove every instant in grid.times.size..run_size { loads[instant] == gap } by {
+    prove instant * (3 * grid.width) >= grid.times.size * (3 * grid.width)
+  }
+}
+
+// The stretches are the grid's, with its pending readings tallied for the first few resources, and
+// for the first few servers of the next.
+spec fn Grid.is_tallied_into(
+  self,
+  stretches: [Stretch],
+  columns: Int,
+  servers: Int,
+  day: Int,
+  end: Int,
+  method: Method,
+) -> Bool {
+  stretches.size == @stretches.size == @samples.size and every server, stretch in stretches {
+    stretch.is_in_order and every column, resource in Resource.all {
+      if column < columns or (column == columns and server < servers) {
+        is_waiting(
+          stretch.drafts[column],
+          [],
+          points_of(@samples[server], resource),
+          plan_for(method, resource),
+          day,
+          end,
+        )
+      } else {
+        identical(stretch.drafts[column], @stretches[server].drafts[column])
+      }
+    }
+  }
+}
+
+proof fn draft_is_tallied(
+  grid: Grid,
+  before: [Stretch],
+  after: [Stretch],
+  column: Int,
+  server: Int,
+  day: Int,
+  end: Int,
+  method: Method,
+) {
+  require grid.is_tallied_into(before, column, server, day, end, method),
+    0 <= column < 3,
+    0 <= server < before.size == after.size
+  require every other, stretch in after {
+    stretch.is_in_order and every each in 0..3 {
+      (other == server and each == column)
+        or identical(stretch.drafts[each], before[other].drafts[each])
+    }
+  }
+
+  spec resource = Resource.all[column]
+
+  require is_waiting(
+    after[server].drafts[column],
+    [],
+    points_of(grid.samples[server], resource),
+    plan_for(method, resource),
+    day,
+    end,
+  )
+
+  claim grid.is_tallied_into(after, column, server + 1, day, end, method)
+}
+
+proof fn stretch_is_done(
+  grid: Grid,
+  stretch: Stretch,
+  server: Int,
+  day: Int,
+  end: Int,
+  method: Method,
+) {
+  require grid.is_waiting(day, end, method),
+    grid.times.is_empty(),
+    0 <= server < grid.stretches.size
+  require identical(stretch.drafts, grid.stretches[server].drafts),
+    stretch.samples == grid.samples[server]
+  claim stretch.is_true(method)
+
+  prove every column, resource in Resource.all {
+    stretch.drafts[column].is_true_to(
+      points_of(stretch.samples, resource),
+      plan_for(method, resource),
+    )
+  } by {
+    prove grid.waits_at(server, column, day, end, method) and grid.pending(server, column) == []
+  }
+}
+
+spec fn are_at(times: [Moment], points: [Point]) -> Bool {
+  points.size == times.size and every instant, point in points { point.at == times[instant] }
+}
+
+spec fn are_vouched(vouched: [Int], times: [Moment], interval: Interval) -> Bool {
+  vouched.size == times.size and every at in 1..times.size {
+    vouched[at]
+      == vouched[at - 1] + min(times[at].micros() - times[at - 1].micros(), interval.micros())
+  }
+}
+
+spec fn are_apart(times: [Moment], interval: Interval) -> Bool {
+  every at in 1..times.size {
+    times[at].micros() - times[at - 1].micros() >= interval.micros()
+  }
+}
+
+proof fn gaps_are_skipped(points: [Point], from: Int, to: Int) {
+  require 0 <= from <= to <= points.size, every at in from..to { points[at].load == gap }
+  claim recorded(points[..to]) == recorded(points[..from])
+}
+
+proof fn readings_are_kept(points: [Point], from: Int, to: Int) {
+  require 0 <= from <= to <= points.size, every at in from..to { points[at].load != gap }
+  claim recorded(points[..to]) == recorded(points[..from]) + points[from..to]
+}
+
+proof fn span_is_covered(
+  vouched: [Int],
+  times: [Moment],
+  points: [Point],
+  from: Int,
+  to: Int,
+  interval: Interval,
+) {
+  require are_vouched(vouched, times, interval),
+    are_at(times, points),
+    0 <= from < to <= points.size
+  claim covered(points[from..to], interval) == interval.micros() + vouched[to - 1] - vouched[from]
+
+  if to > from + 1 {
+    span_is_covered(vouched, times, points, from, to - 1, interval)
+  }
+}
+
+proof fn apart_readings_add_up(times: [Moment], points: [Point], to: Int, interval: Interval) {
+  require are_apart(times, interval), are_at(times, points), 0 <= to <= points.size
+
+  spec readings = recorded(points[..to])
+  claim covered(readings, interval) == interval.micros() * readings.size
+  claim readings.last() is not some(last) or (to > 0 and last.at <= times[to - 1])
+
+  if to > 0 {
+    apart_readings_add_up(times, points, to - 1, interval)
+    if points[to - 1].load == gap {
+      gaps_are_skipped(points, to - 1, to)
+    } else {
+      readings_are_kept(points, to - 1, to)
+    }
+  }
+}
+
+proof fn apart_readings_are_covered(
+  coverage: Coverage,
+  times: [Moment],
+  points: [Point],
+  first: Int,
+  last: Int,
+  interval: Interval,
+) {
+  require are_apart(times, interval), are_at(times, points), 0 <= first <= last < points.size
+  require points[first].load != gap, points[last].load != gap
+  require every at, point in points { first <= at <= last or point.load == gap }
+  require coverage.first == times[first],
+    coverage.last == times[last],
+    coverage.micros == interval.micros() * recorded(points).size
+  claim covers(coverage, recorded(points), interval)
+
+  apart_readings_add_up(times, points, points.size, interval)
+  gaps_are_skipped(points, 0, first)
+  readings_are_kept(points, first, first + 1)
+  prove points == points[..first + 1] + points[first + 1..]
+  prove recorded(points) == [points[first]] + recorded(points[first + 1..])
+  readings_are_kept(points, last, last + 1)
+  gaps_are_skipped(points, last + 1, points.size)
+}
