@@ -27,7 +27,7 @@ fn read_batch(take text: List<u8>, layout: Layout, roster: Roster, is_wanted: [B
   text.grow_by(scanner.margin, 0)
   var reader = Scanner.new(roster), samples = List<(Size, Sample)>(), problem: Problem? = none
   reader.each_batch(text, size, layout, roster, batch => {
-    batch.each_row(0, (server, at, readings) => {
+    batch.each_row((server, at, readings) => {
       if is_wanted[server] { samples.push((server, Sample.of(at, readings))) }
     })
   }) catch e {

@@ -6,9 +6,10 @@ import system
 import ./advice { MinDays, Policy, Tolerance }
 import ./catalog
 import ./details { Sheet }
-import ./history { History, Interval }
+import ./history { History, Interval, Sample }
 import ./intake { Recorded }
 import ./ladder { Headroom }
+import ./model { is_true_to }
 import ./names { Roster }
 import ./recorder { Method }
 import ./report { Outcome }
@@ -40,12 +41,19 @@ fn read_list<T: Owned>(file: cli.File, read: fn(Str) -> T fails catalog.BadList)
   read(text) catch e { fail Failure.bad_input("{file.text()}: {e.message}") }
 }
 
-// Returns each server's history, and the other servers that had rows.
-fn read_histories(
-  files: [cli.FileOrDash],
-  servers: [catalog.Server],
-  method: Method,
-) -> (List<History>, Set<Text>) {
+// The lists have an item for each listed server.
+type Fleet {
+  histories: List<History>,
+  samples: ProofOnly<List<List<Sample>>>,  // the rows that were read
+  unlisted: Set<Text>,                     // the other servers that had rows
+}
+
+fn read_histories(files: [cli.FileOrDash], servers: [catalog.Server], method: Method) -> Fleet {
+  claim if succeeds {
+    result.histories.size == result.samples.size == servers.size
+      and every at, history in result.histories { is_true_to(history, result.samples[at], method) }
+  }
+
   roster = Roster.of(servers)
   paths = files.filter_map(file => file.path())
   tallied = if paths.size == files.size {
@@ -63,13 +71,29 @@ fn read_histories(
     read_samples(files, roster, is_missing)
   }
 
+  spec samples = range_list(0, servers.size).map(at => {
+    if tallied is some(found) and not is_missing[at] {
+      recorder.samples_in(found.segments, at)
+    } else {
+      recorded.samples.get(at) else []
+    }
+  })
+
+  prove every at, found in joined {
+    if found is some(history) { is_true_to(history, samples[at], method) }
+  }
+
   joined.parallel_each((at, edit history) => {
+    invariant every each, found in joined {
+      if found is some(made) { is_true_to(made, samples[each], method) } else { is_missing[each] }
+    }
+
     if history is none { history = recorder.history_of(recorded.samples[at], method) }
   })
 
   var histories = List<History>()
   for history in take joined { histories.push(history else panic("every history was made")) }
-  (histories, recorded.unlisted)
+  Fleet { histories, samples: proof_only(samples), unlisted: recorded.unlisted }
 }
 
 fn read_samples(files: [cli.FileOrDash], roster: Roster, is_wanted: [Bool]) -> Recorded {
@@ -96,8 +120,8 @@ fn run(options: Options) {
   servers = read_list(options.servers, text => catalog.read_servers(text, machines))
   ladders = ladder.for_each_resource(machines, options.headroom)
   method = Method { ladders, interval: options.interval, has_details: options.details }
-  (histories, unlisted) = read_histories(options.samples, servers, method)
-  for name in unlisted {
+  fleet = read_histories(options.samples, servers, method)
+  for name in fleet.unlisted {
     say("{name} isn't in {options.servers.text()}, so its samples weren't used")
   }
 
@@ -109,8 +133,8 @@ fn run(options: Options) {
 
   outcomes = parallel.filled_by(servers.size, at => Outcome {
     server: servers[at],
-    history: histories[at],
-    advice: advice.advise(histories[at], machines, ladders, servers[at].current, policy),
+    history: fleet.histories[at],
+    advice: advice.advise(fleet.histories[at], machines, ladders, servers[at].current, policy),
   })
 
   io.with_stdout(print => {

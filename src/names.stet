@@ -45,6 +45,8 @@ pub type Roster {
 }
 
 pub fn Roster.of(servers: [Server]) -> Roster {
+  claim result.size() == servers.size
+
   var roster = Roster { positions: Map(), patterns: [], sizes: [] }
   for position, server in servers {
     name = server.name.bytes

@@ -9,6 +9,7 @@ import ./history { History, Interval, Sample, day_of }
 import ./ladder { Ladders }
 import ./model { Plan, Point, covered, is_true_to, plan_for, points_of, raised, recorded }
 import ./overload { Level, Run }
+import ./scanner { Batch }
 
 // What to tally. Only the details show excesses and worst days.
 pub data Method { ladders: Ladders, interval: Interval, has_details: Bool }
@@ -189,7 +190,29 @@ pub fn Recorder.new(servers: Size) -> Recorder {
   }
 }
 
-pub inline fn Recorder.add(
+// Adds the listed servers' rows, from the line `from` on.
+pub fn Recorder.add_lines(edit self, batch: Batch, from: Size, method: Method) {
+  require from <= batch.size
+  proved require @is_true(@servers(), method)
+  claim @is_true(old @servers(), method)
+  claim every server: Size {
+    @samples_of(server)
+      == (old self).samples_of(server) + batch.samples_of(server, from, batch.size)
+  }
+
+  for line in from..batch.size {
+    invariant @is_true(old @servers(), method)
+    invariant every server: Size {
+      @samples_of(server) == (old self).samples_of(server) + batch.samples_of(server, from, line)
+    }
+
+    if batch.servers[line] != scanner.no_server {
+      @add(batch.servers[line], batch.times[line], batch.readings_on(line), method)
+    }
+  }
+}
+
+inline fn Recorder.add(
   edit self,
   server: Size,
   at: Moment,

@@ -45,7 +45,7 @@ pub spec fn Batch.samples_of(self, server: Int, from: Int, to: Int) -> [Sample] 
 
   if to <= from { return [] }
   line = to - 1
-  sample = Sample.of(@times[line], [@readings[0][line], @readings[1][line], @readings[2][line]])
+  sample = Sample.of(@times[line], @readings_on(line))
   @samples_of(server, from, line)
     + if @servers[line] == server and server != no_server { [sample] } else { [] }
 }
@@ -56,16 +56,16 @@ pub proof fn lines_follow(batch: Batch, server: Int, from: Int, middle: Int, to:
     == batch.samples_of(server, from, middle) + batch.samples_of(server, middle, to)
 }
 
-// Passes on the listed servers' rows, from the line `from` on.
-pub inline fn Batch.each_row(self, from: Size, add: fn(Size, Moment, [Reading; 3])) {
-  for line in from..@size {
-    if @servers[line] != no_server {
-      add(@servers[line], @times[line], [
-        @readings[0][line],
-        @readings[1][line],
-        @readings[2][line],
-      ])
-    }
+pub inline fn Batch.readings_on(self, line: Size) -> [Reading; 3] {
+  require line < batch_room
+
+  [@readings[0][line], @readings[1][line], @readings[2][line]]
+}
+
+// Passes on the listed servers' rows.
+pub inline fn Batch.each_row(self, add: fn(Size, Moment, [Reading; 3])) {
+  for line in 0..@size {
+    if @servers[line] != no_server { add(@servers[line], @times[line], @readings_on(line)) }
   }
 }
 

@@ -47,7 +47,7 @@ fn scan(text: [u8], layout: Layout) -> Found {
   roster = listed()
   var scanner = Scanner.new(roster), found = List<(Int, Sample)>()
   scanner.each_batch(padded(text), text.size, layout, roster, batch => {
-    batch.each_row(0, (server, at, readings) => found.push((server, Sample.of(at, readings))))
+    batch.each_row((server, at, readings) => found.push((server, Sample.of(at, readings))))
   }) catch problem {
     return Found { lines: scanner.lines, problem }
   }
@@ -114,7 +114,7 @@ test "a listed name is only matched as the plain reader would" {
   text = servers.map(server => "60,{server.name},1,1,1\n").join("")
   var scanner = Scanner.new(roster), seen = List<Int>()
   scanner.each_batch(padded(text), text.size, layout, roster, batch => {
-    batch.each_row(0, (server, _, _) => seen.push(server))
+    batch.each_row((server, _, _) => seen.push(server))
   }) catch _ {}
 
   expect seen.has(20) == (name == long_name)

@@ -6,8 +6,9 @@
 import cores
 import io
 import ./grid { Grid }
+import ./history { Sample }
 import ./names { Roster }
-import ./recorder { Method, Recorder, Stretch }
+import ./recorder { Method, Recorder, Stretch, are_true, samples_in }
 import ./rows { Layout }
 import ./scanner { Batch, Scanner }
 
@@ -30,6 +31,8 @@ pub fn Sizes.usual(servers: Size) -> Sizes {
 
 // Returns none if intake has to read the files instead.
 pub fn tally(paths: [Path], roster: Roster, method: Method, sizes: Sizes) -> Tallied? {
+  claim if result is some(tallied) { are_true(tallied.segments, roster.size(), method) }
+
   found = {
     sources = List
       .filled_by(paths.size, at => Source.of(paths[at], at))
@@ -46,7 +49,13 @@ pub fn tally(paths: [Path], roster: Roster, method: Method, sizes: Sizes) -> Tal
   }
 
   var segments = List<List<Stretch>>()
-  for segment in take found { segments.append(segment.stretches) }
+  prove every segment in found { are_true(segment.stretches, roster.size(), method) }
+  for segment in take found {
+    invariant are_true(segments, roster.size(), method)
+
+    segments.append(segment.stretches)
+  }
+
   Tallied { segments, unlisted }
 }
 
@@ -115,10 +124,15 @@ fn tally_segment(
   method: Method,
   sizes: Sizes,
 ) -> Segment {
-  var tallier = Tallier { grid: Grid.new(roster.size()) }, reader = Scanner.new(roster)
+  claim if succeeds { are_true(result.stretches, roster.size(), method) }
+
+  var tallier = Tallier { servers: roster.size(), grid: Grid.new(roster.size()) }
+  var reader = Scanner.new(roster)
   var buffer = List<u8>.filled(sizes.piece_bytes + scanner.margin, 0)
   var unlisted = List<(Size, Set<Text>)>()
   for part in parts {
+    invariant tallier.is_true(method) and tallier.servers == roster.size()
+
     source = sources[part.source]
     file = io.open(source.path)
     if not file.stat().is_same_file(source.stat) { fail Unsuitable {} }
@@ -126,8 +140,15 @@ fn tally_segment(
     var at = next_line(file, source, part.from)
     end = next_line(file, source, part.to)
     while at < end {
+      invariant tallier.is_true(method) and tallier.servers == roster.size()
+
       size = read_lines(file, at, end, edit buffer)
-      reader.each_batch(buffer, size, source.layout, roster, batch => tallier.add(batch, method))
+      reader.each_batch(buffer, size, source.layout, roster, batch => {
+        invariant tallier.is_true(method) and tallier.servers == roster.size()
+
+        tallier.add(batch, method)
+      })
+
       if tallier.out_of_order() * 2 > roster.size() { fail Unsuitable {} }
       at += size
     }
@@ -159,27 +180,76 @@ fn read_lines(file: io.File, at: Size, end: Size, edit buffer: List<u8>) -> Size
 }
 
 // A segment's rows go to a grid for as long as they suit one, and then to a recorder.
-type Tallier { grid: Grid?, recorder: Recorder? = none, finished: List<List<Stretch>> = [] }
+type Tallier {
+  servers: Size,
+  grid: Grid?,
+  recorder: Recorder? = none,
+  finished: List<List<Stretch>> = [],
+}
+
+spec fn Tallier.is_true(self, method: Method) -> Bool {
+  are_true(@finished, @servers, method) and match (@grid, @recorder) {
+    (some(grid), none) => grid.is_true(method) and grid.samples.size == @servers
+    (none, some(recorder)) => recorder.is_true(@servers, method)
+    else => false
+  }
+}
+
+// All the rows of this server that it was given.
+spec fn Tallier.samples_of(self, server: Size) -> [Sample] {
+  in_grid = if @grid is some(grid) and server < grid.samples.size {
+    grid.samples[server]
+  } else {
+    []
+  }
+
+  in_recorder = if @recorder is some(recorder) { recorder.samples_of(server) } else { [] }
+  samples_in(@finished, server) + in_grid + in_recorder
+}
 
 fn Tallier.add(edit self, batch: Batch, method: Method) {
+  proved require @is_true(method)
+  claim @is_true(method) and @servers == old @servers
+
+  // No row is dropped, repeated or given to another server.
+  claim every server in 0..@servers {
+    @samples_of(server) == (old self).samples_of(server) + batch.samples_of(server, 0, batch.size)
+  }
+
   var taken: Size = 0
   if edit @grid is some(grid) {
     taken = grid.add(batch, method)
     if taken == batch.size { return }
   }
 
-  if @grid.take() is some(grid) {
-    @finished.push(grid.finish(method))
-    @recorder = Recorder.new(@finished[0].size)
+  spec so_far = self
+  prove every server in 0..@servers {
+    so_far.samples_of(server) == (old self).samples_of(server) + batch.samples_of(server, 0, taken)
   }
 
+  if @grid.take() is some(grid) {
+    @finished.push(grid.finish(method))
+    @recorder = Recorder.new(@servers)
+  }
+
+  prove every server in 0..@servers { @samples_of(server) == so_far.samples_of(server) }
   edit recorder = @recorder else panic("a recorder follows the grid")
-  batch.each_row(taken, (server, at, readings) => recorder.add(server, at, readings, method))
+  recorder.add_lines(batch, taken, method)
+  prove every server in 0..@servers {
+    batch.samples_of(server, 0, batch.size)
+      == batch.samples_of(server, 0, taken) + batch.samples_of(server, taken, batch.size)
+  } by {
+    scanner.lines_follow(batch, server, 0, taken, batch.size)
+  }
 }
 
 fn Tallier.out_of_order(self) -> Int { @recorder?.out_of_order else 0 }
 
 fn Tallier.finish(take self, method: Method) -> List<List<Stretch>> {
+  proved require @is_true(method)
+  claim are_true(result, @servers, method)
+  claim every server in 0..@servers { samples_in(result, server) == @samples_of(server) }
+
   if @grid.take() is some(grid) { @finished.push(grid.finish(method)) }
   if @recorder.take() is some(recorder) { @finished.push(recorder.finish(method)) }
   @finished

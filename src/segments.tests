@@ -2,7 +2,7 @@ import random
 import system { FakeDisk }
 import ./amounts { Amount, Reading, gap }
 import ./catalog { Machine, Server }
-import ./history { History, Sample }
+import ./history { History }
 import ./plain
 import ./ladder
 
