@@ -1,9 +1,11 @@
 // Tries one server's history on every size in the price list, and chooses among them.
-import ./amounts { Resource }
+part proofs/advice
+
+import ./amounts { Amount, Resource }
 import ./catalog { Machine, Price }
 import ./history { History, Sample, Series }
 import ./ladder { Headroom, Ladders }
-import ./model { is_true_to }
+import ./model { Point, is_true_to, monitored, readings_in }
 import ./recorder { Method }
 
 pub type Percent = Decimal(2)
@@ -52,25 +54,41 @@ pub data Advice {
   runner_up: Size?,
 }
 
-// The history was tallied on these ladders.
+// The claims are about the samples themselves, so a caller has to prove that the history was
+// tallied from those, on ladders that were made for these machines and this headroom.
 pub fn advise(
   history: History,
   machines: [Machine],
-  ladders: Ladders,
+  method: Method,
   current: Size,
   policy: Policy,
+  samples: ProofOnly<List<Sample>>,
 ) -> Advice {
   require current < machines.size
-  claim are_trials_of(result.trials, history, machines, ladders, policy)
-  claim (result.verdict is :too_little_history(_))
-    == (min(history.cpu.monitored, min(history.memory.monitored, history.disk.monitored))
-      < 24h * policy.min_days)
-  claim if result.verdict is :recommend(chosen) { is_cheapest_fit(chosen, machines, result.trials) }
-  claim if result.verdict is :nothing_fits {
-    every trial in result.trials { not trial.fits() }
+  proved require ladder.are_for(method.ladders, machines, policy.headroom)
+  proved require is_true_to(history, samples, method)
+  claim are_trials_of(result.trials, samples, machines, policy)
+  claim (result.verdict is :too_little_history(_)) == any resource: Resource {
+    monitored(readings_in(samples, resource), method.interval) < (24h * policy.min_days).micros()
   }
 
-  trials = try_sizes(history, machines, ladders, policy)
+  claim if result.verdict is :recommend(chosen) {
+    is_cheapest_fit(chosen, machines, result.trials, current)
+      and is_dearest_below(result.runner_up, machines, machines[chosen].price)
+  }
+
+  claim if result.verdict is :nothing_fits {
+    every trial in result.trials { not trial.fits() }
+      and is_dearest_below(result.runner_up, machines, none)
+  }
+
+  trials = try_sizes(history, machines, method.ladders, policy)
+  proof trials_are_right(trials, history, samples, machines, method, policy)
+  prove every resource: Resource {
+    history.series(resource).monitored.micros()
+      == monitored(readings_in(samples, resource), method.interval)
+  }
+
   thinnest = least_monitored(history)
   if history.series(thinnest).monitored < 24h * policy.min_days {
     return Advice { verdict: :too_little_history(thinnest), trials, runner_up: none }
@@ -96,8 +114,9 @@ pub proof fn memory_always_fits(
   policy: Policy,
 ) {
   require current < machines.size
-  require is_true_to(history, samples, method)
-  claim if advise(history, machines, method.ladders, current, policy) returns advice
+  require is_true_to(history, samples, method),
+    ladder.are_for(method.ladders, machines, policy.headroom)
+  claim if advise(history, machines, method, current, policy, samples) returns advice
       and advice.verdict is :recommend(chosen) {
     every sample in samples {
       if sample.memory is some(used) {
@@ -106,7 +125,31 @@ pub proof fn memory_always_fits(
     }
   }
 
+  // So it's right that the summary counts no overloads of memory, though it doesn't tally them.
+  claim if advise(history, machines, method, current, policy, samples) returns advice
+      and advice.verdict is :recommend(chosen) {
+    history.memory.overloaded_on(method.ladders[Int(Resource.memory)].rungs[chosen]) == 0
+  }
+
+  prove model.describes(
+    history.memory,
+    readings_in(samples, :memory),
+    model.plan_for(method, :memory),
+  )
+  prove method.ladders[Int(Resource.memory)].is_for(machines, :memory, policy.headroom)
+
   model.gaps_count_for_nothing(history, samples, method, :memory)
+  prove every machine in machines {
+    is_enough(machine.memory, readings_in(samples, :memory), :memory, policy)
+      == (history.memory.peak * (100 + policy.headroom) <= machine.memory * 100)
+  } by {
+    peak_decides(
+      history.memory.peak,
+      readings_in(samples, :memory),
+      machine.memory,
+      policy.headroom,
+    )
+  }
 }
 
 // However far apart its samples are, a server stays as it is if too few of them have a resource.
@@ -122,44 +165,96 @@ pub proof fn gaps_are_not_history(
   require current < machines.size
   require samples.count(sample => sample.load(resource) is not none) * method.interval.micros()
     < (24h * policy.min_days).micros()
-  require is_true_to(history, samples, method)
-  claim if advise(history, machines, method.ladders, current, policy) returns advice {
+  require is_true_to(history, samples, method),
+    ladder.are_for(method.ladders, machines, policy.headroom)
+  claim if advise(history, machines, method, current, policy, samples) returns advice {
     advice.verdict is :too_little_history(_)
   }
 
   model.gaps_count_for_nothing(history, samples, method, resource)
 }
 
-spec fn is_cheapest_fit(chosen: Size, machines: [Machine], trials: [Trial]) -> Bool {
+spec fn is_cheapest_fit(chosen: Size, machines: [Machine], trials: [Trial], current: Size) -> Bool {
   chosen < machines.size == trials.size and trials[chosen].fits() and every at, trial in trials {
-    if trial.fits() { machines[chosen].price <= machines[at].price }
+    if trial.fits() { is_preferred(chosen, at, machines, current) }
   }
+}
+
+// At equal prices the current size wins, since a move would gain nothing, and then the first
+// listed.
+spec fn is_preferred(chosen: Size, other: Size, machines: [Machine], current: Size) -> Bool {
+  require chosen < machines.size, other < machines.size
+
+  (price, other_price) = (machines[chosen].price, machines[other].price)
+  price < other_price
+    or (price == other_price and (chosen == current or (other != current and chosen <= other)))
+}
+
+spec fn is_dearest_below(found: Size?, machines: [Machine], ceiling: Price?) -> Bool {
+  at = found else return every machine in machines { not is_below(machine, ceiling) }
+  at < machines.size and is_below(machines[at], ceiling) and every machine in machines {
+    if is_below(machine, ceiling) { machine.price <= machines[at].price }
+  }
+}
+
+spec fn is_below(machine: Machine, ceiling: Price?) -> Bool {
+  ceiling is not some(price) or machine.price < price
 }
 
 spec fn are_trials_of(
   trials: [Trial],
-  history: History,
+  samples: [Sample],
   machines: [Machine],
-  ladders: Ladders,
   policy: Policy,
 ) -> Bool {
   trials.size == machines.size and every at, machine in machines {
-    trials[at].memory == (history.memory.peak * (100 + policy.headroom) <= machine.memory * 100)
-      and is_judged(trials[at].cpu, history.cpu, ladders[0].rungs, at, policy)
-      and is_judged(trials[at].disk, history.disk, ladders[2].rungs, at, policy)
+    trials[at].cpu == is_enough(machine.cpu, readings_in(samples, :cpu), :cpu, policy)
+      and trials[at].memory
+        == is_enough(machine.memory, readings_in(samples, :memory), :memory, policy)
+      and trials[at].disk == is_enough(machine.disk, readings_in(samples, :disk), :disk, policy)
   }
 }
 
-spec fn is_judged(
-  is_enough: Bool,
-  series: Series,
-  rungs: [Size],
+spec fn is_enough(capacity: Amount, readings: [Point], resource: Resource, policy: Policy) -> Bool {
+  tight = count_tight(readings, capacity, policy.headroom)
+  if resource is :memory {
+    tight == 0
+  } else {
+    tight * 10_000 <= readings.size * policy.tolerance.units
+  }
+}
+
+spec fn count_tight(readings: [Point], capacity: Amount, headroom: Headroom) -> Int {
+  readings.count(reading => reading.load * (100 + headroom) > capacity * 100)
+}
+
+// What the report looks up for a size is what plain loops find for that size's own capacity.
+pub proof fn each_size_has_its_tallies(
+  history: History,
+  samples: [Sample],
+  machines: [Machine],
+  method: Method,
+  headroom: Headroom,
+  resource: Resource,
   at: Size,
-  policy: Policy,
-) -> Bool {
-  at < rungs.size
-    and is_enough
-      == (series.tight_on(rungs[at]) * 10_000 <= series.readings * policy.tolerance.units)
+) {
+  require is_true_to(history, samples, method), ladder.are_for(method.ladders, machines, headroom)
+  require at < machines.size, method.has_details or resource is not :memory
+
+  spec (series, rung) = (history.series(resource), method.ladders[Int(resource)].rungs[at])
+  spec (readings, capacity) = (readings_in(samples, resource), machines[at].capacity(resource))
+  claim series.tight_on(rung) == count_tight(readings, capacity, headroom)
+  claim series.overloaded_on(rung) == readings.count(reading => reading.load > capacity)
+  claim if method.has_details {
+    match series.excesses.get(rung) {
+      some(excess) => model.is_excess(excess, readings, capacity)
+      none => series.overloaded_on(rung) == 0
+    }
+  }
+
+  prove model.describes(series, readings, model.plan_for(method, resource))
+  prove method.ladders[Int(resource)].is_for(machines, resource, headroom)
+  comfortable_decides(method.ladders[Int(resource)].comfortable[rung], readings, capacity, headroom)
 }
 
 fn least_monitored(history: History) -> Resource {
@@ -175,7 +270,7 @@ fn try_sizes(
   ladders: Ladders,
   policy: Policy,
 ) -> List<Trial> {
-  claim are_trials_of(result, history, machines, ladders, policy)
+  claim are_read_off(result, history, machines, ladders, policy)
 
   // A server that's short of processor or disk slows down, but one that's short of memory crashes.
   List.filled_by(machines.size, at => Trial {
@@ -189,18 +284,29 @@ fn is_tolerable(series: Series, rung: Size, policy: Policy) -> Bool {
   series.tight_on(rung) * 10_000 <= series.readings * policy.tolerance.units
 }
 
-// At equal prices the current size wins, since a move would gain nothing, and then the first
-// listed.
 fn cheapest_that_fits(machines: [Machine], trials: [Trial], current: Size) -> Size? {
   require trials.size == machines.size, current < machines.size
   claim if result is some(chosen) {
-    is_cheapest_fit(chosen, machines, trials)
+    is_cheapest_fit(chosen, machines, trials, current)
   } else {
     every trial in trials { not trial.fits() }
   }
 
   var best: Size? = if trials[current].fits() { current } else { none }
   for at, machine in machines {
+    invariant if best is some(chosen) {
+      chosen < machines.size
+        and trials[chosen].fits()
+        and (chosen == current or chosen < at)
+        and every other in 0..machines.size {
+          if (other < at or other == current) and trials[other].fits() {
+            is_preferred(chosen, other, machines, current)
+          }
+        }
+    } else {
+      not trials[current].fits() and every other in 0..at { not trials[other].fits() }
+    }
+
     if not trials[at].fits() { continue }
     if best is some(so_far) and machines[so_far].price <= machine.price { continue }
     best = at
@@ -211,6 +317,8 @@ fn cheapest_that_fits(machines: [Machine], trials: [Trial], current: Size) -> Si
 
 // At equal prices the first listed wins.
 fn dearest_below(machines: [Machine], ceiling: Price?) -> Size? {
+  claim is_dearest_below(result, machines, ceiling)
+
   var best: Size? = none
   for at, machine in machines {
     if ceiling is some(price) and machine.price >= price { continue }

@@ -29,8 +29,9 @@ fn tally_and_advise(
   policy: Policy,
 ) -> Advice {
   ladders = ladder.for_each_resource(machines, policy.headroom)
-  history = recorder.history_of(samples, Method { ladders, interval: 24h, has_details: false })
-  advise(history, machines, ladders, current, policy)
+  method = Method { ladders, interval: 24h, has_details: false }
+  spec given = samples
+  advise(recorder.history_of(samples, method), machines, method, current, policy, proof_only(given))
 }
 
 fn advice_for(samples: List<Sample>, current: Size = 0) -> Advice {

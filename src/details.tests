@@ -110,7 +110,9 @@ fn expect_plain_table(names: [Text], seed: Int) {
   }
 
   ladders = ladder.for_each_resource(machines, 20)
-  var history = recorder.history_of(samples, Method { ladders, interval: 1h, has_details: true })
+  method = Method { ladders, interval: 1h, has_details: true }
+  spec given = samples
+  var history = recorder.history_of(samples, method)
 
   // A long history's counts are wider than their titles.
   scale = 10.pow(rng.below(9))
@@ -122,7 +124,7 @@ fn expect_plain_table(names: [Text], seed: Int) {
   outcome = Outcome {
     server,
     history,
-    advice: advice.advise(history, machines, ladders, server.current, policy),
+    advice: advice.advise(history, machines, method, server.current, policy, proof_only(given)),
   }
 
   var out = List<u8>()

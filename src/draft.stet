@@ -48,12 +48,16 @@ pub spec fn Draft.has_tallies(self, plan: Plan) -> Bool {
   loads = loads_of(@readings)
   @series.readings == @readings.size
     and is_peak(@series.peak, loads)
-    and (plan.level is :peak or are_counts(@series.tight, loads, plan.ladder.comfortable))
+    and (if plan.level is :peak {
+      @series.tight.is_empty() and @series.overloaded.is_empty()
+    } else {
+      are_counts(@series.tight, loads, plan.ladder.comfortable)
+    })
     and (plan.level is not :counts or are_counts(@series.overloaded, loads, plan.ladder.capacities))
     and if plan.level is :excesses {
       @has_days(plan.ladder.capacities)
     } else {
-      @open_days.is_empty()
+      @open_days.is_empty() and @series.excesses.is_empty()
     }
 }
 
@@ -232,7 +236,7 @@ pub fn Draft.append(edit self, later: Draft, interval: Interval, plan: ProofOnly
     invariant if plan.level is :excesses {
       is_appended(before, later, self, at, capacities)
     } else {
-      @open_days.is_empty() and @series.overloaded == joined.series.overloaded
+      @open_days.is_empty() and @series == joined.series
     }
 
     spec earlier = self

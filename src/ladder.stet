@@ -11,16 +11,27 @@ pub data Ladder {
   rungs: List<Size>,          // the rung of each size in the price list
 } where comfortable.size == capacities.size and capacities.is_sorted() and comfortable.is_sorted()
 
-pub fn Ladder.of(machines: [Machine], resource: Resource, headroom: Headroom) -> Ladder {
-  claim result.rungs.size == machines.size and result.comfortable.size == result.capacities.size
-  claim every at, machine in machines {
-    result.rungs[at] < result.capacities.size
-      and result.capacities[result.rungs[at]] == machine.capacity(resource)
+// Each size's rung has its own capacity, and a load is comfortable there exactly when it would
+// still fit with the headroom added.
+pub spec fn Ladder.is_for(
+  self,
+  machines: [Machine],
+  resource: Resource,
+  headroom: Headroom,
+) -> Bool {
+  @rungs.size == machines.size and every at, machine in machines {
+    rung = @rungs[at]
+    rung < @capacities.size
+      and @capacities[rung] == machine.capacity(resource)
+      and every load: Amount {
+        (load <= @comfortable[rung])
+          == (load * (100 + headroom) <= machine.capacity(resource) * 100)
+      }
   }
+}
 
-  claim every rung, capacity in result.capacities {
-    result.comfortable[rung] == comfortable_load(capacity, headroom)
-  }
+pub fn Ladder.of(machines: [Machine], resource: Resource, headroom: Headroom) -> Ladder {
+  claim result.is_for(machines, resource, headroom)
 
   var capacities = machines.map(machine => machine.capacity(resource)).sorted()
   capacities.dedup()
@@ -42,7 +53,13 @@ fn comfortable_load(capacity: Amount, headroom: Headroom) -> Amount {
 // They're in the order of `Resource.all`.
 pub type Ladders = [Ladder; 3]
 
+pub spec fn are_for(ladders: Ladders, machines: [Machine], headroom: Headroom) -> Bool {
+  every resource: Resource { ladders[Int(resource)].is_for(machines, resource, headroom) }
+}
+
 pub fn for_each_resource(machines: [Machine], headroom: Headroom) -> Ladders {
+  claim are_for(result, machines, headroom)
+
   [
     Ladder.of(machines, :cpu, headroom),
     Ladder.of(machines, :memory, headroom),

@@ -48,6 +48,10 @@ type Fleet {
   unlisted: Set<Text>,                     // the other servers that had rows
 }
 
+fn Fleet.samples_of(self, _server: Size) -> ProofOnly<List<Sample>> {
+  proof_only(@samples.get(_server) else [])
+}
+
 fn read_histories(files: [cli.FileOrDash], servers: [catalog.Server], method: Method) -> Fleet {
   claim if succeeds {
     result.histories.size == result.samples.size == servers.size
@@ -134,7 +138,14 @@ fn run(options: Options) {
   outcomes = parallel.filled_by(servers.size, at => Outcome {
     server: servers[at],
     history: fleet.histories[at],
-    advice: advice.advise(fleet.histories[at], machines, ladders, servers[at].current, policy),
+    advice: advice.advise(
+      fleet.histories[at],
+      machines,
+      method,
+      servers[at].current,
+      policy,
+      fleet.samples_of(at),
+    ),
   })
 
   io.with_stdout(print => {

@@ -11,11 +11,7 @@ import ./recorder { Method }
 // Every figure in the history is what plain loops would find in these samples, in any order.
 pub spec fn is_true_to(history: History, samples: [Sample], method: Method) -> Bool {
   every resource: Resource {
-    describes(
-      history.series(resource),
-      readings_of(points_of(samples, resource)),
-      plan_for(method, resource),
-    )
+    describes(history.series(resource), readings_in(samples, resource), plan_for(method, resource))
   }
 }
 
@@ -34,14 +30,19 @@ pub spec fn describes(series: Series, readings: [Point], plan: Plan) -> Bool {
   loads = loads_of(readings)
   series.readings == readings.size
     and is_peak(series.peak, loads)
-    and series.monitored.micros() == min(covered(readings, plan.interval), longest_duration)
-    and (plan.level is :peak or are_counts(series.tight, loads, plan.ladder.comfortable))
-    and (plan.level is :peak or are_counts(series.overloaded, loads, plan.ladder.capacities))
-    and (plan.level is not :excesses
-      or are_excesses(series.excesses, readings, plan.ladder.capacities))
+    and series.monitored.micros() == monitored(readings, plan.interval)
+    and (if plan.level is :peak {
+      series.tight.is_empty() and series.overloaded.is_empty()
+    } else {
+      are_counts(series.tight, loads, plan.ladder.comfortable)
+        and are_counts(series.overloaded, loads, plan.ladder.capacities)
+    })
+    and if plan.level is :excesses {
+      are_excesses(series.excesses, readings, plan.ladder.capacities)
+    } else {
+      series.excesses.is_empty()
+    }
 }
-
-const longest_duration = 1 << 60  // in microseconds, which is 36,000 years
 
 // One resource's load at an instant, or a gap.
 pub spec data Point { at: Moment, load: Reading }
@@ -51,6 +52,10 @@ pub spec fn points_of(samples: [Sample], resource: Resource) -> [Point] {
 }
 
 pub spec fn loads_of(points: [Point]) -> [Int] { points.map(point => Int(point.load)) }
+
+pub spec fn readings_in(samples: [Sample], resource: Resource) -> [Point] {
+  readings_of(points_of(samples, resource))
+}
 
 // There's one reading for each instant that has a load, and they're in order of time.
 pub spec fn readings_of(points: [Point]) -> [Point] {
@@ -79,6 +84,11 @@ pub spec fn covered(readings: [Point], interval: Interval) -> Int {
   (before, last) = (readings[readings.size - 2], readings[readings.size - 1])
   covered(readings[..readings.size - 1], interval)
     + min(last.at.micros() - before.at.micros(), interval.micros())
+}
+
+// A duration can't be longer than about 36,000 years.
+pub spec fn monitored(readings: [Point], interval: Interval) -> Int {
+  min(covered(readings, interval), 1 << 60)
 }
 
 // The peak of no loads is 0.

@@ -1,0 +1,91 @@
+// Why a history's peak and tight counts say which sizes have enough for its samples.
+part of advice
+
+spec fn are_read_off(
+  trials: [Trial],
+  history: History,
+  machines: [Machine],
+  ladders: Ladders,
+  policy: Policy,
+) -> Bool {
+  trials.size == machines.size and every at, machine in machines {
+    trials[at].memory == (history.memory.peak * (100 + policy.headroom) <= machine.memory * 100)
+      and is_judged(trials[at].cpu, history.cpu, ladders[0].rungs, at, policy)
+      and is_judged(trials[at].disk, history.disk, ladders[2].rungs, at, policy)
+  }
+}
+
+spec fn is_judged(
+  has_enough: Bool,
+  series: Series,
+  rungs: [Size],
+  at: Size,
+  policy: Policy,
+) -> Bool {
+  at < rungs.size
+    and has_enough
+      == (series.tight_on(rungs[at]) * 10_000 <= series.readings * policy.tolerance.units)
+}
+
+proof fn comfortable_decides(
+  comfortable: Amount,
+  readings: [Point],
+  capacity: Amount,
+  headroom: Headroom,
+) {
+  require every load: Amount {
+    (load <= comfortable) == (load * (100 + headroom) <= capacity * 100)
+  }
+
+  claim model.total(model.loads_of(readings), :count(comfortable))
+    == count_tight(readings, capacity, headroom)
+
+  prove every reading in readings {
+    (reading.load > comfortable) == (reading.load * (100 + headroom) > capacity * 100)
+  }
+}
+
+proof fn peak_decides(peak: Amount, readings: [Point], capacity: Amount, headroom: Headroom) {
+  require model.is_peak(peak, model.loads_of(readings))
+  claim (peak * (100 + headroom) <= capacity * 100)
+    == (count_tight(readings, capacity, headroom) == 0)
+
+  prove every reading in readings { reading.load * (100 + headroom) <= peak * (100 + headroom) }
+}
+
+proof fn trials_are_right(
+  trials: [Trial],
+  history: History,
+  samples: [Sample],
+  machines: [Machine],
+  method: Method,
+  policy: Policy,
+) {
+  require is_true_to(history, samples, method),
+    ladder.are_for(method.ladders, machines, policy.headroom)
+  require are_read_off(trials, history, machines, method.ladders, policy)
+  claim are_trials_of(trials, samples, machines, policy)
+
+  prove every at, machine in machines {
+    every resource: Resource {
+      trials[at].has_enough(resource)
+        == is_enough(machine.capacity(resource), readings_in(samples, resource), resource, policy)
+    }
+  } by {
+    prove model.describes(
+      history.series(resource),
+      readings_in(samples, resource),
+      model.plan_for(method, resource),
+    )
+    if resource is :memory {
+      peak_decides(
+        history.memory.peak,
+        readings_in(samples, :memory),
+        machine.memory,
+        policy.headroom,
+      )
+    } else {
+      each_size_has_its_tallies(history, samples, machines, method, policy.headroom, resource, at)
+    }
+  }
+}
