@@ -212,3 +212,10 @@ test "everything is left to intake if a file is bad, or is mostly out of order" 
   )
   expect tally_texts([header, text], 1, usual_method()) is none
 }
+
+test "a bad row is noticed in whichever segment it falls" {
+  var lines: List<Text> = List.filled_by(12, at => "{at},db,1,1,1\n")
+  bad = each(1..12)
+  lines[bad] = "{bad},db,1,x,1\n"
+  expect tally_texts([header + lines.join("")], each(1, 2, 5), usual_method()) is none
+}

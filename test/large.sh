@@ -19,3 +19,11 @@ awk 'BEGIN {
 grep -q '^web200  *l  *l  *0.00  *0  s lacks memory$' out
 grep -qx 'Monthly cost: 8,000.00 now, 2,030.00 as advised. Saving: 5,970.00.' out
 [ "$(grep -c 'cpu: 51,840 readings over 180.0 days' out)" = 199 ]
+
+# A bad row in the last core's segment leaves no advice at all.
+echo '15552000,web1,1,lots,3' >> samples
+code=0
+"$PROGRAM" --prices prices --servers servers samples > out 2> err || code=$?
+[ "$code" = 2 ]
+[ ! -s out ]
+grep -q 'line 10368003: memory_gib has to be' err
