@@ -84,10 +84,6 @@ pub fn advise(
 
   trials = try_sizes(history, machines, method.ladders, policy)
   proof trials_are_right(trials, history, samples, machines, method, policy)
-  prove every resource: Resource {
-    history.series(resource).monitored.micros()
-      == monitored(readings_in(samples, resource), method.interval)
-  }
 
   thinnest = least_monitored(history)
   if history.series(thinnest).monitored < 24h * policy.min_days {
@@ -142,13 +138,6 @@ pub proof fn memory_always_fits(
   prove every machine in machines {
     is_enough(machine.memory, readings_in(samples, :memory), :memory, policy)
       == (history.memory.peak * (100 + policy.headroom) <= machine.memory * 100)
-  } by {
-    peak_decides(
-      history.memory.peak,
-      readings_in(samples, :memory),
-      machine.memory,
-      policy.headroom,
-    )
   }
 }
 

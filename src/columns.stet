@@ -76,11 +76,9 @@ pub simd fn Columns.fill(edit self, loads: Loads) {
 
   prove every k in 0..lanes { lane(rows, k) == column_of(loads, k, depth) }
   sort_lanes(edit rows)
-  prove every k in 0..lanes { are_small(lane(rows, k)) }
   items = table_items(rows)
   transpose(items, edit @tables)
   @loads = proof_only(loads)
-  prove every k in 0..lanes { @tables[k] == lane(items, k) }
   prove every k in 0..lanes { is_table_of(@tables[k], column_of(loads, k, depth)) } by {
     table_has_column(@tables[k], lane(rows, k), column_of(loads, k, depth))
   }
@@ -190,15 +188,7 @@ inline fn transpose(items: [[i32; lanes]; 32], edit tables: [Table; lanes]) {
   }
 
   for half in 0..2 {
-    invariant every j in 0..lanes {
-      every at in 0..half * 16 { tables[j][at] == items[at][j] }
-    }
-
     for column in 0..lanes {
-      invariant every j in 0..lanes {
-        every at in 0..half * 16 + if j < column { 16 } else { 0 } { tables[j][at] == items[at][j] }
-      }
-
       for k in 0..16 {
         invariant every j in 0..lanes {
           every at in 0..half * 16 + if j < column { 16 } else if j == column { k } else { 0 } {
@@ -220,10 +210,6 @@ pub simd fn Columns.count_above(self, limits: [Amount], edit counts: [i32]) {
 
   simd512.enable()
   for first in 0..counts.size by lanes {
-    invariant every at in 0..min(first, counts.size) {
-      counts[at] == total(@loads, :count(limits[at]))
-    }
-
     size = min(lanes, counts.size - first)
     (above, _) = @search(limits[first..][..size], false)
     counts[first..][..size].copy_from(above[..size])
@@ -239,20 +225,10 @@ pub simd fn Columns.tally_above(self, limits: [Amount], edit counts: [i32], edit
 
   simd512.enable()
   for first in 0..counts.size by lanes {
-    invariant every at in 0..min(first, counts.size) {
-      counts[at] == total(@loads, :count(limits[at]))
-    }
-
-    invariant every at in 0..min(first, counts.size) {
-      excesses[at] == total(@loads, :excess(limits[at]))
-    }
-
     size = min(lanes, counts.size - first)
     (above, sums) = @search(limits[first..][..size], true)
     counts[first..][..size].copy_from(above[..size])
     for k in 0..size {
-      invariant every at in 0..first + k { excesses[at] == total(@loads, :excess(limits[at])) }
-
       excesses[first + k] = Int(sums[k]) - Int(above[k]) * limits[first + k]
     }
   }
@@ -283,9 +259,7 @@ inline fn Columns.search(
       has_searched(@loads, column, limits[k], triples[k] * 3 + singles[k], sums[k], wants_sums)
     }
 
-    spec (triples_before, singles_before, sums_before) = (triples, singles, sums)
     spec table = @tables[column]
-    prove is_table_of(table, column_of(@loads, column, depth))
 
     // Only eight items of each are used, but a whole vector can be looked in without widening it.
     var high = [i32(0); 16], low = [i32(0); 16], middle = [i32(0); 16]
@@ -295,12 +269,6 @@ inline fn Columns.search(
     (second, fourth, sixth) =
       (@tables[column][highs + 1], @tables[column][highs + 3], @tables[column][highs + 5])
     for k in 0..lanes {
-      invariant every j in k..lanes {
-        triples[j] == triples_before[j]
-          and singles[j] == singles_before[j]
-          and sums[j] == sums_before[j]
-      }
-
       invariant every j in 0..k {
         has_searched(
           @loads,
@@ -322,9 +290,6 @@ inline fn Columns.search(
 
       triple = if high[quarter] <= limit { quarter + 1 } else { quarter }
       prove triple == triples_up_to(table, limit)
-      prove low[triple] == table[lows + triple]
-        and middle[triple] == table[middles + triple]
-        and middle[triple + 8] == table[totals + triple]
       prove finds(table, column_of(@loads, column, depth), limit)
       triples[k] += triple
       if wants_sums { sums[k] +%= middle[triple + (totals - middles)] }
@@ -335,15 +300,6 @@ inline fn Columns.search(
       if middle[triple] <= limit {
         (singles[k], sums[k]) = (singles[k] + 1, sums[k] -% middle[triple])
       }
-
-      prove has_searched(
-        @loads,
-        column + 1,
-        limit,
-        triples[k] * 3 + singles[k],
-        sums[k],
-        wants_sums,
-      )
     }
   }
 

@@ -5,8 +5,8 @@ import time
 import ./amounts { Amount, max_amount }
 import ./history { Excess, Interval, Series, WorstDay, day_of }
 import ./model {
-  Plan, Point, are_before, has_no_gaps, merges, raised, recorded, are_counts, are_excesses, are_on,
-  covered, describes, is_excess, is_peak, is_sum, loads_of, total, total_on,
+  Plan, Point, are_before, are_counts, are_excesses, are_on, covered, describes, has_no_gaps,
+  is_excess, is_peak, is_sum, loads_of, merges, raised, recorded, total, total_on,
 }
 import ./overload { Run }
 
@@ -177,7 +177,6 @@ pub simd fn Draft.add_run(
   } else {
     proof run_is_a_day(run, day, readings, plan)
     proof day_is_quiet(before, day, capacities)
-    spec unopened = self
     @add_to_day(
       day,
       run.overloaded.size,
@@ -232,7 +231,6 @@ pub fn Draft.append(edit self, later: Draft, interval: Interval, plan: ProofOnly
 
   spec joined = self
   for at, day in later.open_days {
-    invariant @has_only_days_changed(joined)
     invariant if plan.level is :excesses {
       is_appended(before, later, self, at, capacities)
     } else {
@@ -254,12 +252,6 @@ pub fn Draft.append(edit self, later: Draft, interval: Interval, plan: ProofOnly
 
   proof if plan.level is :excesses { all_days_are_appended(before, later, self, capacities) }
   proof model.peaks_add_up(before.series.peak, later.series.peak, before.readings, later.readings)
-  proof if plan.level is not :peak {
-    model.counts_add_up(
-      @series.tight, before.series.tight, later.series.tight, before.readings, later.readings,
-      plan.ladder.comfortable,
-    )
-  }
 
   proof if plan.level is :counts {
     model.counts_add_up(
@@ -324,16 +316,7 @@ inline fn Draft.add_to_day(
   spec opened = self
   edit open = @open_days[@open_days.size - 1]
   grow(edit open.tallies, rungs, Tally {})
-  spec grown = open.tallies
   for rung in 0..rungs {
-    invariant open.tallies.size == grown.size
-    invariant every at in 0..grown.size {
-      open.tallies[at].overloaded
-          == grown[at].overloaded + (if at < rung { tallies[at].overloaded } else { 0 })
-        and open.tallies[at].excess
-          == grown[at].excess + (if at < rung { tallies[at].excess } else { 0 })
-    }
-
     more = tally_of(rung)
     open.tallies[rung].overloaded += more.overloaded
     open.tallies[rung].excess += more.excess
@@ -407,22 +390,7 @@ inline fn add_day(
 
   grow(edit series.overloaded, rungs, 0)
   grow(edit series.excesses, rungs, no_excess)
-  spec grown = series
   for rung in 0..rungs {
-    invariant series.overloaded.size == grown.overloaded.size
-      and series.excesses.size == grown.excesses.size
-    invariant every at, count in series.overloaded {
-      count == grown.overloaded[at] + if at < rung { tallies[at].overloaded } else { 0 }
-    }
-
-    invariant every at, excess in series.excesses {
-      if at < rung {
-        is_joined(excess, grown.excesses[at], tallies[at].on(day))
-      } else {
-        excess == grown.excesses[at]
-      }
-    }
-
     tally = tally_of(rung)
     series.overloaded[rung] += tally.overloaded
     add_excess(edit series.excesses[rung], tally.on(day))

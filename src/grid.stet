@@ -116,6 +116,7 @@ inline fn store_lines(batch: Batch, from: Size, edit cells: [Reading], width: Wi
   at = batch.times[from]
   var line = from
   while line < batch.size and batch.times[line] == at {
+    // Each cell has its server's highest load so far, whichever way its lines were stored.
     invariant has_lines(cells, old cells, width, batch, from, line)
 
     first = batch.servers[line]
@@ -125,9 +126,6 @@ inline fn store_lines(batch: Batch, from: Size, edit cells: [Reading], width: Wi
     spec (before, start) = (cells, line)
     others = masks.bitmask_x16(k => batch.servers[line + k] != first +% u32(k))
       | masks.bitmask_x16(k => batch.times[line + k] != at)
-    prove every k in 0..others.trailing_zeros() {
-      batch.servers[line + k] == first +% u32(k) and batch.times[line + k] == at
-    }
 
     if others == 0 and line + lanes <= batch.size {
       store_vector(batch, line, lanes, edit cells, first, width)
@@ -153,8 +151,6 @@ inline fn store_row(batch: Batch, line: Size, edit cells: [Reading], server: Siz
   claim has_stored(cells, old cells, width, batch, line, 1, server, 3)
 
   for column in 0..3 {
-    invariant has_stored(cells, old cells, width, batch, line, 1, server, column)
-
     edit cell = cells[column * width + server]
     cell = max(cell, batch.readings[column][line])
   }
@@ -174,18 +170,11 @@ inline fn store_vector(
   claim has_stored(cells, old cells, width, batch, line, count, first, 3)
 
   for column in 0..3 {
-    invariant has_stored(cells, old cells, width, batch, line, count, first, column)
-
     edit row = cells[column * width + first..][..lanes]
-    spec before = row
     var readings: [Reading; lanes] = [gap; lanes]
     for k in 0..lanes { readings[k] = batch.readings[column][line + k] }
     for k in 0..lanes {
       row[k] = max(row[k], if i32(k) < i32(count) { readings[k] } else { gap })
-    }
-
-    prove every k in 0..lanes {
-      row[k] == if k < count { max(before[k], batch.readings[column][line + k]) } else { before[k] }
     }
 
     // The next instant's cells have left the cache since yesterday.
@@ -199,7 +188,6 @@ fn Grid.start_instant(edit self, at: Moment, method: Method) -> Bool {
   claim @is_true(method) and @samples == old @samples and (not result or @times.last() == at)
 
   if (@instants - lanes) * @stretches.size > 4 * @rows { return false }
-  proof if @times.is_empty() { new_grid_waits(self, day_of(at), at.micros(), method) }
   if @times.last() is some(latest) {
     if at < latest { return false }
     ends_day = day_of(latest) < day_of(at)
@@ -235,9 +223,6 @@ simd fn Grid.tally(edit self, method: Method, ends_day: Bool, next_day: ProofOnl
       and are_empty_from(loads, blocks * lanes)
 
     for first in 0..@stretches.size by lanes {
-      invariant before.is_tallied_into(@stretches, column, first, next_day, end, method)
-        and are_empty_from(loads, blocks * lanes)
-
       transpose(@cells, column * @width + first, 3 * @width, blocks, edit loads)
       for lane in 0..min(lanes, @stretches.size - first) {
         invariant before.is_tallied_into(@stretches, column, first + lane, next_day, end, method)
@@ -249,7 +234,6 @@ simd fn Grid.tally(edit self, method: Method, ends_day: Bool, next_day: ProofOnl
 
         spec server = first + lane
         spec (pending, plan) = (before.pending(server, column), plan_for(method, resource))
-        spec earlier = @stretches
         proof lane_is_a_run(before, @cells, loads[lane], blocks * lanes, server, column)
         proof model.run_has_the_readings(loads[lane], pending)
         edit own = @stretches[first + lane].drafts[column]
@@ -277,7 +261,6 @@ simd fn Grid.tally(edit self, method: Method, ends_day: Bool, next_day: ProofOnl
           end,
         )
         prove is_waiting(own, [], points_of(before.samples[server], resource), plan, next_day, end)
-        proof draft_is_tallied(before, earlier, @stretches, column, server, next_day, end, method)
       }
     }
   }
@@ -300,9 +283,6 @@ inline fn transpose(
     and are_empty_from(loads, blocks * lanes)
 
   for block in 0..blocks {
-    invariant are_transposed(loads, cells, from, step, block * lanes)
-      and are_empty_from(loads, blocks * lanes)
-
     var rows: [[Reading; lanes]; lanes] = [[gap; lanes]; lanes]
     for instant in 0..lanes {
       invariant every done in 0..instant {
@@ -317,17 +297,6 @@ inline fn transpose(
 
     spec before = loads
     for lane in 0..lanes {
-      invariant every each in 0..lanes {
-        every at in 0..run_size {
-          loads[each][at]
-            == if each < lane and 0 <= at - block * lanes < lanes {
-              rows[at - block * lanes][each]
-            } else {
-              before[each][at]
-            }
-        }
-      }
-
       for k in 0..lanes {
         invariant every each in 0..lanes {
           every at in 0..run_size {
@@ -457,23 +426,10 @@ pub fn Grid.finish(take self, method: Method) -> List<Stretch> {
   }
 
   spec latest = @times.last() else Moment.epoch()
-  proof if @times.is_empty() {
-    new_grid_waits(self, day_of(latest), latest.micros() + 1, method)
-  }
 
   if not @times.is_empty() { @tally(method, false, proof_only(day_of(latest))) }
   spec tallied = self
-  prove tallied.is_waiting(day_of(latest), latest.micros() + 1, method)
   for server in 0..@stretches.size {
-    invariant @stretches.size == @samples.size
-    invariant every done in 0..server {
-      @stretches[done].is_true(method) and @stretches[done].samples == @samples[done]
-    }
-
-    invariant every next in server..@stretches.size {
-      identical(@stretches[next], tallied.stretches[next])
-    }
-
     @stretches[server].samples = proof_only(@samples[server])
     proof stretch_is_done(
       tallied,

@@ -83,10 +83,6 @@ fn read_histories(files: [cli.FileOrDash], servers: [catalog.Server], method: Me
     }
   })
 
-  prove every at, found in joined {
-    if found is some(history) { is_true_to(history, samples[at], method) }
-  }
-
   joined.parallel_each((at, edit history) => {
     invariant every each, found in joined {
       if found is some(made) { is_true_to(made, samples[each], method) } else { is_missing[each] }

@@ -177,15 +177,9 @@ pub proof fn gaps_count_for_nothing(
 
   points = points_of(samples, resource)
   readings = readings_of(points)
-  prove describes(series, readings, plan_for(method, resource))
   readings_merge(points)
   peak_is_kept(readings, points, series.peak)
-  prove every at in 0..samples.size {
-    loads_of(points)[at] == (samples[at].load(resource) else gap)
-  }
 
   readings_are_recorded(points)
-  prove points.count(point => point.load != gap)
-    == samples.count(sample => sample.load(resource) is not none)
   covers_an_interval_each(readings, method.interval)
 }

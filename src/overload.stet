@@ -167,11 +167,7 @@ inline fn rungs_between(rising_limits: [Amount], least: Amount, peak: Amount) ->
   claim are_between(rising_limits, least, peak, result.0, result.1)
 
   var from: i32 = 0, to: i32 = 0
-  for at, limit in rising_limits {
-    invariant 0 <= from <= at
-      and every rung in 0..at { (rising_limits[rung] < least) == (rung < from) }
-    invariant 0 <= to <= at and every rung in 0..at { (rising_limits[rung] < peak) == (rung < to) }
-
+  for limit in rising_limits {
     from += if limit < least { 1 } else { 0 }
     to += if limit < peak { 1 } else { 0 }
   }

@@ -70,7 +70,6 @@ pub fn join(segments: [List<Stretch>], server: Size, method: Method) -> History?
   claim if result is some(history) { is_true_to(history, samples_in(segments, server), method) }
 
   var whole = Stretch {}
-  proof model.nothing_merges()
   for at, stretches in segments {
     invariant whole.is_in_order
       and whole.is_true(method)
@@ -91,13 +90,6 @@ fn Stretch.append(edit self, later: Stretch, method: Method) -> Bool {
 
   if not later.is_in_order { return false }
   for column, resource in Resource.all {
-    invariant every done, each in Resource.all {
-      @drafts[done].is_true_to(
-        points_of(if done < column { @samples + later.samples } else { @samples }, each),
-        plan_for(method, each),
-      )
-    }
-
     spec (earlier, next) = (@drafts[column], later.drafts[column])
     if not @drafts[column].ends_before(later.drafts[column]) { return false }
     @drafts[column].append(
@@ -150,7 +142,6 @@ inline fn series_of(
   proved require draft.is_true_to(points, plan)
   claim model.describes(result, model.readings_of(points), plan)
 
-  proof model.merged_points_rise(draft.readings, points)
   proof model.readings_are(draft.readings, points)
   draft.finish(plan)
 }
@@ -201,11 +192,6 @@ pub fn Recorder.add_lines(edit self, batch: Batch, from: Size, method: Method) {
   }
 
   for line in from..batch.size {
-    invariant @is_true(old @servers(), method)
-    invariant every server: Size {
-      @samples_of(server) == (old self).samples_of(server) + batch.samples_of(server, from, line)
-    }
-
     if batch.servers[line] != scanner.no_server {
       @add(batch.servers[line], batch.times[line], batch.readings_on(line), method)
     }
@@ -317,14 +303,12 @@ inline fn Track.add_later(
     @waiting == 0 or @latest < at
   claim @has_added(old self, stretch, at, readings, method) and @has_rows(rows, 0)
 
-  proof settled_rows_wait(self, stretch, method)
   ends_day = day_of(@latest) < day_of(at)
   if @waiting == run_size or (ends_day and @waiting > 0) {
     @tally_waiting(edit stretch, rows, edit run, ends_day, proof_only(day_of(at)), method)
   }
 
   spec (before, uncovered) = (self, stretch)
-  prove @is_waiting(stretch, day_of(at), at.micros(), method)
   rows[@waiting] = readings
   @take_row(at, readings)
   stretch.cover(at, readings, method.interval)
@@ -348,8 +332,6 @@ inline fn Stretch.cover(edit self, at: Moment, readings: [Reading; 3], interval:
       has_covered(@drafts[done], (old @drafts)[done], Point { at, load: readings[done] }, interval)
     }
 
-    invariant every next in column..3 { identical(@drafts[next], (old @drafts)[next]) }
-
     if readings[column] != gap {
       @drafts[column].cover(Coverage { first: at, last: at, micros: interval.micros() }, interval)
     }
@@ -370,8 +352,6 @@ fn Track.end_steady_rows(edit self, edit stretch: Stretch, method: Method) {
         @has_passed_on(stretch.drafts[done], uncovered.drafts[done])
       }
 
-      invariant every next in column..3 { identical(stretch.drafts[next], uncovered.drafts[next]) }
-
       edit draft = stretch.drafts[column]
       first = draft.coverage?.last else panic("a steady row follows one with no gaps")
       draft.cover(Coverage { first, last: @latest, micros }, method.interval)
@@ -379,7 +359,6 @@ fn Track.end_steady_rows(edit self, edit stretch: Stretch, method: Method) {
   }
 
   (@steady_until, @steady_micros) = (dawn, 0)
-  proof steady_rows_are_ended(before, self, uncovered, stretch, method)
 }
 
 fn Track.tally_waiting(
@@ -469,18 +448,7 @@ pub fn Recorder.finish(take self, method: Method) -> List<Stretch> {
     stretch.is_true(method) and stretch.samples == @samples_of(server)
   }
 
-  spec before = self
   for server in 0..@tracks.size {
-    invariant @tracks.size == @stretches.size == before.tracks.size
-    invariant every done in 0..server {
-      @stretches[done].is_true(method) and @stretches[done].samples == before.tracks[done].samples
-    }
-
-    invariant every next in server..@tracks.size {
-      identical(@tracks[next], before.tracks[next])
-        and identical(@stretches[next], before.stretches[next])
-    }
-
     @tracks[server].finish(
       edit @stretches[server],
       @rows[server * run_size..][..run_size],
@@ -503,13 +471,10 @@ inline fn Track.finish(
   claim stretch.is_true(method) and stretch.samples == old @samples
 
   @end_steady_rows(edit stretch, method)
-  proof if stretch.is_in_order { settled_rows_wait(self, stretch, method) }
   if stretch.is_in_order and @waiting > 0 {
     @tally_waiting(edit stretch, rows, edit run, false, proof_only(day_of(@latest)), method)
   }
 
-  prove not stretch.is_in_order
-    or (@waiting == 0 and @is_waiting(stretch, day_of(@latest), @latest.micros() + 1, method))
   stretch.samples = @samples
 }
 
@@ -526,12 +491,10 @@ pub fn history_of(take samples: List<Sample>, method: Method) -> History {
   for at, sample in samples {
     invariant recorder.is_true(1, method) and recorder.samples_of(0) == samples[..at]
 
-    prove Sample.of(sample.at, sample.readings()) == sample
     recorder.add(0, sample.at, sample.readings(), method)
   }
 
   segments = [recorder.finish(method)]
-  prove samples_in(segments, 0) == samples
   history = join(segments, 0, method) else panic("the samples were sorted")
   proof model.samples_may_be_reordered(history, samples, given, method)
   history

@@ -50,11 +50,7 @@ pub fn tally(paths: [Path], roster: Roster, method: Method, sizes: Sizes) -> Tal
 
   var segments = List<List<Stretch>>()
   prove every segment in found { are_true(segment.stretches, roster.size(), method) }
-  for segment in take found {
-    invariant are_true(segments, roster.size(), method)
-
-    segments.append(segment.stretches)
-  }
+  for segment in take found { segments.append(segment.stretches) }
 
   Tallied { segments, unlisted }
 }
@@ -131,6 +127,7 @@ fn tally_segment(
   var buffer = List<u8>.filled(sizes.piece_bytes + scanner.margin, 0)
   var unlisted = List<(Size, Set<Text>)>()
   for part in parts {
+    // Whatever the scanner reads, the tallier accounts for every row that it's given.
     invariant tallier.is_true(method) and tallier.servers == roster.size()
 
     source = sources[part.source]
@@ -140,12 +137,8 @@ fn tally_segment(
     var at = next_line(file, source, part.from)
     end = next_line(file, source, part.to)
     while at < end {
-      invariant tallier.is_true(method) and tallier.servers == roster.size()
-
       size = read_lines(file, at, end, edit buffer)
       reader.each_batch(buffer, size, source.layout, roster, batch => {
-        invariant tallier.is_true(method) and tallier.servers == roster.size()
-
         tallier.add(batch, method)
       })
 
@@ -222,17 +215,11 @@ fn Tallier.add(edit self, batch: Batch, method: Method) {
     if taken == batch.size { return }
   }
 
-  spec so_far = self
-  prove every server in 0..@servers {
-    so_far.samples_of(server) == (old self).samples_of(server) + batch.samples_of(server, 0, taken)
-  }
-
   if @grid.take() is some(grid) {
     @finished.push(grid.finish(method))
     @recorder = Recorder.new(@servers)
   }
 
-  prove every server in 0..@servers { @samples_of(server) == so_far.samples_of(server) }
   edit recorder = @recorder else panic("a recorder follows the grid")
   recorder.add_lines(batch, taken, method)
   prove every server in 0..@servers {

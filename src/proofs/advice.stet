@@ -39,18 +39,12 @@ proof fn comfortable_decides(
 
   claim model.total(model.loads_of(readings), :count(comfortable))
     == count_tight(readings, capacity, headroom)
-
-  prove every reading in readings {
-    (reading.load > comfortable) == (reading.load * (100 + headroom) > capacity * 100)
-  }
 }
 
 proof fn peak_decides(peak: Amount, readings: [Point], capacity: Amount, headroom: Headroom) {
   require model.is_peak(peak, model.loads_of(readings))
   claim (peak * (100 + headroom) <= capacity * 100)
     == (count_tight(readings, capacity, headroom) == 0)
-
-  prove every reading in readings { reading.load * (100 + headroom) <= peak * (100 + headroom) }
 }
 
 proof fn trials_are_right(
@@ -72,11 +66,6 @@ proof fn trials_are_right(
         == is_enough(machine.capacity(resource), readings_in(samples, resource), resource, policy)
     }
   } by {
-    prove model.describes(
-      history.series(resource),
-      readings_in(samples, resource),
-      model.plan_for(method, resource),
-    )
     if resource is :memory {
       peak_decides(
         history.memory.peak,

@@ -40,18 +40,11 @@ proof fn corner_gains_row(loads: Loads, columns: Int, row: Int, measure: Measure
   if columns > 0 { corner_gains_row(loads, columns - 1, row, measure) }
 }
 
-proof fn corner_is_empty(loads: Loads, columns: Int, measure: Measure) {
-  require 0 <= columns <= lanes
-  claim corner_total(loads, columns, 0, measure) == 0
-}
-
 proof fn columns_add_up(loads: Loads, rows: Int, measure: Measure) {
   require 0 <= rows <= depth
   claim corner_total(loads, lanes, rows, measure) == total(loads[..rows * lanes], measure)
 
-  if rows == 0 {
-    corner_is_empty(loads, lanes, measure)
-  } else {
+  if rows == 0 {} else {
     columns_add_up(loads, rows - 1, measure)
     corner_gains_row(loads, lanes, rows - 1, measure)
   }
@@ -157,7 +150,6 @@ proof fn triple_is_laid_out(table: [Int], column: [Int], triple: Int) {
   claim lays_out_from(with_triple(table, column, triple), column, triple)
   claim -depth <= table[totals + triple + 1] <= (depth - 3) * max_peak
 
-  prove table[totals + triple + 1] == column[triple * 3 + 3..].sum()
   prove column[triple * 3..].sum()
     == column[triple * 3]
       + column[triple * 3 + 1]
@@ -201,8 +193,6 @@ proof fn table_has_column(table: [Int], sorted: [Int], column: [Int]) {
 
   prove every limit in 0..=max_peak { finds(table, column, limit) } by {
     search_finds(table, sorted, limit)
-    prove total(sorted, :count(limit)) == total(column, :count(limit))
-    prove total(sorted, :excess(limit)) == total(column, :excess(limit))
   }
 }
 
@@ -215,7 +205,6 @@ proof fn search_finds(table: [Int], sorted: [Int], limit: Int) {
   below = triple * 3
     + (if table[lows + triple] <= limit { 1 } else { 0 })
     + (if table[middles + triple] <= limit { 1 } else { 0 })
-  prove triple <= 6 and below <= depth
   prove every row in 0..depth { (sorted[row] <= limit) == (row < below) } by { cases triple }
   splits_at(sorted, below, limit)
   prove 0 <= sorted[below..].sum() <= depth * max_peak

@@ -37,8 +37,6 @@ pub proof fn coverages_add_up(
   require later is some(next) and is_extended(both, earlier, next, interval)
   require covers(earlier, a, interval), covers(later, b, interval)
   claim covers(both, a + b, interval)
-
-  if a.size > 0 { model.covered_by_both(a, b, interval) }
 }
 
 spec fn last_day(readings: [Point]) -> Int {
@@ -219,7 +217,6 @@ proof fn excess_adds_up(
   claim is_excess(sum, a_points + b_points, capacity)
 
   model.excess_needs_overloads(loads_of(a_points), capacity)
-  model.excess_needs_overloads(loads_of(b_points), capacity)
   prove every day: time.DayNumber {
     is_quiet_on(day, a_points, capacity) or is_quiet_on(day, b_points, capacity)
   } by {
@@ -237,9 +234,7 @@ proof fn excess_adds_up(
   }
 
   if b == no_excess {
-    prove every day: time.DayNumber { is_quiet_on(day, b_points, capacity) } by {
-      model.none_above_on(day, b_points, capacity, capacity)
-    }
+    prove every day: time.DayNumber { is_quiet_on(day, b_points, capacity) }
   }
 }
 
@@ -288,16 +283,6 @@ proof fn day_is_its_own_worst(
 
   prove every rung in 0..tallies.size {
     is_excess(tallies[rung].on(day), readings, capacities[rung])
-  } by {
-    capacity = capacities[rung]
-    model.excess_needs_overloads(loads_of(readings), capacity)
-    model.total_on_one_day(day, day, readings, :count(capacity))
-    prove every other: time.DayNumber {
-      total_on(other, readings, :excess(capacity))
-        == if other == day { tallies[rung].excess } else { 0 }
-    } by {
-      model.total_on_one_day(other, day, readings, :excess(capacity))
-    }
   }
 }
 
@@ -320,15 +305,6 @@ proof fn day_is_closed(
   }
 
   day_is_its_own_worst(day, tallies, readings, capacities)
-  prove every other: time.DayNumber { other == day or not is_busy(other, readings, capacities) }
-  model.counts_add_up(
-    after.overloaded,
-    before.overloaded,
-    tallies.map(tally => tally.overloaded),
-    closed,
-    readings,
-    capacities,
-  )
   excesses_add_up(
     after.excesses,
     before.excesses,
@@ -361,7 +337,6 @@ proof fn day_gains_readings(
     tally.excess == total(loads_of(before.readings + readings), :excess(capacities[rung]))
   } by {
     model.excess_needs_overloads(loads_of(before.readings), capacities[rung])
-    model.excess_needs_overloads(loads_of(readings), capacities[rung])
   }
 }
 
@@ -401,11 +376,7 @@ proof fn quiet_run_is_added(
     after.series.excesses == before.series.excesses
   claim after.has_days(capacities)
 
-  low = capacities.first() else max_amount
-  prove total(loads_of(readings), :count(low)) == 0
-  prove every other: time.DayNumber { not is_busy(other, readings, capacities) } by {
-    model.none_above_on(other, readings, low, low)
-  }
+  prove every other: time.DayNumber { not is_busy(other, readings, capacities) }
 
   model.counts_add_up(
     after.series.overloaded,
@@ -445,7 +416,6 @@ proof fn last_run_is_added(
   require has_day_added(after.series, before.series, day, tallies)
   claim after.has_days(capacities)
 
-  day_is_quiet(before, day, capacities)
   day_is_closed(before.series, after.series, day, tallies, before.closed, readings, capacities)
   prove after.has_parts(capacities)
 }
@@ -575,9 +545,6 @@ pub proof fn awaits_later(
   claim draft.awaits(pending + [point], points + [point], plan, day, point.at.micros() + 1)
   claim point.load != amounts.gap
     or draft.awaits(pending + [point], points, plan, day, point.at.micros() + 1)
-
-  model.merges_later(draft.readings + pending, points, point)
-  prove draft.readings + (pending + [point]) == (draft.readings + pending) + [point]
 }
 
 pub proof fn awaits_repeats(
@@ -596,10 +563,6 @@ pub proof fn awaits_repeats(
   require every repeat in repeats { repeat.at == at }
 
   claim draft.awaits(raised(pending, model.highest(repeats, at)), points + repeats, plan, day, end)
-
-  model.merges_repeats(draft.readings + pending, points, repeats)
-  prove draft.readings + raised(pending, model.highest(repeats, at))
-    == raised(draft.readings + pending, model.highest(repeats, at))
 }
 
 // The pending readings have been added as a run.

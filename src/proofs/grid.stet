@@ -67,27 +67,9 @@ spec fn Grid.is_waiting(self, day: Int, end: Int, method: Method) -> Bool {
   }
 }
 
-proof fn new_grid_waits(grid: Grid, day: Int, end: Int, method: Method) {
-  require grid.is_true(method), grid.times.is_empty()
-  claim grid.is_waiting(day, end, method)
-
-  model.nothing_merges()
-  prove every server in 0..grid.stretches.size {
-    every column in 0..3 { grid.waits_at(server, column, day, end, method) }
-  } by {
-    prove grid.pending(server, column) == []
-    prove points_of(grid.samples[server], Resource.all[column]) == []
-  }
-}
-
 proof fn end_may_be_later(grid: Grid, day: Int, end: Int, later: Int, method: Method) {
   require grid.is_waiting(day, end, method), end <= later
   claim grid.is_waiting(day, later, method)
-}
-
-proof fn cell_is_before(step: Int, instant: Int, instants: Int, offset: Int) {
-  require 0 <= instant < instants, 0 <= offset < step
-  claim 0 <= instant * step + offset < instants * step
 }
 
 proof fn instant_is_started(before: Grid, after: Grid, at: Moment, method: Method) {
@@ -118,8 +100,6 @@ proof fn instant_is_started(before: Grid, after: Grid, at: Moment, method: Metho
       Point { at, load: gap },
     )
   }
-
-  prove after.is_waiting(day_of(at), at.micros() + 1, method)
 }
 
 // One server's highest load of one resource, in a range of lines.
@@ -244,16 +224,7 @@ proof fn lines_are_repeats(batch: Batch, server: Int, column: Int, from: Int, to
   claim every point in points { point.at == at }
   claim model.highest(points, at) == highest_in(batch, server, column, from, to)
 
-  if to > from {
-    lines_are_repeats(batch, server, column, from, to - 1, at)
-    prove points
-      == points_of(batch.samples_of(server, from, to - 1), Resource.all[column])
-        + if batch.servers[to - 1] == server {
-          [Point { at, load: batch.readings[column][to - 1] }]
-        } else {
-          []
-        }
-  }
+  if to > from { lines_are_repeats(batch, server, column, from, to - 1, at) }
 }
 
 proof fn last_cell_is_raised(before: Grid, after: Grid, server: Int, column: Int, load: Reading) {
@@ -270,14 +241,6 @@ proof fn last_cell_is_raised(before: Grid, after: Grid, server: Int, column: Int
     after.cells[start + offset] == max(before.cells[start + offset], load)
 
   claim after.pending(server, column) == model.raised(before.pending(server, column), load)
-
-  step = 3 * before.width
-  prove start == (before.times.size - 1) * step
-  prove every instant in 0..before.times.size - 1 {
-    cell(after.cells, step, instant, offset) == cell(before.cells, step, instant, offset)
-  } by {
-    cell_is_before(step, instant, before.times.size - 1, offset)
-  }
 }
 
 proof fn instant_is_added(
@@ -315,10 +278,6 @@ proof fn instant_is_added(
       points_of(batch.samples_of(server, from, to), resource),
     )
     lines_are_repeats(batch, server, column, from, to, at)
-    prove after.cells[start..][column * before.width + server] == max(
-      before.cells[start..][column * before.width + server],
-      highest_in(batch, server, column, from, to),
-    )
     last_cell_is_raised(before, after, server, column, highest_in(batch, server, column, from, to))
     prove before.waits_at(server, column, day, end, method)
     draft.awaits_repeats(
@@ -332,8 +291,6 @@ proof fn instant_is_added(
     )
     prove points_of(after.samples[server], resource) == points + repeats
   }
-
-  prove after.is_waiting(day, end, method)
 }
 
 spec fn are_empty_from(loads: [Loads; lanes], instants: Int) -> Bool {
@@ -378,10 +335,6 @@ proof fn lane_is_a_run(
 
   claim is_run_of(loads, grid.pending(server, column))
     and are_at(grid.times, grid.pending(server, column))
-
-  prove every instant in grid.times.size..run_size { loads[instant] == gap } by {
-    prove instant * (3 * grid.width) >= grid.times.size * (3 * grid.width)
-  }
 }
 
 // The stretches are the grid's, with its pending readings tallied for the first few resources, and
@@ -411,40 +364,6 @@ spec fn Grid.is_tallied_into(
       }
     }
   }
-}
-
-proof fn draft_is_tallied(
-  grid: Grid,
-  before: [Stretch],
-  after: [Stretch],
-  column: Int,
-  server: Int,
-  day: Int,
-  end: Int,
-  method: Method,
-) {
-  require grid.is_tallied_into(before, column, server, day, end, method),
-    0 <= column < 3,
-    0 <= server < before.size == after.size
-  require every other, stretch in after {
-    stretch.is_in_order and every each in 0..3 {
-      (other == server and each == column)
-        or identical(stretch.drafts[each], before[other].drafts[each])
-    }
-  }
-
-  spec resource = Resource.all[column]
-
-  require is_waiting(
-    after[server].drafts[column],
-    [],
-    points_of(grid.samples[server], resource),
-    plan_for(method, resource),
-    day,
-    end,
-  )
-
-  claim grid.is_tallied_into(after, column, server + 1, day, end, method)
 }
 
 proof fn stretch_is_done(
@@ -524,14 +443,7 @@ proof fn apart_readings_add_up(times: [Moment], points: [Point], to: Int, interv
   claim covered(readings, interval) == interval.micros() * readings.size
   claim readings.last() is not some(last) or (to > 0 and last.at <= times[to - 1])
 
-  if to > 0 {
-    apart_readings_add_up(times, points, to - 1, interval)
-    if points[to - 1].load == gap {
-      gaps_are_skipped(points, to - 1, to)
-    } else {
-      readings_are_kept(points, to - 1, to)
-    }
-  }
+  if to > 0 { apart_readings_add_up(times, points, to - 1, interval) }
 }
 
 proof fn apart_readings_are_covered(
@@ -552,9 +464,7 @@ proof fn apart_readings_are_covered(
 
   apart_readings_add_up(times, points, points.size, interval)
   gaps_are_skipped(points, 0, first)
-  readings_are_kept(points, first, first + 1)
   prove points == points[..first + 1] + points[first + 1..]
-  prove recorded(points) == [points[first]] + recorded(points[first + 1..])
   readings_are_kept(points, last, last + 1)
   gaps_are_skipped(points, last + 1, points.size)
 }

@@ -31,11 +31,6 @@ proof fn highest_of_both(a: [Point], b: [Point], at: Moment) {
   claim highest(a + b, at) == max(highest(a, at), highest(b, at))
 }
 
-proof fn highest_is_only(points: [Point], index: Int) {
-  require is_rising(points), 0 <= index < points.size
-  claim highest(points, points[index].at) == points[index].load
-}
-
 proof fn highest_of_some(points: [Point], keep: fn(Moment) -> Bool, at: Moment) {
   claim highest(points.filter(point => keep(point.at)), at)
     == if keep(at) { highest(points, at) } else { gap }
@@ -66,14 +61,7 @@ pub proof fn readings_are(readings: [Point], points: [Point]) {
   claim readings_of(points) == readings
 
   readings_merge(points)
-  has_all_of(readings, readings_of(points))
-  has_all_of(readings_of(points), readings)
   same_members_sorted(readings, readings_of(points), (a, b) => a.at < b.at)
-}
-
-proof fn has_all_of(a: [Point], b: [Point]) {
-  require is_rising(b), has_no_gaps(b), every at: Moment { highest(a, at) == highest(b, at) }
-  claim every index in 0..b.size { a.has(b[index]) } by { highest_is_only(b, index) }
 }
 
 proof fn peak_is_kept(readings: [Point], points: [Point], peak: Amount) {
@@ -82,11 +70,6 @@ proof fn peak_is_kept(readings: [Point], points: [Point], peak: Amount) {
 
   prove every point in points { point.load <= peak } by {
     prove point.load <= highest(points, point.at) == highest(readings, point.at)
-  }
-
-  if peak > 0 and loads_of(readings).find(peak) is some(index) {
-    highest_is_only(readings, index)
-    prove highest(points, readings[index].at) == peak
   }
 }
 
@@ -176,8 +159,6 @@ pub proof fn counts_add_up(
 pub proof fn peaks_add_up(a_peak: Amount, b_peak: Amount, a: [Point], b: [Point]) {
   require is_peak(a_peak, loads_of(a)), is_peak(b_peak, loads_of(b))
   claim is_peak(max(a_peak, b_peak), loads_of(a + b))
-
-  prove loads_of(a + b) == loads_of(a) + loads_of(b)
 }
 
 pub spec fn are_before(end: Int, points: [Point]) -> Bool {
@@ -195,16 +176,12 @@ pub proof fn merges_both(a: [Point], a_points: [Point], b: [Point], b_points: [P
   require merges(a, a_points), merges(b, b_points)
   require a.is_empty() or b.is_empty() or a[a.size - 1].at < b[0].at
   claim merges(a + b, a_points + b_points)
-
-  prove is_rising(a + b)
 }
 
 pub proof fn merges_later(merged: [Point], points: [Point], point: Point) {
   require merges(merged, points), are_before(point.at.micros(), merged)
   claim merges(merged + [point], points + [point])
   claim point.load != gap or merges(merged + [point], points)
-
-  prove is_rising(merged + [point])
 }
 
 // The last point's load is raised to this one, if that's higher.
@@ -223,16 +200,6 @@ pub proof fn merges_repeats(merged: [Point], points: [Point], repeats: [Point]) 
   require every repeat in repeats { repeat.at == at }
 
   claim merges(raised(merged, highest(repeats, at)), points + repeats)
-
-  after = raised(merged, highest(repeats, at))
-  prove is_rising(after)
-  prove every other: Moment {
-    highest(after, other) == max(highest(merged, other), highest(repeats, other))
-  }
-}
-
-proof fn highest_ignores_gaps(points: [Point], at: Moment) {
-  claim highest(recorded(points), at) == highest(points, at)
 }
 
 pub proof fn merges_without_gaps(a: [Point], b: [Point], points: [Point]) {
@@ -241,12 +208,6 @@ pub proof fn merges_without_gaps(a: [Point], b: [Point], points: [Point]) {
 
   prove is_rising(a) and is_rising(b) and every x in a {
     every y in b { x.at < y.at }
-  }
-
-  prove is_rising(recorded(b))
-  prove is_rising(a + recorded(b))
-  prove every at: Moment { highest(a + recorded(b), at) == highest(a + b, at) } by {
-    highest_ignores_gaps(b, at)
   }
 }
 
@@ -266,7 +227,6 @@ proof fn points_may_be_reordered(a: [Point], b: [Point]) {
   claim readings_of(a) == readings_of(b)
 
   readings_merge(a)
-  prove every at: Moment { highest(a, at) == highest(b, at) }
   readings_are(readings_of(a), b)
 }
 

@@ -158,15 +158,6 @@ proof fn row_is_a_point(samples: [Sample], at: Moment, readings: [Reading; 3], c
     == points_of(samples, resource) + [Point { at, load: readings[column] }]
 }
 
-proof fn settled_rows_wait(track: Track, stretch: Stretch, method: Method) {
-  require track.is_settled(stretch, method), stretch.is_in_order
-  claim track.is_waiting(stretch, day_of(track.latest), track.latest.micros() + 1, method)
-  claim track.waiting > 0
-    or every at: Moment { track.is_waiting(stretch, day_of(at), at.micros(), method) }
-
-  model.nothing_merges()
-}
-
 proof fn later_point_waits(
   before: Draft,
   after: Draft,
@@ -185,11 +176,6 @@ proof fn later_point_waits(
     day_of(point.at),
     point.at.micros() + 1,
   )
-
-  draft.awaits_later(before, pending, points, plan, point.at.micros(), point)
-  all = before.readings + recorded(pending)
-  prove after.readings + recorded(pending + [point])
-    == all + if point.load == gap { [] } else { [point] }
 }
 
 proof fn later_row_is_added(
@@ -342,10 +328,6 @@ proof fn steady_point_waits(
     point.at,
     micros + min(point.at.micros() - latest.micros(), plan.interval.micros()),
   )
-
-  draft.awaits_later(waiting, pending, points, plan, latest.micros() + 1, point)
-  prove waiting.readings + recorded(pending + [point])
-    == (waiting.readings + recorded(pending)) + [point]
 }
 
 proof fn steady_row_is_added(
@@ -366,7 +348,6 @@ proof fn steady_row_is_added(
 
   prove before.is_steady(stretch, method)
   prove day_of(at) == day_of(before.latest)
-  prove every reading in readings { reading != gap }
   prove every column, resource in Resource.all {
     is_steady(
       stretch.drafts[column],
@@ -389,8 +370,6 @@ proof fn steady_row_is_added(
       Point { at, load: readings[column] },
     )
   }
-
-  prove after.is_steady(stretch, method)
 }
 
 proof fn steady_rows_may_follow(before: Track, after: Track, stretch: Stretch, method: Method) {
@@ -411,31 +390,8 @@ proof fn steady_rows_may_follow(before: Track, after: Track, stretch: Stretch, m
   } by {
     pending = points_of(after.pending, resource)
     last = pending[pending.size - 1]
-    prove last.load != gap and last.at == after.latest
     prove pending == pending[..pending.size - 1] + [last]
-    prove recorded(pending) == recorded(pending[..pending.size - 1]) + [last]
   }
 
   prove after.is_steady(stretch, method)
-}
-
-proof fn steady_rows_are_ended(
-  before: Track,
-  after: Track,
-  uncovered: Stretch,
-  stretch: Stretch,
-  method: Method,
-) {
-  require before.accounts_for(uncovered, method),
-    identical(after, Track { ..before, steady_until: dawn, steady_micros: 0 })
-  require stretch.is_in_order == uncovered.is_in_order
-  require every column in 0..3 {
-    if before.steady_micros > 0 {
-      before.has_passed_on(stretch.drafts[column], uncovered.drafts[column])
-    } else {
-      identical(stretch.drafts[column], uncovered.drafts[column])
-    }
-  }
-
-  claim after.is_settled(stretch, method)
 }
