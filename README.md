@@ -56,19 +56,30 @@ any order. If a server's rows aren't, the files are read again, and its samples 
 about 25 bytes a row. If any samples come from standard input or a pipe, all of them are kept.
 
 ## What's proved, and what's tested
-These are proved, from a server's tallies to the choice of a size:
-- A recommended size holds the peak use of memory that was found, plus the headroom.
-- No size with enough of all three resources is cheaper than the recommended one. "No size fits" is
-  only said when none has enough.
-- A server is left unchanged if the history that was found for any resource is too short.
+The proofs start from each server's rows as they were read, and end at its advice. They cover ordinary
+files, pipes and rows that are out of order alike. `src/model.stet` has the plain loops that they
+refer to. These are proved of every run that gets as far as giving advice:
+- A recommended size holds every recorded use of memory, plus the headroom.
+- Gaps add no readings and no history, and samples at one instant are one reading, the highest. The
+  peak, the number of readings and the length of the history are exactly a plain loop's.
+- For every size, the overloads and the tight readings of processor and disk are exactly a plain
+  loop's. With `--details` so are those of memory, and each excess and worst day. No day has more
+  excess than the worst, and no earlier day has as much. That includes all of the SIMD tallying.
+- Whether a size has enough of a resource is decided by that size's own capacity, and the headroom and
+  tolerance that were asked for.
+- No size with enough of all three is cheaper than the recommended one. At equal prices the current
+  size wins, and then the first listed. "No size fits" is only said when none has enough.
+- The size that's picked for WHY is the next one down in price, or the dearest if none fits.
+- A server's history is called too short, and no size is recommended, exactly when some resource was
+  monitored for less than `--min-days`.
 
-Making those tallies is only tested, against plain loops, apart from these proved pieces:
-- Each size is matched with its own capacity, and with the highest load that leaves it the headroom.
-- The SIMD loops that compare up to 288 readings with one limit give a plain loop's count and excess.
+These are only tested, mostly against plain versions:
+- **Reading.** That's the options and the two lists, turning each line into a row of the right server,
+  and stopping at a bad one. It's also that every line is read once wherever the files are cut, that
+  every batch of rows is handed on, and that every core's tallies reach the place where they're joined.
+- **The report.** That's looking up and printing the figures, adding the three resources' overloads,
+  naming the resources that are short, and the savings.
+- **That a run finishes,** and that files in order of time are tallied without keeping their rows.
 
-So it's only tested that the peak is the highest recorded use, that gaps add no readings or history,
-and that the overloads, excess and worst day that are shown equal a plain loop's. That includes the
-SIMD search that takes over when many limits lie among the readings. Also only tested are reading the
-files, merging repeated samples, breaking ties, naming the resource that prevents going smaller, the
-savings, and the printed report. Overflow and indexes that aren't proved safe are checked at run time,
-apart from the sums in that search, which is only used on loads too small to overflow them.
+Overflow and indexes that aren't proved safe are checked at run time, and so is the order of the list
+of capacities. The SIMD sums have no such check, and are proved not to overflow.
