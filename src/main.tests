@@ -1,5 +1,6 @@
 // These tests run the real main on a simulated machine.
-import server/scenarios { CommandResult, run_command, start_command, write_file }
+import sim
+import server/scenarios { CommandResult, remove_file, run_command, start_command, write_file }
 
 const prices = """
   size,cpu_cores,memory_gib,disk_mb_s,monthly_price
@@ -158,6 +159,69 @@ test "bad input gives no advice at all" with scenarios {
     expect run_command("{daily} samples") == refusal(
       "servers: server: there's no column with this name (no field matches 'name'), on line 1"
     )
+  })
+}
+
+// These take several reads, and only the last row shows how much memory the server needs.
+fn long_samples(days: Size, last_memory: Int) -> Text {
+  header
+    + List.filled_by(days - 1, day => "{day * 86_400},idle,1,1,1\n").join("")
+    + "{days * 86_400},idle,1,{last_memory},1\n"
+}
+
+// The file is tallied as it's read, or its rows are kept, or it's read again for a late row.
+fn each_way_to_read() -> Text {
+  write_file("late", "{header}43200,idle,1,1,1\n")
+  "{daily} --details long {each("", "-", "late")}"
+}
+
+fn is_refused_for(result: CommandResult, files: [Str]) -> Bool {
+  (result.exit_code, result.stdout) == (2, "")
+    and files.any(file => result.stderr.starts_with("size-advisor: {file}: "))
+}
+
+test "a read that fails never leaves advice from part of the rows" with scenarios {
+  with_tool(() => {
+    write_file("long", long_samples(300, 9))
+    arguments = each_way_to_read()
+    whole = run_command(arguments, input: header)
+    expect whole.stdout.contains("small lacks memory")
+
+    result = simulate(only: [:error], () => run_command(arguments, input: header))
+    if result.stderr.starts_with(`size-advisor: the output is incomplete: "standard output"`) {
+      expect result.exit_code == 3 and whole.stdout.starts_with(result.stdout)
+    } else {
+      inputs: [Str] = ["prices", "servers", "long", "late", "standard input"]
+      expect result == whole or is_refused_for(result, inputs)
+    }
+  })
+}
+
+type Rotation = cut_short | replaced
+
+test "a file that's rotated during a run isn't used in part" with scenarios {
+  set_time_limit(120s)
+  with_tool(() => {
+    write_file("long", long_samples(300, 9))
+    arguments = each_way_to_read()
+    before = run_command(arguments, input: header)
+    rotation = each(Rotation.all)
+    next = if rotation is :replaced { long_samples(400, 20) } else { long_samples(2, 1) }
+    operation = each(1..=45)
+    (result, rotated) = sim.pause_at_file_operation(
+      operation,
+      1m,
+      () => run_command(arguments, input: header),
+      _ => {
+        if rotation is :replaced { remove_file("long") }
+        write_file("long", next)
+      },
+    )
+
+    if operation == 45 { expect rotated is none }  // So no operation was left out.
+
+    after = run_command(arguments, input: header)
+    expect result == before or result == after or is_refused_for(result, ["long"])
   })
 }
 

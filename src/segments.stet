@@ -64,14 +64,17 @@ type Source {
   layout: Layout,
   first_row: Size,  // its offset
   first_time: Moment,
+  last_bytes: List<u8>,  // enough to hold a row
 }
 
 fn Source.of(path: Path, position: Size) -> Source {
   // Even opening a named pipe would disturb its writer.
-  stat = io.stat(path) else fail Unsuitable {}
-  if stat.kind is not :file or stat.size == 0 { fail Unsuitable {} }
+  if io.stat(path)?.kind != :file { fail Unsuitable {} }
 
   file = io.open(path)
+  stat = file.stat()
+  if stat.size == 0 { fail Unsuitable {} }
+
   var reader = file.reader(max_bytes: stat.size)
   layout = Layout.of_header(reader.read_line() else [])
   first_row = reader.position()
@@ -82,7 +85,24 @@ fn Source.of(path: Path, position: Size) -> Source {
     break
   }
 
-  Source { path, position, stat, layout, first_row, first_time }
+  last_bytes = bytes_before(file, stat.size)
+  Source { path, position, stat, layout, first_row, first_time, last_bytes }
+}
+
+// The file may have grown since it was measured, but it mustn't have been replaced. A new file can
+// get the identity of a removed one, so the old end has to be in its place too.
+fn Source.reopen(self) -> io.File {
+  file = io.open(@path)
+  if not file.stat().is_same_file(@stat) or bytes_before(file, @stat.size) != @last_bytes {
+    fail Unsuitable {}
+  }
+
+  file
+}
+
+fn bytes_before(file: io.File, end: Size) -> List<u8> {
+  size = min(end, 1024)
+  file.read_exact(end - size, size) else fail Unsuitable {}
 }
 
 // The lines of a source that start in a range of offsets.
@@ -131,9 +151,7 @@ fn tally_segment(
     invariant tallier.is_true(method) and tallier.servers == roster.size()
 
     source = sources[part.source]
-    file = io.open(source.path)
-    if not file.stat().is_same_file(source.stat) { fail Unsuitable {} }
-
+    file = source.reopen()
     var at = next_line(file, source, part.from)
     end = next_line(file, source, part.to)
     while at < end {
