@@ -1,4 +1,5 @@
 // These tests run the real main on a simulated machine.
+import random
 import sim
 import server/scenarios { CommandResult, remove_file, run_command, start_command, write_file }
 
@@ -239,5 +240,130 @@ test "a reader that goes away ends the tool with 141" with scenarios {
     process = start_command("{daily} samples")
     process.close_output()
     expect process.wait_for_exit(1m) == 141
+  })
+}
+
+// A plain model of a whole run, from the text of the files to the words of the summary. It shares
+// no code with the tool. Its lists of three are in the order of `resources`.
+const resources: List<Text> = ["cpu", "memory", "disk"]
+
+type Offer { name: Text, room: List<Int>, cents: Int }
+type Usage { name: Text, current: Size, loads: List<List<Int>> }  // a load for each monitored day
+type Percents { headroom: Int, tolerance: Int }
+
+fn dollars(cents: Int) -> Text {
+  "{if cents < 0 { "-" } else { "" }}{cents.abs() / 100}.{(cents.abs() % 100).zero_pad(2)}"
+}
+
+fn Usage.lacks(self, offer: Offer, percents: Percents) -> List<Text> {
+  var lacking = List<Text>()
+  for at, loads in @loads {
+    tight = loads.count(load => load * (100 + percents.headroom) > offer.room[at] * 100)
+    tolerance = if resources[at] == "memory" { 0 } else { percents.tolerance }
+    if tight * 100 > loads.size * tolerance { lacking.push(resources[at]) }
+  }
+
+  lacking
+}
+
+// Returns the server's size afterward, and the columns from ADVICE on.
+fn Usage.plain_advice(self, offers: [Offer], percents: Percents) -> (Size, Text) {
+  thinnest = @loads.find_min_by(loads => loads.size) else panic("there are three")
+  days = @loads[thinnest].size
+  if days < 2 {
+    return (@current, "unchanged - - too little history: {days}.0 days of {resources[thinnest]}")
+  }
+
+  best = List
+    .filled_by(offers.size, at => at)
+    .filter(at => @lacks(offers[at], percents).is_empty())
+    .min_by(at => (offers[at].cents, at != @current))
+  cheaper = offers.filter(offer => best is not some(at) or offer.cents < offers[at].cents)
+  why = match cheaper.min_by(offer => -offer.cents) {
+    some(next) => "{next.name} lacks {@lacks(next, percents).join(", ")}"
+    none => "no size is cheaper"
+  }
+
+  chosen = best else return (@current, "unchanged - - no size fits: {why}")
+  overloads = [0, 1, 2].sum(at => @loads[at].count(load => load > offers[chosen].room[at]))
+  saving = offers[@current].cents - offers[chosen].cents
+  (chosen, "{offers[chosen].name} {dollars(saving)} {overloads} {why}")
+}
+
+fn plain_summary(fleet: [Usage], offers: [Offer], percents: Percents) -> List<Text> {
+  var lines: List<Text> = ["SERVER CURRENT ADVICE SAVING OVERLOADS WHY"], now = 0, advised = 0
+  for usage in fleet {
+    (after, columns) = usage.plain_advice(offers, percents)
+    lines.push("{usage.name} {offers[usage.current].name} {columns}")
+    now += offers[usage.current].cents
+    advised += offers[after].cents
+  }
+
+  costs = "{dollars(now)} now, {dollars(advised)} as advised. Saving: {dollars(now - advised)}."
+  lines + ["", "Monthly cost: {costs}"]
+}
+
+// Adds a row for each of some days, with gaps.
+fn any_usage(edit rng: random.Rng, name: Str, sizes: Int, edit rows: List<Text>) -> Usage {
+  var usage = Usage { name, current: rng.below(sizes), loads: [[], [], []] }
+  top = rng.between(1, 10)
+  for day in 0..rng.below(9) {
+    var row = "{day * 86_400},{name}"
+    for edit loads in usage.loads {
+      row.add(",")
+      if rng.below(5) == 0 { continue }
+      load = rng.below(top)
+      loads.push(load)
+      row.add("{load}")
+    }
+
+    rows.push("{row}\n")
+  }
+
+  usage
+}
+
+type Source = ordered_file | shuffled_file | pipe
+
+test "the summary matches a plain model" (seed: u32, source: Source) with scenarios {
+  set_time_limit(120s)
+
+  // Each name starts with the next one, so only an exact match finds the right size or server.
+  var rng = random.new(seed), rows = List<Text>()
+  sizes = rng.between(1, 5)
+  offers = List.filled_by(sizes, at => Offer {
+    name: "m".repeat(sizes - at),
+    room: List.filled_by(3, _ => rng.between(1, 12)),
+    cents: rng.below(4) * 1205,
+  })
+
+  count = rng.below(5)
+  fleet = List.filled_by(count, at => any_usage(edit rng, "s".repeat(count - at), sizes, edit rows))
+  percents = Percents { headroom: rng.below(4) * 25, tolerance: rng.below(5) * 25 }
+  rows.push("0,stray,99,99,99\n")
+  if source is not :ordered_file { rng.shuffle(edit rows) }
+
+  with_tool(() => {
+    write_file(
+      "prices",
+      "size,cpu_cores,memory_gib,disk_mb_s,monthly_price\n"
+        + offers
+          .map(it => "{it.name},{it.room[0]},{it.room[1]},{it.room[2]},{dollars(it.cents)}\n")
+          .join(""),
+    )
+    write_file(
+      "servers",
+      "server,size\n" + fleet.map(it => "{it.name},{offers[it.current].name}\n").join(""),
+    )
+
+    text = header + rows.join("")
+    write_file("samples", text)
+    options = "--headroom {percents.headroom} --tolerance {percents.tolerance}"
+    file: Str = if source is :pipe { "-" } else { "samples" }
+    result = run_command("{daily} {options} {file}", input: text)
+    expect result.stdout.lines().map(line => line.words().list().join(" "))
+      == plain_summary(fleet, offers, percents)
+    expect (result.exit_code, result.stderr)
+      == (0, "size-advisor: stray isn't in servers, so its samples weren't used\n")
   })
 }
