@@ -139,6 +139,16 @@ test "the options change the advice" with scenarios {
   })
 }
 
+test "by default one reading in 200 may be tight" with scenarios {
+  with_tool(() => {
+    busy = "1,idle,2,1,1\n"
+    write_file("long", long_samples(199, 1) + busy)
+    expect row_of("idle", "{daily} long") == "idle large small 899.50 0 no size is cheaper"
+    write_file("long", long_samples(198, 1) + busy)
+    expect row_of("idle", "{daily} long") == "idle large medium 600.00 0 small lacks cpu"
+  })
+}
+
 test "a server that isn't listed gets a warning" with scenarios {
   with_tool(() => {
     expect run_command("{daily} samples -", input: "{header}0,Idle,1,1,1\n") == CommandResult {
@@ -160,6 +170,23 @@ test "bad input gives no advice at all" with scenarios {
     expect run_command("{daily} samples") == refusal(
       "servers: server: there's no column with this name (no field matches 'name'), on line 1"
     )
+  })
+}
+
+const too_large = "memory_gib has to be from 0 to 1,000,000, or blank for a gap"
+
+const bad_rows: List<(Text, Text)> = [
+  ("0,idle,1,1000000.001,1", too_large),
+  (`0,idle,1,"1000001",1`, too_large),
+  ("noon,idle,1,1,1", "time has to be like 2026-03-01T14:05:00Z, or whole seconds since 1970"),
+  ("0, ,1,1,1", "server can't be blank"),
+]
+
+test "each kind of bad row is named, and isn't taken for a gap" with scenarios {
+  (row, message) = each(bad_rows)
+  with_tool(() => {
+    write_file("bad", "{samples}\n{row}\n")
+    expect run_command("{daily} bad") == refusal("bad: line 14: {message}")
   })
 }
 
