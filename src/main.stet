@@ -58,6 +58,11 @@ fn read_histories(files: [cli.FileOrDash], servers: [catalog.Server], method: Me
       and every at, history in result.histories { is_true_to(history, result.samples[at], method) }
   }
 
+  // Keeping the rows gives the same advice, so no test would notice if every run did that.
+  claim before read_samples(_, _, _) {
+    segments.tally called or any file in files { file.path() is none }
+  }
+
   roster = Roster.of(servers)
   paths = files.filter_map(file => file.path())
   tallied = if paths.size == files.size {
@@ -97,6 +102,11 @@ fn read_histories(files: [cli.FileOrDash], servers: [catalog.Server], method: Me
 }
 
 fn read_samples(files: [cli.FileOrDash], roster: Roster, is_wanted: [Bool]) -> Recorded {
+  // No file is skipped, and no failure to read one is passed over.
+  claim if succeeds {
+    intake.add_file.calls.size == files.size and intake.add_file never failed
+  }
+
   var recorded = Recorded.new(roster.size())
   for file in files {
     recorded = intake.add_file(
@@ -116,6 +126,9 @@ fn read_samples(files: [cli.FileOrDash], roster: Roster, is_wanted: [Bool]) -> R
 }
 
 fn run(options: Options) {
+  // Nothing is printed until all the samples have been read.
+  claim before io.with_stdout(_) { read_histories returned _ and read_samples never failed }
+
   machines = read_list(options.prices, text => catalog.read_prices(text))
   servers = read_list(options.servers, text => catalog.read_servers(text, machines))
   ladders = ladder.for_each_resource(machines, options.headroom)
