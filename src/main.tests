@@ -178,6 +178,7 @@ const too_large = "memory_gib has to be from 0 to 1,000,000, or blank for a gap"
 const bad_rows: List<(Text, Text)> = [
   ("0,idle,1,1000000.001,1", too_large),
   (`0,idle,1,"1000001",1`, too_large),
+  (`0,idle,1,"1000000.001",1`, too_large),
   ("noon,idle,1,1,1", "time has to be like 2026-03-01T14:05:00Z, or whole seconds since 1970"),
   ("0, ,1,1,1", "server can't be blank"),
 ]
@@ -203,11 +204,6 @@ fn each_way_to_read() -> Text {
   "{daily} --details long {each("", "-", "late")}"
 }
 
-fn is_refused_for(result: CommandResult, files: [Str]) -> Bool {
-  (result.exit_code, result.stdout) == (2, "")
-    and files.any(file => result.stderr.starts_with("size-advisor: {file}: "))
-}
-
 test "a read that fails never leaves advice from part of the rows" with scenarios {
   with_tool(() => {
     write_file("long", long_samples(300, 9))
@@ -220,7 +216,8 @@ test "a read that fails never leaves advice from part of the rows" with scenario
       expect result.exit_code == 3 and whole.stdout.starts_with(result.stdout)
     } else {
       inputs: [Str] = ["prices", "servers", "long", "late", "standard input"]
-      expect result == whole or is_refused_for(result, inputs)
+      expect result == whole
+        or inputs.any(input => result == refusal("{input}: the system reported an error"))
     }
   })
 }
@@ -249,7 +246,11 @@ test "a file that's rotated during a run isn't used in part" with scenarios {
     if operation == 45 { expect rotated is none }  // So no operation was left out.
 
     after = run_command(arguments, input: header)
-    expect result == before or result == after or is_refused_for(result, ["long"])
+    if result == before or result == after { return }
+
+    // On this disk, a file that's removed while it's open reads as empty.
+    expect result == refusal("long: it's busy")
+      or (rotation is :replaced and result == refusal("long: line 1: there's no column named time"))
   })
 }
 
