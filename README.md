@@ -72,14 +72,20 @@ refer to. These are proved of every run that gets as far as giving advice:
 - The size that's picked for WHY is the next one down in price, or the dearest if none fits.
 - A server's history is called too short, and no size is recommended, exactly when some resource was
   monitored for less than `--min-days`.
+- Unless a sample file is `-`, tallying the files as they're read is tried before any rows are kept.
+  When rows are kept, no file is skipped, and the report isn't begun if one was refused.
 
 These are only tested, mostly against plain versions:
 - **Reading.** That's the options and the two lists, turning each line into a row of the right server,
   and stopping at a bad one. It's also that every line is read once wherever the files are cut, that
   every batch of rows is handed on, and that every core's tallies reach the place where they're joined.
-- **The report.** That's looking up and printing the figures, adding the three resources' overloads,
-  naming the resources that are short, and the savings.
-- **That a run finishes,** and that files in order of time are tallied without keeping their rows.
+- **A read that fails, or a file that's cut short or replaced during a run.** Each is tried at every
+  file operation of a small run on a simulated disk, and never leaves advice from part of a file.
+- **The report.** That's pairing each server with its own history and the options, looking up and
+  printing the figures, adding the three resources' overloads, naming the resources that are short or
+  were monitored least, and the savings.
+- **That a run finishes,** and that files in order of time can be tallied as they're read. The times
+  and the memory above were measured by hand.
 
 Overflow and indexes that aren't proved safe are checked at run time, and so is the order of the list
 of capacities. The SIMD sums have no such check, and are proved not to overflow.
