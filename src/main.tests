@@ -254,6 +254,30 @@ test "a file that's rotated during a run isn't used in part" with scenarios {
   })
 }
 
+// An export of the last 300 days. Only day 290 needs more than a small size's memory.
+fn export_from(first: Int) -> Text {
+  header
+    + List
+      .filled_by(300, at => first + at)
+      .map(day => "{1_000_000_000 + day * 86_400},idle,1,{if day == 290 { 9 } else { 1 }},1\n")
+      .join("")
+}
+
+test "a peak that's in both exports isn't missed when one overwrites the other" with scenarios {
+  with_tool(() => {
+    write_file("export", export_from(0))
+    (result, _) = sim.pause_at_file_operation(
+      each(1..=20),
+      1m,
+      () => run_command("{daily} export -", input: header),
+      _ => write_file("export", export_from(280)),
+    )
+
+    expect result.stdout.contains("idle    large    medium")
+      or result == refusal("export: it changed while it was being read")
+  })
+}
+
 test "an option that's out of range is refused" with scenarios {
   option = each("--headroom=-1", "--tolerance 101", "--min-days 0", "--interval 0s")
   with_tool(() => {
