@@ -1,4 +1,5 @@
 // These tests run the real main on a simulated machine.
+import io
 import random
 import sim
 import server/scenarios { CommandResult, remove_file, run_command, start_command, write_file }
@@ -199,15 +200,15 @@ fn long_samples(days: Size, last_memory: Int) -> Text {
 }
 
 // The file is tallied as it's read, or its rows are kept, or it's read again for a late row.
-fn each_way_to_read() -> Text {
+fn each_way_to_read(files: Str) -> Text {
   write_file("late", "{header}43200,idle,1,1,1\n")
-  "{daily} --details long {each("", "-", "late")}"
+  "{daily} --details {files} {each("", "-", "late")}"
 }
 
 test "a read that fails never leaves advice from part of the rows" with scenarios {
   with_tool(() => {
     write_file("long", long_samples(300, 9))
-    arguments = each_way_to_read()
+    arguments = each_way_to_read("long")
     whole = run_command(arguments, input: header)
     expect whole.stdout.contains("small lacks memory")
 
@@ -219,38 +220,6 @@ test "a read that fails never leaves advice from part of the rows" with scenario
       expect result == whole
         or inputs.any(input => result == refusal("{input}: the system reported an error"))
     }
-  })
-}
-
-type Rotation = cut_short | replaced
-
-test "a file that's rotated during a run isn't used in part" with scenarios {
-  set_time_limit(120s)
-  with_tool(() => {
-    write_file("long", long_samples(300, 9))
-    arguments = each_way_to_read()
-    before = run_command(arguments, input: header)
-    rotation = each(Rotation.all)
-    next = if rotation is :replaced { long_samples(400, 20) } else { long_samples(2, 1) }
-    operation = each(1..=45)
-    (result, rotated) = sim.pause_at_file_operation(
-      operation,
-      1m,
-      () => run_command(arguments, input: header),
-      _ => {
-        if rotation is :replaced { remove_file("long") }
-        write_file("long", next)
-      },
-    )
-
-    if operation == 45 { expect rotated is none }  // So no operation was left out.
-
-    after = run_command(arguments, input: header)
-    if result == before or result == after { return }
-
-    // On this disk, a file that's removed while it's open reads as empty.
-    expect result == refusal("long: it's busy")
-      or (rotation is :replaced and result == refusal("long: line 1: there's no column named time"))
   })
 }
 
@@ -276,6 +245,85 @@ test "a peak that's in both exports isn't missed when one overwrites the other" 
     expect result.stdout.contains("idle    large    medium")
       or result == refusal("export: it changed while it was being read")
   })
+}
+
+// Two servers' rows for some days, which take more than one read. They're all of the same length.
+fn days_of(first: Int, count: Size, peak_day: Int) -> Text {
+  var text: Text = header
+  for day in first..first + count {
+    (at, memory) = ((day * 86_400).zero_pad(10), if day == peak_day { 9 } else { 1 })
+    text.add("{at},idle,1,{memory},1\n{at},full,1,{memory},1\n")
+  }
+
+  text
+}
+
+type Change =
+  | cut_short
+  | overwritten
+  | overwritten_with_more
+  | edited  // in the middle, so it keeps its size and its last rows
+  | removed_and_written
+  | renamed_over
+  | rotated  // over the older file
+  | appended
+
+fn Change.make(self) {
+  match self {
+    :cut_short => write_file("long", days_of(100, 2, 0))
+    :overwritten => write_file("long", days_of(190, 130, 200))
+    :overwritten_with_more => write_file("long", days_of(190, 140, 200))
+    :edited => write_file("long", days_of(100, 130, 110))
+    :removed_and_written => {
+      remove_file("long")
+      write_file("long", days_of(190, 140, 200))
+    }
+    :renamed_over => io.save("long", days_of(100, 130, 110))
+    :rotated => {
+      io.rename("long", "older")
+      write_file("long", days_of(230, 2, 0))
+    }
+    // A repeat doesn't change the report, so it's the same whether or not this row is left out.
+    :appended => io.append_lines("long", days_of(229, 1, 0).trim_prefix(header))
+  }
+}
+
+test "the advice is from the files as they were at one time, or there's none" with scenarios {
+  set_time_limit(120s)
+  with_tool(() => {
+    (arguments, change) = (each_way_to_read("older long"), each(Change.all))
+    reset_files()
+    before = run_command(arguments, input: header)
+    change.make()
+    after = run_command(arguments, input: header)
+    expect before.exit_code == 0 and after.exit_code == 0
+    if change is :appended { expect after == before }
+
+    var allowed: List<CommandResult> = [before, after]
+    if change is not :appended { allowed.push(refusal("long: {was_changed}")) }
+    if change is :rotated { allowed.push(refusal("older: {was_changed}")) }
+
+    // The change comes before each of the run's file operations in turn.
+    for operation in 1..Int.max_value() {
+      reset_files()
+      (result, made) = sim.pause_at_file_operation(
+        operation,
+        1m,
+        () => run_command(arguments, input: header),
+        _ => change.make(),
+      )
+
+      expect allowed.has(result)
+      if made is none { break }
+    }
+  })
+}
+
+const was_changed = "it changed while it was being read"
+
+fn reset_files() {
+  write_file("older", days_of(0, 2, 0))
+  write_file("long", days_of(100, 130, 200))
 }
 
 test "an option that's out of range is refused" with scenarios {
