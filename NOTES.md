@@ -36,9 +36,9 @@ SPEC.md is a short brief, so these were decided without the owner.
   refused, and so is a current size that has no price.
 - Samples of a server that isn't listed get a warning on standard error, and aren't used.
 - A row of samples has to be on one line, so a quoted cell can't hold a line break.
-- Rows that are added to a file during a run may be left out. If a file is cut short or replaced
-  meanwhile, it's read again as it now is, or else the run stops. One that's overwritten in place
-  while it's open may not be noticed.
+- Rows that are added to a file of samples during a run may be left out. If one is cut short,
+  overwritten, replaced or removed meanwhile, the run stops. A change is judged by the file's
+  identity, size, time and old last kilobyte.
 - The details leave out sizes that cost more than both the current and the advised size, unless
   nothing fits. With too little history they show the tallies, but judge no size.
 - The exit code is 0 whatever the advice is, and 3 if the output couldn't be written.

@@ -74,13 +74,14 @@ refer to. These are proved of every run that gets as far as giving advice:
   monitored for less than `--min-days`.
 - Unless a sample file is `-`, tallying the files as they're read is tried before any rows are kept.
   When rows are kept, no file is skipped, and the report isn't begun if one was refused.
+- The report isn't begun until every file has been checked for changes, after the last read.
 
 These are only tested, mostly against plain versions:
 - **Reading.** That's the options and the two lists, turning each line into a row of the right server,
   and stopping at a bad one. It's also that every line is read once wherever the files are cut, that
   every batch of rows is handed on, and that every core's tallies reach the place where they're joined.
-- **A read that fails, or a file that's cut short or replaced during a run.** Each is tried at every
-  file operation of a small run on a simulated disk, and never leaves advice from part of a file.
+- **Noticing a read that fails, or a file that changes during a run.** Failures and eight kinds of
+  change are tried at every file operation of a small run on a simulated disk.
 - **The report.** That's pairing each server with its own history and the options, looking up and
   printing the figures, adding the three resources' overloads, naming the resources that are short or
   were monitored least, and the savings.

@@ -7,6 +7,7 @@ import ./advice { MinDays, Policy, Tolerance }
 import ./catalog
 import ./details { Sheet }
 import ./history { History, Interval, Sample }
+import ./inputs { Input }
 import ./intake { Recorded }
 import ./ladder { Headroom }
 import ./model { is_true_to }
@@ -52,7 +53,7 @@ fn Fleet.samples_of(self, _server: Size) -> ProofOnly<List<Sample>> {
   proof_only(@samples.get(_server) else [])
 }
 
-fn read_histories(files: [cli.FileOrDash], servers: [catalog.Server], method: Method) -> Fleet {
+fn read_histories(files: [Input], servers: [catalog.Server], method: Method) -> Fleet {
   claim if succeeds {
     result.histories.size == result.samples.size == servers.size
       and every at, history in result.histories { is_true_to(history, result.samples[at], method) }
@@ -60,11 +61,11 @@ fn read_histories(files: [cli.FileOrDash], servers: [catalog.Server], method: Me
 
   // Keeping the rows gives the same advice, so no test would notice if every run did that.
   claim before read_samples(_, _, _) {
-    segments.tally called or any file in files { file.path() is none }
+    segments.tally called or any file in files { file.path is none }
   }
 
   roster = Roster.of(servers)
-  paths = files.filter_map(file => file.path())
+  paths = files.filter_map(file => file.path)
   tallied = if paths.size == files.size {
     segments.tally(paths, roster, method, segments.Sizes.usual(servers.size))
   } else {
@@ -101,7 +102,7 @@ fn read_histories(files: [cli.FileOrDash], servers: [catalog.Server], method: Me
   Fleet { histories, samples: proof_only(samples), unlisted: recorded.unlisted }
 }
 
-fn read_samples(files: [cli.FileOrDash], roster: Roster, is_wanted: [Bool]) -> Recorded {
+fn read_samples(files: [Input], roster: Roster, is_wanted: [Bool]) -> Recorded {
   // No file is skipped, and no failure to read one is passed over.
   claim if succeeds {
     intake.add_file.calls.size == files.size and intake.add_file never failed
@@ -109,14 +110,9 @@ fn read_samples(files: [cli.FileOrDash], roster: Roster, is_wanted: [Bool]) -> R
 
   var recorded = Recorded.new(roster.size())
   for file in files {
-    recorded = intake.add_file(
-      recorded,
-      io.reader_or_stdin(file.path()),
-      roster,
-      is_wanted,
-    ) catch e {
+    recorded = intake.add_file(recorded, file.reader(), roster, is_wanted) catch e {
       fail Failure.bad_input(match e {
-        intake.BadLine(bad) => "{file.text()}: line {bad.line}: {bad.problem.message()}"
+        intake.BadLine(bad) => "{file.name}: line {bad.line}: {bad.problem.message()}"
         io.Error(reason) => reason.unquoted()
       })
     }
@@ -125,15 +121,37 @@ fn read_samples(files: [cli.FileOrDash], roster: Roster, is_wanted: [Bool]) -> R
   recorded
 }
 
+fn refuse_changes(files: [Input]) {
+  claim if succeeds {
+    every file in files { Input.check_unchanged(file) returned _ }
+  }
+
+  for file in files {
+    file.check_unchanged() catch e { fail Failure.bad_input(e.unquoted()) }
+  }
+}
+
 fn run(options: Options) {
-  // Nothing is printed until all the samples have been read.
+  // Nothing is printed until all the samples have been read, and their files then found unchanged.
   claim before io.with_stdout(_) { read_histories returned _ and read_samples never failed }
+  claim before io.with_stdout(_) {
+    after read_histories(used, _, _) returned _ { refuse_changes(used) returned _ }
+  }
 
   machines = read_list(options.prices, text => catalog.read_prices(text))
   servers = read_list(options.servers, text => catalog.read_servers(text, machines))
   ladders = ladder.for_each_resource(machines, options.headroom)
   method = Method { ladders, interval: options.interval, has_details: options.details }
-  fleet = read_histories(options.samples, servers, method)
+  files = options.samples.map(file => Input.of(file)) catch e {
+    fail Failure.bad_input(e.unquoted())
+  }
+
+  fleet = read_histories(files, servers, method) catch failure {
+    refuse_changes(files)  // A change can make a good file look bad.
+    fail failure
+  }
+
+  refuse_changes(files)
   for name in fleet.unlisted {
     say("{name} isn't in {options.servers.text()}, so its samples weren't used")
   }

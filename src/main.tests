@@ -243,7 +243,7 @@ test "a peak that's in both exports isn't missed when one overwrites the other" 
     )
 
     expect result.stdout.contains("idle    large    medium")
-      or result == refusal("export: it changed while it was being read")
+      or result == refusal("export: {was_changed}")
   })
 }
 
@@ -319,7 +319,7 @@ test "the advice is from the files as they were at one time, or there's none" wi
   })
 }
 
-const was_changed = "it changed while it was being read"
+const was_changed = "it has changed since it was read"
 
 fn reset_files() {
   write_file("older", days_of(0, 2, 0))

@@ -60,11 +60,10 @@ type Unsuitable {}
 type Source {
   path: Path,
   position: Size,  // on the command line
-  stat: io.Stat,
+  size: Size,
   layout: Layout,
   first_row: Size,  // its offset
   first_time: Moment,
-  last_bytes: List<u8>,  // enough to hold a row
 }
 
 fn Source.of(path: Path, position: Size) -> Source {
@@ -72,10 +71,10 @@ fn Source.of(path: Path, position: Size) -> Source {
   if io.stat(path)?.kind != :file { fail Unsuitable {} }
 
   file = io.open(path)
-  stat = file.stat()
-  if stat.size == 0 { fail Unsuitable {} }
+  size = file.size()
+  if size == 0 { fail Unsuitable {} }
 
-  var reader = file.reader(max_bytes: stat.size)
+  var reader = file.reader(max_bytes: size)
   layout = Layout.of_header(reader.read_line() else [])
   first_row = reader.position()
   var first_time = Moment.epoch()
@@ -85,37 +84,20 @@ fn Source.of(path: Path, position: Size) -> Source {
     break
   }
 
-  last_bytes = bytes_before(file, stat.size)
-  Source { path, position, stat, layout, first_row, first_time, last_bytes }
-}
-
-// The file may have grown since it was measured, but it mustn't have been replaced. A new file can
-// get the identity of a removed one, so the old end has to be in its place too.
-fn Source.reopen(self) -> io.File {
-  file = io.open(@path)
-  if not file.stat().is_same_file(@stat) or bytes_before(file, @stat.size) != @last_bytes {
-    fail Unsuitable {}
-  }
-
-  file
-}
-
-fn bytes_before(file: io.File, end: Size) -> List<u8> {
-  size = min(end, 1024)
-  file.read_exact(end - size, size) else fail Unsuitable {}
+  Source { path, position, size, layout, first_row, first_time }
 }
 
 // The lines of a source that start in a range of offsets.
 type Part { source: Size, from: Size, to: Size }
 
 fn cut(sources: [Source], sizes: Sizes) -> List<List<Part>> {
-  total = sources.sum(source => source.stat.size - source.first_row)
+  total = sources.sum(source => source.size - source.first_row)
   count = (total / sizes.least_segment_bytes).clamp(1, sizes.most_segments)
   List.filled_by(count, segment => {
     (start, end) = (total * segment / count, total * (segment + 1) / count)
     var parts = List<Part>(), before = 0
     for at, source in sources {
-      bytes = source.stat.size - source.first_row
+      bytes = source.size - source.first_row
       (from, to) = (max(start - before, 0), min(end - before, bytes))
       if from < to {
         parts.push(Part { source: at, from: source.first_row + from, to: source.first_row + to })
@@ -151,7 +133,7 @@ fn tally_segment(
     invariant tallier.is_true(method) and tallier.servers == roster.size()
 
     source = sources[part.source]
-    file = source.reopen()
+    file = io.open(source.path)
     var at = next_line(file, source, part.from)
     end = next_line(file, source, part.to)
     while at < end {
@@ -172,9 +154,9 @@ fn tally_segment(
 
 // Returns the first offset from `at` on where a line starts, or else the source's size.
 fn next_line(file: io.File, source: Source, at: Size) -> Size {
-  if at == source.first_row or at == source.stat.size { return at }
+  if at == source.first_row or at == source.size { return at }
 
-  var reader = file.reader(at: at - 1, max_bytes: source.stat.size - (at - 1))
+  var reader = file.reader(at: at - 1, max_bytes: source.size - (at - 1))
   _ = reader.read_until('\n') else fail Unsuitable {}
   reader.position()
 }

@@ -225,18 +225,3 @@ test "what's left in the buffer doesn't stand in for lines that a file has lost"
   var buffer = concat(["2,db,1,1,1\n".repeat(2), List<u8>.filled(scanner.margin, 0)])
   expect read_lines(io.open("short.csv"), 0, 22, edit buffer) fails Unsuitable {}
 }
-
-test "a file is only opened again if it's the same one, though it may have grown" {
-  rows = "{header}{"1,db,1,1,1\n".repeat(200)}"
-  io.save("live.csv", rows)
-  source = Source.of("live.csv", 0)
-  io.append_lines("live.csv", "2,db,1,1,1\n")
-  expect source.reopen() succeeds
-
-  io.open_to_write("live.csv").write_at(rows.size - 4, "9")
-  expect source.reopen() fails Unsuitable {}
-
-  // This is another file, which only differs far from its end.
-  io.save("live.csv", rows.replace("cpu_cores,memory_gib", "memory_gib,cpu_cores"))
-  expect source.reopen() fails Unsuitable {}
-}

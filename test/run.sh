@@ -24,6 +24,17 @@ samples 4032 > pipe &
 advise pipe > out
 grep -q '^web  *l  *s  *30.00 ' out
 
+# Standard input may be a file, which mustn't change either. The pipe is opened after it's read.
+samples 4032 > live
+advise - < live > out
+grep -q '^web  *l  *s  *30.00 ' out
+{ samples 4031 > live; samples 1; } > pipe &
+code=0
+advise - pipe < live > out 2> err || code=$?
+[ "$code" = 2 ]
+[ ! -s out ]
+grep -qx 'size-advisor: standard input: it has changed since it was read' err
+
 samples 10 > short
 code=0
 advise short > /dev/full 2> err || code=$?
