@@ -105,7 +105,9 @@ fn read_histories(files: [Input], servers: [catalog.Server], method: Method) -> 
 fn read_samples(files: [Input], roster: Roster, is_wanted: [Bool]) -> Recorded {
   // No file is skipped, and no failure to read one is passed over.
   claim if succeeds {
-    intake.add_file.calls.size == files.size and intake.add_file never failed
+    intake.add_file.calls.size == files.size
+      and intake.add_file never failed
+      and every file in files { Input.reader(file) returned _ }
   }
 
   var recorded = Recorded.new(roster.size())
