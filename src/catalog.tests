@@ -12,6 +12,13 @@ test "columns are found by name, and others are ignored" {
     == [Machine { name: "tiny", cpu: 2000, memory: 500, disk: 10_625, price: 7.50 }]
 }
 
+test "extra columns are ignored even if they share a name" {
+  machines = read_prices("note,{header.trim()},note\nx,a,1,1,1,1,y\n")
+  expect machines == read_prices("{header}a,1,1,1,1\n")
+  expect read_servers("server,tag,tag,size\nweb,x,y,a\n", machines)
+    == [Server { name: "web", current: 0 }]
+}
+
 test "a price list that's wrong is refused" {
   expect price_problem("{header}a,1,1,1,1\na,2,2,2,2\n") == "the size a is listed twice"
   expect price_problem("{header}a,0,1,1,1\n")
