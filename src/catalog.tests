@@ -1,3 +1,5 @@
+import random
+
 const header = "size,cpu_cores,memory_gib,disk_mb_s,monthly_price\n"
 
 fn price_problem(text: Str) -> Text {
@@ -17,6 +19,36 @@ test "extra columns are ignored even if they share a name" {
   expect machines == read_prices("{header}a,1,1,1,1\n")
   expect read_servers("server,tag,tag,size\nweb,x,y,a\n", machines)
     == [Server { name: "web", current: 0 }]
+}
+
+// A header and one row, with these columns and some extra ones, in any order.
+fn with_extras(take columns: List<(Text, Text)>, seed: Int) -> Text {
+  var rng = random.new(seed)
+  extras: List<Text> = ["note", " note", "", "Size", "prices"]
+  for _ in 0..rng.below(6) { columns.push((extras[rng.below(extras.size)], "9")) }
+  rng.shuffle(edit columns)
+  "{columns.map(column => column.0).join(",")}\n{columns.map(column => column.1).join(",")}\n"
+}
+
+const price_columns: List<(Text, Text)> = [
+  ("size", "a"),
+  ("cpu_cores", "1"),
+  ("memory_gib", "2"),
+  ("disk_mb_s", "3"),
+  ("monthly_price", "4"),
+]
+
+test "no extra columns change what a list says" (seed: u32) {
+  machines = read_prices(with_extras(price_columns, seed))
+  expect machines == [Machine { name: "a", cpu: 1000, memory: 2000, disk: 3000, price: 4 }]
+  expect read_servers(with_extras([("server", "web"), ("size", "a")], seed), machines)
+    == [Server { name: "web", current: 0 }]
+}
+
+test "a column that's needed can't be there twice" (seed: u32) {
+  (name, _) = each(price_columns)
+  expect price_problem(with_extras(price_columns + [("{each("", " ")}{name}", "9")], seed))
+    == "two columns are named {name}"
 }
 
 test "a price list that's wrong is refused" {
