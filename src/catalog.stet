@@ -1,5 +1,6 @@
 // Reads the price list and the list of servers, which are small CSV files.
 import csv
+import system
 import ./amounts { Amount, Resource, Thousandths }
 
 pub type Money = Decimal(2)
@@ -40,10 +41,28 @@ data ServerRow { server: Name, size: Name }
 PriceRow is csv.Csv
 ServerRow is csv.Csv
 
-const trimmed = csv.RecordOptions { trim_cells: true }
+// Only the extra columns, which are ignored, may share a name.
+fn read_rows<Row: csv.Csv + Owned>(text: Str) -> List<Row> {
+  var header = csv.reader(text, ',')
+  _ = header.next() catch e { fail BadList { message: "{e}" } }
+  for name in csv.column_names<Row>() {
+    if header.row.count(title => title.trim() == name) > 1 {
+      fail BadList { message: "two columns are named {name}" }
+    }
+  }
+
+  options = csv.Options {
+    header_rules: csv.HeaderRules { duplicate_names: :first },
+    max_row_bytes: system.no_limit,
+  }
+
+  csv.decode_with<Row>(text, options, records: csv.RecordOptions { trim_cells: true }) catch e {
+    fail BadList { message: "{e}" }
+  }
+}
 
 pub fn read_prices(text: Str) -> List<Machine> {
-  rows = csv.decode<PriceRow>(text, ',', trimmed) catch e { fail BadList { message: "{e}" } }
+  rows = read_rows<PriceRow>(text)
   refuse_repeats("size", rows.map(row => row.size))
   rows.map(row => Machine {
     name: row.size,
@@ -55,7 +74,7 @@ pub fn read_prices(text: Str) -> List<Machine> {
 }
 
 pub fn read_servers(text: Str, machines: [Machine]) -> List<Server> {
-  rows = csv.decode<ServerRow>(text, ',', trimmed) catch e { fail BadList { message: "{e}" } }
+  rows = read_rows<ServerRow>(text)
   refuse_repeats("server", rows.map(row => row.server))
   rows.map(row => Server {
     name: row.server,

@@ -45,6 +45,10 @@ test "no extra columns change what a list says" (seed: u32) {
     == [Server { name: "web", current: 0 }]
 }
 
+test "an extra cell may be of any length" {
+  expect price_problem("note,{header}{"x".repeat(1 << 20)},a,1,1,1,1") == "none"
+}
+
 test "a column that's needed can't be there twice" (seed: u32) {
   (name, _) = each(price_columns)
   expect price_problem(with_extras(price_columns + [("{each("", " ")}{name}", "9")], seed))
