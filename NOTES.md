@@ -5,18 +5,33 @@ SPEC.md is a short brief, so these were decided without the owner.
 
 - **How much overload is acceptable?** For memory, none. Processor and disk only slow a server down,
   so by default 0.5% of their samples may be short of headroom (`--tolerance`). Those samples can
-  all fall on one day, such as the end of a month. `--tolerance 0` allows none.
+  all fall on one day, such as the end of a month: in seven months, a whole day may be overloaded.
+  `--tolerance 0` allows none.
+- **Should a reading count for the time that it covers?** Every reading has the same weight, however
+  often the server was sampled at the time. So 13 idle days sampled every 10 seconds outweigh one
+  overloaded day sampled every 5 minutes, which is 7% of the time but 0.26% of the readings.
 - **What is too little history?** By default, under 14 days of monitored time for any one of the
   three resources (`--min-days`). A sample vouches for 5 minutes at most (`--interval`). The
   interval isn't guessed from the data, since regular gaps would then pass for monitored time.
+  If samples come more often than `--interval`, a gap that's within it does count as history, even
+  one that's marked `NaN`.
 - **May the advice be a dearer size?** Yes, with a negative saving. Recommending the current size
   when it lacks the headroom would break the rule about memory.
+- **Is a last line with no line ending a whole row?** It's taken as one, as CSV allows. So if an
+  export is cut off in its last cell, or is still being written, 15.5 GiB can be read as 1, with no
+  warning. The alternative is to refuse such a file, or to warn.
+- **May a file grow during a run?** Yes, so that a collector needn't be stopped. So a file that both
+  grows and is edited in place, with its old last kilobyte as it was, passes for one that only grew.
+  The alternative is to stop at any change.
+- **Is a sample that overloads both processor and disk one overload, or two?** The summary counts
+  two, so it can show more overloads than samples.
 
 ## Rules that must always hold
 1. The overloads that I'm shown, their excess and their worst day are exactly what a plain loop over
    my samples would find.
 2. A recommended size always holds my highest recorded memory use, plus the headroom I asked for.
-3. A gap in my monitoring never counts as idle time, or as history.
+3. A gap in my monitoring never counts as idle time, or as history once the last sample's
+   interval is over.
 4. A server with too little history is left unchanged.
 5. I'm never told to pay for a size when a cheaper one has enough headroom.
 6. A row that can't be read stops the run. I never get advice from only part of my data.
@@ -24,14 +39,14 @@ SPEC.md is a short brief, so these were decided without the owner.
 ## Other rules
 - If no size fits, the server is left unchanged, and the report says what the dearest size lacks.
 - Among sizes of equal price, the current one is recommended, and otherwise the first listed. Among
-  equally bad days, the earliest is the worst.
+  equally bad days, the earliest is the worst. WHY names the first listed of the sizes that tie.
 - Samples of one server at the same instant are one reading, the highest for each resource.
 - History is the time that the samples cover, each for one interval, with overlaps counted once. How
   long ago they were taken doesn't matter.
-- Every reading has the same weight, however often the server was sampled at the time.
-- Loads are rounded up to a thousandth of their unit, and may have an exponent. A capacity may have
-  three decimal places, and a price two. Loads and capacities go up to 1,000,000, and prices up to
-  1,000,000,000.
+- Loads are rounded up to a thousandth of their unit, and may have an exponent. That changes no count
+  of overloads, but the excess and the headroom are worked out from the rounded loads.
+- A capacity may have three decimal places, and a price two. Loads and capacities go up to 1,000,000,
+  and prices up to 1,000,000,000.
 - Names are matched exactly, apart from spaces around them. A size or a server that's listed twice is
   refused, and so is a current size that has no price.
 - Samples of a server that isn't listed get a warning on standard error, and aren't used.
@@ -41,4 +56,5 @@ SPEC.md is a short brief, so these were decided without the owner.
   identity, size, time and old last kilobyte.
 - The details leave out sizes that cost more than both the current and the advised size, unless
   nothing fits. With too little history they show the tallies, but judge no size.
-- The exit code is 0 whatever the advice is, and 3 if the output couldn't be written.
+- The exit code is 0 whatever the advice is, and 3 if the output couldn't be written, or 141 if its
+  reader went away.

@@ -17,8 +17,8 @@ It prints:
 
     Monthly cost: 1,051.20 now, 630.72 as advised. Saving: 420.48.
 
-OVERLOADS counts the readings that would have exceeded the advised size. WHY names the next size
-down in price, and the resources that rule it out.
+OVERLOADS counts the readings that would have exceeded the advised size, for each resource, and adds
+them up. WHY names the next size down in price, and the resources that rule it out.
 
 ## Input
 The files are CSV with a header. Columns may be in any order, and extra ones are ignored.
@@ -52,16 +52,19 @@ and 27 MB on four cores with AVX-512, with 300 sizes. With `--details` they take
 such a fleet.
 
 That's for files in which each server's rows are in order of time, though the files may be named in
-any order. If a server's rows aren't, the files are read again, and its samples are kept in memory, at
-about 25 bytes a row. If any samples come from standard input or a pipe, all of them are kept.
+any order. If a server's rows aren't, or two files overlap in time, the files are read again, and its
+samples are kept in memory, at about 25 bytes a row. For the whole of that fleet, that takes about 7
+seconds and 1.3 GB, and so can finding a bad row. If any samples come from standard input or a pipe,
+all of them are kept.
 
 ## What's proved, and what's tested
 The proofs start from each server's rows as they were read, and end at its advice. They cover ordinary
 files, pipes and rows that are out of order alike. `src/model.stet` has the plain loops that they
 refer to. These are proved of every run that gets as far as giving advice:
 - A recommended size holds every recorded use of memory, plus the headroom.
-- Gaps add no readings and no history, and samples at one instant are one reading, the highest. The
-  peak, the number of readings and the length of the history are exactly a plain loop's.
+- Gaps add no readings, each reading adds at most one `--interval` of history, and samples at one
+  instant are one reading, the highest. The peak, the number of readings and the length of the history
+  are exactly a plain loop's.
 - For every size, the overloads and the tight readings of processor and disk are exactly a plain
   loop's. With `--details` so are those of memory, and each excess and worst day. No day has more
   excess than the worst, and no earlier day has as much. That includes all of the SIMD tallying.
@@ -73,13 +76,14 @@ refer to. These are proved of every run that gets as far as giving advice:
 - A server's history is called too short, and no size is recommended, exactly when some resource was
   monitored for less than `--min-days`.
 - Unless a sample file is `-`, tallying the files as they're read is tried before any rows are kept.
-  When rows are kept, no file is skipped, and the report isn't begun if one was refused.
+  When rows are kept, every file is opened, and the report isn't begun if one was refused.
 - The report isn't begun until every file has been checked for changes, after the last read.
 
 These are only tested, mostly against plain versions:
 - **Reading.** That's the options and the two lists, turning each line into a row of the right server,
   and stopping at a bad one. It's also that every line is read once wherever the files are cut, that
-  every batch of rows is handed on, and that every core's tallies reach the place where they're joined.
+  every batch of rows is handed on, that the right servers' rows are kept, and that every core's
+  tallies reach the place where they're joined.
 - **Noticing a read that fails, or a file that changes during a run.** Failures and eight kinds of
   change are tried at every file operation of a small run on a simulated disk.
 - **The report.** That's pairing each server with its own history and the options, looking up and
