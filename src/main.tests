@@ -150,6 +150,28 @@ test "by default one reading in 200 may be tight" with scenarios {
   })
 }
 
+// The lists of the cases below. The server `web` is on 8 cores.
+fn with_three_sizes(scene: fn()) {
+  with_tool(() => {
+    write_file(
+      "prices",
+      "size,cpu_cores,memory_gib,disk_mb_s,monthly_price\n"
+        + "small,2,4,100,35\nmedium,4,8,200,70\nlarge,8,16,400,140\n",
+    )
+    write_file("servers", "server,size\nweb,large\n")
+    scene()
+  })
+}
+
+test "frequent samples don't outvote rare ones" with scenarios {
+  with_three_sizes(() => {
+    idle = List.filled_by(18, hour => "{(6 + hour) * 3600},web,0.5,1,10\n").join("")
+    write_file("a", "{header}0,web,6,1,10\n{idle}")
+    expect row_of("web", "{lists} --min-days 1 --interval 6h --tolerance 10 a")
+      == "web large large 0.00 0 medium lacks cpu"
+  })
+}
+
 test "a server that isn't listed gets a warning" with scenarios {
   with_tool(() => {
     expect run_command("{daily} samples -", input: "{header}0,Idle,1,1,1\n") == CommandResult {
