@@ -3,9 +3,9 @@ part proofs/advice
 
 import ./amounts { Amount, Resource }
 import ./catalog { Machine, Price }
-import ./history { History, Sample, Series }
+import ./history { History, Interval, Sample, Series }
 import ./ladder { Headroom, Ladders }
-import ./model { Point, is_true_to, monitored, readings_in }
+import ./model { Point, is_true_to, monitored, readings_in, time_above }
 import ./recorder { Method }
 
 pub type Percent = Decimal(2)
@@ -67,7 +67,7 @@ pub fn advise(
   require current < machines.size
   proved require ladder.are_for(method.ladders, machines, policy.headroom)
   proved require is_true_to(history, samples, method)
-  claim are_trials_of(result.trials, samples, machines, policy)
+  claim are_trials_of(result.trials, samples, machines, policy, method.interval)
   claim (result.verdict is :too_little_history(_)) == any resource: Resource {
     monitored(readings_in(samples, resource), method.interval) < (24h * policy.min_days).micros()
   }
@@ -136,7 +136,7 @@ pub proof fn memory_always_fits(
 
   model.gaps_count_for_nothing(history, samples, method, :memory)
   prove every machine in machines {
-    is_enough(machine.memory, readings_in(samples, :memory), :memory, policy)
+    is_enough(machine.memory, readings_in(samples, :memory), :memory, policy, method.interval)
       == (history.memory.peak * (100 + policy.headroom) <= machine.memory * 100)
   }
 }
@@ -195,22 +195,39 @@ spec fn are_trials_of(
   samples: [Sample],
   machines: [Machine],
   policy: Policy,
+  interval: Interval,
 ) -> Bool {
   trials.size == machines.size and every at, machine in machines {
-    trials[at].cpu == is_enough(machine.cpu, readings_in(samples, :cpu), :cpu, policy)
+    trials[at].cpu == is_enough(machine.cpu, readings_in(samples, :cpu), :cpu, policy, interval)
       and trials[at].memory
-        == is_enough(machine.memory, readings_in(samples, :memory), :memory, policy)
-      and trials[at].disk == is_enough(machine.disk, readings_in(samples, :disk), :disk, policy)
+        == is_enough(machine.memory, readings_in(samples, :memory), :memory, policy, interval)
+      and trials[at].disk
+        == is_enough(machine.disk, readings_in(samples, :disk), :disk, policy, interval)
   }
 }
 
-spec fn is_enough(capacity: Amount, readings: [Point], resource: Resource, policy: Policy) -> Bool {
-  tight = count_tight(readings, capacity, policy.headroom)
+spec fn is_enough(
+  capacity: Amount,
+  readings: [Point],
+  resource: Resource,
+  policy: Policy,
+  interval: Interval,
+) -> Bool {
   if resource is :memory {
-    tight == 0
+    count_tight(readings, capacity, policy.headroom) == 0
   } else {
-    tight * 10_000 <= readings.size * policy.tolerance.units
+    tight_time(readings, capacity, policy.headroom, interval) * 10_000
+      <= monitored(readings, interval) * policy.tolerance.units
   }
+}
+
+spec fn tight_time(
+  readings: [Point],
+  capacity: Amount,
+  headroom: Headroom,
+  interval: Interval,
+) -> Int {
+  time_above(readings, capacity * 100 / (100 + headroom), interval)
 }
 
 spec fn count_tight(readings: [Point], capacity: Amount, headroom: Headroom) -> Int {

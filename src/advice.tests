@@ -84,6 +84,26 @@ type Cost = Int where 0 <= it <= 3
 type Quarters = Int where 0 <= it <= 4
 type Offer { room: [Room; 3], cost: Cost }
 
+type Rate = Int where 1 <= it <= 12
+
+// The last day is sampled once either way, so that both histories end together.
+test "sampling the same load more often never changes the advice" (
+  days: List<([Load; 3], Rate)>,
+  tolerance: Quarters,
+) {
+  var rare = List<Sample>(), frequent = List<Sample>()
+  for day, (loads, rate) in days.first_items(40) + [([0, 0, 0], 1)] {
+    sample = on_day(day, i32(loads[0] * 60), i32(loads[1] * 20), i32(loads[2] * 60))
+    rare.push(sample)
+    for part in 0..rate {
+      frequent.push(Sample { ..sample, at: sample.at + 24h * part / rate })
+    }
+  }
+
+  policy = Policy { headroom: 20, tolerance: Percent(tolerance * 20), min_days: 2 }
+  expect tally_and_advise(frequent, sizes, 0, policy) == tally_and_advise(rare, sizes, 0, policy)
+}
+
 test "matches a plain model" (
   days: List<[Load?; 3]>,
   offers: List<Offer>,

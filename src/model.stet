@@ -86,6 +86,22 @@ pub spec fn covered(readings: [Point], interval: Interval) -> Int {
     + min(last.at.micros() - before.at.micros(), interval.micros())
 }
 
+// The microseconds that the readings above a limit stand for. Each one stands until the next, and
+// for one interval at most. The last one stands until `end`, which is in microseconds too.
+pub spec fn time_until(end: Int, readings: [Point], limit: Int, interval: Interval) -> Int {
+  last = readings.last() else return 0
+  time_until(last.at.micros(), readings[..readings.size - 1], limit, interval)
+    + if last.load > limit { min(end - last.at.micros(), interval.micros()) } else { 0 }
+}
+
+// This is more than an interval after every moment.
+pub const end_of_time = 1 << 60
+
+// Here the last reading stands for a whole interval.
+pub spec fn time_above(readings: [Point], limit: Int, interval: Interval) -> Int {
+  time_until(end_of_time, readings, limit, interval)
+}
+
 // A duration can't be longer than about 36,000 years.
 pub spec fn monitored(readings: [Point], interval: Interval) -> Int {
   min(covered(readings, interval), 1 << 60)

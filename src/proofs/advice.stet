@@ -58,12 +58,17 @@ proof fn trials_are_right(
   require is_true_to(history, samples, method),
     ladder.are_for(method.ladders, machines, policy.headroom)
   require are_read_off(trials, history, machines, method.ladders, policy)
-  claim are_trials_of(trials, samples, machines, policy)
+  claim are_trials_of(trials, samples, machines, policy, method.interval)
 
   prove every at, machine in machines {
     every resource: Resource {
-      trials[at].has_enough(resource)
-        == is_enough(machine.capacity(resource), readings_in(samples, resource), resource, policy)
+      trials[at].has_enough(resource) == is_enough(
+        machine.capacity(resource),
+        readings_in(samples, resource),
+        resource,
+        policy,
+        method.interval,
+      )
     }
   } by {
     if resource is :memory {
