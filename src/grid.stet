@@ -317,7 +317,7 @@ inline fn transpose(
 }
 
 // The instants of a run.
-type Timeline {
+pub type Timeline {
   times: [Moment],
   interval: Interval,
   vouched: List<Int>,  // the microseconds that a reading at every instant up to each would cover
@@ -326,7 +326,7 @@ type Timeline {
   claim are_vouched(@vouched, @times, @interval)
   claim not @are_apart or are_apart(@times, @interval)
 
-fn Timeline.of(times: [Moment], interval: Interval) -> Timeline {
+pub fn Timeline.of(times: [Moment], interval: Interval) -> Timeline {
   require times.size > 0
   claim result.times == times and result.interval == interval
 
@@ -344,7 +344,7 @@ fn Timeline.of(times: [Moment], interval: Interval) -> Timeline {
   Timeline { times, interval, vouched, are_apart: vouched.last() == interval.micros() * times.size }
 }
 
-inline fn Timeline.cover(
+pub inline fn Timeline.cover(
   self,
   edit own: Draft,
   run: Loads,

@@ -4,10 +4,11 @@ part proofs/recorder
 
 import ./amounts { Reading, Resource, gap }
 import ./columns { Loads, run_size }
-import ./draft { Coverage, Draft, covers, is_extended }
+import ./draft { Draft, covers }
+import ./grid { Timeline }
 import ./history { History, Interval, Sample, day_of }
 import ./ladder { Ladders }
-import ./model { Plan, Point, covered, is_true_to, plan_for, points_of, raised, recorded }
+import ./model { Plan, Point, is_true_to, plan_for, points_of, raised, recorded }
 import ./overload { Level, Run }
 import ./scanner { Batch }
 
@@ -21,13 +22,14 @@ pub fn Method.level(self, resource: Resource) -> Level {
 
 type RunSize = Int where 0 <= it <= run_size
 
-// The little that a steady row touches. That's one with no gaps, which follows another with none
-// on the same day. Nearly all rows are steady.
+type Row { at: Moment, readings: [Reading; 3] }
+
+// The little that a steady row touches. That's one which follows another on the same day. Nearly
+// all rows are steady.
 type Track {
   latest: Moment = dawn,
   steady_until: Moment = dawn,
-  steady_micros: Int = 0,  // what the steady rows vouch for, and the drafts don't have yet
-  waiting: RunSize = 0,    // the rows that haven't been tallied
+  waiting: RunSize = 0,  // the rows that haven't been tallied
   // Every row that it was given, and the waiting ones, with their repeats merged.
   samples: ProofOnly<List<Sample>> = proof_only([]),
   pending: ProofOnly<List<Sample>> = proof_only([]),
@@ -148,7 +150,7 @@ inline fn series_of(
 
 pub type Recorder {
   tracks: List<Track>,
-  rows: List<[Reading; 3]>,  // room for a run of each server's
+  rows: List<Row>,  // room for a run of each server's
   stretches: List<Stretch>,
   run: Run = Run.new(),
   pub readonly out_of_order: Int = 0,  // how many servers' rows were
@@ -176,7 +178,7 @@ pub fn Recorder.new(servers: Size) -> Recorder {
 
   Recorder {
     tracks: List.filled(servers, Track {}),
-    rows: List.filled(servers * run_size, [0, 0, 0]),
+    rows: List.filled(servers * run_size, Row { at: dawn, readings: [0, 0, 0] }),
     stretches: List.filled(servers, Stretch {}),
   }
 }
@@ -209,12 +211,9 @@ inline fn Recorder.add(
   claim @is_true(old @servers(), method) and @has_taken(old self, server, Sample.of(at, readings))
 
   edit track = @tracks[server]
-  if track.latest < at < track.steady_until
-      and track.waiting < run_size
-      and (readings[0] | readings[1] | readings[2]) >= 0 {
+  if track.latest < at < track.steady_until and track.waiting < run_size {
     spec before = track
-    track.steady_micros += min(at.micros() - track.latest.micros(), method.interval.micros())
-    @rows[server * run_size + track.waiting] = readings
+    @rows[server * run_size + track.waiting] = Row { at, readings }
     track.take_row(at, readings)
     proof steady_row_is_added(before, track, @stretches[server], at, readings, method)
 
@@ -245,10 +244,10 @@ fn Recorder.add_unsteady(
 
   edit track = @tracks[server]
   edit stretch = @stretches[server]
-  track.end_steady_rows(edit stretch, method)
   if at < track.latest or not stretch.is_in_order {
     if stretch.is_in_order { @out_of_order += 1 }
     stretch.is_in_order = false
+    track.steady_until = dawn
     track.samples = proof_only(track.samples + [Sample.of(at, readings)])
     prove track.accounts_for(stretch, method)
     return
@@ -256,48 +255,44 @@ fn Recorder.add_unsteady(
 
   edit rows = @rows[server * run_size..][..run_size]
   if track.waiting > 0 and at == track.latest {
-    track.add_repeat(edit stretch, edit rows, readings, method)
+    track.add_repeat(proof_only(stretch), edit rows, readings, proof_only(method))
   } else {
     track.add_later(edit stretch, edit rows, edit @run, at, readings, method)
-  }
-
-  spec settled = track
-  if readings[0] != gap and readings[1] != gap and readings[2] != gap {
-    track.steady_until = at.round_down(24h) + 24h
-    proof steady_rows_may_follow(settled, track, stretch, method)
   }
 }
 
 // Exports often overlap. Counting a repeat would let idle readings dilute the busy ones.
 inline fn Track.add_repeat(
   edit self,
-  edit stretch: Stretch,
-  edit rows: [[Reading; 3]],
+  stretch: ProofOnly<Stretch>,
+  edit rows: [Row],
   readings: [Reading; 3],
-  method: Method,
+  method: ProofOnly<Method>,
 ) {
-  proved require @is_settled(stretch, method), @has_rows(rows, 0), stretch.is_in_order, @waiting > 0
+  proved require @accounts_for(stretch, method),
+    @has_rows(rows, 0),
+    stretch.is_in_order,
+    @waiting > 0
   claim @has_added(old self, stretch, old @latest, readings, method) and @has_rows(rows, 0)
 
-  spec (before, uncovered) = (self, stretch)
-  edit row = rows[@waiting - 1]
+  spec before = self
+  edit row = rows[@waiting - 1].readings
   row = [max(row[0], readings[0]), max(row[1], readings[1]), max(row[2], readings[2])]
   @samples = proof_only(@samples + [Sample.of(@latest, readings)])
   @pending = proof_only(@pending[..@waiting - 1] + [Sample.of(@latest, row)])
-  stretch.cover(@latest, readings, method.interval)
-  proof repeat_is_added(before, self, uncovered, stretch, readings, method)
+  proof repeat_is_added(before, self, stretch, readings, method)
 }
 
 inline fn Track.add_later(
   edit self,
   edit stretch: Stretch,
-  edit rows: [[Reading; 3]],
+  edit rows: [Row],
   edit run: Run,
   at: Moment,
   readings: [Reading; 3],
   method: Method,
 ) {
-  proved require @is_settled(stretch, method),
+  proved require @accounts_for(stretch, method),
     @has_rows(rows, 0),
     stretch.is_in_order,
     @waiting == 0 or @latest < at
@@ -308,68 +303,23 @@ inline fn Track.add_later(
     @tally_waiting(edit stretch, rows, edit run, ends_day, proof_only(day_of(at)), method)
   }
 
-  spec (before, uncovered) = (self, stretch)
-  rows[@waiting] = readings
+  spec before = self
+  rows[@waiting] = Row { at, readings }
   @take_row(at, readings)
-  stretch.cover(at, readings, method.interval)
-  proof later_row_is_added(before, self, uncovered, stretch, at, readings, method)
-}
-
-// Each reading of a row vouches for an interval.
-inline fn Stretch.cover(edit self, at: Moment, readings: [Reading; 3], interval: Interval) {
-  claim @is_in_order == old @is_in_order
-  claim every column in 0..3 {
-    has_covered(
-      @drafts[column],
-      (old @drafts)[column],
-      Point { at, load: readings[column] },
-      interval,
-    )
-  }
-
-  for column in 0..3 {
-    invariant every done in 0..column {
-      has_covered(@drafts[done], (old @drafts)[done], Point { at, load: readings[done] }, interval)
-    }
-
-    if readings[column] != gap {
-      @drafts[column].cover(Coverage { first: at, last: at, micros: interval.micros() }, interval)
-    }
-  }
-}
-
-// Passes on the time that the steady rows vouch for.
-fn Track.end_steady_rows(edit self, edit stretch: Stretch, method: Method) {
-  proved require @accounts_for(stretch, method)
-  claim @is_settled(stretch, method) and stretch.is_in_order == old stretch.is_in_order
-  claim identical(self, Track { ..old self, steady_until: dawn, steady_micros: 0 })
-
-  spec (before, uncovered) = (self, stretch)
-  if @steady_micros > 0 {
-    micros = method.interval.micros() + @steady_micros
-    for column in 0..3 {
-      invariant every done in 0..column {
-        @has_passed_on(stretch.drafts[done], uncovered.drafts[done])
-      }
-
-      edit draft = stretch.drafts[column]
-      first = draft.coverage?.last else panic("a steady row follows one with no gaps")
-      draft.cover(Coverage { first, last: @latest, micros }, method.interval)
-    }
-  }
-
-  (@steady_until, @steady_micros) = (dawn, 0)
+  @steady_until = at.round_down(24h) + 24h
+  proof later_row_is_added(before, self, stretch, at, readings, method)
 }
 
 fn Track.tally_waiting(
   edit self,
   edit stretch: Stretch,
-  rows: [[Reading; 3]],
+  rows: [Row],
   edit run: Run,
   ends_day: Bool,
   next_day: ProofOnly<Int>,
   method: Method,
 ) {
+  require @waiting > 0
   spec end = (old @latest).micros() + 1
   proved require @is_waiting(stretch, day_of(@latest), end, method), @has_rows(rows, 0)
   proved require next_day >= day_of(@latest) + if ends_day { 1 } else { 0 }
@@ -379,9 +329,11 @@ fn Track.tally_waiting(
     and @samples == old @samples
     and @latest == old @latest
     and @steady_until == old @steady_until
-    and @steady_micros == old @steady_micros
 
   day = day_of(@latest)
+  var times = [dawn; run_size]
+  for at, row in rows[..@waiting] { times[at] = row.at }
+  timeline = Timeline.of(times[..@waiting], method.interval)
   for column, resource in Resource.all {
     invariant every done, each in Resource.all {
       if done < column {
@@ -410,14 +362,15 @@ fn Track.tally_waiting(
     var loads: Loads = [gap; run_size]
     for at, row in rows[..@waiting] {
       invariant every other, load in loads {
-        load == if other < at { rows[other][column] } else { gap }
+        load == if other < at { rows[other].readings[column] } else { gap }
       }
 
-      loads[at] = row[column]
+      loads[at] = row.readings[column]
     }
 
     proof model.run_has_the_readings(loads, pending)
     run.measure(loads, method.ladders[column], method.level(resource))
+    timeline.cover(edit stretch.drafts[column], loads, run.readings, proof_only(pending))
     stretch.drafts[column].add_run(
       run,
       day,
@@ -463,14 +416,13 @@ pub fn Recorder.finish(take self, method: Method) -> List<Stretch> {
 inline fn Track.finish(
   edit self,
   edit stretch: Stretch,
-  rows: [[Reading; 3]],
+  rows: [Row],
   edit run: Run,
   method: Method,
 ) {
   proved require @accounts_for(stretch, method), @has_rows(rows, 0)
   claim stretch.is_true(method) and stretch.samples == old @samples
 
-  @end_steady_rows(edit stretch, method)
   if stretch.is_in_order and @waiting > 0 {
     @tally_waiting(edit stretch, rows, edit run, false, proof_only(day_of(@latest)), method)
   }
