@@ -4,12 +4,9 @@
 SPEC.md is a short brief, so these were decided without the owner.
 
 - **How much overload is acceptable?** For memory, none. Processor and disk only slow a server down,
-  so by default 0.5% of their samples may be short of headroom (`--tolerance`). Those samples can
-  all fall on one day, such as the end of a month: in seven months, a whole day may be overloaded.
-  `--tolerance 0` allows none.
-- **Should a reading count for the time that it covers?** Every reading has the same weight, however
-  often the server was sampled at the time. So 13 idle days sampled every 10 seconds outweigh one
-  overloaded day sampled every 5 minutes, which is 7% of the time but 0.26% of the readings.
+  so by default they may be short of headroom for 0.5% of their history (`--tolerance`). That time
+  can all fall on one day, such as the end of a month: in seven months, a whole day may be
+  overloaded. `--tolerance 0` allows none.
 - **What is too little history?** By default, under 14 days of monitored time for any one of the
   three resources (`--min-days`). A sample vouches for 5 minutes at most (`--interval`). The
   interval isn't guessed from the data, since regular gaps would then pass for monitored time.
@@ -35,14 +32,15 @@ SPEC.md is a short brief, so these were decided without the owner.
 4. A server with too little history is left unchanged.
 5. I'm never told to pay for a size when a cheaper one has enough headroom.
 6. A row that can't be read stops the run. I never get advice from only part of my data.
+7. Sampling the same load more often over the same time never changes the size that I am advised.
 
 ## Other rules
 - If no size fits, the server is left unchanged, and the report says what the dearest size lacks.
 - Among sizes of equal price, the current one is recommended, and otherwise the first listed. Among
   equally bad days, the earliest is the worst. WHY names the first listed of the sizes that tie.
 - Samples of one server at the same instant are one reading, the highest for each resource.
-- History is the time that the samples cover, each for one interval, with overlaps counted once. How
-  long ago they were taken doesn't matter.
+- Exactly the tolerance is enough.
+- How long ago the samples were taken doesn't matter.
 - Loads are rounded up to a thousandth of their unit, and may have an exponent. That changes no count
   of overloads, but the excess and the headroom are worked out from the rounded loads.
 - A capacity may have three decimal places, and a price two. Loads and capacities go up to 1,000,000,

@@ -33,17 +33,23 @@ A sample gives what was in use, so `cpu_cores` is busy cores and not a percentag
 `2026-03-01T14:05:00Z`, or whole seconds since 1970. Rows may be in any order. A missing row, a blank
 cell or `NaN` is a gap. Input that can't be read stops the run with exit code 2, and no advice.
 
+A reading stands for the time until that server's next reading of that resource, and for one
+`--interval` at most. The last one stands for a whole interval. These times add up to the resource's
+history, so an export may mix several rates.
+
 ## Options
 | Option | Default | Meaning |
 |-|-|-|
 | `--headroom PERCENT` | 20 | A reading is *tight* on a size if it wouldn't fit with this much added. |
-| `--tolerance PERCENT` | 0.5 | The share of processor readings, and of disk readings, that may be tight. No memory reading may be. |
+| `--tolerance PERCENT` | 0.5 | The share of the processor's history, and of the disk's, that tight readings may stand for. No memory reading may be tight. |
 | `--min-days N` | 14 | A server is left unchanged unless each resource was monitored for this long. |
-| `--interval TIME` | 5m | The longest time that one sample stands for. Set it to how often you sample. |
+| `--interval TIME` | 5m | The longest time that one sample stands for. Set it to the longest time between your samples. |
 | `--details` | | Also show the tallies for each smaller size and each resource. |
 
-In the details, OVERLOADS counts the readings above the size's capacity, without headroom. EXCESS adds
-up how far above it they were, in the resource's unit. WORST DAY is the UTC day with the most excess.
+In the details, TIGHT is the share of the history that tight readings stand for, rounded up. The other
+figures count each reading once. OVERLOADS counts the readings above the size's capacity, without
+headroom. EXCESS adds up how far above it they were, in the resource's unit. WORST DAY is the UTC day
+with the most excess.
 
 ## Speed
 Six months of five-minute samples for 1,000 servers (52 million rows, 2.8 GB) take about 0.5 seconds

@@ -14,7 +14,7 @@ pub type MinDays = Int where it >= 1, "has to be at least 1"
 
 pub data Policy {
   headroom: Headroom,    // the percentage that's added to each load
-  tolerance: Tolerance,  // the percentage of processor or disk readings that may lack headroom
+  tolerance: Tolerance,  // the percentage of the time that processor or disk may lack headroom
   min_days: MinDays,
 }
 
@@ -249,7 +249,7 @@ pub proof fn each_size_has_its_tallies(
 
   spec (series, rung) = (history.series(resource), method.ladders[Int(resource)].rungs[at])
   spec (readings, capacity) = (readings_in(samples, resource), machines[at].capacity(resource))
-  claim series.tight_on(rung) == count_tight(readings, capacity, headroom)
+  claim series.tight_on(rung) == tight_time(readings, capacity, headroom, method.interval)
   claim series.overloaded_on(rung) == readings.count(reading => reading.load > capacity)
   claim if method.has_details {
     match series.excesses.get(rung) {
@@ -260,7 +260,7 @@ pub proof fn each_size_has_its_tallies(
 
   prove model.describes(series, readings, model.plan_for(method, resource))
   prove method.ladders[Int(resource)].is_for(machines, resource, headroom)
-  comfortable_decides(method.ladders[Int(resource)].comfortable[rung], readings, capacity, headroom)
+  comfortable_decides(method.ladders[Int(resource)].comfortable[rung], capacity, headroom)
 }
 
 fn least_monitored(history: History) -> Resource {
@@ -287,7 +287,8 @@ fn try_sizes(
 }
 
 fn is_tolerable(series: Series, rung: Size, policy: Policy) -> Bool {
-  series.tight_on(rung) * 10_000 <= series.readings * policy.tolerance.units
+  // Thirty years of microseconds would overflow an Int here.
+  i128(series.tight_on(rung)) * 10_000 <= i128(series.monitored.micros()) * policy.tolerance.units
 }
 
 fn cheapest_that_fits(machines: [Machine], trials: [Trial], current: Size) -> Size? {

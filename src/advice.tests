@@ -56,6 +56,13 @@ test "processor and disk may lack headroom up to the tolerance" {
   expect (above.verdict, above.runner_up, obstacles(above)) == (:recommend(0), 2, [:cpu])
 }
 
+test "a century of history is judged exactly" {
+  (first, last) = (on_day(-1, 101, 1, 1), on_day(40_000, 101, 1, 1))
+  days = List.filled_by(36_000, day => on_day(day, if day < 359 { 101 } else { 1 }, 1, 1))
+  expect advice_for([first] + days[..35_999]).verdict == :recommend(1)
+  expect advice_for([first] + days + [last]).verdict == :recommend(2)
+}
+
 test "gaps and repeats don't dilute a busy reading" {
   gaps = List.filled_by(500, day => on_day(100 + day, none, 1, 1))
   repeats = idle_days(20).flat_map(sample => List.filled(10, sample))

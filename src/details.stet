@@ -111,7 +111,7 @@ fn Sheet.widths_for(self, outcome: Outcome, shown: [Entry]) -> Widths {
     series = outcome.history.series(resource)
     for entry in shown {
       rung = @ladders[column].rungs[entry.position]
-      widths.tight = max(widths.tight, count_width(series.tight_on(rung)))
+      widths.tight = max(widths.tight, share_width(series.tight_share(rung)))
       widths.overloads = max(widths.overloads, count_width(series.overloaded_on(rung)))
       widths.excess = max(widths.excess, amount_width(series.excesses.get(rung)?.total else 0))
     }
@@ -141,7 +141,7 @@ fn write_tail(
   write_word(resource.name, "RESOURCE".size, edit out)
   write_amount_cell(ladder.capacities[rung], widths.capacity, edit out)
   write_word(enough, "ENOUGH".size, edit out)
-  write_count_cell(series.tight_on(rung), widths.tight, edit out)
+  write_share_cell(series.tight_share(rung), widths.tight, edit out)
   write_count_cell(series.overloaded_on(rung), widths.overloads, edit out)
   write_amount_cell(excess?.total else 0, widths.excess, edit out)
   worst = excess?.worst_day else return out.extend("  -\n")
@@ -170,6 +170,15 @@ fn write_amount_cell(thousandths: Int, width: Int, edit out: List<u8>) {
   write_amount(thousandths, edit out)
 }
 
+// Writes a percentage such as 7.10%, or a dash for none.
+fn write_share_cell(share: Int?, width: Int, edit out: List<u8>) {
+  pad(edit out, 2 + width - share_width(share))
+  hundredths = share else return out.push('-')
+  write_count(hundredths / 100, edit out)
+  out.extend(marked_digits('.', hundredths % 100 * 10)[..3])
+  out.push('%')
+}
+
 // Writes a number such as 1,200.
 fn write_count(count: Int, edit out: List<u8>) {
   if count < 1000 { return out.extend_number(count, 10) }
@@ -191,6 +200,10 @@ inline fn marked_digits(mark: u8, n: Int) -> [u8; 4] {
 inline fn count_width(count: Int) -> Int {
   more_digits = max(count, 1).ilog10()
   1 + more_digits + more_digits / 3
+}
+
+inline fn share_width(share: Int?) -> Int {
+  if share is some(hundredths) { count_width(hundredths / 100) + ".00%".size } else { 1 }
 }
 
 inline fn amount_width(thousandths: Int) -> Int {

@@ -9,6 +9,11 @@ fn plain_amount(thousandths: Int) -> Text {
   Thousandths.units(thousandths).text().without_trailing_zeros().with_commas()
 }
 
+fn plain_share(part: Int, whole: Int) -> Text {
+  if whole == 0 { return "-" }
+  "{advice.Percent.units((part * 10_000).ceil_div(whole)).text()}%"
+}
+
 fn plain_details(outcome: Outcome, machines: [Machine], ladders: Ladders) -> Text {
   var text = "\n{printf.replace_control_chars(outcome.server.name)}\n"
   for resource in Resource.all {
@@ -66,7 +71,7 @@ fn detail_row(
     } else {
       "no"
     },
-    series.tight_on(rung).with_commas(),
+    plain_share(series.tight_on(rung), series.monitored.micros()),
     series.overloaded_on(rung).with_commas(),
     plain_amount(excess?.total else 0),
     match excess?.worst_day {
@@ -116,7 +121,6 @@ fn expect_plain_table(names: [Text], seed: Int) {
 
   // A long history's counts are wider than their titles.
   scale = 10.pow(rng.below(9))
-  for edit count in history.cpu.tight { count *= scale }
   for edit count in history.cpu.overloaded { count *= scale }
 
   server = Server { name: names[0], current: rng.below(machines.size) }

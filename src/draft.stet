@@ -3,23 +3,13 @@ part proofs/draft
 
 import time
 import ./amounts { Amount, max_amount }
-import ./history { Excess, Interval, Series, WorstDay, day_of }
+import ./coverage { Coverage, covers }
+import ./history { Excess, Interval, Series, WorstDay, add_counts, day_of, grow }
 import ./model {
-  Plan, Point, are_before, are_counts, are_excesses, are_on, covered, describes, has_no_gaps,
-  is_excess, is_peak, is_sum, loads_of, merges, raised, recorded, total, total_on,
+  Plan, Point, are_before, are_counts, are_excesses, are_on, describes, has_no_gaps, is_excess,
+  is_peak, is_sum, loads_of, merges, raised, recorded, total, total_on,
 }
 import ./overload { Run }
-
-// The times of the first and last readings, and how many microseconds the readings vouch for.
-pub data Coverage { first: Moment, last: Moment, micros: Int }
-
-pub spec fn covers(coverage: Coverage?, readings: [Point], interval: Interval) -> Bool {
-  found = coverage else return readings.is_empty()
-  readings.size > 0
-    and found.first == readings[0].at
-    and found.last == readings[readings.size - 1].at
-    and found.micros == covered(readings, interval)
-}
 
 type Tally { overloaded: Int = 0, excess: Int = 0 }
 
@@ -32,7 +22,7 @@ type Day {
 
 pub type Draft {
   series: Series = Series {},
-  pub readonly coverage: Coverage? = none,
+  pub readonly coverage: Coverage = Coverage {},
   // The first and the latest day, which aren't in `series` yet, since they may get more readings.
   open_days: List<Day> = [],
   // The latest day that went straight into `series`, and so can't take more readings.
@@ -48,11 +38,7 @@ pub spec fn Draft.has_tallies(self, plan: Plan) -> Bool {
   loads = loads_of(@readings)
   @series.readings == @readings.size
     and is_peak(@series.peak, loads)
-    and (if plan.level is :peak {
-      @series.tight.is_empty() and @series.overloaded.is_empty()
-    } else {
-      are_counts(@series.tight, loads, plan.ladder.comfortable)
-    })
+    and (plan.level is not :peak or @series.overloaded.is_empty())
     and (plan.level is not :counts or are_counts(@series.overloaded, loads, plan.ladder.capacities))
     and if plan.level is :excesses {
       @has_days(plan.ladder.capacities)
@@ -62,7 +48,7 @@ pub spec fn Draft.has_tallies(self, plan: Plan) -> Bool {
 }
 
 pub spec fn Draft.is_complete(self, plan: Plan) -> Bool {
-  @has_tallies(plan) and covers(@coverage, @readings, plan.interval)
+  @has_tallies(plan) and covers(@coverage, @readings, plan)
 }
 
 // More readings of this day would be tallied properly.
@@ -94,10 +80,7 @@ pub spec fn Draft.is_true_to(self, points: [Point], plan: Plan) -> Bool {
 }
 
 pub spec fn Draft.is_new(self) -> Bool {
-  @readings.is_empty()
-    and @coverage is none
-    and @closed_day is none
-    and every plan: Plan { @has_tallies(plan) }
+  @readings.is_empty() and @closed_day is none and every plan: Plan { @is_complete(plan) }
 }
 
 pub fn Draft.new() -> Draft {
@@ -106,26 +89,25 @@ pub fn Draft.new() -> Draft {
   Draft {}
 }
 
-// The later readings start no earlier than these end. Time that both vouch for is counted once.
-pub fn Draft.cover(edit self, later: Coverage, interval: Interval) {
-  claim is_extended(@coverage, old @coverage, later, interval) and @has_runs_of(old self)
+// Adds the time that some later readings stand for.
+pub inline fn Draft.cover(
+  edit self,
+  later: Coverage,
+  comfortable: [Amount],
+  interval: Interval,
+  readings: ProofOnly<List<Point>>,
+  plan: ProofOnly<Plan>,
+) {
+  proved require covers(@coverage, @readings, plan), covers(later, readings, plan)
+  proved require comfortable == plan.ladder.comfortable, interval == plan.interval
+  claim covers(@coverage, @readings + readings, plan) and @has_runs_of(old self)
 
-  @coverage = match @coverage {
-    none => later
-    some(earlier) => Coverage {
-      first: earlier.first,
-      last: later.last,
-      micros: earlier.micros
-        + later.micros
-        - interval.micros()
-        + min(later.first.micros() - earlier.last.micros(), interval.micros()),
-    }
-  }
+  @coverage.append(later, comfortable, interval, @readings, readings, plan)
 }
 
 // A draft is only used once a day, so it has left the cache by then.
 pub inline fn Draft.prefetch(self) {
-  for rung in 0..@series.tight.size by 8 { @series.tight.prefetch(rung) }
+  for rung in 0..@coverage.tight.size by 8 { @coverage.tight.prefetch(rung) }
   for rung in 0..@series.overloaded.size by 8 { @series.overloaded.prefetch(rung) }
   for rung in 0..@series.excesses.size by 2 { @series.excesses.prefetch(rung) }
 }
@@ -148,7 +130,6 @@ pub simd fn Draft.add_run(
   spec capacities = plan.ladder.capacities
   @series.readings += run.readings
   @series.peak = max(@series.peak, run.peak)
-  add_run_counts(edit @series.tight, run.tight)
   if run.excesses.is_empty() {
     add_run_counts(edit @series.overloaded, run.overloaded)
     @closed = proof_only(@closed + readings)
@@ -190,12 +171,6 @@ pub simd fn Draft.add_run(
   }
 
   proof model.peaks_add_up(before.series.peak, run.peak, before.readings, readings)
-  proof if plan.level is not :peak {
-    model.counts_add_up(
-      @series.tight, before.series.tight, run.tight, before.readings, readings,
-      plan.ladder.comfortable,
-    )
-  }
 }
 
 inline fn tally_on(run: Run, rung: Size) -> Tally {
@@ -204,25 +179,30 @@ inline fn tally_on(run: Run, rung: Size) -> Tally {
 
 // A grid closes a day when any server has passed it, so another's rows may still be to come.
 pub fn Draft.ends_before(self, later: Draft) -> Bool {
-  (some(earlier), some(next)) = (@coverage, later.coverage) else return true
+  (some(earlier), some(next)) = (@coverage.ends, later.coverage.ends) else return true
   earlier.last < next.first and @closed_day != day_of(next.first)
 }
 
-pub fn Draft.append(edit self, later: Draft, interval: Interval, plan: ProofOnly<Plan>) {
+pub fn Draft.append(
+  edit self,
+  later: Draft,
+  comfortable: [Amount],
+  interval: Interval,
+  plan: ProofOnly<Plan>,
+) {
   require @ends_before(later)
-  proved require @is_complete(plan), later.is_complete(plan), interval == plan.interval
+  proved require @is_complete(plan), later.is_complete(plan)
+  proved require comfortable == plan.ladder.comfortable, interval == plan.interval
   claim @is_complete(plan) and @readings == old @readings + later.readings
 
   spec before = self
   spec capacities = plan.ladder.capacities
-  @cover(later.coverage else return, interval)
-  proof coverages_add_up(
-    @coverage, before.coverage, later.coverage, before.readings, later.readings, interval,
-  )
+  if later.coverage.ends is none { return }
+
+  @coverage.append(later.coverage, comfortable, interval, @readings, later.readings, plan)
   @closed_day = later.closed_day else @closed_day
   @series.readings += later.series.readings
   @series.peak = max(@series.peak, later.series.peak)
-  add_counts(edit @series.tight, later.series.tight)
   add_counts(edit @series.overloaded, later.series.overloaded)
   add_excesses(edit @series.excesses, later.series.excesses)
   @closed = proof_only(@closed + later.closed)
@@ -261,13 +241,6 @@ pub fn Draft.append(edit self, later: Draft, interval: Interval, plan: ProofOnly
   }
 }
 
-inline fn add_counts(edit sums: List<Int>, more: [Int]) {
-  claim is_sum(sums, old sums, more)
-
-  grow(edit sums, more.size, 0)
-  for rung, count in more { sums[rung] += count }
-}
-
 // A run's counts are narrower.
 inline fn add_run_counts(edit sums: List<Int>, more: [i32]) {
   claim is_sum(sums, old sums, more)
@@ -281,19 +254,6 @@ inline fn add_excesses(edit sums: List<Excess>, more: [Excess]) {
 
   grow(edit sums, more.size, no_excess)
   for rung, excess in more { add_excess(edit sums[rung], excess) }
-}
-
-// There are lists like these for every server, so they get no spare room.
-inline fn grow<T: Plain>(edit list: List<T>, size: Size, item: T) {
-  claim list.size == max(size, old list.size)
-  claim every at in 0..list.size {
-    identical(list[at], if at < old list.size { (old list)[at] } else { item })
-  }
-
-  if size > list.size {
-    list.reserve_exact(size - list.size)
-    list.grow_to(size, item)
-  }
 }
 
 // Adds some tallies to the latest of the open days, which this becomes.
@@ -442,6 +402,7 @@ pub fn Draft.finish(edit self, plan: ProofOnly<Plan>) -> Series {
   }
 
   proof model.covers_some_time(@readings, plan.interval)
-  @series.monitored = 1us * (@coverage?.micros else 0)
+  @series.monitored = 1us * @coverage.micros
+  @series.tight = replace(edit @coverage.tight, [])
   replace(edit @series, Series {})
 }

@@ -7,9 +7,10 @@ import masks
 import cpu/simd512
 import ./amounts { Reading, Resource, gap }
 import ./columns { Loads, lanes, run_size }
-import ./draft { Coverage, Draft, covers }
-import ./history { Interval, Sample, day_of }
-import ./model { Plan, Point, covered, is_run_of, plan_for, points_of, recorded }
+import ./coverage { Timeline, covers }
+import ./draft { Draft }
+import ./history { Sample, day_of }
+import ./model { Plan, Point, is_run_of, plan_for, points_of, recorded }
 import ./overload { Run }
 import ./recorder { Method, Stretch }
 import ./scanner { Batch }
@@ -222,6 +223,7 @@ simd fn Grid.tally(edit self, method: Method, ends_day: Bool, next_day: ProofOnl
     invariant before.is_tallied_into(@stretches, column, 0, next_day, end, method)
       and are_empty_from(loads, blocks * lanes)
 
+    comfortable = method.ladders[column].comfortable
     for first in 0..@stretches.size by lanes {
       transpose(@cells, column * @width + first, 3 * @width, blocks, edit loads)
       for lane in 0..min(lanes, @stretches.size - first) {
@@ -248,7 +250,13 @@ simd fn Grid.tally(edit self, method: Method, ends_day: Bool, next_day: ProofOnl
         )
         own.prefetch()
         @run.measure(loads[lane], method.ladders[column], method.level(resource))
-        timeline.cover(edit own, loads[lane], @run.readings, proof_only(pending))
+        own.cover(
+          timeline.coverage(loads[lane], @run, comfortable, proof_only(pending), proof_only(plan)),
+          comfortable,
+          method.interval,
+          proof_only(recorded(pending)),
+          proof_only(plan),
+        )
         own.add_run(@run, day, ends_day, proof_only(recorded(pending)), proof_only(plan))
         proof draft.awaits_no_more(
           waiting,
@@ -313,108 +321,6 @@ inline fn transpose(
         loads[lane][block * lanes + k] = rows[k][lane]
       }
     }
-  }
-}
-
-// The instants of a run.
-pub type Timeline {
-  times: [Moment],
-  interval: Interval,
-  vouched: List<Int>,  // the microseconds that a reading at every instant up to each would cover
-  are_apart: Bool,     // whether each reading vouches for a whole interval
-}
-  claim are_vouched(@vouched, @times, @interval)
-  claim not @are_apart or are_apart(@times, @interval)
-
-pub fn Timeline.of(times: [Moment], interval: Interval) -> Timeline {
-  require times.size > 0
-  claim result.times == times and result.interval == interval
-
-  var vouched: List<Int> = [interval.micros()]
-  for at in 1..times.size {
-    invariant are_vouched(vouched, times[..at], interval)
-      and vouched[at - 1] <= interval.micros() * at
-    invariant vouched[at - 1] < interval.micros() * at or are_apart(times[..at], interval)
-
-    vouched.push(
-      vouched[at - 1] + min(times[at].micros() - times[at - 1].micros(), interval.micros())
-    )
-  }
-
-  Timeline { times, interval, vouched, are_apart: vouched.last() == interval.micros() * times.size }
-}
-
-pub inline fn Timeline.cover(
-  self,
-  edit own: Draft,
-  run: Loads,
-  readings: Int,
-  pending: ProofOnly<List<Point>>,
-) {
-  proved require are_at(@times, pending),
-    is_run_of(run, pending),
-    readings == recorded(pending).size
-  proved require covers(own.coverage, own.readings, @interval)
-  claim own.has_runs_of(old own)
-    and covers(own.coverage, own.readings + recorded(pending), @interval)
-
-  loads = run[..@times.size]
-  proof gaps_are_skipped(pending, 0, loads.find_where(load => load != gap) else loads.size)
-  var first = loads.find_where(load => load != gap) else return
-  if @are_apart {
-    var last = loads.size - 1
-    while loads[last] == gap {
-      invariant first <= last < loads.size and every at in last + 1..loads.size { loads[at] == gap }
-
-      last -= 1
-    }
-
-    spec earlier = own.coverage
-    coverage = Coverage {
-      first: @times[first],
-      last: @times[last],
-      micros: @interval.micros() * readings,
-    }
-
-    own.cover(coverage, @interval)
-    proof apart_readings_are_covered(coverage, @times, pending, first, last, @interval)
-    proof draft.coverages_add_up(
-      own.coverage,
-      earlier,
-      coverage,
-      own.readings,
-      recorded(pending),
-      @interval,
-    )
-    return
-  }
-
-  loop {
-    invariant 0 <= first < loads.size and loads[first] != gap and own.has_runs_of(old own)
-    invariant covers(own.coverage, own.readings + recorded(pending[..first]), @interval)
-
-    end = first + (loads[first..].find_where(load => load == gap) else (loads.size - first))
-    micros = @interval.micros() + (@vouched[end - 1] - @vouched[first])
-    spec earlier = own.coverage
-    coverage = Coverage { first: @times[first], last: @times[end - 1], micros }
-    own.cover(coverage, @interval)
-    proof span_is_covered(@vouched, @times, pending, first, end, @interval)
-    proof draft.coverages_add_up(
-      own.coverage,
-      earlier,
-      coverage,
-      own.readings + recorded(pending[..first]),
-      pending[first..end],
-      @interval,
-    )
-    proof readings_are_kept(pending, first, end)
-    prove covers(own.coverage, own.readings + recorded(pending[..end]), @interval)
-    proof gaps_are_skipped(
-      pending,
-      end,
-      end + (loads[end..].find_where(load => load != gap) else (loads.size - end)),
-    )
-    first = end + (loads[end..].find_where(load => load != gap) else return)
   }
 }
 

@@ -1,6 +1,7 @@
 // A server's samples, and the tallies that are all that's kept of them.
 import time
 import ./amounts { Amount, Reading, Resource, gap }
+import ./model
 
 // A load of none is a gap in monitoring.
 pub data Sample { at: Moment, cpu: Amount?, memory: Amount?, disk: Amount? }
@@ -56,12 +57,17 @@ pub data Series {
   readings: Int = 0,
   peak: Amount = 0,  // 0 if there are no readings
   monitored: Duration = 0s,
-  tight: List<Int> = [],        // readings above the comfortable load
+  tight: List<Int> = [],        // microseconds that readings above the comfortable load stand for
   overloaded: List<Int> = [],   // readings above the capacity
   excesses: List<Excess> = [],  // empty unless the details were asked for
 }
 
 pub fn Series.tight_on(self, rung: Size) -> Int { @tight.get(rung) else 0 }
+
+// It's in hundredths of a percent of the history, rounded up, and is none if there's no history.
+pub fn Series.tight_share(self, rung: Size) -> Int? {
+  @tight_on(rung).mul_div(10_000, @monitored.micros(), :ceiling)
+}
 
 pub fn Series.overloaded_on(self, rung: Size) -> Int { @overloaded.get(rung) else 0 }
 
@@ -72,5 +78,25 @@ pub fn History.series(self, resource: Resource) -> read Series {
     :cpu => @cpu
     :memory => @memory
     :disk => @disk
+  }
+}
+
+pub inline fn add_counts(edit sums: List<Int>, more: [Int]) {
+  claim model.is_sum(sums, old sums, more)
+
+  grow(edit sums, more.size, 0)
+  for rung, count in more { sums[rung] += count }
+}
+
+// There are lists like these for every server, so they get no spare room.
+pub inline fn grow<T: Plain>(edit list: List<T>, size: Size, item: T) {
+  claim list.size == max(size, old list.size)
+  claim every at in 0..list.size {
+    identical(list[at], if at < old list.size { (old list)[at] } else { item })
+  }
+
+  if size > list.size {
+    list.reserve_exact(size - list.size)
+    list.grow_to(size, item)
   }
 }

@@ -22,7 +22,7 @@ data Options {
   prices: cli.File,            // CSV with size, cpu_cores, memory_gib, disk_mb_s and monthly_price
   servers: cli.File,           // CSV with server and size
   headroom: Headroom = 20,     // room to leave above each load
-  tolerance: Tolerance = 0.5,  // share of processor or disk readings that may lack that room
+  tolerance: Tolerance = 0.5,  // share of monitored time that processor or disk may lack that room
   min_days: MinDays = 14,      // monitored days that a server needs before it gets advice
   interval: Interval = 5m,     // the longest time that one sample stands for
   details: Bool,               // also show each smaller size's overloads, excess and worst day

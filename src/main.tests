@@ -83,16 +83,16 @@ const batch_details = """
     cpu: 2 readings over 2.0 days, peak 5.25 cores
     memory: 2 readings over 2.0 days, peak 1 GiB
     disk: 2 readings over 2.0 days, peak 250 MB/s
-    SIZE       PRICE  RESOURCE  CAPACITY  ENOUGH  TIGHT  OVERLOADS  EXCESS  WORST DAY
-    small     300.50  cpu              2  no          2          2    3.75  2026-03-02 (1 over, excess 3.25)
-    small     300.50  memory           8  yes         0          0       0  -
-    small     300.50  disk           100  no          2          1     150  2026-03-02 (1 over, excess 150)
-    medium    600.00  cpu              4  no          1          1    1.25  2026-03-02 (1 over, excess 1.25)
-    medium    600.00  memory          16  yes         0          0       0  -
-    medium    600.00  disk           200  no          1          1      50  2026-03-02 (1 over, excess 50)
-    large   1,200.00  cpu              8  yes         0          0       0  -
-    large   1,200.00  memory          32  yes         0          0       0  -
-    large   1,200.00  disk           400  yes         0          0       0  -
+    SIZE       PRICE  RESOURCE  CAPACITY  ENOUGH    TIGHT  OVERLOADS  EXCESS  WORST DAY
+    small     300.50  cpu              2  no      100.00%          2    3.75  2026-03-02 (1 over, excess 3.25)
+    small     300.50  memory           8  yes       0.00%          0       0  -
+    small     300.50  disk           100  no      100.00%          1     150  2026-03-02 (1 over, excess 150)
+    medium    600.00  cpu              4  no       50.00%          1    1.25  2026-03-02 (1 over, excess 1.25)
+    medium    600.00  memory          16  yes       0.00%          0       0  -
+    medium    600.00  disk           200  no       50.00%          1      50  2026-03-02 (1 over, excess 50)
+    large   1,200.00  cpu              8  yes       0.00%          0       0  -
+    large   1,200.00  memory          32  yes       0.00%          0       0  -
+    large   1,200.00  disk           400  yes       0.00%          0       0  -
   """
 
 test "the details have each smaller size's tallies" with scenarios {
@@ -140,9 +140,9 @@ test "the options change the advice" with scenarios {
   })
 }
 
-test "by default one reading in 200 may be tight" with scenarios {
+test "by default one day in 200 may be tight" with scenarios {
   with_tool(() => {
-    busy = "1,idle,2,1,1\n"
+    busy = "{300 * 86_400},idle,2,1,1\n"
     write_file("long", long_samples(199, 1) + busy)
     expect row_of("idle", "{daily} long") == "idle large small 899.50 0 no size is cheaper"
     write_file("long", long_samples(198, 1) + busy)
@@ -169,6 +169,114 @@ test "frequent samples don't outvote rare ones" with scenarios {
     write_file("a", "{header}0,web,6,1,10\n{idle}")
     expect row_of("web", "{lists} --min-days 1 --interval 6h --tolerance 10 a")
       == "web large large 0.00 0 medium lacks cpu"
+  })
+}
+
+const twice_daily = "{lists} --min-days 1 --interval 12h"
+
+const brief_samples = """
+  time,server,cpu_cores,memory_gib,disk_mb_s
+  2026-03-01T00:00:00Z,web,0.5,1,10
+  2026-03-01T00:00:00Z,db,0.5,1,10
+  2026-03-01T11:54:59Z,db,0.5,5,10
+  2026-03-01T11:55:00Z,db,0.5,1,10
+  2026-03-01T11:55:00Z,web,3,1,10
+  2026-03-01T11:56:00Z,web,3,1,10
+  2026-03-01T11:57:00Z,web,3,1,10
+  2026-03-01T11:58:00Z,web,3,1,10
+  2026-03-01T11:59:00Z,web,3,1,10
+  2026-03-01T12:00:00Z,web,0.5,1,10
+  2026-03-01T12:00:00Z,db,0.5,1,10
+
+  """
+
+const brief_report = """
+  SERVER  CURRENT  ADVICE  SAVING  OVERLOADS  WHY
+  web     medium   small    35.00          5  no size is cheaper
+  db      medium   medium    0.00          0  small lacks memory
+
+  Monthly cost: 140.00 now, 105.00 as advised. Saving: 35.00.
+
+  web
+    cpu: 7 readings over 1.0 days, peak 3 cores
+    memory: 7 readings over 1.0 days, peak 1 GiB
+    disk: 7 readings over 1.0 days, peak 10 MB/s
+    SIZE    PRICE  RESOURCE  CAPACITY  ENOUGH  TIGHT  OVERLOADS  EXCESS  WORST DAY
+    small   35.00  cpu              2  yes     0.35%          5       5  2026-03-01 (5 over, excess 5)
+    small   35.00  memory           4  yes     0.00%          0       0  -
+    small   35.00  disk           100  yes     0.00%          0       0  -
+    medium  70.00  cpu              4  yes     0.00%          0       0  -
+    medium  70.00  memory           8  yes     0.00%          0       0  -
+    medium  70.00  disk           200  yes     0.00%          0       0  -
+
+  db
+    cpu: 4 readings over 1.0 days, peak 0.5 cores
+    memory: 4 readings over 1.0 days, peak 5 GiB
+    disk: 4 readings over 1.0 days, peak 10 MB/s
+    SIZE    PRICE  RESOURCE  CAPACITY  ENOUGH  TIGHT  OVERLOADS  EXCESS  WORST DAY
+    small   35.00  cpu              2  yes     0.00%          0       0  -
+    small   35.00  memory           4  no      0.01%          1       1  2026-03-01 (1 over, excess 1)
+    small   35.00  disk           100  yes     0.00%          0       0  -
+    medium  70.00  cpu              4  yes     0.00%          0       0  -
+    medium  70.00  memory           8  yes     0.00%          0       0  -
+    medium  70.00  disk           200  yes     0.00%          0       0  -
+
+  """
+
+test "a brief peak is tolerated for its time, unless it's of memory" with scenarios {
+  with_three_sizes(() => {
+    write_file("servers", "server,size\nweb,medium\ndb,medium\n")
+    write_file("a", brief_samples)
+    expect run_command("{twice_daily} --details a") == CommandResult { stdout: brief_report }
+  })
+}
+
+const borderline_samples = """
+  time,server,cpu_cores,memory_gib,disk_mb_s
+  2026-03-01T00:00:00Z,exact,1,1,90
+  2026-03-01T00:00:00Z,over,1,1,90
+  2026-03-01T00:07:12Z,exact,1,1,10
+  2026-03-01T00:07:13Z,over,1,1,10
+  2026-03-01T12:00:00Z,exact,1,1,10
+  2026-03-01T12:00:00Z,over,1,1,10
+
+  """
+
+const borderline_report = """
+  SERVER  CURRENT  ADVICE  SAVING  OVERLOADS  WHY
+  exact   small    small     0.00          0  no size is cheaper
+  over    small    medium  -35.00          0  small lacks disk
+
+  Monthly cost: 70.00 now, 105.00 as advised. Saving: -35.00.
+
+  exact
+    cpu: 3 readings over 1.0 days, peak 1 cores
+    memory: 3 readings over 1.0 days, peak 1 GiB
+    disk: 3 readings over 1.0 days, peak 90 MB/s
+    SIZE   PRICE  RESOURCE  CAPACITY  ENOUGH  TIGHT  OVERLOADS  EXCESS  WORST DAY
+    small  35.00  cpu              2  yes     0.00%          0       0  -
+    small  35.00  memory           4  yes     0.00%          0       0  -
+    small  35.00  disk           100  yes     0.50%          0       0  -
+
+  over
+    cpu: 3 readings over 1.0 days, peak 1 cores
+    memory: 3 readings over 1.0 days, peak 1 GiB
+    disk: 3 readings over 1.0 days, peak 90 MB/s
+    SIZE    PRICE  RESOURCE  CAPACITY  ENOUGH  TIGHT  OVERLOADS  EXCESS  WORST DAY
+    small   35.00  cpu              2  yes     0.00%          0       0  -
+    small   35.00  memory           4  yes     0.00%          0       0  -
+    small   35.00  disk           100  no      0.51%          0       0  -
+    medium  70.00  cpu              4  yes     0.00%          0       0  -
+    medium  70.00  memory           8  yes     0.00%          0       0  -
+    medium  70.00  disk           200  yes     0.00%          0       0  -
+
+  """
+
+test "exactly the tolerance is enough, and a second more isn't" with scenarios {
+  with_three_sizes(() => {
+    write_file("servers", "server,size\nexact,small\nover,small\n")
+    write_file("a", borderline_samples)
+    expect run_command("{twice_daily} --details a") == CommandResult { stdout: borderline_report }
   })
 }
 

@@ -31,11 +31,11 @@ pub spec fn describes(series: Series, readings: [Point], plan: Plan) -> Bool {
   series.readings == readings.size
     and is_peak(series.peak, loads)
     and series.monitored.micros() == monitored(readings, plan.interval)
+    and are_times(series.tight, end_of_time, readings, plan)
     and (if plan.level is :peak {
-      series.tight.is_empty() and series.overloaded.is_empty()
+      series.overloaded.is_empty()
     } else {
-      are_counts(series.tight, loads, plan.ladder.comfortable)
-        and are_counts(series.overloaded, loads, plan.ladder.capacities)
+      are_counts(series.overloaded, loads, plan.ladder.capacities)
     })
     and if plan.level is :excesses {
       are_excesses(series.excesses, readings, plan.ladder.capacities)
@@ -77,15 +77,6 @@ pub spec fn highest(points: [Point], at: Moment) -> Reading {
   max(highest(points[..points.size - 1], at), if last.at == at { last.load } else { gap })
 }
 
-// The microseconds that the readings vouch for. That's one interval each, less any overlap.
-pub spec fn covered(readings: [Point], interval: Interval) -> Int {
-  if readings.size < 2 { return readings.size * interval.micros() }
-
-  (before, last) = (readings[readings.size - 2], readings[readings.size - 1])
-  covered(readings[..readings.size - 1], interval)
-    + min(last.at.micros() - before.at.micros(), interval.micros())
-}
-
 // The microseconds that the readings above a limit stand for. Each one stands until the next, and
 // for one interval at most. The last one stands until `end`, which is in microseconds too.
 pub spec fn time_until(end: Int, readings: [Point], limit: Int, interval: Interval) -> Int {
@@ -104,7 +95,16 @@ pub spec fn time_above(readings: [Point], limit: Int, interval: Interval) -> Int
 
 // A duration can't be longer than about 36,000 years.
 pub spec fn monitored(readings: [Point], interval: Interval) -> Int {
-  min(covered(readings, interval), 1 << 60)
+  min(time_above(readings, gap, interval), 1 << 60)
+}
+
+// Each rung has the time that its tight readings stand for. The list may leave off trailing zeros.
+pub spec fn are_times(tight: [Int], end: Int, readings: [Point], plan: Plan) -> Bool {
+  if plan.level is :peak { return tight.is_empty() }
+
+  tight.size <= plan.ladder.comfortable.size and every rung, limit in plan.ladder.comfortable {
+    (tight.get(rung) else 0) == time_until(end, readings, limit, plan.interval)
+  }
 }
 
 // The peak of no loads is 0.

@@ -13,41 +13,51 @@ pub fn history_of(samples: [Sample], method: Method) -> History {
   }
 }
 
+type Timed { at: Moment, load: Amount, span: Duration }
 type Day { date: time.Date, loads: List<Amount> }
 
 fn series_of(in_order: [Sample], resource: Resource, method: Method) -> Series {
-  var series = Series {}, days = List<Day>(), previous: Moment? = none
-  for sample in in_order {
-    load = sample.load(resource) else continue
-    series.peak = max(series.peak, load)
-    if previous == sample.at {
-      edit loads = days[days.size - 1].loads
-      loads[loads.size - 1] = max(loads[loads.size - 1], load)
-      continue
-    }
-
-    date = time.date(sample.at)
+  readings = readings_of(in_order, resource, method.interval)
+  var series = Series { readings: readings.size }, days = List<Day>()
+  for reading in readings {
+    date = time.date(reading.at)
     if days.last()?.date != date { days.push(Day { date, loads: [] }) }
-    days[days.size - 1].loads.push(load)
-    series.readings += 1
-    series.monitored += match previous {
-      some(before) => min(sample.at - before, method.interval)
-      none => method.interval
-    }
-
-    previous = sample.at
+    days[days.size - 1].loads.push(reading.load)
+    series.peak = max(series.peak, reading.load)
+    series.monitored += reading.span
   }
 
   if resource is :memory and not method.has_details { return series }
 
   ladder = method.ladders[Int(resource)]
-  series.tight = counts_above(days, ladder.comfortable)
+  series.tight = ladder.comfortable
+    .map(limit => readings.sum(it => if it.load > limit { it.span.micros() } else { 0 }))
+    .filter(micros => micros > 0)
   series.overloaded = counts_above(days, ladder.capacities)
   if method.has_details {
     series.excesses = ladder.capacities.filter_map(capacity => excess_above(days, capacity))
   }
 
   series
+}
+
+fn readings_of(in_order: [Sample], resource: Resource, interval: Duration) -> List<Timed> {
+  var readings = List<Timed>()
+  for sample in in_order {
+    load = sample.load(resource) else continue
+    if edit readings.last() is some(last) {
+      if last.at == sample.at {
+        last.load = max(last.load, load)
+        continue
+      }
+
+      last.span = min(last.span, sample.at - last.at)
+    }
+
+    readings.push(Timed { at: sample.at, load, span: interval })
+  }
+
+  readings
 }
 
 fn counts_above(days: [Day], limits: [Amount]) -> List<Int> {

@@ -4,8 +4,8 @@ part proofs/recorder
 
 import ./amounts { Reading, Resource, gap }
 import ./columns { Loads, run_size }
-import ./draft { Draft, covers }
-import ./grid { Timeline }
+import ./coverage { Timeline, covers }
+import ./draft { Draft }
 import ./history { History, Interval, Sample, day_of }
 import ./ladder { Ladders }
 import ./model { Plan, Point, is_true_to, plan_for, points_of, raised, recorded }
@@ -96,6 +96,7 @@ fn Stretch.append(edit self, later: Stretch, method: Method) -> Bool {
     if not @drafts[column].ends_before(later.drafts[column]) { return false }
     @drafts[column].append(
       later.drafts[column],
+      method.ladders[column].comfortable,
       method.interval,
       proof_only(plan_for(method, resource)),
     )
@@ -370,7 +371,14 @@ fn Track.tally_waiting(
 
     proof model.run_has_the_readings(loads, pending)
     run.measure(loads, method.ladders[column], method.level(resource))
-    timeline.cover(edit stretch.drafts[column], loads, run.readings, proof_only(pending))
+    comfortable = method.ladders[column].comfortable
+    stretch.drafts[column].cover(
+      timeline.coverage(loads, run, comfortable, proof_only(pending), proof_only(plan)),
+      comfortable,
+      method.interval,
+      proof_only(recorded(pending)),
+      proof_only(plan),
+    )
     stretch.drafts[column].add_run(
       run,
       day,

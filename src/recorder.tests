@@ -49,7 +49,7 @@ test "samples at the same instant are one reading, the highest" {
   )
   expect (history.cpu.readings, history.cpu.monitored) == (1, 5m)
   expect (history.cpu.tight, history.cpu.overloaded, history.cpu.excesses[0].total)
-    == ([1], [1], 30)
+    == ([5m.micros()], [1], 30)
 }
 
 test "a repeat after the calendar's last day is one reading too" {
@@ -84,15 +84,14 @@ type Hour = Int where -30 <= it < 42
 type Tens = Int where 7 <= it <= 13
 
 test "matches a plain model" (rows: List<(Hour, Tens?)>) {
-  var tight = 0, all_overloaded = 0, total = 0, worst: WorstDay? = none
-  var readings = 0, peak = 0, is_monitored = [false; 80]
+  var all_overloaded = 0, total = 0, worst: WorstDay? = none
+  var readings = 0, peak = 0, standing: [Int?; 80] = [none; 80]
   for day in -2..2 {
     var overloaded = 0, excess = 0
     for hour in day * 24..day * 24 + 24 {
       load = 10 * (rows.filter(row => row.0 == hour).filter_map(row => row.1).max() else continue)
       (readings, peak) = (readings + 1, max(peak, load))
-      is_monitored[hour + 30..hour + 33].fill(true)
-      if load > 80 { tight += 1 }
+      standing[hour + 30..hour + 33].fill(load)
       if load > 100 { (overloaded, excess) = (overloaded + 1, excess + load - 100) }
     }
 
@@ -109,10 +108,11 @@ test "matches a plain model" (rows: List<(Hour, Tens?)>) {
   })
 
   disk = tallied(samples, 3h).disk
-  expect (disk.tight_on(0), disk.overloaded_on(0)) == (tight, all_overloaded)
+  tight = 1h * standing.count(hour => hour is some(load) and load > 80)
+  expect (disk.tight_on(0), disk.overloaded_on(0)) == (tight.micros(), all_overloaded)
   expect disk.excesses.get(0) == worst.map(worst_day => Excess { total, worst_day })
   expect (disk.readings, Int(disk.peak)) == (readings, peak)
-  expect disk.monitored == 1h * is_monitored.count(hour => hour)
+  expect disk.monitored == 1h * standing.count(hour => hour is not none)
 }
 
 // Days that fill several runs, with the odd gap, repeat and long silence.

@@ -1,6 +1,7 @@
 #!/usr/bin/env python3
 """Compares the built program's vector code with plain loops, on three months of untidy samples."""
 import datetime
+import math
 import os
 import random
 import subprocess
@@ -28,7 +29,10 @@ def record(name, days, lines):
     """Adds a server's rows to lines, and returns each resource's loads by time."""
     loads = [{}, {}, {}]
     scales = [random.choice([0.05, 0.2, 0.45]) * top for top in SIZES["large"][0]]
-    for at in range(START, START + days * 86_400, 300):
+    # Older samples have been thinned out, and the latest come at uneven times.
+    end = START + days * 86_400
+    latest = sorted(random.sample(range(end - 3 * 86_400, end), 8000))
+    for at in [*range(START, end - 3 * 86_400, 300), *latest]:
         # A sample may be lost or repeated, and so may each of its cells.
         for _ in range(random.choices([0, 1, 2], [3, 95, 2])[0]):
             cells = [random.choice([str(at), utc(at).isoformat()]), name]
@@ -43,16 +47,23 @@ def record(name, days, lines):
     return loads
 
 
+def spans(series):
+    """Returns the seconds that each reading stands for, by its time."""
+    times = sorted(series)
+    return {at: min(later - at, 300) for at, later in zip(times, times[1:] + [math.inf])}
+
+
 def tally(series, capacity):
-    """Returns the tight and overloaded readings, the excess and the worst day."""
+    """Returns the tight share of the time, the overloads, the excess and the worst day."""
+    seconds = spans(series)
     tight, overloaded, by_day = 0, 0, {}
     for at, load in series.items():
-        tight += load * 120 > capacity * 100
+        tight += seconds[at] * (load * 120 > capacity * 100)
         if load > capacity:
             overloaded += 1
             by_day[at // 86_400] = by_day.get(at // 86_400, 0) + load - capacity
     worst = str(utc(max(sorted(by_day), key=by_day.get) * 86_400).date()) if by_day else "-"
-    return tight, overloaded, sum(by_day.values()), worst
+    return Fraction(tight, sum(seconds.values())), overloaded, sum(by_day.values()), worst
 
 
 lines = []
@@ -88,13 +99,14 @@ for (name, loads), row, detail in zip(fleet.items(), summary.splitlines()[1:], d
     shown = {(cells[0], cells[2]): cells[5:9] for cells in map(str.split, detail.splitlines()[5:])}
     suitable = []
     for size, (capacities, _) in SIZES.items():
-        fits = all(len(series) * 300 >= 14 * 86_400 for series in loads)
+        fits = all(sum(spans(series).values()) >= 14 * 86_400 for series in loads)
         for resource, series, capacity in zip(RESOURCES, loads, capacities):
-            expected = tally(series, capacity)
+            share, *rest = tally(series, capacity)
+            expected = (f"{math.ceil(share * 10_000) / 100:.2f}%", *rest)
             tight, overloaded, excess, worst = shown[size, resource]
-            actual = (int(tight), int(overloaded), Fraction(excess) * 1000, worst)
+            actual = (tight, int(overloaded), Fraction(excess) * 1000, worst)
             assert actual == expected, (name, size, resource, actual, expected)
-            fits &= expected[0] * 200 <= (0 if resource == "memory" else len(series))
+            fits &= share * 200 <= (0 if resource == "memory" else 1)
         if fits:
             suitable.append(size)
     assert row.split()[:3] == [name, "large", (suitable + ["unchanged"])[0]], row

@@ -1,4 +1,4 @@
-// Why a history's peak and tight counts say which sizes have enough for its samples.
+// Why a history's peak and tight times say which sizes have enough for its samples.
 part of advice
 
 spec fn are_read_off(
@@ -24,21 +24,15 @@ spec fn is_judged(
 ) -> Bool {
   at < rungs.size
     and has_enough
-      == (series.tight_on(rungs[at]) * 10_000 <= series.readings * policy.tolerance.units)
+      == (series.tight_on(rungs[at]) * 10_000 <= series.monitored.micros() * policy.tolerance.units)
 }
 
-proof fn comfortable_decides(
-  comfortable: Amount,
-  readings: [Point],
-  capacity: Amount,
-  headroom: Headroom,
-) {
+proof fn comfortable_decides(comfortable: Amount, capacity: Amount, headroom: Headroom) {
   require every load: Amount {
     (load <= comfortable) == (load * (100 + headroom) <= capacity * 100)
   }
 
-  claim model.total(model.loads_of(readings), :count(comfortable))
-    == count_tight(readings, capacity, headroom)
+  claim comfortable == capacity * 100 / (100 + headroom)
 }
 
 proof fn peak_decides(peak: Amount, readings: [Point], capacity: Amount, headroom: Headroom) {

@@ -2,41 +2,11 @@
 // overloads is ever split between the two, so each is compared with the worst only when it's whole.
 part of draft
 
-pub spec fn is_extended(
-  both: Coverage?,
-  earlier: Coverage?,
-  later: Coverage,
-  interval: Interval,
-) -> Bool {
-  first = earlier else return both == later
-  both is some(all)
-    and all.first == first.first
-    and all.last == later.last
-    and all.micros
-      == first.micros
-        + later.micros
-        - interval.micros()
-        + min(later.first.micros() - first.last.micros(), interval.micros())
-}
-
 // At most the coverage differs.
 pub spec fn Draft.has_runs_of(self, other: Draft) -> Bool {
   @readings == other.readings
     and @closed_day == other.closed_day
     and every plan: Plan { @has_tallies(plan) == other.has_tallies(plan) }
-}
-
-pub proof fn coverages_add_up(
-  both: Coverage?,
-  earlier: Coverage?,
-  later: Coverage?,
-  a: [Point],
-  b: [Point],
-  interval: Interval,
-) {
-  require later is some(next) and is_extended(both, earlier, next, interval)
-  require covers(earlier, a, interval), covers(later, b, interval)
-  claim covers(both, a + b, interval)
 }
 
 spec fn last_day(readings: [Point]) -> Int {
@@ -61,7 +31,7 @@ spec fn has_overloads(series: Series, readings: [Point], capacities: [Amount]) -
 }
 
 spec fn has_only_overloads_changed(after: Series, before: Series) -> Bool {
-  after.readings == before.readings and after.peak == before.peak and after.tight == before.tight
+  after.readings == before.readings and after.peak == before.peak
 }
 
 spec fn is_day(day: Int, tallies: [Tally], readings: [Point], capacities: [Amount]) -> Bool {

@@ -44,7 +44,7 @@ spec fn is_waiting(
   end: Int,
 ) -> Bool {
   opaque
-  own.awaits(pending, points, plan, day, end) and covers(own.coverage, own.readings, plan.interval)
+  own.awaits(pending, points, plan, day, end) and covers(own.coverage, own.readings, plan)
 }
 
 spec fn Grid.waits_at(self, server: Int, column: Int, day: Int, end: Int, method: Method) -> Bool {
@@ -334,7 +334,6 @@ proof fn lane_is_a_run(
   }
 
   claim is_run_of(loads, grid.pending(server, column))
-    and are_at(grid.times, grid.pending(server, column))
 }
 
 // The stretches are the grid's, with its pending readings tallied for the first few resources, and
@@ -389,82 +388,4 @@ proof fn stretch_is_done(
   } by {
     prove grid.waits_at(server, column, day, end, method) and grid.pending(server, column) == []
   }
-}
-
-spec fn are_at(times: [Moment], points: [Point]) -> Bool {
-  points.size == times.size and every instant, point in points { point.at == times[instant] }
-}
-
-spec fn are_vouched(vouched: [Int], times: [Moment], interval: Interval) -> Bool {
-  vouched.size == times.size and every at in 1..times.size {
-    vouched[at]
-      == vouched[at - 1] + min(times[at].micros() - times[at - 1].micros(), interval.micros())
-  }
-}
-
-spec fn are_apart(times: [Moment], interval: Interval) -> Bool {
-  every at in 1..times.size {
-    times[at].micros() - times[at - 1].micros() >= interval.micros()
-  }
-}
-
-proof fn gaps_are_skipped(points: [Point], from: Int, to: Int) {
-  require 0 <= from <= to <= points.size, every at in from..to { points[at].load == gap }
-  claim recorded(points[..to]) == recorded(points[..from])
-}
-
-proof fn readings_are_kept(points: [Point], from: Int, to: Int) {
-  require 0 <= from <= to <= points.size, every at in from..to { points[at].load != gap }
-  claim recorded(points[..to]) == recorded(points[..from]) + points[from..to]
-}
-
-proof fn span_is_covered(
-  vouched: [Int],
-  times: [Moment],
-  points: [Point],
-  from: Int,
-  to: Int,
-  interval: Interval,
-) {
-  require are_vouched(vouched, times, interval),
-    are_at(times, points),
-    0 <= from < to <= points.size
-  claim covered(points[from..to], interval) == interval.micros() + vouched[to - 1] - vouched[from]
-
-  if to > from + 1 {
-    span_is_covered(vouched, times, points, from, to - 1, interval)
-  }
-}
-
-proof fn apart_readings_add_up(times: [Moment], points: [Point], to: Int, interval: Interval) {
-  require are_apart(times, interval), are_at(times, points), 0 <= to <= points.size
-
-  spec readings = recorded(points[..to])
-  claim covered(readings, interval) == interval.micros() * readings.size
-  claim readings.last() is not some(last) or (to > 0 and last.at <= times[to - 1])
-
-  if to > 0 { apart_readings_add_up(times, points, to - 1, interval) }
-}
-
-proof fn apart_readings_are_covered(
-  coverage: Coverage,
-  times: [Moment],
-  points: [Point],
-  first: Int,
-  last: Int,
-  interval: Interval,
-) {
-  require are_apart(times, interval), are_at(times, points), 0 <= first <= last < points.size
-  require points[first].load != gap, points[last].load != gap
-  require every at, point in points { first <= at <= last or point.load == gap }
-  require coverage.first == times[first],
-    coverage.last == times[last],
-    coverage.micros == interval.micros() * recorded(points).size
-  claim covers(coverage, recorded(points), interval)
-
-  apart_readings_add_up(times, points, points.size, interval)
-  gaps_are_skipped(points, 0, first)
-  prove points == points[..first + 1] + points[first + 1..]
-  readings_are_kept(points, last, last + 1)
-  gaps_are_skipped(points, last + 1, points.size)
 }

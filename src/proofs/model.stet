@@ -78,7 +78,7 @@ proof fn readings_are_recorded(points: [Point]) {
 }
 
 proof fn covers_an_interval_each(readings: [Point], interval: Interval) {
-  claim covered(readings, interval) <= readings.size * interval.micros()
+  claim time_above(readings, gap, interval) <= readings.size * interval.micros()
 }
 
 pub spec fn recorded(points: [Point]) -> [Point] { points.filter(point => point.load != gap) }
@@ -89,18 +89,7 @@ pub spec fn are_on(day: Int, points: [Point]) -> Bool {
 
 pub proof fn covers_some_time(readings: [Point], interval: Interval) {
   require is_rising(readings)
-  claim covered(readings, interval) >= 0
-}
-
-pub proof fn covered_by_both(a: [Point], b: [Point], interval: Interval) {
-  require a.size > 0, b.size > 0
-  claim covered(a + b, interval)
-    == covered(a, interval)
-      + covered(b, interval)
-      - interval.micros()
-      + min(b[0].at.micros() - a[a.size - 1].at.micros(), interval.micros())
-
-  if b.size > 1 { covered_by_both(a, b[..b.size - 1], interval) }
+  claim time_above(readings, gap, interval) >= 0
 }
 
 pub proof fn total_of_both(a: [Point], b: [Point], measure: Measure) {

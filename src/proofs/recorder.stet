@@ -26,8 +26,7 @@ spec fn is_waiting(
   day: Int,
   end: Int,
 ) -> Bool {
-  draft.awaits(pending, points, plan, day, end)
-    and covers(draft.coverage, draft.readings, plan.interval)
+  draft.awaits(pending, points, plan, day, end) and covers(draft.coverage, draft.readings, plan)
 }
 
 spec fn Track.is_waiting(self, stretch: Stretch, day: Int, end: Int, method: Method) -> Bool {
