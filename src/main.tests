@@ -280,6 +280,55 @@ test "exactly the tolerance is enough, and a second more isn't" with scenarios {
   })
 }
 
+const marked_samples = """
+  time,server,cpu_cores,memory_gib,disk_mb_s
+  2026-03-01T00:00:00Z,marked,1,1,10
+  2026-03-01T00:00:00Z,blank,1,1,10
+  2026-03-01T06:00:00Z,marked,1,NaN,10
+  2026-03-01T06:00:00Z,blank,1,,10
+  2026-03-01T12:00:00Z,marked,1,1,10
+  2026-03-01T12:00:00Z,blank,1,1,10
+  2026-03-01T18:00:00Z,marked,1,NaN,10
+  2026-03-01T18:00:00Z,blank,1,,10
+
+  """
+
+test "a NaN ends the reading before it, and a blank cell doesn't" with scenarios {
+  with_three_sizes(() => {
+    write_file("servers", "server,size\nmarked,large\nblank,large\n")
+    write_file("a", marked_samples)
+    expect row_of("marked", "{twice_daily} a")
+      == "marked large unchanged - - too little history: 0.5 days of memory"
+    expect row_of("blank", "{twice_daily} a") == "blank large small 105.00 0 no size is cheaper"
+  })
+}
+
+const filled_samples = """
+  time,server,cpu_cores,memory_gib,disk_mb_s
+  2026-03-01T00:00:00Z,marked,3,1,10
+  2026-03-01T03:00:00Z,marked,1,1,10
+  2026-03-01T04:00:00Z,marked,NaN,1,10
+  2026-03-01T12:00:00Z,marked,1,1,10
+  2026-03-02T00:00:00Z,marked,1,1,10
+  2026-03-01T00:00:00Z,filled,3,1,10
+  2026-03-01T03:00:00Z,filled,1,1,10
+  2026-03-01T04:00:00Z,filled,NaN,1,10
+  2026-03-01T12:00:00Z,filled,1,1,10
+  2026-03-02T00:00:00Z,filled,1,1,10
+
+  """
+
+test "a marked gap isn't idle time, but a load in any file wins over its NaN" with scenarios {
+  with_three_sizes(() => {
+    write_file("servers", "server,size\nmarked,large\nfilled,large\n")
+    write_file("a", filled_samples)
+    write_file("b", "{header}2026-03-01T04:00:00Z,filled,1,NaN,\n")
+    arguments = "{twice_daily} --tolerance 10 {each("a b", "b a")}"
+    expect row_of("marked", arguments) == "marked large medium 70.00 0 small lacks cpu"
+    expect row_of("filled", arguments) == "filled large small 105.00 1 no size is cheaper"
+  })
+}
+
 test "a server that isn't listed gets a warning" with scenarios {
   with_tool(() => {
     expect run_command("{daily} samples -", input: "{header}0,Idle,1,1,1\n") == CommandResult {
