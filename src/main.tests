@@ -646,3 +646,58 @@ test "the summary matches a plain model" (seed: u32, source: Source) with scenar
       == (0, "size-advisor: stray isn't in servers, so its samples weren't used\n")
   })
 }
+
+// What a row says of one resource. A busy load is tight on every size but the largest.
+type Cell = blank | nan | idle | busy
+type Hour = Int where 0 <= it < 60
+type IntervalHours = Int where 1 <= it <= 24
+
+table cell_text(cell: Cell) -> Str {
+  :blank => ""
+  :nan   => "NaN"
+  :idle  => "1"
+  :busy  => "4"
+}
+
+// Looks back from an hour for the reading that stands for it. It's none in a gap.
+fn standing_at(hour: Int, rows: [(Hour, Cell)], interval: Int) -> Cell? {
+  for earlier in reverse hour - interval + 1..hour + 1 {
+    cells = rows.filter(row => row.0 == earlier).map(row => row.1)
+    if cells.has(:busy) { return :busy }
+    if cells.has(:idle) { return :idle }
+    if cells.has(:nan) { return none }
+  }
+
+  none
+}
+
+test "only an hour that a reading stands for is history, or idle" (
+  drawn: List<(Hour, Cell)>,
+  interval: IntervalHours,
+  source: Source,
+) with scenarios {
+  set_time_limit(120s)
+  rows = if source is :ordered_file {
+    drawn.first_items(60).sorted_by(row => row.0)
+  } else {
+    copy drawn.first_items(60)
+  }
+
+  hours = List.filled_by(84, hour => standing_at(hour, rows, interval)).filter_map(cell => cell)
+  text = header + rows.map(((hour, cell)) => "{hour * 3600},web,{cell_text(cell)},1,1\n").join("")
+  with_three_sizes(() => {
+    write_file("a", text)
+    file: Str = if source is :pipe { "-" } else { "a" }
+    output = run_command("{lists} --interval {interval}h --details {file}", input: text).stdout
+    usage = output.lines().first_where(line => line.starts_with("  cpu:")) else ""
+    small = output.lines().first_where(line => line.starts_with("  small")) else ""
+    if hours.is_empty() {
+      expect usage == "  cpu: 0 readings" and small.words().get(5) == "-"
+    } else {
+      tenths = hours.size * 10 / 24
+      share = (hours.count(cell => cell is :busy) * 10_000).ceil_div(hours.size)
+      expect usage.contains(" over {tenths / 10}.{tenths % 10} days")
+      expect small.words().get(5) == "{share / 100}.{(share % 100).zero_pad(2)}%"
+    }
+  })
+}
