@@ -115,7 +115,7 @@ pub proof fn memory_always_fits(
   claim if advise(history, machines, method, current, policy, samples) returns advice
       and advice.verdict is :recommend(chosen) {
     every sample in samples {
-      if sample.memory is some(used) {
+      if sample.load(:memory) is some(used) {
         used * (100 + policy.headroom) <= machines[chosen].memory * 100
       }
     }

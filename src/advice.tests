@@ -1,4 +1,4 @@
-import ./amounts { Amount }
+import ./amounts { Amount, Reading, blank }
 import ./recorder { Method }
 
 // They're out of order on purpose.
@@ -11,12 +11,7 @@ const sizes: List<Machine> = [
 
 const usual = Policy { headroom: 20, tolerance: 1, min_days: 14 }
 
-fn on_day(
-  day: Int,
-  cpu: amounts.Amount?,
-  memory: amounts.Amount?,
-  disk: amounts.Amount?,
-) -> Sample {
+fn on_day(day: Int, cpu: Reading, memory: Reading, disk: Reading) -> Sample {
   Sample { at: Moment.epoch() + 24h * day, cpu, memory, disk }
 }
 
@@ -64,14 +59,15 @@ test "a century of history is judged exactly" {
 }
 
 test "gaps and repeats don't dilute a busy reading" {
-  gaps = List.filled_by(500, day => on_day(100 + day, none, 1, 1))
+  gaps = List.filled_by(500, day => on_day(100 + day, blank, 1, 1))
   repeats = idle_days(20).flat_map(sample => List.filled(10, sample))
   expect advice_for(repeats + gaps + [on_day(-1, 400, 1, 1)]).verdict == :recommend(0)
 }
 
 test "every resource needs enough history" {
   expect advice_for([]).verdict == :too_little_history(:cpu)
-  expect advice_for(idle_days(13) + [on_day(900, 1, 1, none)]).verdict == :too_little_history(:disk)
+  expect advice_for(idle_days(13) + [on_day(900, 1, 1, blank)]).verdict
+    == :too_little_history(:disk)
   expect advice_for(idle_days(14)).verdict == :recommend(1)
 }
 
@@ -135,7 +131,7 @@ test "matches a plain model" (
   })
 
   samples = List.filled_by(days.size, day => {
-    loads = days[day].map(load => load.map(n => amounts.Amount(i32(n))))
+    loads = days[day].map(load => Reading(i32(load else blank)))
     on_day(day, loads[0], loads[1], loads[2])
   })
 

@@ -12,10 +12,10 @@ pub const max_amount = 1_000_000_000
 // ones can be compared in one vector instruction.
 pub type Amount = i32 where 0 <= it <= max_amount
 
-// A load, or `gap` where none was recorded. A gap is below every limit.
-pub type Reading = i32 where gap <= it <= max_amount
+// A load, or `blank` where none was recorded. A blank is below every limit.
+pub type Reading = i32 where blank <= it <= max_amount
 
-pub const gap = -1
+pub const blank = -1
 
 pub type Thousandths = Decimal(3)
 

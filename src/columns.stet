@@ -4,7 +4,7 @@
 part proofs/columns
 
 import cpu/simd512
-import ./amounts { Amount, Reading, gap, max_amount }
+import ./amounts { Amount, Reading, blank, max_amount }
 import ./model { Measure, total }
 
 pub const lanes = 16
@@ -13,7 +13,7 @@ const depth = 18
 // A day of five-minute samples.
 pub const run_size = depth * lanes
 
-// Some readings of one resource, filled up with gaps.
+// Some readings of one resource, filled up with blanks.
 pub type Loads = [Reading; run_size]
 
 // Up to this peak, a run's total fits in a lane.
@@ -31,7 +31,7 @@ type Rows = [[i32; lanes]; depth]
 
 pub type Columns {
   tables: [Table; lanes] = [[0; 32]; lanes],
-  pub readonly loads: ProofOnly<Loads> = proof_only([gap; run_size]),  // what it was filled with
+  pub readonly loads: ProofOnly<Loads> = proof_only([blank; run_size]),  // what it was filled with
 }
 
 // Each table has a column of the loads, in order.

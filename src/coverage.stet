@@ -2,7 +2,7 @@
 part proofs/coverage
 
 import cpu/simd512
-import ./amounts { Amount, Reading, gap }
+import ./amounts { Amount, Reading, blank }
 import ./columns { Loads, run_size }
 import ./history { Interval, add_counts }
 import ./model {
@@ -90,8 +90,8 @@ pub inline fn Timeline.coverage(
   proved require comfortable == plan.ladder.comfortable, @interval == plan.interval
   claim covers(result, recorded(points), plan)
 
-  first = loads[..@times.size].find_where(load => load != gap) else return Coverage {}
-  last = loads[..@times.size].find_last_where(load => load != gap) else panic("there's a first")
+  first = loads[..@times.size].find_where(load => load != blank) else return Coverage {}
+  last = loads[..@times.size].find_last_where(load => load != blank) else panic("there's a first")
   ends = Ends { first: @times[first], last: @times[last], last_load: loads[last] }
   if @are_apart {
     each = @interval.micros()
@@ -103,7 +103,7 @@ pub inline fn Timeline.coverage(
   }
 
   spans = @spans(loads)
-  micros = weigh(loads, spans, gap)
+  micros = weigh(loads, spans, blank)
   var tight = List.filled(run.tight.size, 0), count = run.readings, time = micros
   for rung, above in run.tight {
     // With as many readings above it as the rung before, it has the same ones.
@@ -127,7 +127,7 @@ inline fn Timeline.spans(self, loads: Loads) -> [Span; run_size] {
   var spans: [Span; run_size] = [0; run_size], next = end_of_time
   for instant, at in reverse @times {
     spans[instant] = min(next - at.micros(), @interval.micros())
-    if loads[instant] != gap { next = at.micros() }
+    if loads[instant] != blank { next = at.micros() }
   }
 
   spans

@@ -6,7 +6,7 @@ import ./amounts { Amount, max_amount }
 import ./coverage { Coverage, covers }
 import ./history { Excess, Interval, Series, WorstDay, add_counts, day_of, grow }
 import ./model {
-  Plan, Point, are_before, are_counts, are_excesses, are_on, describes, has_no_gaps, is_excess,
+  Plan, Point, are_before, are_counts, are_excesses, are_on, describes, has_no_blanks, is_excess,
   is_peak, is_sum, loads_of, merges, raised, recorded, total, total_on,
 }
 import ./overload { Run }
@@ -57,7 +57,7 @@ pub spec fn Draft.is_open_to(self, day: Int) -> Bool {
     and (@closed_day is not some(closed) or closed < day)
 }
 
-// The draft's readings and the pending ones merge the points. The pending ones may have gaps, and
+// The draft's readings and the pending ones merge the points. The pending ones may have blanks, and
 // are of a day that the draft is open to. All of them are before `end`, which is in microseconds.
 pub spec fn Draft.awaits(
   self,
@@ -68,7 +68,7 @@ pub spec fn Draft.awaits(
   end: Int,
 ) -> Bool {
   @has_tallies(plan)
-    and has_no_gaps(@readings)
+    and has_no_blanks(@readings)
     and merges(@readings + pending, points)
     and are_on(day, pending)
     and @is_open_to(day)
@@ -76,7 +76,7 @@ pub spec fn Draft.awaits(
 }
 
 pub spec fn Draft.is_true_to(self, points: [Point], plan: Plan) -> Bool {
-  @is_complete(plan) and has_no_gaps(@readings) and merges(@readings, points)
+  @is_complete(plan) and has_no_blanks(@readings) and merges(@readings, points)
 }
 
 pub spec fn Draft.is_new(self) -> Bool {

@@ -5,7 +5,7 @@ part proofs/grid
 
 import masks
 import cpu/simd512
-import ./amounts { Reading, Resource, gap }
+import ./amounts { Reading, Resource, blank }
 import ./columns { Loads, lanes, run_size }
 import ./coverage { Timeline, covers }
 import ./draft { Draft }
@@ -109,7 +109,7 @@ inline fn Grid.add_instant(edit self, batch: Batch, from: Size, method: ProofOnl
   line
 }
 
-// Taking the greater of two loads merges a repeat, and any load is greater than a gap.
+// Taking the greater of two loads merges a repeat, and any load is greater than a blank.
 inline fn store_lines(batch: Batch, from: Size, edit cells: [Reading], width: Width) -> Size {
   proved require from < batch.size, cells.size == 3 * width
   claim has_lines(cells, old cells, width, batch, from, result)
@@ -172,10 +172,10 @@ inline fn store_vector(
 
   for column in 0..3 {
     edit row = cells[column * width + first..][..lanes]
-    var readings: [Reading; lanes] = [gap; lanes]
+    var readings: [Reading; lanes] = [blank; lanes]
     for k in 0..lanes { readings[k] = batch.readings[column][line + k] }
     for k in 0..lanes {
-      row[k] = max(row[k], if i32(k) < i32(count) { readings[k] } else { gap })
+      row[k] = max(row[k], if i32(k) < i32(count) { readings[k] } else { blank })
     }
 
     // The next instant's cells have left the cache since yesterday.
@@ -199,7 +199,7 @@ fn Grid.start_instant(edit self, at: Moment, method: Method) -> Bool {
   spec before = self
   @instants += 1
   @times.push(at)
-  @cells.grow_by(3 * @width, gap)
+  @cells.grow_by(3 * @width, blank)
   proof instant_is_started(before, self, at, method)
   true
 }
@@ -217,8 +217,8 @@ simd fn Grid.tally(edit self, method: Method, ends_day: Bool, next_day: ProofOnl
   day = day_of(@times[@times.size - 1])
   timeline = Timeline.of(@times, method.interval)
   blocks = @times.size.ceil_div(lanes)
-  @cells.grow_to(blocks * lanes * 3 * @width, gap)
-  var loads: [Loads; lanes] = [[gap; run_size]; lanes]
+  @cells.grow_to(blocks * lanes * 3 * @width, blank)
+  var loads: [Loads; lanes] = [[blank; run_size]; lanes]
   for column, resource in Resource.all {
     invariant before.is_tallied_into(@stretches, column, 0, next_day, end, method)
       and are_empty_from(loads, blocks * lanes)
@@ -291,7 +291,7 @@ inline fn transpose(
     and are_empty_from(loads, blocks * lanes)
 
   for block in 0..blocks {
-    var rows: [[Reading; lanes]; lanes] = [[gap; lanes]; lanes]
+    var rows: [[Reading; lanes]; lanes] = [[blank; lanes]; lanes]
     for instant in 0..lanes {
       invariant every done in 0..instant {
         every k in 0..lanes {

@@ -32,7 +32,7 @@ fn add_rows(edit grid: Grid, rows: [Row], method: Method) -> Int {
 }
 
 fn any_row(edit rng: random.Rng, server: Int, at: Moment) -> Row {
-  var readings: [Reading; 3] = [gap; 3]
+  var readings: [Reading; 3] = [blank; 3]
   for edit reading in readings {
     if rng.below(30) > 0 { reading = i32(rng.below(1000)) }
   }

@@ -1,24 +1,18 @@
 // A server's samples, and the tallies that are all that's kept of them.
 import time
-import ./amounts { Amount, Reading, Resource, gap }
+import ./amounts { Amount, Reading, Resource }
 import ./model
 
-// A load of none is a gap in monitoring.
-pub data Sample { at: Moment, cpu: Amount?, memory: Amount?, disk: Amount? }
+pub data Sample { at: Moment, cpu: Reading, memory: Reading, disk: Reading }
 
 pub fn Sample.of(at: Moment, readings: [Reading; 3]) -> Sample {
-  Sample {
-    at,
-    cpu: Amount.of(readings[0]),
-    memory: Amount.of(readings[1]),
-    disk: Amount.of(readings[2]),
-  }
+  Sample { at, cpu: readings[0], memory: readings[1], disk: readings[2] }
 }
 
 // They're in the order of `Resource.all`.
-pub fn Sample.readings(self) -> [Reading; 3] { [@cpu else gap, @memory else gap, @disk else gap] }
+pub fn Sample.readings(self) -> [Reading; 3] { [@cpu, @memory, @disk] }
 
-pub fn Sample.load(self, resource: Resource) -> Amount? {
+pub fn Sample.reading(self, resource: Resource) -> Reading {
   match resource {
     :cpu => @cpu
     :memory => @memory
@@ -26,13 +20,8 @@ pub fn Sample.load(self, resource: Resource) -> Amount? {
   }
 }
 
-pub fn Sample.set_load(edit self, resource: Resource, load: Amount) {
-  match resource {
-    :cpu => @cpu = load
-    :memory => @memory = load
-    :disk => @disk = load
-  }
-}
+// It's none unless a load was recorded.
+pub fn Sample.load(self, resource: Resource) -> Amount? { Amount.of(@reading(resource)) }
 
 // The day in UTC. A time outside the calendar counts as its first or last day.
 pub inline fn day_of(at: Moment) -> time.DayNumber {

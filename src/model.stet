@@ -2,7 +2,7 @@
 part proofs/model
 
 import time
-import ./amounts { Amount, Reading, Resource, gap }
+import ./amounts { Amount, Reading, Resource, blank }
 import ./history { Excess, History, Interval, Sample, Series }
 import ./ladder { Ladder }
 import ./overload { Level }
@@ -44,11 +44,11 @@ pub spec fn describes(series: Series, readings: [Point], plan: Plan) -> Bool {
     }
 }
 
-// One resource's load at an instant, or a gap.
+// One resource's load at an instant, or a blank.
 pub spec data Point { at: Moment, load: Reading }
 
 pub spec fn points_of(samples: [Sample], resource: Resource) -> [Point] {
-  samples.map(sample => Point { at: sample.at, load: sample.load(resource) else gap })
+  samples.map(sample => Point { at: sample.at, load: sample.reading(resource) })
 }
 
 pub spec fn loads_of(points: [Point]) -> [Int] { points.map(point => Int(point.load)) }
@@ -61,20 +61,20 @@ pub spec fn readings_in(samples: [Sample], resource: Resource) -> [Point] {
 pub spec fn readings_of(points: [Point]) -> [Point] {
   last = points.last() else return []
   others = readings_of(points[..points.size - 1])
-  if last.load == gap { return others }
+  if last.load == blank { return others }
 
   others.filter(other => other.at < last.at)
     + [Point { at: last.at, load: highest(points, last.at) }]
     + others.filter(other => other.at > last.at)
 }
 
-// The highest load at an instant, or a gap if it has none.
+// The highest load at an instant, or a blank if it has none.
 pub spec fn highest(points: [Point], at: Moment) -> Reading {
   claim every point in points { point.at != at or point.load <= result }
-  claim result == gap or any point in points { point.at == at and point.load == result }
+  claim result == blank or any point in points { point.at == at and point.load == result }
 
-  last = points.last() else return gap
-  max(highest(points[..points.size - 1], at), if last.at == at { last.load } else { gap })
+  last = points.last() else return blank
+  max(highest(points[..points.size - 1], at), if last.at == at { last.load } else { blank })
 }
 
 // The microseconds that the readings above a limit stand for. Each one stands until the next, and
@@ -95,7 +95,7 @@ pub spec fn time_above(readings: [Point], limit: Int, interval: Interval) -> Int
 
 // A duration can't be longer than about 36,000 years.
 pub spec fn monitored(readings: [Point], interval: Interval) -> Int {
-  min(time_above(readings, gap, interval), 1 << 60)
+  min(time_above(readings, blank, interval), 1 << 60)
 }
 
 // Each rung has the time that its tight readings stand for. The list may leave off trailing zeros.

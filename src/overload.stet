@@ -2,10 +2,10 @@
 part proofs/overload
 
 import cpu/simd512
-import ./amounts { Amount, Reading, gap, max_amount }
+import ./amounts { Amount, Reading, blank, max_amount }
 import ./columns { Columns, Loads, lanes, run_size }
 import ./ladder { Ladder }
-import ./model { are_counts, is_peak, total, without_gaps }
+import ./model { are_counts, is_peak, total, without_blanks }
 
 // How much to find out. Each level includes those before it.
 pub type Level = peak | counts | excesses
@@ -26,7 +26,7 @@ pub type Run {
 
 pub fn Run.new() -> Run { Run {} }
 
-// These are what plain loops would find. There are no gaps among the loads.
+// These are what plain loops would find. There are no blanks among the loads.
 pub spec fn Run.is_tally_of(self, loads: [Int], ladder: Ladder, level: Level) -> Bool {
   @readings == loads.size
     and is_peak(@peak, loads)
@@ -48,11 +48,11 @@ pub spec fn Run.is_tally_of(self, loads: [Int], ladder: Ladder, level: Level) ->
 
 // Replaces the tallies with those of these loads.
 pub simd fn Run.measure(edit self, loads: Loads, ladder: Ladder, level: Level) {
-  claim @is_tally_of(without_gaps(loads), ladder, level)
+  claim @is_tally_of(without_blanks(loads), ladder, level)
 
   simd512.enable()
   least = @survey(loads)
-  spec readings = without_gaps(loads)
+  spec readings = without_blanks(loads)
   @tight.clear()
   @overloaded.clear()
   @excesses.clear()
@@ -135,14 +135,14 @@ pub simd fn Run.measure(edit self, loads: Loads, ladder: Ladder, level: Level) {
 
 // Finds the number of readings and their peak, and returns the least of them.
 inline fn Run.survey(edit self, loads: Loads) -> Amount {
-  claim every load in loads { load == gap or result <= load <= @peak }
-  claim every load in without_gaps(loads) { result <= load }
-  claim @readings == without_gaps(loads).size and is_peak(@peak, without_gaps(loads))
+  claim every load in loads { load == blank or result <= load <= @peak }
+  claim every load in without_blanks(loads) { result <= load }
+  claim @readings == without_blanks(loads).size and is_peak(@peak, without_blanks(loads))
 
   var peak: Amount = 0, least: u32 = max_amount
   for load in loads {
     peak = max(peak, load)
-    least = min(least, u32.wrap(load))  // A gap wraps round to the top.
+    least = min(least, u32.wrap(load))  // A blank wraps round to the top.
   }
 
   (@readings, @peak) = (run_size - count_gaps(loads), peak)
@@ -150,11 +150,11 @@ inline fn Run.survey(edit self, loads: Loads) -> Amount {
 }
 
 inline fn count_gaps(loads: Loads) -> i32 {
-  claim result == loads.count(load => load == gap)
+  claim result == loads.count(load => load == blank)
 
   var gaps: i32 = 0
   for load in loads {
-    gaps += if load == gap { 1 } else { 0 }
+    gaps += if load == blank { 1 } else { 0 }
   }
 
   gaps

@@ -19,12 +19,12 @@ fn tallies_of(loads: [Reading], rising_limits: List<Amount>) -> List<Tally> {
   ladder = Ladder { capacities: rising_limits, comfortable: rising_limits, rungs: [] }
   var run = Run.new(), tallies = List.filled(rising_limits.size, Tally {})
   for part in loads.chunks(run_size) {
-    var filled: Loads = [gap; run_size]
+    var filled: Loads = [blank; run_size]
     filled[..part.size].copy_from(part)
     run.measure(filled, ladder, :counts)
     counts = copy run.overloaded
     run.measure(filled, ladder, :excesses)
-    expect run.readings == part.count(load => load != gap)
+    expect run.readings == part.count(load => load != blank)
     expect run.peak == max(part.max() else 0, 0)
     expect run.tight == counts and run.overloaded == counts and not counts.has(0)
     for rung, count in counts {

@@ -2,7 +2,7 @@
 // one's rows have to come in order of time.
 part proofs/recorder
 
-import ./amounts { Reading, Resource, gap }
+import ./amounts { Reading, Resource, blank }
 import ./columns { Loads, run_size }
 import ./coverage { Timeline, covers }
 import ./draft { Draft }
@@ -21,8 +21,6 @@ pub fn Method.level(self, resource: Resource) -> Level {
 }
 
 type RunSize = Int where 0 <= it <= run_size
-
-type Row { at: Moment, readings: [Reading; 3] }
 
 // The little that a steady row touches. That's one which follows another on the same day. Nearly
 // all rows are steady.
@@ -151,7 +149,7 @@ inline fn series_of(
 
 pub type Recorder {
   tracks: List<Track>,
-  rows: List<Row>,  // room for a run of each server's
+  rows: List<Sample>,  // room for a run of each server's
   stretches: List<Stretch>,
   run: Run = Run.new(),
   pub readonly out_of_order: Int = 0,  // how many servers' rows were
@@ -179,7 +177,7 @@ pub fn Recorder.new(servers: Size) -> Recorder {
 
   Recorder {
     tracks: List.filled(servers, Track {}),
-    rows: List.filled(servers * run_size, Row { at: dawn, readings: [0, 0, 0] }),
+    rows: List.filled(servers * run_size, Sample.of(dawn, [0, 0, 0])),
     stretches: List.filled(servers, Stretch {}),
   }
 }
@@ -214,7 +212,7 @@ inline fn Recorder.add(
   edit track = @tracks[server]
   if track.latest < at < track.steady_until and track.waiting < run_size {
     spec before = track
-    @rows[server * run_size + track.waiting] = Row { at, readings }
+    @rows[server * run_size + track.waiting] = Sample.of(at, readings)
     track.take_row(at, readings)
     proof steady_row_is_added(before, track, @stretches[server], at, readings, method)
 
@@ -266,7 +264,7 @@ fn Recorder.add_unsteady(
 inline fn Track.add_repeat(
   edit self,
   stretch: ProofOnly<Stretch>,
-  edit rows: [Row],
+  edit rows: [Sample],
   readings: [Reading; 3],
   method: ProofOnly<Method>,
 ) {
@@ -277,17 +275,19 @@ inline fn Track.add_repeat(
   claim @has_added(old self, stretch, old @latest, readings, method) and @has_rows(rows, 0)
 
   spec before = self
-  edit row = rows[@waiting - 1].readings
-  row = [max(row[0], readings[0]), max(row[1], readings[1]), max(row[2], readings[2])]
+  edit row = rows[@waiting - 1]
+  row.cpu = max(row.cpu, readings[0])
+  row.memory = max(row.memory, readings[1])
+  row.disk = max(row.disk, readings[2])
   @samples = proof_only(@samples + [Sample.of(@latest, readings)])
-  @pending = proof_only(@pending[..@waiting - 1] + [Sample.of(@latest, row)])
+  @pending = proof_only(@pending[..@waiting - 1] + [row])
   proof repeat_is_added(before, self, stretch, readings, method)
 }
 
 inline fn Track.add_later(
   edit self,
   edit stretch: Stretch,
-  edit rows: [Row],
+  edit rows: [Sample],
   edit run: Run,
   at: Moment,
   readings: [Reading; 3],
@@ -305,7 +305,7 @@ inline fn Track.add_later(
   }
 
   spec before = self
-  rows[@waiting] = Row { at, readings }
+  rows[@waiting] = Sample.of(at, readings)
   @take_row(at, readings)
   @steady_until = at.round_down(24h) + 24h
   proof later_row_is_added(before, self, stretch, at, readings, method)
@@ -314,7 +314,7 @@ inline fn Track.add_later(
 fn Track.tally_waiting(
   edit self,
   edit stretch: Stretch,
-  rows: [Row],
+  rows: [Sample],
   edit run: Run,
   ends_day: Bool,
   next_day: ProofOnly<Int>,
@@ -360,13 +360,13 @@ fn Track.tally_waiting(
 
     spec (before, pending, plan) =
       (stretch.drafts[column], points_of(@pending, resource), plan_for(method, resource))
-    var loads: Loads = [gap; run_size]
+    var loads: Loads = [blank; run_size]
     for at, row in rows[..@waiting] {
       invariant every other, load in loads {
-        load == if other < at { rows[other].readings[column] } else { gap }
+        load == if other < at { rows[other].reading(resource) } else { blank }
       }
 
-      loads[at] = row.readings[column]
+      loads[at] = row.reading(resource)
     }
 
     proof model.run_has_the_readings(loads, pending)
@@ -424,7 +424,7 @@ pub fn Recorder.finish(take self, method: Method) -> List<Stretch> {
 inline fn Track.finish(
   edit self,
   edit stretch: Stretch,
-  rows: [Row],
+  rows: [Sample],
   edit run: Run,
   method: Method,
 ) {

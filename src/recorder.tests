@@ -5,8 +5,8 @@ import ./catalog { Machine }
 import ./history { Excess, WorstDay }
 import ./plain
 
-fn cpu_at(timestamp: Str, cpu: Amount?) -> Sample {
-  Sample { at: time.parse(timestamp) else panic("that's a timestamp"), cpu, memory: 1, disk: none }
+fn cpu_at(timestamp: Str, cpu: Reading) -> Sample {
+  Sample { at: time.parse(timestamp) else panic("that's a timestamp"), cpu, memory: 1, disk: blank }
 }
 
 // The comfortable loads are four fifths of the capacities.
@@ -23,7 +23,7 @@ test "a gap is neither a reading nor monitored time" {
   history = tallied(
     [
       cpu_at("2026-03-01T00:00:00Z", 7),
-      cpu_at("2026-03-01T00:05:00Z", none),
+      cpu_at("2026-03-01T00:05:00Z", blank),
       cpu_at("2026-09-01T00:00:00Z", 9),
     ],
     5m,
@@ -58,7 +58,7 @@ test "a repeat after the calendar's last day is one reading too" {
 }
 
 test "times after the calendar's last day don't split that day" {
-  late = Sample { at: Moment.from_seconds(400_000_000_000), cpu: 102, memory: 1, disk: none }
+  late = Sample { at: Moment.from_seconds(400_000_000_000), cpu: 102, memory: 1, disk: blank }
   samples = [cpu_at("1970-01-01T00:00:00Z", 101), cpu_at("9999-12-31T00:00:00Z", 101), late]
   worst = tallied(samples, 5m).cpu.excesses[0].worst_day
   expect (worst.overloaded, worst.excess) == (2, 3)
@@ -102,9 +102,9 @@ test "matches a plain model" (rows: List<(Hour, Tens?)>) {
 
   samples = rows.map(((hour, tens)) => Sample {
     at: Moment.epoch() + 1h * hour,
-    cpu: none,
-    memory: none,
-    disk: tens.map(n => Amount(i32(n * 10))),
+    cpu: blank,
+    memory: blank,
+    disk: if tens is some(n) { i32(n * 10) } else { blank },
   })
 
   disk = tallied(samples, 3h).disk
@@ -132,5 +132,5 @@ test "matches plain loops on long histories" (seed: u32, count: u8, has_details:
 }
 
 fn any_reading(edit rng: random.Rng, top: Int) -> Reading {
-  if rng.below(40) == 0 { gap } else { i32(rng.between(top / 4, top)) }
+  if rng.below(40) == 0 { blank } else { i32(rng.between(top / 4, top)) }
 }

@@ -2,7 +2,7 @@
 // decides what a line means. The scanner reads ordinary lines faster.
 import csv
 import time
-import ./amounts { Amount, Resource }
+import ./amounts { Reading, Resource, blank }
 import ./history { Sample }
 
 pub type Column = time | server | load(Resource) | ignored
@@ -64,21 +64,21 @@ pub fn Layout.read_row(self, line: [u8]) -> Row {
   cells = split_cells(line)
   if cells.size != @columns.size { fail Problem.bad_csv(:wrong_cell_count) }
 
-  var server = "", sample = Sample { at: Moment.epoch(), cpu: none, memory: none, disk: none }
+  var server = "", moment = Moment.epoch(), readings: [Reading; 3] = [blank; 3]
   for at, column in @columns {
     cell = cells[at].trim()
     match column {
-      :time => sample.at = parse_time(cell) else fail Problem.bad_time
+      :time => moment = parse_time(cell) else fail Problem.bad_time
       :server => server = cell
       :load(resource) => if not is_gap(cell) {
-        sample.set_load(resource, amounts.parse(cell) else fail Problem.bad_load(resource))
+        readings[Int(resource)] = amounts.parse(cell) else fail Problem.bad_load(resource)
       }
       :ignored => {}
     }
   }
 
   if server.is_empty() { fail Problem.no_server }
-  Row { server, sample }
+  Row { server, sample: Sample.of(moment, readings) }
 }
 
 fn split_cells(line: [u8]) -> List<Text> {

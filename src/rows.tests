@@ -26,7 +26,7 @@ test "columns are found by name, and others are ignored" {
 
 test "a blank or NaN is a gap, and not a zero" {
   expect read("60,web,,NaN, ").sample
-    == Sample { ..web.sample, cpu: none, memory: none, disk: none }
+    == Sample { ..web.sample, cpu: blank, memory: blank, disk: blank }
 }
 
 test "a row that can't be read is refused" {

@@ -5,7 +5,7 @@
 import masks
 import cpu/simd
 import cpu/simd512
-import ./amounts { Reading, Resource, gap }
+import ./amounts { Reading, Resource, blank }
 import ./history { Sample }
 import ./names { CellSize, Pattern, Roster, ordinary, unusable }
 import ./rows { Layout }
@@ -33,7 +33,7 @@ pub data Batch {
   size: LineCount = 0,
   servers: [u32; batch_room] = [0; batch_room],
   times: [Moment; batch_room] = [Moment.epoch(); batch_room],
-  readings: [[Reading; batch_room]; 3] = [[gap; batch_room]; 3],
+  readings: [[Reading; batch_room]; 3] = [[blank; batch_room]; 3],
 }
 
 const batch_room = max_lines + group_size
@@ -411,7 +411,7 @@ simd fn Scanner.read_loads(edit self, window: [u8], ending: u8, resource: Resour
       fraction_bits = if has_point { digit_bits(after_point[k]) & 31 } else { 0 }
       whole = number(heads[k] <<% ((0 -% whole_bits[k]) & 31))
       fraction = number((tail <<% 8) & ~(0xffff_ff00 <<% fraction_bits))
-      readings[k] = if is_blank { gap } else { i32(whole * 1000 + fraction) }
+      readings[k] = if is_blank { blank } else { i32(whole * 1000 + fraction) }
       end = points[k] + i32(fraction_bits / 8) + if has_point { 2 } else { 1 }
       is_ended = ((tail >> fraction_bits) & 0xff) == (u32(ending) ^ '0')
       cursors[k] = if is_ended and end <= window_bytes { end } else { cursors[k] }
@@ -446,7 +446,7 @@ inline fn number(digits: u32) -> u32 {
 }
 
 inline fn Scanner.read_load(edit self, window: [u8], line: Size, ending: u8, resource: Resource) {
-  var at: Size = @cursors[line], reading: Reading = gap
+  var at: Size = @cursors[line], reading: Reading = blank
   if window[at].is_digit() {
     reading = amounts.take_decimal(window, edit at) else return @refuse(line)
     @cursors[line] = i32(at)

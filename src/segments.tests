@@ -1,6 +1,6 @@
 import random
 import system { FakeDisk }
-import ./amounts { Amount, Reading, gap }
+import ./amounts { Amount, Reading, blank }
 import ./catalog { Machine, Server }
 import ./history { History }
 import ./plain
@@ -45,7 +45,7 @@ fn readings_of(texts: [Text], segments: Int) -> List<Int?> {
 
 // With few different loads, days often tie.
 fn any_load(edit rng: random.Rng) -> i32 {
-  if rng.below(10) == 0 { gap } else { i32(rng.below(4) * 3000) }
+  if rng.below(10) == 0 { blank } else { i32(rng.below(4) * 3000) }
 }
 
 test "matches plain loops wherever the files are cut" (seed: u32, steps: u8, has_details: Bool) {
@@ -57,7 +57,7 @@ test "matches plain loops wherever the files are cut" (seed: u32, steps: u8, has
     for server, name in listed {
       if rng.below(5) == 0 { continue }
       loads = [any_load(edit rng), any_load(edit rng), any_load(edit rng)]
-      cells = loads.map(load => if load == gap { "" } else { "{load / 1000}" })
+      cells = loads.map(load => if load == blank { "" } else { "{load / 1000}" })
 
       // Now and then a server's clock is ahead, so a recorder has to take over from the grid.
       at = seconds + if rng.below(40) == 0 { 7 } else { 0 }
@@ -89,12 +89,12 @@ fn expect_plain_fleet(
     at += step
     for server, name in fleet {
       if rng.below(40) == 0 { continue }
-      var loads: [Reading; 3] = [gap; 3]
+      var loads: [Reading; 3] = [blank; 3]
       for edit load in loads {
         if rng.below(30) > 0 { load = i32(rng.below(99) * 1000) }
       }
 
-      cells = loads.map(load => if load == gap { "" } else { "{load / 1000}" })
+      cells = loads.map(load => if load == blank { "" } else { "{load / 1000}" })
       sample = Sample.of(at + if server == 1 and instant >= drift { 7s } else { 0s }, loads)
       text.add("{sample.at.seconds()},{name},{cells.join(",")}\n")
       samples[server].push(sample)
@@ -154,7 +154,7 @@ test "a history is right or is left to intake, however clocks drift" (seed: u32,
     clocks[server] = since + 21_600 * if rng.below(200) == 0 { -1 } else { rng.below(3) }
     (at, load) = (clocks[server] + 10_000_000, i32(rng.below(4) * 3000))
     text.add("{at},{listed[server]},{load / 1000},1,\n")
-    samples[server].push(Sample.of(Moment.from_seconds(at), [load, 1000, gap]))
+    samples[server].push(Sample.of(Moment.from_seconds(at), [load, 1000, blank]))
   }
 
   method = usual_method()

@@ -116,7 +116,7 @@ proof fn round_adds_order(before: [Int], after: [Int], round: Int) {
 }
 
 spec fn are_small(column: [Int]) -> Bool {
-  every load in column { gap <= load <= max_peak }
+  every load in column { blank <= load <= max_peak }
 }
 
 // The table has the column's triples, from this one up.

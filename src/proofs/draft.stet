@@ -513,7 +513,7 @@ pub proof fn awaits_later(
   require draft.awaits(pending, points, plan, day, end), end <= point.at.micros()
 
   claim draft.awaits(pending + [point], points + [point], plan, day, point.at.micros() + 1)
-  claim point.load != amounts.gap
+  claim point.load != amounts.blank
     or draft.awaits(pending + [point], points, plan, day, point.at.micros() + 1)
 }
 
@@ -552,5 +552,5 @@ pub proof fn awaits_no_more(
     after.is_open_to(next_day)
   claim after.awaits([], points, plan, next_day, end)
 
-  model.merges_without_gaps(before.readings, pending, points)
+  model.merges_without_blanks(before.readings, pending, points)
 }

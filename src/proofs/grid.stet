@@ -2,7 +2,7 @@
 part of grid
 
 spec fn cell(cells: [Reading], step: Int, instant: Int, offset: Int) -> Reading {
-  cells.get(instant * step + offset) else gap
+  cells.get(instant * step + offset) else blank
 }
 
 // One server's loads of one resource, at the instants that haven't been tallied.
@@ -79,7 +79,7 @@ proof fn instant_is_started(before: Grid, after: Grid, at: Moment, method: Metho
     after.samples == before.samples
   require after.times == before.times + [at],
     after.cells.size == before.cells.size + 3 * before.width
-  require every index, load in after.cells { load == (before.cells.get(index) else gap) }
+  require every index, load in after.cells { load == (before.cells.get(index) else blank) }
   claim after.is_true(method)
 
   prove every server in 0..after.stretches.size {
@@ -89,7 +89,7 @@ proof fn instant_is_started(before: Grid, after: Grid, at: Moment, method: Metho
   } by {
     resource = Resource.all[column]
     pending = before.pending(server, column)
-    prove after.pending(server, column) == pending + [Point { at, load: gap }]
+    prove after.pending(server, column) == pending + [Point { at, load: blank }]
     prove before.waits_at(server, column, day_of(at), at.micros(), method)
     draft.awaits_later(
       before.stretches[server].drafts[column],
@@ -97,7 +97,7 @@ proof fn instant_is_started(before: Grid, after: Grid, at: Moment, method: Metho
       points_of(before.samples[server], resource),
       plan_for(method, resource),
       at.micros(),
-      Point { at, load: gap },
+      Point { at, load: blank },
     )
   }
 }
@@ -107,10 +107,10 @@ spec fn highest_in(batch: Batch, server: Int, column: Int, from: Int, to: Int) -
   require 0 <= from, to <= batch.size, 0 <= column < 3
   decreases to - from
 
-  if to <= from { return gap }
+  if to <= from { return blank }
   max(
     highest_in(batch, server, column, from, to - 1),
-    if batch.servers[to - 1] == server { batch.readings[column][to - 1] } else { gap },
+    if batch.servers[to - 1] == server { batch.readings[column][to - 1] } else { blank },
   )
 }
 
@@ -176,7 +176,7 @@ proof fn listed_servers_are_highest(
     if first <= server < first + to - line {
       batch.readings[column][line + server - first]
     } else {
-      gap
+      blank
     },
   )
 
@@ -295,7 +295,7 @@ proof fn instant_is_added(
 
 spec fn are_empty_from(loads: [Loads; lanes], instants: Int) -> Bool {
   every lane in 0..lanes {
-    every instant in 0..run_size { instant < instants or loads[lane][instant] == gap }
+    every instant in 0..run_size { instant < instants or loads[lane][instant] == blank }
   }
 }
 
@@ -323,13 +323,13 @@ proof fn lane_is_a_run(
 ) {
   require grid.has_shape(), 0 <= server < grid.width, 0 <= column < 3, grid.times.size <= instants
   require padded.size >= grid.cells.size,
-    every index, load in padded { load == (grid.cells.get(index) else gap) }
+    every index, load in padded { load == (grid.cells.get(index) else blank) }
   require every instant, load in loads {
     load
       == if instant < instants {
         cell(padded, 3 * grid.width, instant, column * grid.width + server)
       } else {
-        gap
+        blank
       }
   }
 

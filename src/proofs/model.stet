@@ -1,13 +1,13 @@
 // How the model's terms change as samples are added, merged or put side by side.
 part of model
 
-pub spec fn without_gaps(loads: [Int]) -> [Int] { loads.filter(load => load != gap) }
+pub spec fn without_blanks(loads: [Int]) -> [Int] { loads.filter(load => load != blank) }
 
-pub proof fn gaps_add_nothing(loads: [Int], measure: Measure) {
-  require worth(gap, measure) == 0
+pub proof fn blanks_add_nothing(loads: [Int], measure: Measure) {
+  require worth(blank, measure) == 0
 
-  about total(without_gaps(loads), measure)
-  claim total(without_gaps(loads), measure) == total(loads, measure)
+  about total(without_blanks(loads), measure)
+  claim total(without_blanks(loads), measure) == total(loads, measure)
 }
 
 pub spec fn is_rising(points: [Point]) -> Bool {
@@ -16,11 +16,11 @@ pub spec fn is_rising(points: [Point]) -> Bool {
   }
 }
 
-pub spec fn has_no_gaps(points: [Point]) -> Bool {
-  every point in points { point.load != gap }
+pub spec fn has_no_blanks(points: [Point]) -> Bool {
+  every point in points { point.load != blank }
 }
 
-// The first list has the highest of the points at each instant, in order. It may have gaps too.
+// The first list has the highest of the points at each instant, in order. It may have blanks too.
 pub spec fn merges(merged: [Point], points: [Point]) -> Bool {
   opaque
   is_rising(merged) and every at: Moment { highest(merged, at) == highest(points, at) }
@@ -33,11 +33,11 @@ proof fn highest_of_both(a: [Point], b: [Point], at: Moment) {
 
 proof fn highest_of_some(points: [Point], keep: fn(Moment) -> Bool, at: Moment) {
   claim highest(points.filter(point => keep(point.at)), at)
-    == if keep(at) { highest(points, at) } else { gap }
+    == if keep(at) { highest(points, at) } else { blank }
 }
 
 proof fn readings_merge(points: [Point]) {
-  claim merges(readings_of(points), points) and has_no_gaps(readings_of(points))
+  claim merges(readings_of(points), points) and has_no_blanks(readings_of(points))
 
   if points.last() is some(last) {
     rest = points[..points.size - 1]
@@ -57,7 +57,7 @@ proof fn readings_merge(points: [Point]) {
 
 // Only one list of readings merges some points.
 pub proof fn readings_are(readings: [Point], points: [Point]) {
-  require merges(readings, points), has_no_gaps(readings)
+  require merges(readings, points), has_no_blanks(readings)
   claim readings_of(points) == readings
 
   readings_merge(points)
@@ -74,14 +74,14 @@ proof fn peak_is_kept(readings: [Point], points: [Point], peak: Amount) {
 }
 
 proof fn readings_are_recorded(points: [Point]) {
-  claim readings_of(points).size <= points.count(point => point.load != gap)
+  claim readings_of(points).size <= points.count(point => point.load != blank)
 }
 
 proof fn covers_an_interval_each(readings: [Point], interval: Interval) {
-  claim time_above(readings, gap, interval) <= readings.size * interval.micros()
+  claim time_above(readings, blank, interval) <= readings.size * interval.micros()
 }
 
-pub spec fn recorded(points: [Point]) -> [Point] { points.filter(point => point.load != gap) }
+pub spec fn recorded(points: [Point]) -> [Point] { points.filter(point => point.load != blank) }
 
 pub spec fn are_on(day: Int, points: [Point]) -> Bool {
   every point in points { history.day_of(point.at) == day }
@@ -89,7 +89,7 @@ pub spec fn are_on(day: Int, points: [Point]) -> Bool {
 
 pub proof fn covers_some_time(readings: [Point], interval: Interval) {
   require is_rising(readings)
-  claim time_above(readings, gap, interval) >= 0
+  claim time_above(readings, blank, interval) >= 0
 }
 
 pub proof fn total_of_both(a: [Point], b: [Point], measure: Measure) {
@@ -170,7 +170,7 @@ pub proof fn merges_both(a: [Point], a_points: [Point], b: [Point], b_points: [P
 pub proof fn merges_later(merged: [Point], points: [Point], point: Point) {
   require merges(merged, points), are_before(point.at.micros(), merged)
   claim merges(merged + [point], points + [point])
-  claim point.load != gap or merges(merged + [point], points)
+  claim point.load != blank or merges(merged + [point], points)
 }
 
 // The last point's load is raised to this one, if that's higher.
@@ -191,7 +191,7 @@ pub proof fn merges_repeats(merged: [Point], points: [Point], repeats: [Point]) 
   claim merges(raised(merged, highest(repeats, at)), points + repeats)
 }
 
-pub proof fn merges_without_gaps(a: [Point], b: [Point], points: [Point]) {
+pub proof fn merges_without_blanks(a: [Point], b: [Point], points: [Point]) {
   require merges(a + b, points)
   claim merges(a + recorded(b), points)
 
@@ -219,16 +219,16 @@ proof fn points_may_be_reordered(a: [Point], b: [Point]) {
   readings_are(readings_of(a), b)
 }
 
-// The loads are the points', filled up with gaps.
+// The loads are the points', filled up with blanks.
 pub spec fn is_run_of(loads: [Reading], points: [Point]) -> Bool {
   points.size <= loads.size and every at, load in loads {
-    load == if at < points.size { points[at].load } else { gap }
+    load == if at < points.size { points[at].load } else { blank }
   }
 }
 
 pub proof fn run_has_the_readings(loads: [Reading], points: [Point]) {
   require is_run_of(loads, points)
-  claim without_gaps(loads) == loads_of(recorded(points))
+  claim without_blanks(loads) == loads_of(recorded(points))
 
   if loads.size > 0 {
     run_has_the_readings(loads[..loads.size - 1], points[..min(points.size, loads.size - 1)])

@@ -9,12 +9,10 @@ pub spec fn Recorder.has_taken(self, before: Recorder, server: Size, sample: Sam
 }
 
 // The waiting rows are stored from this position on.
-spec fn Track.has_rows(self, rows: [Row], from: Int) -> Bool {
+spec fn Track.has_rows(self, rows: [Sample], from: Int) -> Bool {
   @pending.size == @waiting
     and 0 <= from <= rows.size - run_size
-    and every at in from..from + @waiting {
-      rows[at].at == @pending[at - from].at and rows[at].readings == @pending[at - from].readings()
-    }
+    and every at in from..from + @waiting { rows[at] == @pending[at - from] }
 }
 
 // Neither a draft's tallies nor its coverage include the pending readings yet.
