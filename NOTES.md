@@ -10,8 +10,6 @@ SPEC.md is a short brief, so these were decided without the owner.
 - **What is too little history?** By default, under 14 days of monitored time for any one of the
   three resources (`--min-days`). A sample vouches for 5 minutes at most (`--interval`). The
   interval isn't guessed from the data, since regular gaps would then pass for monitored time.
-  If samples come more often than `--interval`, a gap that's within it does count as history, even
-  one that's marked `NaN`.
 - **May the advice be a dearer size?** Yes, with a negative saving. Recommending the current size
   when it lacks the headroom would break the rule about memory.
 - **Is a last line with no line ending a whole row?** It's taken as one, as CSV allows. So if an
@@ -27,8 +25,8 @@ SPEC.md is a short brief, so these were decided without the owner.
 1. The overloads that I'm shown, their excess and their worst day are exactly what a plain loop over
    my samples would find.
 2. A recommended size always holds my highest recorded memory use, plus the headroom I asked for.
-3. A gap in my monitoring never counts as idle time, or as history once the last sample's
-   interval is over.
+3. A gap in my monitoring never counts as idle time or as history. A gap is any time that no reading
+   stands for.
 4. A server with too little history is left unchanged.
 5. I'm never told to pay for a size when a cheaper one has enough headroom.
 6. A row that can't be read stops the run. I never get advice from only part of my data.

@@ -30,12 +30,16 @@ The files are CSV with a header. Columns may be in any order, and extra ones are
 | samples: one or more files, or `-` for standard input | `time`, `server`, `cpu_cores`, `memory_gib`, `disk_mb_s` |
 
 A sample gives what was in use, so `cpu_cores` is busy cores and not a percentage. Its time is like
-`2026-03-01T14:05:00Z`, or whole seconds since 1970. Rows may be in any order. A missing row, a blank
-cell or `NaN` is a gap. Input that can't be read stops the run with exit code 2, and no advice.
+`2026-03-01T14:05:00Z`, or whole seconds since 1970. Rows may be in any order. Input that can't be
+read stops the run with exit code 2, and no advice.
 
 A reading stands for the time until that server's next reading of that resource, and for one
 `--interval` at most. The last one stands for a whole interval. These times add up to the resource's
-history, so an export may mix several rates.
+history, so an export may mix several rates. Any other time is a gap, which counts neither as history
+nor as idle time.
+- `NaN` marks the start of a gap: it ends the time of the reading before it, for that resource. A load
+  at the same instant, in any file, wins over it.
+- A blank cell ends nothing. Like a missing row, it only says that the resource wasn't sampled then.
 
 ## Options
 | Option | Default | Meaning |

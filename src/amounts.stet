@@ -12,10 +12,15 @@ pub const max_amount = 1_000_000_000
 // ones can be compared in one vector instruction.
 pub type Amount = i32 where 0 <= it <= max_amount
 
-// A load, or `blank` where none was recorded. A blank is below every limit.
+// A load, or else `nan` or `blank`, which are below every limit. Of a server's readings at one
+// instant, the greatest wins.
 pub type Reading = i32 where blank <= it <= max_amount
 
-pub const blank = -1
+// A gap starts here, so the load before it stands no longer.
+pub const nan = -1
+
+// The resource wasn't sampled, which ends nothing.
+pub const blank = -2
 
 pub type Thousandths = Decimal(3)
 

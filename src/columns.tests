@@ -27,7 +27,7 @@ test "the rounds sort any column" {
 test "matches plain loops" (seed: u32, limit_count: u8) {
   var rng = random.new(seed), loads: Loads = [0; run_size], sorted = Columns.new()
   top = rng.choice([3, 300, max_peak]) else panic("there are choices")
-  for edit load in loads { load = i32(rng.between(-1, top)) }
+  for edit load in loads { load = i32(rng.between(blank, top)) }
   limits: List<Amount> = List.filled_by(limit_count, _ => i32(rng.between(0, top)))
   var counts = List.filled(limits.size, i32(0)), excesses = List.filled(limits.size, 0)
   sorted.fill(loads)

@@ -1,8 +1,8 @@
-// Weighs readings by time. Each one stands until the next, and for one interval at most.
+// Weighs readings by time. Each one stands until the next or a NaN, and for one interval at most.
 part proofs/coverage
 
 import cpu/simd512
-import ./amounts { Amount, Reading, blank }
+import ./amounts { Amount, Reading, blank, nan }
 import ./columns { Loads, run_size }
 import ./history { Interval, add_counts }
 import ./model {
@@ -10,7 +10,7 @@ import ./model {
 }
 import ./overload { Run }
 
-// When the first and the last of some readings were taken.
+// When the first and the last of some readings were taken. Either may be a NaN.
 pub data Ends { first: Moment, last: Moment, last_load: Reading }
 
 // The microseconds that some readings of one resource stand for. The last one has a whole interval,
@@ -42,7 +42,7 @@ pub inline fn Coverage.append(
   next = later.ends else return
   if @ends is some(ends) and next.first - ends.last < interval {
     overlap = interval.micros() - (next.first.micros() - ends.last.micros())
-    @micros -= overlap
+    if ends.last_load != nan { @micros -= overlap }
     for rung in 0..@tight.size {
       if ends.last_load > comfortable[rung] { @tight[rung] -= overlap }
     }
@@ -103,7 +103,7 @@ pub inline fn Timeline.coverage(
   }
 
   spans = @spans(loads)
-  micros = weigh(loads, spans, blank)
+  micros = weigh(loads, spans, nan)
   var tight = List.filled(run.tight.size, 0), count = run.readings, time = micros
   for rung, above in run.tight {
     // With as many readings above it as the rung before, it has the same ones.

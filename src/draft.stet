@@ -2,7 +2,7 @@
 part proofs/draft
 
 import time
-import ./amounts { Amount, max_amount }
+import ./amounts { Amount, max_amount, nan }
 import ./coverage { Coverage, covers }
 import ./history { Excess, Interval, Series, WorstDay, add_counts, day_of, grow }
 import ./model {
@@ -36,7 +36,7 @@ pub type Draft {
 pub spec fn Draft.has_tallies(self, plan: Plan) -> Bool {
   opaque
   loads = loads_of(@readings)
-  @series.readings == @readings.size
+  @series.readings == total(loads, :count(nan))
     and is_peak(@series.peak, loads)
     and (plan.level is not :peak or @series.overloaded.is_empty())
     and (plan.level is not :counts or are_counts(@series.overloaded, loads, plan.ladder.capacities))

@@ -109,7 +109,7 @@ inline fn Grid.add_instant(edit self, batch: Batch, from: Size, method: ProofOnl
   line
 }
 
-// Taking the greater of two loads merges a repeat, and any load is greater than a blank.
+// Taking the greater of two readings merges a repeat.
 inline fn store_lines(batch: Batch, from: Size, edit cells: [Reading], width: Width) -> Size {
   proved require from < batch.size, cells.size == 3 * width
   claim has_lines(cells, old cells, width, batch, from, result)

@@ -1,5 +1,5 @@
 import random
-import ./amounts { Amount }
+import ./amounts { Amount, nan }
 import ./catalog { Machine }
 import ./history { Sample }
 import ./plain
@@ -34,7 +34,7 @@ fn add_rows(edit grid: Grid, rows: [Row], method: Method) -> Int {
 fn any_row(edit rng: random.Rng, server: Int, at: Moment) -> Row {
   var readings: [Reading; 3] = [blank; 3]
   for edit reading in readings {
-    if rng.below(30) > 0 { reading = i32(rng.below(1000)) }
+    reading = i32(if rng.below(15) > 0 { rng.below(1000) } else { rng.between(blank, nan) })
   }
 
   Row { server: u32(server), sample: Sample.of(at, readings) }
@@ -43,7 +43,7 @@ fn any_row(edit rng: random.Rng, server: Int, at: Moment) -> Row {
 test "matches plain loops" (seed: u32, instants: u8, has_details: Bool) {
   var rng = random.new(seed), rows = List<Row>(), at = Moment.epoch() - 1h
   servers = rng.choice([1, 15, 16, 17, 35]) else panic("there are choices")
-  step = rng.choice([1s, 5m, 1h]) else panic("there are choices")
+  step = rng.choice([1s, 2m, 5m, 1h]) else panic("there are choices")
   var order = List.filled_by(servers, server => server)
   if rng.below(3) == 0 { rng.shuffle(edit order) }
   for _ in 0..Int(instants) * 2 {

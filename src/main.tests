@@ -329,6 +329,32 @@ test "a marked gap isn't idle time, but a load in any file wins over its NaN" wi
   })
 }
 
+const unmonitored_report = """
+  SERVER  CURRENT  ADVICE     SAVING  OVERLOADS  WHY
+  web     small    unchanged       -          -  too little history: 0.0 days of disk
+
+  Monthly cost: 35.00 now, 35.00 as advised. Saving: 0.00.
+
+  web
+    cpu: 2 readings over 0.7 days, peak 3 cores
+    memory: 2 readings over 0.7 days, peak 4 GiB
+    disk: 0 readings
+    SIZE   PRICE  RESOURCE  CAPACITY  ENOUGH    TIGHT  OVERLOADS  EXCESS  WORST DAY
+    small  35.00  cpu              2  ?        66.67%          1       1  2026-03-01 (1 over, excess 1)
+    small  35.00  memory           4  ?       100.00%          0       0  -
+    small  35.00  disk           100  ?             -          0       0  -
+
+  """
+
+test "a NaN is no reading, and a resource with none has no tight share" with scenarios {
+  with_three_sizes(() => {
+    write_file("servers", "server,size\nweb,small")
+    input = "{header}2026-03-01T00:00:00Z,web,1,4,NaN\n2026-03-01T06:00:00Z,web,3,4,\n"
+    expect run_command("{twice_daily} --details -", input: input)
+      == CommandResult { stdout: unmonitored_report }
+  })
+}
+
 test "a server that isn't listed gets a warning" with scenarios {
   with_tool(() => {
     expect run_command("{daily} samples -", input: "{header}0,Idle,1,1,1\n") == CommandResult {

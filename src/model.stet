@@ -2,7 +2,7 @@
 part proofs/model
 
 import time
-import ./amounts { Amount, Reading, Resource, blank }
+import ./amounts { Amount, Reading, Resource, blank, nan }
 import ./history { Excess, History, Interval, Sample, Series }
 import ./ladder { Ladder }
 import ./overload { Level }
@@ -28,7 +28,7 @@ pub spec fn plan_for(method: Method, resource: Resource) -> Plan {
 
 pub spec fn describes(series: Series, readings: [Point], plan: Plan) -> Bool {
   loads = loads_of(readings)
-  series.readings == readings.size
+  series.readings == total(loads, :count(nan))
     and is_peak(series.peak, loads)
     and series.monitored.micros() == monitored(readings, plan.interval)
     and are_times(series.tight, end_of_time, readings, plan)
@@ -44,7 +44,7 @@ pub spec fn describes(series: Series, readings: [Point], plan: Plan) -> Bool {
     }
 }
 
-// One resource's load at an instant, or a blank.
+// One resource's load at an instant, or a NaN, or a blank.
 pub spec data Point { at: Moment, load: Reading }
 
 pub spec fn points_of(samples: [Sample], resource: Resource) -> [Point] {
@@ -57,7 +57,8 @@ pub spec fn readings_in(samples: [Sample], resource: Resource) -> [Point] {
   readings_of(points_of(samples, resource))
 }
 
-// There's one reading for each instant that has a load, and they're in order of time.
+// There's one reading for each instant that isn't blank, and they're in order of time. A NaN is
+// among them only to end the one before it: it's below every limit, so it adds to no total.
 pub spec fn readings_of(points: [Point]) -> [Point] {
   last = points.last() else return []
   others = readings_of(points[..points.size - 1])
@@ -68,7 +69,7 @@ pub spec fn readings_of(points: [Point]) -> [Point] {
     + others.filter(other => other.at > last.at)
 }
 
-// The highest load at an instant, or a blank if it has none.
+// The highest load at an instant. If it has none, that's a NaN or else a blank.
 pub spec fn highest(points: [Point], at: Moment) -> Reading {
   claim every point in points { point.at != at or point.load <= result }
   claim result == blank or any point in points { point.at == at and point.load == result }
@@ -95,7 +96,7 @@ pub spec fn time_above(readings: [Point], limit: Int, interval: Interval) -> Int
 
 // A duration can't be longer than about 36,000 years.
 pub spec fn monitored(readings: [Point], interval: Interval) -> Int {
-  min(time_above(readings, blank, interval), 1 << 60)
+  min(time_above(readings, nan, interval), 1 << 60)
 }
 
 // Each rung has the time that its tight readings stand for. The list may leave off trailing zeros.

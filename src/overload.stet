@@ -2,7 +2,7 @@
 part proofs/overload
 
 import cpu/simd512
-import ./amounts { Amount, Reading, blank, max_amount }
+import ./amounts { Amount, Reading, max_amount, nan }
 import ./columns { Columns, Loads, lanes, run_size }
 import ./ladder { Ladder }
 import ./model { are_counts, is_peak, total, without_blanks }
@@ -28,7 +28,7 @@ pub fn Run.new() -> Run { Run {} }
 
 // These are what plain loops would find. There are no blanks among the loads.
 pub spec fn Run.is_tally_of(self, loads: [Int], ladder: Ladder, level: Level) -> Bool {
-  @readings == loads.size
+  @readings == total(loads, :count(nan))
     and is_peak(@peak, loads)
     and (if level is :peak {
       @tight.is_empty() and @overloaded.is_empty()
@@ -135,29 +135,18 @@ pub simd fn Run.measure(edit self, loads: Loads, ladder: Ladder, level: Level) {
 
 // Finds the number of readings and their peak, and returns the least of them.
 inline fn Run.survey(edit self, loads: Loads) -> Amount {
-  claim every load in loads { load == blank or result <= load <= @peak }
-  claim every load in without_blanks(loads) { result <= load }
-  claim @readings == without_blanks(loads).size and is_peak(@peak, without_blanks(loads))
+  claim every load in loads { load <= nan or result <= load <= @peak }
+  claim every load in without_blanks(loads) { load == nan or result <= load }
+  claim @readings == total(loads, :count(nan)) and is_peak(@peak, without_blanks(loads))
 
   var peak: Amount = 0, least: u32 = max_amount
   for load in loads {
     peak = max(peak, load)
-    least = min(least, u32.wrap(load))  // A blank wraps round to the top.
+    least = min(least, u32.wrap(load))  // A blank or a NaN wraps round to the top.
   }
 
-  (@readings, @peak) = (run_size - count_gaps(loads), peak)
+  (@readings, @peak) = (count_above(loads, nan), peak)
   i32(least)
-}
-
-inline fn count_gaps(loads: Loads) -> i32 {
-  claim result == loads.count(load => load == blank)
-
-  var gaps: i32 = 0
-  for load in loads {
-    gaps += if load == blank { 1 } else { 0 }
-  }
-
-  gaps
 }
 
 // Counting with vectors is faster than a binary search. With no readings, `least` is above the
@@ -175,7 +164,7 @@ inline fn rungs_between(rising_limits: [Amount], least: Amount, peak: Amount) ->
   (min(from, to), to)
 }
 
-inline fn count_above(loads: Loads, limit: Amount) -> i32 {
+inline fn count_above(loads: Loads, limit: Reading) -> i32 {
   claim result == total(loads, :count(limit))
 
   var above: i32 = 0

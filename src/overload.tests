@@ -1,4 +1,5 @@
 import random
+import ./amounts { blank }
 
 type Tally { overloaded: Int = 0, excess: Int = 0 }
 
@@ -24,7 +25,7 @@ fn tallies_of(loads: [Reading], rising_limits: List<Amount>) -> List<Tally> {
     run.measure(filled, ladder, :counts)
     counts = copy run.overloaded
     run.measure(filled, ladder, :excesses)
-    expect run.readings == part.count(load => load != blank)
+    expect run.readings == part.count(load => load >= 0)
     expect run.peak == max(part.max() else 0, 0)
     expect run.tight == counts and run.overloaded == counts and not counts.has(0)
     for rung, count in counts {
@@ -54,7 +55,7 @@ test "matches a plain loop at the ends of vectors and runs" {
   size = each(0, 1, 7, 8, 9, 15, 16, 17, run_size - 1, run_size, 2 * run_size + 1)
   top = each(50, columns.max_peak, max_amount)
   var rng = random.new(7)
-  loads: List<Reading> = List.filled_by(size, _ => i32(rng.below(top + 2) - 1))
+  loads: List<Reading> = List.filled_by(size, _ => i32(rng.between(blank, top)))
   expect_plain_answer(loads, List.filled_by(each(1, 3, 16, 70), _ => i32(rng.below(top + 1))))
 }
 

@@ -1,6 +1,6 @@
 // Plain loops that find what the fast code has to. They keep every sample.
 import time
-import ./amounts { Amount, Resource }
+import ./amounts { Amount, Resource, nan }
 import ./history { Excess, History, Sample, Series, WorstDay }
 import ./recorder { Method }
 
@@ -44,6 +44,12 @@ fn series_of(in_order: [Sample], resource: Resource, method: Method) -> Series {
 fn readings_of(in_order: [Sample], resource: Resource, interval: Duration) -> List<Timed> {
   var readings = List<Timed>()
   for sample in in_order {
+    if sample.reading(resource) == nan
+        and edit readings.last() is some(last)
+        and last.at < sample.at {
+      last.span = min(last.span, sample.at - last.at)
+    }
+
     load = sample.load(resource) else continue
     if edit readings.last() is some(last) {
       if last.at == sample.at {

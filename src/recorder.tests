@@ -1,6 +1,6 @@
 import random
 import time
-import ./amounts { Amount }
+import ./amounts { Amount, nan }
 import ./catalog { Machine }
 import ./history { Excess, WorstDay }
 import ./plain
@@ -132,5 +132,5 @@ test "matches plain loops on long histories" (seed: u32, count: u8, has_details:
 }
 
 fn any_reading(edit rng: random.Rng, top: Int) -> Reading {
-  if rng.below(40) == 0 { blank } else { i32(rng.between(top / 4, top)) }
+  if rng.below(20) == 0 { i32(rng.between(blank, nan)) } else { i32(rng.between(top / 4, top)) }
 }

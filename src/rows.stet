@@ -2,7 +2,7 @@
 // decides what a line means. The scanner reads ordinary lines faster.
 import csv
 import time
-import ./amounts { Reading, Resource, blank }
+import ./amounts { Reading, Resource, blank, nan }
 import ./history { Sample }
 
 pub type Column = time | server | load(Resource) | ignored
@@ -70,9 +70,8 @@ pub fn Layout.read_row(self, line: [u8]) -> Row {
     match column {
       :time => moment = parse_time(cell) else fail Problem.bad_time
       :server => server = cell
-      :load(resource) => if not is_gap(cell) {
-        readings[Int(resource)] = amounts.parse(cell) else fail Problem.bad_load(resource)
-      }
+      :load(resource) =>
+        readings[Int(resource)] = parse_reading(cell) else fail Problem.bad_load(resource)
       :ignored => {}
     }
   }
@@ -88,7 +87,12 @@ fn split_cells(line: [u8]) -> List<Text> {
   reader.row
 }
 
-pub fn is_gap(cell: [u8]) -> Bool { cell.is_empty() or cell.equals_no_case_ascii("nan") }
+fn parse_reading(cell: [u8]) -> Reading? { parse_no_load(cell) else try amounts.parse(cell) }
+
+// Returns none unless the cell is blank or a NaN.
+pub fn parse_no_load(cell: [u8]) -> Reading? {
+  if cell.is_empty() { blank } else if cell.equals_no_case_ascii("nan") { nan } else { none }
+}
 
 // Milliseconds since 1970 would be after the year 9999, so they're refused and not misread.
 pub fn parse_time(cell: [u8]) -> Moment? {

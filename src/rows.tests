@@ -24,9 +24,9 @@ test "columns are found by name, and others are ignored" {
   expect Layout.of_header("{header},time") fails Problem.repeated_column("time")
 }
 
-test "a blank or NaN is a gap, and not a zero" {
+test "a blank and a NaN are told apart, and neither is a zero" {
   expect read("60,web,,NaN, ").sample
-    == Sample { ..web.sample, cpu: blank, memory: blank, disk: blank }
+    == Sample { ..web.sample, cpu: blank, memory: nan, disk: blank }
 }
 
 test "a row that can't be read is refused" {

@@ -452,7 +452,9 @@ inline fn Scanner.read_load(edit self, window: [u8], line: Size, ending: u8, res
     @cursors[line] = i32(at)
   } else {
     cell = @take_cell(window, line) else return
-    if not rows.is_gap(cell) {
+    if rows.parse_no_load(cell) is some(no_load) {
+      reading = no_load
+    } else {
       var taken: Size = 0
       reading = amounts.take_decimal(cell, edit taken) else return @refuse(line)
       if not cell[0].is_digit() or taken < cell.size { return @refuse(line) }

@@ -1,6 +1,6 @@
 import random
 import system { FakeDisk }
-import ./amounts { Amount, Reading, blank }
+import ./amounts { Amount, Reading, blank, nan }
 import ./catalog { Machine, Server }
 import ./history { History }
 import ./plain
@@ -45,19 +45,23 @@ fn readings_of(texts: [Text], segments: Int) -> List<Int?> {
 
 // With few different loads, days often tie.
 fn any_load(edit rng: random.Rng) -> i32 {
-  if rng.below(10) == 0 { blank } else { i32(rng.below(4) * 3000) }
+  i32(if rng.below(5) == 0 { rng.between(blank, nan) } else { rng.below(4) * 3000 })
+}
+
+fn cell_of(load: Reading) -> Text {
+  if load == blank { "" } else if load == nan { "NaN" } else { "{load / 1000}" }
 }
 
 test "matches plain loops wherever the files are cut" (seed: u32, steps: u8, has_details: Bool) {
   var rng = random.new(seed), texts: List<Text> = [header], seconds = 0
   var samples = List.filled(listed.size, List<Sample>())
   for _ in 0..steps {
-    seconds += 3600 * rng.between(1, 9)
+    seconds += 3600 * if rng.below(2) == 0 { 1 } else { rng.between(1, 9) }
     if rng.below(30) == 0 { texts.push(header) }
     for server, name in listed {
       if rng.below(5) == 0 { continue }
       loads = [any_load(edit rng), any_load(edit rng), any_load(edit rng)]
-      cells = loads.map(load => if load == blank { "" } else { "{load / 1000}" })
+      cells = loads.map(load => cell_of(load))
 
       // Now and then a server's clock is ahead, so a recorder has to take over from the grid.
       at = seconds + if rng.below(40) == 0 { 7 } else { 0 }
@@ -91,10 +95,10 @@ fn expect_plain_fleet(
       if rng.below(40) == 0 { continue }
       var loads: [Reading; 3] = [blank; 3]
       for edit load in loads {
-        if rng.below(30) > 0 { load = i32(rng.below(99) * 1000) }
+        load = i32(if rng.below(15) > 0 { rng.below(99) * 1000 } else { rng.between(blank, nan) })
       }
 
-      cells = loads.map(load => if load == blank { "" } else { "{load / 1000}" })
+      cells = loads.map(load => cell_of(load))
       sample = Sample.of(at + if server == 1 and instant >= drift { 7s } else { 0s }, loads)
       text.add("{sample.at.seconds()},{name},{cells.join(",")}\n")
       samples[server].push(sample)

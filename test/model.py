@@ -26,7 +26,7 @@ def utc(seconds):
 
 
 def record(name, days, lines):
-    """Adds a server's rows to lines, and returns each resource's loads by time."""
+    """Adds a server's rows to lines, and returns each resource's loads by time, with None for NaN."""
     loads = [{}, {}, {}]
     scales = [random.choice([0.05, 0.2, 0.45]) * top for top in SIZES["large"][0]]
     # Older samples have been thinned out, and the latest come at uneven times.
@@ -40,8 +40,12 @@ def record(name, days, lines):
                 if random.random() < 0.02:
                     cells.append("")
                     continue
+                if random.random() < 0.02:
+                    series.setdefault(at, None)
+                    cells.append("NaN")
+                    continue
                 load = int(random.random() * scale * (2 if random.random() < 0.008 else 1))
-                series[at] = max(series.get(at, 0), load)
+                series[at] = max(series.get(at) or 0, load)
                 cells.append(f"{load}e-3" if random.random() < 0.01 else f"{load / 1000}")
             lines.append(",".join(cells) + "\n")
     return loads
@@ -50,14 +54,16 @@ def record(name, days, lines):
 def spans(series):
     """Returns the seconds that each reading stands for, by its time."""
     times = sorted(series)
-    return {at: min(later - at, 300) for at, later in zip(times, times[1:] + [math.inf])}
+    pairs = zip(times, times[1:] + [math.inf])
+    return {at: min(later - at, 300) for at, later in pairs if series[at] is not None}
 
 
 def tally(series, capacity):
     """Returns the tight share of the time, the overloads, the excess and the worst day."""
     seconds = spans(series)
     tight, overloaded, by_day = 0, 0, {}
-    for at, load in series.items():
+    for at in seconds:
+        load = series[at]
         tight += seconds[at] * (load * 120 > capacity * 100)
         if load > capacity:
             overloaded += 1

@@ -148,7 +148,7 @@ spec fn with_triple(table: [Int], column: [Int], triple: Int) -> [Int] {
 proof fn triple_is_laid_out(table: [Int], column: [Int], triple: Int) {
   require 0 <= triple < 6, lays_out_from(table, column, triple + 1), are_small(column)
   claim lays_out_from(with_triple(table, column, triple), column, triple)
-  claim -depth <= table[totals + triple + 1] <= (depth - 3) * max_peak
+  claim blank * depth <= table[totals + triple + 1] <= (depth - 3) * max_peak
 
   prove column[triple * 3..].sum()
     == column[triple * 3]

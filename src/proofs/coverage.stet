@@ -11,7 +11,7 @@ spec fn are_ends(ends: Ends?, readings: [Point]) -> Bool {
 
 // The times are right if the last reading is cut short at `end`.
 spec fn Coverage.lasts_until(self, end: Int, readings: [Point], plan: Plan) -> Bool {
-  @micros == time_until(end, readings, blank, plan.interval)
+  @micros == time_until(end, readings, nan, plan.interval)
     and are_times(@tight, end, readings, plan)
 }
 

@@ -74,11 +74,12 @@ proof fn peak_is_kept(readings: [Point], points: [Point], peak: Amount) {
 }
 
 proof fn readings_are_recorded(points: [Point]) {
-  claim readings_of(points).size <= points.count(point => point.load != blank)
+  claim total(loads_of(readings_of(points)), :count(nan)) <= points.count(point => point.load > nan)
 }
 
 proof fn covers_an_interval_each(readings: [Point], interval: Interval) {
-  claim time_above(readings, blank, interval) <= readings.size * interval.micros()
+  claim time_above(readings, nan, interval)
+    <= total(loads_of(readings), :count(nan)) * interval.micros()
 }
 
 pub spec fn recorded(points: [Point]) -> [Point] { points.filter(point => point.load != blank) }
@@ -89,7 +90,7 @@ pub spec fn are_on(day: Int, points: [Point]) -> Bool {
 
 pub proof fn covers_some_time(readings: [Point], interval: Interval) {
   require is_rising(readings)
-  claim time_above(readings, blank, interval) >= 0
+  claim time_above(readings, nan, interval) >= 0
 }
 
 pub proof fn total_of_both(a: [Point], b: [Point], measure: Measure) {
