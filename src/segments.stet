@@ -87,7 +87,7 @@ fn Source.of(path: Path, position: Size) -> Source {
   Source { path, position, size, layout, first_row, first_time }
 }
 
-// The lines of a source that start in a range of offsets.
+// The lines of a source in a range of offsets, once each end has moved on to the next instant.
 type Part { source: Size, from: Size, to: Size }
 
 fn cut(sources: [Source], sizes: Sizes) -> List<List<Part>> {
@@ -134,8 +134,8 @@ fn tally_segment(
 
     source = sources[part.source]
     file = io.open(source.path)
-    var at = next_line(file, source, part.from)
-    end = next_line(file, source, part.to)
+    var at = next_instant(file, source, part.from)
+    end = next_instant(file, source, part.to)
     while at < end {
       size = read_lines(file, at, end, edit buffer)
       reader.each_batch(buffer, size, source.layout, roster, batch => {
@@ -152,13 +152,22 @@ fn tally_segment(
   Segment { stretches: tallier.finish(method), unlisted }
 }
 
-// Returns the first offset from `at` on where a line starts, or else the source's size.
-fn next_line(file: io.File, source: Source, at: Size) -> Size {
+// Returns an offset from `at` on where an instant's rows start, or else the source's size. A load
+// and a NaN at one instant couldn't be merged if they were in different segments.
+fn next_instant(file: io.File, source: Source, at: Size) -> Size {
   if at == source.first_row or at == source.size { return at }
 
   var reader = file.reader(at: at - 1, max_bytes: source.size - (at - 1))
   _ = reader.read_until('\n') else fail Unsuitable {}
-  reader.position()
+  var instant: Moment? = none
+  loop {
+    start = reader.position()
+    line = reader.read_line() else return start
+    if line.is_empty() { continue }
+    time = source.layout.read_row(line).sample.at
+    if instant is some(earlier) and earlier != time { return start }
+    instant = time
+  }
 }
 
 // Reads at least one whole line into the buffer, and returns the size of the whole lines.

@@ -76,7 +76,7 @@ test "matches plain loops wherever the files are cut" (seed: u32, steps: u8, has
 }
 
 // More than 16 servers fill whole vectors, and more than 20 limits among a run's readings have its
-// columns sorted. The cuts fall inside instants and days. From the instant `drift` on, one server's
+// columns sorted. The cuts fall inside days. From the instant `drift` on, one server's
 // clock is ahead, so a recorder takes over.
 fn expect_plain_fleet(
   seed: Int,
@@ -200,10 +200,16 @@ test "a day isn't split by a row that comes after the grid has closed that day" 
   expect db is none or db == plain.history_of(samples, method)
 }
 
-test "a repeat is merged, or else its server is left to intake" {
-  text = "{header}5,db,1,1,1\n5,db,2,1,1\n"
-  expect readings_of([text], 1) == [0, 1, 0]
-  expect readings_of([text], 2) == [0, none, 0]
+test "a repeat is merged, unless it's in another file and segment" {
+  (first, second) = ("5,db,1,1,1\n", "5,db,2,1,1\n")
+  expect readings_of([header + first + second], each(1, 2)) == [0, 1, 0]
+  expect readings_of([header + first, header + second], 1) == [0, 1, 0]
+  expect readings_of([header + first, header + second], 2) == [0, none, 0]
+}
+
+test "an export with a row for each resource is tallied as it's read, wherever it's cut" {
+  rows = List.filled_by(4, at => "{at},db,1,NaN,NaN\n{at},db,NaN,1,NaN\n\n{at},db,NaN,NaN,1\n")
+  expect readings_of([header + rows.join("")], each(1..20)) == [0, 4, 0]
 }
 
 test "everything is left to intake if a file is bad, or is mostly out of order" {
