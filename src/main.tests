@@ -397,6 +397,24 @@ test "each kind of bad row is named, and isn't taken for a gap" with scenarios {
   })
 }
 
+fn cut_off(name: Str, line: Int) -> CommandResult {
+  refusal("{name}: line {line}: it has no line ending, and may have been cut off")
+}
+
+test "an export that ends in the middle of a load is refused" with scenarios {
+  with_three_sizes(() => {
+    write_file(
+      "a",
+      "time,server,cpu_cores,disk_mb_s,memory_gib\n2026-03-01T00:00:00Z,web,1,10,1\n2026-03-01T12:00:00Z,web,1,10,1",
+    )
+    expect run_command("{twice_daily} a") == cut_off("a", 3)
+
+    write_file("a", "{header}2026-03-01T00:00:00Z,web,1,1,10\n")
+    input = "{header.trim()}\r\n2026-03-01T12:00:00Z,web,1,1,10\r"
+    expect run_command("{twice_daily} a -", input: input) == cut_off("standard input", 2)
+  })
+}
+
 // These take several reads, and only the last row shows how much memory the server needs.
 fn long_samples(days: Size, last_memory: Int) -> Text {
   header
