@@ -38,6 +38,7 @@ const samples = """
   2026-03-02T00:00:00Z,huge,1,1,1
   2026-03-01T00:00:00Z,patchy,0.1,1,1
   2026-09-01T00:00:00Z,patchy,0.1,,1
+
   """
 
 const summary = """
@@ -392,7 +393,7 @@ const bad_rows: List<(Text, Text)> = [
 test "each kind of bad row is named, and isn't taken for a gap" with scenarios {
   (row, message) = each(bad_rows)
   with_tool(() => {
-    write_file("bad", "{samples}\n{row}\n")
+    write_file("bad", "{samples}{row}\n")
     expect run_command("{daily} bad") == refusal("bad: line 14: {message}")
   })
 }
@@ -412,6 +413,28 @@ test "an export that ends in the middle of a load is refused" with scenarios {
     write_file("a", "{header}2026-03-01T00:00:00Z,web,1,1,10\n")
     input = "{header.trim()}\r\n2026-03-01T12:00:00Z,web,1,1,10\r"
     expect run_command("{twice_daily} a -", input: input) == cut_off("standard input", 2)
+  })
+}
+
+// Many of its beginnings would pass for whole rows.
+const untidy_export =
+  "\u{feff}{header.trim()}\r\n0,idle,1,1,15.5\n\r\n\n1,\"old\",,NaN,\"1\"\r\n86400,idle,1,1,150\n"
+
+test "an export is refused wherever it's cut, unless that's just after a line feed" with scenarios {
+  set_time_limit(120s)
+  with_tool(() => {
+    way = each("cut", "samples cut", "cut -", "-")
+    for size in 3..=untidy_export.size {
+      text = untidy_export[..size]
+      write_file("cut", text)
+      result = run_command("{daily} {way}", input: if way == "-" { text } else { header })
+      if text.ends_with("\n") {
+        expect result.exit_code == 0
+      } else {
+        expect result
+          == cut_off(if way == "-" { "standard input" } else { "cut" }, text.count("\n") + 1)
+      }
+    }
   })
 }
 
@@ -537,6 +560,27 @@ test "the advice is from the files as they were at one time, or there's none" wi
       )
 
       expect allowed.has(result)
+      if made is none { break }
+    }
+  })
+}
+
+test "part of a line that's added during a run is never used" with scenarios {
+  set_time_limit(120s)
+  with_tool(() => {
+    arguments = each_way_to_read("older long")
+    reset_files()
+    before = run_command(arguments, input: header)
+    for operation in 1..Int.max_value() {
+      reset_files()
+      (result, made) = sim.pause_at_file_operation(
+        operation,
+        1m,
+        () => run_command(arguments, input: header),
+        _ => io.open_to_write("long").add("{230 * 86_400},idle,1,1,1"),
+      )
+
+      expect result == before or result == cut_off("long", 262)
       if made is none { break }
     }
   })
