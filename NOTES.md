@@ -12,9 +12,6 @@ SPEC.md is a short brief, so these were decided without the owner.
   interval isn't guessed from the data, since regular gaps would then pass for monitored time.
 - **May the advice be a dearer size?** Yes, with a negative saving. Recommending the current size
   when it lacks the headroom would break the rule about memory.
-- **Is a last line with no line ending a whole row?** It's taken as one, as CSV allows. So if an
-  export is cut off in its last cell, or is still being written, 15.5 GiB can be read as 1, with no
-  warning. The alternative is to refuse such a file, or to warn.
 - **May a file grow during a run?** Yes, so that a collector needn't be stopped. So a file that both
   grows and is edited in place, with its old last kilobyte as it was, passes for one that only grew.
   The alternative is to stop at any change.
@@ -31,6 +28,7 @@ SPEC.md is a short brief, so these were decided without the owner.
 5. I'm never told to pay for a size when a cheaper one has enough headroom.
 6. A row that can't be read stops the run. I never get advice from only part of my data.
 7. Sampling the same load more often over the same time never changes the size that I am advised.
+8. I never get advice from part of a line.
 
 ## Other rules
 - If no size fits, the server is left unchanged, and the report says what the dearest size lacks.

@@ -33,6 +33,9 @@ A sample gives what was in use, so `cpu_cores` is busy cores and not a percentag
 `2026-03-01T14:05:00Z`, or whole seconds since 1970. Rows may be in any order. Input that can't be
 read stops the run with exit code 2, and no advice.
 
+So do samples whose last line doesn't end in a line feed, since they may have been cut off. A cut just
+after a line ending can't be noticed. The two lists may lack their last line ending.
+
 A reading stands for the time until that server's next reading of that resource, and for one
 `--interval` at most. The last one stands for a whole interval. These times add up to the resource's
 history, so an export may mix several rates. Any other time is a gap, which counts neither as history

@@ -56,6 +56,16 @@ fn Progress.add(edit self, take batch: Batch) {
   @recorded.unlisted.add_all(batch.unlisted)
 }
 
+// `read_line` wouldn't say whether the line had an ending.
+fn read_header(edit file: io.Reader) -> Layout {
+  start = file.position()
+  line = file.read_until('\n') else return Layout.of_header("")
+  if file.position() - start == line.size { fail Problem.no_ending }
+
+  titles = line.strip_prefix("\u{feff}") else line
+  Layout.of_header(titles.strip_suffix("\r") else titles)
+}
+
 // Returns `recorded` with the wanted servers' rows added. A failure drops them all.
 pub fn add_file(
   take recorded: Recorded,
@@ -66,8 +76,7 @@ pub fn add_file(
 ) -> Recorded {
   require recorded.samples.size == roster.size() == is_wanted.size
 
-  header = file.read_line() else []
-  layout = Layout.of_header(header) catch problem { fail BadLine { line: 1, problem } }
+  layout = read_header(edit file) catch Problem(problem) { fail BadLine { line: 1, problem } }
 
   (progress, _) = cores.fold_stream(
     Source { file, lines: streams.LineReader.new_batching(system.no_limit, batch_bytes) },

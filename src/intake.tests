@@ -15,7 +15,7 @@ fn seconds(samples: [Sample]) -> List<Int> { samples.map(sample => sample.at.sec
 
 test "rows go to their servers, whatever the line endings" {
   recorded =
-    read_text("\u{feff}{header}\r\n1,db,1,1,1\r\n\r\n2,old,1,1,1\n\n3,web,1,1,1\n4,db,1,1,1")
+    read_text("\u{feff}{header}\r\n1,db,1,1,1\r\n\r\n2,old,1,1,1\n\n3,web,1,1,1\n4,db,1,1,1\n")
   expect recorded.samples.map(samples => seconds(samples)) == [[3], [1, 4]]
   expect recorded.unlisted == Set.of(["old"])
 }
@@ -32,4 +32,10 @@ test "no row is lost between batches, and a bad one is named by its line" {
 
 test "an empty file has no header" {
   expect read_text("") fails BadLine { line: 1, problem: :missing_column("time") }
+}
+
+test "a last line with no ending is refused by its number, after any bad row before it" {
+  text = "{header}\n" + List.filled_by(3000, second => "{second},web,1,1,1\n").join("")
+  expect read_text("{text}9,old,1,1,1") fails BadLine { line: 3002, problem: :no_ending }
+  expect read_text("{text}noon,web,1,1,1\n9,web") fails BadLine { line: 3002, problem: :bad_time }
 }

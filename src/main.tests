@@ -412,7 +412,7 @@ test "an export that ends in the middle of a load is refused" with scenarios {
 
     write_file("a", "{header}2026-03-01T00:00:00Z,web,1,1,10\n")
     input = "{header.trim()}\r\n2026-03-01T12:00:00Z,web,1,1,10\r"
-    expect run_command("{twice_daily} a -", input: input) == cut_off("standard input", 2)
+    expect run_command("{twice_daily} a -", input: input) == cut_off("-", 2)
   })
 }
 
@@ -431,8 +431,7 @@ test "an export is refused wherever it's cut, unless that's just after a line fe
       if text.ends_with("\n") {
         expect result.exit_code == 0
       } else {
-        expect result
-          == cut_off(if way == "-" { "standard input" } else { "cut" }, text.count("\n") + 1)
+        expect result == cut_off(if way == "-" { "-" } else { "cut" }, text.count("\n") + 1)
       }
     }
   })

@@ -24,6 +24,7 @@ pub type Layout { pub readonly columns: List<Column> }
 pub data Row { server: Text, sample: Sample }
 
 pub type Problem =
+  | no_ending
   | not_utf8
   | bad_csv(csv.ErrorKind)
   | missing_column(Text)
@@ -34,6 +35,7 @@ pub type Problem =
 
 pub fn Problem.message(self) -> Text {
   match self {
+    :no_ending => "it has no line ending, and may have been cut off"
     :not_utf8 => "the line isn't UTF-8"
     :bad_csv(kind) => "{kind.message()}"
     :missing_column(title) => "there's no column named {title}"

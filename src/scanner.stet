@@ -101,7 +101,8 @@ pub fn Scanner.new(roster: Roster) -> Scanner {
 
 pub fn Scanner.take_unlisted(edit self) -> Set<Text> { replace(edit @unlisted, Set()) }
 
-// Passes all the rows of `text[..size]` to `add`, in order, and fails at a bad line.
+// Passes all the rows of `text[..size]` to `add`, in order, and fails at a bad line, or one
+// with no ending.
 pub inline fn Scanner.each_batch(
   edit self,
   text: [u8],
@@ -128,9 +129,13 @@ fn Scanner.read_batch(edit self, text: [u8], size: Size, layout: Layout, roster:
   var taken: Size = @starts[@batch.size]
   if taken == 0 {
     // This line is longer than a window, or has no ending.
-    end = text[..size].find_or_end('\n')
+    end = text[..size].find('\n') else {
+      @lines += 1
+      fail rows.Problem.no_ending
+    }
+
     @read_plainly(0, text[..end], layout, roster)
-    (@batch.size, taken) = (1, min(end + 1, size))
+    (@batch.size, taken) = (1, end + 1)
   } else if @refused.any(lanes => lanes != 0) {
     for line in 0..@batch.size {
       if @is_refused(line) {

@@ -22,7 +22,7 @@ fn read_plainly(text: [u8], layout: Layout) -> Found {
   var found = Found {}
   for line in text.split_inclusive('\n') {
     found.lines += 1
-    cells = line.strip_suffix("\n") else line
+    cells = line.strip_suffix("\n") else return Found { lines: found.lines, problem: :no_ending }
     if cells.is_empty() or cells == "\r" { continue }
 
     row = layout.read_row(cells.strip_suffix("\r") else cells) catch problem {
@@ -175,5 +175,8 @@ test "no line is lost between windows, however short or long" {
     "1,db,1,2,3,{"x".repeat(200)}\n".repeat(100),
     "1,db,1,2,3,{"x".repeat(window_bytes)}\n",
   )
-  expect_plain_answer("{filler}2,web,1,2,3,{each("", "\n", "\r", "\nbad")}", layout)
+  expect_plain_answer(
+    "{filler}2,web,1,2,3,{each("", "\n", "\r", "\r\n", "\nbad", "\nbad\n")}",
+    layout,
+  )
 }

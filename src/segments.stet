@@ -72,7 +72,7 @@ fn Source.of(path: Path, position: Size) -> Source {
 
   file = io.open(path)
   size = file.size()
-  if size == 0 { fail Unsuitable {} }
+  if size == 0 or file.read_exact(size - 1, 1) != ['\n'] { fail Unsuitable {} }
 
   var reader = file.reader(max_bytes: size)
   layout = Layout.of_header(reader.read_line() else [])

@@ -168,8 +168,8 @@ test "a history is right or is left to intake, however clocks drift" (seed: u32,
 }
 
 test "every row is read once, whichever byte a cut falls on" {
-  text = "\u{feff}{header}\r\n1,db,1,1,1\r\n\n2,web,1,1,1\n3,db,1,1,1"
-  expect readings_of([header, text, header.trim()], each(1..45)) == [1, 2, 0]
+  text = "\u{feff}{header}\r\n1,db,1,1,1\r\n\n2,web,1,1,1\n3,db,1,1,1\n"
+  expect readings_of([header, text, header], each(1..45)) == [1, 2, 0]
 }
 
 test "files are put in order of time, but warnings keep theirs" {
@@ -216,6 +216,8 @@ test "everything is left to intake if a file is bad, or is mostly out of order" 
   text = each(
     "",
     "time\n",
+    header.trim(),
+    "{header}1,db,1,1,1\n2,db,1,1,1",
     "{header}bad\n",
     "{header}1,db,1,1,1\n2,db,1,x,1\n",
     "{header}3,db,,,\n2,db,1,1,1\n2,web,1,1,1\n1,db,1,1,1\n1,web,1,1,1\n",

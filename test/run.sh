@@ -35,6 +35,14 @@ advise - pipe < live > out 2> err || code=$?
 [ ! -s out ]
 grep -qx 'size-advisor: standard input: it has changed since it was read' err
 
+# An export that's cut off gives no advice.
+samples 4033 | head -c -1 > cut
+code=0
+cat cut | advise - > out 2> err || code=$?
+[ "$code" = 2 ]
+[ ! -s out ]
+grep -qx 'size-advisor: -: line 4034: it has no line ending, and may have been cut off' err
+
 samples 10 > short
 code=0
 advise short > /dev/full 2> err || code=$?
