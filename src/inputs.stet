@@ -24,8 +24,11 @@ pub fn Input.of(given: cli.FileOrDash) -> Input {
   input
 }
 
+// It stops where the file ended at first, since a line that's being added may not be whole yet.
 pub fn Input.reader(self) -> io.Reader {
-  if @redirected is some(file) { file.reader() } else { io.reader_or_stdin(@path) }
+  size = @mark?.end else return io.reader_or_stdin(@path)
+  if @redirected is some(file) { return file.reader(max_bytes: size) }
+  io.open(@path else panic("it has a mark")).into_reader(max_bytes: size)
 }
 
 // Fails unless the file is as it was at first, apart from any rows that were added.
@@ -39,11 +42,14 @@ fn open_if_still_there(path: Path) -> io.File {
   io.open(path) catch io.Error { reason: :missing, .. } { fail io.error(path, :changed) }
 }
 
-type Mark { stat: io.Stat, last_bytes: List<u8> }
+type Mark { stat: io.Stat, last_bytes: List<u8>, end: Size }
 
 fn Mark.of(file: io.File) -> Mark {
   stat = file.stat()
-  Mark { stat, last_bytes: bytes_before(file, stat.size) }
+  last_bytes = bytes_before(file, stat.size)
+
+  // If a longer file was written over it just now, the checks won't notice, so all of that is read.
+  Mark { stat, last_bytes, end: file.size() }
 }
 
 // Adding rows changes a file's time, and a new file can get the identity of a removed one. So the

@@ -20,3 +20,10 @@ test "a file may grow, but it has to be the same one, with its old end in place"
   io.remove("live.csv")
   expect input.check_unchanged() fails io.Error { reason: :changed, .. }
 }
+
+test "what's added after a file was marked isn't read" {
+  io.save("live.csv", rows)
+  input = Input { name: "live.csv", path: "live.csv", mark: Mark.of(io.open("live.csv")) }
+  io.open_to_write("live.csv").add("2,db,1,1,1")
+  expect input.reader().read_all() == rows
+}

@@ -43,6 +43,12 @@ cat cut | advise - > out 2> err || code=$?
 [ ! -s out ]
 grep -qx 'size-advisor: -: line 4034: it has no line ending, and may have been cut off' err
 
+# Part of a line that's added during a run is left out, and doesn't stop it.
+samples 4032 > live
+{ printf '1209600,web,1,15,3' >> live; samples 1; } > pipe &
+advise pipe live > out
+grep -q '^web  *l  *s  *30.00 ' out
+
 samples 10 > short
 code=0
 advise short > /dev/full 2> err || code=$?
