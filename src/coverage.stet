@@ -53,22 +53,42 @@ pub inline fn Coverage.append(
   add_counts(edit @tight, later.tight)
 }
 
+// With this limit, a run's spans can be added up in vectors, with no guard.
+type Span = Int where 0 <= it <= 86_400_000_000
+
+// The microseconds that a reading at each instant of a run stands for.
+type Spans = [Span; run_size]
+
 // The instants of a run, in order.
 pub type Timeline {
   pub readonly times: [Moment],
   pub readonly interval: Interval,
-  are_apart: Bool,  // whether each reading stands for a whole interval
+  spans: Spans,     // if no reading is blank
+  are_apart: Bool,  // whether those are all whole intervals
 }
-  claim not @are_apart or are_apart(@times, @interval)
+  claim @times.size <= run_size and every instant in 0..@times.size {
+    @spans[instant] == span_between(@times, instant, instant + 1, @interval)
+      and (not @are_apart or @spans[instant] == @interval.micros())
+  }
 
-pub fn Timeline.of(times: [Moment], interval: Interval) -> Timeline {
+pub simd fn Timeline.of(times: [Moment], interval: Interval) -> Timeline {
+  require times.size <= run_size
   claim result.times == times and result.interval == interval
 
-  Timeline {
-    times,
-    interval,
-    are_apart: every at in 1..times.size { times[at] - times[at - 1] >= interval },
+  var spans: Spans = [interval.micros(); run_size]
+  for next in 1..times.size {
+    spans[next - 1] = span_between(times, next - 1, next, interval)
   }
+
+  Timeline { times, interval, spans, are_apart: spans.all(span => span == interval.micros()) }
+}
+
+// The next reading's instant is past the end if there's none.
+inline fn span_between(times: [Moment], instant: Size, next: Size, interval: Interval) -> Int {
+  require instant < times.size
+
+  if next >= times.size { return interval.micros() }
+  min(times[next].micros() - times[instant].micros(), interval.micros())
 }
 
 // There is a point at each instant.
@@ -102,7 +122,7 @@ pub inline fn Timeline.coverage(
     }
   }
 
-  spans = @spans(loads)
+  spans = @spans_of(loads)
   micros = weigh(loads, spans, nan)
   var tight = List.filled(run.tight.size, 0), count = run.readings, time = micros
   for rung, above in run.tight {
@@ -117,24 +137,23 @@ pub inline fn Timeline.coverage(
   Coverage { ends, micros, tight }
 }
 
-// With this limit, a run's spans can be added up in vectors, with no guard.
-type Span = Int where 0 <= it <= 86_400_000_000
-
-// The microseconds that a reading at each instant stands for.
-inline fn Timeline.spans(self, loads: Loads) -> [Span; run_size] {
-  require @times.size <= run_size
-
-  var spans: [Span; run_size] = [0; run_size], next = end_of_time
-  for instant, at in reverse @times {
-    spans[instant] = min(next - at.micros(), @interval.micros())
-    if loads[instant] != blank { next = at.micros() }
+// A reading that's followed by blanks stands until the first one that isn't.
+inline fn Timeline.spans_of(self, loads: Loads) -> Spans {
+  var spans = @spans, next: Size = 0
+  size = @times.size
+  while loads[next..size].find_where(load => load == blank) is some(offset) {
+    hole = next + offset
+    next = hole + (loads[hole..size].find_where(load => load != blank) else (size - hole))
+    if hole > 0 {
+      spans[hole - 1] = span_between(@times, hole - 1, next, @interval)
+    }
   }
 
   spans
 }
 
 // The microseconds that the loads above the limit stand for.
-simd fn weigh(loads: Loads, spans: [Span; run_size], limit: Reading) -> Int {
+simd fn weigh(loads: Loads, spans: Spans, limit: Reading) -> Int {
   simd512.enable()
   var micros = 0
   for instant in 0..run_size {

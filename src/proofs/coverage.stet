@@ -14,9 +14,3 @@ spec fn Coverage.lasts_until(self, end: Int, readings: [Point], plan: Plan) -> B
   @micros == time_until(end, readings, nan, plan.interval)
     and are_times(@tight, end, readings, plan)
 }
-
-spec fn are_apart(times: [Moment], interval: Interval) -> Bool {
-  every at in 1..times.size {
-    times[at].micros() - times[at - 1].micros() >= interval.micros()
-  }
-}
