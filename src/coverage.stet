@@ -40,17 +40,33 @@ pub inline fn Coverage.append(
   claim covers(self, readings + later_readings, plan)
 
   next = later.ends else return
+  spec before = self
+  prove every limit in comfortable {
+    @ends is not some(ends)
+      or ends.last_load <= limit
+      or total(loads_of(readings), :count(limit)) > 0
+  }
+
   if @ends is some(ends) and next.first - ends.last < interval {
     overlap = interval.micros() - (next.first.micros() - ends.last.micros())
-    if ends.last_load != nan { @micros -= overlap }
+    if ends.last_load > nan { @micros -= overlap }
     for rung in 0..@tight.size {
+      invariant @tight.size == before.tight.size and every at, time in @tight {
+        time
+          == before.tight[at]
+            - if at < rung and ends.last_load > comfortable[at] { overlap } else { 0 }
+      }
+
       if ends.last_load > comfortable[rung] { @tight[rung] -= overlap }
     }
   }
 
+  prove @lasts_until(next.first.micros(), readings, plan)
+  spec shortened = self
   @ends = Ends { ..next, first: @ends?.first else next.first }
   @micros += later.micros
   add_counts(edit @tight, later.tight)
+  proof times_add_up(self, shortened, later, readings, later_readings, plan)
 }
 
 // With this limit, a run's spans can be added up in vectors, with no guard.
@@ -110,10 +126,19 @@ pub inline fn Timeline.coverage(
   proved require comfortable == plan.ladder.comfortable, @interval == plan.interval
   claim covers(result, recorded(points), plan)
 
+  spec readings = recorded(points)
+  proof blanks_are_skipped(
+    points,
+    0,
+    loads[..@times.size].find_where(load => load != blank) else @times.size,
+  )
   first = loads[..@times.size].find_where(load => load != blank) else return Coverage {}
   last = loads[..@times.size].find_last_where(load => load != blank) else panic("there's a first")
   ends = Ends { first: @times[first], last: @times[last], last_load: loads[last] }
+  proof ends_are_found(points, first, last)
+  prove are_ends(ends, readings)
   if @are_apart {
+    proof whole_intervals_are_counted(self, points)
     each = @interval.micros()
     return Coverage {
       ends,
@@ -125,12 +150,24 @@ pub inline fn Timeline.coverage(
   spans = @spans_of(loads)
   micros = weigh(loads, spans, nan)
   var tight = List.filled(run.tight.size, 0), count = run.readings, time = micros
+  proof spans_are_weighed(self, loads, spans, points)
+  spec var limit = nan
   for rung, above in run.tight {
+    invariant tight.size == run.tight.size and every at in 0..rung {
+      tight[at] == time_above(readings, comfortable[at], @interval)
+    }
+
+    invariant limit == (if rung == 0 { nan } else { comfortable[rung - 1] })
+    invariant count == total(loads_of(readings), :count(limit))
+      and time == time_above(readings, limit, @interval)
+
     // With as many readings above it as the rung before, it has the same ones.
     if above != count {
       (count, time) = (above, weigh(loads, spans, comfortable[rung]))
     }
 
+    proof model.same_count_is_same_time(end_of_time, readings, limit, comfortable[rung], @interval)
+    spec limit = comfortable[rung]
     tight[rung] = time
   }
 
@@ -139,11 +176,18 @@ pub inline fn Timeline.coverage(
 
 // A reading that's followed by blanks stands until the first one that isn't.
 inline fn Timeline.spans_of(self, loads: Loads) -> Spans {
+  claim @are_spans_up_to(result, loads, @times.size)
+
   var spans = @spans, next: Size = 0
   size = @times.size
   while loads[next..size].find_where(load => load == blank) is some(offset) {
+    invariant next <= size and @are_spans_up_to(spans, loads, next)
+    invariant next == 0 or next == size or loads[next] != blank
+    invariant every instant in next..size { spans[instant] == @spans[instant] }
+
     hole = next + offset
     next = hole + (loads[hole..size].find_where(load => load != blank) else (size - hole))
+    proof blanks_are_passed(loads, hole, next, size)
     if hole > 0 {
       spans[hole - 1] = span_between(@times, hole - 1, next, @interval)
     }
@@ -154,9 +198,13 @@ inline fn Timeline.spans_of(self, loads: Loads) -> Spans {
 
 // The microseconds that the loads above the limit stand for.
 simd fn weigh(loads: Loads, spans: Spans, limit: Reading) -> Int {
+  claim result == weight(loads, spans, limit, run_size)
+
   simd512.enable()
   var micros = 0
   for instant in 0..run_size {
+    invariant micros == weight(loads, spans, limit, instant)
+
     micros += if loads[instant] > limit { spans[instant] } else { 0 }
   }
 

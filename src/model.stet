@@ -81,6 +81,8 @@ pub spec fn highest(points: [Point], at: Moment) -> Reading {
 // The microseconds that the readings above a limit stand for. Each one stands until the next, and
 // for one interval at most. The last one stands until `end`, which is in microseconds too.
 pub spec fn time_until(end: Int, readings: [Point], limit: Int, interval: Interval) -> Int {
+  claim result == 0 or total(loads_of(readings), :count(limit)) > 0
+
   last = readings.last() else return 0
   time_until(last.at.micros(), readings[..readings.size - 1], limit, interval)
     + if last.load > limit { min(end - last.at.micros(), interval.micros()) } else { 0 }
@@ -99,12 +101,16 @@ pub spec fn monitored(readings: [Point], interval: Interval) -> Int {
   min(time_above(readings, nan, interval), 1 << 60)
 }
 
-// Each rung has the time that its tight readings stand for. The list may leave off trailing zeros.
+// Each rung has the time that its tight readings stand for. Those after the list have none.
 pub spec fn are_times(tight: [Int], end: Int, readings: [Point], plan: Plan) -> Bool {
   if plan.level is :peak { return tight.is_empty() }
 
   tight.size <= plan.ladder.comfortable.size and every rung, limit in plan.ladder.comfortable {
-    (tight.get(rung) else 0) == time_until(end, readings, limit, plan.interval)
+    if rung < tight.size {
+      tight[rung] == time_until(end, readings, limit, plan.interval)
+    } else {
+      total(loads_of(readings), :count(limit)) == 0
+    }
   }
 }
 
@@ -198,5 +204,5 @@ pub proof fn gaps_count_for_nothing(
   peak_is_kept(readings, points, series.peak)
 
   readings_are_recorded(points)
-  covers_an_interval_each(readings, method.interval)
+  covers_an_interval_each(end_of_time, readings, method.interval)
 }

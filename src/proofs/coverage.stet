@@ -14,3 +14,166 @@ spec fn Coverage.lasts_until(self, end: Int, readings: [Point], plan: Plan) -> B
   @micros == time_until(end, readings, nan, plan.interval)
     and are_times(@tight, end, readings, plan)
 }
+
+proof fn times_add_up(
+  both: Coverage,
+  earlier: Coverage,
+  later: Coverage,
+  a: [Point],
+  b: [Point],
+  plan: Plan,
+) {
+  require b.size > 0,
+    earlier.lasts_until(b[0].at.micros(), a, plan),
+    later.lasts_until(end_of_time, b, plan)
+  require both.micros == earlier.micros + later.micros,
+    model.is_sum(both.tight, earlier.tight, later.tight)
+  claim both.lasts_until(end_of_time, a + b, plan)
+
+  model.time_of_both(end_of_time, a, b, nan, plan.interval)
+  prove every limit in plan.ladder.comfortable {
+    time_above(a + b, limit, plan.interval)
+      == time_until(b[0].at.micros(), a, limit, plan.interval) + time_above(b, limit, plan.interval)
+  } by {
+    model.time_of_both(end_of_time, a, b, limit, plan.interval)
+  }
+}
+
+proof fn blanks_are_skipped(points: [Point], from: Int, to: Int) {
+  require 0 <= from <= to <= points.size, every at in from..to { points[at].load == blank }
+  claim recorded(points[..to]) == recorded(points[..from])
+}
+
+proof fn ends_are_found(points: [Point], first: Int, last: Int) {
+  require 0 <= first <= last < points.size, points[first].load != blank, points[last].load != blank
+  require every at, point in points { first <= at <= last or point.load == blank }
+  claim recorded(points).first() == points[first] and recorded(points).last() == points[last]
+
+  blanks_are_skipped(points, 0, first)
+  prove recorded(points[..first + 1]) == [points[first]]
+  prove points == points[..first + 1] + points[first + 1..]
+  prove recorded(points[..last + 1]) == recorded(points[..last]) + [points[last]]
+  blanks_are_skipped(points, last + 1, points.size)
+}
+
+// The first instant from this one on that isn't blank, or else the size.
+spec fn next_reading(loads: Loads, from: Int, size: Int) -> Int {
+  require 0 <= from <= size <= run_size
+  decreases size - from
+  claim from <= result <= size
+
+  if from == size or loads[from] != blank { from } else { next_reading(loads, from + 1, size) }
+}
+
+proof fn blanks_are_passed(loads: Loads, from: Int, to: Int, size: Int) {
+  require 0 <= from <= to <= size <= run_size, to == size or loads[to] != blank
+  require every at in from..to { loads[at] == blank }
+  decreases to - from
+  claim next_reading(loads, from, size) == to
+
+  if from < to { blanks_are_passed(loads, from + 1, to, size) }
+}
+
+spec fn Timeline.micros_at(self, instant: Int) -> Int {
+  @times.get(instant)?.micros() else end_of_time
+}
+
+spec fn Timeline.are_spans_up_to(self, spans: Spans, loads: Loads, end: Int) -> Bool {
+  end <= @times.size and every instant in 0..end {
+    loads[instant] == blank
+      or spans[instant] == min(
+        @micros_at(next_reading(loads, instant + 1, @times.size)) - @times[instant].micros(),
+        @interval.micros(),
+      )
+  }
+}
+
+// The spans of the first few instants' loads that are above the limit.
+spec fn weight(loads: Loads, spans: Spans, limit: Int, instants: Int) -> Int {
+  require 0 <= instants <= run_size
+
+  if instants == 0 { return 0 }
+  weight(loads, spans, limit, instants - 1)
+    + if loads[instants - 1] > limit { spans[instants - 1] } else { 0 }
+}
+
+proof fn spans_add_up(
+  timeline: Timeline,
+  loads: Loads,
+  spans: Spans,
+  points: [Point],
+  limit: Int,
+  instants: Int,
+) {
+  require timeline.has(points),
+    is_run_of(loads, points),
+    timeline.are_spans_up_to(spans, loads, points.size)
+  require limit >= nan, 0 <= instants <= run_size
+
+  spec done = min(instants, points.size)
+  claim weight(loads, spans, limit, instants) == time_until(
+    timeline.micros_at(next_reading(loads, done, points.size)),
+    recorded(points[..done]),
+    limit,
+    timeline.interval,
+  )
+
+  if instants > 0 {
+    spans_add_up(timeline, loads, spans, points, limit, instants - 1)
+    if instants <= points.size {
+      point = points[done - 1]
+      prove recorded(points[..done])
+        == recorded(points[..done - 1]) + if point.load == blank { [] } else { [point] }
+    }
+  }
+}
+
+proof fn spans_are_weighed(timeline: Timeline, loads: Loads, spans: Spans, points: [Point]) {
+  require timeline.has(points),
+    is_run_of(loads, points),
+    timeline.are_spans_up_to(spans, loads, points.size)
+  claim every limit in nan..=amounts.max_amount {
+    weight(loads, spans, limit, run_size) == time_above(recorded(points), limit, timeline.interval)
+  } by {
+    spans_add_up(timeline, loads, spans, points, limit, run_size)
+  }
+}
+
+proof fn whole_intervals_add_up(
+  timeline: Timeline,
+  points: [Point],
+  limit: Int,
+  instants: Int,
+  end: Int,
+) {
+  require timeline.has(points), timeline.are_apart, 0 <= instants <= points.size
+  require instants == 0 or end - points[instants - 1].at.micros() >= timeline.interval.micros()
+
+  spec readings = recorded(points[..instants])
+  claim time_until(end, readings, limit, timeline.interval)
+    == timeline.interval.micros() * total(loads_of(readings), :count(limit))
+
+  if instants > 0 {
+    point = points[instants - 1]
+    prove instants == 1 or timeline.spans[instants - 2] == timeline.interval.micros()
+    prove readings
+      == recorded(points[..instants - 1]) + if point.load == blank { [] } else { [point] }
+    whole_intervals_add_up(
+      timeline,
+      points,
+      limit,
+      instants - 1,
+      if point.load == blank { end } else { point.at.micros() },
+    )
+  }
+}
+
+proof fn whole_intervals_are_counted(timeline: Timeline, points: [Point]) {
+  require timeline.has(points), timeline.are_apart
+  claim every limit in nan..=amounts.max_amount {
+    time_above(recorded(points), limit, timeline.interval)
+      == timeline.interval.micros() * total(loads_of(recorded(points)), :count(limit))
+  } by {
+    whole_intervals_add_up(timeline, points, limit, points.size, end_of_time)
+  }
+}

@@ -75,11 +75,32 @@ proof fn peak_is_kept(readings: [Point], points: [Point], peak: Amount) {
 
 proof fn readings_are_recorded(points: [Point]) {
   claim total(loads_of(readings_of(points)), :count(nan)) <= points.count(point => point.load > nan)
+
+  if points.last() is some(last) {
+    rest = points[..points.size - 1]
+    readings_are_recorded(rest)
+    readings_merge(rest)
+    instant_is_left_out(readings_of(rest), last.at)
+    prove highest(readings_of(rest), last.at) == highest(rest, last.at)
+  }
 }
 
-proof fn covers_an_interval_each(readings: [Point], interval: Interval) {
-  claim time_above(readings, nan, interval)
+proof fn instant_is_left_out(points: [Point], at: Moment) {
+  claim total(loads_of(points.filter(point => point.at < at)), :count(nan))
+      + total(loads_of(points.filter(point => point.at > at)), :count(nan))
+      + worth(highest(points, at), :count(nan))
+    <= total(loads_of(points), :count(nan))
+
+  if points.size > 0 { instant_is_left_out(points[..points.size - 1], at) }
+}
+
+proof fn covers_an_interval_each(end: Int, readings: [Point], interval: Interval) {
+  claim time_until(end, readings, nan, interval)
     <= total(loads_of(readings), :count(nan)) * interval.micros()
+
+  if readings.last() is some(last) {
+    covers_an_interval_each(last.at.micros(), readings[..readings.size - 1], interval)
+  }
 }
 
 pub spec fn recorded(points: [Point]) -> [Point] { points.filter(point => point.load != blank) }
@@ -88,9 +109,43 @@ pub spec fn are_on(day: Int, points: [Point]) -> Bool {
   every point in points { history.day_of(point.at) == day }
 }
 
-pub proof fn covers_some_time(readings: [Point], interval: Interval) {
-  require is_rising(readings)
-  claim time_above(readings, nan, interval) >= 0
+pub proof fn covers_some_time(end: Int, readings: [Point], interval: Interval) {
+  require is_rising(readings), are_before(end, readings)
+  claim time_until(end, readings, nan, interval) >= 0
+
+  if readings.last() is some(last) {
+    covers_some_time(last.at.micros(), readings[..readings.size - 1], interval)
+  }
+}
+
+pub proof fn time_of_both(end: Int, a: [Point], b: [Point], limit: Int, interval: Interval) {
+  require b.size > 0
+  claim time_until(end, a + b, limit, interval)
+    == time_until(b[0].at.micros(), a, limit, interval) + time_until(end, b, limit, interval)
+
+  if b.size > 1 {
+    time_of_both(b[b.size - 1].at.micros(), a, b[..b.size - 1], limit, interval)
+  }
+}
+
+pub proof fn same_count_is_same_time(
+  end: Int,
+  readings: [Point],
+  low: Int,
+  high: Int,
+  interval: Interval,
+) {
+  require low <= high
+
+  spec loads = loads_of(readings)
+  claim total(loads, :count(high)) <= total(loads, :count(low))
+  claim if total(loads, :count(high)) == total(loads, :count(low)) {
+    time_until(end, readings, high, interval) == time_until(end, readings, low, interval)
+  }
+
+  if readings.last() is some(last) {
+    same_count_is_same_time(last.at.micros(), readings[..readings.size - 1], low, high, interval)
+  }
 }
 
 pub proof fn total_of_both(a: [Point], b: [Point], measure: Measure) {
