@@ -163,6 +163,39 @@ pub proof fn gaps_are_not_history(
   model.gaps_count_for_nothing(history, samples, method, resource)
 }
 
+// How often a load was sampled never changes which size is advised, or whether one is.
+pub proof fn the_rate_never_matters(
+  rare: List<Sample>,
+  frequent: List<Sample>,
+  rare_history: History,
+  frequent_history: History,
+  machines: [Machine],
+  method: Method,
+  current: Size,
+  policy: Policy,
+) {
+  require current < machines.size, ladder.are_for(method.ladders, machines, policy.headroom)
+  require is_true_to(rare_history, rare, method), is_true_to(frequent_history, frequent, method)
+  require every resource: Resource {
+    model.are_same_load(
+      readings_in(rare, resource),
+      readings_in(frequent, resource),
+      method.interval,
+    )
+  }
+
+  claim if advise(rare_history, machines, method, current, policy, rare) returns first
+      and advise(frequent_history, machines, method, current, policy, frequent) returns second {
+    first.trials == second.trials
+      and (first.verdict == second.verdict
+        or (first.verdict is :too_little_history(_) and second.verdict is :too_little_history(_)))
+  }
+
+  same_load_needs_the_same(rare, frequent, :cpu, policy, method.interval)
+  same_load_needs_the_same(rare, frequent, :memory, policy, method.interval)
+  same_load_needs_the_same(rare, frequent, :disk, policy, method.interval)
+}
+
 spec fn is_cheapest_fit(chosen: Size, machines: [Machine], trials: [Trial], current: Size) -> Bool {
   chosen < machines.size == trials.size and trials[chosen].fits() and every at, trial in trials {
     if trial.fits() { is_preferred(chosen, at, machines, current) }

@@ -401,7 +401,7 @@ pub fn Draft.finish(edit self, plan: ProofOnly<Plan>) -> Series {
     overloads_ignore_order(@series, @closed, @readings, capacities)
   }
 
-  proof model.covers_some_time(model.end_of_time, @readings, plan.interval)
+  proof model.covers_some_time(model.end_of_time, @readings, nan, plan.interval)
   @series.monitored = 1us * @coverage.micros
   @series.tight = replace(edit @coverage.tight, [])
   replace(edit @series, Series {})

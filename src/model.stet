@@ -206,3 +206,42 @@ pub proof fn gaps_count_for_nothing(
   readings_are_recorded(points)
   covers_an_interval_each(end_of_time, readings, method.interval)
 }
+
+// The load that stands for this microsecond, which is the latest reading's if that's recent enough.
+// It's `nan` in a gap.
+pub spec fn load_at(micros: Int, readings: [Point], interval: Interval) -> Reading {
+  last = readings.last() else return nan
+  if last.at.micros() > micros {
+    return load_at(micros, readings[..readings.size - 1], interval)
+  }
+
+  if micros - last.at.micros() < interval.micros() { max(last.load, nan) } else { nan }
+}
+
+// Counts the microseconds before `end` whose load is above the limit, one by one.
+pub spec fn micros_above(end: Int, readings: [Point], limit: Int, interval: Interval) -> Int {
+  decreases end + end_of_time
+
+  if end <= -end_of_time { return 0 }
+  micros_above(end - 1, readings, limit, interval)
+    + worth(load_at(end - 1, readings, interval), :count(limit))
+}
+
+// No gap counts as history, or as time at any load, and no other time is left out or counted twice.
+pub proof fn time_is_what_readings_stand_for(points: [Point], limit: Int, interval: Interval) {
+  require limit >= nan
+
+  spec readings = readings_of(points)
+  claim time_above(readings, limit, interval)
+    == micros_above(end_of_time, readings, limit, interval)
+
+  readings_merge(points)
+  micros_add_up(end_of_time, readings, limit, interval)
+}
+
+// The same load stands for every microsecond of both, and they have the same gaps.
+pub spec fn are_same_load(a: [Point], b: [Point], interval: Interval) -> Bool {
+  every micros in -end_of_time..end_of_time {
+    load_at(micros, a, interval) == load_at(micros, b, interval)
+  }
+}

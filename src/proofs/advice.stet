@@ -77,3 +77,43 @@ proof fn trials_are_right(
     }
   }
 }
+
+proof fn tight_is_above(readings: [Point], capacity: Amount, headroom: Headroom) {
+  claim count_tight(readings, capacity, headroom)
+    == model.total(model.loads_of(readings), :count(capacity * 100 / (100 + headroom)))
+}
+
+proof fn same_load_needs_the_same(
+  a: [Sample],
+  b: [Sample],
+  resource: Resource,
+  policy: Policy,
+  interval: Interval,
+) {
+  spec (first, second) = (readings_in(a, resource), readings_in(b, resource))
+
+  require model.are_same_load(first, second, interval)
+
+  claim monitored(first, interval) == monitored(second, interval) by {
+    model.same_load_has_same_time(
+      model.points_of(a, resource),
+      model.points_of(b, resource),
+      amounts.nan,
+      interval,
+    )
+  }
+
+  claim every capacity: Amount {
+    is_enough(capacity, first, resource, policy, interval)
+      == is_enough(capacity, second, resource, policy, interval)
+  } by {
+    model.same_load_has_same_time(
+      model.points_of(a, resource),
+      model.points_of(b, resource),
+      capacity * 100 / (100 + policy.headroom),
+      interval,
+    )
+    tight_is_above(first, capacity, policy.headroom)
+    tight_is_above(second, capacity, policy.headroom)
+  }
+}

@@ -109,12 +109,12 @@ pub spec fn are_on(day: Int, points: [Point]) -> Bool {
   every point in points { history.day_of(point.at) == day }
 }
 
-pub proof fn covers_some_time(end: Int, readings: [Point], interval: Interval) {
+pub proof fn covers_some_time(end: Int, readings: [Point], limit: Int, interval: Interval) {
   require is_rising(readings), are_before(end, readings)
-  claim time_until(end, readings, nan, interval) >= 0
+  claim time_until(end, readings, limit, interval) >= total(loads_of(readings), :count(limit))
 
   if readings.last() is some(last) {
-    covers_some_time(last.at.micros(), readings[..readings.size - 1], interval)
+    covers_some_time(last.at.micros(), readings[..readings.size - 1], limit, interval)
   }
 }
 
@@ -289,4 +289,80 @@ pub proof fn run_has_the_readings(loads: [Reading], points: [Point]) {
   if loads.size > 0 {
     run_has_the_readings(loads[..loads.size - 1], points[..min(points.size, loads.size - 1)])
   }
+}
+
+// This leaves out the readings from `end` on.
+spec fn time_before(end: Int, readings: [Point], limit: Int, interval: Interval) -> Int {
+  if readings.last() is some(last) and last.at.micros() >= end {
+    return time_before(end, readings[..readings.size - 1], limit, interval)
+  }
+
+  time_until(end, readings, limit, interval)
+}
+
+proof fn one_micro_passes(end: Int, readings: [Point], limit: Int, interval: Interval) {
+  require is_rising(readings), limit >= nan
+  claim time_before(end + 1, readings, limit, interval)
+    == time_before(end, readings, limit, interval)
+      + worth(load_at(end, readings, interval), :count(limit))
+
+  if readings.last() is some(last) {
+    rest = readings[..readings.size - 1]
+    one_micro_passes(end, rest, limit, interval)
+    prove time_before(last.at.micros(), rest, limit, interval)
+      == time_until(last.at.micros(), rest, limit, interval)
+  }
+}
+
+proof fn time_starts_at_nothing(readings: [Point], limit: Int, interval: Interval) {
+  claim time_before(-end_of_time, readings, limit, interval) == 0
+}
+
+proof fn micros_add_up(end: Int, readings: [Point], limit: Int, interval: Interval) {
+  require is_rising(readings), limit >= nan, end >= -end_of_time
+  decreases end + end_of_time
+  claim time_before(end, readings, limit, interval) == micros_above(end, readings, limit, interval)
+
+  if end > -end_of_time {
+    micros_add_up(end - 1, readings, limit, interval)
+    one_micro_passes(end - 1, readings, limit, interval)
+  } else {
+    time_starts_at_nothing(readings, limit, interval)
+  }
+}
+
+proof fn same_load_has_same_micros(
+  end: Int,
+  a: [Point],
+  b: [Point],
+  limit: Int,
+  interval: Interval,
+) {
+  require are_same_load(a, b, interval), end <= end_of_time
+  decreases end + end_of_time
+  claim micros_above(end, a, limit, interval) == micros_above(end, b, limit, interval)
+
+  if end > -end_of_time { same_load_has_same_micros(end - 1, a, b, limit, interval) }
+}
+
+pub proof fn same_load_has_same_time(
+  a_points: [Point],
+  b_points: [Point],
+  limit: Int,
+  interval: Interval,
+) {
+  spec (a, b) = (readings_of(a_points), readings_of(b_points))
+
+  require are_same_load(a, b, interval), limit >= nan
+
+  claim time_above(a, limit, interval) == time_above(b, limit, interval)
+  claim (total(loads_of(a), :count(limit)) == 0) == (total(loads_of(b), :count(limit)) == 0)
+
+  time_is_what_readings_stand_for(a_points, limit, interval)
+  time_is_what_readings_stand_for(b_points, limit, interval)
+  same_load_has_same_micros(end_of_time, a, b, limit, interval)
+  readings_merge(a_points)
+  readings_merge(b_points)
+  covers_some_time(end_of_time, a, limit, interval)
+  covers_some_time(end_of_time, b, limit, interval)
 }
