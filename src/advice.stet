@@ -135,10 +135,6 @@ pub proof fn memory_always_fits(
   prove method.ladders[Int(Resource.memory)].is_for(machines, :memory, policy.headroom)
 
   model.gaps_count_for_nothing(history, samples, method, :memory)
-  prove every machine in machines {
-    is_enough(machine.memory, readings_in(samples, :memory), :memory, policy, method.interval)
-      == (history.memory.peak * (100 + policy.headroom) <= machine.memory * 100)
-  }
 }
 
 // However far apart its samples are, a server stays as it is if too few of them have a resource.

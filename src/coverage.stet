@@ -41,12 +41,6 @@ pub inline fn Coverage.append(
 
   next = later.ends else return
   spec before = self
-  prove every limit in comfortable {
-    @ends is not some(ends)
-      or ends.last_load <= limit
-      or total(loads_of(readings), :count(limit)) > 0
-  }
-
   if @ends is some(ends) and next.first - ends.last < interval {
     overlap = interval.micros() - (next.first.micros() - ends.last.micros())
     if ends.last_load > nan { @micros -= overlap }
@@ -61,6 +55,7 @@ pub inline fn Coverage.append(
     }
   }
 
+  // The last reading now ends where the later ones start.
   prove @lasts_until(next.first.micros(), readings, plan)
   spec shortened = self
   @ends = Ends { ..next, first: @ends?.first else next.first }
@@ -127,11 +122,6 @@ pub inline fn Timeline.coverage(
   claim covers(result, recorded(points), plan)
 
   spec readings = recorded(points)
-  proof blanks_are_skipped(
-    points,
-    0,
-    loads[..@times.size].find_where(load => load != blank) else @times.size,
-  )
   first = loads[..@times.size].find_where(load => load != blank) else return Coverage {}
   last = loads[..@times.size].find_last_where(load => load != blank) else panic("there's a first")
   ends = Ends { first: @times[first], last: @times[last], last_load: loads[last] }
@@ -182,7 +172,6 @@ inline fn Timeline.spans_of(self, loads: Loads) -> Spans {
   size = @times.size
   while loads[next..size].find_where(load => load == blank) is some(offset) {
     invariant next <= size and @are_spans_up_to(spans, loads, next)
-    invariant next == 0 or next == size or loads[next] != blank
     invariant every instant in next..size { spans[instant] == @spans[instant] }
 
     hole = next + offset
@@ -203,8 +192,6 @@ simd fn weigh(loads: Loads, spans: Spans, limit: Reading) -> Int {
   simd512.enable()
   var micros = 0
   for instant in 0..run_size {
-    invariant micros == weight(loads, spans, limit, instant)
-
     micros += if loads[instant] > limit { spans[instant] } else { 0 }
   }
 

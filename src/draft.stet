@@ -134,16 +134,9 @@ pub simd fn Draft.add_run(
     add_run_counts(edit @series.overloaded, run.overloaded)
     @closed = proof_only(@closed + readings)
     @readings = proof_only(@readings + readings)
-    proof if plan.level is :counts {
-      model.counts_add_up(
-        @series.overloaded, before.series.overloaded, run.overloaded, before.readings, readings,
-        capacities,
-      )
-    }
 
     proof if plan.level is :excesses { quiet_run_is_added(before, self, readings, day, capacities) }
   } else if ends_day and @open_days.last() is some(open) and open.number != day {
-    proof run_is_a_day(run, day, readings, plan)
     add_day(
       edit @series,
       day,
@@ -156,8 +149,6 @@ pub simd fn Draft.add_run(
     @readings = proof_only(@readings + readings)
     proof last_run_is_added(before, self, tallies_of(run), readings, day, capacities)
   } else {
-    proof run_is_a_day(run, day, readings, plan)
-    proof day_is_quiet(before, day, capacities)
     @add_to_day(
       day,
       run.overloaded.size,

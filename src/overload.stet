@@ -68,14 +68,9 @@ pub simd fn Run.measure(edit self, loads: Loads, ladder: Ladder, level: Level) {
   if level is :excesses {
     sum = excess_above(loads, 0, @peak)
     for rung, capacity in ladder.capacities[..to] {
-      invariant @excesses.size == rung
       invariant every at in 0..rung { @excesses[at] == sum - @readings * ladder.capacities[at] }
 
       @excesses.push(sum - Int(@readings) * capacity)
-    }
-
-    prove every rung in 0..from {
-      @excesses[rung] == total(readings, :excess(ladder.capacities[rung]))
     }
   }
 
@@ -92,34 +87,12 @@ pub simd fn Run.measure(edit self, loads: Loads, ladder: Ladder, level: Level) {
       @sorted.count_above(ladder.capacities[from..], edit @overloaded[from..])
     }
 
-    prove every rung in 0..tight_to {
-      @tight[rung] == total(readings, :count(ladder.comfortable[rung]))
-    }
-
-    prove every rung in 0..to {
-      @overloaded[rung] == total(readings, :count(ladder.capacities[rung]))
-    }
-
-    prove every rung, excess in @excesses {
-      excess == total(readings, :excess(ladder.capacities[rung]))
-    }
-
     return
   }
 
-  for rung in tight_from..tight_to {
-    invariant every at in 0..rung {
-      @tight[at] == total(readings, :count(ladder.comfortable[at]))
-    }
-
-    @tight[rung] = count_above(loads, ladder.comfortable[rung])
-  }
+  for rung in tight_from..tight_to { @tight[rung] = count_above(loads, ladder.comfortable[rung]) }
 
   for rung in from..to {
-    invariant every at in 0..rung {
-      @overloaded[at] == total(readings, :count(ladder.capacities[at]))
-    }
-
     invariant if level is :excesses {
       every at in 0..rung {
         @excesses[at] == total(readings, :excess(ladder.capacities[at]))

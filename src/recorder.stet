@@ -248,7 +248,6 @@ fn Recorder.add_unsteady(
     stretch.is_in_order = false
     track.steady_until = dawn
     track.samples = proof_only(track.samples + [Sample.of(at, readings)])
-    prove track.accounts_for(stretch, method)
     return
   }
 
@@ -361,13 +360,7 @@ fn Track.tally_waiting(
     spec (before, pending, plan) =
       (stretch.drafts[column], points_of(@pending, resource), plan_for(method, resource))
     var loads: Loads = [blank; run_size]
-    for at, row in rows[..@waiting] {
-      invariant every other, load in loads {
-        load == if other < at { rows[other].reading(resource) } else { blank }
-      }
-
-      loads[at] = row.reading(resource)
-    }
+    for at, row in rows[..@waiting] { loads[at] = row.reading(resource) }
 
     proof model.run_has_the_readings(loads, pending)
     run.measure(loads, method.ladders[column], method.level(resource))

@@ -114,6 +114,5 @@ proof fn same_load_needs_the_same(
       interval,
     )
     tight_is_above(first, capacity, policy.headroom)
-    tight_is_above(second, capacity, policy.headroom)
   }
 }

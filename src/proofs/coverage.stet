@@ -31,12 +31,6 @@ proof fn times_add_up(
   claim both.lasts_until(end_of_time, a + b, plan)
 
   model.time_of_both(end_of_time, a, b, nan, plan.interval)
-  prove every limit in plan.ladder.comfortable {
-    time_above(a + b, limit, plan.interval)
-      == time_until(b[0].at.micros(), a, limit, plan.interval) + time_above(b, limit, plan.interval)
-  } by {
-    model.time_of_both(end_of_time, a, b, limit, plan.interval)
-  }
 }
 
 proof fn blanks_are_skipped(points: [Point], from: Int, to: Int) {
@@ -49,10 +43,8 @@ proof fn ends_are_found(points: [Point], first: Int, last: Int) {
   require every at, point in points { first <= at <= last or point.load == blank }
   claim recorded(points).first() == points[first] and recorded(points).last() == points[last]
 
-  blanks_are_skipped(points, 0, first)
-  prove recorded(points[..first + 1]) == [points[first]]
-  prove points == points[..first + 1] + points[first + 1..]
   prove recorded(points[..last + 1]) == recorded(points[..last]) + [points[last]]
+
   blanks_are_skipped(points, last + 1, points.size)
 }
 
@@ -120,11 +112,6 @@ proof fn spans_add_up(
 
   if instants > 0 {
     spans_add_up(timeline, loads, spans, points, limit, instants - 1)
-    if instants <= points.size {
-      point = points[done - 1]
-      prove recorded(points[..done])
-        == recorded(points[..done - 1]) + if point.load == blank { [] } else { [point] }
-    }
   }
 }
 

@@ -148,13 +148,6 @@ spec fn tallies_of(run: Run) -> [Tally] {
     .map(rung => Tally { overloaded: run.overloaded[rung], excess: run.excesses.get(rung) else 0 })
 }
 
-proof fn run_is_a_day(run: Run, day: Int, readings: [Point], plan: Plan) {
-  require run.is_tally_of(loads_of(readings), plan.ladder, plan.level),
-    are_on(day, readings),
-    run.excesses.size > 0
-  claim is_day(day, tallies_of(run), readings, plan.ladder.capacities) and readings.size > 0
-}
-
 spec fn are_apart(a: [Point], b: [Point], capacities: [Amount]) -> Bool {
   every day: time.DayNumber {
     not is_busy(day, a, capacities) or not is_busy(day, b, capacities)
@@ -323,11 +316,6 @@ proof fn overloads_ignore_order(series: Series, a: [Point], b: [Point], capaciti
   }
 }
 
-proof fn day_is_quiet(draft: Draft, day: time.DayNumber, capacities: [Amount]) {
-  require draft.has_days(capacities), draft.is_open_to(day)
-  claim draft.can_open(day, capacities)
-}
-
 // The run had no overloads.
 proof fn quiet_run_is_added(
   before: Draft,
@@ -348,14 +336,6 @@ proof fn quiet_run_is_added(
 
   prove every other: time.DayNumber { not is_busy(other, readings, capacities) }
 
-  model.counts_add_up(
-    after.series.overloaded,
-    before.series.overloaded,
-    [],
-    before.closed,
-    readings,
-    capacities,
-  )
   excesses_add_up(
     after.series.excesses,
     before.series.excesses,
@@ -364,7 +344,6 @@ proof fn quiet_run_is_added(
     readings,
     capacities,
   )
-  prove after.has_parts(capacities)
 }
 
 // The run was the whole of its day's overloads.

@@ -250,10 +250,6 @@ pub proof fn merges_repeats(merged: [Point], points: [Point], repeats: [Point]) 
 pub proof fn merges_without_blanks(a: [Point], b: [Point], points: [Point]) {
   require merges(a + b, points)
   claim merges(a + recorded(b), points)
-
-  prove is_rising(a) and is_rising(b) and every x in a {
-    every y in b { x.at < y.at }
-  }
 }
 
 pub proof fn samples_may_be_reordered(history: History, a: [Sample], b: [Sample], method: Method) {
@@ -309,13 +305,7 @@ proof fn one_micro_passes(end: Int, readings: [Point], limit: Int, interval: Int
   if readings.last() is some(last) {
     rest = readings[..readings.size - 1]
     one_micro_passes(end, rest, limit, interval)
-    prove time_before(last.at.micros(), rest, limit, interval)
-      == time_until(last.at.micros(), rest, limit, interval)
   }
-}
-
-proof fn time_starts_at_nothing(readings: [Point], limit: Int, interval: Interval) {
-  claim time_before(-end_of_time, readings, limit, interval) == 0
 }
 
 proof fn micros_add_up(end: Int, readings: [Point], limit: Int, interval: Interval) {
@@ -326,8 +316,6 @@ proof fn micros_add_up(end: Int, readings: [Point], limit: Int, interval: Interv
   if end > -end_of_time {
     micros_add_up(end - 1, readings, limit, interval)
     one_micro_passes(end - 1, readings, limit, interval)
-  } else {
-    time_starts_at_nothing(readings, limit, interval)
   }
 }
 
@@ -358,9 +346,12 @@ pub proof fn same_load_has_same_time(
   claim time_above(a, limit, interval) == time_above(b, limit, interval)
   claim (total(loads_of(a), :count(limit)) == 0) == (total(loads_of(b), :count(limit)) == 0)
 
+  // Each time is a count of microseconds, and the two counts agree at every one.
   time_is_what_readings_stand_for(a_points, limit, interval)
   time_is_what_readings_stand_for(b_points, limit, interval)
   same_load_has_same_micros(end_of_time, a, b, limit, interval)
+
+  // Every reading stands for some time, so there's none above the limit if that time is 0.
   readings_merge(a_points)
   readings_merge(b_points)
   covers_some_time(end_of_time, a, limit, interval)

@@ -162,7 +162,6 @@ proof fn repeat_is_added(
     row_is_a_point(before.samples, at, readings, column)
     prove points_of(after.pending, resource)
       == raised(points_of(before.pending, resource), readings[column])
-    prove model.highest([point], at) == point.load
     draft.awaits_repeats(
       stretch.drafts[column],
       points_of(before.pending, resource),
