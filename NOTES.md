@@ -1,22 +1,10 @@
 # Notes
 
 ## Open questions
-SPEC.md is a short brief, so these were decided without the owner.
-
-- **How much overload is acceptable?** For memory, none. Processor and disk only slow a server down,
-  so by default they may be short of headroom for 0.5% of their history (`--tolerance`). That time
-  can all fall on one day, such as the end of a month: in seven months, a whole day may be
-  overloaded. `--tolerance 0` allows none.
-- **What is too little history?** By default, under 14 days of monitored time for any one of the
-  three resources (`--min-days`). A sample vouches for 5 minutes at most (`--interval`). The
-  interval isn't guessed from the data, since regular gaps would then pass for monitored time.
-- **May the advice be a dearer size?** Yes, with a negative saving. Recommending the current size
-  when it lacks the headroom would break the rule about memory.
-- **May a file grow during a run?** Yes, so that a collector needn't be stopped. So a file that both
-  grows and is edited in place, with its old last kilobyte as it was, passes for one that only grew.
-  The alternative is to stop at any change.
-- **Is a sample that overloads both processor and disk one overload, or two?** The summary counts
-  two, so it can show more overloads than samples.
+- **Should the last reading before an unmarked gap stand for less?** It stands for a whole interval,
+  as the owner asked. So a monitor that samples until 12:04:50 covers almost five minutes more than
+  one whose last sample is at 12:00, which can tip a borderline case. Rule 7 takes "the same time" to
+  mean the time that the readings stand for. A `NaN` can say where the monitoring ended.
 
 ## Rules that must always hold
 1. The overloads that I'm shown, their excess and their worst day are exactly what a plain loop over
@@ -35,7 +23,10 @@ SPEC.md is a short brief, so these were decided without the owner.
 - Among sizes of equal price, the current one is recommended, and otherwise the first listed. Among
   equally bad days, the earliest is the worst. WHY names the first listed of the sizes that tie.
 - Samples of one server at the same instant are one reading, the highest for each resource.
-- Exactly the tolerance is enough.
+- Exactly the tolerance is enough. Its time may all fall on one day, and `--tolerance 0` allows none.
+- The interval isn't guessed from the data, since regular gaps would then pass for monitored time.
+- The advice may be a dearer size, with a negative saving.
+- A sample that overloads both processor and disk counts as two overloads.
 - How long ago the samples were taken doesn't matter.
 - Loads are rounded up to a thousandth of their unit, and may have an exponent. That changes no count
   of overloads, but the excess and the headroom are worked out from the rounded loads.
@@ -45,9 +36,11 @@ SPEC.md is a short brief, so these were decided without the owner.
   refused, and so is a current size that has no price.
 - Samples of a server that isn't listed get a warning on standard error, and aren't used.
 - A row of samples has to be on one line, so a quoted cell can't hold a line break.
-- Rows that are added to a file of samples during a run may be left out. If one is cut short,
-  overwritten, replaced or removed meanwhile, the run stops. A change is judged by the file's
-  identity, size, time and old last kilobyte.
+- Rows that are added to a file of samples during a run may be left out. A file that's in the middle
+  of a line when the run begins is refused as cut off, but part of a line that's added later is not.
+- If a file is cut short, overwritten, replaced or removed during a run, the run stops. A change is
+  judged by the file's identity, size, time and old last kilobyte, so one that's edited in place
+  before that kilobyte, and also grows, passes for one that only grew.
 - The details leave out sizes that cost more than both the current and the advised size, unless
   nothing fits. With too little history they show the tallies, but judge no size.
 - The exit code is 0 whatever the advice is, and 3 if the output couldn't be written, or 141 if its

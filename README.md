@@ -62,27 +62,31 @@ with the most excess.
 Six months of five-minute samples for 1,000 servers (52 million rows, 2.8 GB) take about 0.5 seconds
 and 27 MB on four cores with AVX-512, with 300 sizes. With `--details` they take 0.7 seconds and
 59 MB. Memory grows with the servers and the cores, and not with the rows. `bench/fleet.py` writes
-such a fleet.
+such a fleet. Samples that come more often than `--interval` take about a quarter longer, since each
+has to be weighed.
 
 That's for files in which each server's rows are in order of time, though the files may be named in
 any order. If a server's rows aren't, or two files overlap in time, the files are read again, and its
 samples are kept in memory, at about 25 bytes a row. For the whole of that fleet, that takes about 7
-seconds and 1.3 GB, and so can finding a bad row. If any samples come from standard input or a pipe,
-all of them are kept.
+seconds and 1.3 GB, and so can finding a bad row or a cut-off line. If any samples come from standard
+input or a pipe, all of them are kept.
 
 ## What's proved, and what's tested
 The proofs start from each server's rows as they were read, and end at its advice. They cover ordinary
 files, pipes and rows that are out of order alike. `src/model.stet` has the plain loops that they
 refer to. These are proved of every run that gets as far as giving advice:
 - A recommended size holds every recorded use of memory, plus the headroom.
-- Gaps add no readings, each reading adds at most one `--interval` of history, and samples at one
-  instant are one reading, the highest. The peak, the number of readings and the length of the history
-  are exactly a plain loop's.
-- For every size, the overloads and the tight readings of processor and disk are exactly a plain
+- Blanks and `NaN`s add no readings, and samples at one instant are one reading, the highest. The peak
+  and the number of readings are exactly a plain loop's.
+- A resource's history is exactly the time that its readings stand for, so no gap is part of it, as
+  idle time or otherwise.
+- For every size, the overloads and the tight time of processor and disk are exactly a plain
   loop's. With `--details` so are those of memory, and each excess and worst day. No day has more
   excess than the worst, and no earlier day has as much. That includes all of the SIMD tallying.
-- Whether a size has enough of a resource is decided by that size's own capacity, and the headroom and
-  tolerance that were asked for.
+- Whether a size has enough of a resource is decided by that size's own capacity, the headroom that
+  was asked for, and the tolerance as an exact share of the history.
+- Two sets of samples get the same size if they have the same gaps, and the same load stands for every
+  other moment, however often each was sampled.
 - No size with enough of all three is cheaper than the recommended one. At equal prices the current
   size wins, and then the first listed. "No size fits" is only said when none has enough.
 - The size that's picked for WHY is the next one down in price, or the dearest if none fits.
@@ -94,14 +98,15 @@ refer to. These are proved of every run that gets as far as giving advice:
 
 These are only tested, mostly against plain versions:
 - **Reading.** That's the options and the two lists, turning each line into a row of the right server,
-  and stopping at a bad one. It's also that every line is read once wherever the files are cut, that
-  every batch of rows is handed on, that the right servers' rows are kept, and that every core's
-  tallies reach the place where they're joined.
+  telling `NaN` from a blank, and stopping at a line that's bad or has no ending. A small export is
+  cut at every byte, and part of a line is added at every file operation. It's also that every line is
+  read once wherever the files are cut, that every batch of rows is handed on, that the right servers'
+  rows are kept, and that every core's tallies reach the place where they're joined.
 - **Noticing a read that fails, or a file that changes during a run.** Failures and eight kinds of
   change are tried at every file operation of a small run on a simulated disk.
 - **The report.** That's pairing each server with its own history and the options, looking up and
-  printing the figures, adding the three resources' overloads, naming the resources that are short or
-  were monitored least, and the savings.
+  printing the figures, rounding TIGHT, adding the three resources' overloads, naming the resources
+  that are short or were monitored least, and the savings.
 - **That a run finishes,** and that files in order of time can be tallied as they're read. The times
   and the memory above were measured by hand.
 

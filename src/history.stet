@@ -30,7 +30,7 @@ pub inline fn day_of(at: Moment) -> time.DayNumber {
   at.micros().floor_div(24h.micros()).clamp(-719_528, 2_932_896)
 }
 
-// The longest time that one sample can vouch for.
+// The longest time that one sample can stand for.
 pub type Interval = Duration where 0s < it <= 24h, "has to be above 0 and at most 24h"
 
 pub data WorstDay { day: time.DayNumber, overloaded: Int, excess: Int }
