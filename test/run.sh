@@ -18,6 +18,23 @@ grep -q '^web  *l  *s  *30.00 ' out
 samples 4031 | advise - > out
 grep -q 'unchanged.*too little history: 13.9 days' out
 
+# A busy day sampled every 5 minutes isn't outvoted by 13 idle ones sampled every 10 seconds.
+{
+  samples 288 | sed 's/,web,1,/,web,6,/'
+  seq 86400 10 1209599 | sed 's/$/,web,1,2,3/'
+} > thinned
+advise --details thinned > out
+grep -q '^web  *l  *l  *0.00  *0  s lacks cpu$' out
+grep -q '^  s .* cpu  *2  no  *7.15%  *288 ' out
+
+# Memory is NaN in four rows of every five, a minute apart.
+{
+  samples 0
+  seq 0 60 1209599 | awk '{ print $1 ",web,1," (NR % 5 == 1 ? 2 : "NaN") ",3" }'
+} > marked
+advise marked > out
+grep -q 'unchanged.*too little history: 2.8 days of memory' out
+
 # A named pipe can only be opened and read once.
 mkfifo pipe
 samples 4032 > pipe &
