@@ -1,27 +1,30 @@
 # Notes
 
 ## Open questions
-- **Should the last reading before an unmarked gap stand for less?** It stands for a whole interval,
-  as the owner asked. So a monitor that samples until 12:04:50 covers almost five minutes more than
-  one whose last sample is at 12:00, which can tip a borderline case. Rule 7 takes "the same time" to
-  mean the time that the readings stand for. A `NaN` can say where the monitoring ended.
+None.
 
 ## Rules that must always hold
 1. The overloads that I'm shown, their excess and their worst day are exactly what a plain loop over
    my samples would find.
-2. A recommended size always holds my highest recorded memory use, plus the headroom I asked for.
+2. I'm never advised a size that a server's rules don't allow, or one that doesn't hold its highest
+   recorded memory use plus its own headroom.
 3. A gap in my monitoring never counts as idle time or as history. A gap is any time that no reading
    stands for.
 4. A server with too little history is left unchanged.
-5. I'm never told to pay for a size when a cheaper one has enough headroom.
+5. I'm never told to pay for a size when a cheaper allowed one has enough.
 6. A row that can't be read stops the run. I never get advice from only part of my data.
 7. Sampling the same load more often over the same time never changes the size that I am advised.
+   That's the time that the readings stand for, and the last one stands for a whole interval.
 8. I never get advice from part of a line.
+9. A row of rules that doesn't match a server never changes that server's advice.
+10. A typing slip never drops a rule unnoticed: it stops the run, or gets a warning if it only leaves
+    a row with no server.
 
 ## Other rules
-- If no size fits, the server is left unchanged, and the report says what the dearest size lacks.
-- Among sizes of equal price, the current one is recommended, and otherwise the first listed. Among
-  equally bad days, the earliest is the worst. WHY names the first listed of the sizes that tie.
+- If no allowed size fits, the server is left unchanged, and the report says what the dearest allowed
+  size lacks. So a server may stay on a size that its rules don't allow.
+- Among allowed sizes of equal price, the current one is recommended, and otherwise the first listed.
+  Among equally bad days, the earliest is the worst. WHY names the first listed of the sizes that tie.
 - Samples of one server at the same instant are one reading, the highest for each resource.
 - Exactly the tolerance is enough. Its time may all fall on one day, and `--tolerance 0` allows none.
 - The interval isn't guessed from the data, since regular gaps would then pass for monitored time.
@@ -42,6 +45,9 @@
   judged by the file's identity, size, time and old last kilobyte, so one that's edited in place
   before that kilobyte, and also grows, passes for one that only grew.
 - The details leave out sizes that cost more than both the current and the advised size, unless
-  nothing fits. With too little history they show the tallies, but judge no size.
+  no allowed size fits. With too little history they show the tallies, but judge no size.
+- `same` compares text, apart from spaces around it, so `2` isn't `2.0`, and two blank cells are alike.
+- A `|` with nothing on one side of it is refused, and so is a column of the rules that has no name.
+- Patterns tell capitals from small letters, and have no way to ask for a real `*`.
 - The exit code is 0 whatever the advice is, and 3 if the output couldn't be written, or 141 if its
   reader went away.
