@@ -12,7 +12,7 @@ import ./draft { Draft }
 import ./history { Sample, day_of }
 import ./model { Plan, Point, is_run_of, plan_for, points_of, recorded }
 import ./overload { Run }
-import ./recorder { Method, Stretch }
+import ./recorder { Methods, Stretch }
 import ./scanner { Batch }
 
 // The room for one resource's readings at one instant. A server's position fits in a u32.
@@ -33,10 +33,10 @@ pub type Grid {
 }
 
 // Each server's drafts and cells account for all of its samples.
-pub spec fn Grid.is_true(self, method: Method) -> Bool {
+pub spec fn Grid.is_true(self, methods: Methods) -> Bool {
   opaque
   latest = @times.last() else return @is_new()
-  @is_waiting(day_of(latest), latest.micros() + 1, method)
+  @is_waiting(day_of(latest), latest.micros() + 1, methods)
 }
 
 // Each server has its rows among these lines too, and no others.
@@ -49,7 +49,7 @@ pub spec fn Grid.has_taken(self, before: Grid, batch: Batch, from: Int, to: Int)
 }
 
 pub fn Grid.new(servers: Size) -> Grid {
-  claim every method: Method { result.is_true(method) }
+  claim every methods: Methods { result.is_true(methods) }
   claim result.samples.size == servers and every samples in result.samples { samples.is_empty() }
 
   // A vector may start at the last server. An odd number of them spreads a column over the cache.
@@ -65,14 +65,14 @@ pub fn Grid.new(servers: Size) -> Grid {
 }
 
 // Returns how many of the lines it took. If that's not all, the rest don't suit a grid.
-pub simd fn Grid.add(edit self, batch: Batch, method: Method) -> Size {
-  proved require @is_true(method)
-  claim @is_true(method) and @has_taken(old self, batch, 0, result)
+pub simd fn Grid.add(edit self, batch: Batch, methods: Methods) -> Size {
+  proved require @is_true(methods)
+  claim @is_true(methods) and @has_taken(old self, batch, 0, result)
 
   simd512.enable()
   var line: Size = 0
   while line < batch.size {
-    invariant @is_true(method) and @has_taken(old self, batch, 0, line)
+    invariant @is_true(methods) and @has_taken(old self, batch, 0, line)
 
     if batch.servers[line] == scanner.no_server {
       line += 1
@@ -80,9 +80,9 @@ pub simd fn Grid.add(edit self, batch: Batch, method: Method) -> Size {
     }
 
     at = batch.times[line]
-    if @times.last() != at and not @start_instant(at, method) { return line }
+    if @times.last() != at and not @start_instant(at, methods) { return line }
     spec from = line
-    line = @add_instant(batch, line, proof_only(method))
+    line = @add_instant(batch, line, proof_only(methods))
     prove every server, samples in @samples {
       samples == (old @samples)[server] + batch.samples_of(server, 0, line)
     } by {
@@ -94,9 +94,14 @@ pub simd fn Grid.add(edit self, batch: Batch, method: Method) -> Size {
 }
 
 // Stores rows from this line on, for as long as they have its time, and returns where they end.
-inline fn Grid.add_instant(edit self, batch: Batch, from: Size, method: ProofOnly<Method>) -> Size {
-  proved require @is_true(method), from < batch.size, @times.last() == batch.times[from]
-  claim @is_true(method) and @has_taken(old self, batch, from, result)
+inline fn Grid.add_instant(
+  edit self,
+  batch: Batch,
+  from: Size,
+  methods: ProofOnly<Methods>,
+) -> Size {
+  proved require @is_true(methods), from < batch.size, @times.last() == batch.times[from]
+  claim @is_true(methods) and @has_taken(old self, batch, from, result)
 
   spec before = self
   line = store_lines(batch, from, edit @cells[@cells.size - 3 * @width..], @width)
@@ -105,7 +110,7 @@ inline fn Grid.add_instant(edit self, batch: Batch, from: Size, method: ProofOnl
     range_list(0, @samples.size)
       .map(server => @samples[server] + batch.samples_of(server, from, line))
   )
-  proof instant_is_added(before, self, batch, from, line, method)
+  proof instant_is_added(before, self, batch, from, line, methods)
   line
 }
 
@@ -184,61 +189,62 @@ inline fn store_vector(
 }
 
 // Returns false if the instant is out of order, or if most of the cells so far have been empty.
-fn Grid.start_instant(edit self, at: Moment, method: Method) -> Bool {
-  proved require @is_true(method), @times.last() != at
-  claim @is_true(method) and @samples == old @samples and (not result or @times.last() == at)
+fn Grid.start_instant(edit self, at: Moment, methods: Methods) -> Bool {
+  proved require @is_true(methods), @times.last() != at
+  claim @is_true(methods) and @samples == old @samples and (not result or @times.last() == at)
 
   if (@instants - lanes) * @stretches.size > 4 * @rows { return false }
   if @times.last() is some(latest) {
     if at < latest { return false }
     ends_day = day_of(latest) < day_of(at)
-    if ends_day or @times.size == run_size { @tally(method, ends_day, proof_only(day_of(at))) }
-    proof end_may_be_later(self, day_of(at), latest.micros() + 1, at.micros(), method)
+    if ends_day or @times.size == run_size { @tally(methods, ends_day, proof_only(day_of(at))) }
+    proof end_may_be_later(self, day_of(at), latest.micros() + 1, at.micros(), methods)
   }
 
   spec before = self
   @instants += 1
   @times.push(at)
   @cells.grow_by(3 * @width, blank)
-  proof instant_is_started(before, self, at, method)
+  proof instant_is_started(before, self, at, methods)
   true
 }
 
-simd fn Grid.tally(edit self, method: Method, ends_day: Bool, next_day: ProofOnly<Int>) {
+simd fn Grid.tally(edit self, methods: Methods, ends_day: Bool, next_day: ProofOnly<Int>) {
   require @times.size > 0
   spec latest = (old @times)[old @times.size - 1]
   spec end = latest.micros() + 1
-  proved require @is_waiting(day_of(latest), end, method),
+  proved require @is_waiting(day_of(latest), end, methods),
     next_day >= day_of(latest) + if ends_day { 1 } else { 0 }
-  claim @is_waiting(next_day, end, method) and @times.is_empty() and @samples == old @samples
+  claim @is_waiting(next_day, end, methods) and @times.is_empty() and @samples == old @samples
 
   simd512.enable()
   spec before = self
   day = day_of(@times[@times.size - 1])
-  timeline = Timeline.of(@times, method.interval)
+  timeline = Timeline.of(@times, methods.usual.interval)
   blocks = @times.size.ceil_div(lanes)
   @cells.grow_to(blocks * lanes * 3 * @width, blank)
   var loads: [Loads; lanes] = [[blank; run_size]; lanes]
   for column, resource in Resource.all {
-    invariant before.is_tallied_into(@stretches, column, 0, next_day, end, method)
+    invariant before.is_tallied_into(@stretches, column, 0, next_day, end, methods)
       and are_empty_from(loads, blocks * lanes)
 
-    comfortable = method.ladders[column].comfortable
     for first in 0..@stretches.size by lanes {
       transpose(@cells, column * @width + first, 3 * @width, blocks, edit loads)
       for lane in 0..min(lanes, @stretches.size - first) {
-        invariant before.is_tallied_into(@stretches, column, first + lane, next_day, end, method)
+        invariant before.is_tallied_into(@stretches, column, first + lane, next_day, end, methods)
 
         // The next servers' cells are fetched a few at a time, behind this work.
         for instant in lane * (run_size / lanes)..(lane + 1) * (run_size / lanes) {
           @cells.prefetch((instant * 3 + column) * @width + first + lanes)
         }
 
-        spec server = first + lane
+        server = first + lane
+        method = methods.for_server(server)
+        comfortable = method.ladders[column].comfortable
         spec (pending, plan) = (before.pending(server, column), plan_for(method, resource))
         proof lane_is_a_run(before, @cells, loads[lane], blocks * lanes, server, column)
         proof model.run_has_the_readings(loads[lane], pending)
-        edit own = @stretches[first + lane].drafts[column]
+        edit own = @stretches[server].drafts[column]
         spec waiting = own
         prove is_waiting(
           waiting,
@@ -324,16 +330,16 @@ inline fn transpose(
   }
 }
 
-pub fn Grid.finish(take self, method: Method) -> List<Stretch> {
-  proved require @is_true(method)
+pub fn Grid.finish(take self, methods: Methods) -> List<Stretch> {
+  proved require @is_true(methods)
   claim result.size == @samples.size
   claim every server, stretch in result {
-    stretch.is_true(method) and stretch.samples == @samples[server]
+    stretch.is_true(methods.for_server(server)) and stretch.samples == @samples[server]
   }
 
   spec latest = @times.last() else Moment.epoch()
 
-  if not @times.is_empty() { @tally(method, false, proof_only(day_of(latest))) }
+  if not @times.is_empty() { @tally(methods, false, proof_only(day_of(latest))) }
   spec tallied = self
   for server in 0..@stretches.size {
     @stretches[server].samples = proof_only(@samples[server])
@@ -343,7 +349,7 @@ pub fn Grid.finish(take self, method: Method) -> List<Stretch> {
       server,
       day_of(latest),
       latest.micros() + 1,
-      method,
+      methods,
     )
   }
 

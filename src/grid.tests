@@ -4,17 +4,18 @@ import ./catalog { Machine }
 import ./history { Sample }
 import ./plain
 import ./ladder
+import ./recorder { Method }
 
-fn usual_method(has_details: Bool = true) -> Method {
+fn usual_method(has_details: Bool = true, headroom: ladder.Headroom = 20) -> Method {
   capacities: List<Amount> = List.filled_by(30, n => i32(n * 30 + 1))
   machines = capacities.map(n => Machine { name: "", cpu: n, memory: n, disk: n, price: 1 })
-  Method { ladders: ladder.for_each_resource(machines, 20), interval: 5m, has_details }
+  Method { ladders: ladder.for_each_resource(machines, headroom), interval: 5m, has_details }
 }
 
 type Row { server: u32, sample: Sample }
 
 // Returns how many of the rows the grid took.
-fn add_rows(edit grid: Grid, rows: [Row], method: Method) -> Int {
+fn add_rows(edit grid: Grid, rows: [Row], methods: Methods) -> Int {
   var batch = Batch {}, taken = 0
   for part in rows.chunks(100) {
     batch.size = part.size
@@ -23,7 +24,7 @@ fn add_rows(edit grid: Grid, rows: [Row], method: Method) -> Int {
       for column, reading in row.sample.readings() { batch.readings[column][line] = reading }
     }
 
-    lines = grid.add(batch, method)
+    lines = grid.add(batch, methods)
     taken += lines
     if lines < part.size { break }
   }
@@ -57,12 +58,16 @@ test "matches plain loops" (seed: u32, instants: u8, has_details: Bool) {
     }
   }
 
-  method = usual_method(has_details)
+  // Every third server has a headroom of its own.
+  var methods = Methods(usual_method(has_details))
+  for server in 0..servers by 3 { methods.set_headroom(server, server * 7) }
+
   var grid = Grid.new(servers)
-  expect add_rows(edit grid, rows, method) == rows.size
-  stretches = [grid.finish(method)]
+  expect add_rows(edit grid, rows, methods) == rows.size
+  stretches = [grid.finish(methods)]
   for server in 0..servers {
     samples = rows.filter(row => row.server == u32(server)).map(row => row.sample)
+    method = usual_method(has_details, if server % 3 == 0 { server * 7 } else { 20 })
     expect recorder.join(stretches, server, method) == plain.history_of(samples, method)
   }
 }
@@ -72,11 +77,11 @@ test "it stops at an instant that's out of order" {
   rows = [(0, 5), (1, 5), (1, 7), (0, 6), (0, 8)].map(
     ((server, second)) => any_row(edit rng, server, Moment.from_seconds(second))
   )
-  expect add_rows(edit grid, rows, usual_method()) == 3
+  expect add_rows(edit grid, rows, Methods(usual_method())) == 3
 }
 
 test "it soon stops if each server has its own instants" {
   var rng = random.new(1), grid = Grid.new(50)
   rows = List.filled_by(1000, n => any_row(edit rng, n % 50, Moment.from_seconds(n)))
-  expect add_rows(edit grid, rows, usual_method()) < 2 * lanes
+  expect add_rows(edit grid, rows, Methods(usual_method())) < 2 * lanes
 }

@@ -12,7 +12,7 @@ import ./intake { Recorded }
 import ./ladder { Headroom }
 import ./model { is_true_to }
 import ./names { Roster }
-import ./recorder { Method }
+import ./recorder { Method, Methods }
 import ./report { Outcome }
 import ./segments
 
@@ -53,10 +53,12 @@ fn Fleet.samples_of(self, _server: Size) -> ProofOnly<List<Sample>> {
   proof_only(@samples.get(_server) else [])
 }
 
-fn read_histories(files: [Input], servers: [catalog.Server], method: Method) -> Fleet {
+fn read_histories(files: [Input], servers: [catalog.Server], methods: Methods) -> Fleet {
   claim if succeeds {
     result.histories.size == result.samples.size == servers.size
-      and every at, history in result.histories { is_true_to(history, result.samples[at], method) }
+      and every at, history in result.histories {
+        is_true_to(history, result.samples[at], methods.for_server(at))
+      }
   }
 
   // Keeping the rows gives the same advice, so no test would notice if every run did that.
@@ -67,13 +69,15 @@ fn read_histories(files: [Input], servers: [catalog.Server], method: Method) -> 
   roster = Roster.of(servers)
   paths = files.filter_map(file => file.path)
   tallied = if paths.size == files.size {
-    segments.tally(paths, roster, method, segments.Sizes.usual(servers.size))
+    segments.tally(paths, roster, methods, segments.Sizes.usual(servers.size))
   } else {
     none
   }
 
-  var joined =
-    parallel.filled_by(servers.size, at => recorder.join((try tallied).segments, at, method))
+  var joined = parallel.filled_by(
+    servers.size,
+    at => recorder.join((try tallied).segments, at, methods.for_server(at)),
+  )
   is_missing = joined.map(history => history is none)
   recorded = if tallied is some(found) and not is_missing.has(true) {
     Recorded { ..Recorded.new(servers.size), unlisted: found.unlisted }
@@ -91,10 +95,16 @@ fn read_histories(files: [Input], servers: [catalog.Server], method: Method) -> 
 
   joined.parallel_each((at, edit history) => {
     invariant every each, found in joined {
-      if found is some(made) { is_true_to(made, samples[each], method) } else { is_missing[each] }
+      if found is some(made) {
+        is_true_to(made, samples[each], methods.for_server(each))
+      } else {
+        is_missing[each]
+      }
     }
 
-    if history is none { history = recorder.history_of(recorded.samples[at], method) }
+    if history is none {
+      history = recorder.history_of(recorded.samples[at], methods.for_server(at))
+    }
   })
 
   var histories = List<History>()
@@ -143,12 +153,12 @@ fn run(options: Options) {
   machines = read_list(options.prices, text => catalog.read_prices(text))
   servers = read_list(options.servers, text => catalog.read_servers(text, machines))
   ladders = ladder.for_each_resource(machines, options.headroom)
-  method = Method { ladders, interval: options.interval, has_details: options.details }
+  methods = Methods(Method { ladders, interval: options.interval, has_details: options.details })
   files = options.samples.map(file => Input.of(file)) catch e {
     fail Failure.bad_input(e.unquoted())
   }
 
-  fleet = read_histories(files, servers, method) catch failure {
+  fleet = read_histories(files, servers, methods) catch failure {
     refuse_changes(files)  // A change can make a good file look bad.
     fail failure
   }
@@ -170,7 +180,7 @@ fn run(options: Options) {
     advice: advice.advise(
       fleet.histories[at],
       machines,
-      method,
+      methods.for_server(at),
       servers[at].current,
       policy,
       fleet.samples_of(at),

@@ -17,7 +17,12 @@ fn plain_tally(loads: [Reading], capacity: Amount) -> Tally {
 
 // Checks that every count agrees with the tallies, and returns those, with one for every limit.
 fn tallies_of(loads: [Reading], rising_limits: List<Amount>) -> List<Tally> {
-  ladder = Ladder { capacities: rising_limits, comfortable: rising_limits, rungs: [] }
+  ladder = Ladder {
+    capacities: Frozen.of(copy rising_limits),
+    comfortable: rising_limits,
+    rungs: Frozen.of([]),
+  }
+
   var run = Run.new(), tallies = List.filled(rising_limits.size, Tally {})
   for part in loads.chunks(run_size) {
     var filled: Loads = [blank; run_size]

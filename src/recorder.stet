@@ -7,7 +7,7 @@ import ./columns { Loads, run_size }
 import ./coverage { Timeline, covers }
 import ./draft { Draft }
 import ./history { History, Interval, Sample, day_of }
-import ./ladder { Ladders }
+import ./ladder { Headroom, Ladders }
 import ./model { Plan, Point, is_true_to, plan_for, points_of, raised, recorded }
 import ./overload { Level, Run }
 import ./scanner { Batch }
@@ -18,6 +18,30 @@ pub data Method { ladders: Ladders, interval: Interval, has_details: Bool }
 // The advised size holds all of the memory, so only the details show any memory above a limit.
 pub fn Method.level(self, resource: Resource) -> Level {
   if @has_details { :excesses } else if resource is :memory { :peak } else { :counts }
+}
+
+// A method for each server. They differ only in their headroom.
+pub type Methods {
+  pub readonly usual: Method,
+  own: Map<Size, Method>,  // for the servers that don't have the usual headroom
+}
+  claim every _, method in @own { method.interval == @usual.interval }
+
+// Every server has this method.
+pub fn Methods.new(take usual: Method) -> Methods {
+  claim every server: Size { identical(result.for_server(server), usual) }
+
+  Methods { usual, own: Map() }
+}
+
+pub fn Methods.set_headroom(edit self, server: Size, headroom: Headroom) {
+  @own[server] = Method { ..@usual, ladders: ladder.with_headroom(@usual.ladders, headroom) }
+}
+
+pub fn Methods.for_server(self, server: Size) -> read Method {
+  claim result.interval == @usual.interval
+
+  @own.get(server) else @usual
 }
 
 type RunSize = Int where 0 <= it <= run_size
@@ -49,9 +73,10 @@ pub spec fn Stretch.is_true(self, method: Method) -> Bool {
 }
 
 // Every segment has a stretch for each server, which is true to its samples.
-pub spec fn are_true(segments: [List<Stretch>], servers: Size, method: Method) -> Bool {
+pub spec fn are_true(segments: [List<Stretch>], servers: Size, methods: Methods) -> Bool {
   every stretches in segments {
-    stretches.size == servers and every stretch in stretches { stretch.is_true(method) }
+    stretches.size == servers
+      and every server, stretch in stretches { stretch.is_true(methods.for_server(server)) }
   }
 }
 
@@ -156,11 +181,12 @@ pub type Recorder {
 }
 
 // Each server's drafts and waiting rows account for all of its samples.
-pub spec fn Recorder.is_true(self, servers: Size, method: Method) -> Bool {
+pub spec fn Recorder.is_true(self, servers: Size, methods: Methods) -> Bool {
   @tracks.size == @stretches.size == servers
     and @rows.size == servers * run_size
     and every server, track in @tracks {
-      track.accounts_for(@stretches[server], method) and track.has_rows(@rows, server * run_size)
+      track.accounts_for(@stretches[server], methods.for_server(server))
+        and track.has_rows(@rows, server * run_size)
     }
 }
 
@@ -172,7 +198,7 @@ pub spec fn Recorder.samples_of(self, server: Size) -> [Sample] {
 }
 
 pub fn Recorder.new(servers: Size) -> Recorder {
-  claim every method: Method { result.is_true(servers, method) }
+  claim every methods: Methods { result.is_true(servers, methods) }
   claim every server: Size { result.samples_of(server).is_empty() }
 
   Recorder {
@@ -183,10 +209,10 @@ pub fn Recorder.new(servers: Size) -> Recorder {
 }
 
 // Adds the listed servers' rows, from the line `from` on.
-pub fn Recorder.add_lines(edit self, batch: Batch, from: Size, method: Method) {
+pub fn Recorder.add_lines(edit self, batch: Batch, from: Size, methods: Methods) {
   require from <= batch.size
-  proved require @is_true(@servers(), method)
-  claim @is_true(old @servers(), method)
+  proved require @is_true(@servers(), methods)
+  claim @is_true(old @servers(), methods)
   claim every server: Size {
     @samples_of(server)
       == (old self).samples_of(server) + batch.samples_of(server, from, batch.size)
@@ -194,7 +220,7 @@ pub fn Recorder.add_lines(edit self, batch: Batch, from: Size, method: Method) {
 
   for line in from..batch.size {
     if batch.servers[line] != scanner.no_server {
-      @add(batch.servers[line], batch.times[line], batch.readings_on(line), method)
+      @add(batch.servers[line], batch.times[line], batch.readings_on(line), methods)
     }
   }
 }
@@ -204,22 +230,29 @@ inline fn Recorder.add(
   server: Size,
   at: Moment,
   readings: [Reading; 3],
-  method: Method,
+  methods: Methods,
 ) {
-  proved require @is_true(@servers(), method)
-  claim @is_true(old @servers(), method) and @has_taken(old self, server, Sample.of(at, readings))
+  proved require @is_true(@servers(), methods)
+  claim @is_true(old @servers(), methods) and @has_taken(old self, server, Sample.of(at, readings))
 
   edit track = @tracks[server]
   if track.latest < at < track.steady_until and track.waiting < run_size {
     spec before = track
     @rows[server * run_size + track.waiting] = Sample.of(at, readings)
     track.take_row(at, readings)
-    proof steady_row_is_added(before, track, @stretches[server], at, readings, method)
+    proof steady_row_is_added(
+      before,
+      track,
+      @stretches[server],
+      at,
+      readings,
+      methods.for_server(server),
+    )
 
     // The next few servers have about as many rows waiting.
     @rows.prefetch((server + 8) * run_size + track.waiting + 2)
   } else {
-    @add_unsteady(server, at, readings, method)
+    @add_unsteady(server, at, readings, methods)
   }
 }
 
@@ -236,10 +269,10 @@ fn Recorder.add_unsteady(
   server: Size,
   at: Moment,
   readings: [Reading; 3],
-  method: Method,
+  methods: Methods,
 ) {
-  proved require @is_true(@servers(), method)
-  claim @is_true(old @servers(), method) and @has_taken(old self, server, Sample.of(at, readings))
+  proved require @is_true(@servers(), methods)
+  claim @is_true(old @servers(), methods) and @has_taken(old self, server, Sample.of(at, readings))
 
   edit track = @tracks[server]
   edit stretch = @stretches[server]
@@ -251,6 +284,7 @@ fn Recorder.add_unsteady(
     return
   }
 
+  method = methods.for_server(server)
   edit rows = @rows[server * run_size..][..run_size]
   if track.waiting > 0 and at == track.latest {
     track.add_repeat(proof_only(stretch), edit rows, readings, proof_only(method))
@@ -395,11 +429,11 @@ fn Track.tally_waiting(
   @pending = proof_only([])
 }
 
-pub fn Recorder.finish(take self, method: Method) -> List<Stretch> {
-  proved require @is_true(@servers(), method)
+pub fn Recorder.finish(take self, methods: Methods) -> List<Stretch> {
+  proved require @is_true(@servers(), methods)
   claim result.size == @servers()
   claim every server, stretch in result {
-    stretch.is_true(method) and stretch.samples == @samples_of(server)
+    stretch.is_true(methods.for_server(server)) and stretch.samples == @samples_of(server)
   }
 
   for server in 0..@tracks.size {
@@ -407,7 +441,7 @@ pub fn Recorder.finish(take self, method: Method) -> List<Stretch> {
       edit @stretches[server],
       @rows[server * run_size..][..run_size],
       edit @run,
-      method,
+      methods.for_server(server),
     )
   }
 
@@ -440,14 +474,15 @@ pub fn history_of(take samples: List<Sample>, method: Method) -> History {
     samples.sort_by_int(sample => sample.at.micros())
   }
 
+  methods = Methods(method)
   var recorder = Recorder.new(1)
   for at, sample in samples {
-    invariant recorder.is_true(1, method) and recorder.samples_of(0) == samples[..at]
+    invariant recorder.is_true(1, methods) and recorder.samples_of(0) == samples[..at]
 
-    recorder.add(0, sample.at, sample.readings(), method)
+    recorder.add(0, sample.at, sample.readings(), methods)
   }
 
-  segments = [recorder.finish(method)]
+  segments = [recorder.finish(methods)]
   history = join(segments, 0, method) else panic("the samples were sorted")
   proof model.samples_may_be_reordered(history, samples, given, method)
   history

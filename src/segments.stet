@@ -8,7 +8,7 @@ import io
 import ./grid { Grid }
 import ./history { Sample }
 import ./names { Roster }
-import ./recorder { Method, Recorder, Stretch, are_true, samples_in }
+import ./recorder { Methods, Recorder, Stretch, are_true, samples_in }
 import ./rows { Layout }
 import ./scanner { Batch, Scanner }
 
@@ -30,14 +30,14 @@ pub fn Sizes.usual(servers: Size) -> Sizes {
 }
 
 // Returns none if intake has to read the files instead.
-pub fn tally(paths: [Path], roster: Roster, method: Method, sizes: Sizes) -> Tallied? {
-  claim if result is some(tallied) { are_true(tallied.segments, roster.size(), method) }
+pub fn tally(paths: [Path], roster: Roster, methods: Methods, sizes: Sizes) -> Tallied? {
+  claim if result is some(tallied) { are_true(tallied.segments, roster.size(), methods) }
 
   found = {
     sources = List
       .filled_by(paths.size, at => Source.of(paths[at], at))
       .sorted_by(source => source.first_time)
-    cores.map(cut(sources, sizes), parts => tally_segment(parts, sources, roster, method, sizes))
+    cores.map(cut(sources, sizes), parts => tally_segment(parts, sources, roster, methods, sizes))
   } catch _ {
     return none
   }
@@ -49,7 +49,7 @@ pub fn tally(paths: [Path], roster: Roster, method: Method, sizes: Sizes) -> Tal
   }
 
   var segments = List<List<Stretch>>()
-  prove every segment in found { are_true(segment.stretches, roster.size(), method) }
+  prove every segment in found { are_true(segment.stretches, roster.size(), methods) }
   for segment in take found { segments.append(segment.stretches) }
 
   Tallied { segments, unlisted }
@@ -119,10 +119,10 @@ fn tally_segment(
   parts: [Part],
   sources: [Source],
   roster: Roster,
-  method: Method,
+  methods: Methods,
   sizes: Sizes,
 ) -> Segment {
-  claim if succeeds { are_true(result.stretches, roster.size(), method) }
+  claim if succeeds { are_true(result.stretches, roster.size(), methods) }
 
   var tallier = Tallier { servers: roster.size(), grid: Grid.new(roster.size()) }
   var reader = Scanner.new(roster)
@@ -130,7 +130,7 @@ fn tally_segment(
   var unlisted = List<(Size, Set<Text>)>()
   for part in parts {
     // Whatever the scanner reads, the tallier accounts for every row that it's given.
-    invariant tallier.is_true(method) and tallier.servers == roster.size()
+    invariant tallier.is_true(methods) and tallier.servers == roster.size()
 
     source = sources[part.source]
     file = io.open(source.path)
@@ -139,7 +139,7 @@ fn tally_segment(
     while at < end {
       size = read_lines(file, at, end, edit buffer)
       reader.each_batch(buffer, size, source.layout, roster, batch => {
-        tallier.add(batch, method)
+        tallier.add(batch, methods)
       })
 
       if tallier.out_of_order() * 2 > roster.size() { fail Unsuitable {} }
@@ -149,7 +149,7 @@ fn tally_segment(
     unlisted.push((source.position, reader.take_unlisted()))
   }
 
-  Segment { stretches: tallier.finish(method), unlisted }
+  Segment { stretches: tallier.finish(methods), unlisted }
 }
 
 // Returns an offset from `at` on where an instant's rows start, or else the source's size. A load
@@ -189,10 +189,10 @@ type Tallier {
   finished: List<List<Stretch>> = [],
 }
 
-spec fn Tallier.is_true(self, method: Method) -> Bool {
-  are_true(@finished, @servers, method) and match (@grid, @recorder) {
-    (some(grid), none) => grid.is_true(method) and grid.samples.size == @servers
-    (none, some(recorder)) => recorder.is_true(@servers, method)
+spec fn Tallier.is_true(self, methods: Methods) -> Bool {
+  are_true(@finished, @servers, methods) and match (@grid, @recorder) {
+    (some(grid), none) => grid.is_true(methods) and grid.samples.size == @servers
+    (none, some(recorder)) => recorder.is_true(@servers, methods)
     else => false
   }
 }
@@ -209,9 +209,9 @@ spec fn Tallier.samples_of(self, server: Size) -> [Sample] {
   samples_in(@finished, server) + in_grid + in_recorder
 }
 
-fn Tallier.add(edit self, batch: Batch, method: Method) {
-  proved require @is_true(method)
-  claim @is_true(method) and @servers == old @servers
+fn Tallier.add(edit self, batch: Batch, methods: Methods) {
+  proved require @is_true(methods)
+  claim @is_true(methods) and @servers == old @servers
 
   // No row is dropped, repeated or given to another server.
   claim every server in 0..@servers {
@@ -220,17 +220,17 @@ fn Tallier.add(edit self, batch: Batch, method: Method) {
 
   var taken: Size = 0
   if edit @grid is some(grid) {
-    taken = grid.add(batch, method)
+    taken = grid.add(batch, methods)
     if taken == batch.size { return }
   }
 
   if @grid.take() is some(grid) {
-    @finished.push(grid.finish(method))
+    @finished.push(grid.finish(methods))
     @recorder = Recorder.new(@servers)
   }
 
   edit recorder = @recorder else panic("a recorder follows the grid")
-  recorder.add_lines(batch, taken, method)
+  recorder.add_lines(batch, taken, methods)
   prove every server in 0..@servers {
     batch.samples_of(server, 0, batch.size)
       == batch.samples_of(server, 0, taken) + batch.samples_of(server, taken, batch.size)
@@ -241,12 +241,12 @@ fn Tallier.add(edit self, batch: Batch, method: Method) {
 
 fn Tallier.out_of_order(self) -> Int { @recorder?.out_of_order else 0 }
 
-fn Tallier.finish(take self, method: Method) -> List<List<Stretch>> {
-  proved require @is_true(method)
-  claim are_true(result, @servers, method)
+fn Tallier.finish(take self, methods: Methods) -> List<List<Stretch>> {
+  proved require @is_true(methods)
+  claim are_true(result, @servers, methods)
   claim every server in 0..@servers { samples_in(result, server) == @samples_of(server) }
 
-  if @grid.take() is some(grid) { @finished.push(grid.finish(method)) }
-  if @recorder.take() is some(recorder) { @finished.push(recorder.finish(method)) }
+  if @grid.take() is some(grid) { @finished.push(grid.finish(methods)) }
+  if @recorder.take() is some(recorder) { @finished.push(recorder.finish(methods)) }
   @finished
 }

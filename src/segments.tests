@@ -5,6 +5,7 @@ import ./catalog { Machine, Server }
 import ./history { History }
 import ./plain
 import ./ladder
+import ./recorder { Method }
 
 with Fs, Disk, FileInfo, FileControl = FakeDisk.new()
 
@@ -23,11 +24,14 @@ fn tally_texts(
   method: Method,
   piece_bytes: Int = 50,
   servers: [Text] = listed,
+  headrooms: [(Size, ladder.Headroom)] = [],
 ) -> Tallied? {
   paths: List<Path> = List.filled_by(texts.size, at => "./{at}.csv")
   for at, text in texts { io.save(paths[at], text) }
   roster = Roster.of(servers.map(name => Server { name, current: 0 }))
-  tally(paths, roster, method, Sizes {
+  var methods = Methods(method)
+  for (server, headroom) in headrooms { methods.set_headroom(server, headroom) }
+  tally(paths, roster, methods, Sizes {
     most_segments: segments,
     least_segment_bytes: 1,
     piece_bytes,
@@ -108,12 +112,16 @@ fn expect_plain_fleet(
   capacities: List<Amount> = List.filled_by(35, n => i32(n * 3000 + 1000))
   machines = capacities.map(n => Machine { name: "", cpu: n, memory: n, disk: n, price: 1 })
   ladders = ladder.for_each_resource(machines, 20)
+  headrooms: List<(Size, ladder.Headroom)> = [(1, 0), (2, 75), (servers - 1, 300)]
   for has_details in [false, true] {
     method = Method { ladders, interval: 5m, has_details }
-    tallied = tally_texts([text], segments, method, 4096, fleet) else panic("the rows are in order")
+    tallied = tally_texts([text], segments, method, 4096, fleet, headrooms)
+      else panic("the rows are in order")
     expect instants == 0 or tallied.segments.size >= segments
     for server, rows in samples {
-      expect recorder.join(tallied.segments, server, method) == plain.history_of(rows, method)
+      headroom = headrooms.first_where(pair => pair.0 == server)?.1 else 20
+      own = Method { ..method, ladders: ladder.for_each_resource(machines, headroom) }
+      expect recorder.join(tallied.segments, server, own) == plain.history_of(rows, own)
     }
   }
 }

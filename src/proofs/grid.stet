@@ -47,7 +47,14 @@ spec fn is_waiting(
   own.awaits(pending, points, plan, day, end) and covers(own.coverage, own.readings, plan)
 }
 
-spec fn Grid.waits_at(self, server: Int, column: Int, day: Int, end: Int, method: Method) -> Bool {
+spec fn Grid.waits_at(
+  self,
+  server: Int,
+  column: Int,
+  day: Int,
+  end: Int,
+  methods: Methods,
+) -> Bool {
   require 0 <= server < @stretches.size == @samples.size, 0 <= column < 3
 
   resource = Resource.all[column]
@@ -55,47 +62,47 @@ spec fn Grid.waits_at(self, server: Int, column: Int, day: Int, end: Int, method
     @stretches[server].drafts[column],
     @pending(server, column),
     points_of(@samples[server], resource),
-    plan_for(method, resource),
+    plan_for(methods.for_server(server), resource),
     day,
     end,
   )
 }
 
-spec fn Grid.is_waiting(self, day: Int, end: Int, method: Method) -> Bool {
+spec fn Grid.is_waiting(self, day: Int, end: Int, methods: Methods) -> Bool {
   @has_shape() and every server in 0..@stretches.size {
-    every column in 0..3 { @waits_at(server, column, day, end, method) }
+    every column in 0..3 { @waits_at(server, column, day, end, methods) }
   }
 }
 
-proof fn end_may_be_later(grid: Grid, day: Int, end: Int, later: Int, method: Method) {
-  require grid.is_waiting(day, end, method), end <= later
-  claim grid.is_waiting(day, later, method)
+proof fn end_may_be_later(grid: Grid, day: Int, end: Int, later: Int, methods: Methods) {
+  require grid.is_waiting(day, end, methods), end <= later
+  claim grid.is_waiting(day, later, methods)
 }
 
-proof fn instant_is_started(before: Grid, after: Grid, at: Moment, method: Method) {
-  require before.is_waiting(day_of(at), at.micros(), method), before.times.size < run_size
+proof fn instant_is_started(before: Grid, after: Grid, at: Moment, methods: Methods) {
+  require before.is_waiting(day_of(at), at.micros(), methods), before.times.size < run_size
   require after.width == before.width,
     identical(after.stretches, before.stretches),
     after.samples == before.samples
   require after.times == before.times + [at],
     after.cells.size == before.cells.size + 3 * before.width
   require every index, load in after.cells { load == (before.cells.get(index) else blank) }
-  claim after.is_true(method)
+  claim after.is_true(methods)
 
   prove every server in 0..after.stretches.size {
     every column in 0..3 {
-      after.waits_at(server, column, day_of(at), at.micros() + 1, method)
+      after.waits_at(server, column, day_of(at), at.micros() + 1, methods)
     }
   } by {
     resource = Resource.all[column]
     pending = before.pending(server, column)
     prove after.pending(server, column) == pending + [Point { at, load: blank }]
-    prove before.waits_at(server, column, day_of(at), at.micros(), method)
+    prove before.waits_at(server, column, day_of(at), at.micros(), methods)
     draft.awaits_later(
       before.stretches[server].drafts[column],
       pending,
       points_of(before.samples[server], resource),
-      plan_for(method, resource),
+      plan_for(methods.for_server(server), resource),
       at.micros(),
       Point { at, load: blank },
     )
@@ -249,9 +256,9 @@ proof fn instant_is_added(
   batch: Batch,
   from: Int,
   to: Int,
-  method: Method,
+  methods: Methods,
 ) {
-  require before.is_true(method), 0 <= from < batch.size, before.times.last() == batch.times[from]
+  require before.is_true(methods), 0 <= from < batch.size, before.times.last() == batch.times[from]
   require after.width == before.width,
     identical(after.stretches, before.stretches),
     after.times == before.times
@@ -264,13 +271,13 @@ proof fn instant_is_added(
   require has_lines(after.cells[start..], before.cells[start..], before.width, batch, from, to),
     after.has_taken(before, batch, from, to)
 
-  claim after.is_true(method)
+  claim after.is_true(methods)
 
   at = batch.times[from]
   (day, end) = (day_of(at), at.micros() + 1)
-  prove before.is_waiting(day, end, method)
+  prove before.is_waiting(day, end, methods)
   prove every server in 0..after.stretches.size {
-    every column in 0..3 { after.waits_at(server, column, day, end, method) }
+    every column in 0..3 { after.waits_at(server, column, day, end, methods) }
   } by {
     resource = Resource.all[column]
     (points, repeats) = (
@@ -279,12 +286,12 @@ proof fn instant_is_added(
     )
     lines_are_repeats(batch, server, column, from, to, at)
     last_cell_is_raised(before, after, server, column, highest_in(batch, server, column, from, to))
-    prove before.waits_at(server, column, day, end, method)
+    prove before.waits_at(server, column, day, end, methods)
     draft.awaits_repeats(
       before.stretches[server].drafts[column],
       before.pending(server, column),
       points,
-      plan_for(method, resource),
+      plan_for(methods.for_server(server), resource),
       day,
       end,
       repeats,
@@ -345,7 +352,7 @@ spec fn Grid.is_tallied_into(
   servers: Int,
   day: Int,
   end: Int,
-  method: Method,
+  methods: Methods,
 ) -> Bool {
   stretches.size == @stretches.size == @samples.size and every server, stretch in stretches {
     stretch.is_in_order and every column, resource in Resource.all {
@@ -354,7 +361,7 @@ spec fn Grid.is_tallied_into(
           stretch.drafts[column],
           [],
           points_of(@samples[server], resource),
-          plan_for(method, resource),
+          plan_for(methods.for_server(server), resource),
           day,
           end,
         )
@@ -371,21 +378,21 @@ proof fn stretch_is_done(
   server: Int,
   day: Int,
   end: Int,
-  method: Method,
+  methods: Methods,
 ) {
-  require grid.is_waiting(day, end, method),
+  require grid.is_waiting(day, end, methods),
     grid.times.is_empty(),
     0 <= server < grid.stretches.size
   require identical(stretch.drafts, grid.stretches[server].drafts),
     stretch.samples == grid.samples[server]
-  claim stretch.is_true(method)
+  claim stretch.is_true(methods.for_server(server))
 
   prove every column, resource in Resource.all {
     stretch.drafts[column].is_true_to(
       points_of(stretch.samples, resource),
-      plan_for(method, resource),
+      plan_for(methods.for_server(server), resource),
     )
   } by {
-    prove grid.waits_at(server, column, day, end, method) and grid.pending(server, column) == []
+    prove grid.waits_at(server, column, day, end, methods) and grid.pending(server, column) == []
   }
 }
