@@ -1,4 +1,4 @@
-// Tries one server's history on every size in the price list, and chooses among them.
+// Tries one server's history on every size in the price list, and chooses among those allowed.
 part proofs/advice
 
 import ./amounts { Amount, Resource }
@@ -12,10 +12,12 @@ pub type Percent = Decimal(2)
 pub type Tolerance = Percent where 0 <= it <= 100, "has to be from 0 to 100"
 pub type MinDays = Int where it >= 1, "has to be at least 1"
 
+// What one server's advice goes by.
 pub data Policy {
   headroom: Headroom,    // the percentage that's added to each load
   tolerance: Tolerance,  // the percentage of the time that processor or disk may lack headroom
   min_days: MinDays,
+  allowed: List<Bool>,  // for each size in the price list
 }
 
 // Whether one size has enough of each resource.
@@ -44,13 +46,13 @@ pub fn Trial.shortfalls(self) -> List<Resource> {
 pub type Verdict =
   | recommend(Size)
   | too_little_history(Resource)  // the resource that was monitored least
-  | nothing_fits
+  | nothing_fits                  // of the allowed sizes, if there are any
 
 pub data Advice {
   verdict: Verdict,
   trials: List<Trial>,  // one for each size
-  // The next size down in price from the recommended one, or the dearest if nothing fits. Its
-  // shortfalls are what prevents going smaller.
+  // The next allowed size down in price from the recommended one, or the dearest allowed if nothing
+  // fits. Its shortfalls are what prevents going smaller.
   runner_up: Size?,
 }
 
@@ -64,7 +66,7 @@ pub fn advise(
   policy: Policy,
   samples: ProofOnly<List<Sample>>,
 ) -> Advice {
-  require current < machines.size
+  require current < machines.size == policy.allowed.size
   proved require ladder.are_for(method.ladders, machines, policy.headroom)
   proved require is_true_to(history, samples, method)
   claim are_trials_of(result.trials, samples, machines, policy, method.interval)
@@ -73,13 +75,13 @@ pub fn advise(
   }
 
   claim if result.verdict is :recommend(chosen) {
-    is_cheapest_fit(chosen, machines, result.trials, current)
-      and is_dearest_below(result.runner_up, machines, machines[chosen].price)
+    is_cheapest_fit(chosen, machines, policy.allowed, result.trials, current)
+      and is_dearest_below(result.runner_up, machines, policy.allowed, machines[chosen].price)
   }
 
   claim if result.verdict is :nothing_fits {
-    every trial in result.trials { not trial.fits() }
-      and is_dearest_below(result.runner_up, machines, none)
+    every at, trial in result.trials { not (policy.allowed[at] and trial.fits()) }
+      and is_dearest_below(result.runner_up, machines, policy.allowed, none)
   }
 
   trials = try_sizes(history, machines, method.ladders, policy)
@@ -90,13 +92,17 @@ pub fn advise(
     return Advice { verdict: :too_little_history(thinnest), trials, runner_up: none }
   }
 
-  match cheapest_that_fits(machines, trials, current) {
+  match cheapest_that_fits(machines, policy.allowed, trials, current) {
     some(chosen) => Advice {
       verdict: :recommend(chosen),
       trials,
-      runner_up: dearest_below(machines, machines[chosen].price),
+      runner_up: dearest_below(machines, policy.allowed, machines[chosen].price),
     }
-    none => Advice { verdict: :nothing_fits, trials, runner_up: dearest_below(machines, none) }
+    none => Advice {
+      verdict: :nothing_fits,
+      trials,
+      runner_up: dearest_below(machines, policy.allowed, none),
+    }
   }
 }
 
@@ -109,7 +115,7 @@ pub proof fn memory_always_fits(
   current: Size,
   policy: Policy,
 ) {
-  require current < machines.size
+  require current < machines.size == policy.allowed.size
   require is_true_to(history, samples, method),
     ladder.are_for(method.ladders, machines, policy.headroom)
   claim if advise(history, machines, method, current, policy, samples) returns advice
@@ -147,7 +153,7 @@ pub proof fn gaps_are_not_history(
   current: Size,
   policy: Policy,
 ) {
-  require current < machines.size
+  require current < machines.size == policy.allowed.size
   require samples.count(sample => sample.load(resource) is not none) * method.interval.micros()
     < (24h * policy.min_days).micros()
   require is_true_to(history, samples, method),
@@ -170,7 +176,8 @@ pub proof fn the_rate_never_matters(
   current: Size,
   policy: Policy,
 ) {
-  require current < machines.size, ladder.are_for(method.ladders, machines, policy.headroom)
+  require current < machines.size == policy.allowed.size,
+    ladder.are_for(method.ladders, machines, policy.headroom)
   require is_true_to(rare_history, rare, method), is_true_to(frequent_history, frequent, method)
   require every resource: Resource {
     model.are_same_load(
@@ -192,10 +199,20 @@ pub proof fn the_rate_never_matters(
   same_load_needs_the_same(rare, frequent, :disk, policy, method.interval)
 }
 
-spec fn is_cheapest_fit(chosen: Size, machines: [Machine], trials: [Trial], current: Size) -> Bool {
-  chosen < machines.size == trials.size and trials[chosen].fits() and every at, trial in trials {
-    if trial.fits() { is_preferred(chosen, at, machines, current) }
-  }
+spec fn is_cheapest_fit(
+  chosen: Size,
+  machines: [Machine],
+  allowed: [Bool],
+  trials: [Trial],
+  current: Size,
+) -> Bool {
+  chosen < machines.size == trials.size
+    and allowed.size == machines.size
+    and allowed[chosen]
+    and trials[chosen].fits()
+    and every at, trial in trials {
+      if allowed[at] and trial.fits() { is_preferred(chosen, at, machines, current) }
+    }
 }
 
 // At equal prices the current size wins, since a move would gain nothing, and then the first
@@ -208,11 +225,24 @@ spec fn is_preferred(chosen: Size, other: Size, machines: [Machine], current: Si
     or (price == other_price and (chosen == current or (other != current and chosen <= other)))
 }
 
-spec fn is_dearest_below(found: Size?, machines: [Machine], ceiling: Price?) -> Bool {
-  at = found else return every machine in machines { not is_below(machine, ceiling) }
-  at < machines.size and is_below(machines[at], ceiling) and every machine in machines {
-    if is_below(machine, ceiling) { machine.price <= machines[at].price }
+spec fn is_dearest_below(
+  found: Size?,
+  machines: [Machine],
+  allowed: [Bool],
+  ceiling: Price?,
+) -> Bool {
+  require allowed.size == machines.size
+
+  at = found else return every other, machine in machines {
+    not (allowed[other] and is_below(machine, ceiling))
   }
+
+  at < machines.size
+    and allowed[at]
+    and is_below(machines[at], ceiling)
+    and every other, machine in machines {
+      if allowed[other] and is_below(machine, ceiling) { machine.price <= machines[at].price }
+    }
 }
 
 spec fn is_below(machine: Machine, ceiling: Price?) -> Bool {
@@ -320,30 +350,38 @@ fn is_tolerable(series: Series, rung: Size, policy: Policy) -> Bool {
   i128(series.tight_on(rung)) * 10_000 <= i128(series.monitored.micros()) * policy.tolerance.units
 }
 
-fn cheapest_that_fits(machines: [Machine], trials: [Trial], current: Size) -> Size? {
-  require trials.size == machines.size, current < machines.size
+fn cheapest_that_fits(
+  machines: [Machine],
+  allowed: [Bool],
+  trials: [Trial],
+  current: Size,
+) -> Size? {
+  require trials.size == allowed.size == machines.size, current < machines.size
   claim if result is some(chosen) {
-    is_cheapest_fit(chosen, machines, trials, current)
+    is_cheapest_fit(chosen, machines, allowed, trials, current)
   } else {
-    every trial in trials { not trial.fits() }
+    every at, trial in trials { not (allowed[at] and trial.fits()) }
   }
 
-  var best: Size? = if trials[current].fits() { current } else { none }
+  var best: Size? = if allowed[current] and trials[current].fits() { current } else { none }
   for at, machine in machines {
     invariant if best is some(chosen) {
       chosen < machines.size
+        and allowed[chosen]
         and trials[chosen].fits()
         and (chosen == current or chosen < at)
         and every other in 0..machines.size {
-          if (other < at or other == current) and trials[other].fits() {
+          if (other < at or other == current) and allowed[other] and trials[other].fits() {
             is_preferred(chosen, other, machines, current)
           }
         }
     } else {
-      not trials[current].fits() and every other in 0..at { not trials[other].fits() }
+      every other in 0..machines.size {
+        if other < at or other == current { not (allowed[other] and trials[other].fits()) }
+      }
     }
 
-    if not trials[at].fits() { continue }
+    if not (allowed[at] and trials[at].fits()) { continue }
     if best is some(so_far) and machines[so_far].price <= machine.price { continue }
     best = at
   }
@@ -352,11 +390,13 @@ fn cheapest_that_fits(machines: [Machine], trials: [Trial], current: Size) -> Si
 }
 
 // At equal prices the first listed wins.
-fn dearest_below(machines: [Machine], ceiling: Price?) -> Size? {
-  claim is_dearest_below(result, machines, ceiling)
+fn dearest_below(machines: [Machine], allowed: [Bool], ceiling: Price?) -> Size? {
+  require allowed.size == machines.size
+  claim is_dearest_below(result, machines, allowed, ceiling)
 
   var best: Size? = none
   for at, machine in machines {
+    if not allowed[at] { continue }
     if ceiling is some(price) and machine.price >= price { continue }
     if best is some(so_far) and machines[so_far].price >= machine.price { continue }
     best = at

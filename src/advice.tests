@@ -9,7 +9,7 @@ const sizes: List<Machine> = [
   Machine { name: "medium twin", cpu: 240, memory: 240, disk: 240, price: 20 },
 ]
 
-const usual = Policy { headroom: 20, tolerance: 1, min_days: 14 }
+const usual = Policy { headroom: 20, tolerance: 1, min_days: 14, allowed: [true, true, true, true] }
 
 fn on_day(day: Int, cpu: Reading, memory: Reading, disk: Reading) -> Sample {
   Sample { at: Moment.epoch() + 24h * day, cpu, memory, disk }
@@ -81,11 +81,24 @@ test "the current size isn't recommended if it lacks the headroom" {
   expect (advice.verdict, advice.runner_up, obstacles(advice)) == (:nothing_fits, 0, [:memory])
 }
 
+test "only an allowed size is recommended, or named as the next one down" {
+  policy = Policy { ..usual, allowed: [true, true, false, false] }
+  advice = tally_and_advise(idle_days(20) + [on_day(-1, 1, 101, 1)], sizes, 2, policy)
+  expect (advice.verdict, advice.runner_up) == (:recommend(0), 1)
+}
+
+test "too little history comes before having no size allowed" {
+  policy = Policy { ..usual, allowed: [false, false, false, false] }
+  expect tally_and_advise(idle_days(13), sizes, 0, policy).verdict == :too_little_history(:cpu)
+  advice = tally_and_advise(idle_days(14), sizes, 0, policy)
+  expect (advice.verdict, advice.runner_up) == (:nothing_fits, none)
+}
+
 type Load = Int where 0 <= it <= 6
 type Room = Int where 1 <= it <= 9
 type Cost = Int where 0 <= it <= 3
 type Quarters = Int where 0 <= it <= 4
-type Offer { room: [Room; 3], cost: Cost }
+type Offer { room: [Room; 3], cost: Cost, is_allowed: Bool }
 
 type Rate = Int where 1 <= it <= 12
 
@@ -103,7 +116,7 @@ test "sampling the same load more often never changes the advice" (
     }
   }
 
-  policy = Policy { headroom: 20, tolerance: Percent(tolerance * 20), min_days: 2 }
+  policy = Policy { ..usual, tolerance: Percent(tolerance * 20), min_days: 2 }
   expect tally_and_advise(frequent, sizes, 0, policy) == tally_and_advise(rare, sizes, 0, policy)
 }
 
@@ -116,11 +129,16 @@ test "matches a plain model" (
 ) {
   all_offers = offers + [last]
   readings = List.filled_by(3, resource => days.filter_map(day => day[resource]))
-  suitable = List.filled_by(all_offers.size, at => at).filter(at => [0, 1, 2].all(resource => {
-    tight =
-      readings[resource].count(load => load * (4 + headroom) > all_offers[at].room[resource] * 4)
-    if resource == 1 { tight == 0 } else { tight * 4 <= readings[resource].size * tolerance }
-  }))
+  suitable = List
+    .filled_by(all_offers.size, at => at)
+    .filter(
+      at => all_offers[at].is_allowed and [0, 1, 2].all(resource => {
+        tight = readings[resource].count(
+          load => load * (4 + headroom) > all_offers[at].room[resource] * 4
+        )
+        if resource == 1 { tight == 0 } else { tight * 4 <= readings[resource].size * tolerance }
+      })
+    )
 
   machines = all_offers.map(offer => Machine {
     name: "",
@@ -135,15 +153,24 @@ test "matches a plain model" (
     on_day(day, loads[0], loads[1], loads[2])
   })
 
-  policy = Policy { headroom: headroom * 25, tolerance: Percent(tolerance * 25), min_days: 2 }
+  policy = Policy {
+    headroom: headroom * 25,
+    tolerance: Percent(tolerance * 25),
+    min_days: 2,
+    allowed: all_offers.map(offer => offer.is_allowed),
+  }
+
   advice = tally_and_advise(samples, machines, offers.size, policy)
 
   if readings.any(loads => loads.size < 2) {
     expect advice.verdict is :too_little_history(_)
   } else if suitable.min_by(at => (all_offers[at].cost, at != offers.size)) is some(best) {
     expect advice.verdict == :recommend(best)
-    next_cost =
-      all_offers.map(offer => offer.cost).filter(cost => cost < all_offers[best].cost).max()
+    next_cost = all_offers
+      .filter(offer => offer.is_allowed)
+      .map(offer => offer.cost)
+      .filter(cost => cost < all_offers[best].cost)
+      .max()
     expect advice.runner_up.map(at => all_offers[at].cost) == next_cost
     expect obstacles(advice).is_empty() == (next_cost is none)
   } else {

@@ -24,43 +24,54 @@ type Entry {
   price_text: Text,
   name: Text,
   name_width: Int,
-  widths: Widths,  // for a table that ends with this size, apart from its tallies
+  capacity_width: Int,  // the widest of the three
 }
 
 // The sizes in order of price.
 pub type Sheet { machines: [Machine], ladders: read Ladders, entries: List<Entry> }
 
 pub fn Sheet.of(machines: [Machine], ladders: Ladders) -> Sheet {
-  var entries = List<Entry>(), widths = Widths {}
+  var entries = List<Entry>()
   for position in List.filled_by(machines.size, at => at).sorted_by(at => machines[at].price) {
     machine = machines[position]
 
     // A table of one cell has the name as any table would show it.
     name = unicode.format_table([[machine.name]], []).trim_suffix("\n")
     (name_width, price_text) = (unicode.display_width(name), report.money(machine.price))
-    widths.name = max(widths.name, name_width)
-    widths.price = max(widths.price, price_text.size)
-    for resource in Resource.all {
-      widths.capacity = max(widths.capacity, amount_width(machine.capacity(resource)))
-    }
-
-    entries.push(Entry { position, price: machine.price, price_text, name, name_width, widths })
+    capacity_width =
+      max(amount_width(machine.cpu), max(amount_width(machine.memory), amount_width(machine.disk)))
+    entries.push(Entry {
+      position,
+      price: machine.price,
+      price_text,
+      name,
+      name_width,
+      capacity_width,
+    })
   }
 
   Sheet { machines, ladders, entries }
 }
 
-// Adds one server's tallies for each size up to the dearer of its current and advised ones, or for
-// every size if nothing fits.
-pub fn Sheet.write(self, outcome: Outcome, edit out: List<u8>) {
-  write_usage(outcome, edit out)
+// The table has the current size, and the allowed ones up to the dearer of the current and the
+// advised one, or all that are allowed if nothing fits.
+fn Sheet.entries_for(self, outcome: Outcome) -> List<read Entry> {
   ceiling = max(@machines[outcome.server.current].price, @machines[outcome.size_after()].price)
-  shown = if outcome.advice.verdict is :nothing_fits {
-    @entries[..]
-  } else {
-    @entries[..@entries.partition_point(entry => entry.price <= ceiling)]
+  var shown = List<read Entry>()
+  for entry in @entries {
+    if entry.price > ceiling and outcome.advice.verdict is not :nothing_fits { break }
+    if outcome.policy.allowed[entry.position] or entry.position == outcome.server.current {
+      shown.push(entry)
+    }
   }
 
+  shown
+}
+
+// Adds one server's tallies.
+pub fn Sheet.write(self, outcome: Outcome, edit out: List<u8>) {
+  write_usage(outcome, edit out)
+  shown = @entries_for(outcome)
   widths = @widths_for(outcome, shown)
   out.extend("  {"SIZE".pad_end(widths.name)}  {"PRICE".pad_start(widths.price)}  RESOURCE")
   out.extend("  {"CAPACITY".pad_start(widths.capacity)}  ENOUGH  {"TIGHT".pad_start(widths.tight)}")
@@ -105,8 +116,14 @@ fn write_usage(outcome: Outcome, edit out: List<u8>) {
   }
 }
 
-fn Sheet.widths_for(self, outcome: Outcome, shown: [Entry]) -> Widths {
-  var widths = shown[shown.size - 1].widths
+fn Sheet.widths_for(self, outcome: Outcome, shown: [read Entry]) -> Widths {
+  var widths = Widths {}
+  for entry in shown {
+    widths.name = max(widths.name, entry.name_width)
+    widths.price = max(widths.price, entry.price_text.size)
+    widths.capacity = max(widths.capacity, entry.capacity_width)
+  }
+
   for column, resource in Resource.all {
     series = outcome.history.series(resource)
     for entry in shown {

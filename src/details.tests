@@ -37,6 +37,7 @@ fn plain_details(outcome: Outcome, machines: [Machine], ladders: Ladders) -> Tex
   ]
   for at in List.filled_by(machines.size, at => at).sorted_by(at => machines[at].price) {
     if machines[at].price > ceiling and outcome.advice.verdict is not :nothing_fits { break }
+    if not outcome.policy.allowed[at] and at != outcome.server.current { continue }
     for resource in Resource.all {
       rows.push(detail_row(outcome, machines[at], at, resource, ladders))
     }
@@ -124,10 +125,13 @@ fn expect_plain_table(names: [Text], seed: Int) {
   for edit count in history.cpu.overloaded { count *= scale }
 
   server = Server { name: names[0], current: rng.below(machines.size) }
-  policy = Policy { headroom: 20, tolerance: 1, min_days: 1 }
+  quarters_allowed = rng.below(5)
+  allowed = machines.map(_ => rng.below(4) < quarters_allowed)
+  policy = Policy { headroom: 20, tolerance: 1, min_days: 1, allowed }
   outcome = Outcome {
     server,
     history,
+    policy,
     advice: advice.advise(history, machines, method, server.current, policy, proof_only(given)),
   }
 

@@ -172,11 +172,13 @@ fn run(options: Options) {
     headroom: options.headroom,
     tolerance: options.tolerance,
     min_days: options.min_days,
+    allowed: List.filled(machines.size, true),
   }
 
   outcomes = parallel.filled_by(servers.size, at => Outcome {
     server: servers[at],
     history: fleet.histories[at],
+    policy,
     advice: advice.advise(
       fleet.histories[at],
       machines,

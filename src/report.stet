@@ -1,12 +1,12 @@
 // Words the advice for a person to read.
 import unicode
-import ./advice { Advice }
+import ./advice { Advice, Policy }
 import ./amounts { Resource }
 import ./catalog { Machine, Money, Server }
 import ./history { History }
 import ./ladder { Ladders }
 
-pub data Outcome { server: read Server, history: read History, advice: Advice }
+pub data Outcome { server: read Server, history: read History, policy: read Policy, advice: Advice }
 
 // A server with no recommendation stays as it is.
 pub fn Outcome.size_after(self) -> Size {
@@ -54,9 +54,18 @@ fn summary_row(outcome: Outcome, machines: [Machine], ladders: Ladders) -> List<
 fn reason(outcome: Outcome, machines: [Machine]) -> Text {
   match outcome.advice.verdict {
     :too_little_history(resource) => "too little history: {days(outcome.history.series(resource).monitored)} days of {resource.name}"
-    :recommend(_) => obstacle(outcome.advice, machines) else "no size is cheaper"
-    :nothing_fits =>
-      "no size fits: {obstacle(outcome.advice, machines) else panic("a size is listed")}"
+    :recommend(chosen) => obstacle(outcome.advice, machines) else {
+      if machines.any(machine => machine.price < machines[chosen].price) {
+        "no cheaper size is allowed"
+      } else {
+        "no size is cheaper"
+      }
+    }
+    :nothing_fits => match obstacle(outcome.advice, machines) {
+      some(dearest) if outcome.policy.allowed.has(false) => "no allowed size fits: {dearest}"
+      some(dearest) => "no size fits: {dearest}"
+      none => "no size is allowed"
+    }
   }
 }
 
