@@ -25,7 +25,7 @@ BadList is Shown {
   fn text(self) -> Text { @message }
 }
 
-type Name = Text where not it.is_empty(), "can't be blank"
+pub type Name = Text where not it.is_empty(), "can't be blank"
 type Capacity = Thousandths where 0 < it <= 1_000_000, "has to be above 0 and at most 1,000,000"
 
 data PriceRow {
@@ -72,6 +72,23 @@ pub fn read_prices(text: Str) -> List<Machine> {
     price: row.monthly_price,
   })
 }
+
+// A column of the price list as it was written, with a cell for each size.
+pub data Column { title: Text, cells: List<Text> }
+
+// The text is one that `read_prices` accepts. Extra columns are included.
+pub fn read_columns(text: Str) -> List<Column> {
+  rows = csv.rows(text, ',') catch e { fail BadList { message: "{e}" } }
+  List.filled_by(rows[0].size, at => Column {
+    title: trimmed(rows[0][at]),
+    cells: rows[1..].map(row => copy trimmed(row[at])),
+  })
+}
+
+// Drops what a list's reader drops around a cell.
+pub fn trimmed(cell: Str) -> Str { cell.trim_chars(spaces) }
+
+const spaces = ascii_set(" \t")
 
 pub fn read_servers(text: Str, machines: [Machine]) -> List<Server> {
   rows = read_rows<ServerRow>(text)

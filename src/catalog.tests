@@ -80,3 +80,11 @@ test "each server has one size from the price list" {
     message: "the server web is listed twice",
   }
 }
+
+test "the columns have each size's text, without spaces around it" {
+  text = "\u{feff}\n family ,{header}\r\n m\t,a,2.0,1,1,1\n\n\"c,d\",b,2,1,1,1"
+  columns = read_columns(text)
+  expect read_prices(text).size == 2 and columns.size == 6
+  expect columns[0] == Column { title: "family", cells: ["m", "c,d"] }
+  expect columns[2] == Column { title: "cpu_cores", cells: ["2.0", "2"] }
+}
