@@ -4,7 +4,7 @@ import io
 import parallel
 import system
 import ./advice { MinDays, Policy, Tolerance }
-import ./catalog
+import ./catalog { Column, Machine, Server }
 import ./details { Sheet }
 import ./history { History, Interval, Sample }
 import ./inputs { Input }
@@ -12,20 +12,23 @@ import ./intake { Recorded }
 import ./ladder { Headroom }
 import ./model { is_true_to }
 import ./names { Roster }
+import ./policies
 import ./recorder { Method, Methods }
 import ./report { Outcome }
+import ./rules
 import ./segments
 
 // Recommends the cheapest machine size that has enough headroom for each server's recorded load.
 data Options {
-  samples: SampleFiles,        // CSV with time, server, cpu_cores, memory_gib and disk_mb_s
-  prices: cli.File,            // CSV with size, cpu_cores, memory_gib, disk_mb_s and monthly_price
-  servers: cli.File,           // CSV with server and size
-  headroom: Headroom = 20,     // room to leave above each load
+  samples: SampleFiles,  // CSV with time, server, cpu_cores, memory_gib and disk_mb_s
+  prices: cli.File,  // CSV with size, cpu_cores, memory_gib, disk_mb_s and monthly_price
+  servers: cli.File,  // CSV with server and size
+  rules: cli.File?,  // CSV with server, and any of sizes, same, headroom, tolerance and note
+  headroom: Headroom = 20,  // room to leave above each load
   tolerance: Tolerance = 0.5,  // share of monitored time that processor or disk may lack that room
-  min_days: MinDays = 14,      // monitored days that a server needs before it gets advice
-  interval: Interval = 5m,     // the longest time that one sample stands for
-  details: Bool,               // also show each smaller size's overloads, excess and worst day
+  min_days: MinDays = 14,  // monitored days that a server needs before it gets advice
+  interval: Interval = 5m,  // the longest time that one sample stands for
+  details: Bool,  // also show each smaller size's overloads, excess and worst day
 }
 
 type SampleFiles = List<cli.FileOrDash> where it.size > 0
@@ -42,6 +45,32 @@ fn read_list<T: Owned>(file: cli.File, read: fn(Str) -> T fails catalog.BadList)
   read(text) catch e { fail Failure.bad_input("{file.text()}: {e.message}") }
 }
 
+// Returns each server's policy.
+fn read_policies(
+  options: Options,
+  machines: [Machine],
+  columns: [Column],
+  servers: [Server],
+) -> List<Policy> {
+  usual = Policy {
+    headroom: options.headroom,
+    tolerance: options.tolerance,
+    min_days: options.min_days,
+    allowed: List.filled(machines.size, true),
+  }
+
+  file = options.rules else return List.filled(servers.size, usual)
+  rows = read_list(file, text => rules.read(text, machines, columns))
+  applied = policies.apply(rows, servers, columns, usual)
+  for at in applied.unused {
+    say(
+      "{file.text()}: {rows[at].server.text} matches no server in {options.servers.text()}, on line {rows[at].line}"
+    )
+  }
+
+  applied.policies
+}
+
 // The lists have an item for each listed server.
 type Fleet {
   histories: List<History>,
@@ -53,7 +82,7 @@ fn Fleet.samples_of(self, _server: Size) -> ProofOnly<List<Sample>> {
   proof_only(@samples.get(_server) else [])
 }
 
-fn read_histories(files: [Input], servers: [catalog.Server], methods: Methods) -> Fleet {
+fn read_histories(files: [Input], servers: [Server], methods: Methods) -> Fleet {
   claim if succeeds {
     result.histories.size == result.samples.size == servers.size
       and every at, history in result.histories {
@@ -150,10 +179,17 @@ fn run(options: Options) {
     after read_histories(used, _, _) returned _ { refuse_changes(used) returned _ }
   }
 
-  machines = read_list(options.prices, text => catalog.read_prices(text))
+  (machines, columns) =
+    read_list(options.prices, text => (catalog.read_prices(text), catalog.read_columns(text)))
   servers = read_list(options.servers, text => catalog.read_servers(text, machines))
+  own = read_policies(options, machines, columns, servers)
   ladders = ladder.for_each_resource(machines, options.headroom)
-  methods = Methods(Method { ladders, interval: options.interval, has_details: options.details })
+  var methods =
+    Methods(Method { ladders, interval: options.interval, has_details: options.details })
+  for at, policy in own {
+    if policy.headroom != options.headroom { methods.set_headroom(at, policy.headroom) }
+  }
+
   files = options.samples.map(file => Input.of(file)) catch e {
     fail Failure.bad_input(e.unquoted())
   }
@@ -168,23 +204,16 @@ fn run(options: Options) {
     say("{name} isn't in {options.servers.text()}, so its samples weren't used")
   }
 
-  policy = Policy {
-    headroom: options.headroom,
-    tolerance: options.tolerance,
-    min_days: options.min_days,
-    allowed: List.filled(machines.size, true),
-  }
-
   outcomes = parallel.filled_by(servers.size, at => Outcome {
     server: servers[at],
     history: fleet.histories[at],
-    policy,
+    policy: own[at],
     advice: advice.advise(
       fleet.histories[at],
       machines,
       methods.for_server(at),
       servers[at].current,
-      policy,
+      own[at],
       fleet.samples_of(at),
     ),
   })

@@ -609,6 +609,85 @@ test "a reader that goes away ends the tool with 141" with scenarios {
   })
 }
 
+const family_prices = """
+  size,family,cpu_cores,memory_gib,disk_mb_s,monthly_price
+  c.small,c,2,4,100,30
+  m.small,m,2,8,100,35
+  c.medium,c,4,8,200,60
+  m.medium,m,4,16,200,70
+  c.large,c,8,16,400,120
+  m.large,m,8,32,400,140
+
+  """
+
+const ruled = "{lists} --rules rules --min-days 1"
+
+// Each server has its name, its size, and its loads on one day, which are spread evenly over it.
+fn with_families(fleet: [(Str, Str, [Str])], scene: fn()) {
+  with_tool(() => {
+    var listed = "server,size\n", rows = List<Text>()
+    for (name, size, loads) in fleet {
+      listed.add("{name},{size}\n")
+      for at, load in loads {
+        rows.push("2026-03-01T{(24 * at / loads.size).zero_pad(2)}:00:00Z,{name},{load}\n")
+      }
+    }
+
+    write_file("prices", family_prices)
+    write_file("servers", listed)
+    write_file("samples", header + rows.sorted().join(""))
+    scene()
+  })
+}
+
+const light: [Str] = ["1,3,50", "1,3,50"]
+
+test "a server's own headroom decides which processor readings are tight" with scenarios {
+  with_families([("db", "m.large", light), ("web", "m.large", light)], () => {
+    write_file("rules", "server,headroom,sizes\ndb,101,m.*\n")
+    arguments = "{ruled} --interval 12h {each("samples", "samples -")}"
+    expect row_of("db", arguments, header) == "db m.large m.medium 70.00 0 m.small lacks cpu, disk"
+    expect row_of("web", arguments, header) == "web m.large c.small 110.00 0 no size is cheaper"
+  })
+}
+
+const slips: List<(Text, Text)> = [
+  (
+    "server,headrom\ndb,50\n",
+    `the column "headrom" isn't one of server, sizes, same, headroom, tolerance, note, on line 1`,
+  ),
+  ("server,sizes\ndb,m.*\ngone-*,m.*|r.*\n", `sizes: "r.*" matches no size, on line 3`),
+  ("server,same\ndb,chip\ndb,family\n", "same: the price list has no column named chip, on line 2"),
+]
+
+test "a slip in the rules gives no advice" with scenarios {
+  (text, problem) = each(slips)
+  with_families([("db", "m.large", light)], () => {
+    expect run_command("{ruled} samples") == refusal("rules: no such file or folder")
+    write_file("rules", text)
+    expect run_command("{ruled} --interval 12h samples") == refusal("rules: {problem}")
+  })
+}
+
+test "a cell takes the same values as its option" with scenarios {
+  set_time_limit(120s)
+  column = each("headroom", "tolerance")
+  with_families([("db", "m.large", light)], () => {
+    write_file("rules", "server\n")
+    for value in [
+      "0", "-0", "-1", "+5", "007", "5.", ".5", "5.0", "0.25", "0.125", "0.500", "1.000", "100",
+      "100.01", "1e2", "5%", "1_000", "1,000", "0,5", "0x10", "1000000", "1000001", "NaN",
+      "99999999999999999999",
+    ] {
+      write_file("own", "server,{column}\ndb,\"{value}\"\n")
+      by_option = run_command("{ruled} --{column}={value} --details samples")
+      by_rule = run_command("{lists} --rules own --min-days 1 --details samples")
+      expect (value, by_rule.exit_code, by_rule.stdout)
+        == (value, by_option.exit_code, by_option.stdout)
+    }
+  })
+}
+
 // A plain model of a whole run, from the text of the files to the words of the summary. It shares
 // no code with the tool. Its lists of three are in the order of `resources`.
 const resources: List<Text> = ["cpu", "memory", "disk"]

@@ -1,6 +1,6 @@
 // Reads the rules, which are a small CSV file. Anything that may be a typing slip is refused.
 import csv
-import ./advice { Tolerance }
+import ./advice { Percent, Tolerance }
 import ./catalog { BadList, Column, Machine, Name, trimmed }
 import ./ladder { Headroom }
 import ./patterns { NameList, Pattern }
@@ -15,7 +15,8 @@ pub data Cells {
   tolerance: Tolerance? = none,
 }
 
-data Row { server: Name, sizes: Text?, same: Text?, headroom: Headroom?, tolerance: Tolerance? }
+// The numbers are text here, since csv wouldn't take the same ones as the options do.
+data Row { server: Name, sizes: Text?, same: Text?, headroom: Text?, tolerance: Text? }
 
 Row is csv.Csv
 
@@ -56,11 +57,27 @@ fn check_header(text: Str) {
 }
 
 fn rule_of(row: Row, line: Size, sizes: NameList, columns: [Column]) -> Rule {
-  var cells = Cells { headroom: row.headroom, tolerance: row.tolerance }
+  var cells = Cells {}
   if row.sizes is some(cell) { cells.sizes = read_sizes(cell, line, sizes) }
   if row.same is some(cell) { cells.same = read_same(cell, line, columns) }
+  if row.headroom is some(cell) {
+    cells.headroom = read_headroom(cell)
+      else fail slip("headroom: \"{cell}\" has to be a whole number from 0 to 1,000,000", line)
+  }
+
+  if row.tolerance is some(cell) {
+    cells.tolerance = read_tolerance(cell) else fail slip(
+      "tolerance: \"{cell}\" has to be from 0 to 100, with at most 2 decimal places",
+      line,
+    )
+  }
+
   Rule { line, server: Pattern(row.server), cells }
 }
+
+fn read_headroom(cell: Str) -> Headroom? { Headroom.of(try cell.to_int()) }
+
+fn read_tolerance(cell: Str) -> Tolerance? { Tolerance.of(try Percent.read(cell)) }
 
 fn read_sizes(cell: Str, line: Size, sizes: NameList) -> List<Bool> {
   var is_matched = List.filled(sizes.names.size, false)

@@ -53,10 +53,10 @@ const bad_rows: List<(Text, Text)> = [
   ("db,,-|family,,", "same: the price list has no column named -"),
   ("db,,family|tag,,", "same: the price list has two columns named tag"),
   ("db,,family|,,", "same: a column's name can't be blank"),
-  ("db,,,-1,", "headroom: has to be from 0 to 1,000,000"),
-  ("db,,,2.5,", "headroom: must be a whole number"),
-  ("db,,,,100.01", "tolerance: has to be from 0 to 100"),
-  ("db,,,,5%", "tolerance: must be a number with at most 2 decimal places"),
+  ("db,,,-1,", `headroom: "-1" has to be a whole number from 0 to 1,000,000`),
+  ("db,,,2.5,", `headroom: "2.5" has to be a whole number from 0 to 1,000,000`),
+  ("db,,,,100.01", `tolerance: "100.01" has to be from 0 to 100, with at most 2 decimal places`),
+  ("db,,,,5%", `tolerance: "5%" has to be from 0 to 100, with at most 2 decimal places`),
 ]
 
 test "a row that's wrong is refused with its line, even if it's overridden" {
