@@ -56,6 +56,11 @@ pub data Advice {
   runner_up: Size?,
 }
 
+// A server with no recommendation stays as it is.
+pub fn Advice.size_after(self, current: Size) -> Size {
+  if @verdict is :recommend(chosen) { chosen } else { current }
+}
+
 // The claims are about the samples themselves, so a caller has to prove that the history was
 // tallied from those, on ladders that were made for these machines and this headroom.
 pub fn advise(

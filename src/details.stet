@@ -3,6 +3,7 @@
 import printf
 import time
 import unicode
+import ./advice { Policy }
 import ./amounts { Resource }
 import ./catalog { Machine, Price }
 import ./ladder { Ladder, Ladders }
@@ -28,9 +29,14 @@ type Entry {
 }
 
 // The sizes in order of price.
-pub type Sheet { machines: [Machine], ladders: read Ladders, entries: List<Entry> }
+pub type Sheet {
+  machines: [Machine],
+  ladders: read Ladders,
+  entries: List<Entry>,
+  shows_rules: Bool,
+}
 
-pub fn Sheet.of(machines: [Machine], ladders: Ladders) -> Sheet {
+pub fn Sheet.of(machines: [Machine], ladders: Ladders, shows_rules: Bool) -> Sheet {
   var entries = List<Entry>()
   for position in List.filled_by(machines.size, at => at).sorted_by(at => machines[at].price) {
     machine = machines[position]
@@ -50,7 +56,7 @@ pub fn Sheet.of(machines: [Machine], ladders: Ladders) -> Sheet {
     })
   }
 
-  Sheet { machines, ladders, entries }
+  Sheet { machines, ladders, entries, shows_rules }
 }
 
 // The table has the current size, and the allowed ones up to the dearer of the current and the
@@ -70,6 +76,8 @@ fn Sheet.entries_for(self, outcome: Outcome) -> List<read Entry> {
 
 // Adds one server's tallies.
 pub fn Sheet.write(self, outcome: Outcome, edit out: List<u8>) {
+  out.extend("\n{printf.replace_control_chars(outcome.server.name)}\n")
+  if @shows_rules { write_rules(outcome.policy, edit out) }
   write_usage(outcome, edit out)
   shown = @entries_for(outcome)
   widths = @widths_for(outcome, shown)
@@ -101,8 +109,15 @@ pub fn Sheet.write(self, outcome: Outcome, edit out: List<u8>) {
   }
 }
 
+fn write_rules(policy: Policy, edit out: List<u8>) {
+  allowed = policy.allowed.count(is_allowed => is_allowed)
+  out.extend(
+    "  rules: headroom {policy.headroom.with_commas()}%, tolerance {policy.tolerance.text()}%,"
+  )
+  out.extend(" {allowed.with_commas()} of {policy.allowed.size.with_commas()} sizes allowed\n")
+}
+
 fn write_usage(outcome: Outcome, edit out: List<u8>) {
-  out.extend("\n{printf.replace_control_chars(outcome.server.name)}\n")
   for resource in Resource.all {
     series = outcome.history.series(resource)
     out.extend("  {resource.name}: {series.readings.with_noun("reading", "readings")}")

@@ -1,5 +1,4 @@
 import random
-import ./advice { Policy }
 import ./amounts { Amount, Thousandths }
 import ./catalog { Money, Server }
 import ./history { Sample }
@@ -99,6 +98,14 @@ test "any amount is written as the library would" (thousandths: Size) {
   expect amount_text(thousandths) == plain_amount(thousandths)
 }
 
+test "the numbers in the line of rules have commas" {
+  var out = List<u8>()
+  allowed = List.filled_by(2000, at => at < 1500)
+  write_rules(Policy { headroom: 1_000_000, tolerance: 100, min_days: 1, allowed }, edit out)
+  expect out.into_text()
+    == "  rules: headroom 1,000,000%, tolerance 100.00%, 1,500 of 2,000 sizes allowed\n"
+}
+
 fn any_amount(edit rng: random.Rng) -> Amount {
   i32(rng.between(1, 9) * 10.pow(rng.below(9)) + rng.below(2))
 }
@@ -136,7 +143,7 @@ fn expect_plain_table(names: [Text], seed: Int) {
   }
 
   var out = List<u8>()
-  Sheet.of(machines, ladders).write(outcome, edit out)
+  Sheet.of(machines, ladders, shows_rules: false).write(outcome, edit out)
   expect out.into_text() == plain_details(outcome, machines, ladders)
 }
 

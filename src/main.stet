@@ -4,7 +4,7 @@ import io
 import parallel
 import system
 import ./advice { MinDays, Policy, Tolerance }
-import ./catalog { Column, Machine, Server }
+import ./catalog { Column, Machine, Money, Server }
 import ./details { Sheet }
 import ./history { History, Interval, Sample }
 import ./inputs { Input }
@@ -172,6 +172,31 @@ fn refuse_changes(files: [Input]) {
   }
 }
 
+// Each server keeps its own headroom and tolerance.
+fn cost_with_every_size(
+  fleet: Fleet,
+  servers: [Server],
+  own: [Policy],
+  machines: [Machine],
+  methods: Methods,
+) -> Money {
+  prices = parallel.filled_by(servers.size, at => {
+    unlimited = advice.advise(
+      fleet.histories[at],
+      machines,
+      methods.for_server(at),
+      servers[at].current,
+      Policy { ..own[at], allowed: List.filled(machines.size, true) },
+      fleet.samples_of(at),
+    )
+    machines[unlimited.size_after(servers[at].current)].price
+  })
+
+  var cost: Money = 0
+  for price in prices { cost += price }
+  cost
+}
+
 fn run(options: Options) {
   // Nothing is printed until all the samples have been read, and their files then found unchanged.
   claim before io.with_stdout(_) { read_histories returned _ and read_samples never failed }
@@ -220,10 +245,15 @@ fn run(options: Options) {
 
   io.with_stdout(print => {
     print(report.summary(outcomes, machines, ladders))
+    if options.rules is not none {
+      cost = cost_with_every_size(fleet, servers, own, machines, methods)
+      print("With every size allowed: {report.money(cost)}.\n")
+    }
+
     if not options.details { return }
 
     // A few servers' tables at a time are written on all cores, into buffers that are used again.
-    sheet = Sheet.of(machines, ladders)
+    sheet = Sheet.of(machines, ladders, shows_rules: options.rules is not none)
     var tables = List.filled(32, List<u8>())
     for batch in outcomes.chunks(tables.size) {
       tables[..batch.size].parallel_each((at, edit text) => {

@@ -8,10 +8,7 @@ import ./ladder { Ladders }
 
 pub data Outcome { server: read Server, history: read History, policy: read Policy, advice: Advice }
 
-// A server with no recommendation stays as it is.
-pub fn Outcome.size_after(self) -> Size {
-  if @advice.verdict is :recommend(chosen) { chosen } else { @server.current }
-}
+pub fn Outcome.size_after(self) -> Size { @advice.size_after(@server.current) }
 
 pub fn summary(outcomes: [Outcome], machines: [Machine], ladders: Ladders) -> Text {
   var rows: List<List<Text>> = [["SERVER", "CURRENT", "ADVICE", "SAVING", "OVERLOADS", "WHY"]]
