@@ -871,9 +871,33 @@ test "a cell takes the same values as its option" with scenarios {
 // no code with the tool. Its lists of three are in the order of `resources`.
 const resources: List<Text> = ["cpu", "memory", "disk"]
 
-type Offer { name: Text, room: List<Int>, cents: Int }
+type Offer { name: Text, room: List<Int>, cents: Int, family: Int }
 type Usage { name: Text, current: Size, loads: List<List<Int>> }  // a load for each monitored day
 type Percents { headroom: Int, tolerance: Int }
+
+// A row of rules. Its patterns have a star only at the end, and a blank cell is empty or none.
+type Ruling { server: Text, sizes: List<Text>, same: List<Text>, headroom: Int?, tolerance: Int? }
+
+fn is_match(pattern: Str, name: Str) -> Bool {
+  if pattern.strip_suffix("*") is some(start) { name.starts_with(start) } else { name == pattern }
+}
+
+fn Usage.percents(self, rulings: [Ruling], options: Percents) -> Percents {
+  own = rulings.filter(row => is_match(row.server, @name))
+  Percents {
+    headroom: own.filter_map(row => row.headroom).last() else options.headroom,
+    tolerance: own.filter_map(row => row.tolerance).last() else options.tolerance,
+  }
+}
+
+fn Usage.allows(self, offer: Offer, offers: [Offer], rulings: [Ruling]) -> Bool {
+  own = rulings.filter(row => is_match(row.server, @name))
+  sizes = own.last_where(row => not row.sizes.is_empty())?.sizes else ["*"]
+  same = own.last_where(row => not row.same.is_empty())?.same else ["-"]
+  sizes.any(pattern => is_match(pattern, offer.name))
+    and (not same.has("family") or offer.family == offers[@current].family)
+    and (not same.has("monthly_price") or offer.cents == offers[@current].cents)
+}
 
 fn dollars(cents: Int) -> Text {
   "{if cents < 0 { "-" } else { "" }}{cents.abs() / 100}.{(cents.abs() % 100).zero_pad(2)}"
@@ -891,40 +915,81 @@ fn Usage.lacks(self, offer: Offer, percents: Percents) -> List<Text> {
 }
 
 // Returns the server's size afterward, and the columns from ADVICE on.
-fn Usage.plain_advice(self, offers: [Offer], percents: Percents) -> (Size, Text) {
+fn Usage.plain_advice(
+  self,
+  offers: [Offer],
+  percents: Percents,
+  rulings: [Ruling],
+) -> (Size, Text) {
   thinnest = @loads.find_min_by(loads => loads.size) else panic("there are three")
   days = @loads[thinnest].size
   if days < 2 {
     return (@current, "unchanged - - too little history: {days}.0 days of {resources[thinnest]}")
   }
 
+  allowed = offers.filter(offer => @allows(offer, offers, rulings))
+  if allowed.is_empty() { return (@current, "unchanged - - no size is allowed") }
+
   best = List
     .filled_by(offers.size, at => at)
-    .filter(at => @lacks(offers[at], percents).is_empty())
+    .filter(at => allowed.has(offers[at]) and @lacks(offers[at], percents).is_empty())
     .min_by(at => (offers[at].cents, at != @current))
   cheaper = offers.filter(offer => best is not some(at) or offer.cents < offers[at].cents)
-  why = match cheaper.min_by(offer => -offer.cents) {
+  why = match cheaper.filter(offer => allowed.has(offer)).min_by(offer => -offer.cents) {
     some(next) => "{next.name} lacks {@lacks(next, percents).join(", ")}"
-    none => "no size is cheaper"
+    none if cheaper.is_empty() => "no size is cheaper"
+    none => "no cheaper size is allowed"
   }
 
-  chosen = best else return (@current, "unchanged - - no size fits: {why}")
+  kind: Str = if allowed == offers { "size" } else { "allowed size" }
+  chosen = best else return (@current, "unchanged - - no {kind} fits: {why}")
   overloads = [0, 1, 2].sum(at => @loads[at].count(load => load > offers[chosen].room[at]))
   saving = offers[@current].cents - offers[chosen].cents
   (chosen, "{offers[chosen].name} {dollars(saving)} {overloads} {why}")
 }
 
-fn plain_summary(fleet: [Usage], offers: [Offer], percents: Percents) -> List<Text> {
+fn plain_summary(
+  fleet: [Usage],
+  offers: [Offer],
+  options: Percents,
+  rulings: [Ruling]?,
+) -> List<Text> {
   var lines: List<Text> = ["SERVER CURRENT ADVICE SAVING OVERLOADS WHY"], now = 0, advised = 0
+  var unlimited = 0
   for usage in fleet {
-    (after, columns) = usage.plain_advice(offers, percents)
+    percents = usage.percents(rulings else [], options)
+    (after, columns) = usage.plain_advice(offers, percents, rulings else [])
     lines.push("{usage.name} {offers[usage.current].name} {columns}")
     now += offers[usage.current].cents
     advised += offers[after].cents
+    unlimited += offers[usage.plain_advice(offers, percents, []).0].cents
   }
 
   costs = "{dollars(now)} now, {dollars(advised)} as advised. Saving: {dollars(now - advised)}."
-  lines + ["", "Monthly cost: {costs}"]
+  lines.append(["", "Monthly cost: {costs}"])
+  if rulings is not none { lines.push("With every size allowed: {dollars(unlimited)}.") }
+  lines
+}
+
+fn any_pattern(edit rng: random.Rng, letter: Str, longest: Int) -> Text {
+  length = rng.between(0, longest)
+  letter.repeat(length) + if length == 0 or rng.below(2) == 0 { "*" } else { "" }
+}
+
+fn any_ruling(edit rng: random.Rng, fleet_size: Int, sizes: Int) -> Ruling {
+  choices: List<List<Text>> = [[], [], ["-"], ["family"], ["monthly_price", "family"]]
+  Ruling {
+    server: any_pattern(edit rng, "s", fleet_size + 1),
+    sizes: List.filled_by(rng.below(3), _ => any_pattern(edit rng, "m", sizes)),
+    same: choices[rng.below(choices.size)],
+    headroom: if rng.below(2) == 0 { rng.below(4) * 25 } else { none },
+    tolerance: if rng.below(2) == 0 { rng.below(5) * 25 } else { none },
+  }
+}
+
+fn Ruling.line(self) -> Text {
+  numbers = [@headroom, @tolerance].map(cell => cell.map(number => "{number}") else "")
+  "{@server},{@sizes.join("|")},{@same.join(" | ")},{numbers.join(",")}\n"
 }
 
 // Adds a row for each of some days, with gaps.
@@ -951,7 +1016,15 @@ type Source = ordered_file | shuffled_file | pipe
 
 test "the summary matches a plain model" (seed: u32, source: Source) with scenarios {
   set_time_limit(120s)
+  expect_plain_summary(seed, source, has_rules: false)
+}
 
+test "so does the summary with rules" (seed: u32, source: Source) with scenarios {
+  set_time_limit(120s)
+  expect_plain_summary(seed, source, has_rules: true)
+}
+
+fn expect_plain_summary(seed: u32, source: Source, has_rules: Bool) {
   // Each name starts with the next one, so only an exact match finds the right size or server.
   var rng = random.new(seed), rows = List<Text>()
   sizes = rng.between(1, 5)
@@ -959,6 +1032,7 @@ test "the summary matches a plain model" (seed: u32, source: Source) with scenar
     name: "m".repeat(sizes - at),
     room: List.filled_by(3, _ => rng.between(1, 12)),
     cents: rng.below(4) * 1205,
+    family: rng.below(2),
   })
 
   count = rng.below(5)
@@ -967,12 +1041,26 @@ test "the summary matches a plain model" (seed: u32, source: Source) with scenar
   rows.push("0,stray,99,99,99\n")
   if source is not :ordered_file { rng.shuffle(edit rows) }
 
+  rulings = List.filled_by(
+    if has_rules { rng.below(7) } else { 0 },
+    _ => any_ruling(edit rng, count, sizes),
+  )
+  var warnings = ""
+  for at, row in rulings {
+    if fleet.any(usage => is_match(row.server, usage.name)) { continue }
+    warnings.add(
+      "size-advisor: rules: {row.server} matches no server in servers, on line {at + 2}\n"
+    )
+  }
+
   with_tool(() => {
     write_file(
       "prices",
-      "size,cpu_cores,memory_gib,disk_mb_s,monthly_price\n"
+      "size,cpu_cores,memory_gib,disk_mb_s,monthly_price,family\n"
         + offers
-          .map(it => "{it.name},{it.room[0]},{it.room[1]},{it.room[2]},{dollars(it.cents)}\n")
+          .map(
+            it => "{it.name},{it.room[0]},{it.room[1]},{it.room[2]},{dollars(it.cents)},{it.family}\n"
+          )
           .join(""),
     )
     write_file(
@@ -980,15 +1068,21 @@ test "the summary matches a plain model" (seed: u32, source: Source) with scenar
       "server,size\n" + fleet.map(it => "{it.name},{offers[it.current].name}\n").join(""),
     )
 
+    write_file(
+      "rules",
+      "server,sizes,same,headroom,tolerance\n" + rulings.map(row => row.line()).join(""),
+    )
+
     text = header + rows.join("")
     write_file("samples", text)
-    options = "--headroom {percents.headroom} --tolerance {percents.tolerance}"
+    var options = "--headroom {percents.headroom} --tolerance {percents.tolerance}"
+    if has_rules { options.add(" --rules rules") }
     file: Str = if source is :pipe { "-" } else { "samples" }
     result = run_command("{daily} {options} {file}", input: text)
     expect result.stdout.lines().map(line => line.words().list().join(" "))
-      == plain_summary(fleet, offers, percents)
+      == plain_summary(fleet, offers, percents, if has_rules { rulings[..] } else { none })
     expect (result.exit_code, result.stderr)
-      == (0, "size-advisor: stray isn't in servers, so its samples weren't used\n")
+      == (0, "{warnings}size-advisor: stray isn't in servers, so its samples weren't used\n")
   })
 }
 
