@@ -17,7 +17,7 @@ pub data Policy {
   headroom: Headroom,    // the percentage that's added to each load
   tolerance: Tolerance,  // the percentage of the time that processor or disk may lack headroom
   min_days: MinDays,
-  allowed: List<Bool>,  // for each size in the price list
+  allowed: Frozen<List<Bool>>,  // for each size in the price list
 }
 
 // Whether one size has enough of each resource.

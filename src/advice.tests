@@ -9,7 +9,9 @@ const sizes: List<Machine> = [
   Machine { name: "medium twin", cpu: 240, memory: 240, disk: 240, price: 20 },
 ]
 
-const usual = Policy { headroom: 20, tolerance: 1, min_days: 14, allowed: [true, true, true, true] }
+fn usual() -> Policy {
+  Policy { headroom: 20, tolerance: 1, min_days: 14, allowed: Frozen.of([true, true, true, true]) }
+}
 
 fn on_day(day: Int, cpu: Reading, memory: Reading, disk: Reading) -> Sample {
   Sample { at: Moment.epoch() + 24h * day, cpu, memory, disk }
@@ -30,7 +32,7 @@ fn tally_and_advise(
 }
 
 fn advice_for(samples: List<Sample>, current: Size = 0) -> Advice {
-  tally_and_advise(samples, sizes, current, usual)
+  tally_and_advise(samples, sizes, current, usual())
 }
 
 fn obstacles(advice: Advice) -> List<Resource> {
@@ -82,13 +84,13 @@ test "the current size isn't recommended if it lacks the headroom" {
 }
 
 test "only an allowed size is recommended, or named as the next one down" {
-  policy = Policy { ..usual, allowed: [true, true, false, false] }
+  policy = Policy { ..usual(), allowed: Frozen.of([true, true, false, false]) }
   advice = tally_and_advise(idle_days(20) + [on_day(-1, 1, 101, 1)], sizes, 2, policy)
   expect (advice.verdict, advice.runner_up) == (:recommend(0), 1)
 }
 
 test "too little history comes before having no size allowed" {
-  policy = Policy { ..usual, allowed: [false, false, false, false] }
+  policy = Policy { ..usual(), allowed: Frozen.of([false, false, false, false]) }
   expect tally_and_advise(idle_days(13), sizes, 0, policy).verdict == :too_little_history(:cpu)
   advice = tally_and_advise(idle_days(14), sizes, 0, policy)
   expect (advice.verdict, advice.runner_up) == (:nothing_fits, none)
@@ -116,7 +118,7 @@ test "sampling the same load more often never changes the advice" (
     }
   }
 
-  policy = Policy { ..usual, tolerance: Percent(tolerance * 20), min_days: 2 }
+  policy = Policy { ..usual(), tolerance: Percent(tolerance * 20), min_days: 2 }
   expect tally_and_advise(frequent, sizes, 0, policy) == tally_and_advise(rare, sizes, 0, policy)
 }
 
@@ -157,7 +159,7 @@ test "matches a plain model" (
     headroom: headroom * 25,
     tolerance: Percent(tolerance * 25),
     min_days: 2,
-    allowed: all_offers.map(offer => offer.is_allowed),
+    allowed: Frozen.of(all_offers.map(offer => offer.is_allowed)),
   }
 
   advice = tally_and_advise(samples, machines, offers.size, policy)

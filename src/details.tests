@@ -101,7 +101,10 @@ test "any amount is written as the library would" (thousandths: Size) {
 test "the numbers in the line of rules have commas" {
   var out = List<u8>()
   allowed = List.filled_by(2000, at => at < 1500)
-  write_rules(Policy { headroom: 1_000_000, tolerance: 100, min_days: 1, allowed }, edit out)
+  write_rules(
+    Policy { headroom: 1_000_000, tolerance: 100, min_days: 1, allowed: Frozen.of(allowed) },
+    edit out,
+  )
   expect out.into_text()
     == "  rules: headroom 1,000,000%, tolerance 100.00%, 1,500 of 2,000 sizes allowed\n"
 }
@@ -134,7 +137,7 @@ fn expect_plain_table(names: [Text], seed: Int) {
   server = Server { name: names[0], current: rng.below(machines.size) }
   quarters_allowed = rng.below(5)
   allowed = machines.map(_ => rng.below(4) < quarters_allowed)
-  policy = Policy { headroom: 20, tolerance: 1, min_days: 1, allowed }
+  policy = Policy { headroom: 20, tolerance: 1, min_days: 1, allowed: Frozen.of(allowed) }
   outcome = Outcome {
     server,
     history,

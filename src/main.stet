@@ -56,7 +56,7 @@ fn read_policies(
     headroom: options.headroom,
     tolerance: options.tolerance,
     min_days: options.min_days,
-    allowed: List.filled(machines.size, true),
+    allowed: Frozen.of(List.filled(machines.size, true)),
   }
 
   file = options.rules else return List.filled(servers.size, usual)
@@ -186,7 +186,7 @@ fn cost_with_every_size(
       machines,
       methods.for_server(at),
       servers[at].current,
-      Policy { ..own[at], allowed: List.filled(machines.size, true) },
+      Policy { ..own[at], allowed: Frozen.of(List.filled(machines.size, true)) },
       fleet.samples_of(at),
     )
     machines[unlimited.size_after(servers[at].current)].price

@@ -1,18 +1,28 @@
 // Patterns for whole names, in which `*` stands for any text and every other character for itself.
-import glob
 
 pub type Pattern {
   pub readonly text: Text,
-  wildcard: Text?,  // as glob needs it, or none if there's no `*`
-}
+  parts: List<Text>,  // before, between and after the stars
+} where parts.size > 0
 
 pub fn Pattern.new(text: Str) -> Pattern {
-  escaped = text.replace("\\", "\\\\").replace("?", "\\?")
-  Pattern { text, wildcard: if text.has('*') { escaped } else { none } }
+  Pattern { text, parts: text.split('*').map(part => copy part) }
 }
 
+fn Pattern.is_plain(self) -> Bool { @parts.size == 1 }
+
+// Most names are ruled out by their start or their end, which is quick.
 pub fn Pattern.matches(self, name: Str) -> Bool {
-  if @wildcard is some(wildcard) { glob.matches_wildcard(wildcard, name) } else { name == @text }
+  if @is_plain() { return name == @text }
+
+  start = name.bytes.strip_suffix(@parts[@parts.size - 1]) else return false
+  var rest = start.strip_prefix(@parts[0]) else return false
+  for part in @parts[1..@parts.size - 1] {
+    at = rest.find_bytes(part) else return false
+    rest = rest[at + part.size..]
+  }
+
+  true
 }
 
 // Each server may have a row of its own, so a plain name is looked up, and not tried on them all.
@@ -26,7 +36,7 @@ pub fn NameList.new(take names: List<Text>) -> NameList {
 
 // Returns the positions of the names that match.
 pub fn NameList.matching(self, pattern: Pattern) -> List<Size> {
-  if pattern.wildcard is none { return @positions.get(pattern.text) else [] }
+  if pattern.is_plain() { return @positions.get(pattern.text) else [] }
 
   var found = List<Size>()
   for at, name in @names {

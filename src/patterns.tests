@@ -13,6 +13,11 @@ test "a pattern is for whole names, and only a star is special" {
   expect matching("", names) == []
 }
 
+test "no text serves two parts of a pattern" {
+  expect matching("ab*ba", ["aba", "abba"]) == [1]
+  expect matching("a*ab*bc*c", ["aabcc", "aabbc", "abbcc", "aabbcc"]) == [3]
+}
+
 test "many stars don't make a long name slow" {
   expect matching("{"*a".repeat(200)}*b*", ["a".repeat(5000)]) == []
 }

@@ -1,4 +1,5 @@
 // Works out each server's policy from the rows of rules that match it.
+import parallel
 import ./advice { Policy }
 import ./catalog { Column, Server }
 import ./patterns { NameList }
@@ -12,11 +13,11 @@ pub data Applied {
 // The usual policy is the one that the options give, which allows every size.
 pub fn apply(rules: [Rule], servers: [Server], columns: [Column], usual: Policy) -> Applied {
   names = NameList(servers.map(server => server.name))
+  matched = parallel.filled_by(rules.size, position => names.matching(rules[position].server))
   var winners = List.filled(servers.size, Cells {}), unused = List<Size>()
   for position, rule in rules {
-    found = names.matching(rule.server)
-    if found.is_empty() { unused.push(position) }
-    for at in found { override(edit winners[at], rule.cells) }
+    if matched[position].is_empty() { unused.push(position) }
+    for at in matched[position] { override(edit winners[at], rule.cells) }
   }
 
   policies =
@@ -32,7 +33,7 @@ fn override(edit cells: Cells, later: Cells) {
 }
 
 fn policy_of(cells: Cells, current: Size, columns: [Column], usual: Policy) -> Policy {
-  var allowed = copy (cells.sizes else usual.allowed)
+  var allowed = copy (cells.sizes else usual.allowed.value)
   for position in cells.same else [] {
     texts = columns[position].cells
     for at in 0..allowed.size {
@@ -44,6 +45,6 @@ fn policy_of(cells: Cells, current: Size, columns: [Column], usual: Policy) -> P
     headroom: cells.headroom else usual.headroom,
     tolerance: cells.tolerance else usual.tolerance,
     min_days: usual.min_days,
-    allowed,
+    allowed: Frozen.of(allowed),
   }
 }

@@ -6,11 +6,13 @@ const prices = """
   m.large,m,8,32,400,140
   """
 
-const usual = Policy {
-  headroom: 20,
-  tolerance: 0.5,
-  min_days: 14,
-  allowed: [true, true, true, true],
+fn usual() -> Policy {
+  Policy {
+    headroom: 20,
+    tolerance: 0.5,
+    min_days: 14,
+    allowed: Frozen.of([true, true, true, true]),
+  }
 }
 
 // Both servers are on m.small.
@@ -18,20 +20,25 @@ fn applied(rows: [Str]) -> Applied {
   (machines, columns) = (catalog.read_prices(prices), catalog.read_columns(prices))
   servers = catalog.read_servers("server,size\ndb,m.small\nweb,m.small\n", machines)
   text = "server,sizes,same,headroom,tolerance\n{rows.join("\n")}"
-  apply(rules.read(text, machines, columns), servers, columns, usual)
+  apply(rules.read(text, machines, columns), servers, columns, usual())
 }
 
-fn allowed_by(rows: [Str]) -> List<Bool> { applied(rows).policies[0].allowed }
+fn allowed_by(rows: [Str]) -> List<Bool> { applied(rows).policies[0].allowed.value }
 
 test "in each column, the last matching row that isn't blank wins" {
   expect applied(["db,c*,,10,1", "*,,,30,", "d*,,,,0", "d*,,,,"]).policies == [
-    Policy { ..usual, headroom: 30, tolerance: 0, allowed: [true, false, false, false] },
-    Policy { ..usual, headroom: 30 },
+    Policy {
+      ..usual(),
+      headroom: 30,
+      tolerance: 0,
+      allowed: Frozen.of([true, false, false, false]),
+    },
+    Policy { ..usual(), headroom: 30 },
   ]
 }
 
 test "a later row can lift a limit" {
-  expect allowed_by(["*,c*,family,,", "db,*,-,,"]) == usual.allowed
+  expect allowed_by(["*,c*,family,,", "db,*,-,,"]) == [true, true, true, true]
 }
 
 test "a size has to pass both sizes and same, even if it's the current one" {
@@ -46,5 +53,5 @@ test "same compares the text of every column that it names" {
 
 test "a row that matches no server is found, and changes nothing" {
   expect applied(["d,c*,size,0,0", "db,,,,", "web-*,c*,size,0,0"])
-    == Applied { policies: [usual, usual], unused: [0, 2] }
+    == Applied { policies: [usual(), usual()], unused: [0, 2] }
 }
