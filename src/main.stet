@@ -71,6 +71,30 @@ fn read_policies(
   applied.policies
 }
 
+fn methods_for(options: Options, machines: [Machine], own: [Policy]) -> Methods {
+  claim every at, policy in own {
+    ladder.are_for(result.for_server(at).ladders, machines, policy.headroom)
+  }
+
+  ladders = ladder.for_each_resource(machines, options.headroom)
+  var methods =
+    Methods(Method { ladders, interval: options.interval, has_details: options.details })
+  for at, policy in own {
+    invariant ladder.are_for(methods.usual.ladders, machines, options.headroom)
+    invariant every server, each in own {
+      ladder.are_for(
+        methods.for_server(server).ladders,
+        machines,
+        if server < at { each.headroom } else { options.headroom },
+      )
+    }
+
+    if policy.headroom != options.headroom { methods.set_headroom(at, policy.headroom) }
+  }
+
+  methods
+}
+
 // The lists have an item for each listed server.
 type Fleet {
   histories: List<History>,
@@ -180,6 +204,15 @@ fn cost_with_every_size(
   machines: [Machine],
   methods: Methods,
 ) -> Money {
+  proved require fleet.histories.size == fleet.samples.size == servers.size
+  proved require every at, history in fleet.histories {
+    is_true_to(history, fleet.samples[at], methods.for_server(at))
+  }
+
+  proved require every at, policy in own {
+    ladder.are_for(methods.for_server(at).ladders, machines, policy.headroom)
+  }
+
   prices = parallel.filled_by(servers.size, at => {
     unlimited = advice.advise(
       fleet.histories[at],
@@ -208,13 +241,8 @@ fn run(options: Options) {
     read_list(options.prices, text => (catalog.read_prices(text), catalog.read_columns(text)))
   servers = read_list(options.servers, text => catalog.read_servers(text, machines))
   own = read_policies(options, machines, columns, servers)
-  ladders = ladder.for_each_resource(machines, options.headroom)
-  var methods =
-    Methods(Method { ladders, interval: options.interval, has_details: options.details })
-  for at, policy in own {
-    if policy.headroom != options.headroom { methods.set_headroom(at, policy.headroom) }
-  }
-
+  methods = methods_for(options, machines, own)
+  ladders = methods.usual.ladders
   files = options.samples.map(file => Input.of(file)) catch e {
     fail Failure.bad_input(e.unquoted())
   }
