@@ -27,15 +27,33 @@ pub fn Pattern.matches(self, name: Str) -> Bool {
 
 // Each server may have a row of its own, so a plain name is looked up, and not tried on them all.
 pub type NameList { pub readonly names: List<Text>, positions: Map<Text, List<Size>> }
+  claim are_positions_in(@positions, @names)
+
+spec fn are_positions_in(positions: Map<Text, List<Size>>, names: [Text]) -> Bool {
+  every at, name in names { positions.get(name) is some(found) and found.has(at) }
+    and every name, found in positions {
+      every at in found { at < names.size and names[at] == name }
+    }
+}
 
 pub fn NameList.new(take names: List<Text>) -> NameList {
+  claim result.names == names
+
   var positions = Map<Text, List<Size>>()
-  for at, name in names { positions.get_or_insert(name, []).push(at) }
+  for at, name in names {
+    invariant are_positions_in(positions, names[..at])
+
+    positions.get_or_insert(name, []).push(at)
+  }
+
   NameList { names, positions }
 }
 
 // Returns the positions of the names that match.
 pub fn NameList.matching(self, pattern: Pattern) -> List<Size> {
+  claim every at in result { at < @names.size }
+  claim every at, name in @names { result.has(at) == pattern.matches(name) }
+
   if pattern.is_plain() { return @positions.get(pattern.text) else [] }
 
   var found = List<Size>()
