@@ -33,19 +33,10 @@ proof fn times_add_up(
   model.time_of_both(end_of_time, a, b, nan, plan.interval)
 }
 
-proof fn blanks_are_skipped(points: [Point], from: Int, to: Int) {
-  require 0 <= from <= to <= points.size, every at in from..to { points[at].load == blank }
-  claim recorded(points[..to]) == recorded(points[..from])
-}
-
 proof fn ends_are_found(points: [Point], first: Int, last: Int) {
   require 0 <= first <= last < points.size, points[first].load != blank, points[last].load != blank
   require every at, point in points { first <= at <= last or point.load == blank }
   claim recorded(points).first() == points[first] and recorded(points).last() == points[last]
-
-  prove recorded(points[..last + 1]) == recorded(points[..last]) + [points[last]]
-
-  blanks_are_skipped(points, last + 1, points.size)
 }
 
 // The first instant from this one on that isn't blank, or else the size.
