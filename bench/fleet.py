@@ -1,9 +1,10 @@
 #!/usr/bin/env python3
-"""Writes a made-up fleet to time the tool on: a price list, servers, and six months of samples.
+"""Writes a made-up fleet to time the tool on: a price list, servers, rules and six months of samples.
 
     bench/fleet.py FOLDER [SERVERS [SECONDS_BETWEEN_SAMPLES]]
 
-The default, 1,000 servers every five minutes, is 52 million rows and 2.8 GB.
+The default, 1,000 servers every five minutes, is 52 million rows and 2.8 GB. The rules give every
+server its own row and headroom.
 """
 import datetime
 import math
@@ -72,5 +73,9 @@ if __name__ == "__main__":
     with open(f"{folder}/servers.csv", "w") as file:
         file.write("server,size\n")
         file.writelines(f"{name},{size}\n" for name, size, _, _ in SERVERS)
+    with open(f"{folder}/rules.csv", "w") as file:
+        file.write("server,headroom,sizes\n")
+        for number, (name, size, _, _) in enumerate(SERVERS):
+            file.write(f"{name},{number},{size.split('.')[0]}.*|general*\n")
     with multiprocessing.Pool() as pool:
         pool.map(write_month, range(3, 9), 1)

@@ -20,6 +20,14 @@ grep -q '^web200  *l  *l  *0.00  *0  s lacks memory$' out
 grep -qx 'Monthly cost: 8,000.00 now, 2,030.00 as advised. Saving: 5,970.00.' out
 [ "$(grep -c 'cpu: 51,840 readings over 180.0 days' out)" = 199 ]
 
+# Every server has its own row and headroom. A load of 1.25 leaves two cores up to 60%.
+{ echo server,headroom; seq 200 | sed 's/.*/web&,&/'; } > rules
+"$PROGRAM" --prices prices --servers servers --rules rules --details samples > out
+cat samples | "$PROGRAM" --prices prices --servers servers --rules rules --details - | cmp - out
+grep -q '^web60  *l  *s ' out
+grep -q '^web61  *l  *l  *0.00  *0  s lacks cpu$' out
+grep -qx 'Monthly cost: 8,000.00 now, 6,200.00 as advised. Saving: 1,800.00.' out
+
 # A bad row in the last core's segment leaves no advice at all.
 echo '15552000,web1,1,lots,3' >> samples
 code=0
