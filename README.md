@@ -21,7 +21,8 @@ OVERLOADS counts the readings that would have exceeded the advised size, for eac
 them up. WHY names the next size down in price, and the resources that rule it out.
 
 ## Input
-The files are CSV with a header. Columns may be in any order, and extra ones are ignored.
+The files are CSV with a header. Columns may be in any order. Extra ones are ignored, unless a
+[rule](#rules) names them.
 
 | File | Columns |
 |-|-|
@@ -49,6 +50,7 @@ nor as idle time.
 |-|-|-|
 | `--headroom PERCENT` | 20 | A reading is *tight* on a size if it wouldn't fit with this much added. |
 | `--tolerance PERCENT` | 0.5 | The share of the processor's history, and of the disk's, that tight readings may stand for. No memory reading may be tight. |
+| `--rules FILE` | | Each server's own limits, headroom and tolerance. See [Rules](#rules). |
 | `--min-days N` | 14 | A server is left unchanged unless each resource was monitored for this long. |
 | `--interval TIME` | 5m | The longest time that one sample stands for. Set it to the longest time between your samples. |
 | `--details` | | Also show the tallies for each smaller size and each resource. |
@@ -58,12 +60,60 @@ figures count each reading once. OVERLOADS counts the readings above the size's 
 headroom. EXCESS adds up how far above it they were, in the resource's unit. WORST DAY is the UTC day
 with the most excess.
 
+## Rules
+`--rules FILE` gives each server its own rules. It's a CSV like `example/rules.csv`:
+
+    server,same,sizes,headroom,tolerance,note
+    *,,medium|*large,,,small is being retired
+    cache,,,50,,room to grow
+    re*,size,,,,licensed
+    web,,,,0,no slow days
+
+With `--rules example/rules.csv`, the command at the top prints:
+
+    SERVER   CURRENT  ADVICE     SAVING  OVERLOADS  WHY
+    web      xlarge   large      140.16          0  medium lacks cpu
+    cache    xlarge   xlarge       0.00          0  large lacks memory
+    reports  xlarge   xlarge       0.00          0  no cheaper size is allowed
+    search   medium   large      -70.08          0  medium lacks memory
+    new      large    unchanged       -          -  too little history: 5.0 days of cpu
+
+    Monthly cost: 1,051.20 now, 981.12 as advised. Saving: 70.08.
+    With every size allowed: 840.96.
+
+The last line is what the advice would cost without `sizes` and `same`.
+
+| Column | Meaning |
+|-|-|
+| `server` | A pattern for whole names. `*` stands for any text, even none, and every other character for itself. Only this column is required. |
+| `sizes` | Such patterns, separated by `\|`. A size has to match one. |
+| `same` | Columns of the price list, separated by `\|`, in which a size has to have the same text as the current size. So `size` pins a server, and `family` keeps it in its family, if the price list has such a column. `-` alone names none. |
+| `headroom`, `tolerance` | These replace the options, and take the same values. |
+| `note` | It's ignored. |
+
+Spaces around cells and around `|` don't count. For each server and column, the last matching row whose
+cell isn't blank wins. Without one, the option applies, or there's no limit.
+
+A size is *allowed* if it passes both `sizes` and `same`, and the current size gets no exception. The
+advice is the cheapest allowed size that has enough, even if it's dearer, and WHY names the next
+allowed size down. If no allowed size fits, or none is allowed, WHY says so, and the server is left
+unchanged. The details show each server's rules, and leave out the sizes that aren't allowed, apart
+from the current one.
+
+These stop the run with exit code 2, even in a row that's overridden or matches no server:
+- an unknown, repeated or missing column, a blank `server`, or a bad number
+- a pattern in `sizes` that matches no size
+- a column in `same` that the price list lacks or has twice
+
+Otherwise, a row that matches no listed server gets a warning on standard error.
+
 ## Speed
 Six months of five-minute samples for 1,000 servers (52 million rows, 2.8 GB) take about 0.5 seconds
 and 27 MB on four cores with AVX-512, with 300 sizes. With `--details` they take 0.7 seconds and
 59 MB. Memory grows with the servers and the cores, and not with the rows. `bench/fleet.py` writes
 such a fleet. Samples that come more often than `--interval` take about a quarter longer, since each
-has to be weighed.
+has to be weighed. Giving every server its own row of rules and its own headroom adds up to a tenth
+to the time, and about 2 MB.
 
 That's for files in which each server's rows are in order of time, though the files may be named in
 any order. If a server's rows aren't, or two files overlap in time, the files are read again, and its
@@ -75,7 +125,9 @@ input or a pipe, all of them are kept.
 The proofs start from each server's rows as they were read, and end at its advice. They cover ordinary
 files, pipes and rows that are out of order alike. `src/model.stet` has the plain loops that they
 refer to. These are proved of every run that gets as far as giving advice:
-- A recommended size holds every recorded use of memory, plus the headroom.
+- A server's headroom, tolerance and allowed sizes come from the last cells that aren't blank among
+  the rows of rules that match it, or else from the options. No other row changes them.
+- A recommended size is allowed, and holds every recorded use of memory, plus the server's headroom.
 - Blanks and `NaN`s add no readings, and samples at one instant are one reading, the highest. The peak
   and the number of readings are exactly a plain loop's.
 - A resource's history is exactly the time that its readings stand for, so no gap is part of it, as
@@ -83,13 +135,15 @@ refer to. These are proved of every run that gets as far as giving advice:
 - For every size, the overloads and the tight time of processor and disk are exactly a plain
   loop's. With `--details` so are those of memory, and each excess and worst day. No day has more
   excess than the worst, and no earlier day has as much. That includes all of the SIMD tallying.
-- Whether a size has enough of a resource is decided by that size's own capacity, the headroom that
-  was asked for, and the tolerance as an exact share of the history.
+- Whether a size has enough of a resource is decided by that size's own capacity, the server's own
+  headroom, and its tolerance as an exact share of the history.
 - Two sets of samples get the same size if they have the same gaps, and the same load stands for every
   other moment, however often each was sampled.
-- No size with enough of all three is cheaper than the recommended one. At equal prices the current
-  size wins, and then the first listed. "No size fits" is only said when none has enough.
-- The size that's picked for WHY is the next one down in price, or the dearest if none fits.
+- No allowed size with enough of all three is cheaper than the recommended one. At equal prices the
+  current size wins, and then the first listed. A server with enough history is only left without a
+  recommendation when no allowed size has enough.
+- The size that's picked for WHY is the next allowed one down in price, or the dearest allowed if none
+  fits.
 - A server's history is called too short, and no size is recommended, exactly when some resource was
   monitored for less than `--min-days`.
 - Unless a sample file is `-`, tallying the files as they're read is tried before any rows are kept.
@@ -102,11 +156,15 @@ These are only tested, mostly against plain versions:
   cut at every byte, and part of a line is added at every file operation. It's also that every line is
   read once wherever the files are cut, that every batch of rows is handed on, that the right servers'
   rows are kept, and that every core's tallies reach the place where they're joined.
+- **Reading the rules.** That's what a pattern matches, which sizes and columns a cell names, refusing
+  slips, and printing the warnings. Every pattern of up to four characters, from a set of five, is
+  tried on every such name.
 - **Noticing a read that fails, or a file that changes during a run.** Failures and eight kinds of
   change are tried at every file operation of a small run on a simulated disk.
-- **The report.** That's pairing each server with its own history and the options, looking up and
-  printing the figures, rounding TIGHT, adding the three resources' overloads, naming the resources
-  that are short or were monitored least, and the savings.
+- **The report.** That's pairing each server with its own history and rules, looking up and printing
+  the figures, choosing the wording of WHY and the sizes in the details, rounding TIGHT, adding the
+  three resources' overloads, naming the resources that are short or were monitored least, the
+  savings, and the cost with every size allowed.
 - **That a run finishes,** and that files in order of time can be tallied as they're read. The times
   and the memory above were measured by hand.
 
