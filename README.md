@@ -113,7 +113,7 @@ and 27 MB on four cores with AVX-512, with 300 sizes. With `--details` they take
 59 MB. Memory grows with the servers and the cores, and not with the rows. `bench/fleet.py` writes
 such a fleet. Samples that come more often than `--interval` take about a quarter longer, since each
 has to be weighed. Giving every server its own row of rules and its own headroom adds up to a tenth
-to the time, and about 2 MB.
+to the time, and about 3 MB.
 
 That's for files in which each server's rows are in order of time, though the files may be named in
 any order. If a server's rows aren't, or two files overlap in time, the files are read again, and its
