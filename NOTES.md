@@ -1,7 +1,9 @@
 # Notes
 
 ## Open questions
-None.
+- Should `--min-saving` keep a server on a size that its rules don't allow? The ticket keeps any current
+  size that has enough, but rule 2 says that such a size is never advised. Rule 2 wins for now, so that
+  server is still moved, however little it saves, and even if the move costs more.
 
 ## Rules that must always hold
 1. The overloads that I'm shown, their excess and their worst day are exactly what a plain loop over
@@ -11,7 +13,8 @@ None.
 3. A gap in my monitoring never counts as idle time or as history. A gap is any time that no reading
    stands for.
 4. A server with too little history is left unchanged.
-5. I'm never told to pay for a size when a cheaper allowed one has enough.
+5. I'm never told to pay for a size when a cheaper allowed one has enough, unless it's the current
+   size and the move would save less than `--min-saving`.
 6. A row that can't be read stops the run. I never get advice from only part of my data.
 7. Sampling the same load more often over the same time never changes the size that I am advised.
    That's the time that the readings stand for, and the last one stands for a whole interval.
@@ -19,6 +22,7 @@ None.
 9. A row of rules that doesn't match a server never changes that server's advice.
 10. A typing slip never drops a rule unnoticed: it stops the run, or gets a warning if it only leaves
     a row with no server.
+11. `--min-saving` never keeps a server on a size that lacks processor, memory or disk.
 
 ## Other rules
 - If no allowed size fits, the server is left unchanged, and the report says what the dearest allowed
@@ -29,6 +33,9 @@ None.
 - Exactly the tolerance is enough. Its time may all fall on one day, and `--tolerance 0` allows none.
 - The interval isn't guessed from the data, since regular gaps would then pass for monitored time.
 - The advice may be a dearer size, with a negative saving.
+- `With every size allowed` may be above the advised cost. For one thing, `--min-saving` then keeps a
+  server that only its rules made move.
+- Zeros at the end of `--min-saving` don't count as decimal places, so `2.500` is `2.50`.
 - A sample that overloads both processor and disk counts as two overloads.
 - How long ago the samples were taken doesn't matter.
 - Loads are rounded up to a thousandth of their unit, and may have an exponent. That changes no count
