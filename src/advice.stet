@@ -17,6 +17,7 @@ pub data Policy {
   headroom: Headroom,    // the percentage that's added to each load
   tolerance: Tolerance,  // the percentage of the time that processor or disk may lack headroom
   min_days: MinDays,
+  min_saving: Price,            // the least monthly saving that's worth a move
   allowed: Frozen<List<Bool>>,  // for each size in the price list
 }
 
@@ -51,9 +52,11 @@ pub type Verdict =
 pub data Advice {
   verdict: Verdict,
   trials: List<Trial>,  // one for each size
-  // The next allowed size down in price from the recommended one, or the dearest allowed if nothing
-  // fits. Its shortfalls are what prevents going smaller.
+  // The next allowed size down in price from the cheapest that fits, or the dearest allowed if
+  // nothing fits. Its shortfalls are what prevents going smaller.
   runner_up: Size?,
+  // The cheapest size that fits, if it saves so little that the current one is recommended instead.
+  passed_over: Size? = none,
 }
 
 // A server with no recommendation stays as it is.
@@ -80,9 +83,16 @@ pub fn advise(
   }
 
   claim if result.verdict is :recommend(chosen) {
-    is_cheapest_fit(chosen, machines, policy.allowed, result.trials, current)
-      and is_dearest_below(result.runner_up, machines, policy.allowed, machines[chosen].price)
+    cheapest = result.passed_over else chosen
+    is_cheapest_fit(cheapest, machines, policy.allowed, result.trials, current)
+      and is_dearest_below(result.runner_up, machines, policy.allowed, machines[cheapest].price)
+      and (result.passed_over is not none)
+        == (policy.allowed[current]
+          and result.trials[current].fits()
+          and 0 < machines[current].price - machines[cheapest].price < policy.min_saving)
   }
+
+  claim if result.passed_over is not none { result.verdict == :recommend(current) }
 
   claim if result.verdict is :nothing_fits {
     every at, trial in result.trials { not (policy.allowed[at] and trial.fits()) }
@@ -98,10 +108,18 @@ pub fn advise(
   }
 
   match cheapest_that_fits(machines, policy.allowed, trials, current) {
-    some(chosen) => Advice {
-      verdict: :recommend(chosen),
-      trials,
-      runner_up: dearest_below(machines, policy.allowed, machines[chosen].price),
+    some(cheapest) => {
+      // A server has to leave a size that isn't allowed or lacks something, whatever that saves.
+      stays = cheapest != current
+        and policy.allowed[current]
+        and trials[current].fits()
+        and machines[current].price - machines[cheapest].price < policy.min_saving
+      Advice {
+        verdict: :recommend(if stays { current } else { cheapest }),
+        trials,
+        runner_up: dearest_below(machines, policy.allowed, machines[cheapest].price),
+        passed_over: if stays { cheapest } else { none },
+      }
     }
     none => Advice {
       verdict: :nothing_fits,

@@ -10,7 +10,13 @@ const sizes: List<Machine> = [
 ]
 
 fn usual() -> Policy {
-  Policy { headroom: 20, tolerance: 1, min_days: 14, allowed: Frozen.of([true, true, true, true]) }
+  Policy {
+    headroom: 20,
+    tolerance: 1,
+    min_days: 14,
+    min_saving: 0,
+    allowed: Frozen.of([true, true, true, true]),
+  }
 }
 
 fn on_day(day: Int, cpu: Reading, memory: Reading, disk: Reading) -> Sample {
@@ -96,6 +102,32 @@ test "too little history comes before having no size allowed" {
   expect (advice.verdict, advice.runner_up) == (:nothing_fits, none)
 }
 
+// Returns the verdict, and the size that's passed over.
+fn choice(samples: List<Sample>, current: Size, policy: Policy) -> (Verdict, Size?) {
+  advice = tally_and_advise(samples, sizes, current, policy)
+  (advice.verdict, advice.passed_over)
+}
+
+test "exactly the least saving is worth a move, and a cent less isn't" {
+  expect choice(idle_days(14), 0, Policy { ..usual(), min_saving: 30 }) == (:recommend(1), none)
+  expect choice(idle_days(14), 0, Policy { ..usual(), min_saving: 30.01 }) == (:recommend(0), 1)
+}
+
+test "no size is passed over if there's no move to make" {
+  policy = Policy { ..usual(), min_saving: 100 }
+  expect choice(idle_days(14) + [on_day(-1, 1, 200, 1)], 3, policy) == (:recommend(3), none)
+  expect choice(idle_days(13), 0, policy) == (:too_little_history(:cpu), none)
+}
+
+test "the least saving doesn't keep a server on a size that isn't allowed" {
+  policy = Policy { ..usual(), min_saving: 100, allowed: Frozen.of([true, true, false, true]) }
+
+  // The move saves a little, or nothing, or costs more.
+  (memory, size) = each((1, 1), (200, 3), (400, 0))
+  expect choice(idle_days(14) + [on_day(-1, 1, i32(memory), 1)], 2, policy)
+    == (:recommend(size), none)
+}
+
 type Load = Int where 0 <= it <= 6
 type Room = Int where 1 <= it <= 9
 type Cost = Int where 0 <= it <= 3
@@ -128,6 +160,7 @@ test "matches a plain model" (
   last: Offer,
   headroom: Quarters,
   tolerance: Quarters,
+  min_saving: Cost,
 ) {
   all_offers = offers + [last]
   readings = List.filled_by(3, resource => days.filter_map(day => day[resource]))
@@ -159,6 +192,7 @@ test "matches a plain model" (
     headroom: headroom * 25,
     tolerance: Percent(tolerance * 25),
     min_days: 2,
+    min_saving: catalog.Money(min_saving),
     allowed: Frozen.of(all_offers.map(offer => offer.is_allowed)),
   }
 
@@ -167,7 +201,12 @@ test "matches a plain model" (
   if readings.any(loads => loads.size < 2) {
     expect advice.verdict is :too_little_history(_)
   } else if suitable.min_by(at => (all_offers[at].cost, at != offers.size)) is some(best) {
-    expect advice.verdict == :recommend(best)
+    if suitable.has(offers.size) and 0 < last.cost - all_offers[best].cost < min_saving {
+      expect (advice.verdict, advice.passed_over) == (:recommend(offers.size), best)
+    } else {
+      expect (advice.verdict, advice.passed_over) == (:recommend(best), none)
+    }
+
     next_cost = all_offers
       .filter(offer => offer.is_allowed)
       .map(offer => offer.cost)

@@ -102,7 +102,13 @@ test "the numbers in the line of rules have commas" {
   var out = List<u8>()
   allowed = List.filled_by(2000, at => at < 1500)
   write_rules(
-    Policy { headroom: 1_000_000, tolerance: 100, min_days: 1, allowed: Frozen.of(allowed) },
+    Policy {
+      headroom: 1_000_000,
+      tolerance: 100,
+      min_days: 1,
+      min_saving: 0,
+      allowed: Frozen.of(allowed),
+    },
     edit out,
   )
   expect out.into_text()
@@ -137,7 +143,14 @@ fn expect_plain_table(names: [Text], seed: Int) {
   server = Server { name: names[0], current: rng.below(machines.size) }
   quarters_allowed = rng.below(5)
   allowed = machines.map(_ => rng.below(4) < quarters_allowed)
-  policy = Policy { headroom: 20, tolerance: 1, min_days: 1, allowed: Frozen.of(allowed) }
+  policy = Policy {
+    headroom: 20,
+    tolerance: 1,
+    min_days: 1,
+    min_saving: 0,
+    allowed: Frozen.of(allowed),
+  }
+
   outcome = Outcome {
     server,
     history,

@@ -56,6 +56,7 @@ fn read_policies(
     headroom: options.headroom,
     tolerance: options.tolerance,
     min_days: options.min_days,
+    min_saving: 0,
     allowed: Frozen.of(List.filled(machines.size, true)),
   }
 

@@ -90,6 +90,7 @@ spec fn is_policy(
   policy.headroom == (rows.filter_map(row => row.headroom).last() else usual.headroom)
     and policy.tolerance == (rows.filter_map(row => row.tolerance).last() else usual.tolerance)
     and policy.min_days == usual.min_days
+    and policy.min_saving == usual.min_saving
     and policy.allowed.size == sizes.size
     and every at, is_matched in sizes {
       policy.allowed[at] == (is_matched and are_alike(at, current, same, columns))
@@ -141,6 +142,7 @@ fn policy_of(cells: Cells, current: Size, columns: [Column], usual: Policy) -> P
     headroom: cells.headroom else usual.headroom,
     tolerance: cells.tolerance else usual.tolerance,
     min_days: usual.min_days,
+    min_saving: usual.min_saving,
     allowed: Frozen.of(allowed),
   }
 }

@@ -11,6 +11,7 @@ fn usual() -> Policy {
     headroom: 20,
     tolerance: 0.5,
     min_days: 14,
+    min_saving: 25,
     allowed: Frozen.of([true, true, true, true]),
   }
 }
