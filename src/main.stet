@@ -4,7 +4,7 @@ import io
 import parallel
 import system
 import ./advice { MinDays, Policy, Tolerance }
-import ./catalog { Column, Machine, Money, Server }
+import ./catalog { Column, Machine, Money, Price, Server }
 import ./details { Sheet }
 import ./history { History, Interval, Sample }
 import ./inputs { Input }
@@ -27,6 +27,7 @@ data Options {
   headroom: Headroom = 20,  // room to leave above each load
   tolerance: Tolerance = 0.5,  // share of monitored time that processor or disk may lack that room
   min_days: MinDays = 14,  // monitored days that a server needs before it gets advice
+  min_saving: Price = 0,  // the least monthly saving that's worth a move
   interval: Interval = 5m,  // the longest time that one sample stands for
   details: Bool,  // also show each smaller size's overloads, excess and worst day
 }
@@ -34,7 +35,10 @@ data Options {
 type SampleFiles = List<cli.FileOrDash> where it.size > 0
 
 Options is cli.Cli {
-  samples as "SAMPLES", headroom as "--headroom PERCENT", tolerance as "--tolerance PERCENT"
+  samples as "SAMPLES",
+  headroom as "--headroom PERCENT",
+  tolerance as "--tolerance PERCENT",
+  min_saving as "--min-saving AMOUNT"
 }
 
 // The ways that a run can fail. Each one holds the message for the user.
@@ -56,7 +60,7 @@ fn read_policies(
     headroom: options.headroom,
     tolerance: options.tolerance,
     min_days: options.min_days,
-    min_saving: 0,
+    min_saving: options.min_saving,
     allowed: Frozen.of(List.filled(machines.size, true)),
   }
 
@@ -197,7 +201,7 @@ fn refuse_changes(files: [Input]) {
   }
 }
 
-// Each server keeps its own headroom and tolerance.
+// Each server keeps its own headroom and tolerance, and the least saving still applies.
 fn cost_with_every_size(
   fleet: Fleet,
   servers: [Server],

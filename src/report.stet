@@ -49,6 +49,11 @@ fn summary_row(outcome: Outcome, machines: [Machine], ladders: Ladders) -> List<
 }
 
 fn reason(outcome: Outcome, machines: [Machine]) -> Text {
+  if outcome.advice.passed_over is some(cheapest) {
+    saving = machines[outcome.server.current].price - machines[cheapest].price
+    return "{machines[cheapest].name} saves only {money(saving)}"
+  }
+
   match outcome.advice.verdict {
     :too_little_history(resource) => "too little history: {days(outcome.history.series(resource).monitored)} days of {resource.name}"
     :recommend(chosen) => obstacle(outcome.advice, machines) else {
