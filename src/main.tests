@@ -1112,12 +1112,17 @@ fn Usage.lacks(self, offer: Offer, percents: Percents) -> List<Text> {
   lacking
 }
 
+fn Usage.overloads(self, offer: Offer) -> Int {
+  [0, 1, 2].sum(at => @loads[at].count(load => load > offer.room[at]))
+}
+
 // Returns the server's size afterward, and the columns from ADVICE on.
 fn Usage.plain_advice(
   self,
   offers: [Offer],
   percents: Percents,
   rulings: [Ruling],
+  least_cents: Int,
 ) -> (Size, Text) {
   thinnest = @loads.find_min_by(loads => loads.size) else panic("there are three")
   days = @loads[thinnest].size
@@ -1141,9 +1146,15 @@ fn Usage.plain_advice(
 
   kind: Str = if allowed == offers { "size" } else { "allowed size" }
   chosen = best else return (@current, "unchanged - - no {kind} fits: {why}")
-  overloads = [0, 1, 2].sum(at => @loads[at].count(load => load > offers[chosen].room[at]))
-  saving = offers[@current].cents - offers[chosen].cents
-  (chosen, "{offers[chosen].name} {dollars(saving)} {overloads} {why}")
+  now = offers[@current]
+  saving = now.cents - offers[chosen].cents
+  may_stay = allowed.has(now) and @lacks(now, percents).is_empty()
+  if may_stay and chosen != @current and saving < least_cents {
+    pennies = "{offers[chosen].name} saves only {dollars(saving)}"
+    return (@current, "{now.name} 0.00 {@overloads(now)} {pennies}")
+  }
+
+  (chosen, "{offers[chosen].name} {dollars(saving)} {@overloads(offers[chosen])} {why}")
 }
 
 fn plain_summary(
@@ -1151,16 +1162,17 @@ fn plain_summary(
   offers: [Offer],
   options: Percents,
   rulings: [Ruling]?,
+  least_cents: Int,
 ) -> List<Text> {
   var lines: List<Text> = ["SERVER CURRENT ADVICE SAVING OVERLOADS WHY"], now = 0, advised = 0
   var unlimited = 0
   for usage in fleet {
     percents = usage.percents(rulings else [], options)
-    (after, columns) = usage.plain_advice(offers, percents, rulings else [])
+    (after, columns) = usage.plain_advice(offers, percents, rulings else [], least_cents)
     lines.push("{usage.name} {offers[usage.current].name} {columns}")
     now += offers[usage.current].cents
     advised += offers[after].cents
-    unlimited += offers[usage.plain_advice(offers, percents, []).0].cents
+    unlimited += offers[usage.plain_advice(offers, percents, [], least_cents).0].cents
   }
 
   costs = "{dollars(now)} now, {dollars(advised)} as advised. Saving: {dollars(now - advised)}."
@@ -1222,7 +1234,14 @@ test "so does the summary with rules" (seed: u32, source: Source) with scenarios
   expect_plain_summary(seed, source, has_rules: true)
 }
 
-fn expect_plain_summary(seed: u32, source: Source, has_rules: Bool) {
+// The sizes' prices are multiples of 12.05, so a saving is often exactly enough, or a cent short.
+test "so does the summary with a least saving" (seed: u32, source: Source, has_rules: Bool)
+    with scenarios {
+  set_time_limit(120s)
+  expect_plain_summary(seed, source, has_rules, least_cents: each(1205, 1206, 3616))
+}
+
+fn expect_plain_summary(seed: u32, source: Source, has_rules: Bool, least_cents: Int? = none) {
   // Each name starts with the next one, so only an exact match finds the right size or server.
   var rng = random.new(seed), rows = List<Text>()
   sizes = rng.between(1, 5)
@@ -1275,10 +1294,16 @@ fn expect_plain_summary(seed: u32, source: Source, has_rules: Bool) {
     write_file("samples", text)
     var options = "--headroom {percents.headroom} --tolerance {percents.tolerance}"
     if has_rules { options.add(" --rules rules") }
+    if least_cents is some(cents) { options.add(" --min-saving {dollars(cents)}") }
     file: Str = if source is :pipe { "-" } else { "samples" }
     result = run_command("{daily} {options} {file}", input: text)
-    expect result.stdout.lines().map(line => line.words().list().join(" "))
-      == plain_summary(fleet, offers, percents, if has_rules { rulings[..] } else { none })
+    expect result.stdout.lines().map(line => line.words().list().join(" ")) == plain_summary(
+      fleet,
+      offers,
+      percents,
+      if has_rules { rulings[..] } else { none },
+      least_cents else 0,
+    )
     expect (result.exit_code, result.stderr)
       == (0, "{warnings}size-advisor: stray isn't in servers, so its samples weren't used\n")
   })
