@@ -94,6 +94,25 @@ pub fn advise(
 
   claim if result.passed_over is not none { result.verdict == :recommend(current) }
 
+  // Whatever the least saving is, a recommended size is allowed and has enough. It only costs more
+  // than another such size if it's the current one, and then by less than that saving.
+  claim if result.verdict is :recommend(chosen) {
+    policy.allowed[chosen] and result.trials[chosen].fits() and every at, machine in machines {
+      if policy.allowed[at]
+          and result.trials[at].fits()
+          and machine.price < machines[chosen].price {
+        chosen == current and machines[current].price - machine.price < policy.min_saving
+      }
+    }
+  }
+
+  // A server that could stay is never moved for less.
+  claim if result.verdict is :recommend(chosen)
+      and policy.allowed[current]
+      and result.trials[current].fits() {
+    chosen == current or machines[current].price - machines[chosen].price >= policy.min_saving
+  }
+
   claim if result.verdict is :nothing_fits {
     every at, trial in result.trials { not (policy.allowed[at] and trial.fits()) }
       and is_dearest_below(result.runner_up, machines, policy.allowed, none)
