@@ -28,6 +28,12 @@ grep -q '^web60  *l  *s ' out
 grep -q '^web61  *l  *l  *0.00  *0  s lacks cpu$' out
 grep -qx 'Monthly cost: 8,000.00 now, 6,200.00 as advised. Saving: 1,800.00.' out
 
+# Each of the 60 moves saves 30.00, which is a cent too little.
+"$PROGRAM" --prices prices --servers servers --rules rules --min-saving 30.01 samples > out
+[ "$(grep -c ' l  *l  *0.00  *0  s saves only 30.00$' out)" = 60 ]
+grep -qx 'Monthly cost: 8,000.00 now, 8,000.00 as advised. Saving: 0.00.' out
+grep -qx 'With every size allowed: 8,000.00.' out
+
 # A bad row in the last core's segment leaves no advice at all.
 echo '15552000,web1,1,lots,3' >> samples
 code=0
