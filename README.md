@@ -52,6 +52,7 @@ nor as idle time.
 | `--tolerance PERCENT` | 0.5 | The share of the processor's history, and of the disk's, that tight readings may stand for. No memory reading may be tight. |
 | `--rules FILE` | | Each server's own limits, headroom and tolerance. See [Rules](#rules). |
 | `--min-days N` | 14 | A server is left unchanged unless each resource was monitored for this long. |
+| `--min-saving AMOUNT` | 0 | The least monthly saving that's worth a move. See [Small savings](#small-savings). |
 | `--interval TIME` | 5m | The longest time that one sample stands for. Set it to the longest time between your samples. |
 | `--details` | | Also show the tallies for each smaller size and each resource. |
 
@@ -59,6 +60,24 @@ In the details, TIGHT is the share of the history that tight readings stand for,
 figures count each reading once. OVERLOADS counts the readings above the size's capacity, without
 headroom. EXCESS adds up how far above it they were, in the resource's unit. WORST DAY is the UTC day
 with the most excess.
+
+## Small savings
+`--min-saving AMOUNT` keeps a server on its current size if that has enough processor, memory and disk,
+and the move would save less than AMOUNT a month. Exactly AMOUNT is worth the move. It's from 0 to
+1,000,000,000, with at most two decimal places. With `--min-saving 150`, the command at the top prints:
+
+    SERVER   CURRENT  ADVICE     SAVING  OVERLOADS  WHY
+    web      xlarge   medium     210.24         29  small lacks memory
+    cache    xlarge   xlarge       0.00          0  large saves only 140.16
+    reports  xlarge   xlarge       0.00          0  large saves only 140.16
+    search   medium   large      -70.08          0  medium lacks memory
+    new      large    unchanged       -          -  too little history: 5.0 days of cpu
+
+    Monthly cost: 1,051.20 now, 911.04 as advised. Saving: 140.16.
+
+A server that's kept has its current size's OVERLOADS and price, and WHY names the size that it would
+have moved to. It isn't kept on a size that its [rules](#rules) don't allow, however little the move
+saves.
 
 ## Rules
 `--rules FILE` gives each server its own rules. It's a CSV like `example/rules.csv`:
@@ -81,7 +100,7 @@ With `--rules example/rules.csv`, the command at the top prints:
     Monthly cost: 1,051.20 now, 981.12 as advised. Saving: 70.08.
     With every size allowed: 840.96.
 
-The last line is what the advice would cost without `sizes` and `same`.
+The last line is what the advice would cost without `sizes` and `same`, and with any `--min-saving`.
 
 | Column | Meaning |
 |-|-|
@@ -96,9 +115,9 @@ cell isn't blank wins. Without one, the option applies, or there's no limit.
 
 A size is *allowed* if it passes both `sizes` and `same`, and the current size gets no exception. The
 advice is the cheapest allowed size that has enough, even if it's dearer, and WHY names the next
-allowed size down. If no allowed size fits, or none is allowed, WHY says so, and the server is left
-unchanged. The details show each server's rules, and leave out the sizes that aren't allowed, apart
-from the current one.
+allowed size down, unless `--min-saving` keeps the server where it is. If no allowed size fits, or none
+is allowed, WHY says so, and the server is left unchanged. The details show each server's rules, and
+leave out the sizes that aren't allowed, apart from the current one.
 
 These stop the run with exit code 2, even in a row that's overridden or matches no server:
 - an unknown, repeated or missing column, a blank `server`, or a bad number
@@ -139,11 +158,13 @@ refer to. These are proved of every run that gets as far as giving advice:
   headroom, and its tolerance as an exact share of the history.
 - Two sets of samples get the same size if they have the same gaps, and the same load stands for every
   other moment, however often each was sampled.
-- No allowed size with enough of all three is cheaper than the recommended one. At equal prices the
-  current size wins, and then the first listed. A server with enough history is only left without a
-  recommendation when no allowed size has enough.
+- A recommended size has enough of all three, whatever `--min-saving` is. No allowed size with enough
+  is cheaper, unless the recommended one is the current size and the move would save less than
+  `--min-saving`. At equal prices the current size wins, and then the first listed. A server with enough
+  history is only left without a recommendation when no allowed size has enough.
+- A server whose current size is allowed and has enough is never moved for less than `--min-saving`.
 - The size that's picked for WHY is the next allowed one down in price, or the dearest allowed if none
-  fits.
+  fits. If `--min-saving` keeps the server, it's the cheapest allowed size that has enough.
 - A server's history is called too short, and no size is recommended, exactly when some resource was
   monitored for less than `--min-days`.
 - Unless a sample file is `-`, tallying the files as they're read is tried before any rows are kept.
