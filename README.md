@@ -141,11 +141,18 @@ seconds and 1.3 GB, and so can finding a bad row or a cut-off line. If any sampl
 input or a pipe, all of them are kept.
 
 ## What's proved, and what's tested
-The proofs start from each server's rows as they were read, and end at its advice. They cover ordinary
-files, pipes and rows that are out of order alike. `src/model.stet` has the plain loops that they
-refer to. These are proved of every run that gets as far as giving advice:
-- A server's headroom, tolerance and allowed sizes come from the last cells that aren't blank among
-  the rows of rules that match it, or else from the options. No other row changes them.
+The proofs start from the options, lists, rules and samples as they were read, with loads rounded up to
+a thousandth, and end at each server's advice. They cover ordinary files, pipes and rows that are out of
+order alike. `src/model.stet` has the plain loops that they refer to.
+
+So *allowed* below means allowed by the rules and the price list as they were read. That `same` compares
+each size's own cells isn't proved, and **it goes wrong if the price list has a row of empty cells**,
+such as `,,,,,`. The advice may then break your rules, or miss a cheaper size, with no warning. Delete
+such rows until that's mended. [REVIEWS.md](REVIEWS.md) has an example.
+
+These are proved of every run that gets as far as giving advice:
+- In each column of the rules, a server gets the last cell that isn't blank among the rows that match
+  it. Without one, the option applies, or there's no limit. No other row changes its rules.
 - A recommended size is allowed, and holds every recorded use of memory, plus the server's headroom.
 - Blanks and `NaN`s add no readings, and samples at one instant are one reading, the highest. The peak
   and the number of readings are exactly a plain loop's.
@@ -156,8 +163,8 @@ refer to. These are proved of every run that gets as far as giving advice:
   excess than the worst, and no earlier day has as much. That includes all of the SIMD tallying.
 - Whether a size has enough of a resource is decided by that size's own capacity, the server's own
   headroom, and its tolerance as an exact share of the history.
-- Two sets of samples get the same size if they have the same gaps, and the same load stands for every
-  other moment, however often each was sampled.
+- Sampling more or less often doesn't change the advised size, as long as the samples show the same
+  gaps, and the same load at every moment outside them.
 - A recommended size has enough of all three, whatever `--min-saving` is. No allowed size with enough
   is cheaper, unless the recommended one is the current size and the move would save less than
   `--min-saving`. At equal prices the current size wins, and then the first listed. A server with enough
@@ -167,9 +174,9 @@ refer to. These are proved of every run that gets as far as giving advice:
   fits. If `--min-saving` keeps the server, it's the cheapest allowed size that has enough.
 - A server's history is called too short, and no size is recommended, exactly when some resource was
   monitored for less than `--min-days`.
-- Unless a sample file is `-`, tallying the files as they're read is tried before any rows are kept.
-  When rows are kept, every file is opened, and the report isn't begun if one was refused.
-- The report isn't begun until every file has been checked for changes, after the last read.
+- Unless some samples come from `-`, it tries to tally the files as they're read before it keeps any
+  rows in memory. If it does keep rows, it opens every file, and gives no report if one is refused.
+- The report isn't begun until every file of samples has been checked for changes, after the last read.
 
 These are only tested, mostly against plain versions:
 - **Reading.** That's the options and the two lists, turning each line into a row of the right server,
@@ -177,9 +184,9 @@ These are only tested, mostly against plain versions:
   cut at every byte, and part of a line is added at every file operation. It's also that every line is
   read once wherever the files are cut, that every batch of rows is handed on, that the right servers'
   rows are kept, and that every core's tallies reach the place where they're joined.
-- **Reading the rules.** That's what a pattern matches, which sizes and columns a cell names, refusing
-  slips, and printing the warnings. Every pattern of up to four characters, from a set of five, is
-  tried on every such name.
+- **Reading the rules.** That's what a pattern matches, which sizes and columns a cell names, finding
+  each size's cells for `same`, refusing slips, and printing the warnings. Every pattern of up to four
+  characters, from a set of five, is tried on every such name.
 - **Noticing a read that fails, or a file that changes during a run.** Failures and eight kinds of
   change are tried at every file operation of a small run on a simulated disk.
 - **The report.** That's pairing each server with its own history and rules, looking up and printing
