@@ -1065,6 +1065,48 @@ test "--min-saving is from 0 to 1,000,000,000, in whole cents" with scenarios {
   })
 }
 
+// Three servers on `large`, each with a day of load that would fit on `small`.
+fn with_idle_fleet(scene: fn()) {
+  with_tool(() => {
+    write_file("prices", "{price_header}\nsmall,2,4,100,20\nlarge,8,32,400,80\n")
+    write_file("servers", "server,size\napp,large\ndb,large\nweb,large\n")
+    write_file("samples", header + ["app", "db", "web"].map(name => idle_day(name, 1)).join(""))
+    scene()
+  })
+}
+
+const price_header = "size,cpu_cores,memory_gib,disk_mb_s,monthly_price"
+
+// The day is in March 2026.
+fn idle_day(server: Str, day: Int) -> Text {
+  ["00", "12"].map(hour => "2026-03-{day.zero_pad(2)}T{hour}:00:00Z,{server},1,2,10\n").join("")
+}
+
+const same_arch_report = """
+  SERVER  CURRENT    ADVICE     SAVING  OVERLOADS  WHY
+  web     x86.large  x86.small   60.00          0  no cheaper size is allowed
+  app     arm.large  arm.small   45.00          0  no size is cheaper
+  db      arm.large  arm.large    0.00          0  no cheaper size is allowed
+
+  Monthly cost: 200.00 now, 95.00 as advised. Saving: 105.00.
+  With every size allowed: 45.00.
+
+  """
+
+test "empty rows in the price list don't change which sizes are the same" with scenarios {
+  with_idle_fleet(() => {
+    write_file(
+      "prices",
+      "{price_header},arch\n,,,,,\nx86.small,2,4,100,20,x86\nx86.large,8,32,400,80,x86\n"
+        + ",,,,,\n,,,,,\narm.small,2,4,100,15,arm\narm.large,8,32,400,60,arm\n,,,,,\n",
+    )
+    write_file("servers", "server,size\nweb,x86.large\n,\napp,arm.large\ndb,arm.large\n")
+    write_file("rules", "server,same\n*,arch\ndb,size\n")
+    expect run_command("{twice_daily} --rules rules samples")
+      == CommandResult { stdout: same_arch_report }
+  })
+}
+
 // A plain model of a whole run, from the text of the files to the words of the summary. It shares
 // no code with the tool. Its lists of three are in the order of `resources`.
 const resources: List<Text> = ["cpu", "memory", "disk"]
