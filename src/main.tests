@@ -1107,6 +1107,79 @@ test "empty rows in the price list don't change which sizes are the same" with s
   })
 }
 
+type GivenFile = prices | servers | rules | samples
+type EmptyRow = no_cells | bare_cells | quoted_cells
+
+fn GivenFile.lines(self) -> List<Text> {
+  text = scenarios.read_file(@name) else panic("it was written")
+  text.lines().map(line => "{line}\n")
+}
+
+fn EmptyRow.text(self, titles: Str) -> Text {
+  cells = titles.count(",") + 1
+  match self {
+    :no_cells => ""
+    :bare_cells => ",".repeat(cells - 1)
+    :quoted_cells => `"",`.repeat(cells - 1) + `""`
+  }
+}
+
+// Each server is held by other columns, and the details show every size that it's allowed.
+fn with_held_fleet(scene: fn()) {
+  fleet: [(Str, Str, [Str])] = [
+    ("web", "m.large", light),
+    ("app", "c.large", light),
+    ("db", "m.medium", light),
+    ("log", "c.medium", light),
+  ]
+  with_families(fleet, () => {
+    write_file("rules", "server,same\n*,family\ndb,size\nlog,memory_gib\n")
+    scene()
+  })
+}
+
+const held = "{ruled} --interval 12h --details samples"
+
+test "no empty rows change the report" (rows: List<(GivenFile, EmptyRow, u8, Bool)>)
+    with scenarios {
+  set_time_limit(120s)
+  with_held_fleet(() => {
+    without = run_command(held)
+    expect without.exit_code == 0
+
+    for file in GivenFile.all {
+      var lines = file.lines()
+      titles = copy lines[0]
+      for (_, drawn, place, has_cr) in rows.filter(row => row.0 == file) {
+        // The rules and the samples refuse a row of empty cells.
+        row = if file is :prices | :servers { drawn } else { EmptyRow.no_cells }
+        ending: Str = if has_cr { "\r\n" } else { "\n" }
+        lines.insert(1 + Int(place) % lines.size, row.text(titles) + ending)
+      }
+
+      write_file(file.name, lines.join(""))
+    }
+
+    expect run_command(held) == without
+  })
+}
+
+test "only the two lists may have a row of empty cells, with no spaces and below the header"
+    with scenarios {
+  with_held_fleet(() => {
+    file = each(GivenFile.all)
+    var lines = file.lines()
+    empty = EmptyRow.bare_cells.text(lines[0])
+    refused: List<(Size, Text)> = [(0, empty), (1, " {empty}"), (1, "{empty},"), (1, `""`)]
+    (at, row) = each(if file is :prices | :servers { refused } else { refused + [(1, empty)] })
+    lines.insert(at, "{row}\n")
+    write_file(file.name, lines.join(""))
+    result = run_command(held)
+    expect (result.exit_code, result.stdout) == (2, "")
+    expect result.stderr.starts_with("size-advisor: {file.name}: ")
+  })
+}
+
 // A plain model of a whole run, from the text of the files to the words of the summary. It shares
 // no code with the tool. Its lists of three are in the order of `resources`.
 const resources: List<Text> = ["cpu", "memory", "disk"]
