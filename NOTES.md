@@ -23,6 +23,7 @@
 10. A typing slip never drops a rule unnoticed: it stops the run, or gets a warning if it only leaves
     a row with no server.
 11. `--min-saving` never keeps a server on a size that lacks processor, memory or disk.
+12. An empty row never changes my advice.
 
 ## Other rules
 - If no allowed size fits, the server is left unchanged, and the report says what the dearest allowed
@@ -44,6 +45,9 @@
   and prices up to 1,000,000,000.
 - Names are matched exactly, apart from spaces around them. A size or a server that's listed twice is
   refused, and so is a current size that has no price.
+- A line with nothing on it is skipped, unless it's above the header of some samples. So is a row of
+  empty cells, like `,,,,,`, below the header of the price list or the servers. Anywhere else such a row
+  is refused, and so is one with spaces in it, or with too few or too many cells.
 - Samples of a server that isn't listed get a warning on standard error, and aren't used.
 - A row of samples has to be on one line, so a quoted cell can't hold a line break.
 - Rows that are added to a file of samples during a run may be left out. A file that's in the middle

@@ -146,9 +146,7 @@ a thousandth, and end at each server's advice. They cover ordinary files, pipes 
 order alike. `src/model.stet` has the plain loops that they refer to.
 
 So *allowed* below means allowed by the rules and the price list as they were read. That `same` compares
-each size's own cells isn't proved, and **it goes wrong if the price list has a row of empty cells**,
-such as `,,,,,`. The advice may then break your rules, or miss a cheaper size, with no warning. Delete
-such rows until that's mended. [REVIEWS.md](REVIEWS.md) has an example.
+each size's own cells is only tested.
 
 These are proved of every run that gets as far as giving advice:
 - In each column of the rules, a server gets the last cell that isn't blank among the rows that match
@@ -187,6 +185,7 @@ These are only tested, mostly against plain versions:
 - **Reading the rules.** That's what a pattern matches, which sizes and columns a cell names, finding
   each size's cells for `same`, refusing slips, and printing the warnings. Every pattern of up to four
   characters, from a set of five, is tried on every such name.
+- **That empty rows change nothing.** They're drawn at random places in all four kinds of file.
 - **Noticing a read that fails, or a file that changes during a run.** Failures and eight kinds of
   change are tried at every file operation of a small run on a simulated disk.
 - **The report.** That's pairing each server with its own history and rules, looking up and printing

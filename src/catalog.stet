@@ -79,9 +79,12 @@ pub data Column { title: Text, cells: List<Text> }
 // The text is one that `read_prices` accepts. Extra columns are included.
 pub fn read_columns(text: Str) -> List<Column> {
   rows = csv.rows(text, ',') catch e { fail BadList { message: "{e}" } }
+
+  // A row of empty cells isn't a size, so `read_prices` skips it too.
+  sizes = rows[1..].filter(row => row.any(cell => not cell.is_empty()))
   List.filled_by(rows[0].size, at => Column {
     title: trimmed(rows[0][at]),
-    cells: rows[1..].map(row => copy trimmed(row[at])),
+    cells: sizes.map(row => copy trimmed(row[at])),
   })
 }
 
