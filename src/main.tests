@@ -1180,6 +1180,21 @@ test "only the two lists may have a row of empty cells, with no spaces and below
   })
 }
 
+fn given_twice(option: Str) -> CommandResult {
+  refusal("{option}: can only be given once (see --help)")
+}
+
+test "a second file of rules or prices doesn't replace the first" with scenarios {
+  with_idle_fleet(() => {
+    write_file("pins", "server,same\ndb,size\n")
+    write_file("room", "server,headroom\nweb,50\n")
+    expect run_command("{twice_daily} --rules pins --rules room samples") == given_twice("--rules")
+
+    write_file("more", "{price_header}\nlarge,8,32,400,80\n")
+    expect run_command("{twice_daily} --prices=more samples") == given_twice("--prices")
+  })
+}
+
 // A plain model of a whole run, from the text of the files to the words of the summary. It shares
 // no code with the tool. Its lists of three are in the order of `resources`.
 const resources: List<Text> = ["cpu", "memory", "disk"]
