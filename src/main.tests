@@ -1195,6 +1195,44 @@ test "a second file of rules or prices doesn't replace the first" with scenarios
   })
 }
 
+// The options come from the help, so that a new one is tried too.
+test "no option that names a file may be given twice, even with the same file" with scenarios {
+  with_held_fleet(() => {
+    options = run_command("--help").stdout.lines().filter_map(line => {
+      [option, "PATH", ..] = line.words().list() else return none
+      copy option
+    })
+
+    expect options.size >= 3
+
+    (option, joint) = (each(options), each(" ", "="))
+    again = "{option}{joint}{each(option.trim_prefix("--"), "missing")}"
+    expect run_command(each("{again} {held}", "{held} {again}")) == given_twice(option)
+  })
+}
+
+test "of any other option, the last wins" with scenarios {
+  (first, last) = each(
+    ("--headroom 20", "--headroom 150"),
+    ("--tolerance 100", "--tolerance 0"),
+    ("--min-days 3", "--min-days 1"),
+    ("--min-saving 900", "--min-saving 0"),
+    ("--interval 1h", "--interval 24h"),
+  )
+  with_tool(() => {
+    result = run_command("{daily} {first} {last} --details --details samples")
+    expect result == run_command("{daily} {last} --details samples")
+    expect result != run_command("{daily} {first} --details samples")
+  })
+}
+
+test "both lists are needed" with scenarios {
+  with_tool(() => {
+    expect run_command("--servers servers samples") == refusal("--prices is needed (see --help)")
+    expect run_command("--prices prices samples") == refusal("--servers is needed (see --help)")
+  })
+}
+
 // A plain model of a whole run, from the text of the files to the words of the summary. It shares
 // no code with the tool. Its lists of three are in the order of `resources`.
 const resources: List<Text> = ["cpu", "memory", "disk"]
