@@ -24,6 +24,7 @@
     a row with no server.
 11. `--min-saving` never keeps a server on a size that lacks processor, memory or disk.
 12. An empty row never changes my advice.
+13. Every row of rules, prices and servers that I give is read, or the run stops.
 
 ## Other rules
 - If no allowed size fits, the server is left unchanged, and the report says what the dearest allowed

@@ -56,6 +56,9 @@ nor as idle time.
 | `--interval TIME` | 5m | The longest time that one sample stands for. Set it to the longest time between your samples. |
 | `--details` | | Also show the tallies for each smaller size and each resource. |
 
+Giving `--prices`, `--servers` or `--rules` more than once stops the run with exit code 2, even if it's
+the same file. Of any other option, the last wins.
+
 In the details, TIGHT is the share of the history that tight readings stand for, rounded up. The other
 figures count each reading once. OVERLOADS counts the readings above the size's capacity, without
 headroom. EXCESS adds up how far above it they were, in the resource's unit. WORST DAY is the UTC day

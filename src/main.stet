@@ -304,8 +304,25 @@ fn run(options: Options) {
 // Prints a line on standard error, with any control characters escaped.
 fn say(message: Str) { Log.line("size-advisor: {system.unquoted_line(message)}") }
 
+// cli keeps the last value of a repeated option, which here would leave a file unread. It refuses a
+// separate value that looks like an option, so each such word before `--` is one.
+fn read_options() -> Options {
+  options = cli.read<Options>("size-advisor")
+  words = Env.args()
+  end = words.find_where(word => word == "--") else words.size
+  for option in file_options {
+    if words[..end].count(word => word.cut('=').0 == option) > 1 {
+      fail cli.invalid("size-advisor", "{option}: can only be given once")
+    }
+  }
+
+  options
+}
+
+const file_options: [Literal] = ["--prices", "--servers", "--rules"]
+
 fn main() -> u8 {
-  options = cli.read<Options>("size-advisor") catch e { return cli.report(e) }
+  options = read_options() catch e { return cli.report(e) }
   run(options) catch failure {
     match failure {
       :bad_input(message) => {

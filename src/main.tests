@@ -1226,6 +1226,13 @@ test "of any other option, the last wins" with scenarios {
   })
 }
 
+test "samples that are named like an option aren't a repeat of it" with scenarios {
+  with_tool(() => {
+    write_file("--prices", samples)
+    expect run_command("{daily} -- --prices") == run_command("{daily} samples")
+  })
+}
+
 test "both lists are needed" with scenarios {
   with_tool(() => {
     expect run_command("--servers servers samples") == refusal("--prices is needed (see --help)")
