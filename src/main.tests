@@ -1240,6 +1240,45 @@ test "both lists are needed" with scenarios {
   })
 }
 
+fn split_row(file: Str, line: Int) -> CommandResult {
+  refusal("{file}: a quote isn't closed, and a row has to be on one line, on line {line}")
+}
+
+test "two ditto marks don't swallow a rule or a size" with scenarios {
+  with_idle_fleet(() => {
+    write_file("rules", "server,same,note\napp,size,licensed\ndb,size,\"\nweb,size,\"\n")
+    expect run_command("{twice_daily} --rules rules samples") == split_row("rules", 3)
+
+    write_file(
+      "prices",
+      "{price_header},region\nhuge,16,64,800,160,north\nlarge,8,32,400,80,\"\nsmall,2,4,100,20,\"\n",
+    )
+    expect run_command("{twice_daily} samples") == split_row("prices", 3)
+  })
+}
+
+const quoted_notes_report = """
+  SERVER  CURRENT  ADVICE  SAVING  OVERLOADS  WHY
+  app     large    large     0.00          0  no cheaper size is allowed
+  db      large    small    60.00          0  no size is cheaper
+  web     large    large     0.00          0  small lacks cpu, memory
+
+  Monthly cost: 240.00 now, 180.00 as advised. Saving: 60.00.
+  With every size allowed: 180.00.
+
+  """
+
+test "a note may have a quoted comma or a doubled quote" with scenarios {
+  with_idle_fleet(() => {
+    write_file(
+      "rules",
+      "server,same,headroom,note\napp,size,,\"licensed, by the core\"\ndb,,0,\"the 19\"\" rack\"\n",
+    )
+    expect run_command("{twice_daily} --headroom 20 --headroom 150 --rules rules samples")
+      == CommandResult { stdout: quoted_notes_report }
+  })
+}
+
 // A plain model of a whole run, from the text of the files to the words of the summary. It shares
 // no code with the tool. Its lists of three are in the order of `resources`.
 const resources: List<Text> = ["cpu", "memory", "disk"]
