@@ -1279,6 +1279,45 @@ test "a note may have a quoted comma or a doubled quote" with scenarios {
   })
 }
 
+table Note      | text: Str          | is_whole: Bool {
+  word          | "licensed"         | true
+  comma         | `"by the core, 4"` | true
+  doubled_quote | `"the 19"" rack"`  | true
+  ditto         | `"`                | false
+  opening       | `"licensed`        | false
+  closing       | `rack is 19"`      | false
+  two_lines     | "\"one\ntwo\""     | false
+  two_cr_lines  | "\"one\r\ntwo\""   | false
+}
+
+test "whatever its notes are, every row of a list is read, or the run stops at the first bad one" (
+  notes: List<(u8, Note)>,
+) with scenarios {
+  set_time_limit(120s)
+  with_held_fleet(() => {
+    without = run_command(held)
+    file = each(GivenFile.prices, :servers, :rules)
+    lines = file.lines()
+
+    // The lists' extra columns may have any title, so the header gets a note too.
+    var own: List<Note?> = List.filled(lines.size, none)
+    for (place, note) in notes.first_items(4) { own[Int(place) % lines.size] = note }
+    if file is :rules { own[0] = none }
+
+    // A blank line comes first, which counts as a line but not as a row.
+    rows = List.filled_by(lines.size, at => "{lines[at].trim()},{own[at]?.text else "note"}\n")
+    write_file(file.name, "\n" + rows.join(""))
+    result = run_command(held)
+    if own.find_where(note => note?.is_whole == false) is some(bad) {
+      expect (result.exit_code, result.stdout) == (2, "")
+      expect result.stderr.starts_with("size-advisor: {file.name}: ")
+      expect result.stderr.contains("on line {bad + 2}")
+    } else {
+      expect result == without
+    }
+  })
+}
+
 // A plain model of a whole run, from the text of the files to the words of the summary. It shares
 // no code with the tool. Its lists of three are in the order of `resources`.
 const resources: List<Text> = ["cpu", "memory", "disk"]
