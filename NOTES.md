@@ -50,7 +50,6 @@
   empty cells, like `,,,,,`, below the header of the price list or the servers. Anywhere else such a row
   is refused, and so is one with spaces in it, or with too few or too many cells.
 - Samples of a server that isn't listed get a warning on standard error, and aren't used.
-- A row of samples has to be on one line, so a quoted cell can't hold a line break.
 - Rows that are added to a file of samples during a run may be left out. A file that's in the middle
   of a line when the run begins is refused as cut off, but part of a line that's added later is not.
 - If a file is cut short, overwritten, replaced or removed during a run, the run stops. A change is

@@ -22,7 +22,8 @@ them up. WHY names the next size down in price, and the resources that rule it o
 
 ## Input
 The files are CSV with a header. Columns may be in any order. Extra ones are ignored, unless a
-[rule](#rules) names them.
+[rule](#rules) names them. In every file, each row has to be on one line, and so does the header. So a
+quoted cell may hold commas and doubled quotes, but no line break, even in a column that's ignored.
 
 | File | Columns |
 |-|-|
@@ -188,7 +189,8 @@ These are only tested, mostly against plain versions:
 - **Reading the rules.** That's what a pattern matches, which sizes and columns a cell names, finding
   each size's cells for `same`, refusing slips, and printing the warnings. Every pattern of up to four
   characters, from a set of five, is tried on every such name.
-- **That empty rows change nothing.** They're drawn at random places in all four kinds of file.
+- **That empty rows change nothing, and that no row of the lists or the rules is lost.** Empty rows and
+  notes with stray quotes are drawn at random places, and each option is given twice.
 - **Noticing a read that fails, or a file that changes during a run.** Failures and eight kinds of
   change are tried at every file operation of a small run on a simulated disk.
 - **The report.** That's pairing each server with its own history and rules, looking up and printing

@@ -41,6 +41,22 @@ data ServerRow { server: Name, size: Name }
 PriceRow is csv.Csv
 ServerRow is csv.Csv
 
+// Fails unless each line is CSV by itself. Otherwise two stray quotes would make one cell of all
+// the rows between them.
+pub fn check_lines(text: Str) {
+  for at, line in text.lines() {
+    _ = csv.rows(line, ',') catch e {
+      fail BadList {
+        message: if e.kind is :unclosed_quote {
+          "a quote isn't closed, and a row has to be on one line, on line {at + 1}"
+        } else {
+          "{csv.ParseError { line: at + 1, kind: e.kind }}"
+        },
+      }
+    }
+  }
+}
+
 // Only the extra columns, which are ignored, may share a name.
 fn read_rows<Row: csv.Csv + Owned>(text: Str) -> List<Row> {
   var header = csv.reader(text, ',')

@@ -46,7 +46,12 @@ type Failure = bad_input(Text) | write_failed(Text)
 
 fn read_list<T: Owned>(file: cli.File, read: fn(Str) -> T fails catalog.BadList) -> T {
   text = io.read_text(file.path()) catch e { fail Failure.bad_input(e.unquoted()) }
-  read(text) catch e { fail Failure.bad_input("{file.text()}: {e.message}") }
+  {
+    catalog.check_lines(text)
+    read(text)
+  } catch e {
+    fail Failure.bad_input("{file.text()}: {e.message}")
+  }
 }
 
 // Returns each server's policy.
