@@ -1318,6 +1318,32 @@ test "whatever its notes are, every row of a list is read, or the run stops at t
   })
 }
 
+fn stopped(server: Str, resource: Str, day: Str) -> Text {
+  "size-advisor: {server} has no reading of {resource} after {day}, more than 14 days before the latest of any server\n"
+}
+
+const all_shrink_report = """
+  SERVER  CURRENT  ADVICE  SAVING  OVERLOADS  WHY
+  app     large    small    60.00          0  no size is cheaper
+  db      large    small    60.00          0  no size is cheaper
+  web     large    small    60.00          0  no size is cheaper
+
+  Monthly cost: 240.00 now, 60.00 as advised. Saving: 180.00.
+
+  """
+
+test "samples that stopped more than 14 days before the newest get a warning" with scenarios {
+  with_idle_fleet(() => {
+    no_memory = idle_day("app", 20).replace(",2,", ",NaN,")
+    write_file(
+      "samples",
+      header + idle_day("app", 1) + no_memory + idle_day("db", 6) + idle_day("web", 20),
+    )
+    expect run_command("{twice_daily} samples")
+      == CommandResult { stdout: all_shrink_report, stderr: stopped("app", "memory", "2026-03-01") }
+  })
+}
+
 // A plain model of a whole run, from the text of the files to the words of the summary. It shares
 // no code with the tool. Its lists of three are in the order of `resources`.
 const resources: List<Text> = ["cpu", "memory", "disk"]
