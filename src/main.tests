@@ -1642,3 +1642,62 @@ test "only an hour that a reading stands for is history, or idle" (
     }
   })
 }
+
+// Which of four servers a row is of, its week from the one before 1970, and its three cells. Many
+// rows are exactly 14 days apart, or a microsecond more or less.
+type Host = web | app | db | stray
+type Week = Int where -1 <= it <= 3
+type Nudge = Int where -1 <= it <= 1
+type Weekly { host: Host, week: Week, micros: Nudge, cells: [Cell; 3] }
+
+fn Weekly.at(self) -> Moment { Moment.epoch() + 168h * @week + 1us * @micros }
+
+fn Weekly.has_load(self, column: Size) -> Bool { @cells[column] is :idle | :busy }
+
+fn Weekly.line(self) -> Text {
+  "{@at()},{@host.name},{@cells.map(cell => copy cell_text(cell)).join(",")}\n"
+}
+
+test "each server that's judged on old samples gets one warning, and no other does" (
+  drawn: List<Weekly>,
+  source: Source,
+) with scenarios {
+  set_time_limit(120s)
+  rows = if source is :ordered_file {
+    drawn.first_items(30).sorted_by(row => row.at())
+  } else {
+    copy drawn.first_items(30)
+  }
+
+  text = header + rows.map(row => row.line()).join("")
+  newest = rows
+    .filter(row => row.host is not :stray and [0, 1, 2].any(column => row.has_load(column)))
+    .map(row => row.at())
+    .max()
+  with_three_sizes(() => {
+    write_file("servers", "server,size\nweb,large\napp,large\ndb,large\n")
+    write_file("a", text)
+    file: Str = if source is :pipe { "-" } else { "a" }
+    result = run_command("{lists} --interval 24h --min-days 1 {file}", input: text)
+
+    var warnings = ""
+    if rows.any(row => row.host is :stray) {
+      warnings.add("size-advisor: stray isn't in servers, so its samples weren't used\n")
+    }
+
+    for host in [Host.web, :app, :db] {
+      if result.stdout.lines()[1 + Int(host)].contains("too little history") { continue }
+      lasts = [0, 1, 2].map(column => {
+        own = rows.filter(row => row.host == host and row.has_load(column))
+        own.map(row => row.at()).max() else panic("it has enough history")
+      })
+
+      column = lasts.find_min_by(last => last) else panic("there are three")
+      if (newest else panic("it has a reading")) - lasts[column] > 336h {
+        warnings.add(stopped(host.name, resources[column], "{lasts[column]}"[..10]))
+      }
+    }
+
+    expect (result.exit_code, result.stderr) == (0, warnings)
+  })
+}
