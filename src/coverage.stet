@@ -17,12 +17,15 @@ pub data Ends { first: Moment, last: Moment, last_load: Reading }
 // until a later one cuts it short.
 pub data Coverage {
   ends: Ends? = none,
+  last_reading: Moment? = none,  // of those that aren't NaNs
   micros: Int = 0,
   tight: List<Int> = [],  // for each rung, those of the readings above its comfortable load
 }
 
 pub spec fn covers(coverage: Coverage, readings: [Point], plan: Plan) -> Bool {
-  are_ends(coverage.ends, readings) and coverage.lasts_until(end_of_time, readings, plan)
+  are_ends(coverage.ends, readings)
+    and coverage.last_reading == model.last_reading(readings)
+    and coverage.lasts_until(end_of_time, readings, plan)
 }
 
 // The later readings come after these.
@@ -59,6 +62,7 @@ pub inline fn Coverage.append(
   prove @lasts_until(next.first.micros(), readings, plan)
   spec shortened = self
   @ends = Ends { ..next, first: @ends?.first else next.first }
+  @last_reading = later.last_reading else @last_reading
   @micros += later.micros
   add_counts(edit @tight, later.tight)
   proof times_add_up(self, shortened, later, readings, later_readings, plan)
@@ -125,6 +129,7 @@ pub inline fn Timeline.coverage(
   first = loads[..@times.size].find_where(load => load != blank) else return Coverage {}
   last = loads[..@times.size].find_last_where(load => load != blank) else panic("there's a first")
   ends = Ends { first: @times[first], last: @times[last], last_load: loads[last] }
+  last_reading = loads[..@times.size].find_last_where(load => load > nan).map(at => @times[at])
   proof ends_are_found(points, first, last)
   prove are_ends(ends, readings)
   if @are_apart {
@@ -132,6 +137,7 @@ pub inline fn Timeline.coverage(
     each = @interval.micros()
     return Coverage {
       ends,
+      last_reading,
       micros: each * run.readings,
       tight: run.tight.map(count => each * count),
     }
@@ -161,7 +167,7 @@ pub inline fn Timeline.coverage(
     tight[rung] = time
   }
 
-  Coverage { ends, micros, tight }
+  Coverage { ends, last_reading, micros, tight }
 }
 
 // A reading that's followed by blanks stands until the first one that isn't.

@@ -394,6 +394,7 @@ pub fn Draft.finish(edit self, plan: ProofOnly<Plan>) -> Series {
 
   proof model.covers_some_time(model.end_of_time, @readings, nan, plan.interval)
   @series.monitored = 1us * @coverage.micros
+  @series.last_reading = @coverage.last_reading
   @series.tight = replace(edit @coverage.tight, [])
   replace(edit @series, Series {})
 }

@@ -46,6 +46,7 @@ pub data Series {
   readings: Int = 0,
   peak: Amount = 0,  // 0 if there are no readings
   monitored: Duration = 0s,
+  last_reading: Moment? = none,
   tight: List<Int> = [],        // microseconds that readings above the comfortable load stand for
   overloaded: List<Int> = [],   // readings above the capacity
   excesses: List<Excess> = [],  // empty unless the details were asked for

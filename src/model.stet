@@ -31,6 +31,7 @@ pub spec fn describes(series: Series, readings: [Point], plan: Plan) -> Bool {
   series.readings == total(loads, :count(nan))
     and is_peak(series.peak, loads)
     and series.monitored.micros() == monitored(readings, plan.interval)
+    and series.last_reading == last_reading(readings)
     and are_times(series.tight, end_of_time, readings, plan)
     and (if plan.level is :peak {
       series.overloaded.is_empty()
@@ -76,6 +77,12 @@ pub spec fn highest(points: [Point], at: Moment) -> Reading {
 
   last = points.last() else return blank
   max(highest(points[..points.size - 1], at), if last.at == at { last.load } else { blank })
+}
+
+// When the last of them that isn't a NaN was taken.
+pub spec fn last_reading(readings: [Point]) -> Moment? {
+  last = readings.last() else return none
+  if last.load > nan { last.at } else { last_reading(readings[..readings.size - 1]) }
 }
 
 // The microseconds that the readings above a limit stand for. Each one stands until the next, and

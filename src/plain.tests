@@ -25,6 +25,7 @@ fn series_of(in_order: [Sample], resource: Resource, method: Method) -> Series {
     days[days.size - 1].loads.push(reading.load)
     series.peak = max(series.peak, reading.load)
     series.monitored += reading.span
+    series.last_reading = reading.at
   }
 
   if resource is :memory and not method.has_details { return series }

@@ -33,6 +33,20 @@ test "a gap is neither a reading nor monitored time" {
   expect (history.disk.readings, history.disk.monitored) == (0, 0s)
 }
 
+test "NaNs and blanks after the last reading aren't readings" {
+  history = tallied(
+    [
+      cpu_at("2026-03-01T00:00:00Z", 0),
+      cpu_at("2026-03-01T00:05:00Z", nan),
+      cpu_at("2026-09-01T00:00:00Z", each(nan, blank)),
+    ],
+    5m,
+  )
+  expect history.cpu.last_reading == time.parse("2026-03-01T00:00:00Z")
+  expect history.memory.last_reading == time.parse("2026-09-01T00:00:00Z")
+  expect history.disk.last_reading is none
+}
+
 test "frequent samples don't add up to more time than passed" {
   samples = List.filled_by(60, second => cpu_at("2026-03-01T00:00:{second.zero_pad(2)}Z", 1))
   expect tallied(samples, 5m).cpu.monitored == 5m + 59s
