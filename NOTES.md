@@ -25,6 +25,7 @@
 11. `--min-saving` never keeps a server on a size that lacks processor, memory or disk.
 12. An empty row never changes my advice.
 13. Every row of rules, prices and servers that I give is read, or the run stops.
+14. I'm warned whenever a server is judged on samples that stopped more than 14 days before the newest.
 
 ## Other rules
 - If no allowed size fits, the server is left unchanged, and the report says what the dearest allowed
@@ -39,7 +40,9 @@
   server that only its rules made move.
 - Zeros at the end of `--min-saving` don't count as decimal places, so `2.500` is `2.50`.
 - A sample that overloads both processor and disk counts as two overloads.
-- How long ago the samples were taken doesn't matter.
+- How long ago the samples were taken never changes the advice. The warning about samples that stopped
+  goes by the readings' own times, not by the time that they stand for. Of resources that stopped at
+  once, it names the first of processor, memory and disk.
 - Loads are rounded up to a thousandth of their unit, and may have an exponent. That changes no count
   of overloads, but the excess and the headroom are worked out from the rounded loads.
 - A capacity may have three decimal places, and a price two. Loads and capacities go up to 1,000,000,

@@ -46,6 +46,16 @@ nor as idle time.
   at the same instant, in any file, wins over it.
 - A blank cell ends nothing. Like a missing row, it only says that the resource wasn't sampled then.
 
+A server with enough history gets a warning on standard error if its last reading of some resource is
+more than 14 days before the newest reading of any listed server. `NaN`s and blanks aren't readings, and
+today's date plays no part. The warning gives the UTC day of the earliest of its three last readings, and
+changes neither the report nor the exit code:
+
+    size-advisor: web has no reading of memory after 2026-03-01, more than 14 days before the latest of any server
+
+A gap at the same hours of every day isn't noticed. A server that's only monitored at night is judged on
+its nights alone, with no warning.
+
 ## Options
 | Option | Default | Meaning |
 |-|-|-|

@@ -17,6 +17,7 @@ import ./recorder { Method, Methods }
 import ./report { Outcome }
 import ./rules
 import ./segments
+import ./stale
 
 // Recommends the cheapest machine size that has enough headroom for each server's recorded load.
 data Options {
@@ -280,6 +281,10 @@ fn run(options: Options) {
       fleet.samples_of(at),
     ),
   })
+
+  for at, found in stale.stops(outcomes) {
+    if found is some(stop) { say(stop.warning(servers[at].name)) }
+  }
 
   io.with_stdout(print => {
     print(report.summary(outcomes, machines, ladders))

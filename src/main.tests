@@ -67,6 +67,17 @@ fn refusal(message: Str) -> CommandResult {
   CommandResult { exit_code: 2, stderr: "size-advisor: {message}\n" }
 }
 
+fn stopped(server: Str, resource: Str, day: Str) -> Text {
+  "size-advisor: {server} has no reading of {resource} after {day}, more than 14 days before the latest of any server\n"
+}
+
+// `patchy` has too little history, but its reading in September is still the newest.
+fn summary_warnings() -> Text {
+  ["idle", "cache", "batch", "full", "huge"]
+    .map(name => stopped(name, "cpu", "2026-03-02"))
+    .join("")
+}
+
 fn row_of(server: Str, arguments: Str, input: Str = "") -> Text {
   output = run_command(arguments, input: input).stdout
   row = output.lines().first_where(line => line.starts_with(server)) else return output
@@ -75,7 +86,8 @@ fn row_of(server: Str, arguments: Str, input: Str = "") -> Text {
 
 test "each kind of advice" with scenarios {
   with_tool(() => {
-    expect run_command("{daily} samples") == CommandResult { stdout: summary }
+    expect run_command("{daily} samples")
+      == CommandResult { stdout: summary, stderr: summary_warnings() }
   })
 }
 
@@ -360,7 +372,8 @@ test "a server that isn't listed gets a warning" with scenarios {
   with_tool(() => {
     expect run_command("{daily} samples -", input: "{header}0,Idle,1,1,1\n") == CommandResult {
       stdout: summary,
-      stderr: "size-advisor: Idle isn't in servers, so its samples weren't used\n",
+      stderr: "size-advisor: Idle isn't in servers, so its samples weren't used\n"
+        + summary_warnings(),
     }
   })
 }
@@ -1047,7 +1060,8 @@ test "a saving that's passed over has commas, and a size of the same price isn't
 
 test "--min-saving is from 0 to 1,000,000,000, in whole cents" with scenarios {
   with_tool(() => {
-    expect run_command("{daily} --min-saving 0 samples") == CommandResult { stdout: summary }
+    expect run_command("{daily} --min-saving 0 samples")
+      == CommandResult { stdout: summary, stderr: summary_warnings() }
     for value in ["899.51", "899.510", "1000000000"] {
       expect row_of("idle", "{daily} --min-saving {value} samples")
         == "idle large large 0.00 0 small saves only 899.50"
@@ -1318,10 +1332,6 @@ test "whatever its notes are, every row of a list is read, or the run stops at t
   })
 }
 
-fn stopped(server: Str, resource: Str, day: Str) -> Text {
-  "size-advisor: {server} has no reading of {resource} after {day}, more than 14 days before the latest of any server\n"
-}
-
 const all_shrink_report = """
   SERVER  CURRENT  ADVICE  SAVING  OVERLOADS  WHY
   app     large    small    60.00          0  no size is cheaper
@@ -1341,6 +1351,16 @@ test "samples that stopped more than 14 days before the newest get a warning" wi
     )
     expect run_command("{twice_daily} samples")
       == CommandResult { stdout: all_shrink_report, stderr: stopped("app", "memory", "2026-03-01") }
+  })
+}
+
+test "the warning has the day in UTC, however far apart the samples are" with scenarios {
+  with_idle_fleet(() => {
+    (last, day) =
+      each(("2026-03-01T23:30:00-01:00", "2026-03-02"), ("0000-01-01T00:00:00Z", "0000-01-01"))
+    write_file("samples", "{header}{last},db,1,2,10\n9999-12-31T23:59:59Z,web,,,0\n")
+    expect run_command("{lists} --min-days 1 --interval 24h samples").stderr
+      == stopped("db", "cpu", day)
   })
 }
 
