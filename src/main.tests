@@ -1364,6 +1364,28 @@ test "the warning has the day in UTC, however far apart the samples are" with sc
   })
 }
 
+fn unended(file: Str) -> Text {
+  "size-advisor: {file}: its last line has no line ending, and may have been cut off\n"
+}
+
+const cut_price_report = """
+  SERVER  CURRENT  ADVICE  SAVING  OVERLOADS  WHY
+  web     small    large    19.00          0  no size is cheaper
+
+  Monthly cost: 20.00 now, 1.00 as advised. Saving: 19.00.
+
+  """
+
+test "a price list that's cut off in its last price gets a warning" with scenarios {
+  with_idle_fleet(() => {
+    write_file("prices", "{price_header}\nsmall,2,4,100,20\nlarge,8,32,400,1")
+    write_file("servers", "server,size\nweb,small\n")
+    write_file("samples", header + idle_day("web", 1))
+    expect run_command("{twice_daily} samples")
+      == CommandResult { stdout: cut_price_report, stderr: unended("prices") }
+  })
+}
+
 // A plain model of a whole run, from the text of the files to the words of the summary. It shares
 // no code with the tool. Its lists of three are in the order of `resources`.
 const resources: List<Text> = ["cpu", "memory", "disk"]
