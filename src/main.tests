@@ -1386,6 +1386,37 @@ test "a price list that's cut off in its last price gets a warning" with scenari
   })
 }
 
+// Many of their beginnings would pass for whole files.
+const untidy_lists: List<(Text, Text)> = [
+  ("prices", "{price_header}\r\nlarge,8,32,400,80\n,,,,\n\nsmall,2,4,100,20.16\n"),
+  ("servers", "server,size,note\napp,large,\r\ndb,large,\"old\"\nweb,large,new\n"),
+  ("rules", "server,headroom\n\napp,5\r\nweb,200\n"),
+]
+
+test "a list gets a warning wherever it's cut, unless that's just after a line feed"
+    with scenarios {
+  set_time_limit(120s)
+  with_idle_fleet(() => {
+    (file, whole) = each(untidy_lists)
+    write_file("rules", "server\n")
+    for size in 1..=whole.size {
+      text = whole[..size]
+      write_file(file, text)
+      result = run_command("{ruled} --interval 12h samples")
+      if text.ends_with("\n") {
+        expect not result.stderr.contains("cut off")
+      } else if text.ends_with("\r") {
+        expect result.exit_code == 2 and result.stderr.starts_with(unended(file))
+      } else {
+        // The warning is all that the missing line feed changes.
+        write_file(file, "{text}\n")
+        ended = run_command("{ruled} --interval 12h samples")
+        expect result == CommandResult { ..ended, stderr: unended(file) + ended.stderr }
+      }
+    }
+  })
+}
+
 // A plain model of a whole run, from the text of the files to the words of the summary. It shares
 // no code with the tool. Its lists of three are in the order of `resources`.
 const resources: List<Text> = ["cpu", "memory", "disk"]
