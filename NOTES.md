@@ -18,7 +18,8 @@
 6. A row that can't be read stops the run. I never get advice from only part of my data.
 7. Sampling the same load more often over the same time never changes the size that I am advised.
    That's the time that the readings stand for, and the last one stands for a whole interval.
-8. I never get advice from part of a line.
+8. I never get advice from part of a line of samples. If the price list, the servers or the rules don't
+   end in a line feed, I'm warned that the last line may have been cut off.
 9. A row of rules that doesn't match a server never changes that server's advice.
 10. A typing slip never drops a rule unnoticed: it stops the run, or gets a warning if it only leaves
     a row with no server.

@@ -35,8 +35,10 @@ A sample gives what was in use, so `cpu_cores` is busy cores and not a percentag
 `2026-03-01T14:05:00Z`, or whole seconds since 1970. Rows may be in any order. Input that can't be
 read stops the run with exit code 2, and no advice.
 
-So do samples whose last line doesn't end in a line feed, since they may have been cut off. A cut just
-after a line ending can't be noticed. The two lists may lack their last line ending.
+So do samples whose last line doesn't end in a line feed, since they may have been cut off. The price
+list, the servers and the rules are often typed by hand, so they only get a warning on standard error
+for that, which changes neither the report nor the exit code. A cut just after a line ending can't be
+noticed.
 
 A reading stands for the time until that server's next reading of that resource, and for one
 `--interval` at most. The last one stands for a whole interval. These times add up to the resource's
@@ -192,10 +194,11 @@ These are proved of every run that gets as far as giving advice:
 
 These are only tested, mostly against plain versions:
 - **Reading.** That's the options and the two lists, turning each line into a row of the right server,
-  telling `NaN` from a blank, and stopping at a line that's bad or has no ending. A small export is
-  cut at every byte, and part of a line is added at every file operation. It's also that every line is
-  read once wherever the files are cut, that every batch of rows is handed on, that the right servers'
-  rows are kept, and that every core's tallies reach the place where they're joined.
+  telling `NaN` from a blank, and stopping at a line that's bad or has no ending. A small export, the
+  lists and the rules are cut at every byte, and part of a line is added at every file operation. It's
+  also that every line is read once wherever the files are cut, that every batch of rows is handed on,
+  that the right servers' rows are kept, and that every core's tallies reach the place where they're
+  joined.
 - **Reading the rules.** That's what a pattern matches, which sizes and columns a cell names, finding
   each size's cells for `same`, refusing slips, and printing the warnings. Every pattern of up to four
   characters, from a set of five, is tried on every such name.

@@ -47,6 +47,12 @@ type Failure = bad_input(Text) | write_failed(Text)
 
 fn read_list<T: Owned>(file: cli.File, read: fn(Str) -> T fails catalog.BadList) -> T {
   text = io.read_text(file.path()) catch e { fail Failure.bad_input(e.unquoted()) }
+
+  // These files are often typed by hand, so unlike samples they aren't refused for this.
+  if not text.is_empty() and not text.ends_with("\n") {
+    say("{file.text()}: its last line has no line ending, and may have been cut off")
+  }
+
   {
     catalog.check_lines(text)
     read(text)

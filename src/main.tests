@@ -9,6 +9,7 @@ const prices = """
   large,8,32,400,1200
   small,2,8,100,300.50
   medium,4,16,200,600
+
   """
 
 const servers = """
@@ -20,6 +21,7 @@ const servers = """
   huge,medium
   patchy,large
   silent,large
+
   """
 
 const header = "time,server,cpu_cores,memory_gib,disk_mb_s\n"
@@ -65,6 +67,10 @@ fn with_tool(scene: fn()) {
 
 fn refusal(message: Str) -> CommandResult {
   CommandResult { exit_code: 2, stderr: "size-advisor: {message}\n" }
+}
+
+fn unended(file: Str) -> Text {
+  "size-advisor: {file}: its last line has no line ending, and may have been cut off\n"
 }
 
 fn stopped(server: Str, resource: Str, day: Str) -> Text {
@@ -364,7 +370,7 @@ test "a NaN is no reading, and a resource with none has no tight share" with sce
     write_file("servers", "server,size\nweb,small")
     input = "{header}2026-03-01T00:00:00Z,web,1,4,NaN\n2026-03-01T06:00:00Z,web,3,4,\n"
     expect run_command("{twice_daily} --details -", input: input)
-      == CommandResult { stdout: unmonitored_report }
+      == CommandResult { stdout: unmonitored_report, stderr: unended("servers") }
   })
 }
 
@@ -838,7 +844,8 @@ test "a row that matches no server gets a warning, and the run goes on" with sce
     )
     expect run_command("{ruled} --interval 12h samples") == CommandResult {
       stdout: pattern_report,
-      stderr: "size-advisor: rules: db.1.* matches no server in servers, on line 3\n",
+      stderr: unended("rules")
+        + "size-advisor: rules: db.1.* matches no server in servers, on line 3\n",
     }
   })
 }
@@ -1362,10 +1369,6 @@ test "the warning has the day in UTC, however far apart the samples are" with sc
     expect run_command("{lists} --min-days 1 --interval 24h samples").stderr
       == stopped("db", "cpu", day)
   })
-}
-
-fn unended(file: Str) -> Text {
-  "size-advisor: {file}: its last line has no line ending, and may have been cut off\n"
 }
 
 const cut_price_report = """
