@@ -1,9 +1,7 @@
 # Notes
 
 ## Open questions
-- Should `--min-saving` keep a server on a size that its rules don't allow? The ticket keeps any current
-  size that has enough, but rule 2 says that such a size is never advised. Rule 2 wins for now, so that
-  server is still moved, however little it saves, and even if the move costs more.
+None.
 
 ## Rules that must always hold
 1. The overloads that I'm shown, their excess and their worst day are exactly what a plain loop over
@@ -23,7 +21,8 @@
 9. A row of rules that doesn't match a server never changes that server's advice.
 10. A typing slip never drops a rule unnoticed: it stops the run, or gets a warning if it only leaves
     a row with no server.
-11. `--min-saving` never keeps a server on a size that lacks processor, memory or disk.
+11. `--min-saving` never keeps a server on a size that lacks processor, memory or disk, or that its
+    rules don't allow.
 12. An empty row never changes my advice.
 13. Every row of rules, prices and servers that I give is read, or the run stops.
 14. I'm warned whenever a server is judged on samples that stopped more than 14 days before the newest.
