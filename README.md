@@ -188,6 +188,9 @@ These are proved of every run that gets as far as giving advice:
   fits. If `--min-saving` keeps the server, it's the cheapest allowed size that has enough.
 - A server's history is called too short, and no size is recommended, exactly when some resource was
   monitored for less than `--min-days`.
+- A resource's last reading is its latest recorded load, whatever `NaN`s and blanks follow. A server is
+  picked for a warning exactly when it has enough history, and one of its last readings is more than 14
+  days before the newest of any listed server. The time that's picked is the earliest of its three.
 - Unless some samples come from `-`, it tries to tally the files as they're read before it keeps any
   rows in memory. If it does keep rows, it opens every file, and gives no report if one is refused.
 - The report isn't begun until every file of samples has been checked for changes, after the last read.
@@ -209,7 +212,8 @@ These are only tested, mostly against plain versions:
 - **The report.** That's pairing each server with its own history and rules, looking up and printing
   the figures, choosing the wording of WHY and the sizes in the details, rounding TIGHT, adding the
   three resources' overloads, naming the resources that are short or were monitored least, the
-  savings, and the cost with every size allowed.
+  savings, and the cost with every size allowed. It's also printing each warning about samples that
+  stopped, with its server's name and its day, in the order of the list.
 - **That a run finishes,** and that files in order of time can be tallied as they're read. The times
   and the memory above were measured by hand.
 

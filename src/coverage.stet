@@ -129,9 +129,13 @@ pub inline fn Timeline.coverage(
   first = loads[..@times.size].find_where(load => load != blank) else return Coverage {}
   last = loads[..@times.size].find_last_where(load => load != blank) else panic("there's a first")
   ends = Ends { first: @times[first], last: @times[last], last_load: loads[last] }
-  last_reading = loads[..@times.size].find_last_where(load => load > nan).map(at => @times[at])
   proof ends_are_found(points, first, last)
   prove are_ends(ends, readings)
+
+  last_loaded = loads[..@times.size].find_last_where(load => load > nan)
+  last_reading = last_loaded.map(instant => @times[instant])
+  proof last_reading_is_found(points, last_loaded else -1)
+  prove last_reading == model.last_reading(readings)
   if @are_apart {
     proof whole_intervals_are_counted(self, points)
     each = @interval.micros()

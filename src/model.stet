@@ -214,6 +214,29 @@ pub proof fn gaps_count_for_nothing(
   covers_an_interval_each(end_of_time, readings, method.interval)
 }
 
+// No NaN, blank or order of rows makes a resource's last reading look earlier or later than it was.
+pub proof fn last_reading_is_the_latest_load(
+  history: History,
+  samples: [Sample],
+  method: Method,
+  resource: Resource,
+) {
+  require is_true_to(history, samples, method)
+
+  spec found = history.series(resource).last_reading
+  claim every sample in samples {
+    if sample.load(resource) is not none { found is some(last) and sample.at <= last }
+  }
+
+  claim if found is some(last) {
+    any sample in samples { sample.at == last and sample.load(resource) is not none }
+  }
+
+  points = points_of(samples, resource)
+  readings_merge(points)
+  last_reading_is_kept(readings_of(points), points)
+}
+
 // The load that stands for this microsecond, which is the latest reading's if that's recent enough.
 // It's `nan` in a gap.
 pub spec fn load_at(micros: Int, readings: [Point], interval: Interval) -> Reading {

@@ -39,6 +39,15 @@ proof fn ends_are_found(points: [Point], first: Int, last: Int) {
   claim recorded(points).first() == points[first] and recorded(points).last() == points[last]
 }
 
+// `last` is the position of the last load, or -1 if there's none.
+proof fn last_reading_is_found(points: [Point], last: Int) {
+  require -1 <= last < points.size, last == -1 or points[last].load > nan
+  require every at, point in points { at <= last or point.load <= nan }
+  claim model.last_reading(recorded(points)) == points.get(last)?.at
+
+  if last < points.size - 1 { last_reading_is_found(points[..points.size - 1], last) }
+}
+
 // The first instant from this one on that isn't blank, or else the size.
 spec fn next_reading(loads: Loads, from: Int, size: Int) -> Int {
   require 0 <= from <= size <= run_size
