@@ -48,6 +48,7 @@ pub inline fn Coverage.append(
     overlap = interval.micros() - (next.first.micros() - ends.last.micros())
     if ends.last_load > nan { @micros -= overlap }
     for rung in 0..@tight.size {
+      // The overlap has been taken off each earlier rung on which the last reading was tight.
       invariant @tight.size == before.tight.size and every at, time in @tight {
         time
           == before.tight[at]

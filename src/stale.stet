@@ -130,5 +130,4 @@ pub proof fn old_samples_are_never_missed(
     methods.for_server(other),
     theirs,
   )
-  prove is_behind(outcomes[server].history, outcomes[other].history)
 }

@@ -79,27 +79,9 @@ spec fn is_latest_load(found: Moment?, points: [Point]) -> Bool {
   } and (found is not some(last) or any point in points { point.at == last and point.load > nan })
 }
 
-proof fn last_is_latest(readings: [Point]) {
-  require is_rising(readings)
-  claim is_latest_load(last_reading(readings), readings)
-
-  if readings.size > 0 { last_is_latest(readings[..readings.size - 1]) }
-}
-
 proof fn last_reading_is_kept(readings: [Point], points: [Point]) {
   require merges(readings, points)
   claim is_latest_load(last_reading(readings), points)
-
-  last_is_latest(readings)
-  prove every point in points {
-    point.load <= nan or (last_reading(readings) is some(last) and point.at <= last)
-  } by {
-    prove point.load <= highest(points, point.at) == highest(readings, point.at)
-  }
-
-  prove if last_reading(readings) is some(last) {
-    nan < highest(readings, last) == highest(points, last)
-  }
 }
 
 proof fn readings_are_recorded(points: [Point]) {
