@@ -34,6 +34,18 @@ grep -qx 'Monthly cost: 8,000.00 now, 6,200.00 as advised. Saving: 1,800.00.' ou
 grep -qx 'Monthly cost: 8,000.00 now, 8,000.00 as advised. Saving: 0.00.' out
 grep -qx 'With every size allowed: 8,000.00.' out
 
+# Two servers' memory stops early, in different cores' segments, and a third's exactly 14 days before
+# the end. NaNs follow, which aren't readings.
+awk -F, -v OFS=, '
+  $2 == "web9" && $1 > 20 * 86400 || $2 == "web7" && $1 > 100 * 86400 { $4 = "NaN" }
+  $2 == "web8" && $1 > 166 * 86400 - 300 { $4 = "NaN" }
+  { print }
+' samples > stopped
+"$PROGRAM" --prices prices --servers servers stopped > out 2> err
+printf 'size-advisor: %s has no reading of memory after %s, more than 14 days before the latest of any server\n' \
+  web7 1970-04-11 web9 1970-01-21 | cmp - err
+rm stopped
+
 # A bad row in the last core's segment leaves no advice at all.
 echo '15552000,web1,1,lots,3' >> samples
 code=0
