@@ -92,8 +92,8 @@ spec fn is_earliest(stop: Stop, history: History) -> Bool {
   }
 }
 
-// Rule 14, from the samples alone: one load of any server, long after all of a resource's, is
-// enough.
+// Rule 10 of NOTES.md, from the samples alone: one load of any server, long after all of a
+// resource's, is enough.
 pub proof fn old_samples_are_never_missed(
   outcomes: [Outcome],
   samples: [List<Sample>],
