@@ -4,7 +4,7 @@ import random
 import sim
 import server/scenarios { CommandResult, remove_file, run_command, start_command, write_file }
 
-const prices = """
+const mixed_prices = """
   size,cpu_cores,memory_gib,disk_mb_s,monthly_price
   large,8,32,400,1200
   small,2,8,100,300.50
@@ -12,7 +12,7 @@ const prices = """
 
   """
 
-const servers = """
+const mixed_servers = """
   server,size
   idle,large
   cache,large
@@ -26,7 +26,7 @@ const servers = """
 
 const header = "time,server,cpu_cores,memory_gib,disk_mb_s\n"
 
-const samples = """
+const mixed_samples = """
   time,server,cpu_cores,memory_gib,disk_mb_s
   2026-03-01T00:00:00Z,idle,0.1,1,1
   2026-03-02T00:00:00Z,idle,0.1,1,1
@@ -43,7 +43,7 @@ const samples = """
 
   """
 
-const summary = """
+const mixed_summary = """
   SERVER  CURRENT  ADVICE      SAVING  OVERLOADS  WHY
   idle    large    small       899.50          0  no size is cheaper
   cache   large    medium      600.00          0  small lacks memory
@@ -60,10 +60,34 @@ const summary = """
 const lists = "--prices prices --servers servers"
 const daily = "{lists} --interval 24h --min-days 2"
 
-fn with_tool(scene: fn()) {
-  files: List<(Str, Str)> = [("prices", prices), ("servers", servers), ("samples", samples)]
-  scenarios.run(main, autostart: false, files: files.map(x => (x.0, x.1.bytes)), scene)
+// The files that a test starts with. Each one is named after its field.
+data Scene { prices: Text, servers: Text, samples: Text = header, rules: Text? = none }
+
+fn Scene.play(self, steps: fn()) {
+  var files: List<(Str, [u8])> = [
+    ("prices", @prices.bytes),
+    ("servers", @servers.bytes),
+    ("samples", @samples.bytes),
+  ]
+  if @rules is some(rules) { files.push(("rules", rules.bytes)) }
+  scenarios.run(main, autostart: false, files: files, steps)
 }
+
+// Each server has its name, its size, and its loads on one day, which are spread evenly over it.
+fn Scene.of(prices: Str, fleet: [(Str, Str, [Str])], take rules: Text? = none) -> Scene {
+  var servers = "server,size\n", rows = List<Text>()
+  for (name, size, loads) in fleet {
+    servers.add("{name},{size}\n")
+    for at, load in loads {
+      rows.push("2026-03-01T{(24 * at / loads.size).zero_pad(2)}:00:00Z,{name},{load}\n")
+    }
+  }
+
+  Scene { prices, servers, samples: header + rows.sorted().join(""), rules }
+}
+
+// With `--interval 24h --min-days 2`, each of its servers gets another kind of advice.
+const mixed_fleet = Scene { prices: mixed_prices, servers: mixed_servers, samples: mixed_samples }
 
 fn refusal(message: Str) -> CommandResult {
   CommandResult { exit_code: 2, stderr: "size-advisor: {message}\n" }
@@ -78,7 +102,7 @@ fn stopped(server: Str, resource: Str, day: Str) -> Text {
 }
 
 // `patchy` has too little history, but its reading in September is still the newest.
-fn summary_warnings() -> Text {
+fn mixed_warnings() -> Text {
   ["idle", "cache", "batch", "full", "huge"]
     .map(name => stopped(name, "cpu", "2026-03-02"))
     .join("")
@@ -91,9 +115,9 @@ fn row_of(server: Str, arguments: Str, input: Str = "") -> Text {
 }
 
 test "each kind of advice" with scenarios {
-  with_tool(() => {
+  mixed_fleet.play(() => {
     expect run_command("{daily} samples")
-      == CommandResult { stdout: summary, stderr: summary_warnings() }
+      == CommandResult { stdout: mixed_summary, stderr: mixed_warnings() }
   })
 }
 
@@ -115,9 +139,9 @@ const batch_details = """
   """
 
 test "the details have each smaller size's tallies" with scenarios {
-  with_tool(() => {
+  mixed_fleet.play(() => {
     output = run_command("{daily} --details samples").stdout
-    expect output.starts_with(summary)
+    expect output.starts_with(mixed_summary)
     [_, _, _, _, batch, full, huge, _, silent] =
       output.split_text("\n\n").list() else panic("each server has a part")
     expect batch == batch_details
@@ -128,24 +152,24 @@ test "the details have each smaller size's tallies" with scenarios {
 }
 
 test "files add up, and may overlap" with scenarios {
-  with_tool(() => {
-    expect run_command("{daily} samples - samples", input: samples).stdout == summary
+  mixed_fleet.play(() => {
+    expect run_command("{daily} samples - samples", input: mixed_samples).stdout == mixed_summary
     expect row_of("idle", "{daily} samples -", "{header}0,idle,,9,\n")
       == "idle large medium 600.00 0 small lacks memory"
   })
 }
 
 test "one server's rows may be out of order, among others that aren't" with scenarios {
-  with_tool(() => {
+  mixed_fleet.play(() => {
     write_file("late", "{header}2026-03-03T00:00:00Z,idle,,1,\n2026-03-01T12:00:00Z,idle,,9,\n")
     output = run_command("{daily} --details samples late").stdout
     expect output.contains("small lacks memory\ncache")
-    expect output == run_command("{daily} --details - late", input: samples).stdout
+    expect output == run_command("{daily} --details - late", input: mixed_samples).stdout
   })
 }
 
 test "the options change the advice" with scenarios {
-  with_tool(() => {
+  mixed_fleet.play(() => {
     expect row_of("cache", "{daily} --headroom 21 samples")
       == "cache large large 0.00 0 medium lacks memory"
     expect row_of("batch", "{daily} --tolerance 50 samples")
@@ -160,7 +184,7 @@ test "the options change the advice" with scenarios {
 }
 
 test "by default one day in 200 may be tight" with scenarios {
-  with_tool(() => {
+  mixed_fleet.play(() => {
     busy = "{300 * 86_400},idle,2,1,1\n"
     write_file("long", long_samples(199, 1) + busy)
     expect row_of("idle", "{daily} long") == "idle large small 899.50 0 no size is cheaper"
@@ -169,24 +193,18 @@ test "by default one day in 200 may be tight" with scenarios {
   })
 }
 
-// The lists of the cases below. The server `web` is on 8 cores.
-fn with_three_sizes(scene: fn()) {
-  with_tool(() => {
-    write_file(
-      "prices",
-      "size,cpu_cores,memory_gib,disk_mb_s,monthly_price\n"
-        + "small,2,4,100,35\nmedium,4,8,200,70\nlarge,8,16,400,140\n",
-    )
-    write_file("servers", "server,size\nweb,large\n")
-    scene()
-  })
-}
+const three_sizes = "{price_header}\nsmall,2,4,100,35\nmedium,4,8,200,70\nlarge,8,16,400,140\n"
 
 test "frequent samples don't outvote rare ones" with scenarios {
-  with_three_sizes(() => {
-    idle = List.filled_by(18, hour => "{(6 + hour) * 3600},web,0.5,1,10\n").join("")
-    write_file("a", "{header}0,web,6,1,10\n{idle}")
-    expect row_of("web", "{lists} --min-days 1 --interval 6h --tolerance 10 a")
+  idle = List.filled_by(18, hour => "{(6 + hour) * 3600},web,0.5,1,10\n").join("")
+  scene = Scene {
+    prices: three_sizes,
+    servers: "server,size\nweb,large\n",
+    samples: "{header}0,web,6,1,10\n{idle}",
+  }
+
+  scene.play(() => {
+    expect row_of("web", "{lists} --min-days 1 --interval 6h --tolerance 10 samples")
       == "web large large 0.00 0 medium lacks cpu"
   })
 }
@@ -243,10 +261,14 @@ const brief_report = """
   """
 
 test "a brief peak is tolerated for its time, unless it's of memory" with scenarios {
-  with_three_sizes(() => {
-    write_file("servers", "server,size\nweb,medium\ndb,medium\n")
-    write_file("a", brief_samples)
-    expect run_command("{twice_daily} --details a") == CommandResult { stdout: brief_report }
+  scene = Scene {
+    prices: three_sizes,
+    servers: "server,size\nweb,medium\ndb,medium\n",
+    samples: brief_samples,
+  }
+
+  scene.play(() => {
+    expect run_command("{twice_daily} --details samples") == CommandResult { stdout: brief_report }
   })
 }
 
@@ -292,10 +314,15 @@ const borderline_report = """
   """
 
 test "exactly the tolerance is enough, and a second more isn't" with scenarios {
-  with_three_sizes(() => {
-    write_file("servers", "server,size\nexact,small\nover,small\n")
-    write_file("a", borderline_samples)
-    expect run_command("{twice_daily} --details a") == CommandResult { stdout: borderline_report }
+  scene = Scene {
+    prices: three_sizes,
+    servers: "server,size\nexact,small\nover,small\n",
+    samples: borderline_samples,
+  }
+
+  scene.play(() => {
+    expect run_command("{twice_daily} --details samples")
+      == CommandResult { stdout: borderline_report }
   })
 }
 
@@ -313,12 +340,17 @@ const marked_samples = """
   """
 
 test "a NaN ends the reading before it, and a blank cell doesn't" with scenarios {
-  with_three_sizes(() => {
-    write_file("servers", "server,size\nmarked,large\nblank,large\n")
-    write_file("a", marked_samples)
-    expect row_of("marked", "{twice_daily} a")
+  scene = Scene {
+    prices: three_sizes,
+    servers: "server,size\nmarked,large\nblank,large\n",
+    samples: marked_samples,
+  }
+
+  scene.play(() => {
+    expect row_of("marked", "{twice_daily} samples")
       == "marked large unchanged - - too little history: 0.5 days of memory"
-    expect row_of("blank", "{twice_daily} a") == "blank large small 105.00 0 no size is cheaper"
+    expect row_of("blank", "{twice_daily} samples")
+      == "blank large small 105.00 0 no size is cheaper"
   })
 }
 
@@ -338,11 +370,15 @@ const filled_samples = """
   """
 
 test "a marked gap isn't idle time, but a load in any file wins over its NaN" with scenarios {
-  with_three_sizes(() => {
-    write_file("servers", "server,size\nmarked,large\nfilled,large\n")
-    write_file("a", filled_samples)
-    write_file("b", "{header}2026-03-01T04:00:00Z,filled,1,NaN,\n")
-    arguments = "{twice_daily} --tolerance 10 {each("a b", "b a")}"
+  scene = Scene {
+    prices: three_sizes,
+    servers: "server,size\nmarked,large\nfilled,large\n",
+    samples: filled_samples,
+  }
+
+  scene.play(() => {
+    write_file("more", "{header}2026-03-01T04:00:00Z,filled,1,NaN,\n")
+    arguments = "{twice_daily} --tolerance 10 {each("samples more", "more samples")}"
     expect row_of("marked", arguments) == "marked large medium 70.00 0 small lacks cpu"
     expect row_of("filled", arguments) == "filled large small 105.00 1 no size is cheaper"
   })
@@ -366,8 +402,8 @@ const unmonitored_report = """
   """
 
 test "a NaN is no reading, and a resource with none has no tight share" with scenarios {
-  with_three_sizes(() => {
-    write_file("servers", "server,size\nweb,small")
+  scene = Scene { prices: three_sizes, servers: "server,size\nweb,small" }
+  scene.play(() => {
     input = "{header}2026-03-01T00:00:00Z,web,1,4,NaN\n2026-03-01T06:00:00Z,web,3,4,\n"
     expect run_command("{twice_daily} --details -", input: input)
       == CommandResult { stdout: unmonitored_report, stderr: unended("servers") }
@@ -375,17 +411,17 @@ test "a NaN is no reading, and a resource with none has no tight share" with sce
 }
 
 test "a server that isn't listed gets a warning" with scenarios {
-  with_tool(() => {
+  mixed_fleet.play(() => {
     expect run_command("{daily} samples -", input: "{header}0,Idle,1,1,1\n") == CommandResult {
-      stdout: summary,
+      stdout: mixed_summary,
       stderr: "size-advisor: Idle isn't in servers, so its samples weren't used\n"
-        + summary_warnings(),
+        + mixed_warnings(),
     }
   })
 }
 
 test "bad input gives no advice at all" with scenarios {
-  with_tool(() => {
+  mixed_fleet.play(() => {
     write_file("bad", "{header}0,idle,1,lots,1\n")
     expect run_command("{daily} samples bad")
       == refusal("bad: line 2: memory_gib has to be from 0 to 1,000,000, or blank for a gap")
@@ -411,8 +447,8 @@ const bad_rows: List<(Text, Text)> = [
 
 test "each kind of bad row is named, and isn't taken for a gap" with scenarios {
   (row, message) = each(bad_rows)
-  with_tool(() => {
-    write_file("bad", "{samples}{row}\n")
+  mixed_fleet.play(() => {
+    write_file("bad", "{mixed_samples}{row}\n")
     expect run_command("{daily} bad") == refusal("bad: line 14: {message}")
   })
 }
@@ -422,16 +458,19 @@ fn cut_off(name: Str, line: Int) -> CommandResult {
 }
 
 test "an export that ends in the middle of a load is refused" with scenarios {
-  with_three_sizes(() => {
-    write_file(
-      "a",
-      "time,server,cpu_cores,disk_mb_s,memory_gib\n2026-03-01T00:00:00Z,web,1,10,1\n2026-03-01T12:00:00Z,web,1,10,1",
-    )
-    expect run_command("{twice_daily} a") == cut_off("a", 3)
+  scene = Scene {
+    prices: three_sizes,
+    servers: "server,size\nweb,large\n",
+    samples: "time,server,cpu_cores,disk_mb_s,memory_gib\n"
+      + "2026-03-01T00:00:00Z,web,1,10,1\n2026-03-01T12:00:00Z,web,1,10,1",
+  }
 
-    write_file("a", "{header}2026-03-01T00:00:00Z,web,1,1,10\n")
+  scene.play(() => {
+    expect run_command("{twice_daily} samples") == cut_off("samples", 3)
+
+    write_file("samples", "{header}2026-03-01T00:00:00Z,web,1,1,10\n")
     input = "{header.trim()}\r\n2026-03-01T12:00:00Z,web,1,1,10\r"
-    expect run_command("{twice_daily} a -", input: input) == cut_off("-", 2)
+    expect run_command("{twice_daily} samples -", input: input) == cut_off("-", 2)
   })
 }
 
@@ -441,7 +480,7 @@ const untidy_export =
 
 test "an export is refused wherever it's cut, unless that's just after a line feed" with scenarios {
   set_time_limit(120s)
-  with_tool(() => {
+  mixed_fleet.play(() => {
     way = each("cut", "samples cut", "cut -", "-")
     for size in 3..=untidy_export.size {
       text = untidy_export[..size]
@@ -470,7 +509,7 @@ fn each_way_to_read(files: Str) -> Text {
 }
 
 test "a read that fails never leaves advice from part of the rows" with scenarios {
-  with_tool(() => {
+  mixed_fleet.play(() => {
     write_file("long", long_samples(300, 9))
     arguments = each_way_to_read("long")
     whole = run_command(arguments, input: header)
@@ -497,7 +536,7 @@ fn export_from(first: Int) -> Text {
 }
 
 test "a peak that's in both exports isn't missed when one overwrites the other" with scenarios {
-  with_tool(() => {
+  mixed_fleet.play(() => {
     write_file("export", export_from(0))
     (result, _) = sim.pause_at_file_operation(
       each(1..=20),
@@ -554,7 +593,7 @@ fn Change.make(self) {
 
 test "the advice is from the files as they were at one time, or there's none" with scenarios {
   set_time_limit(120s)
-  with_tool(() => {
+  mixed_fleet.play(() => {
     (arguments, change) = (each_way_to_read("older long"), each(Change.all))
     reset_files()
     before = run_command(arguments, input: header)
@@ -585,7 +624,7 @@ test "the advice is from the files as they were at one time, or there's none" wi
 
 test "part of a line that's added during a run is never used" with scenarios {
   set_time_limit(120s)
-  with_tool(() => {
+  mixed_fleet.play(() => {
     arguments = each_way_to_read("older long")
     reset_files()
     before = run_command(arguments, input: header)
@@ -613,7 +652,7 @@ fn reset_files() {
 
 test "an option that's out of range is refused" with scenarios {
   option = each("--headroom=-1", "--tolerance 101", "--min-days 0", "--interval 0s")
-  with_tool(() => {
+  mixed_fleet.play(() => {
     result = run_command("{lists} {option} samples")
     expect (result.exit_code, result.stdout) == (2, "")
     expect result.stderr.contains("has to be")
@@ -621,7 +660,7 @@ test "an option that's out of range is refused" with scenarios {
 }
 
 test "a reader that goes away ends the tool with 141" with scenarios {
-  with_tool(() => {
+  mixed_fleet.play(() => {
     process = start_command("{daily} samples")
     process.close_output()
     expect process.wait_for_exit(1m) == 141
@@ -641,29 +680,15 @@ const family_prices = """
 
 const ruled = "{lists} --rules rules --min-days 1"
 
-// Each server has its name, its size, and its loads on one day, which are spread evenly over it.
-fn with_families(fleet: [(Str, Str, [Str])], scene: fn()) {
-  with_tool(() => {
-    var listed = "server,size\n", rows = List<Text>()
-    for (name, size, loads) in fleet {
-      listed.add("{name},{size}\n")
-      for at, load in loads {
-        rows.push("2026-03-01T{(24 * at / loads.size).zero_pad(2)}:00:00Z,{name},{load}\n")
-      }
-    }
-
-    write_file("prices", family_prices)
-    write_file("servers", listed)
-    write_file("samples", header + rows.sorted().join(""))
-    scene()
-  })
-}
-
 const light: [Str] = ["1,3,50", "1,3,50"]
 
 test "a server's own headroom decides which processor readings are tight" with scenarios {
-  with_families([("db", "m.large", light), ("web", "m.large", light)], () => {
-    write_file("rules", "server,headroom,sizes\ndb,101,m.*\n")
+  scene = Scene.of(
+    family_prices,
+    [("db", "m.large", light), ("web", "m.large", light)],
+    rules: "server,headroom,sizes\ndb,101,m.*\n",
+  )
+  scene.play(() => {
     arguments = "{ruled} --interval 12h {each("samples", "samples -")}"
     expect row_of("db", arguments, header) == "db m.large m.medium 70.00 0 m.small lacks cpu, disk"
     expect row_of("web", arguments, header) == "web m.large c.small 110.00 0 no size is cheaper"
@@ -691,11 +716,12 @@ test "sizes and same limit the advice, and the report says what that costs" with
     ("batch-1", "m.large", light),
     ("vault", "m.large", light),
   ]
-  with_families(fleet, () => {
-    write_file(
-      "rules",
-      "server,same,sizes,headroom,tolerance,note\n*,family,,,,\ndb-*,,,50,,room to grow\nbatch-*,-,c.medium | c.large,,0,\nvault,size,,,,licensed\nweb-2,-,,,,\n",
-    )
+  scene = Scene.of(
+    family_prices,
+    fleet,
+    rules: "server,same,sizes,headroom,tolerance,note\n*,family,,,,\ndb-*,,,50,,room to grow\nbatch-*,-,c.medium | c.large,,0,\nvault,size,,,,licensed\nweb-2,-,,,,\n",
+  )
+  scene.play(() => {
     expect run_command("{ruled} --interval 12h samples") == CommandResult { stdout: limited_report }
   })
 }
@@ -721,11 +747,12 @@ test "each server has its own headroom and tolerance" with scenarios {
     ("a4", "m.large", ["1,4,50", "1,7,50", "1,4,50", "1,4,50"]),
     ("b", "m.large", ["1,4,50", "3,4,50", "1,4,50", "1,4,50"]),
   ]
-  with_families(fleet, () => {
-    write_file(
-      "rules",
-      "tolerance,server,headroom\n25,a*,\n24.99,a2,\n,a*3,101\n100,a4,15\n,a1*,\n",
-    )
+  scene = Scene.of(
+    family_prices,
+    fleet,
+    rules: "tolerance,server,headroom\n25,a*,\n24.99,a2,\n,a*3,101\n100,a4,15\n,a1*,\n",
+  )
+  scene.play(() => {
     expect run_command("{ruled} --interval 6h --headroom 0 --tolerance 10 samples")
       == CommandResult { stdout: own_values_report }
   })
@@ -757,12 +784,12 @@ test "the advice may be dearer, or there may be none, but it's never a size that
     ("tie", "m.medium", ["3,3,50", "3,3,50"]),
     ("stay", "n.medium", ["3,3,50", "3,3,50"]),
   ]
-  with_families(fleet, () => {
-    write_file("prices", "{family_prices}n.medium,n,4,16,200,70\no.medium,o,4,16,200,70\n")
-    write_file(
-      "rules",
-      "server,sizes,same\n*,m.*|n.*,\nbig,*,family\nhuge,*,\nnone,c.*,family\ntie,n.*|o.*|c.small,\n",
-    )
+  scene = Scene.of(
+    "{family_prices}n.medium,n,4,16,200,70\no.medium,o,4,16,200,70\n",
+    fleet,
+    rules: "server,sizes,same\n*,m.*|n.*,\nbig,*,family\nhuge,*,\nnone,c.*,family\ntie,n.*|o.*|c.small,\n",
+  )
+  scene.play(() => {
     expect run_command("{ruled} --interval 12h samples") == CommandResult { stdout: misfit_report }
   })
 }
@@ -811,8 +838,8 @@ test "the details have each server's rules, its allowed sizes and its current on
     ("db", "c.large", ["1,5,50", "3,6,50", "1,5,50", "1,5,50"]),
     ("web", "m.small", ["1,3,50", "1,3,50", "1,3,50", "1,3,50"]),
   ]
-  with_families(fleet, () => {
-    write_file("rules", "server,sizes,headroom,tolerance\ndb,m.*,50,25\n")
+  scene = Scene.of(family_prices, fleet, rules: "server,sizes,headroom,tolerance\ndb,m.*,50,25\n")
+  scene.play(() => {
     expect run_command("{ruled} --interval 6h --details samples")
       == CommandResult { stdout: ruled_details_report }
   })
@@ -837,11 +864,12 @@ test "a row that matches no server gets a warning, and the run goes on" with sce
     ("old-db.1", "m.large", light),
     ("DB.1", "m.large", light),
   ]
-  with_families(fleet, () => {
-    write_file(
-      "rules",
-      "server , same\n db.1 , family | cpu_cores \ndb.1.*,size\n*d*-*1,memory_gib",
-    )
+  scene = Scene.of(
+    family_prices,
+    fleet,
+    rules: "server , same\n db.1 , family | cpu_cores \ndb.1.*,size\n*d*-*1,memory_gib",
+  )
+  scene.play(() => {
     expect run_command("{ruled} --interval 12h samples") == CommandResult {
       stdout: pattern_report,
       stderr: unended("rules")
@@ -861,7 +889,8 @@ const slips: List<(Text, Text)> = [
 
 test "a slip in the rules gives no advice" with scenarios {
   (text, problem) = each(slips)
-  with_families([("db", "m.large", light)], () => {
+  scene = Scene.of(family_prices, [("db", "m.large", light)])
+  scene.play(() => {
     expect run_command("{ruled} samples") == refusal("rules: no such file or folder")
     write_file("rules", text)
     expect run_command("{ruled} --interval 12h samples") == refusal("rules: {problem}")
@@ -871,8 +900,8 @@ test "a slip in the rules gives no advice" with scenarios {
 test "a cell takes the same values as its option" with scenarios {
   set_time_limit(120s)
   column = each("headroom", "tolerance")
-  with_families([("db", "m.large", light)], () => {
-    write_file("rules", "server\n")
+  scene = Scene.of(family_prices, [("db", "m.large", light)], rules: "server\n")
+  scene.play(() => {
     for value in [
       "0", "-0", "-1", "+5", "007", "5.", ".5", "5.0", "0.25", "0.125", "0.500", "1.000", "100",
       "100.01", "1e2", "5%", "1_000", "1,000", "0,5", "0x10", "1000000", "1000001", "NaN",
@@ -911,7 +940,8 @@ test "a server isn't moved for pennies, and the other rows stay as they are" wit
     ("api", "c.medium", all_day("3,6,50")),
     ("new", "m.medium", ["3,6,50", "3,6,50"]),
   ]
-  with_families(fleet, () => {
+  scene = Scene.of(family_prices, fleet)
+  scene.play(() => {
     expect run_command("{thrifty} 25 samples") == CommandResult { stdout: pennies_report }
   })
 }
@@ -930,7 +960,8 @@ test "a saving of exactly --min-saving is worth the move" with scenarios {
     ("web", "m.medium", all_day("3,6,50")),
     ("mail", "m.small", all_day("1,2,10")),
   ]
-  with_families(fleet, () => {
+  scene = Scene.of(family_prices, fleet)
+  scene.play(() => {
     expect run_command("{thrifty} 10 samples") == CommandResult { stdout: exact_saving_report }
   })
 }
@@ -955,11 +986,11 @@ test "--min-saving never keeps a server on a size that lacks something" with sce
     ("grow", "c.small", all_day("3,6,50")),
     ("huge", "c.large", all_day("9,6,50")),
   ]
-  with_families(fleet, () => {
-    write_file(
-      "prices",
-      "{family_prices}r.small,r,2,16,100,55\nd.small,d,2,4,400,50\nh.small,h,4,4,100,33\n",
-    )
+  scene = Scene.of(
+    "{family_prices}r.small,r,2,16,100,55\nd.small,d,2,4,400,50\nh.small,h,4,4,100,33\n",
+    fleet,
+  )
+  scene.play(() => {
     expect run_command("{thrifty} 100 samples") == CommandResult { stdout: needed_moves_report }
   })
 }
@@ -991,7 +1022,9 @@ const kept_details_report = """
   """
 
 test "a server that's kept has its current size's overloads, and the same details" with scenarios {
-  with_families([("batch", "m.medium", ["1,6,50", "1,6,50", "5,6,50", "1,6,150"])], () => {
+  scene =
+    Scene.of(family_prices, [("batch", "m.medium", ["1,6,50", "1,6,50", "5,6,50", "1,6,150"])])
+  scene.play(() => {
     expect run_command("{thrifty} 35.01 --tolerance 25 --details samples")
       == CommandResult { stdout: kept_details_report }
   })
@@ -1016,8 +1049,8 @@ test "the cost with every size allowed goes by the same least saving" with scena
     ("app", "m.medium", all_day("1,2,50")),
     ("log", "m.large", all_day("1,2,50")),
   ]
-  with_families(fleet, () => {
-    write_file("rules", "server,same\n*,family\n")
+  scene = Scene.of(family_prices, fleet, rules: "server,same\n*,family\n")
+  scene.play(() => {
     expect run_command("{thrifty} 40 --rules rules samples")
       == CommandResult { stdout: kept_in_family_report }
   })
@@ -1033,8 +1066,12 @@ const retired_size_report = """
   """
 
 test "--min-saving never keeps a server on a size that its rules don't allow" with scenarios {
-  with_families([("web", "m.medium", all_day("3,6,50"))], () => {
-    write_file("rules", "server,sizes\n*,c.*\n")
+  scene = Scene.of(
+    family_prices,
+    [("web", "m.medium", all_day("3,6,50"))],
+    rules: "server,sizes\n*,c.*\n",
+  )
+  scene.play(() => {
     expect run_command("{thrifty} 25 --rules rules samples")
       == CommandResult { stdout: retired_size_report }
   })
@@ -1055,20 +1092,20 @@ test "a saving that's passed over has commas, and a size of the same price isn't
     ("erp", "huge", all_day("40,200,500")),
     ("bi", "big.b", all_day("40,200,500")),
   ]
-  with_families(fleet, () => {
-    write_file(
-      "prices",
-      "size,cpu_cores,memory_gib,disk_mb_s,monthly_price\n"
-        + "big.a,64,256,2000,3000\nbig.b,64,256,2000,3000\nhuge,96,384,3000,4234.50\n",
-    )
+  scene = Scene.of(
+    "size,cpu_cores,memory_gib,disk_mb_s,monthly_price\n"
+      + "big.a,64,256,2000,3000\nbig.b,64,256,2000,3000\nhuge,96,384,3000,4234.50\n",
+    fleet,
+  )
+  scene.play(() => {
     expect run_command("{thrifty} 1234.51 samples") == CommandResult { stdout: large_saving_report }
   })
 }
 
 test "--min-saving is from 0 to 1,000,000,000, in whole cents" with scenarios {
-  with_tool(() => {
+  mixed_fleet.play(() => {
     expect run_command("{daily} --min-saving 0 samples")
-      == CommandResult { stdout: summary, stderr: summary_warnings() }
+      == CommandResult { stdout: mixed_summary, stderr: mixed_warnings() }
     for value in ["899.51", "899.510", "1000000000"] {
       expect row_of("idle", "{daily} --min-saving {value} samples")
         == "idle large large 0.00 0 small saves only 899.50"
@@ -1087,13 +1124,10 @@ test "--min-saving is from 0 to 1,000,000,000, in whole cents" with scenarios {
 }
 
 // Three servers on `large`, each with a day of load that would fit on `small`.
-fn with_idle_fleet(scene: fn()) {
-  with_tool(() => {
-    write_file("prices", "{price_header}\nsmall,2,4,100,20\nlarge,8,32,400,80\n")
-    write_file("servers", "server,size\napp,large\ndb,large\nweb,large\n")
-    write_file("samples", header + ["app", "db", "web"].map(name => idle_day(name, 1)).join(""))
-    scene()
-  })
+const idle_fleet = Scene {
+  prices: "{price_header}\nsmall,2,4,100,20\nlarge,8,32,400,80\n",
+  servers: "server,size\napp,large\ndb,large\nweb,large\n",
+  samples: header + idle_day("app", 1) + idle_day("db", 1) + idle_day("web", 1),
 }
 
 const price_header = "size,cpu_cores,memory_gib,disk_mb_s,monthly_price"
@@ -1115,14 +1149,15 @@ const same_arch_report = """
   """
 
 test "empty rows in the price list don't change which sizes are the same" with scenarios {
-  with_idle_fleet(() => {
-    write_file(
-      "prices",
-      "{price_header},arch\n,,,,,\nx86.small,2,4,100,20,x86\nx86.large,8,32,400,80,x86\n"
-        + ",,,,,\n,,,,,\narm.small,2,4,100,15,arm\narm.large,8,32,400,60,arm\n,,,,,\n",
-    )
-    write_file("servers", "server,size\nweb,x86.large\n,\napp,arm.large\ndb,arm.large\n")
-    write_file("rules", "server,same\n*,arch\ndb,size\n")
+  scene = Scene {
+    ..idle_fleet,
+    prices: "{price_header},arch\n,,,,,\nx86.small,2,4,100,20,x86\nx86.large,8,32,400,80,x86\n"
+      + ",,,,,\n,,,,,\narm.small,2,4,100,15,arm\narm.large,8,32,400,60,arm\n,,,,,\n",
+    servers: "server,size\nweb,x86.large\n,\napp,arm.large\ndb,arm.large\n",
+    rules: "server,same\n*,arch\ndb,size\n",
+  }
+
+  scene.play(() => {
     expect run_command("{twice_daily} --rules rules samples")
       == CommandResult { stdout: same_arch_report }
   })
@@ -1145,26 +1180,24 @@ fn EmptyRow.text(self, titles: Str) -> Text {
   }
 }
 
-// Each server is held by other columns, and the details show every size that it's allowed.
-fn with_held_fleet(scene: fn()) {
-  fleet: [(Str, Str, [Str])] = [
+// The rules limit each server by other columns, so its details list other sizes.
+const limited_fleet = Scene.of(
+  family_prices,
+  [
     ("web", "m.large", light),
     ("app", "c.large", light),
     ("db", "m.medium", light),
     ("log", "c.medium", light),
-  ]
-  with_families(fleet, () => {
-    write_file("rules", "server,same\n*,family\ndb,size\nlog,memory_gib\n")
-    scene()
-  })
-}
+  ],
+  rules: "server,same\n*,family\ndb,size\nlog,memory_gib\n",
+)
 
 const held = "{ruled} --interval 12h --details samples"
 
 test "no empty rows change the report" (rows: List<(GivenFile, EmptyRow, u8, Bool)>)
     with scenarios {
   set_time_limit(120s)
-  with_held_fleet(() => {
+  limited_fleet.play(() => {
     without = run_command(held)
     expect without.exit_code == 0
 
@@ -1187,7 +1220,7 @@ test "no empty rows change the report" (rows: List<(GivenFile, EmptyRow, u8, Boo
 
 test "only the two lists may have a row of empty cells, with no spaces and below the header"
     with scenarios {
-  with_held_fleet(() => {
+  limited_fleet.play(() => {
     file = each(GivenFile.all)
     var lines = file.lines()
     empty = EmptyRow.bare_cells.text(lines[0])
@@ -1206,7 +1239,7 @@ fn given_twice(option: Str) -> CommandResult {
 }
 
 test "a second file of rules or prices doesn't replace the first" with scenarios {
-  with_idle_fleet(() => {
+  idle_fleet.play(() => {
     write_file("pins", "server,same\ndb,size\n")
     write_file("room", "server,headroom\nweb,50\n")
     expect run_command("{twice_daily} --rules pins --rules room samples") == given_twice("--rules")
@@ -1218,7 +1251,7 @@ test "a second file of rules or prices doesn't replace the first" with scenarios
 
 // The options come from the help, so that a new one is tried too.
 test "no option that names a file may be given twice, even with the same file" with scenarios {
-  with_held_fleet(() => {
+  limited_fleet.play(() => {
     options = run_command("--help").stdout.lines().filter_map(line => {
       [option, "PATH", ..] = line.words().list() else return none
       copy option
@@ -1240,7 +1273,7 @@ test "of any other option, the last wins" with scenarios {
     ("--min-saving 900", "--min-saving 0"),
     ("--interval 1h", "--interval 24h"),
   )
-  with_tool(() => {
+  mixed_fleet.play(() => {
     result = run_command("{daily} {first} {last} --details --details samples")
     expect result == run_command("{daily} {last} --details samples")
     expect result != run_command("{daily} {first} --details samples")
@@ -1248,14 +1281,14 @@ test "of any other option, the last wins" with scenarios {
 }
 
 test "samples that are named like an option aren't a repeat of it" with scenarios {
-  with_tool(() => {
-    write_file("--prices", samples)
+  mixed_fleet.play(() => {
+    write_file("--prices", mixed_samples)
     expect run_command("{daily} -- --prices") == run_command("{daily} samples")
   })
 }
 
 test "both lists are needed" with scenarios {
-  with_tool(() => {
+  mixed_fleet.play(() => {
     expect run_command("--servers servers samples") == refusal("--prices is needed (see --help)")
     expect run_command("--prices prices samples") == refusal("--servers is needed (see --help)")
   })
@@ -1266,8 +1299,12 @@ fn split_row(file: Str, line: Int) -> CommandResult {
 }
 
 test "two ditto marks don't swallow a rule or a size" with scenarios {
-  with_idle_fleet(() => {
-    write_file("rules", "server,same,note\napp,size,licensed\ndb,size,\"\nweb,size,\"\n")
+  scene = Scene {
+    ..idle_fleet,
+    rules: "server,same,note\napp,size,licensed\ndb,size,\"\nweb,size,\"\n",
+  }
+
+  scene.play(() => {
     expect run_command("{twice_daily} --rules rules samples") == split_row("rules", 3)
 
     write_file(
@@ -1290,11 +1327,12 @@ const quoted_notes_report = """
   """
 
 test "a note may have a quoted comma or a doubled quote" with scenarios {
-  with_idle_fleet(() => {
-    write_file(
-      "rules",
-      "server,same,headroom,note\napp,size,,\"licensed, by the core\"\ndb,,0,\"the 19\"\" rack\"\n",
-    )
+  scene = Scene {
+    ..idle_fleet,
+    rules: "server,same,headroom,note\napp,size,,\"licensed, by the core\"\ndb,,0,\"the 19\"\" rack\"\n",
+  }
+
+  scene.play(() => {
     expect run_command("{twice_daily} --headroom 20 --headroom 150 --rules rules samples")
       == CommandResult { stdout: quoted_notes_report }
   })
@@ -1315,7 +1353,7 @@ test "whatever its notes are, every row of a list is read, or the run stops at t
   notes: List<(u8, Note)>,
 ) with scenarios {
   set_time_limit(120s)
-  with_held_fleet(() => {
+  limited_fleet.play(() => {
     without = run_command(held)
     file = each(GivenFile.prices, :servers, :rules)
     lines = file.lines()
@@ -1350,22 +1388,27 @@ const all_shrink_report = """
   """
 
 test "samples that stopped more than 14 days before the newest get a warning" with scenarios {
-  with_idle_fleet(() => {
-    no_memory = idle_day("app", 20).replace(",2,", ",NaN,")
-    write_file(
-      "samples",
-      header + idle_day("app", 1) + no_memory + idle_day("db", 6) + idle_day("web", 20),
-    )
+  no_memory = idle_day("app", 20).replace(",2,", ",NaN,")
+  scene = Scene {
+    ..idle_fleet,
+    samples: header + idle_day("app", 1) + no_memory + idle_day("db", 6) + idle_day("web", 20),
+  }
+
+  scene.play(() => {
     expect run_command("{twice_daily} samples")
       == CommandResult { stdout: all_shrink_report, stderr: stopped("app", "memory", "2026-03-01") }
   })
 }
 
 test "the warning has the day in UTC, however far apart the samples are" with scenarios {
-  with_idle_fleet(() => {
-    (last, day) =
-      each(("2026-03-01T23:30:00-01:00", "2026-03-02"), ("0000-01-01T00:00:00Z", "0000-01-01"))
-    write_file("samples", "{header}{last},db,1,2,10\n9999-12-31T23:59:59Z,web,,,0\n")
+  (last, day) =
+    each(("2026-03-01T23:30:00-01:00", "2026-03-02"), ("0000-01-01T00:00:00Z", "0000-01-01"))
+  scene = Scene {
+    ..idle_fleet,
+    samples: "{header}{last},db,1,2,10\n9999-12-31T23:59:59Z,web,,,0\n",
+  }
+
+  scene.play(() => {
     expect run_command("{lists} --min-days 1 --interval 24h samples").stderr
       == stopped("db", "cpu", day)
   })
@@ -1380,10 +1423,13 @@ const cut_price_report = """
   """
 
 test "a price list that's cut off in its last price gets a warning" with scenarios {
-  with_idle_fleet(() => {
-    write_file("prices", "{price_header}\nsmall,2,4,100,20\nlarge,8,32,400,1")
-    write_file("servers", "server,size\nweb,small\n")
-    write_file("samples", header + idle_day("web", 1))
+  scene = Scene {
+    prices: "{price_header}\nsmall,2,4,100,20\nlarge,8,32,400,1",
+    servers: "server,size\nweb,small\n",
+    samples: header + idle_day("web", 1),
+  }
+
+  scene.play(() => {
     expect run_command("{twice_daily} samples")
       == CommandResult { stdout: cut_price_report, stderr: unended("prices") }
   })
@@ -1399,9 +1445,9 @@ const untidy_lists: List<(Text, Text)> = [
 test "a list gets a warning wherever it's cut, unless that's just after a line feed"
     with scenarios {
   set_time_limit(120s)
-  with_idle_fleet(() => {
-    (file, whole) = each(untidy_lists)
-    write_file("rules", "server\n")
+  (file, whole) = each(untidy_lists)
+  scene = Scene { ..idle_fleet, rules: "server\n" }
+  scene.play(() => {
     for size in 1..=whole.size {
       text = whole[..size]
       write_file(file, text)
@@ -1552,6 +1598,10 @@ fn any_ruling(edit rng: random.Rng, fleet_size: Int, sizes: Int) -> Ruling {
   }
 }
 
+fn Offer.line(self) -> Text {
+  "{@name},{@room[0]},{@room[1]},{@room[2]},{dollars(@cents)},{@family}\n"
+}
+
 fn Ruling.line(self) -> Text {
   numbers = [@headroom, @tolerance].map(cell => cell.map(number => "{number}") else "")
   "{@server},{@sizes.join("|")},{@same.join(" | ")},{numbers.join(",")}\n"
@@ -1625,33 +1675,19 @@ fn expect_plain_summary(seed: u32, source: Source, has_rules: Bool, least_cents:
     )
   }
 
-  with_tool(() => {
-    write_file(
-      "prices",
-      "size,cpu_cores,memory_gib,disk_mb_s,monthly_price,family\n"
-        + offers
-          .map(
-            it => "{it.name},{it.room[0]},{it.room[1]},{it.room[2]},{dollars(it.cents)},{it.family}\n"
-          )
-          .join(""),
-    )
-    write_file(
-      "servers",
-      "server,size\n" + fleet.map(it => "{it.name},{offers[it.current].name}\n").join(""),
-    )
+  scene = Scene {
+    prices: "{price_header},family\n" + offers.map(offer => offer.line()).join(""),
+    servers: "server,size\n" + fleet.map(it => "{it.name},{offers[it.current].name}\n").join(""),
+    samples: header + rows.join(""),
+    rules: "server,sizes,same,headroom,tolerance\n" + rulings.map(row => row.line()).join(""),
+  }
 
-    write_file(
-      "rules",
-      "server,sizes,same,headroom,tolerance\n" + rulings.map(row => row.line()).join(""),
-    )
-
-    text = header + rows.join("")
-    write_file("samples", text)
+  scene.play(() => {
     var options = "--headroom {percents.headroom} --tolerance {percents.tolerance}"
     if has_rules { options.add(" --rules rules") }
     if least_cents is some(cents) { options.add(" --min-saving {dollars(cents)}") }
     file: Str = if source is :pipe { "-" } else { "samples" }
-    result = run_command("{daily} {options} {file}", input: text)
+    result = run_command("{daily} {options} {file}", input: scene.samples)
     expect result.stdout.lines().map(line => line.words().list().join(" ")) == plain_summary(
       fleet,
       offers,
@@ -1702,9 +1738,9 @@ test "only an hour that a reading stands for is history, or idle" (
 
   hours = List.filled_by(84, hour => standing_at(hour, rows, interval)).filter_map(cell => cell)
   text = header + rows.map(((hour, cell)) => "{hour * 3600},web,{cell_text(cell)},1,1\n").join("")
-  with_three_sizes(() => {
-    write_file("a", text)
-    file: Str = if source is :pipe { "-" } else { "a" }
+  scene = Scene { prices: three_sizes, servers: "server,size\nweb,large\n", samples: text }
+  scene.play(() => {
+    file: Str = if source is :pipe { "-" } else { "samples" }
     output = run_command("{lists} --interval {interval}h --details {file}", input: text).stdout
     usage = output.lines().first_where(line => line.starts_with("  cpu:")) else ""
     small = output.lines().first_where(line => line.starts_with("  small")) else ""
@@ -1750,10 +1786,14 @@ test "each server that's judged on old samples gets one warning, and no other do
     .filter(row => row.host is not :stray and [0, 1, 2].any(column => row.has_load(column)))
     .map(row => row.at())
     .max()
-  with_three_sizes(() => {
-    write_file("servers", "server,size\nweb,large\napp,large\ndb,large\n")
-    write_file("a", text)
-    file: Str = if source is :pipe { "-" } else { "a" }
+  scene = Scene {
+    prices: three_sizes,
+    servers: "server,size\nweb,large\napp,large\ndb,large\n",
+    samples: text,
+  }
+
+  scene.play(() => {
+    file: Str = if source is :pipe { "-" } else { "samples" }
     result = run_command("{lists} --interval 24h --min-days 1 {file}", input: text)
 
     var warnings = ""
