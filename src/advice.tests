@@ -154,7 +154,7 @@ test "sampling the same load more often never changes the advice" (
   expect tally_and_advise(frequent, sizes, 0, policy) == tally_and_advise(rare, sizes, 0, policy)
 }
 
-test "matches a plain model" (
+test "the verdict matches a plain model" (
   days: List<[Load?; 3]>,
   offers: List<Offer>,
   last: Offer,

@@ -163,11 +163,11 @@ fn expect_plain_table(names: [Text], seed: Int) {
   expect out.into_text() == plain_details(outcome, machines, ladders)
 }
 
-test "matches the library's table" (seed: u32, names: List<Text>) {
+test "the details match the library's table" (seed: u32, names: List<Text>) {
   expect_plain_table(names.first_items(20) + ["last"], seed)
 }
 
-test "matches the library's table on awkward names" {
+test "the details match the library's table on awkward names" {
   name = each(
     "大型の機械",
     "e\u{301}tendu",

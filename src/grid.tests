@@ -41,7 +41,7 @@ fn any_row(edit rng: random.Rng, server: Int, at: Moment) -> Row {
   Row { server: u32(server), sample: Sample.of(at, readings) }
 }
 
-test "matches plain loops" (seed: u32, instants: u8, has_details: Bool) {
+test "a grid matches plain loops" (seed: u32, instants: u8, has_details: Bool) {
   var rng = random.new(seed), rows = List<Row>(), at = Moment.epoch() - 1h
   servers = rng.choice([1, 15, 16, 17, 35]) else panic("there are choices")
   step = rng.choice([1s, 2m, 5m, 1h]) else panic("there are choices")
@@ -72,7 +72,7 @@ test "matches plain loops" (seed: u32, instants: u8, has_details: Bool) {
   }
 }
 
-test "it stops at an instant that's out of order" {
+test "a grid stops at an instant that's out of order" {
   var rng = random.new(1), grid = Grid.new(2)
   rows = [(0, 5), (1, 5), (1, 7), (0, 6), (0, 8)].map(
     ((server, second)) => any_row(edit rng, server, Moment.from_seconds(second))
@@ -80,7 +80,7 @@ test "it stops at an instant that's out of order" {
   expect add_rows(edit grid, rows, Methods(usual_method())) == 3
 }
 
-test "it soon stops if each server has its own instants" {
+test "a grid soon stops if each server has its own instants" {
   var rng = random.new(1), grid = Grid.new(50)
   rows = List.filled_by(1000, n => any_row(edit rng, n % 50, Moment.from_seconds(n)))
   expect add_rows(edit grid, rows, Methods(usual_method())) < 2 * lanes

@@ -58,7 +58,6 @@ const mixed_summary = """
   """
 
 const lists = "--prices prices --servers servers"
-const daily = "{lists} --interval 24h --min-days 2"
 
 // The files that a test starts with. Each one is named after its field.
 data Scene { prices: Text, servers: Text, samples: Text = header, rules: Text? = none }
@@ -114,9 +113,9 @@ fn row_of(server: Str, arguments: Str, input: Str = "") -> Text {
   row.words().list().join(" ")
 }
 
-test "each kind of advice" with scenarios {
+test "the summary words each kind of advice" with scenarios {
   mixed_fleet.play(() => {
-    expect run_command("{daily} samples")
+    expect run_command("{lists} --interval 24h --min-days 2 samples")
       == CommandResult { stdout: mixed_summary, stderr: mixed_warnings() }
   })
 }
@@ -140,7 +139,7 @@ const batch_details = """
 
 test "the details have each smaller size's tallies" with scenarios {
   mixed_fleet.play(() => {
-    output = run_command("{daily} --details samples").stdout
+    output = run_command("{lists} --interval 24h --min-days 2 --details samples").stdout
     expect output.starts_with(mixed_summary)
     [_, _, _, _, batch, full, huge, _, silent] =
       output.split_text("\n\n").list() else panic("each server has a part")
@@ -151,30 +150,33 @@ test "the details have each smaller size's tallies" with scenarios {
   })
 }
 
-test "files add up, and may overlap" with scenarios {
+test "files of samples add up, and may overlap" with scenarios {
   mixed_fleet.play(() => {
-    expect run_command("{daily} samples - samples", input: mixed_samples).stdout == mixed_summary
-    expect row_of("idle", "{daily} samples -", "{header}0,idle,,9,\n")
+    options = "{lists} --interval 24h --min-days 2"
+    expect run_command("{options} samples - samples", input: mixed_samples).stdout == mixed_summary
+    expect row_of("idle", "{options} samples -", "{header}0,idle,,9,\n")
       == "idle large medium 600.00 0 small lacks memory"
   })
 }
 
 test "one server's rows may be out of order, among others that aren't" with scenarios {
   mixed_fleet.play(() => {
+    options = "{lists} --interval 24h --min-days 2"
     write_file("late", "{header}2026-03-03T00:00:00Z,idle,,1,\n2026-03-01T12:00:00Z,idle,,9,\n")
-    output = run_command("{daily} --details samples late").stdout
+    output = run_command("{options} --details samples late").stdout
     expect output.contains("small lacks memory\ncache")
-    expect output == run_command("{daily} --details - late", input: mixed_samples).stdout
+    expect output == run_command("{options} --details - late", input: mixed_samples).stdout
   })
 }
 
-test "the options change the advice" with scenarios {
+test "--headroom, --tolerance and --min-days change the advice" with scenarios {
   mixed_fleet.play(() => {
-    expect row_of("cache", "{daily} --headroom 21 samples")
+    options = "{lists} --interval 24h --min-days 2"
+    expect row_of("cache", "{options} --headroom 21 samples")
       == "cache large large 0.00 0 medium lacks memory"
-    expect row_of("batch", "{daily} --tolerance 50 samples")
+    expect row_of("batch", "{options} --tolerance 50 samples")
       == "batch large medium 600.00 2 small lacks cpu, disk"
-    expect row_of("cache", "{daily} --tolerance 100 samples")
+    expect row_of("cache", "{options} --tolerance 100 samples")
       == "cache large medium 600.00 0 small lacks memory"
     expect row_of("idle", "{lists} --interval 24h samples")
       == "idle large unchanged - - too little history: 2.0 days of cpu"
@@ -185,11 +187,12 @@ test "the options change the advice" with scenarios {
 
 test "by default one day in 200 may be tight" with scenarios {
   mixed_fleet.play(() => {
+    options = "{lists} --interval 24h --min-days 2"
     busy = "{300 * 86_400},idle,2,1,1\n"
     write_file("long", long_samples(199, 1) + busy)
-    expect row_of("idle", "{daily} long") == "idle large small 899.50 0 no size is cheaper"
+    expect row_of("idle", "{options} long") == "idle large small 899.50 0 no size is cheaper"
     write_file("long", long_samples(198, 1) + busy)
-    expect row_of("idle", "{daily} long") == "idle large medium 600.00 0 small lacks cpu"
+    expect row_of("idle", "{options} long") == "idle large medium 600.00 0 small lacks cpu"
   })
 }
 
@@ -208,8 +211,6 @@ test "frequent samples don't outvote rare ones" with scenarios {
       == "web large large 0.00 0 medium lacks cpu"
   })
 }
-
-const twice_daily = "{lists} --min-days 1 --interval 12h"
 
 const brief_samples = """
   time,server,cpu_cores,memory_gib,disk_mb_s
@@ -268,7 +269,8 @@ test "a brief peak is tolerated for its time, unless it's of memory" with scenar
   }
 
   scene.play(() => {
-    expect run_command("{twice_daily} --details samples") == CommandResult { stdout: brief_report }
+    expect run_command("{lists} --interval 12h --min-days 1 --details samples")
+      == CommandResult { stdout: brief_report }
   })
 }
 
@@ -321,7 +323,7 @@ test "exactly the tolerance is enough, and a second more isn't" with scenarios {
   }
 
   scene.play(() => {
-    expect run_command("{twice_daily} --details samples")
+    expect run_command("{lists} --interval 12h --min-days 1 --details samples")
       == CommandResult { stdout: borderline_report }
   })
 }
@@ -347,10 +349,10 @@ test "a NaN ends the reading before it, and a blank cell doesn't" with scenarios
   }
 
   scene.play(() => {
-    expect row_of("marked", "{twice_daily} samples")
+    options = "{lists} --interval 12h --min-days 1"
+    expect row_of("marked", "{options} samples")
       == "marked large unchanged - - too little history: 0.5 days of memory"
-    expect row_of("blank", "{twice_daily} samples")
-      == "blank large small 105.00 0 no size is cheaper"
+    expect row_of("blank", "{options} samples") == "blank large small 105.00 0 no size is cheaper"
   })
 }
 
@@ -378,7 +380,8 @@ test "a marked gap isn't idle time, but a load in any file wins over its NaN" wi
 
   scene.play(() => {
     write_file("more", "{header}2026-03-01T04:00:00Z,filled,1,NaN,\n")
-    arguments = "{twice_daily} --tolerance 10 {each("samples more", "more samples")}"
+    arguments =
+      "{lists} --interval 12h --min-days 1 --tolerance 10 {each("samples more", "more samples")}"
     expect row_of("marked", arguments) == "marked large medium 70.00 0 small lacks cpu"
     expect row_of("filled", arguments) == "filled large small 105.00 1 no size is cheaper"
   })
@@ -405,31 +408,36 @@ test "a NaN is no reading, and a resource with none has no tight share" with sce
   scene = Scene { prices: three_sizes, servers: "server,size\nweb,small" }
   scene.play(() => {
     input = "{header}2026-03-01T00:00:00Z,web,1,4,NaN\n2026-03-01T06:00:00Z,web,3,4,\n"
-    expect run_command("{twice_daily} --details -", input: input)
+    expect run_command("{lists} --interval 12h --min-days 1 --details -", input: input)
       == CommandResult { stdout: unmonitored_report, stderr: unended("servers") }
   })
 }
 
 test "a server that isn't listed gets a warning" with scenarios {
   mixed_fleet.play(() => {
-    expect run_command("{daily} samples -", input: "{header}0,Idle,1,1,1\n") == CommandResult {
-      stdout: mixed_summary,
-      stderr: "size-advisor: Idle isn't in servers, so its samples weren't used\n"
-        + mixed_warnings(),
-    }
+    expect run_command(
+      "{lists} --interval 24h --min-days 2 samples -",
+      input: "{header}0,Idle,1,1,1\n",
+    )
+      == CommandResult {
+        stdout: mixed_summary,
+        stderr: "size-advisor: Idle isn't in servers, so its samples weren't used\n"
+          + mixed_warnings(),
+      }
   })
 }
 
 test "bad input gives no advice at all" with scenarios {
   mixed_fleet.play(() => {
+    options = "{lists} --interval 24h --min-days 2"
     write_file("bad", "{header}0,idle,1,lots,1\n")
-    expect run_command("{daily} samples bad")
+    expect run_command("{options} samples bad")
       == refusal("bad: line 2: memory_gib has to be from 0 to 1,000,000, or blank for a gap")
-    expect run_command("{daily} samples x") == refusal("x: no such file or folder")
+    expect run_command("{options} samples x") == refusal("x: no such file or folder")
     expect run_command("--prices x --servers servers samples")
       == refusal("x: no such file or folder")
     write_file("servers", "name,size\n")
-    expect run_command("{daily} samples") == refusal(
+    expect run_command("{options} samples") == refusal(
       "servers: server: there's no column with this name (no field matches 'name'), on line 1"
     )
   })
@@ -449,7 +457,8 @@ test "each kind of bad row is named, and isn't taken for a gap" with scenarios {
   (row, message) = each(bad_rows)
   mixed_fleet.play(() => {
     write_file("bad", "{mixed_samples}{row}\n")
-    expect run_command("{daily} bad") == refusal("bad: line 14: {message}")
+    expect run_command("{lists} --interval 24h --min-days 2 bad")
+      == refusal("bad: line 14: {message}")
   })
 }
 
@@ -466,11 +475,12 @@ test "an export that ends in the middle of a load is refused" with scenarios {
   }
 
   scene.play(() => {
-    expect run_command("{twice_daily} samples") == cut_off("samples", 3)
+    options = "{lists} --interval 12h --min-days 1"
+    expect run_command("{options} samples") == cut_off("samples", 3)
 
     write_file("samples", "{header}2026-03-01T00:00:00Z,web,1,1,10\n")
     input = "{header.trim()}\r\n2026-03-01T12:00:00Z,web,1,1,10\r"
-    expect run_command("{twice_daily} samples -", input: input) == cut_off("-", 2)
+    expect run_command("{options} samples -", input: input) == cut_off("-", 2)
   })
 }
 
@@ -485,7 +495,10 @@ test "an export is refused wherever it's cut, unless that's just after a line fe
     for size in 3..=untidy_export.size {
       text = untidy_export[..size]
       write_file("cut", text)
-      result = run_command("{daily} {way}", input: if way == "-" { text } else { header })
+      result = run_command(
+        "{lists} --interval 24h --min-days 2 {way}",
+        input: if way == "-" { text } else { header },
+      )
       if text.ends_with("\n") {
         expect result.exit_code == 0
       } else {
@@ -505,13 +518,13 @@ fn long_samples(days: Size, last_memory: Int) -> Text {
 // The file is tallied as it's read, or its rows are kept, or it's read again for a late row.
 fn each_way_to_read(files: Str) -> Text {
   write_file("late", "{header}43200,idle,1,1,1\n")
-  "{daily} --details {files} {each("", "-", "late")}"
+  "{files} {each("", "-", "late")}"
 }
 
 test "a read that fails never leaves advice from part of the rows" with scenarios {
   mixed_fleet.play(() => {
     write_file("long", long_samples(300, 9))
-    arguments = each_way_to_read("long")
+    arguments = "{lists} --interval 24h --min-days 2 --details {each_way_to_read("long")}"
     whole = run_command(arguments, input: header)
     expect whole.stdout.contains("small lacks memory")
 
@@ -541,7 +554,7 @@ test "a peak that's in both exports isn't missed when one overwrites the other" 
     (result, _) = sim.pause_at_file_operation(
       each(1..=20),
       1m,
-      () => run_command("{daily} export -", input: header),
+      () => run_command("{lists} --interval 24h --min-days 2 export -", input: header),
       _ => write_file("export", export_from(280)),
     )
 
@@ -594,7 +607,8 @@ fn Change.make(self) {
 test "the advice is from the files as they were at one time, or there's none" with scenarios {
   set_time_limit(120s)
   mixed_fleet.play(() => {
-    (arguments, change) = (each_way_to_read("older long"), each(Change.all))
+    arguments = "{lists} --interval 24h --min-days 2 --details {each_way_to_read("older long")}"
+    change = each(Change.all)
     reset_files()
     before = run_command(arguments, input: header)
     change.make()
@@ -625,7 +639,7 @@ test "the advice is from the files as they were at one time, or there's none" wi
 test "part of a line that's added during a run is never used" with scenarios {
   set_time_limit(120s)
   mixed_fleet.play(() => {
-    arguments = each_way_to_read("older long")
+    arguments = "{lists} --interval 24h --min-days 2 --details {each_way_to_read("older long")}"
     reset_files()
     before = run_command(arguments, input: header)
     for operation in 1..Int.max_value() {
@@ -661,7 +675,7 @@ test "an option that's out of range is refused" with scenarios {
 
 test "a reader that goes away ends the tool with 141" with scenarios {
   mixed_fleet.play(() => {
-    process = start_command("{daily} samples")
+    process = start_command("{lists} --interval 24h --min-days 2 samples")
     process.close_output()
     expect process.wait_for_exit(1m) == 141
   })
@@ -678,8 +692,6 @@ const family_prices = """
 
   """
 
-const ruled = "{lists} --rules rules --min-days 1"
-
 const light: [Str] = ["1,3,50", "1,3,50"]
 
 test "a server's own headroom decides which processor readings are tight" with scenarios {
@@ -689,7 +701,7 @@ test "a server's own headroom decides which processor readings are tight" with s
     rules: "server,headroom,sizes\ndb,101,m.*\n",
   )
   scene.play(() => {
-    arguments = "{ruled} --interval 12h {each("samples", "samples -")}"
+    arguments = "{lists} --rules rules --interval 12h --min-days 1 {each("samples", "samples -")}"
     expect row_of("db", arguments, header) == "db m.large m.medium 70.00 0 m.small lacks cpu, disk"
     expect row_of("web", arguments, header) == "web m.large c.small 110.00 0 no size is cheaper"
   })
@@ -722,7 +734,8 @@ test "sizes and same limit the advice, and the report says what that costs" with
     rules: "server,same,sizes,headroom,tolerance,note\n*,family,,,,\ndb-*,,,50,,room to grow\nbatch-*,-,c.medium | c.large,,0,\nvault,size,,,,licensed\nweb-2,-,,,,\n",
   )
   scene.play(() => {
-    expect run_command("{ruled} --interval 12h samples") == CommandResult { stdout: limited_report }
+    expect run_command("{lists} --rules rules --interval 12h --min-days 1 samples")
+      == CommandResult { stdout: limited_report }
   })
 }
 
@@ -753,8 +766,9 @@ test "each server has its own headroom and tolerance" with scenarios {
     rules: "tolerance,server,headroom\n25,a*,\n24.99,a2,\n,a*3,101\n100,a4,15\n,a1*,\n",
   )
   scene.play(() => {
-    expect run_command("{ruled} --interval 6h --headroom 0 --tolerance 10 samples")
-      == CommandResult { stdout: own_values_report }
+    expect run_command(
+      "{lists} --rules rules --interval 6h --min-days 1 --headroom 0 --tolerance 10 samples"
+    ) == CommandResult { stdout: own_values_report }
   })
 }
 
@@ -790,7 +804,8 @@ test "the advice may be dearer, or there may be none, but it's never a size that
     rules: "server,sizes,same\n*,m.*|n.*,\nbig,*,family\nhuge,*,\nnone,c.*,family\ntie,n.*|o.*|c.small,\n",
   )
   scene.play(() => {
-    expect run_command("{ruled} --interval 12h samples") == CommandResult { stdout: misfit_report }
+    expect run_command("{lists} --rules rules --interval 12h --min-days 1 samples")
+      == CommandResult { stdout: misfit_report }
   })
 }
 
@@ -840,7 +855,7 @@ test "the details have each server's rules, its allowed sizes and its current on
   ]
   scene = Scene.of(family_prices, fleet, rules: "server,sizes,headroom,tolerance\ndb,m.*,50,25\n")
   scene.play(() => {
-    expect run_command("{ruled} --interval 6h --details samples")
+    expect run_command("{lists} --rules rules --interval 6h --min-days 1 --details samples")
       == CommandResult { stdout: ruled_details_report }
   })
 }
@@ -857,7 +872,7 @@ const pattern_report = """
 
   """
 
-test "a row that matches no server gets a warning, and the run goes on" with scenarios {
+test "a row of rules that matches no server gets a warning, and the run goes on" with scenarios {
   fleet: [(Str, Str, [Str])] = [
     ("db.1", "m.large", light),
     ("dbx1", "m.large", light),
@@ -870,11 +885,12 @@ test "a row that matches no server gets a warning, and the run goes on" with sce
     rules: "server , same\n db.1 , family | cpu_cores \ndb.1.*,size\n*d*-*1,memory_gib",
   )
   scene.play(() => {
-    expect run_command("{ruled} --interval 12h samples") == CommandResult {
-      stdout: pattern_report,
-      stderr: unended("rules")
-        + "size-advisor: rules: db.1.* matches no server in servers, on line 3\n",
-    }
+    expect run_command("{lists} --rules rules --interval 12h --min-days 1 samples")
+      == CommandResult {
+        stdout: pattern_report,
+        stderr: unended("rules")
+          + "size-advisor: rules: db.1.* matches no server in servers, on line 3\n",
+      }
   })
 }
 
@@ -891,13 +907,15 @@ test "a slip in the rules gives no advice" with scenarios {
   (text, problem) = each(slips)
   scene = Scene.of(family_prices, [("db", "m.large", light)])
   scene.play(() => {
-    expect run_command("{ruled} samples") == refusal("rules: no such file or folder")
+    expect run_command("{lists} --rules rules --min-days 1 samples")
+      == refusal("rules: no such file or folder")
     write_file("rules", text)
-    expect run_command("{ruled} --interval 12h samples") == refusal("rules: {problem}")
+    expect run_command("{lists} --rules rules --interval 12h --min-days 1 samples")
+      == refusal("rules: {problem}")
   })
 }
 
-test "a cell takes the same values as its option" with scenarios {
+test "a cell of the rules takes the same values as its option" with scenarios {
   set_time_limit(120s)
   column = each("headroom", "tolerance")
   scene = Scene.of(family_prices, [("db", "m.large", light)], rules: "server\n")
@@ -908,15 +926,14 @@ test "a cell takes the same values as its option" with scenarios {
       "99999999999999999999",
     ] {
       write_file("own", "server,{column}\ndb,\"{value}\"\n")
-      by_option = run_command("{ruled} --{column}={value} --details samples")
+      by_option =
+        run_command("{lists} --rules rules --{column}={value} --min-days 1 --details samples")
       by_rule = run_command("{lists} --rules own --min-days 1 --details samples")
       expect (value, by_rule.exit_code, by_rule.stdout)
         == (value, by_option.exit_code, by_option.stdout)
     }
   })
 }
-
-const thrifty = "{lists} --min-days 1 --interval 6h --min-saving"
 
 fn all_day(load: Str) -> [Str; 4] { [load; 4] }
 
@@ -942,7 +959,8 @@ test "a server isn't moved for pennies, and the other rows stay as they are" wit
   ]
   scene = Scene.of(family_prices, fleet)
   scene.play(() => {
-    expect run_command("{thrifty} 25 samples") == CommandResult { stdout: pennies_report }
+    expect run_command("{lists} --interval 6h --min-days 1 --min-saving 25 samples")
+      == CommandResult { stdout: pennies_report }
   })
 }
 
@@ -962,7 +980,8 @@ test "a saving of exactly --min-saving is worth the move" with scenarios {
   ]
   scene = Scene.of(family_prices, fleet)
   scene.play(() => {
-    expect run_command("{thrifty} 10 samples") == CommandResult { stdout: exact_saving_report }
+    expect run_command("{lists} --interval 6h --min-days 1 --min-saving 10 samples")
+      == CommandResult { stdout: exact_saving_report }
   })
 }
 
@@ -991,7 +1010,8 @@ test "--min-saving never keeps a server on a size that lacks something" with sce
     fleet,
   )
   scene.play(() => {
-    expect run_command("{thrifty} 100 samples") == CommandResult { stdout: needed_moves_report }
+    expect run_command("{lists} --interval 6h --min-days 1 --min-saving 100 samples")
+      == CommandResult { stdout: needed_moves_report }
   })
 }
 
@@ -1021,12 +1041,13 @@ const kept_details_report = """
 
   """
 
-test "a server that's kept has its current size's overloads, and the same details" with scenarios {
+test "a server that --min-saving keeps has its own size's overloads and details" with scenarios {
   scene =
     Scene.of(family_prices, [("batch", "m.medium", ["1,6,50", "1,6,50", "5,6,50", "1,6,150"])])
   scene.play(() => {
-    expect run_command("{thrifty} 35.01 --tolerance 25 --details samples")
-      == CommandResult { stdout: kept_details_report }
+    expect run_command(
+      "{lists} --interval 6h --min-days 1 --min-saving 35.01 --tolerance 25 --details samples"
+    ) == CommandResult { stdout: kept_details_report }
   })
 }
 
@@ -1051,7 +1072,7 @@ test "the cost with every size allowed goes by the same least saving" with scena
   ]
   scene = Scene.of(family_prices, fleet, rules: "server,same\n*,family\n")
   scene.play(() => {
-    expect run_command("{thrifty} 40 --rules rules samples")
+    expect run_command("{lists} --interval 6h --min-days 1 --min-saving 40 --rules rules samples")
       == CommandResult { stdout: kept_in_family_report }
   })
 }
@@ -1072,7 +1093,7 @@ test "--min-saving never keeps a server on a size that its rules don't allow" wi
     rules: "server,sizes\n*,c.*\n",
   )
   scene.play(() => {
-    expect run_command("{thrifty} 25 --rules rules samples")
+    expect run_command("{lists} --interval 6h --min-days 1 --min-saving 25 --rules rules samples")
       == CommandResult { stdout: retired_size_report }
   })
 }
@@ -1098,26 +1119,28 @@ test "a saving that's passed over has commas, and a size of the same price isn't
     fleet,
   )
   scene.play(() => {
-    expect run_command("{thrifty} 1234.51 samples") == CommandResult { stdout: large_saving_report }
+    expect run_command("{lists} --interval 6h --min-days 1 --min-saving 1234.51 samples")
+      == CommandResult { stdout: large_saving_report }
   })
 }
 
 test "--min-saving is from 0 to 1,000,000,000, in whole cents" with scenarios {
   mixed_fleet.play(() => {
-    expect run_command("{daily} --min-saving 0 samples")
+    options = "{lists} --interval 24h --min-days 2"
+    expect run_command("{options} --min-saving 0 samples")
       == CommandResult { stdout: mixed_summary, stderr: mixed_warnings() }
     for value in ["899.51", "899.510", "1000000000"] {
-      expect row_of("idle", "{daily} --min-saving {value} samples")
+      expect row_of("idle", "{options} --min-saving {value} samples")
         == "idle large large 0.00 0 small saves only 899.50"
     }
 
     for value in ["-0.01", "1000000000.01"] {
-      expect run_command("{daily} --min-saving {value} samples")
+      expect run_command("{options} --min-saving {value} samples")
         == refusal("--min-saving: has to be from 0 to 1,000,000,000 (see --help)")
     }
 
     for value in ["2.505", "1,000", "lots", "NaN", ""] {
-      expect run_command("{daily} --min-saving={value} samples")
+      expect run_command("{options} --min-saving={value} samples")
         == refusal("--min-saving has to be a number with at most 2 decimal places (see --help)")
     }
   })
@@ -1158,7 +1181,7 @@ test "empty rows in the price list don't change which sizes are the same" with s
   }
 
   scene.play(() => {
-    expect run_command("{twice_daily} --rules rules samples")
+    expect run_command("{lists} --interval 12h --min-days 1 --rules rules samples")
       == CommandResult { stdout: same_arch_report }
   })
 }
@@ -1192,13 +1215,12 @@ const limited_fleet = Scene.of(
   rules: "server,same\n*,family\ndb,size\nlog,memory_gib\n",
 )
 
-const held = "{ruled} --interval 12h --details samples"
-
 test "no empty rows change the report" (rows: List<(GivenFile, EmptyRow, u8, Bool)>)
     with scenarios {
   set_time_limit(120s)
   limited_fleet.play(() => {
-    without = run_command(held)
+    arguments = "{lists} --rules rules --interval 12h --min-days 1 --details samples"
+    without = run_command(arguments)
     expect without.exit_code == 0
 
     for file in GivenFile.all {
@@ -1214,13 +1236,14 @@ test "no empty rows change the report" (rows: List<(GivenFile, EmptyRow, u8, Boo
       write_file(file.name, lines.join(""))
     }
 
-    expect run_command(held) == without
+    expect run_command(arguments) == without
   })
 }
 
 test "only the two lists may have a row of empty cells, with no spaces and below the header"
     with scenarios {
   limited_fleet.play(() => {
+    arguments = "{lists} --rules rules --interval 12h --min-days 1 --details samples"
     file = each(GivenFile.all)
     var lines = file.lines()
     empty = EmptyRow.bare_cells.text(lines[0])
@@ -1228,7 +1251,7 @@ test "only the two lists may have a row of empty cells, with no spaces and below
     (at, row) = each(if file is :prices | :servers { refused } else { refused + [(1, empty)] })
     lines.insert(at, "{row}\n")
     write_file(file.name, lines.join(""))
-    result = run_command(held)
+    result = run_command(arguments)
     expect (result.exit_code, result.stdout) == (2, "")
     expect result.stderr.starts_with("size-advisor: {file.name}: ")
   })
@@ -1240,18 +1263,20 @@ fn given_twice(option: Str) -> CommandResult {
 
 test "a second file of rules or prices doesn't replace the first" with scenarios {
   idle_fleet.play(() => {
+    options = "{lists} --interval 12h --min-days 1"
     write_file("pins", "server,same\ndb,size\n")
     write_file("room", "server,headroom\nweb,50\n")
-    expect run_command("{twice_daily} --rules pins --rules room samples") == given_twice("--rules")
+    expect run_command("{options} --rules pins --rules room samples") == given_twice("--rules")
 
     write_file("more", "{price_header}\nlarge,8,32,400,80\n")
-    expect run_command("{twice_daily} --prices=more samples") == given_twice("--prices")
+    expect run_command("{options} --prices=more samples") == given_twice("--prices")
   })
 }
 
 // The options come from the help, so that a new one is tried too.
 test "no option that names a file may be given twice, even with the same file" with scenarios {
   limited_fleet.play(() => {
+    arguments = "{lists} --rules rules --interval 12h --min-days 1 --details samples"
     options = run_command("--help").stdout.lines().filter_map(line => {
       [option, "PATH", ..] = line.words().list() else return none
       copy option
@@ -1261,11 +1286,11 @@ test "no option that names a file may be given twice, even with the same file" w
 
     (option, joint) = (each(options), each(" ", "="))
     again = "{option}{joint}{each(option.trim_prefix("--"), "missing")}"
-    expect run_command(each("{again} {held}", "{held} {again}")) == given_twice(option)
+    expect run_command(each("{again} {arguments}", "{arguments} {again}")) == given_twice(option)
   })
 }
 
-test "of any other option, the last wins" with scenarios {
+test "the last wins if an option that names no file is repeated" with scenarios {
   (first, last) = each(
     ("--headroom 20", "--headroom 150"),
     ("--tolerance 100", "--tolerance 0"),
@@ -1274,20 +1299,22 @@ test "of any other option, the last wins" with scenarios {
     ("--interval 1h", "--interval 24h"),
   )
   mixed_fleet.play(() => {
-    result = run_command("{daily} {first} {last} --details --details samples")
-    expect result == run_command("{daily} {last} --details samples")
-    expect result != run_command("{daily} {first} --details samples")
+    options = "{lists} --interval 24h --min-days 2"
+    result = run_command("{options} {first} {last} --details --details samples")
+    expect result == run_command("{options} {last} --details samples")
+    expect result != run_command("{options} {first} --details samples")
   })
 }
 
 test "samples that are named like an option aren't a repeat of it" with scenarios {
   mixed_fleet.play(() => {
+    options = "{lists} --interval 24h --min-days 2"
     write_file("--prices", mixed_samples)
-    expect run_command("{daily} -- --prices") == run_command("{daily} samples")
+    expect run_command("{options} -- --prices") == run_command("{options} samples")
   })
 }
 
-test "both lists are needed" with scenarios {
+test "--prices and --servers are both needed" with scenarios {
   mixed_fleet.play(() => {
     expect run_command("--servers servers samples") == refusal("--prices is needed (see --help)")
     expect run_command("--prices prices samples") == refusal("--servers is needed (see --help)")
@@ -1305,13 +1332,14 @@ test "two ditto marks don't swallow a rule or a size" with scenarios {
   }
 
   scene.play(() => {
-    expect run_command("{twice_daily} --rules rules samples") == split_row("rules", 3)
+    options = "{lists} --interval 12h --min-days 1"
+    expect run_command("{options} --rules rules samples") == split_row("rules", 3)
 
     write_file(
       "prices",
       "{price_header},region\nhuge,16,64,800,160,north\nlarge,8,32,400,80,\"\nsmall,2,4,100,20,\"\n",
     )
-    expect run_command("{twice_daily} samples") == split_row("prices", 3)
+    expect run_command("{options} samples") == split_row("prices", 3)
   })
 }
 
@@ -1333,8 +1361,9 @@ test "a note may have a quoted comma or a doubled quote" with scenarios {
   }
 
   scene.play(() => {
-    expect run_command("{twice_daily} --headroom 20 --headroom 150 --rules rules samples")
-      == CommandResult { stdout: quoted_notes_report }
+    expect run_command(
+      "{lists} --interval 12h --min-days 1 --headroom 20 --headroom 150 --rules rules samples"
+    ) == CommandResult { stdout: quoted_notes_report }
   })
 }
 
@@ -1354,7 +1383,8 @@ test "whatever its notes are, every row of a list is read, or the run stops at t
 ) with scenarios {
   set_time_limit(120s)
   limited_fleet.play(() => {
-    without = run_command(held)
+    arguments = "{lists} --rules rules --interval 12h --min-days 1 --details samples"
+    without = run_command(arguments)
     file = each(GivenFile.prices, :servers, :rules)
     lines = file.lines()
 
@@ -1366,7 +1396,7 @@ test "whatever its notes are, every row of a list is read, or the run stops at t
     // A blank line comes first, which counts as a line but not as a row.
     rows = List.filled_by(lines.size, at => "{lines[at].trim()},{own[at]?.text else "note"}\n")
     write_file(file.name, "\n" + rows.join(""))
-    result = run_command(held)
+    result = run_command(arguments)
     if own.find_where(note => note?.is_whole == false) is some(bad) {
       expect (result.exit_code, result.stdout) == (2, "")
       expect result.stderr.starts_with("size-advisor: {file.name}: ")
@@ -1395,12 +1425,12 @@ test "samples that stopped more than 14 days before the newest get a warning" wi
   }
 
   scene.play(() => {
-    expect run_command("{twice_daily} samples")
+    expect run_command("{lists} --interval 12h --min-days 1 samples")
       == CommandResult { stdout: all_shrink_report, stderr: stopped("app", "memory", "2026-03-01") }
   })
 }
 
-test "the warning has the day in UTC, however far apart the samples are" with scenarios {
+test "the warning about stopped samples has the day in UTC, however long ago it is" with scenarios {
   (last, day) =
     each(("2026-03-01T23:30:00-01:00", "2026-03-02"), ("0000-01-01T00:00:00Z", "0000-01-01"))
   scene = Scene {
@@ -1430,7 +1460,7 @@ test "a price list that's cut off in its last price gets a warning" with scenari
   }
 
   scene.play(() => {
-    expect run_command("{twice_daily} samples")
+    expect run_command("{lists} --interval 12h --min-days 1 samples")
       == CommandResult { stdout: cut_price_report, stderr: unended("prices") }
   })
 }
@@ -1448,10 +1478,11 @@ test "a list gets a warning wherever it's cut, unless that's just after a line f
   (file, whole) = each(untidy_lists)
   scene = Scene { ..idle_fleet, rules: "server\n" }
   scene.play(() => {
+    options = "{lists} --rules rules --interval 12h --min-days 1"
     for size in 1..=whole.size {
       text = whole[..size]
       write_file(file, text)
-      result = run_command("{ruled} --interval 12h samples")
+      result = run_command("{options} samples")
       if text.ends_with("\n") {
         expect not result.stderr.contains("cut off")
       } else if text.ends_with("\r") {
@@ -1459,7 +1490,7 @@ test "a list gets a warning wherever it's cut, unless that's just after a line f
       } else {
         // The warning is all that the missing line feed changes.
         write_file(file, "{text}\n")
-        ended = run_command("{ruled} --interval 12h samples")
+        ended = run_command("{options} samples")
         expect result == CommandResult { ..ended, stderr: unended(file) + ended.stderr }
       }
     }
@@ -1629,19 +1660,22 @@ fn any_usage(edit rng: random.Rng, name: Str, sizes: Int, edit rows: List<Text>)
 
 type Source = ordered_file | shuffled_file | pipe
 
-test "the summary matches a plain model" (seed: u32, source: Source) with scenarios {
+test "the summary without rules matches a plain model" (seed: u32, source: Source) with scenarios {
   set_time_limit(120s)
   expect_plain_summary(seed, source, has_rules: false)
 }
 
-test "so does the summary with rules" (seed: u32, source: Source) with scenarios {
+test "the summary with rules matches a plain model" (seed: u32, source: Source) with scenarios {
   set_time_limit(120s)
   expect_plain_summary(seed, source, has_rules: true)
 }
 
 // The sizes' prices are multiples of 12.05, so a saving is often exactly enough, or a cent short.
-test "so does the summary with a least saving" (seed: u32, source: Source, has_rules: Bool)
-    with scenarios {
+test "the summary with --min-saving matches a plain model" (
+  seed: u32,
+  source: Source,
+  has_rules: Bool,
+) with scenarios {
   set_time_limit(120s)
   expect_plain_summary(seed, source, has_rules, least_cents: each(1205, 1206, 3616))
 }
@@ -1683,11 +1717,12 @@ fn expect_plain_summary(seed: u32, source: Source, has_rules: Bool, least_cents:
   }
 
   scene.play(() => {
-    var options = "--headroom {percents.headroom} --tolerance {percents.tolerance}"
+    var options = "{lists} --interval 24h --min-days 2"
+    options.add(" --headroom {percents.headroom} --tolerance {percents.tolerance}")
     if has_rules { options.add(" --rules rules") }
     if least_cents is some(cents) { options.add(" --min-saving {dollars(cents)}") }
     file: Str = if source is :pipe { "-" } else { "samples" }
-    result = run_command("{daily} {options} {file}", input: scene.samples)
+    result = run_command("{options} {file}", input: scene.samples)
     expect result.stdout.lines().map(line => line.words().list().join(" ")) == plain_summary(
       fleet,
       offers,

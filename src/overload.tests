@@ -52,11 +52,11 @@ test "a load that equals a limit isn't above it" {
     == [Tally { overloaded: 4, excess: 212 }, Tally { overloaded: 2, excess: 151 }]
 }
 
-test "matches a plain loop" (loads: List<Reading>, limits: List<Amount>) {
+test "a run's tallies match a plain loop" (loads: List<Reading>, limits: List<Amount>) {
   expect_plain_answer(loads, limits.first_items(100))
 }
 
-test "matches a plain loop at the ends of vectors and runs" {
+test "a run's tallies match a plain loop at the ends of vectors and runs" {
   size = each(0, 1, 7, 8, 9, 15, 16, 17, run_size - 1, run_size, 2 * run_size + 1)
   top = each(50, columns.max_peak, max_amount)
   var rng = random.new(7)

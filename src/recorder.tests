@@ -97,7 +97,7 @@ test "the worst day has the greatest excess, and the earliest wins a tie" {
 type Hour = Int where -30 <= it < 42
 type Tens = Int where 7 <= it <= 13
 
-test "matches a plain model" (rows: List<(Hour, Tens?)>) {
+test "a recorder matches a plain model" (rows: List<(Hour, Tens?)>) {
   var all_overloaded = 0, total = 0, worst: WorstDay? = none
   var readings = 0, peak = 0, standing: [Int?; 80] = [none; 80]
   for day in -2..2 {
@@ -130,7 +130,7 @@ test "matches a plain model" (rows: List<(Hour, Tens?)>) {
 }
 
 // Days that fill several runs, with the odd gap, repeat and long silence.
-test "matches plain loops on long histories" (seed: u32, count: u8, has_details: Bool) {
+test "a recorder matches plain loops on long histories" (seed: u32, count: u8, has_details: Bool) {
   var rng = random.new(seed), at = Moment.epoch() - 24h, samples = List<Sample>()
   top = 10.pow(rng.between(1, 9))
   step = rng.choice([1us, 1m, 5m, 1h]) else panic("there are choices")

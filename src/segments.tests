@@ -56,7 +56,11 @@ fn cell_of(load: Reading) -> Text {
   if load == blank { "" } else if load == nan { "NaN" } else { "{load / 1000}" }
 }
 
-test "matches plain loops wherever the files are cut" (seed: u32, steps: u8, has_details: Bool) {
+test "segments match plain loops wherever the files are cut" (
+  seed: u32,
+  steps: u8,
+  has_details: Bool,
+) {
   var rng = random.new(seed), texts: List<Text> = [header], seconds = 0
   var samples = List.filled(listed.size, List<Sample>())
   for _ in 0..steps {
@@ -130,7 +134,7 @@ type FleetSize = Int where 15 <= it <= 35
 type Instants = Int where 0 <= it <= 40
 type Segments = Int where 1 <= it <= 5
 
-test "matches plain loops on a wide fleet and a long price list" (
+test "segments match plain loops on a wide fleet and a long price list" (
   seed: u32,
   servers: FleetSize,
   instants: Instants,
@@ -149,7 +153,7 @@ test "matches plain loops on a wide fleet and a long price list" (
   )
 }
 
-test "matches plain loops when a wide fleet's day takes several runs" {
+test "segments match plain loops when a wide fleet's day takes several runs" {
   set_time_limit(120s)
   expect_plain_fleet(1, 17, 620, 1m, each(1, 2), drift: 500)
 }
@@ -195,7 +199,7 @@ test "a server whose rows are out of order is left to intake" {
   expect readings_of([text], each(1..6)) == [2, none, 0]
 }
 
-test "so is one whose rows step back where the grid stops" {
+test "a server whose rows step back where the grid stops is left to intake" {
   text = "{header}2,db,1,1,1\n2,web,1,1,1\n1,db,1,1,1\n1,web,1,1,1\n"
   expect readings_of([text], 1) == [none, none, 0]
 }
