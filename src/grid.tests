@@ -1,16 +1,10 @@
 import random
 import ./amounts { Amount, nan }
-import ./catalog { Machine }
 import ./history { Sample }
 import ./plain
-import ./ladder
-import ./recorder { Method }
+import ./recorder { method_for }
 
-fn usual_method(has_details: Bool = true, headroom: ladder.Headroom = 20) -> Method {
-  capacities: List<Amount> = List.filled_by(30, n => i32(n * 30 + 1))
-  machines = capacities.map(n => Machine { name: "", cpu: n, memory: n, disk: n, price: 1 })
-  Method { ladders: ladder.for_each_resource(machines, headroom), interval: 5m, has_details }
-}
+const capacities: List<Amount> = List.filled_by(30, n => i32(n * 30 + 1))
 
 type Row { server: u32, sample: Sample }
 
@@ -59,7 +53,7 @@ test "a grid matches plain loops" (seed: u32, instants: u8, has_details: Bool) {
   }
 
   // Every third server has a headroom of its own.
-  var methods = Methods(usual_method(has_details))
+  var methods = Methods(method_for(capacities, has_details: has_details))
   for server in 0..servers by 3 { methods.set_headroom(server, server * 7) }
 
   var grid = Grid.new(servers)
@@ -67,7 +61,8 @@ test "a grid matches plain loops" (seed: u32, instants: u8, has_details: Bool) {
   stretches = [grid.finish(methods)]
   for server in 0..servers {
     samples = rows.filter(row => row.server == u32(server)).map(row => row.sample)
-    method = usual_method(has_details, if server % 3 == 0 { server * 7 } else { 20 })
+    headroom = if server % 3 == 0 { server * 7 } else { 20 }
+    method = method_for(capacities, headroom, has_details: has_details)
     expect recorder.join(stretches, server, method) == plain.history_of(samples, method)
   }
 }
@@ -77,11 +72,11 @@ test "a grid stops at an instant that's out of order" {
   rows = [(0, 5), (1, 5), (1, 7), (0, 6), (0, 8)].map(
     ((server, second)) => any_row(edit rng, server, Moment.from_seconds(second))
   )
-  expect add_rows(edit grid, rows, Methods(usual_method())) == 3
+  expect add_rows(edit grid, rows, Methods(method_for(capacities))) == 3
 }
 
 test "a grid soon stops if each server has its own instants" {
   var rng = random.new(1), grid = Grid.new(50)
   rows = List.filled_by(1000, n => any_row(edit rng, n % 50, Moment.from_seconds(n)))
-  expect add_rows(edit grid, rows, Methods(usual_method())) < 2 * lanes
+  expect add_rows(edit grid, rows, Methods(method_for(capacities))) < 2 * lanes
 }

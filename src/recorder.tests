@@ -9,14 +9,20 @@ fn cpu_at(timestamp: Str, cpu: Reading) -> Sample {
   Sample { at: time.parse(timestamp) else panic("that's a timestamp"), cpu, memory: 1, disk: blank }
 }
 
-// The comfortable loads are four fifths of the capacities.
-fn method_for(capacities: [Amount], interval: Interval, has_details: Bool = true) -> Method {
+// Each capacity is that of one size, for all three resources.
+pub fn method_for(
+  capacities: [Amount],
+  headroom: Headroom = 20,
+  interval: Interval = 5m,
+  has_details: Bool = true,
+) -> Method {
   machines = capacities.map(n => Machine { name: "", cpu: n, memory: n, disk: n, price: 1 })
-  Method { ladders: ladder.for_each_resource(machines, 25), interval, has_details }
+  Method { ladders: ladder.for_each_resource(machines, headroom), interval, has_details }
 }
 
+// A load above 80 is tight, and one above 100 is an overload.
 fn tallied(samples: List<Sample>, interval: Interval) -> History {
-  history_of(samples, method_for([100], interval))
+  history_of(samples, method_for([100], headroom: 25, interval: interval))
 }
 
 test "a gap is neither a reading nor monitored time" {
@@ -141,7 +147,7 @@ test "a recorder matches plain loops on long histories" (seed: u32, count: u8, h
   }
 
   capacities: List<Amount> = List.filled_by(rng.between(1, 40), _ => i32(rng.below(top) + 1))
-  method = method_for(capacities, 5m, has_details)
+  method = method_for(capacities, headroom: 25, has_details: has_details)
   expect history_of(samples, method) == plain.history_of(samples, method)
 }
 

@@ -1,22 +1,17 @@
 import random
 import system { FakeDisk }
 import ./amounts { Amount, Reading, blank, nan }
-import ./catalog { Machine, Server }
+import ./catalog { Server }
 import ./history { History }
 import ./plain
 import ./ladder
-import ./recorder { Method }
+import ./recorder { Method, method_for }
 
 with Fs, Disk, FileInfo, FileControl = FakeDisk.new()
 
 const header = "time,server,cpu_cores,memory_gib,disk_mb_s\n"
 const listed: List<Text> = ["web", "db", "cache"]
-
-fn usual_method(has_details: Bool = true) -> Method {
-  capacities: List<Amount> = [2000, 5000, 8000]
-  machines = capacities.map(n => Machine { name: "", cpu: n, memory: n, disk: n, price: 1 })
-  Method { ladders: ladder.for_each_resource(machines, 20), interval: 2h, has_details }
-}
+const capacities: List<Amount> = [2000, 5000, 8000]
 
 fn tally_texts(
   texts: [Text],
@@ -43,7 +38,7 @@ fn histories(tallied: Tallied?, method: Method) -> List<History?> {
 }
 
 fn readings_of(texts: [Text], segments: Int) -> List<Int?> {
-  method = usual_method()
+  method = method_for(capacities, interval: 2h)
   histories(tally_texts(texts, segments, method), method).map(history => history?.cpu.readings)
 }
 
@@ -78,7 +73,7 @@ test "segments match plain loops wherever the files are cut" (
     }
   }
 
-  method = usual_method(has_details)
+  method = method_for(capacities, interval: 2h, has_details: has_details)
   tallied = tally_texts(texts, rng.between(1, 9), method, rng.between(1, 900))
   expect histories(tallied, method) == samples.map(rows => some(plain.history_of(rows, method)))
 }
@@ -113,18 +108,16 @@ fn expect_plain_fleet(
     }
   }
 
-  capacities: List<Amount> = List.filled_by(35, n => i32(n * 3000 + 1000))
-  machines = capacities.map(n => Machine { name: "", cpu: n, memory: n, disk: n, price: 1 })
-  ladders = ladder.for_each_resource(machines, 20)
+  many: List<Amount> = List.filled_by(35, n => i32(n * 3000 + 1000))
   headrooms: List<(Size, ladder.Headroom)> = [(1, 0), (2, 75), (servers - 1, 300)]
   for has_details in [false, true] {
-    method = Method { ladders, interval: 5m, has_details }
+    method = method_for(many, has_details: has_details)
     tallied = tally_texts([text], segments, method, 4096, fleet, headrooms)
       else panic("the rows are in order")
     expect instants == 0 or tallied.segments.size >= segments
     for server, rows in samples {
       headroom = headrooms.first_where(pair => pair.0 == server)?.1 else 20
-      own = Method { ..method, ladders: ladder.for_each_resource(machines, headroom) }
+      own = method_for(many, headroom, has_details: has_details)
       expect recorder.join(tallied.segments, server, own) == plain.history_of(rows, own)
     }
   }
@@ -173,7 +166,7 @@ test "a history is right or is left to intake, however clocks drift" (seed: u32,
     samples[server].push(Sample.of(Moment.from_seconds(at), [load, 1000, blank]))
   }
 
-  method = usual_method()
+  method = method_for(capacities, interval: 2h)
   for server, history in histories(tally_texts([text], rng.between(1, 5), method), method) {
     expect history is none or history == plain.history_of(samples[server], method)
   }
@@ -191,7 +184,8 @@ test "files are put in order of time, but warnings keep theirs" {
   ]
   segments = each(1, 2, 5)
   expect readings_of(texts, segments) == [0, 2, 0]
-  expect tally_texts(texts, segments, usual_method())?.unlisted.keys() == ["b", "a", "c"]
+  expect tally_texts(texts, segments, method_for(capacities, interval: 2h))?.unlisted.keys()
+    == ["b", "a", "c"]
 }
 
 test "a server whose rows are out of order is left to intake" {
@@ -206,7 +200,7 @@ test "a server whose rows step back where the grid stops is left to intake" {
 
 test "a day isn't split by a row that comes after the grid has closed that day" {
   rows = "0,db,9,1,1\n86400,db,9,1,1\n172800,web,1,1,1\n86700,db,9,1,1\n"
-  method = usual_method()
+  method = method_for(capacities, interval: 2h)
   db = histories(tally_texts([header + rows], each(1..5), method), method)[1]
   samples = [0, 86_400, 86_700].map(at => Sample.of(Moment.from_seconds(at), [9000, 1000, 1000]))
   expect db is none or db == plain.history_of(samples, method)
@@ -234,14 +228,15 @@ test "everything is left to intake if a file is bad, or is mostly out of order" 
     "{header}1,db,1,1,1\n2,db,1,x,1\n",
     "{header}3,db,,,\n2,db,1,1,1\n2,web,1,1,1\n1,db,1,1,1\n1,web,1,1,1\n",
   )
-  expect tally_texts([header, text], 1, usual_method()) is none
+  expect tally_texts([header, text], 1, method_for(capacities, interval: 2h)) is none
 }
 
 test "a bad row is noticed in whichever segment it falls" {
   var lines: List<Text> = List.filled_by(12, at => "{at},db,1,1,1\n")
   bad = each(1..12)
   lines[bad] = "{bad},db,1,x,1\n"
-  expect tally_texts([header + lines.join("")], each(1, 2, 5), usual_method()) is none
+  expect tally_texts([header + lines.join("")], each(1, 2, 5), method_for(capacities, interval: 2h))
+    is none
 }
 
 test "what's left in the buffer doesn't stand in for lines that a file has lost" {
