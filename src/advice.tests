@@ -160,8 +160,9 @@ test "the verdict matches a plain model" (
   last: Offer,
   headroom: Quarters,
   tolerance: Quarters,
-  min_saving: Cost,
 ) {
+  // Few of the drawn servers could be kept, so each is tried with every least saving.
+  min_saving = each(0..=4)
   all_offers = offers + [last]
   readings = List.filled_by(3, resource => days.filter_map(day => day[resource]))
   suitable = List
