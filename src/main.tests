@@ -1,8 +1,62 @@
-// These tests run the real main on a simulated machine.
+// What the tests in end_to_end/ share. They run the real main on a simulated machine.
 import io
 import random
 import sim
-import server/scenarios { CommandResult, remove_file, run_command, start_command, write_file }
+import server/scenarios { CommandResult, remove_file, run_command, write_file }
+
+pub const lists = "--prices prices --servers servers"
+
+pub const header = "time,server,cpu_cores,memory_gib,disk_mb_s\n"
+
+pub const price_header = "size,cpu_cores,memory_gib,disk_mb_s,monthly_price"
+
+// The files that a test starts with. Each one is named after its field.
+pub data Scene { prices: Text, servers: Text, samples: Text = header, rules: Text? = none }
+
+pub fn Scene.play(self, steps: fn()) {
+  var files: List<(Str, [u8])> = [
+    ("prices", @prices.bytes),
+    ("servers", @servers.bytes),
+    ("samples", @samples.bytes),
+  ]
+  if @rules is some(rules) { files.push(("rules", rules.bytes)) }
+  scenarios.run(main, autostart: false, files: files, steps)
+}
+
+// Each server has its name, its size, and its loads on one day, which are spread evenly over it.
+pub fn Scene.of(prices: Str, fleet: [(Str, Str, [Str])], take rules: Text? = none) -> Scene {
+  var servers = "server,size\n", rows = List<Text>()
+  for (name, size, loads) in fleet {
+    servers.add("{name},{size}\n")
+    for at, load in loads {
+      rows.push("2026-03-01T{(24 * at / loads.size).zero_pad(2)}:00:00Z,{name},{load}\n")
+    }
+  }
+
+  Scene { prices, servers, samples: header + rows.sorted().join(""), rules }
+}
+
+// How the samples reach the tool.
+pub type Feed = ordered_file | shuffled_file | pipe
+
+pub fn refusal(message: Str) -> CommandResult {
+  CommandResult { exit_code: 2, stderr: "size-advisor: {message}\n" }
+}
+
+pub fn unended(file: Str) -> Text {
+  "size-advisor: {file}: its last line has no line ending, and may have been cut off\n"
+}
+
+pub fn stopped(server: Str, resource: Str, day: Str) -> Text {
+  "size-advisor: {server} has no reading of {resource} after {day}, more than 14 days before the latest of any server\n"
+}
+
+// Runs the tool, and returns the server's row of the summary, with single spaces.
+pub fn row_of(server: Str, arguments: Str, input: Str = "") -> Text {
+  output = run_command(arguments, input: input).stdout
+  row = output.lines().first_where(line => line.starts_with(server)) else return output
+  row.words().list().join(" ")
+}
 
 const mixed_prices = """
   size,cpu_cores,memory_gib,disk_mb_s,monthly_price
@@ -24,9 +78,7 @@ const mixed_servers = """
 
   """
 
-const header = "time,server,cpu_cores,memory_gib,disk_mb_s\n"
-
-const mixed_samples = """
+pub const mixed_samples = """
   time,server,cpu_cores,memory_gib,disk_mb_s
   2026-03-01T00:00:00Z,idle,0.1,1,1
   2026-03-02T00:00:00Z,idle,0.1,1,1
@@ -43,7 +95,14 @@ const mixed_samples = """
 
   """
 
-const mixed_summary = """
+// With `--interval 24h --min-days 2`, each of its servers gets another kind of advice.
+pub const mixed_fleet = Scene {
+  prices: mixed_prices,
+  servers: mixed_servers,
+  samples: mixed_samples,
+}
+
+pub const mixed_summary = """
   SERVER  CURRENT  ADVICE      SAVING  OVERLOADS  WHY
   idle    large    small       899.50          0  no size is cheaper
   cache   large    medium      600.00          0  small lacks memory
@@ -57,60 +116,72 @@ const mixed_summary = """
 
   """
 
-const lists = "--prices prices --servers servers"
-
-// The files that a test starts with. Each one is named after its field.
-data Scene { prices: Text, servers: Text, samples: Text = header, rules: Text? = none }
-
-fn Scene.play(self, steps: fn()) {
-  var files: List<(Str, [u8])> = [
-    ("prices", @prices.bytes),
-    ("servers", @servers.bytes),
-    ("samples", @samples.bytes),
-  ]
-  if @rules is some(rules) { files.push(("rules", rules.bytes)) }
-  scenarios.run(main, autostart: false, files: files, steps)
-}
-
-// Each server has its name, its size, and its loads on one day, which are spread evenly over it.
-fn Scene.of(prices: Str, fleet: [(Str, Str, [Str])], take rules: Text? = none) -> Scene {
-  var servers = "server,size\n", rows = List<Text>()
-  for (name, size, loads) in fleet {
-    servers.add("{name},{size}\n")
-    for at, load in loads {
-      rows.push("2026-03-01T{(24 * at / loads.size).zero_pad(2)}:00:00Z,{name},{load}\n")
-    }
-  }
-
-  Scene { prices, servers, samples: header + rows.sorted().join(""), rules }
-}
-
-// With `--interval 24h --min-days 2`, each of its servers gets another kind of advice.
-const mixed_fleet = Scene { prices: mixed_prices, servers: mixed_servers, samples: mixed_samples }
-
-fn refusal(message: Str) -> CommandResult {
-  CommandResult { exit_code: 2, stderr: "size-advisor: {message}\n" }
-}
-
-fn unended(file: Str) -> Text {
-  "size-advisor: {file}: its last line has no line ending, and may have been cut off\n"
-}
-
-fn stopped(server: Str, resource: Str, day: Str) -> Text {
-  "size-advisor: {server} has no reading of {resource} after {day}, more than 14 days before the latest of any server\n"
-}
-
 // `patchy` has too little history, but its reading in September is still the newest.
-fn mixed_warnings() -> Text {
+pub fn mixed_warnings() -> Text {
   ["idle", "cache", "batch", "full", "huge"]
     .map(name => stopped(name, "cpu", "2026-03-02"))
     .join("")
 }
 
-fn row_of(server: Str, arguments: Str, input: Str = "") -> Text {
-  output = run_command(arguments, input: input).stdout
-  row = output.lines().first_where(line => line.starts_with(server)) else return output
-  row.words().list().join(" ")
+pub const three_sizes = "{price_header}\nsmall,2,4,100,35\nmedium,4,8,200,70\nlarge,8,16,400,140\n"
+
+// Three servers on `large`, each with a day of load that would fit on `small`.
+pub const idle_fleet = Scene {
+  prices: "{price_header}\nsmall,2,4,100,20\nlarge,8,32,400,80\n",
+  servers: "server,size\napp,large\ndb,large\nweb,large\n",
+  samples: header + idle_day("app", 1) + idle_day("db", 1) + idle_day("web", 1),
+}
+
+// The day is in March 2026.
+pub fn idle_day(server: Str, day: Int) -> Text {
+  ["00", "12"].map(hour => "2026-03-{day.zero_pad(2)}T{hour}:00:00Z,{server},1,2,10\n").join("")
+}
+
+pub const family_prices = """
+  size,family,cpu_cores,memory_gib,disk_mb_s,monthly_price
+  c.small,c,2,4,100,30
+  m.small,m,2,8,100,35
+  c.medium,c,4,8,200,60
+  m.medium,m,4,16,200,70
+  c.large,c,8,16,400,120
+  m.large,m,8,32,400,140
+
+  """
+
+// A day of load that fits on the smallest of `family_prices`.
+pub const light: [Str] = ["1,3,50", "1,3,50"]
+
+// The rules limit each server by other columns, so its details list other sizes.
+pub const limited_fleet = Scene.of(
+  family_prices,
+  [
+    ("web", "m.large", light),
+    ("app", "c.large", light),
+    ("db", "m.medium", light),
+    ("log", "c.medium", light),
+  ],
+  rules: "server,same\n*,family\ndb,size\nlog,memory_gib\n",
+)
+
+// These take several reads, and only the last row shows how much memory the server needs.
+pub fn long_samples(days: Size, last_memory: Int) -> Text {
+  header
+    + List.filled_by(days - 1, day => "{day * 86_400},idle,1,1,1\n").join("")
+    + "{days * 86_400},idle,1,{last_memory},1\n"
+}
+
+pub fn cut_off(name: Str, line: Int) -> CommandResult {
+  refusal("{name}: line {line}: it has no line ending, and may have been cut off")
+}
+
+// What a row says of one resource. A busy load is tight on all of `three_sizes` but the largest.
+pub type Cell = blank | nan | idle | busy
+
+pub table cell_text(cell: Cell) -> Str {
+  :blank => ""
+  :nan   => "NaN"
+  :idle  => "1"
+  :busy  => "4"
 }
 
 test "the summary words each kind of advice" with scenarios {
@@ -195,8 +266,6 @@ test "by default one day in 200 may be tight" with scenarios {
     expect row_of("idle", "{options} long") == "idle large medium 600.00 0 small lacks cpu"
   })
 }
-
-const three_sizes = "{price_header}\nsmall,2,4,100,35\nmedium,4,8,200,70\nlarge,8,16,400,140\n"
 
 test "frequent samples don't outvote rare ones" with scenarios {
   idle = List.filled_by(18, hour => "{(6 + hour) * 3600},web,0.5,1,10\n").join("")
@@ -462,10 +531,6 @@ test "each kind of bad row is named, and isn't taken for a gap" with scenarios {
   })
 }
 
-fn cut_off(name: Str, line: Int) -> CommandResult {
-  refusal("{name}: line {line}: it has no line ending, and may have been cut off")
-}
-
 test "an export that ends in the middle of a load is refused" with scenarios {
   scene = Scene {
     prices: three_sizes,
@@ -506,13 +571,6 @@ test "an export is refused wherever it's cut, unless that's just after a line fe
       }
     }
   })
-}
-
-// These take several reads, and only the last row shows how much memory the server needs.
-fn long_samples(days: Size, last_memory: Int) -> Text {
-  header
-    + List.filled_by(days - 1, day => "{day * 86_400},idle,1,1,1\n").join("")
-    + "{days * 86_400},idle,1,{last_memory},1\n"
 }
 
 // The file is tallied as it's read, or its rows are kept, or it's read again for a late row.
@@ -663,36 +721,6 @@ fn reset_files() {
   write_file("older", days_of(0, 2, 0))
   write_file("long", days_of(100, 130, 200))
 }
-
-test "an option that's out of range is refused" with scenarios {
-  option = each("--headroom=-1", "--tolerance 101", "--min-days 0", "--interval 0s")
-  mixed_fleet.play(() => {
-    result = run_command("{lists} {option} samples")
-    expect (result.exit_code, result.stdout) == (2, "")
-    expect result.stderr.contains("has to be")
-  })
-}
-
-test "a reader that goes away ends the tool with 141" with scenarios {
-  mixed_fleet.play(() => {
-    process = start_command("{lists} --interval 24h --min-days 2 samples")
-    process.close_output()
-    expect process.wait_for_exit(1m) == 141
-  })
-}
-
-const family_prices = """
-  size,family,cpu_cores,memory_gib,disk_mb_s,monthly_price
-  c.small,c,2,4,100,30
-  m.small,m,2,8,100,35
-  c.medium,c,4,8,200,60
-  m.medium,m,4,16,200,70
-  c.large,c,8,16,400,120
-  m.large,m,8,32,400,140
-
-  """
-
-const light: [Str] = ["1,3,50", "1,3,50"]
 
 test "a server's own headroom decides which processor readings are tight" with scenarios {
   scene = Scene.of(
@@ -1146,20 +1174,6 @@ test "--min-saving is from 0 to 1,000,000,000, in whole cents" with scenarios {
   })
 }
 
-// Three servers on `large`, each with a day of load that would fit on `small`.
-const idle_fleet = Scene {
-  prices: "{price_header}\nsmall,2,4,100,20\nlarge,8,32,400,80\n",
-  servers: "server,size\napp,large\ndb,large\nweb,large\n",
-  samples: header + idle_day("app", 1) + idle_day("db", 1) + idle_day("web", 1),
-}
-
-const price_header = "size,cpu_cores,memory_gib,disk_mb_s,monthly_price"
-
-// The day is in March 2026.
-fn idle_day(server: Str, day: Int) -> Text {
-  ["00", "12"].map(hour => "2026-03-{day.zero_pad(2)}T{hour}:00:00Z,{server},1,2,10\n").join("")
-}
-
 const same_arch_report = """
   SERVER  CURRENT    ADVICE     SAVING  OVERLOADS  WHY
   web     x86.large  x86.small   60.00          0  no cheaper size is allowed
@@ -1203,18 +1217,6 @@ fn EmptyRow.text(self, titles: Str) -> Text {
   }
 }
 
-// The rules limit each server by other columns, so its details list other sizes.
-const limited_fleet = Scene.of(
-  family_prices,
-  [
-    ("web", "m.large", light),
-    ("app", "c.large", light),
-    ("db", "m.medium", light),
-    ("log", "c.medium", light),
-  ],
-  rules: "server,same\n*,family\ndb,size\nlog,memory_gib\n",
-)
-
 test "no empty rows change the report" (rows: List<(GivenFile, EmptyRow, u8, Bool)>)
     with scenarios {
   set_time_limit(120s)
@@ -1254,70 +1256,6 @@ test "only the two lists may have a row of empty cells, with no spaces and below
     result = run_command(arguments)
     expect (result.exit_code, result.stdout) == (2, "")
     expect result.stderr.starts_with("size-advisor: {file.name}: ")
-  })
-}
-
-fn given_twice(option: Str) -> CommandResult {
-  refusal("{option}: can only be given once (see --help)")
-}
-
-test "a second file of rules or prices doesn't replace the first" with scenarios {
-  idle_fleet.play(() => {
-    options = "{lists} --interval 12h --min-days 1"
-    write_file("pins", "server,same\ndb,size\n")
-    write_file("room", "server,headroom\nweb,50\n")
-    expect run_command("{options} --rules pins --rules room samples") == given_twice("--rules")
-
-    write_file("more", "{price_header}\nlarge,8,32,400,80\n")
-    expect run_command("{options} --prices=more samples") == given_twice("--prices")
-  })
-}
-
-// The options come from the help, so that a new one is tried too.
-test "no option that names a file may be given twice, even with the same file" with scenarios {
-  limited_fleet.play(() => {
-    arguments = "{lists} --rules rules --interval 12h --min-days 1 --details samples"
-    options = run_command("--help").stdout.lines().filter_map(line => {
-      [option, "PATH", ..] = line.words().list() else return none
-      copy option
-    })
-
-    expect options.size >= 3
-
-    (option, joint) = (each(options), each(" ", "="))
-    again = "{option}{joint}{each(option.trim_prefix("--"), "missing")}"
-    expect run_command(each("{again} {arguments}", "{arguments} {again}")) == given_twice(option)
-  })
-}
-
-test "the last wins if an option that names no file is repeated" with scenarios {
-  (first, last) = each(
-    ("--headroom 20", "--headroom 150"),
-    ("--tolerance 100", "--tolerance 0"),
-    ("--min-days 3", "--min-days 1"),
-    ("--min-saving 900", "--min-saving 0"),
-    ("--interval 1h", "--interval 24h"),
-  )
-  mixed_fleet.play(() => {
-    options = "{lists} --interval 24h --min-days 2"
-    result = run_command("{options} {first} {last} --details --details samples")
-    expect result == run_command("{options} {last} --details samples")
-    expect result != run_command("{options} {first} --details samples")
-  })
-}
-
-test "samples that are named like an option aren't a repeat of it" with scenarios {
-  mixed_fleet.play(() => {
-    options = "{lists} --interval 24h --min-days 2"
-    write_file("--prices", mixed_samples)
-    expect run_command("{options} -- --prices") == run_command("{options} samples")
-  })
-}
-
-test "--prices and --servers are both needed" with scenarios {
-  mixed_fleet.play(() => {
-    expect run_command("--servers servers samples") == refusal("--prices is needed (see --help)")
-    expect run_command("--prices prices samples") == refusal("--servers is needed (see --help)")
   })
 }
 
@@ -1658,29 +1596,24 @@ fn any_usage(edit rng: random.Rng, name: Str, sizes: Int, edit rows: List<Text>)
   usage
 }
 
-type Source = ordered_file | shuffled_file | pipe
-
-test "the summary without rules matches a plain model" (seed: u32, source: Source) with scenarios {
+test "the summary without rules matches a plain model" (seed: u32, feed: Feed) with scenarios {
   set_time_limit(120s)
-  expect_plain_summary(seed, source, has_rules: false)
+  expect_plain_summary(seed, feed, has_rules: false)
 }
 
-test "the summary with rules matches a plain model" (seed: u32, source: Source) with scenarios {
+test "the summary with rules matches a plain model" (seed: u32, feed: Feed) with scenarios {
   set_time_limit(120s)
-  expect_plain_summary(seed, source, has_rules: true)
+  expect_plain_summary(seed, feed, has_rules: true)
 }
 
 // The sizes' prices are multiples of 12.05, so a saving is often exactly enough, or a cent short.
-test "the summary with --min-saving matches a plain model" (
-  seed: u32,
-  source: Source,
-  has_rules: Bool,
-) with scenarios {
+test "the summary with --min-saving matches a plain model" (seed: u32, feed: Feed, has_rules: Bool)
+    with scenarios {
   set_time_limit(120s)
-  expect_plain_summary(seed, source, has_rules, least_cents: each(1205, 1206, 3616))
+  expect_plain_summary(seed, feed, has_rules, least_cents: each(1205, 1206, 3616))
 }
 
-fn expect_plain_summary(seed: u32, source: Source, has_rules: Bool, least_cents: Int? = none) {
+fn expect_plain_summary(seed: u32, feed: Feed, has_rules: Bool, least_cents: Int? = none) {
   // Each name starts with the next one, so only an exact match finds the right size or server.
   var rng = random.new(seed), rows = List<Text>()
   sizes = rng.between(1, 5)
@@ -1695,7 +1628,7 @@ fn expect_plain_summary(seed: u32, source: Source, has_rules: Bool, least_cents:
   fleet = List.filled_by(count, at => any_usage(edit rng, "s".repeat(count - at), sizes, edit rows))
   percents = Percents { headroom: rng.below(4) * 25, tolerance: rng.below(5) * 25 }
   rows.push("0,stray,99,99,99\n")
-  if source is not :ordered_file { rng.shuffle(edit rows) }
+  if feed is not :ordered_file { rng.shuffle(edit rows) }
 
   rulings = List.filled_by(
     if has_rules { rng.below(7) } else { 0 },
@@ -1721,7 +1654,7 @@ fn expect_plain_summary(seed: u32, source: Source, has_rules: Bool, least_cents:
     options.add(" --headroom {percents.headroom} --tolerance {percents.tolerance}")
     if has_rules { options.add(" --rules rules") }
     if least_cents is some(cents) { options.add(" --min-saving {dollars(cents)}") }
-    file: Str = if source is :pipe { "-" } else { "samples" }
+    file: Str = if feed is :pipe { "-" } else { "samples" }
     result = run_command("{options} {file}", input: scene.samples)
     expect result.stdout.lines().map(line => line.words().list().join(" ")) == plain_summary(
       fleet,
@@ -1735,17 +1668,8 @@ fn expect_plain_summary(seed: u32, source: Source, has_rules: Bool, least_cents:
   })
 }
 
-// What a row says of one resource. A busy load is tight on every size but the largest.
-type Cell = blank | nan | idle | busy
 type Hour = Int where 0 <= it < 60
 type IntervalHours = Int where 1 <= it <= 24
-
-table cell_text(cell: Cell) -> Str {
-  :blank => ""
-  :nan   => "NaN"
-  :idle  => "1"
-  :busy  => "4"
-}
 
 // Looks back from an hour for the reading that stands for it. It's none in a gap.
 fn standing_at(hour: Int, rows: [(Hour, Cell)], interval: Int) -> Cell? {
@@ -1762,10 +1686,10 @@ fn standing_at(hour: Int, rows: [(Hour, Cell)], interval: Int) -> Cell? {
 test "only an hour that a reading stands for is history, or idle" (
   drawn: List<(Hour, Cell)>,
   interval: IntervalHours,
-  source: Source,
+  feed: Feed,
 ) with scenarios {
   set_time_limit(120s)
-  rows = if source is :ordered_file {
+  rows = if feed is :ordered_file {
     drawn.first_items(60).sorted_by(row => row.0)
   } else {
     copy drawn.first_items(60)
@@ -1775,7 +1699,7 @@ test "only an hour that a reading stands for is history, or idle" (
   text = header + rows.map(((hour, cell)) => "{hour * 3600},web,{cell_text(cell)},1,1\n").join("")
   scene = Scene { prices: three_sizes, servers: "server,size\nweb,large\n", samples: text }
   scene.play(() => {
-    file: Str = if source is :pipe { "-" } else { "samples" }
+    file: Str = if feed is :pipe { "-" } else { "samples" }
     output = run_command("{lists} --interval {interval}h --details {file}", input: text).stdout
     usage = output.lines().first_where(line => line.starts_with("  cpu:")) else ""
     small = output.lines().first_where(line => line.starts_with("  small")) else ""
@@ -1807,10 +1731,10 @@ fn Weekly.line(self) -> Text {
 
 test "each server that's judged on old samples gets one warning, and no other does" (
   drawn: List<Weekly>,
-  source: Source,
+  feed: Feed,
 ) with scenarios {
   set_time_limit(120s)
-  rows = if source is :ordered_file {
+  rows = if feed is :ordered_file {
     drawn.first_items(30).sorted_by(row => row.at())
   } else {
     copy drawn.first_items(30)
@@ -1828,7 +1752,7 @@ test "each server that's judged on old samples gets one warning, and no other do
   }
 
   scene.play(() => {
-    file: Str = if source is :pipe { "-" } else { "samples" }
+    file: Str = if feed is :pipe { "-" } else { "samples" }
     result = run_command("{lists} --interval 24h --min-days 1 {file}", input: text)
 
     var warnings = ""
@@ -1845,7 +1769,7 @@ test "each server that's judged on old samples gets one warning, and no other do
 
       column = lasts.find_min_by(last => last) else panic("there are three")
       if (newest else panic("it has a reading")) - lasts[column] > 336h {
-        warnings.add(stopped(host.name, resources[column], "{lasts[column]}"[..10]))
+        warnings.add(stopped(host.name, ["cpu", "memory", "disk"][column], "{lasts[column]}"[..10]))
       }
     }
 
