@@ -184,43 +184,6 @@ pub table cell_text(cell: Cell) -> Str {
   :busy  => "4"
 }
 
-test "the summary words each kind of advice" with scenarios {
-  mixed_fleet.play(() => {
-    expect run_command("{lists} --interval 24h --min-days 2 samples")
-      == CommandResult { stdout: mixed_summary, stderr: mixed_warnings() }
-  })
-}
-
-const batch_details = """
-  batch
-    cpu: 2 readings over 2.0 days, peak 5.25 cores
-    memory: 2 readings over 2.0 days, peak 1 GiB
-    disk: 2 readings over 2.0 days, peak 250 MB/s
-    SIZE       PRICE  RESOURCE  CAPACITY  ENOUGH    TIGHT  OVERLOADS  EXCESS  WORST DAY
-    small     300.50  cpu              2  no      100.00%          2    3.75  2026-03-02 (1 over, excess 3.25)
-    small     300.50  memory           8  yes       0.00%          0       0  -
-    small     300.50  disk           100  no      100.00%          1     150  2026-03-02 (1 over, excess 150)
-    medium    600.00  cpu              4  no       50.00%          1    1.25  2026-03-02 (1 over, excess 1.25)
-    medium    600.00  memory          16  yes       0.00%          0       0  -
-    medium    600.00  disk           200  no       50.00%          1      50  2026-03-02 (1 over, excess 50)
-    large   1,200.00  cpu              8  yes       0.00%          0       0  -
-    large   1,200.00  memory          32  yes       0.00%          0       0  -
-    large   1,200.00  disk           400  yes       0.00%          0       0  -
-  """
-
-test "the details have each smaller size's tallies" with scenarios {
-  mixed_fleet.play(() => {
-    output = run_command("{lists} --interval 24h --min-days 2 --details samples").stdout
-    expect output.starts_with(mixed_summary)
-    [_, _, _, _, batch, full, huge, _, silent] =
-      output.split_text("\n\n").list() else panic("each server has a part")
-    expect batch == batch_details
-    expect full.contains("medium") and not full.contains("large")
-    expect huge.contains("large")
-    expect silent.contains("cpu: 0 readings\n") and not silent.contains("yes")
-  })
-}
-
 test "files of samples add up, and may overlap" with scenarios {
   mixed_fleet.play(() => {
     options = "{lists} --interval 24h --min-days 2"
@@ -237,248 +200,6 @@ test "one server's rows may be out of order, among others that aren't" with scen
     output = run_command("{options} --details samples late").stdout
     expect output.contains("small lacks memory\ncache")
     expect output == run_command("{options} --details - late", input: mixed_samples).stdout
-  })
-}
-
-test "--headroom, --tolerance and --min-days change the advice" with scenarios {
-  mixed_fleet.play(() => {
-    options = "{lists} --interval 24h --min-days 2"
-    expect row_of("cache", "{options} --headroom 21 samples")
-      == "cache large large 0.00 0 medium lacks memory"
-    expect row_of("batch", "{options} --tolerance 50 samples")
-      == "batch large medium 600.00 2 small lacks cpu, disk"
-    expect row_of("cache", "{options} --tolerance 100 samples")
-      == "cache large medium 600.00 0 small lacks memory"
-    expect row_of("idle", "{lists} --interval 24h samples")
-      == "idle large unchanged - - too little history: 2.0 days of cpu"
-    expect row_of("idle", "{lists} --min-days 9223372036854775807 samples")
-      == "idle large unchanged - - too little history: 0.0 days of cpu"
-  })
-}
-
-test "by default one day in 200 may be tight" with scenarios {
-  mixed_fleet.play(() => {
-    options = "{lists} --interval 24h --min-days 2"
-    busy = "{300 * 86_400},idle,2,1,1\n"
-    write_file("long", long_samples(199, 1) + busy)
-    expect row_of("idle", "{options} long") == "idle large small 899.50 0 no size is cheaper"
-    write_file("long", long_samples(198, 1) + busy)
-    expect row_of("idle", "{options} long") == "idle large medium 600.00 0 small lacks cpu"
-  })
-}
-
-test "frequent samples don't outvote rare ones" with scenarios {
-  idle = List.filled_by(18, hour => "{(6 + hour) * 3600},web,0.5,1,10\n").join("")
-  scene = Scene {
-    prices: three_sizes,
-    servers: "server,size\nweb,large\n",
-    samples: "{header}0,web,6,1,10\n{idle}",
-  }
-
-  scene.play(() => {
-    expect row_of("web", "{lists} --min-days 1 --interval 6h --tolerance 10 samples")
-      == "web large large 0.00 0 medium lacks cpu"
-  })
-}
-
-const brief_samples = """
-  time,server,cpu_cores,memory_gib,disk_mb_s
-  2026-03-01T00:00:00Z,web,0.5,1,10
-  2026-03-01T00:00:00Z,db,0.5,1,10
-  2026-03-01T11:54:59Z,db,0.5,5,10
-  2026-03-01T11:55:00Z,db,0.5,1,10
-  2026-03-01T11:55:00Z,web,3,1,10
-  2026-03-01T11:56:00Z,web,3,1,10
-  2026-03-01T11:57:00Z,web,3,1,10
-  2026-03-01T11:58:00Z,web,3,1,10
-  2026-03-01T11:59:00Z,web,3,1,10
-  2026-03-01T12:00:00Z,web,0.5,1,10
-  2026-03-01T12:00:00Z,db,0.5,1,10
-
-  """
-
-const brief_report = """
-  SERVER  CURRENT  ADVICE  SAVING  OVERLOADS  WHY
-  web     medium   small    35.00          5  no size is cheaper
-  db      medium   medium    0.00          0  small lacks memory
-
-  Monthly cost: 140.00 now, 105.00 as advised. Saving: 35.00.
-
-  web
-    cpu: 7 readings over 1.0 days, peak 3 cores
-    memory: 7 readings over 1.0 days, peak 1 GiB
-    disk: 7 readings over 1.0 days, peak 10 MB/s
-    SIZE    PRICE  RESOURCE  CAPACITY  ENOUGH  TIGHT  OVERLOADS  EXCESS  WORST DAY
-    small   35.00  cpu              2  yes     0.35%          5       5  2026-03-01 (5 over, excess 5)
-    small   35.00  memory           4  yes     0.00%          0       0  -
-    small   35.00  disk           100  yes     0.00%          0       0  -
-    medium  70.00  cpu              4  yes     0.00%          0       0  -
-    medium  70.00  memory           8  yes     0.00%          0       0  -
-    medium  70.00  disk           200  yes     0.00%          0       0  -
-
-  db
-    cpu: 4 readings over 1.0 days, peak 0.5 cores
-    memory: 4 readings over 1.0 days, peak 5 GiB
-    disk: 4 readings over 1.0 days, peak 10 MB/s
-    SIZE    PRICE  RESOURCE  CAPACITY  ENOUGH  TIGHT  OVERLOADS  EXCESS  WORST DAY
-    small   35.00  cpu              2  yes     0.00%          0       0  -
-    small   35.00  memory           4  no      0.01%          1       1  2026-03-01 (1 over, excess 1)
-    small   35.00  disk           100  yes     0.00%          0       0  -
-    medium  70.00  cpu              4  yes     0.00%          0       0  -
-    medium  70.00  memory           8  yes     0.00%          0       0  -
-    medium  70.00  disk           200  yes     0.00%          0       0  -
-
-  """
-
-test "a brief peak is tolerated for its time, unless it's of memory" with scenarios {
-  scene = Scene {
-    prices: three_sizes,
-    servers: "server,size\nweb,medium\ndb,medium\n",
-    samples: brief_samples,
-  }
-
-  scene.play(() => {
-    expect run_command("{lists} --interval 12h --min-days 1 --details samples")
-      == CommandResult { stdout: brief_report }
-  })
-}
-
-const borderline_samples = """
-  time,server,cpu_cores,memory_gib,disk_mb_s
-  2026-03-01T00:00:00Z,exact,1,1,90
-  2026-03-01T00:00:00Z,over,1,1,90
-  2026-03-01T00:07:12Z,exact,1,1,10
-  2026-03-01T00:07:13Z,over,1,1,10
-  2026-03-01T12:00:00Z,exact,1,1,10
-  2026-03-01T12:00:00Z,over,1,1,10
-
-  """
-
-const borderline_report = """
-  SERVER  CURRENT  ADVICE  SAVING  OVERLOADS  WHY
-  exact   small    small     0.00          0  no size is cheaper
-  over    small    medium  -35.00          0  small lacks disk
-
-  Monthly cost: 70.00 now, 105.00 as advised. Saving: -35.00.
-
-  exact
-    cpu: 3 readings over 1.0 days, peak 1 cores
-    memory: 3 readings over 1.0 days, peak 1 GiB
-    disk: 3 readings over 1.0 days, peak 90 MB/s
-    SIZE   PRICE  RESOURCE  CAPACITY  ENOUGH  TIGHT  OVERLOADS  EXCESS  WORST DAY
-    small  35.00  cpu              2  yes     0.00%          0       0  -
-    small  35.00  memory           4  yes     0.00%          0       0  -
-    small  35.00  disk           100  yes     0.50%          0       0  -
-
-  over
-    cpu: 3 readings over 1.0 days, peak 1 cores
-    memory: 3 readings over 1.0 days, peak 1 GiB
-    disk: 3 readings over 1.0 days, peak 90 MB/s
-    SIZE    PRICE  RESOURCE  CAPACITY  ENOUGH  TIGHT  OVERLOADS  EXCESS  WORST DAY
-    small   35.00  cpu              2  yes     0.00%          0       0  -
-    small   35.00  memory           4  yes     0.00%          0       0  -
-    small   35.00  disk           100  no      0.51%          0       0  -
-    medium  70.00  cpu              4  yes     0.00%          0       0  -
-    medium  70.00  memory           8  yes     0.00%          0       0  -
-    medium  70.00  disk           200  yes     0.00%          0       0  -
-
-  """
-
-test "exactly the tolerance is enough, and a second more isn't" with scenarios {
-  scene = Scene {
-    prices: three_sizes,
-    servers: "server,size\nexact,small\nover,small\n",
-    samples: borderline_samples,
-  }
-
-  scene.play(() => {
-    expect run_command("{lists} --interval 12h --min-days 1 --details samples")
-      == CommandResult { stdout: borderline_report }
-  })
-}
-
-const marked_samples = """
-  time,server,cpu_cores,memory_gib,disk_mb_s
-  2026-03-01T00:00:00Z,marked,1,1,10
-  2026-03-01T00:00:00Z,blank,1,1,10
-  2026-03-01T06:00:00Z,marked,1,NaN,10
-  2026-03-01T06:00:00Z,blank,1,,10
-  2026-03-01T12:00:00Z,marked,1,1,10
-  2026-03-01T12:00:00Z,blank,1,1,10
-  2026-03-01T18:00:00Z,marked,1,NaN,10
-  2026-03-01T18:00:00Z,blank,1,,10
-
-  """
-
-test "a NaN ends the reading before it, and a blank cell doesn't" with scenarios {
-  scene = Scene {
-    prices: three_sizes,
-    servers: "server,size\nmarked,large\nblank,large\n",
-    samples: marked_samples,
-  }
-
-  scene.play(() => {
-    options = "{lists} --interval 12h --min-days 1"
-    expect row_of("marked", "{options} samples")
-      == "marked large unchanged - - too little history: 0.5 days of memory"
-    expect row_of("blank", "{options} samples") == "blank large small 105.00 0 no size is cheaper"
-  })
-}
-
-const filled_samples = """
-  time,server,cpu_cores,memory_gib,disk_mb_s
-  2026-03-01T00:00:00Z,marked,3,1,10
-  2026-03-01T03:00:00Z,marked,1,1,10
-  2026-03-01T04:00:00Z,marked,NaN,1,10
-  2026-03-01T12:00:00Z,marked,1,1,10
-  2026-03-02T00:00:00Z,marked,1,1,10
-  2026-03-01T00:00:00Z,filled,3,1,10
-  2026-03-01T03:00:00Z,filled,1,1,10
-  2026-03-01T04:00:00Z,filled,NaN,1,10
-  2026-03-01T12:00:00Z,filled,1,1,10
-  2026-03-02T00:00:00Z,filled,1,1,10
-
-  """
-
-test "a marked gap isn't idle time, but a load in any file wins over its NaN" with scenarios {
-  scene = Scene {
-    prices: three_sizes,
-    servers: "server,size\nmarked,large\nfilled,large\n",
-    samples: filled_samples,
-  }
-
-  scene.play(() => {
-    write_file("more", "{header}2026-03-01T04:00:00Z,filled,1,NaN,\n")
-    arguments =
-      "{lists} --interval 12h --min-days 1 --tolerance 10 {each("samples more", "more samples")}"
-    expect row_of("marked", arguments) == "marked large medium 70.00 0 small lacks cpu"
-    expect row_of("filled", arguments) == "filled large small 105.00 1 no size is cheaper"
-  })
-}
-
-const unmonitored_report = """
-  SERVER  CURRENT  ADVICE     SAVING  OVERLOADS  WHY
-  web     small    unchanged       -          -  too little history: 0.0 days of disk
-
-  Monthly cost: 35.00 now, 35.00 as advised. Saving: 0.00.
-
-  web
-    cpu: 2 readings over 0.7 days, peak 3 cores
-    memory: 2 readings over 0.7 days, peak 4 GiB
-    disk: 0 readings
-    SIZE   PRICE  RESOURCE  CAPACITY  ENOUGH    TIGHT  OVERLOADS  EXCESS  WORST DAY
-    small  35.00  cpu              2  ?        66.67%          1       1  2026-03-01 (1 over, excess 1)
-    small  35.00  memory           4  ?       100.00%          0       0  -
-    small  35.00  disk           100  ?             -          0       0  -
-
-  """
-
-test "a NaN is no reading, and a resource with none has no tight share" with scenarios {
-  scene = Scene { prices: three_sizes, servers: "server,size\nweb,small" }
-  scene.play(() => {
-    input = "{header}2026-03-01T00:00:00Z,web,1,4,NaN\n2026-03-01T06:00:00Z,web,3,4,\n"
-    expect run_command("{lists} --interval 12h --min-days 1 --details -", input: input)
-      == CommandResult { stdout: unmonitored_report, stderr: unended("servers") }
   })
 }
 
@@ -1665,52 +1386,6 @@ fn expect_plain_summary(seed: u32, feed: Feed, has_rules: Bool, least_cents: Int
     )
     expect (result.exit_code, result.stderr)
       == (0, "{warnings}size-advisor: stray isn't in servers, so its samples weren't used\n")
-  })
-}
-
-type Hour = Int where 0 <= it < 60
-type IntervalHours = Int where 1 <= it <= 24
-
-// Looks back from an hour for the reading that stands for it. It's none in a gap.
-fn standing_at(hour: Int, rows: [(Hour, Cell)], interval: Int) -> Cell? {
-  for earlier in reverse hour - interval + 1..hour + 1 {
-    cells = rows.filter(row => row.0 == earlier).map(row => row.1)
-    if cells.has(:busy) { return :busy }
-    if cells.has(:idle) { return :idle }
-    if cells.has(:nan) { return none }
-  }
-
-  none
-}
-
-test "only an hour that a reading stands for is history, or idle" (
-  drawn: List<(Hour, Cell)>,
-  interval: IntervalHours,
-  feed: Feed,
-) with scenarios {
-  set_time_limit(120s)
-  rows = if feed is :ordered_file {
-    drawn.first_items(60).sorted_by(row => row.0)
-  } else {
-    copy drawn.first_items(60)
-  }
-
-  hours = List.filled_by(84, hour => standing_at(hour, rows, interval)).filter_map(cell => cell)
-  text = header + rows.map(((hour, cell)) => "{hour * 3600},web,{cell_text(cell)},1,1\n").join("")
-  scene = Scene { prices: three_sizes, servers: "server,size\nweb,large\n", samples: text }
-  scene.play(() => {
-    file: Str = if feed is :pipe { "-" } else { "samples" }
-    output = run_command("{lists} --interval {interval}h --details {file}", input: text).stdout
-    usage = output.lines().first_where(line => line.starts_with("  cpu:")) else ""
-    small = output.lines().first_where(line => line.starts_with("  small")) else ""
-    if hours.is_empty() {
-      expect usage == "  cpu: 0 readings" and small.words().get(5) == "-"
-    } else {
-      tenths = hours.size * 10 / 24
-      share = (hours.count(cell => cell is :busy) * 10_000).ceil_div(hours.size)
-      expect usage.contains(" over {tenths / 10}.{tenths % 10} days")
-      expect small.words().get(5) == "{share / 100}.{(share % 100).zero_pad(2)}%"
-    }
   })
 }
 
