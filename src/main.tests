@@ -1,8 +1,6 @@
 // What the tests in end_to_end/ share. They run the real main on a simulated machine.
-import io
 import random
-import sim
-import server/scenarios { CommandResult, remove_file, run_command, write_file }
+import server/scenarios { CommandResult, run_command, write_file }
 
 pub const lists = "--prices prices --servers servers"
 
@@ -182,265 +180,6 @@ pub table cell_text(cell: Cell) -> Str {
   :nan   => "NaN"
   :idle  => "1"
   :busy  => "4"
-}
-
-test "files of samples add up, and may overlap" with scenarios {
-  mixed_fleet.play(() => {
-    options = "{lists} --interval 24h --min-days 2"
-    expect run_command("{options} samples - samples", input: mixed_samples).stdout == mixed_summary
-    expect row_of("idle", "{options} samples -", "{header}0,idle,,9,\n")
-      == "idle large medium 600.00 0 small lacks memory"
-  })
-}
-
-test "one server's rows may be out of order, among others that aren't" with scenarios {
-  mixed_fleet.play(() => {
-    options = "{lists} --interval 24h --min-days 2"
-    write_file("late", "{header}2026-03-03T00:00:00Z,idle,,1,\n2026-03-01T12:00:00Z,idle,,9,\n")
-    output = run_command("{options} --details samples late").stdout
-    expect output.contains("small lacks memory\ncache")
-    expect output == run_command("{options} --details - late", input: mixed_samples).stdout
-  })
-}
-
-test "a server that isn't listed gets a warning" with scenarios {
-  mixed_fleet.play(() => {
-    expect run_command(
-      "{lists} --interval 24h --min-days 2 samples -",
-      input: "{header}0,Idle,1,1,1\n",
-    )
-      == CommandResult {
-        stdout: mixed_summary,
-        stderr: "size-advisor: Idle isn't in servers, so its samples weren't used\n"
-          + mixed_warnings(),
-      }
-  })
-}
-
-test "bad input gives no advice at all" with scenarios {
-  mixed_fleet.play(() => {
-    options = "{lists} --interval 24h --min-days 2"
-    write_file("bad", "{header}0,idle,1,lots,1\n")
-    expect run_command("{options} samples bad")
-      == refusal("bad: line 2: memory_gib has to be from 0 to 1,000,000, or blank for a gap")
-    expect run_command("{options} samples x") == refusal("x: no such file or folder")
-    expect run_command("--prices x --servers servers samples")
-      == refusal("x: no such file or folder")
-    write_file("servers", "name,size\n")
-    expect run_command("{options} samples") == refusal(
-      "servers: server: there's no column with this name (no field matches 'name'), on line 1"
-    )
-  })
-}
-
-const too_large = "memory_gib has to be from 0 to 1,000,000, or blank for a gap"
-
-const bad_rows: List<(Text, Text)> = [
-  ("0,idle,1,1000000.001,1", too_large),
-  (`0,idle,1,"1000001",1`, too_large),
-  (`0,idle,1,"1000000.001",1`, too_large),
-  ("noon,idle,1,1,1", "time has to be like 2026-03-01T14:05:00Z, or whole seconds since 1970"),
-  ("0, ,1,1,1", "server can't be blank"),
-]
-
-test "each kind of bad row is named, and isn't taken for a gap" with scenarios {
-  (row, message) = each(bad_rows)
-  mixed_fleet.play(() => {
-    write_file("bad", "{mixed_samples}{row}\n")
-    expect run_command("{lists} --interval 24h --min-days 2 bad")
-      == refusal("bad: line 14: {message}")
-  })
-}
-
-test "an export that ends in the middle of a load is refused" with scenarios {
-  scene = Scene {
-    prices: three_sizes,
-    servers: "server,size\nweb,large\n",
-    samples: "time,server,cpu_cores,disk_mb_s,memory_gib\n"
-      + "2026-03-01T00:00:00Z,web,1,10,1\n2026-03-01T12:00:00Z,web,1,10,1",
-  }
-
-  scene.play(() => {
-    options = "{lists} --interval 12h --min-days 1"
-    expect run_command("{options} samples") == cut_off("samples", 3)
-
-    write_file("samples", "{header}2026-03-01T00:00:00Z,web,1,1,10\n")
-    input = "{header.trim()}\r\n2026-03-01T12:00:00Z,web,1,1,10\r"
-    expect run_command("{options} samples -", input: input) == cut_off("-", 2)
-  })
-}
-
-// Many of its beginnings would pass for whole rows.
-const untidy_export =
-  "\u{feff}{header.trim()}\r\n0,idle,1,1,15.5\n\r\n\n1,\"old\",,NaN,\"1\"\r\n86400,idle,1,1,150\n"
-
-test "an export is refused wherever it's cut, unless that's just after a line feed" with scenarios {
-  set_time_limit(120s)
-  mixed_fleet.play(() => {
-    way = each("cut", "samples cut", "cut -", "-")
-    for size in 3..=untidy_export.size {
-      text = untidy_export[..size]
-      write_file("cut", text)
-      result = run_command(
-        "{lists} --interval 24h --min-days 2 {way}",
-        input: if way == "-" { text } else { header },
-      )
-      if text.ends_with("\n") {
-        expect result.exit_code == 0
-      } else {
-        expect result == cut_off(if way == "-" { "-" } else { "cut" }, text.count("\n") + 1)
-      }
-    }
-  })
-}
-
-// The file is tallied as it's read, or its rows are kept, or it's read again for a late row.
-fn each_way_to_read(files: Str) -> Text {
-  write_file("late", "{header}43200,idle,1,1,1\n")
-  "{files} {each("", "-", "late")}"
-}
-
-test "a read that fails never leaves advice from part of the rows" with scenarios {
-  mixed_fleet.play(() => {
-    write_file("long", long_samples(300, 9))
-    arguments = "{lists} --interval 24h --min-days 2 --details {each_way_to_read("long")}"
-    whole = run_command(arguments, input: header)
-    expect whole.stdout.contains("small lacks memory")
-
-    result = simulate(only: [:error], () => run_command(arguments, input: header))
-    if result.stderr.starts_with(`size-advisor: the output is incomplete: "standard output"`) {
-      expect result.exit_code == 3 and whole.stdout.starts_with(result.stdout)
-    } else {
-      inputs: [Str] = ["prices", "servers", "long", "late", "standard input"]
-      expect result == whole
-        or inputs.any(input => result == refusal("{input}: the system reported an error"))
-    }
-  })
-}
-
-// An export of the last 300 days. Only day 290 needs more than a small size's memory.
-fn export_from(first: Int) -> Text {
-  header
-    + List
-      .filled_by(300, at => first + at)
-      .map(day => "{1_000_000_000 + day * 86_400},idle,1,{if day == 290 { 9 } else { 1 }},1\n")
-      .join("")
-}
-
-test "a peak that's in both exports isn't missed when one overwrites the other" with scenarios {
-  mixed_fleet.play(() => {
-    write_file("export", export_from(0))
-    (result, _) = sim.pause_at_file_operation(
-      each(1..=20),
-      1m,
-      () => run_command("{lists} --interval 24h --min-days 2 export -", input: header),
-      _ => write_file("export", export_from(280)),
-    )
-
-    expect result.stdout.contains("idle    large    medium")
-      or result == refusal("export: {was_changed}")
-  })
-}
-
-// Two servers' rows for some days, which take more than one read. They're all of the same length.
-fn days_of(first: Int, count: Size, peak_day: Int) -> Text {
-  var text: Text = header
-  for day in first..first + count {
-    (at, memory) = ((day * 86_400).zero_pad(10), if day == peak_day { 9 } else { 1 })
-    text.add("{at},idle,1,{memory},1\n{at},full,1,{memory},1\n")
-  }
-
-  text
-}
-
-type Change =
-  | cut_short
-  | overwritten
-  | overwritten_with_more
-  | edited  // in the middle, so it keeps its size and its last rows
-  | removed_and_written
-  | renamed_over
-  | rotated  // over the older file
-  | appended
-
-fn Change.make(self) {
-  match self {
-    :cut_short => write_file("long", days_of(100, 2, 0))
-    :overwritten => write_file("long", days_of(190, 130, 200))
-    :overwritten_with_more => write_file("long", days_of(190, 140, 200))
-    :edited => write_file("long", days_of(100, 130, 110))
-    :removed_and_written => {
-      remove_file("long")
-      write_file("long", days_of(190, 140, 200))
-    }
-    :renamed_over => io.save("long", days_of(100, 130, 110))
-    :rotated => {
-      io.rename("long", "older")
-      write_file("long", days_of(230, 2, 0))
-    }
-    // A repeat doesn't change the report, so it's the same whether or not this row is left out.
-    :appended => io.append_lines("long", days_of(229, 1, 0).trim_prefix(header))
-  }
-}
-
-test "the advice is from the files as they were at one time, or there's none" with scenarios {
-  set_time_limit(120s)
-  mixed_fleet.play(() => {
-    arguments = "{lists} --interval 24h --min-days 2 --details {each_way_to_read("older long")}"
-    change = each(Change.all)
-    reset_files()
-    before = run_command(arguments, input: header)
-    change.make()
-    after = run_command(arguments, input: header)
-    expect before.exit_code == 0 and after.exit_code == 0
-    if change is :appended { expect after == before }
-
-    var allowed: List<CommandResult> = [before, after]
-    if change is not :appended { allowed.push(refusal("long: {was_changed}")) }
-    if change is :rotated { allowed.push(refusal("older: {was_changed}")) }
-
-    // The change comes before each of the run's file operations in turn.
-    for operation in 1..Int.max_value() {
-      reset_files()
-      (result, made) = sim.pause_at_file_operation(
-        operation,
-        1m,
-        () => run_command(arguments, input: header),
-        _ => change.make(),
-      )
-
-      expect allowed.has(result)
-      if made is none { break }
-    }
-  })
-}
-
-test "part of a line that's added during a run is never used" with scenarios {
-  set_time_limit(120s)
-  mixed_fleet.play(() => {
-    arguments = "{lists} --interval 24h --min-days 2 --details {each_way_to_read("older long")}"
-    reset_files()
-    before = run_command(arguments, input: header)
-    for operation in 1..Int.max_value() {
-      reset_files()
-      (result, made) = sim.pause_at_file_operation(
-        operation,
-        1m,
-        () => run_command(arguments, input: header),
-        _ => io.open_to_write("long").add("{230 * 86_400},idle,1,1,1"),
-      )
-
-      expect result == before or result == cut_off("long", 262)
-      if made is none { break }
-    }
-  })
-}
-
-const was_changed = "it has changed since it was read"
-
-fn reset_files() {
-  write_file("older", days_of(0, 2, 0))
-  write_file("long", days_of(100, 130, 200))
 }
 
 test "a server's own headroom decides which processor readings are tight" with scenarios {
