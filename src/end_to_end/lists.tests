@@ -30,6 +30,50 @@ test "empty rows in the price list don't change which sizes are the same" with s
   })
 }
 
+const untidy_prices_report = """
+  SERVER  CURRENT  ADVICE   SAVING  OVERLOADS  WHY
+  quoted  b.large  b.small   60.00          0  no cheaper size is allowed
+  blank   a.large  a.tiny    80.00          0  no size is cheaper
+  cores   c.small  b.small   10.00          0  no cheaper size is allowed
+
+  Monthly cost: 200.00 now, 50.00 as advised. Saving: 150.00.
+  With every size allowed: 30.00.
+
+  """
+
+const untidy_prices: [Str] = [
+  "\u{feff}monthly_price,note, zone ,size,note,cpu_cores,memory_gib,disk_mb_s",
+  "10,x,,a.tiny,y,2.0,4,100",
+  ",,,,,,,",
+  `20,,"north, 1",b.small,,2,4,100`,
+  "",
+  "30,,north,c.small,,2,8,100",
+  `"","","","","","","",""`,
+  `80,," north, 1 ",b.large,,8,32,400`,
+  "90,, ,a.large,,8,32,400",
+]
+
+test "same compares each size's own cells, however untidy the price list is" with scenarios {
+  idle = ["1,2,10", "1,2,10"]
+  scene = Scene.of(
+    untidy_prices.join("\r\n") + "\r\n",
+    [("quoted", "b.large", idle), ("blank", "a.large", idle), ("cores", "c.small", idle)],
+    rules: "server,same\n*,zone\ncores,cpu_cores\n",
+  )
+  scene.play(() => {
+    expect run_command("{lists} --rules rules --interval 12h --min-days 1 samples")
+      == CommandResult { stdout: untidy_prices_report }
+  })
+}
+
+test "a size that's listed twice is refused, despite spaces and an empty row" with scenarios {
+  scene = Scene { ..idle_fleet, prices: "{idle_fleet.prices},,,,\n small ,4,8,200,40\n" }
+  scene.play(() => {
+    expect run_command("{lists} --interval 12h --min-days 1 samples")
+      == refusal("prices: the size small is listed twice")
+  })
+}
+
 type GivenFile = prices | servers | rules | samples
 type EmptyRow = no_cells | bare_cells | quoted_cells
 
@@ -132,6 +176,13 @@ test "two ditto marks don't swallow a rule or a size" with scenarios {
       "{price_header},region\nhuge,16,64,800,160,north\nlarge,8,32,400,80,\"\nsmall,2,4,100,20,\"\n",
     )
     expect run_command("{options} samples") == split_row("prices", 3)
+  })
+}
+
+test "two ditto marks don't swallow a server" with scenarios {
+  scene = Scene { ..idle_fleet, servers: "server,size,note\napp,large,\"\nweb,large,\"\n" }
+  scene.play(() => {
+    expect run_command("{lists} --interval 12h --min-days 1 samples") == split_row("servers", 2)
   })
 }
 

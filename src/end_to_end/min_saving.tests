@@ -1,7 +1,8 @@
 // When `--min-saving` keeps a server where it is, and what the report then says.
 import server/scenarios { CommandResult, run_command }
 import ../main {
-  Scene, family_prices, lists, mixed_fleet, mixed_summary, mixed_warnings, refusal, row_of,
+  Scene, family_prices, lists, mixed_fleet, mixed_summary, mixed_warnings, price_header, refusal,
+  row_of,
 }
 
 fn all_day(load: Str) -> [Str; 4] { [load; 4] }
@@ -105,6 +106,31 @@ test "--min-saving never keeps a server on a size that its rules don't allow" wi
   })
 }
 
+const forced_move_report = """
+  SERVER  CURRENT     ADVICE      SAVING  OVERLOADS  WHY
+  web     old.small   new.small     0.01          0  no size is cheaper
+  app     new.medium  new.medium    0.00          0  new.small saves only 20.00
+  db      new.large   new.small    60.00          0  no size is cheaper
+
+  Monthly cost: 140.01 now, 80.00 as advised. Saving: 60.01.
+  With every size allowed: 80.01.
+
+  """
+
+test "a server leaves a retired size for a cent, while --min-saving keeps another" with scenarios {
+  idle = ["1,2,10", "1,2,10"]
+  scene = Scene.of(
+    "{price_header}\nnew.small,2,4,100,20\nold.small,2,4,100,20.01\n"
+      + "new.medium,4,8,200,40\nnew.large,8,32,400,80\n",
+    [("web", "old.small", idle), ("app", "new.medium", idle), ("db", "new.large", idle)],
+    rules: "server,sizes\n*,new.*\n",
+  )
+  scene.play(() => {
+    expect run_command("{lists} --rules rules --interval 12h --min-days 1 --min-saving 25 samples")
+      == CommandResult { stdout: forced_move_report }
+  })
+}
+
 const kept_details_report = """
   SERVER  CURRENT   ADVICE    SAVING  OVERLOADS  WHY
   batch   m.medium  m.medium    0.00          1  m.small saves only 35.00
@@ -157,8 +183,7 @@ test "a saving that's passed over has commas, and a size of the same price isn't
     ("bi", "big.b", all_day("40,200,500")),
   ]
   scene = Scene.of(
-    "size,cpu_cores,memory_gib,disk_mb_s,monthly_price\n"
-      + "big.a,64,256,2000,3000\nbig.b,64,256,2000,3000\nhuge,96,384,3000,4234.50\n",
+    "{price_header}\nbig.a,64,256,2000,3000\nbig.b,64,256,2000,3000\nhuge,96,384,3000,4234.50\n",
     fleet,
   )
   scene.play(() => {

@@ -1,6 +1,8 @@
 // What `--rules` does to the advice and the report, and the slips that it catches.
 import server/scenarios { CommandResult, run_command, write_file }
-import ../main { Scene, family_prices, header, light, lists, refusal, row_of, unended }
+import ../main {
+  Scene, family_prices, header, light, lists, price_header, refusal, row_of, unended,
+}
 
 const limited_report = """
   SERVER   CURRENT  ADVICE    SAVING  OVERLOADS  WHY
@@ -220,6 +222,18 @@ test "a slip in the rules gives no advice" with scenarios {
     write_file("rules", text)
     expect run_command("{lists} --rules rules --interval 12h --min-days 1 samples")
       == refusal("rules: {problem}")
+  })
+}
+
+test "same can't name a column that the price list has twice" with scenarios {
+  scene = Scene.of(
+    "{price_header},tag, tag\nsmall,2,4,100,20,a,a\nlarge,8,32,400,80,a,a\n",
+    [("web", "large", ["1,2,10", "1,2,10"])],
+    rules: "server,same\nweb,tag\n",
+  )
+  scene.play(() => {
+    expect run_command("{lists} --rules rules --interval 12h --min-days 1 samples")
+      == refusal("rules: same: the price list has two columns named tag, on line 2")
   })
 }
 

@@ -1,8 +1,8 @@
 // Reading the samples, and refusing those that are missing, bad or cut off.
 import server/scenarios { CommandResult, run_command, write_file }
 import ../main {
-  Scene, cut_off, header, lists, mixed_fleet, mixed_samples, mixed_summary, mixed_warnings, refusal,
-  row_of, three_sizes,
+  Scene, cut_off, header, idle_day, idle_fleet, lists, mixed_fleet, mixed_samples, mixed_summary,
+  mixed_warnings, refusal, row_of, three_sizes,
 }
 
 test "files of samples add up, and may overlap" with scenarios {
@@ -21,6 +21,42 @@ test "one server's rows may be out of order, among others that aren't" with scen
     output = run_command("{options} --details samples late").stdout
     expect output.contains("small lacks memory\ncache")
     expect output == run_command("{options} --details - late", input: mixed_samples).stdout
+  })
+}
+
+const merged_report = """
+  SERVER  CURRENT  ADVICE  SAVING  OVERLOADS  WHY
+  web     large    small    60.00          3  no size is cheaper
+
+  Monthly cost: 80.00 now, 20.00 as advised. Saving: 60.00.
+
+  web
+    cpu: 4 readings over 2.0 days, peak 2.5 cores
+    memory: 4 readings over 2.0 days, peak 3.333 GiB
+    disk: 4 readings over 2.0 days, peak 100.001 MB/s
+    SIZE   PRICE  RESOURCE  CAPACITY  ENOUGH   TIGHT  OVERLOADS  EXCESS  WORST DAY
+    small  20.00  cpu              2  yes     50.00%          2       1  2026-03-01 (1 over, excess 0.5)
+    small  20.00  memory           4  yes      0.00%          0       0  -
+    small  20.00  disk           100  yes     25.00%          1   0.001  2026-03-01 (1 over, excess 0.001)
+    large  80.00  cpu              8  yes      0.00%          0       0  -
+    large  80.00  memory          32  yes      0.00%          0       0  -
+    large  80.00  disk           400  yes      0.00%          0       0  -
+
+  """
+
+test "a file and a pipe are merged, whatever their columns, order and spelling" with scenarios {
+  scene = Scene {
+    ..idle_fleet,
+    servers: "server,size\nweb,large\n",
+    samples: "{header}2026-03-02T12:00:00Z,web,1,2,10\n2026-03-01T19:00:00-05:00,web,2.5,3.333,10\n"
+      + "2026-03-01T12:00:00Z,web,1,2,10\n",
+  }
+
+  scene.play(() => {
+    input = "server,disk_mb_s,note,memory_gib,cpu_cores,time\r\nweb,10,,2,24991e-4,1772366400\r\n"
+      + "web,100.0001,\"a, b\",2,1,1772323200\r\n"
+    arguments = "{lists} --interval 12h --min-days 1 --tolerance 50 --details samples -"
+    expect run_command(arguments, input: input) == CommandResult { stdout: merged_report }
   })
 }
 
@@ -70,6 +106,19 @@ test "each kind of bad row is named, and isn't taken for a gap" with scenarios {
     write_file("bad", "{mixed_samples}{row}\n")
     expect run_command("{lists} --interval 24h --min-days 2 bad")
       == refusal("bad: line 14: {message}")
+  })
+}
+
+test "a bad row stops the run even if its server isn't listed" with scenarios {
+  scene = Scene {
+    ..idle_fleet,
+    servers: "server,size\nweb,large\n",
+    samples: header + idle_day("web", 1) + "2026-03-01T12:00:00Z,stray,1,lots,10\n",
+  }
+
+  scene.play(() => {
+    expect run_command("{lists} --interval 12h --min-days 1 samples")
+      == refusal("samples: line 4: {too_large}")
   })
 }
 

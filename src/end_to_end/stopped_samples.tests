@@ -41,6 +41,38 @@ test "the warning about stopped samples has the day in UTC, however long ago it 
   })
 }
 
+const two_weeks_report = """
+  SERVER  CURRENT  ADVICE     SAVING  OVERLOADS  WHY
+  web     large    small       60.00          0  no size is cheaper
+  new     large    unchanged       -          -  too little history: 13.0 days of cpu
+
+  Monthly cost: 160.00 now, 100.00 as advised. Saving: 60.00.
+
+  """
+
+test "14 days are enough by default, and an unlisted server's later samples don't make them old"
+    with scenarios {
+  var samples: Text = header
+  for day in 1..=14 {
+    midnight = "2026-03-{day.zero_pad(2)}T00:00:00Z"
+    samples.add("{midnight},web,1,2,10\n")
+    if day > 1 { samples.add("{midnight},new,1,2,10\n") }
+  }
+
+  scene = Scene {
+    ..idle_fleet,
+    servers: "server,size\nweb,large\nnew,large\n",
+    samples: "{samples}2026-06-01T00:00:00Z,stray,99,99,999\n",
+  }
+
+  scene.play(() => {
+    expect run_command("{lists} --interval 24h samples") == CommandResult {
+      stdout: two_weeks_report,
+      stderr: "size-advisor: stray isn't in servers, so its samples weren't used\n",
+    }
+  })
+}
+
 // Which of four servers a row is of, its week from the one before 1970, and its three cells. Many
 // rows are exactly 14 days apart, or a microsecond more or less.
 type Host = web | app | db | stray
