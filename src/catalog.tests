@@ -7,16 +7,21 @@ fn price_problem(text: Str) -> Text {
   "none"
 }
 
+// The sizes without their cells, which are all that an extra column changes.
+fn sizes_in(text: Str) -> List<Machine> {
+  read_prices(text).machines.map(machine => Machine { ..machine, cells: [] })
+}
+
 test "columns are found by name, and others are ignored" {
   text =
     "monthly_price,size,region,disk_mb_s,memory_gib,cpu_cores\r\n7.5, tiny ,eu,10.625,0.5,2\r\n"
-  expect read_prices(text)
+  expect sizes_in(text)
     == [Machine { name: "tiny", cpu: 2000, memory: 500, disk: 10_625, price: 7.50 }]
 }
 
 test "extra columns are ignored even if they share a name" {
-  machines = read_prices("note,{header.trim()},note\nx,a,1,1,1,1,y\n")
-  expect machines == read_prices("{header}a,1,1,1,1\n")
+  machines = sizes_in("note,{header.trim()},note\nx,a,1,1,1,1,y\n")
+  expect machines == sizes_in("{header}a,1,1,1,1\n")
   expect read_servers("server,tag,tag,size\nweb,x,y,a\n", machines)
     == [Server { name: "web", current: 0 }]
 }
@@ -39,7 +44,7 @@ const price_columns: List<(Text, Text)> = [
 ]
 
 test "no extra columns change what a list says" (seed: u32) {
-  machines = read_prices(with_extras(price_columns, seed))
+  machines = sizes_in(with_extras(price_columns, seed))
   expect machines == [Machine { name: "a", cpu: 1000, memory: 2000, disk: 3000, price: 4 }]
   expect read_servers(with_extras([("server", "web"), ("size", "a")], seed), machines)
     == [Server { name: "web", current: 0 }]
@@ -66,10 +71,11 @@ test "a price list that's wrong is refused" {
   expect price_problem("{header},1,1,1,1\n") == "size: can't be blank, on line 2"
   expect price_problem("size,cpu_cores\n")
     == "memory_gib: there's no column with this name, on line 1"
+  expect price_problem("\n\n") == "size: there's no column with this name, on line 2"
 }
 
 test "each server has one size from the price list" {
-  machines = read_prices("{header}a,1,1,1,1\nb,2,2,2,2\n")
+  machines = sizes_in("{header}a,1,1,1,1\nb,2,2,2,2\n")
   expect read_servers("server,size\nweb,b\ndb,a\n", machines)
     == [Server { name: "web", current: 1 }, Server { name: "db", current: 0 }]
   expect read_servers("server,size\nweb,c\n", machines) fails BadList {
@@ -81,10 +87,25 @@ test "each server has one size from the price list" {
   }
 }
 
-test "the columns have each size's text, without spaces around it" {
-  text = "\u{feff}\n family ,{header}\r\n m\t,a,2.0,1,1,1\n\n\"c,d\",b,2,1,1,1"
-  columns = read_columns(text)
-  expect read_prices(text).size == 2 and columns.size == 6
-  expect columns[0] == Column { title: "family", cells: ["m", "c,d"] }
-  expect columns[2] == Column { title: "cpu_cores", cells: ["2.0", "2"] }
+test "each size has its own row's cells, without spaces around them" {
+  prices =
+    read_prices("\u{feff}\n family ,{header}\r\n m\t,a,2.0,1,1,1\n,,,,,\n\n\"c,d\",b,2,1,1,1")
+  expect prices.titles
+    == ["family", "size", "cpu_cores", "memory_gib", "disk_mb_s", "monthly_price"]
+  expect prices.machines.map(machine => machine.cells)
+    == [["m", "a", "2.0", "1", "1", "1"], ["c,d", "b", "2", "1", "1", "1"]]
+}
+
+test "a size or a server that's split over two lines is refused" {
+  message = "a quote isn't closed, and a row has to be on one line, on line 2"
+  expect price_problem("note,{header}\",a,1,1,1,1\n\",b,1,1,1,1\n") == message
+  machines = sizes_in("{header}a,1,1,1,1\n")
+  expect read_servers("server,size,note\nweb,a,\"\ndb,a,\"\n", machines) fails BadList {
+    message: message,
+  }
+}
+
+test "a split row is named before any other slip, even an earlier one" {
+  expect price_problem("{header}a,0,1,1,1\n\"b,1,1,1,1\n")
+    == "a quote isn't closed, and a row has to be on one line, on line 3"
 }

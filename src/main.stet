@@ -4,12 +4,13 @@ import io
 import parallel
 import system
 import ./advice { MinDays, Policy, Tolerance }
-import ./catalog { Column, Machine, Money, Price, Server }
+import ./catalog { Machine, Money, Price, PriceList, Server }
 import ./details { Sheet }
 import ./history { History, Interval, Sample }
 import ./inputs { Input }
 import ./intake { Recorded }
 import ./ladder { Headroom }
+import ./list_reader { BadList }
 import ./model { is_true_to }
 import ./names { Roster }
 import ./policies
@@ -45,7 +46,7 @@ Options is cli.Cli {
 // The ways that a run can fail. Each one holds the message for the user.
 type Failure = bad_input(Text) | write_failed(Text)
 
-fn read_list<T: Owned>(file: cli.File, read: fn(Str) -> T fails catalog.BadList) -> T {
+fn read_list<T: Owned>(file: cli.File, read: fn(Str) -> T fails BadList) -> T {
   text = io.read_text(file.path()) catch e { fail Failure.bad_input(e.unquoted()) }
 
   // These files are often typed by hand, so unlike samples they aren't refused for this.
@@ -53,32 +54,22 @@ fn read_list<T: Owned>(file: cli.File, read: fn(Str) -> T fails catalog.BadList)
     say("{file.text()}: its last line has no line ending, and may have been cut off")
   }
 
-  {
-    catalog.check_lines(text)
-    read(text)
-  } catch e {
-    fail Failure.bad_input("{file.text()}: {e.message}")
-  }
+  read(text) catch e { fail Failure.bad_input("{file.text()}: {e.message}") }
 }
 
 // Returns each server's policy.
-fn read_policies(
-  options: Options,
-  machines: [Machine],
-  columns: [Column],
-  servers: [Server],
-) -> List<Policy> {
+fn read_policies(options: Options, prices: PriceList, servers: [Server]) -> List<Policy> {
   usual = Policy {
     headroom: options.headroom,
     tolerance: options.tolerance,
     min_days: options.min_days,
     min_saving: options.min_saving,
-    allowed: Frozen.of(List.filled(machines.size, true)),
+    allowed: Frozen.of(List.filled(prices.machines.size, true)),
   }
 
   file = options.rules else return List.filled(servers.size, usual)
-  rows = read_list(file, text => rules.read(text, machines, columns))
-  applied = policies.apply(rows, servers, columns, usual)
+  rows = read_list(file, text => rules.read(text, prices))
+  applied = policies.apply(rows, servers, prices.machines, usual)
   for at in applied.unused {
     say(
       "{file.text()}: {rows[at].server.text} matches no server in {options.servers.text()}, on line {rows[at].line}"
@@ -254,10 +245,10 @@ fn run(options: Options) {
     after read_histories(used, _, _) returned _ { refuse_changes(used) returned _ }
   }
 
-  (machines, columns) =
-    read_list(options.prices, text => (catalog.read_prices(text), catalog.read_columns(text)))
+  prices = read_list(options.prices, text => catalog.read_prices(text))
+  machines = prices.machines
   servers = read_list(options.servers, text => catalog.read_servers(text, machines))
-  own = read_policies(options, machines, columns, servers)
+  own = read_policies(options, prices, servers)
   methods = methods_for(options, machines, own)
   ladders = methods.usual.ladders
   files = options.samples.map(file => Input.of(file)) catch e {

@@ -18,10 +18,10 @@ fn usual() -> Policy {
 
 // Both servers are on m.small.
 fn applied(rows: [Str]) -> Applied {
-  (machines, columns) = (catalog.read_prices(prices), catalog.read_columns(prices))
-  servers = catalog.read_servers("server,size\ndb,m.small\nweb,m.small\n", machines)
+  price_list = catalog.read_prices(prices)
+  servers = catalog.read_servers("server,size\ndb,m.small\nweb,m.small\n", price_list.machines)
   text = "server,sizes,same,headroom,tolerance\n{rows.join("\n")}"
-  apply(rules.read(text, machines, columns), servers, columns, usual())
+  apply(rules.read(text, price_list), servers, price_list.machines, usual())
 }
 
 fn allowed_by(rows: [Str]) -> List<Bool> { applied(rows).policies[0].allowed.value }

@@ -1,8 +1,9 @@
 // Reads the rules, which are a small CSV file. Anything that may be a typing slip is refused.
 import csv
 import ./advice { Percent, Tolerance }
-import ./catalog { BadList, Column, Machine, Name, trimmed }
+import ./catalog { Name, PriceList }
 import ./ladder { Headroom }
+import ./list_reader { BadList, ListReader, trimmed }
 import ./patterns { NameList, Pattern }
 
 pub data Rule { line: Size, server: Pattern, cells: Cells }
@@ -22,18 +23,13 @@ Row is csv.Csv
 
 const titles: [Str] = ["server", "sizes", "same", "headroom", "tolerance", "note"]
 
-pub fn read(text: Str, machines: [Machine], columns: [Column]) -> List<Rule> {
-  sizes = NameList(machines.map(machine => machine.name))
-  var rules = List<Rule>()
-  {
-    check_header(text)
-    var reader = csv.named_reader(text, ',')
-    while reader.next() {
-      row = reader.decode<Row>(csv.RecordOptions { allow_missing: titles[1..], trim_cells: true })
-      rules.push(rule_of(row, reader.line, sizes, columns))
-    }
-  } catch e {
-    fail BadList { message: "{e}" }
+pub fn read(text: Str, prices: PriceList) -> List<Rule> {
+  sizes = NameList(prices.machines.map(machine => machine.name))
+  var reader = ListReader(text), rules = List<Rule>()
+  check_header(reader)
+  while reader.next() {
+    row = reader.decode<Row>(allow_missing: titles[1..])
+    rules.push(rule_of(row, reader.line(), sizes, prices.titles))
   }
 
   rules
@@ -41,25 +37,23 @@ pub fn read(text: Str, machines: [Machine], columns: [Column]) -> List<Rule> {
 
 fn slip(problem: Str, line: Size) -> BadList { BadList { message: "{problem}, on line {line}" } }
 
-fn check_header(text: Str) {
-  var header = csv.reader(text, ',')
-  _ = header.next()
-  given = header.row.map(title => trimmed(title))
+fn check_header(reader: ListReader) {
+  (given, line) = (reader.titles.map(title => trimmed(title)), reader.header_line)
   for at, title in given {
     if not titles.has(title) {
-      fail slip("the column \"{title}\" isn't one of {titles.join(", ")}", header.line)
+      fail slip("the column \"{title}\" isn't one of {titles.join(", ")}", line)
     }
 
-    if given[..at].has(title) { fail slip("two columns are named {title}", header.line) }
+    if given[..at].has(title) { fail slip("two columns are named {title}", line) }
   }
 
-  if not given.has("server") { fail slip("there's no column named server", header.line) }
+  if not given.has("server") { fail slip("there's no column named server", line) }
 }
 
-fn rule_of(row: Row, line: Size, sizes: NameList, columns: [Column]) -> Rule {
+fn rule_of(row: Row, line: Size, sizes: NameList, price_titles: [Text]) -> Rule {
   var cells = Cells {}
   if row.sizes is some(cell) { cells.sizes = read_sizes(cell, line, sizes) }
-  if row.same is some(cell) { cells.same = read_same(cell, line, columns) }
+  if row.same is some(cell) { cells.same = read_same(cell, line, price_titles) }
   if row.headroom is some(cell) {
     cells.headroom = read_headroom(cell)
       else fail slip("headroom: \"{cell}\" has to be a whole number from 0 to 1,000,000", line)
@@ -91,16 +85,16 @@ fn read_sizes(cell: Str, line: Size, sizes: NameList) -> List<Bool> {
   is_matched
 }
 
-fn read_same(cell: Str, line: Size, columns: [Column]) -> List<Size> {
+fn read_same(cell: Str, line: Size, price_titles: [Text]) -> List<Size> {
   if cell == "-" { return [] }
 
   var positions = List<Size>()
   for part in cell.split('|') {
     title = trimmed(part)
     if title.is_empty() { fail slip("same: a column's name can't be blank", line) }
-    at = columns.find_where(column => column.title == title)
+    at = price_titles.find_where(other => other == title)
       else fail slip("same: the price list has no column named {title}", line)
-    if columns[at + 1..].any(column => column.title == title) {
+    if price_titles[at + 1..].any(other => other == title) {
       fail slip("same: the price list has two columns named {title}", line)
     }
 

@@ -5,9 +5,7 @@ const prices = """
   m.large,m,8,32,400,140,,,
   """
 
-fn rules_in(text: Str) -> List<Rule> {
-  read(text, catalog.read_prices(prices), catalog.read_columns(prices))
-}
+fn rules_in(text: Str) -> List<Rule> { read(text, catalog.read_prices(prices)) }
 
 fn problem_in(text: Str) -> Text {
   _ = rules_in(text) catch e { return e.message }
@@ -67,4 +65,9 @@ test "a row that's wrong is refused with its line, even if it's overridden" {
 
 test "a row with a cell too few or too many is refused" {
   expect problem_in("server,headroom\n{each("db", "db,1,5")}\n").contains("line 2")
+}
+
+test "a rule that's split over two lines is refused" {
+  expect problem_in("server,note\ndb,\"\nweb,\"\n")
+    == "a quote isn't closed, and a row has to be on one line, on line 2"
 }
