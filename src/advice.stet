@@ -43,29 +43,37 @@ pub fn Trial.shortfalls(self) -> List<Resource> {
   Resource.all.filter(resource => not @has_enough(resource))
 }
 
-// Sizes are named by their positions in the price list.
+// Sizes are named by their positions in the price list. A size fits if it's allowed and has enough.
 pub type Verdict =
-  | recommend(Size)
-  | too_little_history(Resource)  // the resource that was monitored least
-  | nothing_fits                  // of the allowed sizes, if there are any
+  // The cheapest size that fits, which may be the current one. What the next allowed size down in
+  // price lacks is what prevents going smaller.
+  | recommend(cheapest: Size, next_down: Size?)
+  // The current size fits, and a move to the cheapest that does would save too little.
+  | keep(cheapest: Size)
+  // This has the dearest allowed size, if any is allowed.
+  | nothing_fits(dearest: Size?)
+  // This has the resource that was monitored least.
+  | too_little_history(Resource)
 
 pub data Advice {
   verdict: Verdict,
   trials: List<Trial>,  // one for each size
-  // The next allowed size down in price from the cheapest that fits, or the dearest allowed if
-  // nothing fits. Its shortfalls are what prevents going smaller.
-  runner_up: Size?,
-  // The cheapest size that fits, if it saves so little that the current one is recommended instead.
-  passed_over: Size? = none,
 }
 
-// A server with no recommendation stays as it is.
-pub fn Advice.size_after(self, current: Size) -> Size {
-  if @verdict is :recommend(chosen) { chosen } else { current }
+// Returns none if the server is left unchanged, with no size advised.
+pub fn Advice.advised_size(self, current: Size) -> Size? {
+  match @verdict {
+    :recommend(cheapest, _) => cheapest
+    :keep(_) => current
+    :nothing_fits(_) | :too_little_history(_) => none
+  }
 }
+
+pub fn Advice.size_after(self, current: Size) -> Size { @advised_size(current) else current }
 
 // The claims are about the samples themselves, so a caller has to prove that the history was
-// tallied from those, on ladders that were made for these machines and this headroom.
+// tallied from those, on ladders that were made for these machines and this headroom. The
+// rules' numbers are those in NOTES.md.
 pub fn advise(
   history: History,
   machines: [Machine],
@@ -77,26 +85,19 @@ pub fn advise(
   require current < machines.size == policy.allowed.size
   proved require ladder.are_for(method.ladders, machines, policy.headroom)
   proved require is_true_to(history, samples, method)
+
+  // Rule 3, and what "enough" means in rule 2: each size is tried on just the time that the
+  // readings stand for.
   claim are_trials_of(result.trials, samples, machines, policy, method.interval)
+
+  // Rule 4: a server has too little history exactly when one resource has.
   claim (result.verdict is :too_little_history(_)) == any resource: Resource {
     monitored(readings_in(samples, resource), method.interval) < (24h * policy.min_days).micros()
   }
 
-  claim if result.verdict is :recommend(chosen) {
-    cheapest = result.passed_over else chosen
-    is_cheapest_fit(cheapest, machines, policy.allowed, result.trials, current)
-      and is_dearest_below(result.runner_up, machines, policy.allowed, machines[cheapest].price)
-      and (result.passed_over is not none)
-        == (policy.allowed[current]
-          and result.trials[current].fits()
-          and 0 < machines[current].price - machines[cheapest].price < policy.min_saving)
-  }
-
-  claim if result.passed_over is not none { result.verdict == :recommend(current) }
-
-  // Whatever the least saving is, a recommended size is allowed and has enough. It only costs more
-  // than another such size if it's the current one, and then by less than that saving.
-  claim if result.verdict is :recommend(chosen) {
+  // Rule 2: whatever the least saving is, an advised size is allowed and has enough. It only costs
+  // more than another such size if it's the current one, and then by less than that saving.
+  claim if result.advised_size(current) is some(chosen) {
     policy.allowed[chosen] and result.trials[chosen].fits() and every at, machine in machines {
       if policy.allowed[at]
           and result.trials[at].fits()
@@ -106,16 +107,28 @@ pub fn advise(
     }
   }
 
-  // A server that could stay is never moved for less.
-  claim if result.verdict is :recommend(chosen)
+  // What `--min-saving` promises: a server that could stay is never moved for less.
+  claim if result.advised_size(current) is some(chosen)
       and policy.allowed[current]
       and result.trials[current].fits() {
     chosen == current or machines[current].price - machines[chosen].price >= policy.min_saving
   }
 
-  claim if result.verdict is :nothing_fits {
+  // The next three say when each verdict is given, how ties are settled, and which size WHY names.
+  claim if result.verdict is :recommend(cheapest, next_down) {
+    is_cheapest_fit(cheapest, machines, policy.allowed, result.trials, current)
+      and not saves_too_little(cheapest, machines, policy, result.trials, current)
+      and is_dearest_below(next_down, machines, policy.allowed, machines[cheapest].price)
+  }
+
+  claim if result.verdict is :keep(cheapest) {
+    is_cheapest_fit(cheapest, machines, policy.allowed, result.trials, current)
+      and saves_too_little(cheapest, machines, policy, result.trials, current)
+  }
+
+  claim if result.verdict is :nothing_fits(dearest) {
     every at, trial in result.trials { not (policy.allowed[at] and trial.fits()) }
-      and is_dearest_below(result.runner_up, machines, policy.allowed, none)
+      and is_dearest_below(dearest, machines, policy.allowed, none)
   }
 
   trials = try_sizes(history, machines, method.ladders, policy)
@@ -123,32 +136,26 @@ pub fn advise(
 
   thinnest = least_monitored(history)
   if history.series(thinnest).monitored < 24h * policy.min_days {
-    return Advice { verdict: :too_little_history(thinnest), trials, runner_up: none }
+    return Advice { verdict: :too_little_history(thinnest), trials }
   }
 
-  match cheapest_that_fits(machines, policy.allowed, trials, current) {
-    some(cheapest) => {
-      // A server has to leave a size that isn't allowed or lacks something, whatever that saves.
-      stays = cheapest != current
-        and policy.allowed[current]
-        and trials[current].fits()
-        and machines[current].price - machines[cheapest].price < policy.min_saving
-      Advice {
-        verdict: :recommend(if stays { current } else { cheapest }),
-        trials,
-        runner_up: dearest_below(machines, policy.allowed, machines[cheapest].price),
-        passed_over: if stays { cheapest } else { none },
-      }
-    }
-    none => Advice {
-      verdict: :nothing_fits,
-      trials,
-      runner_up: dearest_below(machines, policy.allowed, none),
-    }
+  cheapest = cheapest_that_fits(machines, policy.allowed, trials, current) else return Advice {
+    verdict: :nothing_fits(dearest_below(machines, policy.allowed, none)),
+    trials,
   }
+
+  // A server has to leave a size that isn't allowed or lacks something, whatever that saves.
+  stays = cheapest != current
+    and policy.allowed[current]
+    and trials[current].fits()
+    and machines[current].price - machines[cheapest].price < policy.min_saving
+  if stays { return Advice { verdict: :keep(cheapest), trials } }
+
+  next_down = dearest_below(machines, policy.allowed, machines[cheapest].price)
+  Advice { verdict: :recommend(cheapest, next_down), trials }
 }
 
-// No tolerance, price, order or repeat lets any recorded memory use lose its headroom.
+// Rule 2: no tolerance, price, order or repeat lets any recorded memory use lose its headroom.
 pub proof fn memory_always_fits(
   samples: List<Sample>,
   history: History,
@@ -161,7 +168,7 @@ pub proof fn memory_always_fits(
   require is_true_to(history, samples, method),
     ladder.are_for(method.ladders, machines, policy.headroom)
   claim if advise(history, machines, method, current, policy, samples) returns advice
-      and advice.verdict is :recommend(chosen) {
+      and advice.advised_size(current) is some(chosen) {
     every sample in samples {
       if sample.load(:memory) is some(used) {
         used * (100 + policy.headroom) <= machines[chosen].memory * 100
@@ -171,7 +178,7 @@ pub proof fn memory_always_fits(
 
   // So it's right that the summary counts no overloads of memory, though it doesn't tally them.
   claim if advise(history, machines, method, current, policy, samples) returns advice
-      and advice.verdict is :recommend(chosen) {
+      and advice.advised_size(current) is some(chosen) {
     history.memory.overloaded_on(method.ladders[Int(Resource.memory)].rungs[chosen]) == 0
   }
 
@@ -185,7 +192,8 @@ pub proof fn memory_always_fits(
   model.gaps_count_for_nothing(history, samples, method, :memory)
 }
 
-// However far apart its samples are, a server stays as it is if too few of them have a resource.
+// Rules 3 and 4: however far apart its samples are, a server stays as it is if too few of them have
+// a resource.
 pub proof fn gaps_are_not_history(
   samples: List<Sample>,
   history: History,
@@ -207,7 +215,7 @@ pub proof fn gaps_are_not_history(
   model.gaps_count_for_nothing(history, samples, method, resource)
 }
 
-// How often a load was sampled never changes which size is advised, or whether one is.
+// Rule 6: how often a load was sampled never changes which size is advised, or whether one is.
 pub proof fn the_rate_never_matters(
   rare: List<Sample>,
   frequent: List<Sample>,
@@ -265,6 +273,22 @@ spec fn is_preferred(chosen: Size, other: Size, machines: [Machine], current: Si
   (price, other_price) = (machines[chosen].price, machines[other].price)
   price < other_price
     or (price == other_price and (chosen == current or (other != current and chosen <= other)))
+}
+
+// The server could stay, and the move would save something, but less than the least saving.
+spec fn saves_too_little(
+  cheapest: Size,
+  machines: [Machine],
+  policy: Policy,
+  trials: [Trial],
+  current: Size,
+) -> Bool {
+  require cheapest < machines.size, current < machines.size
+  require trials.size == policy.allowed.size == machines.size
+
+  policy.allowed[current]
+    and trials[current].fits()
+    and 0 < machines[current].price - machines[cheapest].price < policy.min_saving
 }
 
 spec fn is_dearest_below(
@@ -335,7 +359,7 @@ spec fn count_tight(readings: [Point], capacity: Amount, headroom: Headroom) -> 
   readings.count(reading => reading.load * (100 + headroom) > capacity * 100)
 }
 
-// What the report looks up for a size is what plain loops find for that size's own capacity.
+// Rule 1: what the report looks up for a size is what plain loops find for its own capacity.
 pub proof fn each_size_has_its_tallies(
   history: History,
   samples: [Sample],

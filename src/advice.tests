@@ -41,91 +41,93 @@ fn advice_for(samples: List<Sample>, current: Size = 0) -> Advice {
   tally_and_advise(samples, sizes, current, usual())
 }
 
+// What the size that WHY names lacks.
 fn obstacles(advice: Advice) -> List<Resource> {
-  advice.trials[advice.runner_up else return []].shortfalls()
+  match advice.verdict {
+    :recommend(_, some(size)) | :nothing_fits(some(size)) => advice.trials[size].shortfalls()
+    else => []
+  }
 }
 
 test "one reading of memory rules a size out, as soon as it lacks the headroom" {
   at_limit = advice_for(idle_days(999) + [on_day(-1, 1, 100, 1)])
-  expect (at_limit.verdict, at_limit.runner_up) == (:recommend(1), none)
+  expect at_limit.verdict == :recommend(1, none)
   above = advice_for(idle_days(999) + [on_day(-1, 1, 101, 1)])
-  expect (above.verdict, obstacles(above)) == (:recommend(2), [:memory])
+  expect (above.verdict, obstacles(above)) == (:recommend(2, 1), [:memory])
 }
 
 test "processor and disk may lack headroom up to the tolerance" {
   spike = on_day(-1, 400, 1, 101)
-  expect advice_for(idle_days(99) + [spike]).verdict == :recommend(1)
+  expect advice_for(idle_days(99) + [spike]).verdict == :recommend(1, none)
   above = advice_for(idle_days(98) + [spike])
-  expect (above.verdict, above.runner_up, obstacles(above)) == (:recommend(0), 2, [:cpu])
+  expect (above.verdict, obstacles(above)) == (:recommend(0, 2), [:cpu])
 }
 
 test "a century of history is judged exactly" {
   (first, last) = (on_day(-1, 101, 1, 1), on_day(40_000, 101, 1, 1))
   days = List.filled_by(36_000, day => on_day(day, if day < 359 { 101 } else { 1 }, 1, 1))
-  expect advice_for([first] + days[..35_999]).verdict == :recommend(1)
-  expect advice_for([first] + days + [last]).verdict == :recommend(2)
+  expect advice_for([first] + days[..35_999]).verdict == :recommend(1, none)
+  expect advice_for([first] + days + [last]).verdict == :recommend(2, 1)
 }
 
 test "gaps and repeats don't dilute a busy reading" {
   gaps = List.filled_by(500, day => on_day(100 + day, blank, 1, 1))
   repeats = idle_days(20).flat_map(sample => List.filled(10, sample))
-  expect advice_for(repeats + gaps + [on_day(-1, 400, 1, 1)]).verdict == :recommend(0)
+  expect advice_for(repeats + gaps + [on_day(-1, 400, 1, 1)]).verdict == :recommend(0, 2)
 }
 
 test "every resource needs enough history" {
   expect advice_for([]).verdict == :too_little_history(:cpu)
   expect advice_for(idle_days(13) + [on_day(900, 1, 1, blank)]).verdict
     == :too_little_history(:disk)
-  expect advice_for(idle_days(14)).verdict == :recommend(1)
+  expect advice_for(idle_days(14)).verdict == :recommend(1, none)
 }
 
 test "a server doesn't move to a size that costs the same" {
-  expect advice_for(idle_days(20) + [on_day(-1, 1, 200, 1)], current: 3).verdict == :recommend(3)
+  expect advice_for(idle_days(20) + [on_day(-1, 1, 200, 1)], current: 3).verdict == :recommend(3, 1)
 }
 
 test "the current size isn't recommended if it lacks the headroom" {
-  expect advice_for(idle_days(20) + [on_day(-1, 1, 110, 1)], current: 1).verdict == :recommend(2)
+  expect advice_for(idle_days(20) + [on_day(-1, 1, 110, 1)], current: 1).verdict == :recommend(2, 1)
   advice = advice_for(idle_days(20) + [on_day(-1, 1, 401, 1)])
-  expect (advice.verdict, advice.runner_up, obstacles(advice)) == (:nothing_fits, 0, [:memory])
+  expect (advice.verdict, obstacles(advice)) == (:nothing_fits(0), [:memory])
 }
 
 test "only an allowed size is recommended, or named as the next one down" {
   policy = Policy { ..usual(), allowed: Frozen.of([true, true, false, false]) }
   advice = tally_and_advise(idle_days(20) + [on_day(-1, 1, 101, 1)], sizes, 2, policy)
-  expect (advice.verdict, advice.runner_up) == (:recommend(0), 1)
+  expect advice.verdict == :recommend(0, 1)
 }
 
 test "too little history comes before having no size allowed" {
   policy = Policy { ..usual(), allowed: Frozen.of([false, false, false, false]) }
   expect tally_and_advise(idle_days(13), sizes, 0, policy).verdict == :too_little_history(:cpu)
   advice = tally_and_advise(idle_days(14), sizes, 0, policy)
-  expect (advice.verdict, advice.runner_up) == (:nothing_fits, none)
+  expect advice.verdict == :nothing_fits(none)
 }
 
-// Returns the verdict, and the size that's passed over.
-fn choice(samples: List<Sample>, current: Size, policy: Policy) -> (Verdict, Size?) {
-  advice = tally_and_advise(samples, sizes, current, policy)
-  (advice.verdict, advice.passed_over)
+fn choice(samples: List<Sample>, current: Size, policy: Policy) -> Verdict {
+  tally_and_advise(samples, sizes, current, policy).verdict
 }
 
 test "exactly the least saving is worth a move, and a cent less isn't" {
-  expect choice(idle_days(14), 0, Policy { ..usual(), min_saving: 30 }) == (:recommend(1), none)
-  expect choice(idle_days(14), 0, Policy { ..usual(), min_saving: 30.01 }) == (:recommend(0), 1)
+  expect choice(idle_days(14), 0, Policy { ..usual(), min_saving: 30 }) == :recommend(1, none)
+  expect choice(idle_days(14), 0, Policy { ..usual(), min_saving: 30.01 }) == :keep(1)
 }
 
 test "no size is passed over if there's no move to make" {
   policy = Policy { ..usual(), min_saving: 100 }
-  expect choice(idle_days(14) + [on_day(-1, 1, 200, 1)], 3, policy) == (:recommend(3), none)
-  expect choice(idle_days(13), 0, policy) == (:too_little_history(:cpu), none)
+  expect choice(idle_days(14) + [on_day(-1, 1, 200, 1)], 3, policy) == :recommend(3, 1)
+  expect choice(idle_days(13), 0, policy) == :too_little_history(:cpu)
 }
 
 test "the least saving doesn't keep a server on a size that isn't allowed" {
   policy = Policy { ..usual(), min_saving: 100, allowed: Frozen.of([true, true, false, true]) }
 
   // The move saves a little, or nothing, or costs more.
-  (memory, size) = each((1, 1), (200, 3), (400, 0))
-  expect choice(idle_days(14) + [on_day(-1, 1, i32(memory), 1)], 2, policy)
-    == (:recommend(size), none)
+  (memory, verdict) =
+    each((1, Verdict.recommend(1, none)), (200, :recommend(3, 1)), (400, :recommend(0, 3)))
+  expect choice(idle_days(14) + [on_day(-1, 1, i32(memory), 1)], 2, policy) == verdict
 }
 
 type Load = Int where 0 <= it <= 6
@@ -203,9 +205,8 @@ test "the verdict matches a plain model" (
     expect advice.verdict is :too_little_history(_)
   } else if suitable.min_by(at => (all_offers[at].cost, at != offers.size)) is some(best) {
     if suitable.has(offers.size) and 0 < last.cost - all_offers[best].cost < min_saving {
-      expect (advice.verdict, advice.passed_over) == (:recommend(offers.size), best)
-    } else {
-      expect (advice.verdict, advice.passed_over) == (:recommend(best), none)
+      expect (advice.verdict, advice.size_after(offers.size)) == (:keep(best), offers.size)
+      return
     }
 
     next_cost = all_offers
@@ -213,9 +214,10 @@ test "the verdict matches a plain model" (
       .map(offer => offer.cost)
       .filter(cost => cost < all_offers[best].cost)
       .max()
-    expect advice.runner_up.map(at => all_offers[at].cost) == next_cost
+    expect advice.verdict is :recommend(chosen, next_down)
+      and (chosen, next_down.map(at => all_offers[at].cost)) == (best, next_cost)
     expect obstacles(advice).is_empty() == (next_cost is none)
   } else {
-    expect advice.verdict == :nothing_fits
+    expect advice.verdict is :nothing_fits(_)
   }
 }

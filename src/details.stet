@@ -65,7 +65,7 @@ fn Sheet.entries_for(self, outcome: Outcome) -> List<read Entry> {
   ceiling = max(@machines[outcome.server.current].price, @machines[outcome.size_after()].price)
   var shown = List<read Entry>()
   for entry in @entries {
-    if entry.price > ceiling and outcome.advice.verdict is not :nothing_fits { break }
+    if entry.price > ceiling and outcome.advice.verdict is not :nothing_fits(_) { break }
     if outcome.policy.allowed[entry.position] or entry.position == outcome.server.current {
       shown.push(entry)
     }

@@ -35,7 +35,7 @@ fn plain_details(outcome: Outcome, machines: [Machine], ladders: Ladders) -> Tex
     ],
   ]
   for at in List.filled_by(machines.size, at => at).sorted_by(at => machines[at].price) {
-    if machines[at].price > ceiling and outcome.advice.verdict is not :nothing_fits { break }
+    if machines[at].price > ceiling and outcome.advice.verdict is not :nothing_fits(_) { break }
     if not outcome.policy.allowed[at] and at != outcome.server.current { continue }
     for resource in Resource.all {
       rows.push(detail_row(outcome, machines[at], at, resource, ladders))

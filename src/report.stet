@@ -25,7 +25,7 @@ pub fn summary(outcomes: [Outcome], machines: [Machine], ladders: Ladders) -> Te
 
 fn summary_row(outcome: Outcome, machines: [Machine], ladders: Ladders) -> List<Text> {
   current = machines[outcome.server.current]
-  :recommend(chosen) = outcome.advice.verdict else return [
+  chosen = outcome.advice.advised_size(outcome.server.current) else return [
     outcome.server.name,
     current.name,
     "unchanged",
@@ -49,32 +49,31 @@ fn summary_row(outcome: Outcome, machines: [Machine], ladders: Ladders) -> List<
 }
 
 fn reason(outcome: Outcome, machines: [Machine]) -> Text {
-  if outcome.advice.passed_over is some(cheapest) {
-    saving = machines[outcome.server.current].price - machines[cheapest].price
-    return "{machines[cheapest].name} saves only {money(saving)}"
-  }
-
   match outcome.advice.verdict {
-    :too_little_history(resource) => "too little history: {days(outcome.history.series(resource).monitored)} days of {resource.name}"
-    :recommend(chosen) => obstacle(outcome.advice, machines) else {
-      if machines.any(machine => machine.price < machines[chosen].price) {
+    :recommend(_, some(next_down)) => obstacle(next_down, outcome.advice, machines)
+    :recommend(cheapest, none) => {
+      if machines.any(machine => machine.price < machines[cheapest].price) {
         "no cheaper size is allowed"
       } else {
         "no size is cheaper"
       }
     }
-    :nothing_fits => match obstacle(outcome.advice, machines) {
-      some(dearest) if outcome.policy.allowed.has(false) => "no allowed size fits: {dearest}"
-      some(dearest) => "no size fits: {dearest}"
-      none => "no size is allowed"
+    :keep(cheapest) => {
+      saving = machines[outcome.server.current].price - machines[cheapest].price
+      "{machines[cheapest].name} saves only {money(saving)}"
     }
+    :nothing_fits(some(dearest)) => {
+      kind: Str = if outcome.policy.allowed.has(false) { "allowed size" } else { "size" }
+      "no {kind} fits: {obstacle(dearest, outcome.advice, machines)}"
+    }
+    :nothing_fits(none) => "no size is allowed"
+    :too_little_history(resource) => "too little history: {days(outcome.history.series(resource).monitored)} days of {resource.name}"
   }
 }
 
-fn obstacle(advice: Advice, machines: [Machine]) -> Text? {
-  runner_up = try advice.runner_up
-  shortfalls = advice.trials[runner_up].shortfalls().map(resource => resource.name)
-  "{machines[runner_up].name} lacks {shortfalls.join(", ")}"
+fn obstacle(size: Size, advice: Advice, machines: [Machine]) -> Text {
+  shortfalls = advice.trials[size].shortfalls().map(resource => resource.name)
+  "{machines[size].name} lacks {shortfalls.join(", ")}"
 }
 
 pub fn money(amount: Money) -> Text { amount.text().with_commas() }
