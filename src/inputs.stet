@@ -3,6 +3,9 @@
 import cli
 import io
 
+// Something that was given can't be used, so the run stops with this message and no advice.
+pub data BadInput { message: Text }
+
 pub type Input {
   pub readonly name: Text,
   pub readonly path: Path?,     // none for standard input
@@ -10,7 +13,22 @@ pub type Input {
   mark: Mark? = none,           // a pipe has none
 }
 
-pub fn Input.of(given: cli.FileOrDash) -> Input {
+// Notes how each file is before any is read.
+pub fn mark_all(given: [cli.FileOrDash]) -> List<Input> {
+  given.map(file => Input.of(file)) catch e { fail BadInput { message: e.unquoted() } }
+}
+
+pub fn refuse_changes(files: [Input]) {
+  claim if succeeds {
+    every file in files { Input.check_unchanged(file) returned _ }
+  }
+
+  for file in files {
+    file.check_unchanged() catch e { fail BadInput { message: e.unquoted() } }
+  }
+}
+
+fn Input.of(given: cli.FileOrDash) -> Input {
   var input = Input { name: given.text(), path: given.path() }
   if input.path is some(path) {
     // Even opening a named pipe would disturb its writer.
@@ -32,7 +50,7 @@ pub fn Input.reader(self) -> io.Reader {
 }
 
 // Fails unless the file is as it was at first, apart from any rows that were added.
-pub fn Input.check_unchanged(self) {
+fn Input.check_unchanged(self) {
   mark = @mark else return
   if @path is some(path) { mark.check(open_if_still_there(path)) }
   if @redirected is some(file) { mark.check(file) }

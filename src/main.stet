@@ -6,18 +6,15 @@ import system
 import ./advice { MinDays, Policy, Tolerance }
 import ./catalog { Machine, Money, Price, PriceList, Server }
 import ./details { Sheet }
-import ./history { History, Interval, Sample }
-import ./inputs { Input }
-import ./intake { Recorded }
+import ./histories { Histories }
+import ./history { Interval }
+import ./inputs { BadInput, refuse_changes }
 import ./ladder { Headroom }
 import ./list_reader { BadList }
-import ./model { is_true_to }
-import ./names { Roster }
 import ./policies
 import ./recorder { Method, Methods }
 import ./report { Outcome }
 import ./rules
-import ./segments
 import ./stale
 
 // Recommends the cheapest machine size that has enough headroom for each server's recorded load.
@@ -43,18 +40,17 @@ Options is cli.Cli {
   min_saving as "--min-saving AMOUNT"
 }
 
-// The ways that a run can fail. Each one holds the message for the user.
-type Failure = bad_input(Text) | write_failed(Text)
+type LostOutput { message: Text }
 
 fn read_list<T: Owned>(file: cli.File, read: fn(Str) -> T fails BadList) -> T {
-  text = io.read_text(file.path()) catch e { fail Failure.bad_input(e.unquoted()) }
+  text = io.read_text(file.path()) catch e { fail BadInput { message: e.unquoted() } }
 
   // These files are often typed by hand, so unlike samples they aren't refused for this.
   if not text.is_empty() and not text.ends_with("\n") {
     say("{file.text()}: its last line has no line ending, and may have been cut off")
   }
 
-  read(text) catch e { fail Failure.bad_input("{file.text()}: {e.message}") }
+  read(text) catch e { fail BadInput { message: "{file.text()}: {e.message}" } }
 }
 
 // Returns each server's policy.
@@ -103,127 +99,22 @@ fn methods_for(options: Options, machines: [Machine], own: [Policy]) -> Methods 
   methods
 }
 
-// The lists have an item for each listed server.
-type Fleet {
-  histories: List<History>,
-  samples: ProofOnly<List<List<Sample>>>,  // the rows that were read
-  unlisted: Set<Text>,                     // the other servers that had rows
-}
-
-fn Fleet.samples_of(self, _server: Size) -> ProofOnly<List<Sample>> {
-  proof_only(@samples.get(_server) else [])
-}
-
-fn read_histories(files: [Input], servers: [Server], methods: Methods) -> Fleet {
-  claim if succeeds {
-    result.histories.size == result.samples.size == servers.size
-      and every at, history in result.histories {
-        is_true_to(history, result.samples[at], methods.for_server(at))
-      }
-  }
-
-  // Keeping the rows gives the same advice, so no test would notice if every run did that.
-  claim before read_samples(_, _, _) {
-    segments.tally called or any file in files { file.path is none }
-  }
-
-  roster = Roster.of(servers)
-  paths = files.filter_map(file => file.path)
-  tallied = if paths.size == files.size {
-    segments.tally(paths, roster, methods, segments.Sizes.usual(servers.size))
-  } else {
-    none
-  }
-
-  var joined = parallel.filled_by(
-    servers.size,
-    at => recorder.join((try tallied).segments, at, methods.for_server(at)),
-  )
-  is_missing = joined.map(history => history is none)
-  recorded = if tallied is some(found) and not is_missing.has(true) {
-    Recorded { ..Recorded.new(servers.size), unlisted: found.unlisted }
-  } else {
-    read_samples(files, roster, is_missing)
-  }
-
-  spec samples = range_list(0, servers.size).map(at => {
-    if tallied is some(found) and not is_missing[at] {
-      recorder.samples_in(found.segments, at)
-    } else {
-      recorded.samples.get(at) else []
-    }
-  })
-
-  joined.parallel_each((at, edit history) => {
-    invariant every each, found in joined {
-      if found is some(made) {
-        is_true_to(made, samples[each], methods.for_server(each))
-      } else {
-        is_missing[each]
-      }
-    }
-
-    if history is none {
-      history = recorder.history_of(recorded.samples[at], methods.for_server(at))
-    }
-  })
-
-  var histories = List<History>()
-  for history in take joined { histories.push(history else panic("every history was made")) }
-  Fleet { histories, samples: proof_only(samples), unlisted: recorded.unlisted }
-}
-
-fn read_samples(files: [Input], roster: Roster, is_wanted: [Bool]) -> Recorded {
-  // No file is skipped, and no failure to read one is passed over.
-  claim if succeeds {
-    intake.add_file.calls.size == files.size
-      and intake.add_file never failed
-      and every file in files { Input.reader(file) returned _ }
-  }
-
-  var recorded = Recorded.new(roster.size())
-  for file in files {
-    recorded = intake.add_file(recorded, file.reader(), roster, is_wanted) catch e {
-      fail Failure.bad_input(match e {
-        intake.BadLine(bad) => "{file.name}: line {bad.line}: {bad.problem.message()}"
-        io.Error(reason) => reason.unquoted()
-      })
-    }
-  }
-
-  recorded
-}
-
-fn refuse_changes(files: [Input]) {
-  claim if succeeds {
-    every file in files { Input.check_unchanged(file) returned _ }
-  }
-
-  for file in files {
-    file.check_unchanged() catch e { fail Failure.bad_input(e.unquoted()) }
-  }
-}
-
 // Each server keeps its own headroom and tolerance, and the least saving still applies.
 fn cost_with_every_size(
-  fleet: Fleet,
+  fleet: Histories,
   servers: [Server],
   own: [Policy],
   machines: [Machine],
   methods: Methods,
 ) -> Money {
-  proved require fleet.histories.size == fleet.samples.size == servers.size
-  proved require every at, history in fleet.histories {
-    is_true_to(history, fleet.samples[at], methods.for_server(at))
-  }
-
+  proved require fleet.are_true(servers.size, methods)
   proved require every at, policy in own {
     ladder.are_for(methods.for_server(at).ladders, machines, policy.headroom)
   }
 
   prices = parallel.filled_by(servers.size, at => {
     unlimited = advice.advise(
-      fleet.histories[at],
+      fleet.by_server[at],
       machines,
       methods.for_server(at),
       servers[at].current,
@@ -240,9 +131,12 @@ fn cost_with_every_size(
 
 fn run(options: Options) {
   // Nothing is printed until all the samples have been read, and their files then found unchanged.
-  claim before io.with_stdout(_) { read_histories returned _ and read_samples never failed }
   claim before io.with_stdout(_) {
-    after read_histories(used, _, _) returned _ { refuse_changes(used) returned _ }
+    Histories.read returned _ and histories.keep_rows never failed
+  }
+
+  claim before io.with_stdout(_) {
+    after Histories.read(used, _, _) returned _ { refuse_changes(used) returned _ }
   }
 
   prices = read_list(options.prices, text => catalog.read_prices(text))
@@ -251,11 +145,8 @@ fn run(options: Options) {
   own = read_policies(options, prices, servers)
   methods = methods_for(options, machines, own)
   ladders = methods.usual.ladders
-  files = options.samples.map(file => Input.of(file)) catch e {
-    fail Failure.bad_input(e.unquoted())
-  }
-
-  fleet = read_histories(files, servers, methods) catch failure {
+  files = inputs.mark_all(options.samples)
+  fleet = Histories.read(files, servers, methods) catch failure {
     refuse_changes(files)  // A change can make a good file look bad.
     fail failure
   }
@@ -267,10 +158,10 @@ fn run(options: Options) {
 
   outcomes = parallel.filled_by(servers.size, at => Outcome {
     server: servers[at],
-    history: fleet.histories[at],
+    history: fleet.by_server[at],
     policy: own[at],
     advice: advice.advise(
-      fleet.histories[at],
+      fleet.by_server[at],
       machines,
       methods.for_server(at),
       servers[at].current,
@@ -304,7 +195,7 @@ fn run(options: Options) {
       for text in tables[..batch.size] { print(text) }
     }
   }) catch e {
-    fail Failure.write_failed("the output is incomplete: {e.text()}")
+    fail LostOutput { message: "the output is incomplete: {e.text()}" }
   }
 }
 
@@ -331,16 +222,13 @@ const file_options: [Literal] = ["--prices", "--servers", "--rules"]
 fn main() -> u8 {
   options = read_options() catch e { return cli.report(e) }
   run(options) catch failure {
-    match failure {
-      :bad_input(message) => {
-        say(message)
-        return 2
-      }
-      :write_failed(message) => {
-        say(message)
-        return 3
-      }
+    (message, exit_code) = match failure {
+      BadInput(bad) => (bad.message, u8(2))
+      LostOutput(lost) => (lost.message, u8(3))
     }
+
+    say(message)
+    return exit_code
   }
 
   0
