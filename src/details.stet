@@ -6,8 +6,9 @@ import unicode
 import ./advice { Policy }
 import ./amounts { Resource }
 import ./catalog { Machine, Price }
+import ./fleet { Outcome }
 import ./ladder { Ladder, Ladders }
-import ./report { Outcome }
+import ./report
 
 // The widths of the columns that need padding. Each starts as its title's.
 type Widths {

@@ -1,19 +1,18 @@
 // Reads the command line and the files, and prints the advice.
 import cli
 import io
-import parallel
 import system
 import ./advice { MinDays, Policy, Tolerance }
-import ./catalog { Machine, Money, Price, PriceList, Server }
+import ./catalog { Price, PriceList, Server }
 import ./details { Sheet }
+import ./fleet { Fleet }
 import ./histories { Histories }
 import ./history { Interval }
 import ./inputs { BadInput, refuse_changes }
 import ./ladder { Headroom }
 import ./list_reader { BadList }
 import ./policies
-import ./recorder { Method, Methods }
-import ./report { Outcome }
+import ./report
 import ./rules
 import ./stale
 
@@ -75,58 +74,13 @@ fn read_policies(options: Options, prices: PriceList, servers: [Server]) -> List
   applied.policies
 }
 
-fn methods_for(options: Options, machines: [Machine], own: [Policy]) -> Methods {
-  claim every at, policy in own {
-    ladder.are_for(result.for_server(at).ladders, machines, policy.headroom)
-  }
-
-  ladders = ladder.for_each_resource(machines, options.headroom)
-  var methods =
-    Methods(Method { ladders, interval: options.interval, has_details: options.details })
-  for at, policy in own {
-    invariant ladder.are_for(methods.usual.ladders, machines, options.headroom)
-    invariant every server, each in own {
-      ladder.are_for(
-        methods.for_server(server).ladders,
-        machines,
-        if server < at { each.headroom } else { options.headroom },
-      )
-    }
-
-    if policy.headroom != options.headroom { methods.set_headroom(at, policy.headroom) }
-  }
-
-  methods
-}
-
-// Each server keeps its own headroom and tolerance, and the least saving still applies.
-fn cost_with_every_size(
-  fleet: Histories,
-  servers: [Server],
-  own: [Policy],
-  machines: [Machine],
-  methods: Methods,
-) -> Money {
-  proved require fleet.are_true(servers.size, methods)
-  proved require every at, policy in own {
-    ladder.are_for(methods.for_server(at).ladders, machines, policy.headroom)
-  }
-
-  prices = parallel.filled_by(servers.size, at => {
-    unlimited = advice.advise(
-      fleet.by_server[at],
-      machines,
-      methods.for_server(at),
-      servers[at].current,
-      Policy { ..own[at], allowed: Frozen.of(List.filled(machines.size, true)) },
-      fleet.samples_of(at),
-    )
-    machines[unlimited.size_after(servers[at].current)].price
-  })
-
-  var cost: Money = 0
-  for price in prices { cost += price }
-  cost
+fn read_fleet(options: Options) -> Fleet {
+  prices = read_list(options.prices, text => catalog.read_prices(text))
+  servers = read_list(options.servers, text => catalog.read_servers(text, prices.machines))
+  server_policies = read_policies(options, prices, servers)
+  Fleet(
+    prices.machines, servers, server_policies, options.headroom, options.interval, options.details,
+  )
 }
 
 fn run(options: Options) {
@@ -139,45 +93,28 @@ fn run(options: Options) {
     after Histories.read(used, _, _) returned _ { refuse_changes(used) returned _ }
   }
 
-  prices = read_list(options.prices, text => catalog.read_prices(text))
-  machines = prices.machines
-  servers = read_list(options.servers, text => catalog.read_servers(text, machines))
-  own = read_policies(options, prices, servers)
-  methods = methods_for(options, machines, own)
-  ladders = methods.usual.ladders
+  fleet = read_fleet(options)
   files = inputs.mark_all(options.samples)
-  fleet = Histories.read(files, servers, methods) catch failure {
+  histories = Histories.read(files, fleet.servers, fleet.methods) catch failure {
     refuse_changes(files)  // A change can make a good file look bad.
     fail failure
   }
 
   refuse_changes(files)
-  for name in fleet.unlisted {
+  for name in histories.unlisted {
     say("{name} isn't in {options.servers.text()}, so its samples weren't used")
   }
 
-  outcomes = parallel.filled_by(servers.size, at => Outcome {
-    server: servers[at],
-    history: fleet.by_server[at],
-    policy: own[at],
-    advice: advice.advise(
-      fleet.by_server[at],
-      machines,
-      methods.for_server(at),
-      servers[at].current,
-      own[at],
-      fleet.samples_of(at),
-    ),
-  })
-
+  outcomes = fleet.advise(histories)
   for at, found in stale.stops(outcomes) {
-    if found is some(stop) { say(stop.warning(servers[at].name)) }
+    if found is some(stop) { say(stop.warning(fleet.servers[at].name)) }
   }
 
+  (machines, ladders) = (fleet.machines, fleet.methods.usual.ladders)
   io.with_stdout(print => {
     print(report.summary(outcomes, machines, ladders))
     if options.rules is not none {
-      cost = cost_with_every_size(fleet, servers, own, machines, methods)
+      cost = fleet.cost_with_every_size(histories)
       print("With every size allowed: {report.money(cost)}.\n")
     }
 

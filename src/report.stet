@@ -1,14 +1,10 @@
 // Words the advice for a person to read.
 import unicode
-import ./advice { Advice, Policy }
+import ./advice { Advice }
 import ./amounts { Resource }
-import ./catalog { Machine, Money, Server }
-import ./history { History }
+import ./catalog { Machine, Money }
+import ./fleet { Outcome }
 import ./ladder { Ladders }
-
-pub data Outcome { server: read Server, history: read History, policy: read Policy, advice: Advice }
-
-pub fn Outcome.size_after(self) -> Size { @advice.size_after(@server.current) }
 
 pub fn summary(outcomes: [Outcome], machines: [Machine], ladders: Ladders) -> Text {
   var rows: List<List<Text>> = [["SERVER", "CURRENT", "ADVICE", "SAVING", "OVERLOADS", "WHY"]]

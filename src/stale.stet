@@ -1,10 +1,10 @@
 // Finds the servers that were judged on samples which stopped long before the fleet's newest.
 import time
 import ./amounts { Resource }
+import ./fleet { Outcome }
 import ./history { History, Sample }
 import ./model { is_true_to }
 import ./recorder { Methods }
-import ./report { Outcome }
 
 const max_days = 14
 
