@@ -75,8 +75,26 @@ fn Sheet.entries_for(self, outcome: Outcome) -> List<read Entry> {
   shown
 }
 
+// The tables of this many servers are written at once. That's several for each core, and yet a long
+// price list's tables don't take much memory.
+const tables_at_once = 32
+
+// Prints each server's table, in order. They're written on all cores, into buffers that are used
+// again.
+pub fn Sheet.print_all<E>(self, outcomes: [Outcome], print: fn([u8]) fails E) {
+  var tables = List.filled(tables_at_once, List<u8>())
+  for group in outcomes.chunks(tables_at_once) {
+    tables[..group.size].parallel_each((at, edit text) => {
+      text.clear()
+      @write(group[at], edit text)
+    })
+
+    for text in tables[..group.size] { print(text) }
+  }
+}
+
 // Adds one server's tallies.
-pub fn Sheet.write(self, outcome: Outcome, edit out: List<u8>) {
+fn Sheet.write(self, outcome: Outcome, edit out: List<u8>) {
   out.extend("\n{printf.replace_control_chars(outcome.server.name)}\n")
   if @shows_rules { write_rules(outcome.policy, edit out) }
   write_usage(outcome, edit out)

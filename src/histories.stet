@@ -79,7 +79,12 @@ pub fn Histories.read(files: [Input], servers: [Server], methods: Methods) -> Hi
   })
 
   var by_server = List<History>()
-  for history in take joined { by_server.push(history else panic("every history was made")) }
+  for history in take joined {
+    invariant every at, made in by_server { is_true_to(made, samples[at], methods.for_server(at)) }
+
+    by_server.push(history else panic("every history was made"))
+  }
+
   Histories { by_server, samples: proof_only(samples), unlisted: recorded.unlisted }
 }
 

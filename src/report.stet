@@ -3,10 +3,12 @@ import unicode
 import ./advice { Advice }
 import ./amounts { Resource }
 import ./catalog { Machine, Money }
-import ./fleet { Outcome }
+import ./fleet { Fleet, Outcome }
 import ./ladder { Ladders }
 
-pub fn summary(outcomes: [Outcome], machines: [Machine], ladders: Ladders) -> Text {
+// There's only a cost with every size allowed if there are rules.
+pub fn summary(fleet: Fleet, outcomes: [Outcome], cost_with_every_size: Money?) -> Text {
+  (machines, ladders) = (fleet.machines, fleet.methods.usual.ladders)
   var rows: List<List<Text>> = [["SERVER", "CURRENT", "ADVICE", "SAVING", "OVERLOADS", "WHY"]]
   var before: Money = 0, after: Money = 0
   for outcome in outcomes {
@@ -15,8 +17,11 @@ pub fn summary(outcomes: [Outcome], machines: [Machine], ladders: Ladders) -> Te
     after += machines[outcome.size_after()].price
   }
 
-  unicode.format_table(rows, [:left, :left, :left, :right, :right])
-    + "\nMonthly cost: {money(before)} now, {money(after)} as advised. Saving: {money(before - after)}.\n"
+  var text = unicode.format_table(rows, [:left, :left, :left, :right, :right])
+  text.add("\nMonthly cost: {money(before)} now, {money(after)} as advised.")
+  text.add(" Saving: {money(before - after)}.\n")
+  if cost_with_every_size is some(cost) { text.add("With every size allowed: {money(cost)}.\n") }
+  text
 }
 
 fn summary_row(outcome: Outcome, machines: [Machine], ladders: Ladders) -> List<Text> {

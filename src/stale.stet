@@ -1,19 +1,14 @@
 // Finds the servers that were judged on samples which stopped long before the fleet's newest.
-import time
 import ./amounts { Resource }
 import ./fleet { Outcome }
 import ./history { History, Sample }
 import ./model { is_true_to }
 import ./recorder { Methods }
 
-const max_days = 14
+pub const max_days = 14
 
 // The earliest of a server's three last readings.
 pub data Stop { resource: Resource, at: Moment }
-
-pub fn Stop.warning(self, server: Str) -> Text {
-  "{server} has no reading of {@resource.name} after {time.date(@at)}, more than {max_days} days before the latest of any server"
-}
 
 // There's an item for each server, which is none unless it needs a warning.
 pub fn stops(outcomes: [Outcome]) -> List<Stop?> {
