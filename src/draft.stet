@@ -3,13 +3,15 @@ part proofs/draft
 
 import time
 import ./amounts { Amount, max_amount, nan }
-import ./coverage { Coverage, covers }
+import ./columns { Loads }
+import ./coverage { Coverage, Timeline, covers }
 import ./history { Excess, Interval, Series, WorstDay, add_counts, day_of, grow }
+import ./ladder { Ladder }
 import ./model {
   Plan, Point, are_before, are_counts, are_excesses, are_on, describes, has_no_blanks, is_excess,
-  is_peak, is_sum, loads_of, merges, raised, recorded, total, total_on,
+  is_peak, is_run_of, is_sum, loads_of, merges, raised, recorded, total, total_on,
 }
-import ./overload { Run }
+import ./overload { Level, Run }
 
 type Tally { overloaded: Int = 0, excess: Int = 0 }
 
@@ -89,8 +91,50 @@ pub fn Draft.new() -> Draft {
   Draft {}
 }
 
+// What a run stands for in the claims. These are the arguments of `Draft.awaits`, and the day that
+// the draft has to be open to once the run is tallied.
+pub spec data Waiting { pending: [Point], points: [Point], plan: Plan, end: Int, next_day: Int }
+
+// Tallies a run of loads, which are at the timeline's instants and all of one day, and adds that to
+// the draft. No more of that day are expected, if `ends_day` is true. `run` is only room to work
+// in.
+pub inline fn Draft.tally(
+  edit self,
+  loads: Loads,
+  timeline: Timeline,
+  day: time.DayNumber,
+  ends_day: Bool,
+  ladder: Ladder,
+  level: Level,
+  edit run: Run,
+  waiting: ProofOnly<Waiting>,
+) {
+  spec pending = waiting.pending
+  spec points = waiting.points
+  spec plan = waiting.plan
+  spec end = waiting.end
+  proved require timeline.has(pending), is_run_of(loads, pending)
+  proved require plan == Plan { ladder, level, interval: timeline.interval }
+  proved require @awaits(pending, points, plan, day, end), covers(@coverage, @readings, plan)
+  proved require waiting.next_day >= day + if ends_day { 1 } else { 0 }
+  claim @awaits([], points, plan, waiting.next_day, end) and covers(@coverage, @readings, plan)
+
+  spec before = self
+  proof model.run_has_the_readings(loads, pending)
+  run.measure(loads, ladder, level)
+  @cover(
+    timeline.coverage(loads, run, ladder.comfortable, proof_only(pending), proof_only(plan)),
+    ladder.comfortable,
+    timeline.interval,
+    proof_only(recorded(pending)),
+    proof_only(plan),
+  )
+  @add_run(run, day, ends_day, proof_only(recorded(pending)), proof_only(plan))
+  proof awaits_no_more(before, self, pending, points, plan, day, waiting.next_day, end)
+}
+
 // Adds the time that some later readings stand for.
-pub inline fn Draft.cover(
+inline fn Draft.cover(
   edit self,
   later: Coverage,
   comfortable: [Amount],
@@ -113,7 +157,7 @@ pub inline fn Draft.prefetch(self) {
 }
 
 // The run's readings are all of one day. No more of it are expected, if `ends_day` is true.
-pub simd fn Draft.add_run(
+simd fn Draft.add_run(
   edit self,
   run: Run,
   day: time.DayNumber,
@@ -131,7 +175,7 @@ pub simd fn Draft.add_run(
   @series.readings += run.readings
   @series.peak = max(@series.peak, run.peak)
   if run.excesses.is_empty() {
-    add_run_counts(edit @series.overloaded, run.overloaded)
+    add_counts(edit @series.overloaded, run.overloaded)
     @closed = proof_only(@closed + readings)
     @readings = proof_only(@readings + readings)
 
@@ -230,14 +274,6 @@ pub fn Draft.append(
       later.readings, capacities,
     )
   }
-}
-
-// A run's counts are narrower.
-inline fn add_run_counts(edit sums: List<Int>, more: [i32]) {
-  claim is_sum(sums, old sums, more)
-
-  grow(edit sums, more.size, 0)
-  for rung, count in more { sums[rung] += count }
 }
 
 inline fn add_excesses(edit sums: List<Excess>, more: [Excess]) {

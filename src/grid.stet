@@ -8,7 +8,7 @@ import cpu/simd512
 import ./amounts { Reading, Resource, blank }
 import ./columns { Loads, lanes, run_size }
 import ./coverage { Timeline, covers }
-import ./draft { Draft }
+import ./draft { Draft, Waiting }
 import ./history { Sample, day_of }
 import ./model { Plan, Point, is_run_of, plan_for, points_of, recorded }
 import ./overload { Run }
@@ -240,41 +240,23 @@ simd fn Grid.tally(edit self, methods: Methods, ends_day: Bool, next_day: ProofO
 
         server = first + lane
         method = methods.for_server(server)
-        comfortable = method.ladders[column].comfortable
         spec (pending, plan) = (before.pending(server, column), plan_for(method, resource))
         proof lane_is_a_run(before, @cells, loads[lane], blocks * lanes, server, column)
-        proof model.run_has_the_readings(loads[lane], pending)
         edit own = @stretches[server].drafts[column]
-        spec waiting = own
-        prove is_waiting(
-          waiting,
-          pending,
-          points_of(before.samples[server], resource),
-          plan,
-          day,
-          end,
-        )
+        spec points = points_of(before.samples[server], resource)
+        prove is_waiting(own, pending, points, plan, day, end)
         own.prefetch()
-        @run.measure(loads[lane], method.ladders[column], method.level(resource))
-        own.cover(
-          timeline.coverage(loads[lane], @run, comfortable, proof_only(pending), proof_only(plan)),
-          comfortable,
-          method.interval,
-          proof_only(recorded(pending)),
-          proof_only(plan),
-        )
-        own.add_run(@run, day, ends_day, proof_only(recorded(pending)), proof_only(plan))
-        proof draft.awaits_no_more(
-          waiting,
-          own,
-          pending,
-          points_of(before.samples[server], resource),
-          plan,
+        own.tally(
+          loads[lane],
+          timeline,
           day,
-          next_day,
-          end,
+          ends_day,
+          method.ladders[column],
+          method.level(resource),
+          edit @run,
+          proof_only(Waiting { pending, points, plan, end, next_day }),
         )
-        prove is_waiting(own, [], points_of(before.samples[server], resource), plan, next_day, end)
+        prove is_waiting(own, [], points, plan, next_day, end)
       }
     }
   }

@@ -71,11 +71,22 @@ pub fn History.series(self, resource: Resource) -> read Series {
   }
 }
 
-pub inline fn add_counts(edit sums: List<Int>, more: [Int]) {
-  claim model.is_sum(sums, old sums, more)
+// A run's counts are narrower than the sums that they're added to.
+pub trait Count { widened(self) -> Int }
+
+pub Int is Count {
+  fn widened(self) -> Int { self }
+}
+
+pub i32 is Count {
+  fn widened(self) -> Int { Int(self) }
+}
+
+pub inline fn add_counts<T: Count + Plain>(edit sums: List<Int>, more: [T]) {
+  claim model.is_sum(sums, old sums, more.map(count => count.widened()))
 
   grow(edit sums, more.size, 0)
-  for rung, count in more { sums[rung] += count }
+  for rung, count in more { sums[rung] += count.widened() }
 }
 
 // There are lists like these for every server, so they get no spare room.

@@ -5,7 +5,7 @@ part proofs/recorder
 import ./amounts { Reading, Resource, blank }
 import ./columns { Loads, run_size }
 import ./coverage { Timeline, covers }
-import ./draft { Draft }
+import ./draft { Draft, Waiting }
 import ./history { History, Interval, Sample, day_of }
 import ./ladder { Headroom, Ladders }
 import ./model { Plan, Point, is_true_to, plan_for, points_of, raised, recorded }
@@ -391,37 +391,19 @@ fn Track.tally_waiting(
       }
     }
 
-    spec (before, pending, plan) =
-      (stretch.drafts[column], points_of(@pending, resource), plan_for(method, resource))
     var loads: Loads = [blank; run_size]
     for at, row in rows[..@waiting] { loads[at] = row.reading(resource) }
 
-    proof model.run_has_the_readings(loads, pending)
-    run.measure(loads, method.ladders[column], method.level(resource))
-    comfortable = method.ladders[column].comfortable
-    stretch.drafts[column].cover(
-      timeline.coverage(loads, run, comfortable, proof_only(pending), proof_only(plan)),
-      comfortable,
-      method.interval,
-      proof_only(recorded(pending)),
-      proof_only(plan),
-    )
-    stretch.drafts[column].add_run(
-      run,
+    spec (pending, points) = (points_of(@pending, resource), points_of(@samples, resource))
+    stretch.drafts[column].tally(
+      loads,
+      timeline,
       day,
       ends_day,
-      proof_only(recorded(pending)),
-      proof_only(plan),
-    )
-    proof draft.awaits_no_more(
-      before,
-      stretch.drafts[column],
-      pending,
-      points_of(@samples, resource),
-      plan,
-      day,
-      next_day,
-      end,
+      method.ladders[column],
+      method.level(resource),
+      edit run,
+      proof_only(Waiting { pending, points, plan: plan_for(method, resource), end, next_day }),
     )
   }
 

@@ -515,7 +515,7 @@ pub proof fn awaits_repeats(
 }
 
 // The pending readings have been added as a run.
-pub proof fn awaits_no_more(
+proof fn awaits_no_more(
   before: Draft,
   after: Draft,
   pending: [Point],
