@@ -3,7 +3,7 @@ part proofs/coverage
 
 import cpu/simd512
 import ./amounts { Amount, Reading, blank, nan }
-import ./columns { Loads, run_size }
+import ./sorted_run { Loads, run_size }
 import ./history { Interval, add_counts }
 import ./model {
   Plan, Point, are_times, end_of_time, is_run_of, loads_of, recorded, time_above, time_until, total,

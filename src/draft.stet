@@ -3,7 +3,7 @@ part proofs/draft
 
 import time
 import ./amounts { Amount, max_amount, nan }
-import ./columns { Loads }
+import ./sorted_run { Loads }
 import ./coverage { Coverage, Timeline, covers }
 import ./history { Excess, Interval, Series, WorstDay, add_counts, day_of, grow }
 import ./ladder { Ladder }

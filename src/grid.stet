@@ -6,7 +6,7 @@ part proofs/grid
 import masks
 import cpu/simd512
 import ./amounts { Reading, Resource, blank }
-import ./columns { Loads, lanes, run_size }
+import ./sorted_run { Loads, lanes, run_size }
 import ./coverage { Timeline, covers }
 import ./draft { Draft, Waiting }
 import ./history { Sample, day_of }

@@ -40,7 +40,7 @@ pub fn Histories.read(files: [Input], servers: [Server], methods: Methods) -> Hi
   roster = Roster.of(servers)
   paths = files.filter_map(file => file.path)
   tallied = if paths.size == files.size {
-    segments.tally(paths, roster, methods, segments.Sizes.usual(servers.size))
+    segments.tally(paths, roster, methods, segments.CutLimits.usual(servers.size))
   } else {
     none
   }

@@ -20,9 +20,9 @@ pub fn Recorded.new(servers: Size) -> Recorded {
 pub data BadLine { line: Int, problem: Problem }
 
 // The rows of some whole lines. If one couldn't be read, it's the last that `lines` counts.
-type Batch { samples: List<(Size, Sample)>, unlisted: Set<Text>, lines: Int, problem: Problem? }
+type Chunk { samples: List<(Size, Sample)>, unlisted: Set<Text>, lines: Int, problem: Problem? }
 
-fn read_batch(take text: List<u8>, layout: Layout, roster: Roster, is_wanted: [Bool]) -> Batch {
+fn read_chunk(take text: List<u8>, layout: Layout, roster: Roster, is_wanted: [Bool]) -> Chunk {
   size = text.size
   text.grow_by(scanner.margin, 0)
   var reader = Scanner.new(roster), samples = List<(Size, Sample)>(), problem: Problem? = none
@@ -34,12 +34,12 @@ fn read_batch(take text: List<u8>, layout: Layout, roster: Roster, is_wanted: [B
     problem = e
   }
 
-  Batch { samples, unlisted: reader.take_unlisted(), lines: reader.lines, problem }
+  Chunk { samples, unlisted: reader.take_unlisted(), lines: reader.lines, problem }
 }
 
-type Source { file: io.Reader, lines: streams.LineReader }
+type ChunkReader { file: io.Reader, lines: streams.LineReader }
 
-fn Source.next(edit self) -> List<u8>? {
+fn ChunkReader.next(edit self) -> List<u8>? {
   has_lines = @lines.next(() => @file.next()) catch streams.LineTooLong(_) {
     panic("a line may be of any length")
   }
@@ -49,11 +49,11 @@ fn Source.next(edit self) -> List<u8>? {
 
 type Progress { recorded: Recorded, lines: Int }
 
-fn Progress.add(edit self, take batch: Batch) {
-  @lines += batch.lines
-  if batch.problem is some(problem) { fail BadLine { line: @lines, problem } }
-  for (position, sample) in batch.samples { @recorded.samples[position].push(sample) }
-  @recorded.unlisted.add_all(batch.unlisted)
+fn Progress.add(edit self, take chunk: Chunk) {
+  @lines += chunk.lines
+  if chunk.problem is some(problem) { fail BadLine { line: @lines, problem } }
+  for (position, sample) in chunk.samples { @recorded.samples[position].push(sample) }
+  @recorded.unlisted.add_all(chunk.unlisted)
 }
 
 // `read_line` wouldn't say whether the line had an ending.
@@ -72,18 +72,18 @@ pub fn add_file(
   take file: io.Reader,
   roster: Roster,
   is_wanted: [Bool],
-  batch_bytes: Size = 1 << 20,
+  chunk_bytes: Size = 1 << 20,
 ) -> Recorded {
   require recorded.samples.size == roster.size() == is_wanted.size
 
   layout = read_header(edit file) catch Problem(problem) { fail BadLine { line: 1, problem } }
 
   (progress, _) = cores.fold_stream(
-    Source { file, lines: streams.LineReader.new_batching(system.no_limit, batch_bytes) },
-    Source.next,
+    ChunkReader { file, lines: streams.LineReader.new_batching(system.no_limit, chunk_bytes) },
+    ChunkReader.next,
     :in_order,
     Progress { recorded, lines: 1 },
-    text => read_batch(text, layout, roster, is_wanted),
+    text => read_chunk(text, layout, roster, is_wanted),
     Progress.add,
   )
 

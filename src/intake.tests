@@ -6,9 +6,9 @@ with Fs, Disk, FileInfo, FileControl = FakeDisk.new()
 const header = "time,server,cpu_cores,memory_gib,disk_mb_s"
 const listed: List<Server> = [Server { name: "web", current: 0 }, Server { name: "db", current: 0 }]
 
-fn read_text(text: Str, batch_bytes: Size = 100) -> Recorded {
+fn read_text(text: Str, chunk_bytes: Size = 100) -> Recorded {
   io.save("samples.csv", text)
-  add_file(Recorded.new(2), io.reader("samples.csv"), Roster.of(listed), [true, true], batch_bytes)
+  add_file(Recorded.new(2), io.reader("samples.csv"), Roster.of(listed), [true, true], chunk_bytes)
 }
 
 fn seconds(samples: [Sample]) -> List<Int> { samples.map(sample => sample.at.seconds()) }
@@ -20,7 +20,7 @@ test "rows go to their servers, whatever the line endings" {
   expect recorded.unlisted == Set.of(["old"])
 }
 
-test "no row is lost between batches, and a bad one is named by its line" {
+test "no row is lost between chunks, and a bad one is named by its line" {
   count = 3000
   text = "{header}\n" + List.filled_by(count, second => "{second},web,1,1,1\n").join("")
   expect seconds(read_text(text).samples[0]) == List.filled_by(count, second => second)

@@ -3,7 +3,7 @@ part proofs/overload
 
 import cpu/simd512
 import ./amounts { Amount, Reading, max_amount, nan }
-import ./columns { Columns, Loads, lanes, run_size }
+import ./sorted_run { SortedRun, Loads, lanes, run_size }
 import ./ladder { Ladder }
 import ./model { are_counts, is_peak, total, without_blanks }
 
@@ -21,7 +21,7 @@ pub type Run {
   pub readonly tight: List<i32> = [],       // readings above the comfortable load
   pub readonly overloaded: List<i32> = [],  // readings above the capacity
   pub readonly excesses: List<Int> = [],    // how far above it they were in all, in thousandths
-  sorted: Columns = Columns.new(),
+  sorted: SortedRun = SortedRun.new(),
 }
 
 pub fn Run.new() -> Run { Run {} }
@@ -74,7 +74,7 @@ pub simd fn Run.measure(edit self, loads: Loads, ladder: Ladder, level: Level) {
     }
   }
 
-  if (tight_to - tight_from) + (to - from) > most_plain_limits and @peak <= columns.max_peak {
+  if (tight_to - tight_from) + (to - from) > most_plain_limits and @peak <= sorted_run.max_peak {
     @sorted.fill(loads)
     @sorted.count_above(ladder.comfortable[tight_from..], edit @tight[tight_from..])
     if level is :excesses {
@@ -154,12 +154,12 @@ inline fn excess_above(loads: Loads, limit: Amount, peak: Amount) -> Int {
     result == total(loads, :excess(limit))
   }
 
-  if peak <= columns.max_peak {
+  if peak <= sorted_run.max_peak {
     // This can't overflow, and a guard would take as long as the sum.
     var sum: i32 = 0
     for at, load in loads {
       invariant if limit <= peak and every each in loads { each <= peak } {
-        0 <= sum <= at * columns.max_peak
+        0 <= sum <= at * sorted_run.max_peak
           and sum - at * limit
             == loads[..at].sum(each => if each > limit { each - limit } else { 0 })
       }

@@ -58,14 +58,14 @@ test "a run's tallies match a plain loop" (loads: List<Reading>, limits: List<Am
 
 test "a run's tallies match a plain loop at the ends of vectors and runs" {
   size = each(0, 1, 7, 8, 9, 15, 16, 17, run_size - 1, run_size, 2 * run_size + 1)
-  top = each(50, columns.max_peak, max_amount)
+  top = each(50, sorted_run.max_peak, max_amount)
   var rng = random.new(7)
   loads: List<Reading> = List.filled_by(size, _ => i32(rng.between(blank, top)))
   expect_plain_answer(loads, List.filled_by(each(1, 3, 16, 70), _ => i32(rng.below(top + 1))))
 }
 
 test "the largest excesses don't overflow a lane" {
-  load: Amount = each(0xffff, columns.max_peak, columns.max_peak + 1, max_amount)
+  load: Amount = each(0xffff, sorted_run.max_peak, sorted_run.max_peak + 1, max_amount)
   size = 2 * run_size + 5
   expect tallies_of(List.filled(size, load), [0])
     == [Tally { overloaded: size, excess: size * load }]

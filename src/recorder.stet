@@ -3,7 +3,7 @@
 part proofs/recorder
 
 import ./amounts { Reading, Resource, blank }
-import ./columns { Loads, run_size }
+import ./sorted_run { Loads, run_size }
 import ./coverage { Timeline, covers }
 import ./draft { Draft, Waiting }
 import ./history { History, Interval, Sample, day_of }

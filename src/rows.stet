@@ -5,11 +5,12 @@ import time
 import ./amounts { Reading, Resource, blank, nan }
 import ./history { Sample }
 
-pub type Column = time | server | load(Resource) | ignored
+// What one column of a file of samples holds.
+pub type Field = time | server | load(Resource) | ignored
 
-const needed: List<Column> = [:time, :server, :load(:cpu), :load(:memory), :load(:disk)]
+const needed: List<Field> = [:time, :server, :load(:cpu), :load(:memory), :load(:disk)]
 
-fn Column.title(self) -> Str {
+fn Field.title(self) -> Str {
   match self {
     :time => "time"
     :server => "server"
@@ -18,8 +19,8 @@ fn Column.title(self) -> Str {
   }
 }
 
-// What each column of one file holds.
-pub type Layout { pub readonly columns: List<Column> }
+// It has a field for each column of one file.
+pub type Layout { pub readonly fields: List<Field> }
 
 pub data Row { server: Text, sample: Sample }
 
@@ -48,15 +49,15 @@ pub fn Problem.message(self) -> Text {
 
 pub fn Layout.of_header(line: [u8]) -> Layout {
   titles = split_cells(line)
-  for column in needed {
-    uses = titles.count(title => title.trim() == column.title())
-    if uses == 0 { fail Problem.missing_column(column.title()) }
-    if uses > 1 { fail Problem.repeated_column(column.title()) }
+  for field in needed {
+    uses = titles.count(title => title.trim() == field.title())
+    if uses == 0 { fail Problem.missing_column(field.title()) }
+    if uses > 1 { fail Problem.repeated_column(field.title()) }
   }
 
   Layout {
-    columns: titles.map(
-      title => needed.first_where(column => column.title() == title.trim()) else :ignored
+    fields: titles.map(
+      title => needed.first_where(field => field.title() == title.trim()) else :ignored
     ),
   }
 }
@@ -64,12 +65,12 @@ pub fn Layout.of_header(line: [u8]) -> Layout {
 // The line comes without its ending.
 pub fn Layout.read_row(self, line: [u8]) -> Row {
   cells = split_cells(line)
-  if cells.size != @columns.size { fail Problem.bad_csv(:wrong_cell_count) }
+  if cells.size != @fields.size { fail Problem.bad_csv(:wrong_cell_count) }
 
   var server = "", moment = Moment.epoch(), readings: [Reading; 3] = [blank; 3]
-  for at, column in @columns {
+  for at, field in @fields {
     cell = cells[at].trim()
-    match column {
+    match field {
       :time => moment = parse_time(cell) else fail Problem.bad_time
       :server => server = cell
       :load(resource) =>

@@ -7,7 +7,7 @@ import cpu/simd
 import cpu/simd512
 import ./amounts { Reading, Resource, blank }
 import ./history { Sample }
-import ./names { CellSize, Pattern, Roster, ordinary, unusable }
+import ./names { CellSize, PaddedCell, Roster, ordinary, unusable }
 import ./rows { Layout }
 
 // How much text is read at once, which stays in the nearest cache.
@@ -71,7 +71,7 @@ pub inline fn Batch.each_row(self, add: fn(Size, Moment, [Reading; 3])) {
 
 // The time that was parsed last.
 type KnownTime {
-  pattern: Pattern = [0; 32],
+  padded: PaddedCell = [0; 32],
   size: CellSize = unusable,
   time: Moment = Moment.epoch(),
 }
@@ -181,9 +181,9 @@ fn Scanner.read_window(edit self, window: [u8], size: Size, layout: Layout, rost
   @refused.fill(0)
 
   line_ending: u8 = if window[..@starts[1]].ends_with("\r\n") { '\r' } else { '\n' }
-  for position, column in layout.columns {
-    ending = if position + 1 < layout.columns.size { ',' } else { line_ending }
-    match column {
+  for position, field in layout.fields {
+    ending = if position + 1 < layout.fields.size { ',' } else { line_ending }
+    match field {
       :time => @read_times(window, ending)
       :server => @read_names(window, ending, roster)
       :load(resource) => @read_loads(window, ending, resource)
@@ -241,13 +241,13 @@ simd fn Scanner.read_times(edit self, window: [u8], ending: u8) {
   require window.size == margin
 
   simd512.enable()
-  var pattern = @latest.pattern, size = @latest.size, time = @latest.time
-  if pattern.get(size) != ending { size = unusable }
+  var padded = @latest.padded, size = @latest.size, time = @latest.time
+  if padded.get(size) != ending { size = unusable }
   for group in 0..@groups() {
     first = group * group_size
     var differences = [u8(0); 32]
     for k in 0..group_size {
-      names.compare(window[@cursors[first + k]..], pattern, edit differences)
+      names.compare(window[@cursors[first + k]..], padded, edit differences)
     }
 
     if size != unusable and masks.bitmask_x32(k => differences[k] != 0) == 0 {
@@ -258,10 +258,10 @@ simd fn Scanner.read_times(edit self, window: [u8], ending: u8) {
 
     for line in first..min(first + group_size, @batch.size) {
       from = @cursors[line]
-      if names.starts_with(window[from..], pattern, size, ending) {
+      if names.starts_with(window[from..], padded, size, ending) {
         @cursors[line] += size + 1
       } else if @take_cell(window, line) is some(cell) and rows.parse_time(cell) is some(parsed) {
-        (pattern, size) = names.pattern_of(window[from..@cursors[line]], ending)
+        (padded, size) = names.padded_cell(window[from..@cursors[line]], ending)
         time = parsed
         @take_ending(window, line, ending)
       } else {
@@ -272,7 +272,7 @@ simd fn Scanner.read_times(edit self, window: [u8], ending: u8) {
     }
   }
 
-  @latest = KnownTime { pattern, size, time }
+  @latest = KnownTime { padded, size, time }
 }
 
 simd fn Scanner.read_names(edit self, window: [u8], ending: u8, roster: Roster) {
@@ -312,11 +312,11 @@ inline fn Scanner.take_names_as_listed(
   expected = @following.get(@previous) else return false
   if first + group_size > @batch.size or expected + group_size > roster.size() { return false }
 
-  patterns = roster.patterns[expected..][..group_size]
-  sizes = roster.sizes[expected..][..group_size]
+  padded_names = roster.padded_names[expected..][..group_size]
+  sizes = roster.name_sizes[expected..][..group_size]
   var differences = [u8(0); 32]
   for k in 0..group_size {
-    names.compare(window[@cursors[first + k]..], patterns[k], edit differences)
+    names.compare(window[@cursors[first + k]..], padded_names[k], edit differences)
   }
 
   if masks.bitmask_x32(k => differences[k] != 0) != 0 { return false }
@@ -336,8 +336,8 @@ inline fn Scanner.take_name(
   roster: Roster,
   expected: u32,
 ) -> Bool {
-  size = roster.sizes[expected]
-  if not names.starts_with(window[@cursors[line]..], roster.patterns[expected], size, ending) {
+  size = roster.name_sizes[expected]
+  if not names.starts_with(window[@cursors[line]..], roster.padded_names[expected], size, ending) {
     return false
   }
 

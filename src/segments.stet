@@ -18,26 +18,26 @@ pub data Tallied {
 }
 
 // Tests make these small, so that a few rows are enough to cross them.
-pub data Sizes {
+pub data CutLimits {
   most_segments: Int where it > 0,
   least_segment_bytes: Int where it > 0,
   piece_bytes: Int where it > 0 = 1 << 18,  // how much is read at once, which stays in the cache
 }
 
 // A segment takes some kilobytes of memory for each server, so it should have more input than that.
-pub fn Sizes.usual(servers: Size) -> Sizes {
-  Sizes { most_segments: cores.count(), least_segment_bytes: (1 << 20) + servers * (1 << 14) }
+pub fn CutLimits.usual(servers: Size) -> CutLimits {
+  CutLimits { most_segments: cores.count(), least_segment_bytes: (1 << 20) + servers * (1 << 14) }
 }
 
 // Returns none if intake has to read the files instead.
-pub fn tally(paths: [Path], roster: Roster, methods: Methods, sizes: Sizes) -> Tallied? {
+pub fn tally(paths: [Path], roster: Roster, methods: Methods, limits: CutLimits) -> Tallied? {
   claim if result is some(tallied) { are_true(tallied.segments, roster.size(), methods) }
 
   found = {
-    sources = List
-      .filled_by(paths.size, at => Source.of(paths[at], at))
-      .sorted_by(source => source.first_time)
-    cores.map(cut(sources, sizes), parts => tally_segment(parts, sources, roster, methods, sizes))
+    files = List
+      .filled_by(paths.size, at => SampleFile.of(paths[at], at))
+      .sorted_by(file => file.first_time)
+    cores.map(cut(files, limits), parts => tally_segment(parts, files, roster, methods, limits))
   } catch _ {
     return none
   }
@@ -57,7 +57,7 @@ pub fn tally(paths: [Path], roster: Roster, methods: Methods, sizes: Sizes) -> T
 
 type Unsuitable {}
 
-type Source {
+type SampleFile {
   path: Path,
   position: Size,  // on the command line
   size: Size,
@@ -66,7 +66,7 @@ type Source {
   first_time: Moment,
 }
 
-fn Source.of(path: Path, position: Size) -> Source {
+fn SampleFile.of(path: Path, position: Size) -> SampleFile {
   // Even opening a named pipe would disturb its writer.
   if io.stat(path)?.kind != :file { fail Unsuitable {} }
 
@@ -84,23 +84,23 @@ fn Source.of(path: Path, position: Size) -> Source {
     break
   }
 
-  Source { path, position, size, layout, first_row, first_time }
+  SampleFile { path, position, size, layout, first_row, first_time }
 }
 
-// The lines of a source in a range of offsets, once each end has moved on to the next instant.
-type Part { source: Size, from: Size, to: Size }
+// The lines of a file in a range of offsets, once each end has moved on to the next instant.
+type Part { file: Size, from: Size, to: Size }
 
-fn cut(sources: [Source], sizes: Sizes) -> List<List<Part>> {
-  total = sources.sum(source => source.size - source.first_row)
-  count = (total / sizes.least_segment_bytes).clamp(1, sizes.most_segments)
+fn cut(files: [SampleFile], limits: CutLimits) -> List<List<Part>> {
+  total = files.sum(file => file.size - file.first_row)
+  count = (total / limits.least_segment_bytes).clamp(1, limits.most_segments)
   List.filled_by(count, segment => {
     (start, end) = (total * segment / count, total * (segment + 1) / count)
     var parts = List<Part>(), before = 0
-    for at, source in sources {
-      bytes = source.size - source.first_row
+    for at, file in files {
+      bytes = file.size - file.first_row
       (from, to) = (max(start - before, 0), min(end - before, bytes))
       if from < to {
-        parts.push(Part { source: at, from: source.first_row + from, to: source.first_row + to })
+        parts.push(Part { file: at, from: file.first_row + from, to: file.first_row + to })
       }
 
       before += bytes
@@ -112,59 +112,57 @@ fn cut(sources: [Source], sizes: Sizes) -> List<List<Part>> {
 
 type Segment {
   stretches: List<List<Stretch>>,
-  unlisted: List<(Size, Set<Text>)>,  // for each part, with its source's position
+  unlisted: List<(Size, Set<Text>)>,  // for each part, with its file's position
 }
 
 fn tally_segment(
   parts: [Part],
-  sources: [Source],
+  files: [SampleFile],
   roster: Roster,
   methods: Methods,
-  sizes: Sizes,
+  limits: CutLimits,
 ) -> Segment {
   claim if succeeds { are_true(result.stretches, roster.size(), methods) }
 
   var tallier = Tallier { servers: roster.size(), grid: Grid.new(roster.size()) }
   var reader = Scanner.new(roster)
-  var buffer = List<u8>.filled(sizes.piece_bytes + scanner.margin, 0)
+  var buffer = List<u8>.filled(limits.piece_bytes + scanner.margin, 0)
   var unlisted = List<(Size, Set<Text>)>()
   for part in parts {
     // Whatever the scanner reads, the tallier accounts for every row that it's given.
     invariant tallier.is_true(methods) and tallier.servers == roster.size()
 
-    source = sources[part.source]
-    file = io.open(source.path)
-    var at = next_instant(file, source, part.from)
-    end = next_instant(file, source, part.to)
+    file = files[part.file]
+    opened = io.open(file.path)
+    var at = next_instant(opened, file, part.from)
+    end = next_instant(opened, file, part.to)
     while at < end {
-      size = read_lines(file, at, end, edit buffer)
-      reader.each_batch(buffer, size, source.layout, roster, batch => {
-        tallier.add(batch, methods)
-      })
+      size = read_lines(opened, at, end, edit buffer)
+      reader.each_batch(buffer, size, file.layout, roster, batch => { tallier.add(batch, methods) })
 
       if tallier.out_of_order() * 2 > roster.size() { fail Unsuitable {} }
       at += size
     }
 
-    unlisted.push((source.position, reader.take_unlisted()))
+    unlisted.push((file.position, reader.take_unlisted()))
   }
 
   Segment { stretches: tallier.finish(methods), unlisted }
 }
 
-// Returns an offset from `at` on where an instant's rows start, or else the source's size. A load
+// Returns an offset from `at` on where an instant's rows start, or else the file's size. A load
 // and a NaN at one instant couldn't be merged if they were in different segments.
-fn next_instant(file: io.File, source: Source, at: Size) -> Size {
-  if at == source.first_row or at == source.size { return at }
+fn next_instant(opened: io.File, file: SampleFile, at: Size) -> Size {
+  if at == file.first_row or at == file.size { return at }
 
-  var reader = file.reader(at: at - 1, max_bytes: source.size - (at - 1))
+  var reader = opened.reader(at: at - 1, max_bytes: file.size - (at - 1))
   _ = reader.read_until('\n') else fail Unsuitable {}
   var instant: Moment? = none
   loop {
     start = reader.position()
     line = reader.read_line() else return start
     if line.is_empty() { continue }
-    time = source.layout.read_row(line).sample.at
+    time = file.layout.read_row(line).sample.at
     if instant is some(earlier) and earlier != time { return start }
     instant = time
   }

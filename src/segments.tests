@@ -26,7 +26,7 @@ fn tally_texts(
   roster = Roster.of(servers.map(name => Server { name, current: 0 }))
   var methods = Methods(method)
   for (server, headroom) in headrooms { methods.set_headroom(server, headroom) }
-  tally(paths, roster, methods, Sizes {
+  tally(paths, roster, methods, CutLimits {
     most_segments: segments,
     least_segment_bytes: 1,
     piece_bytes,

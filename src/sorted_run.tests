@@ -25,7 +25,7 @@ test "the rounds sort any column" {
 }
 
 test "the tallies of a sorted run match plain loops" (seed: u32, limit_count: u8) {
-  var rng = random.new(seed), loads: Loads = [0; run_size], sorted = Columns.new()
+  var rng = random.new(seed), loads: Loads = [0; run_size], sorted = SortedRun.new()
   top = rng.choice([3, 300, max_peak]) else panic("there are choices")
   for edit load in loads { load = i32(rng.between(blank, top)) }
   limits: List<Amount> = List.filled_by(limit_count, _ => i32(rng.between(0, top)))

@@ -1,5 +1,5 @@
 // Why the rounds sort a column, and why a search of its table finds what a plain loop would.
-part of columns
+part of sorted_run
 
 spec fn lane(rows: [[i32; lanes]], k: Int) -> [Int] {
   require 0 <= k < lanes

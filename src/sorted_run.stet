@@ -1,7 +1,7 @@
 // Tallies a run of readings against many limits. The run is laid out in 18 rows of 16, and each
 // column is sorted. Then 16 limits at a time, one in each lane of a vector, find how many of each
 // column's readings are above them. That takes five comparisons, where a plain loop takes 18.
-part proofs/columns
+part proofs/sorted_run
 
 import cpu/simd512
 import ./amounts { Amount, Reading, blank, max_amount }
@@ -29,20 +29,20 @@ const totals = 24  // of the triple and those above it
 type Table = [i32; 32]
 type Rows = [[i32; lanes]; depth]
 
-pub type Columns {
+pub type SortedRun {
   tables: [Table; lanes] = [[0; 32]; lanes],
   pub readonly loads: ProofOnly<Loads> = proof_only([blank; run_size]),  // what it was filled with
 }
 
 // Each table has a column of the loads, in order.
-pub spec fn Columns.is_filled(self) -> Bool {
+pub spec fn SortedRun.is_filled(self) -> Bool {
   opaque
   every column in 0..lanes {
     is_table_of(@tables[column], column_of(@loads, column, depth))
   }
 }
 
-pub fn Columns.new() -> Columns { Columns {} }
+pub fn SortedRun.new() -> SortedRun { SortedRun {} }
 
 // Batcher's merge-exchange sort. A round compares each row that has `wanted` at `bit` with the one
 // that's `distance` further on.
@@ -64,7 +64,7 @@ const rounds = [
   (1, 1, 1),
 ]
 
-pub simd fn Columns.fill(edit self, loads: Loads) {
+pub simd fn SortedRun.fill(edit self, loads: Loads) {
   proved require every load in loads { load <= max_peak }
   claim @is_filled() and @loads == loads
 
@@ -203,7 +203,7 @@ inline fn transpose(items: [[i32; lanes]; 32], edit tables: [Table; lanes]) {
 }
 
 // Each count is set to the number of readings that are above its limit.
-pub simd fn Columns.count_above(self, limits: [Amount], edit counts: [i32]) {
+pub simd fn SortedRun.count_above(self, limits: [Amount], edit counts: [i32]) {
   require limits.size >= counts.size
   proved require @is_filled(), every at in 0..counts.size { limits[at] <= max_peak }
   claim every at in 0..counts.size { counts[at] == total(@loads, :count(limits[at])) }
@@ -217,7 +217,12 @@ pub simd fn Columns.count_above(self, limits: [Amount], edit counts: [i32]) {
 }
 
 // It also sets each excess to how far above the limit those readings are in all.
-pub simd fn Columns.tally_above(self, limits: [Amount], edit counts: [i32], edit excesses: [Int]) {
+pub simd fn SortedRun.tally_above(
+  self,
+  limits: [Amount],
+  edit counts: [i32],
+  edit excesses: [Int],
+) {
   require limits.size >= counts.size, excesses.size == counts.size
   proved require @is_filled(), every at in 0..counts.size { limits[at] <= max_peak }
   claim every at in 0..counts.size { counts[at] == total(@loads, :count(limits[at])) }
@@ -235,7 +240,7 @@ pub simd fn Columns.tally_above(self, limits: [Amount], edit counts: [i32], edit
 }
 
 // Returns the number of readings above each limit, and if it's wanted, their sum.
-inline fn Columns.search(
+inline fn SortedRun.search(
   self,
   some_limits: [Amount],
   wants_sums: Bool,
