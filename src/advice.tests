@@ -1,4 +1,4 @@
-import ./amounts { Amount, Reading, blank }
+import ./amounts { Amount, Value, blank }
 import ./recorder { Method }
 
 // They're out of order on purpose.
@@ -19,7 +19,7 @@ fn usual() -> Policy {
   }
 }
 
-fn on_day(day: Int, cpu: Reading, memory: Reading, disk: Reading) -> Sample {
+fn on_day(day: Int, cpu: Value, memory: Value, disk: Value) -> Sample {
   Sample { at: Moment.epoch() + 24h * day, cpu, memory, disk }
 }
 
@@ -187,7 +187,7 @@ test "the verdict matches a plain model" (
   })
 
   samples = List.filled_by(days.size, day => {
-    loads = days[day].map(load => Reading(i32(load else blank)))
+    loads = days[day].map(load => Value(i32(load else blank)))
     on_day(day, loads[0], loads[1], loads[2])
   })
 

@@ -12,9 +12,9 @@ pub const max_amount = 1_000_000_000
 // ones can be compared in one vector instruction.
 pub type Amount = i32 where 0 <= it <= max_amount
 
-// A load, or else `nan` or `blank`, which are below every limit. Of a server's readings at one
-// instant, the greatest wins.
-pub type Reading = i32 where blank <= it <= max_amount
+// What a sample says of one resource: a load, or else `nan` or `blank`, which are below every
+// limit. Only a load is a *reading*. Of a server's values at one instant, the greatest wins.
+pub type Value = i32 where blank <= it <= max_amount
 
 // A gap starts here, so the load before it stands no longer.
 pub const nan = -1

@@ -2,7 +2,7 @@
 part proofs/coverage
 
 import cpu/simd512
-import ./amounts { Amount, Reading, blank, nan }
+import ./amounts { Amount, Value, blank, nan }
 import ./sorted_run { Loads, run_size }
 import ./history { Interval, add_counts }
 import ./model {
@@ -11,7 +11,7 @@ import ./model {
 import ./overload { Run }
 
 // When the first and the last of some readings were taken. Either may be a NaN.
-pub data Ends { first: Moment, last: Moment, last_load: Reading }
+pub data Ends { first: Moment, last: Moment, last_load: Value }
 
 // The microseconds that some readings of one resource stand for. The last one has a whole interval,
 // until a later one cuts it short.
@@ -197,7 +197,7 @@ inline fn Timeline.spans_of(self, loads: Loads) -> Spans {
 }
 
 // The microseconds that the loads above the limit stand for.
-simd fn weigh(loads: Loads, spans: Spans, limit: Reading) -> Int {
+simd fn weigh(loads: Loads, spans: Spans, limit: Value) -> Int {
   claim result == weight(loads, spans, limit, run_size)
 
   simd512.enable()

@@ -5,7 +5,7 @@ part proofs/grid
 
 import masks
 import cpu/simd512
-import ./amounts { Reading, Resource, blank }
+import ./amounts { Value, Resource, blank }
 import ./sorted_run { Loads, lanes, run_size }
 import ./coverage { Timeline, covers }
 import ./draft { Draft, Waiting }
@@ -15,14 +15,14 @@ import ./overload { Run }
 import ./recorder { Methods, Stretch }
 import ./scanner { Batch }
 
-// The room for one resource's readings at one instant. A server's position fits in a u32.
+// The room for one resource's values at one instant. A server's position fits in a u32.
 type Width = Int where lanes <= it <= 1 << 31
 
 pub type Grid {
   width: Width,
   // The instants that haven't been tallied, which are all of one day.
   times: List<Moment> = [],
-  cells: List<Reading>,  // for each of those, each resource and each server
+  cells: List<Value>,  // for each of those, each resource and each server
   stretches: List<Stretch>,
   run: Run = Run.new(),
   // These count from the start.
@@ -54,7 +54,7 @@ pub fn Grid.new(servers: Size) -> Grid {
 
   // A vector may start at the last server. An odd number of them spreads a column over the cache.
   width = ((servers.ceil_div(lanes) + 1) | 1) * lanes
-  var cells = List<Reading>()
+  var cells = List<Value>()
   cells.reserve_exact(run_size * 3 * width)
   Grid {
     width,
@@ -114,8 +114,8 @@ inline fn Grid.add_instant(
   line
 }
 
-// Taking the greater of two readings merges a repeat.
-inline fn store_lines(batch: Batch, from: Size, edit cells: [Reading], width: Width) -> Size {
+// Taking the greater of two values merges a repeat.
+inline fn store_lines(batch: Batch, from: Size, edit cells: [Value], width: Width) -> Size {
   proved require from < batch.size, cells.size == 3 * width
   claim has_lines(cells, old cells, width, batch, from, result)
 
@@ -151,14 +151,14 @@ inline fn store_lines(batch: Batch, from: Size, edit cells: [Reading], width: Wi
   line
 }
 
-inline fn store_row(batch: Batch, line: Size, edit cells: [Reading], server: Size, width: Width) {
+inline fn store_row(batch: Batch, line: Size, edit cells: [Value], server: Size, width: Width) {
   require server < width
   proved require line < batch.size, cells.size == 3 * width
   claim has_stored(cells, old cells, width, batch, line, 1, server, 3)
 
   for column in 0..3 {
     edit cell = cells[column * width + server]
-    cell = max(cell, batch.readings[column][line])
+    cell = max(cell, batch.values[column][line])
   }
 }
 
@@ -167,7 +167,7 @@ inline fn store_vector(
   batch: Batch,
   line: Size,
   count: Int,
-  edit cells: [Reading],
+  edit cells: [Value],
   first: Size,
   width: Width,
 ) {
@@ -177,10 +177,10 @@ inline fn store_vector(
 
   for column in 0..3 {
     edit row = cells[column * width + first..][..lanes]
-    var readings: [Reading; lanes] = [blank; lanes]
-    for k in 0..lanes { readings[k] = batch.readings[column][line + k] }
+    var values: [Value; lanes] = [blank; lanes]
+    for k in 0..lanes { values[k] = batch.values[column][line + k] }
     for k in 0..lanes {
-      row[k] = max(row[k], if i32(k) < i32(count) { readings[k] } else { blank })
+      row[k] = max(row[k], if i32(k) < i32(count) { values[k] } else { blank })
     }
 
     // The next instant's cells have left the cache since yesterday.
@@ -265,9 +265,9 @@ simd fn Grid.tally(edit self, methods: Methods, ends_day: Bool, next_day: ProofO
   @cells.clear()
 }
 
-// Turns some instants' readings of 16 servers into a run for each.
+// Turns some instants' values of 16 servers into a run for each.
 inline fn transpose(
-  cells: [Reading],
+  cells: [Value],
   from: Size,
   step: Size,
   blocks: Size,
@@ -279,7 +279,7 @@ inline fn transpose(
     and are_empty_from(loads, blocks * lanes)
 
   for block in 0..blocks {
-    var rows: [[Reading; lanes]; lanes] = [[blank; lanes]; lanes]
+    var rows: [[Value; lanes]; lanes] = [[blank; lanes]; lanes]
     for instant in 0..lanes {
       invariant every done in 0..instant {
         every k in 0..lanes {

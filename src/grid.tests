@@ -15,7 +15,7 @@ fn add_rows(edit grid: Grid, rows: [Row], methods: Methods) -> Int {
     batch.size = part.size
     for line, row in part {
       (batch.servers[line], batch.times[line]) = (row.server, row.sample.at)
-      for column, reading in row.sample.readings() { batch.readings[column][line] = reading }
+      for column, value in row.sample.values() { batch.values[column][line] = value }
     }
 
     lines = grid.add(batch, methods)
@@ -27,12 +27,12 @@ fn add_rows(edit grid: Grid, rows: [Row], methods: Methods) -> Int {
 }
 
 fn any_row(edit rng: random.Rng, server: Int, at: Moment) -> Row {
-  var readings: [Reading; 3] = [blank; 3]
-  for edit reading in readings {
-    reading = i32(if rng.below(15) > 0 { rng.below(1000) } else { rng.between(blank, nan) })
+  var values: [Value; 3] = [blank; 3]
+  for edit value in values {
+    value = i32(if rng.below(15) > 0 { rng.below(1000) } else { rng.between(blank, nan) })
   }
 
-  Row { server: u32(server), sample: Sample.of(at, readings) }
+  Row { server: u32(server), sample: Sample.of(at, values) }
 }
 
 test "a grid matches plain loops" (seed: u32, instants: u8, has_details: Bool) {

@@ -1,18 +1,18 @@
 // A server's samples, and the tallies that are all that's kept of them.
 import time
-import ./amounts { Amount, Reading, Resource }
+import ./amounts { Amount, Value, Resource }
 import ./model
 
-pub data Sample { at: Moment, cpu: Reading, memory: Reading, disk: Reading }
+pub data Sample { at: Moment, cpu: Value, memory: Value, disk: Value }
 
-pub fn Sample.of(at: Moment, readings: [Reading; 3]) -> Sample {
-  Sample { at, cpu: readings[0], memory: readings[1], disk: readings[2] }
+pub fn Sample.of(at: Moment, values: [Value; 3]) -> Sample {
+  Sample { at, cpu: values[0], memory: values[1], disk: values[2] }
 }
 
 // They're in the order of `Resource.all`.
-pub fn Sample.readings(self) -> [Reading; 3] { [@cpu, @memory, @disk] }
+pub fn Sample.values(self) -> [Value; 3] { [@cpu, @memory, @disk] }
 
-pub fn Sample.reading(self, resource: Resource) -> Reading {
+pub fn Sample.value(self, resource: Resource) -> Value {
   match resource {
     :cpu => @cpu
     :memory => @memory
@@ -21,7 +21,7 @@ pub fn Sample.reading(self, resource: Resource) -> Reading {
 }
 
 // It's none unless a load was recorded.
-pub fn Sample.load(self, resource: Resource) -> Amount? { Amount.of(@reading(resource)) }
+pub fn Sample.load(self, resource: Resource) -> Amount? { Amount.of(@value(resource)) }
 
 // The day in UTC. A time outside the calendar counts as its first or last day.
 pub inline fn day_of(at: Moment) -> time.DayNumber {

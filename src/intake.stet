@@ -27,8 +27,8 @@ fn read_chunk(take text: List<u8>, layout: Layout, roster: Roster, is_wanted: [B
   text.grow_by(scanner.margin, 0)
   var reader = Scanner.new(roster), samples = List<(Size, Sample)>(), problem: Problem? = none
   reader.each_batch(text, size, layout, roster, batch => {
-    batch.each_row((server, at, readings) => {
-      if is_wanted[server] { samples.push((server, Sample.of(at, readings))) }
+    batch.each_row((server, at, values) => {
+      if is_wanted[server] { samples.push((server, Sample.of(at, values))) }
     })
   }) catch e {
     problem = e

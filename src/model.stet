@@ -2,7 +2,7 @@
 part proofs/model
 
 import time
-import ./amounts { Amount, Reading, Resource, blank, nan }
+import ./amounts { Amount, Value, Resource, blank, nan }
 import ./history { Excess, History, Interval, Sample, Series }
 import ./ladder { Ladder }
 import ./overload { Level }
@@ -46,10 +46,10 @@ pub spec fn describes(series: Series, readings: [Point], plan: Plan) -> Bool {
 }
 
 // One resource's load at an instant, or a NaN, or a blank.
-pub spec data Point { at: Moment, load: Reading }
+pub spec data Point { at: Moment, load: Value }
 
 pub spec fn points_of(samples: [Sample], resource: Resource) -> [Point] {
-  samples.map(sample => Point { at: sample.at, load: sample.reading(resource) })
+  samples.map(sample => Point { at: sample.at, load: sample.value(resource) })
 }
 
 pub spec fn loads_of(points: [Point]) -> [Int] { points.map(point => Int(point.load)) }
@@ -71,7 +71,7 @@ pub spec fn readings_of(points: [Point]) -> [Point] {
 }
 
 // The highest load at an instant. If it has none, that's a NaN or else a blank.
-pub spec fn highest(points: [Point], at: Moment) -> Reading {
+pub spec fn highest(points: [Point], at: Moment) -> Value {
   claim every point in points { point.at != at or point.load <= result }
   claim result == blank or any point in points { point.at == at and point.load == result }
 
@@ -239,7 +239,7 @@ pub proof fn last_reading_is_the_latest_load(
 
 // The load that stands for this microsecond, which is the latest reading's if that's recent enough.
 // It's `nan` in a gap.
-pub spec fn load_at(micros: Int, readings: [Point], interval: Interval) -> Reading {
+pub spec fn load_at(micros: Int, readings: [Point], interval: Interval) -> Value {
   last = readings.last() else return nan
   if last.at.micros() > micros {
     return load_at(micros, readings[..readings.size - 1], interval)

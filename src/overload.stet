@@ -2,7 +2,7 @@
 part proofs/overload
 
 import cpu/simd512
-import ./amounts { Amount, Reading, max_amount, nan }
+import ./amounts { Amount, Value, max_amount, nan }
 import ./sorted_run { SortedRun, Loads, lanes, run_size }
 import ./ladder { Ladder }
 import ./model { are_counts, is_peak, total, without_blanks }
@@ -137,7 +137,7 @@ inline fn rungs_between(rising_limits: [Amount], least: Amount, peak: Amount) ->
   (min(from, to), to)
 }
 
-inline fn count_above(loads: Loads, limit: Reading) -> i32 {
+inline fn count_above(loads: Loads, limit: Value) -> i32 {
   claim result == total(loads, :count(limit))
 
   var above: i32 = 0

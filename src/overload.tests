@@ -3,7 +3,7 @@ import ./amounts { blank }
 
 type Tally { overloaded: Int = 0, excess: Int = 0 }
 
-fn plain_tally(loads: [Reading], capacity: Amount) -> Tally {
+fn plain_tally(loads: [Value], capacity: Amount) -> Tally {
   var overloaded = 0, excess = 0
   for load in loads {
     if load > capacity {
@@ -16,7 +16,7 @@ fn plain_tally(loads: [Reading], capacity: Amount) -> Tally {
 }
 
 // Checks that every count agrees with the tallies, and returns those, with one for every limit.
-fn tallies_of(loads: [Reading], rising_limits: List<Amount>) -> List<Tally> {
+fn tallies_of(loads: [Value], rising_limits: List<Amount>) -> List<Tally> {
   ladder = Ladder {
     capacities: Frozen.of(copy rising_limits),
     comfortable: rising_limits,
@@ -42,7 +42,7 @@ fn tallies_of(loads: [Reading], rising_limits: List<Amount>) -> List<Tally> {
   tallies
 }
 
-fn expect_plain_answer(loads: [Reading], limits: [Amount]) {
+fn expect_plain_answer(loads: [Value], limits: [Amount]) {
   rising = limits.sorted()
   expect tallies_of(loads, rising) == rising.map(limit => plain_tally(loads, limit))
 }
@@ -52,7 +52,7 @@ test "a load that equals a limit isn't above it" {
     == [Tally { overloaded: 4, excess: 212 }, Tally { overloaded: 2, excess: 151 }]
 }
 
-test "a run's tallies match a plain loop" (loads: List<Reading>, limits: List<Amount>) {
+test "a run's tallies match a plain loop" (loads: List<Value>, limits: List<Amount>) {
   expect_plain_answer(loads, limits.first_items(100))
 }
 
@@ -60,7 +60,7 @@ test "a run's tallies match a plain loop at the ends of vectors and runs" {
   size = each(0, 1, 7, 8, 9, 15, 16, 17, run_size - 1, run_size, 2 * run_size + 1)
   top = each(50, sorted_run.max_peak, max_amount)
   var rng = random.new(7)
-  loads: List<Reading> = List.filled_by(size, _ => i32(rng.between(blank, top)))
+  loads: List<Value> = List.filled_by(size, _ => i32(rng.between(blank, top)))
   expect_plain_answer(loads, List.filled_by(each(1, 3, 16, 70), _ => i32(rng.below(top + 1))))
 }
 
@@ -71,6 +71,6 @@ test "the largest excesses don't overflow a lane" {
     == [Tally { overloaded: size, excess: size * load }]
 
   // With a load that isn't above the limits, every load has to be looked at.
-  loads: List<Reading> = List.filled_by(size, at => if at % run_size == 0 { 0 } else { load })
+  loads: List<Value> = List.filled_by(size, at => if at % run_size == 0 { 0 } else { load })
   expect_plain_answer(loads, List.filled_by(each(1, 30), limit => i32(limit)))
 }

@@ -45,7 +45,7 @@ fn series_of(in_order: [Sample], resource: Resource, method: Method) -> Series {
 fn readings_of(in_order: [Sample], resource: Resource, interval: Duration) -> List<Timed> {
   var readings = List<Timed>()
   for sample in in_order {
-    if sample.reading(resource) == nan
+    if sample.value(resource) == nan
         and edit readings.last() is some(last)
         and last.at < sample.at {
       last.span = min(last.span, sample.at - last.at)

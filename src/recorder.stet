@@ -2,7 +2,7 @@
 // one's rows have to come in order of time.
 part proofs/recorder
 
-import ./amounts { Reading, Resource, blank }
+import ./amounts { Value, Resource, blank }
 import ./sorted_run { Loads, run_size }
 import ./coverage { Timeline, covers }
 import ./draft { Draft, Waiting }
@@ -220,59 +220,53 @@ pub fn Recorder.add_lines(edit self, batch: Batch, from: Size, methods: Methods)
 
   for line in from..batch.size {
     if batch.servers[line] != scanner.no_server {
-      @add(batch.servers[line], batch.times[line], batch.readings_on(line), methods)
+      @add(batch.servers[line], batch.times[line], batch.values_on(line), methods)
     }
   }
 }
 
-inline fn Recorder.add(
-  edit self,
-  server: Size,
-  at: Moment,
-  readings: [Reading; 3],
-  methods: Methods,
-) {
+inline fn Recorder.add(edit self, server: Size, at: Moment, values: [Value; 3], methods: Methods) {
   proved require @is_true(@servers(), methods)
-  claim @is_true(old @servers(), methods) and @has_taken(old self, server, Sample.of(at, readings))
+  claim @is_true(old @servers(), methods) and @has_taken(old self, server, Sample.of(at, values))
 
   edit track = @tracks[server]
   if track.latest < at < track.steady_until and track.waiting < run_size {
     spec before = track
-    @rows[server * run_size + track.waiting] = Sample.of(at, readings)
-    track.take_row(at, readings)
+    @rows[server * run_size + track.waiting] = Sample.of(at, values)
+    track.take_row(at, values)
     proof steady_row_is_added(
       before,
       track,
       @stretches[server],
       at,
-      readings,
+      values,
       methods.for_server(server),
     )
 
     // The next few servers have about as many rows waiting.
     @rows.prefetch((server + 8) * run_size + track.waiting + 2)
   } else {
-    @add_unsteady(server, at, readings, methods)
+    @add_unsteady(server, at, values, methods)
   }
 }
 
 // The row has been stored after the waiting ones.
-inline fn Track.take_row(edit self, at: Moment, _readings: [Reading; 3]) {
+inline fn Track.take_row(edit self, at: Moment, _values: [Value; 3]) {
   @latest = at
   @waiting += 1
-  @samples = proof_only(@samples + [Sample.of(at, _readings)])
-  @pending = proof_only(@pending + [Sample.of(at, _readings)])
+  @samples = proof_only(@samples + [Sample.of(at, _values)])
+  @pending = proof_only(@pending + [Sample.of(at, _values)])
 }
 
 fn Recorder.add_unsteady(
   edit self,
   server: Size,
   at: Moment,
-  readings: [Reading; 3],
+  values: [Value; 3],
   methods: Methods,
 ) {
   proved require @is_true(@servers(), methods)
-  claim @is_true(old @servers(), methods) and @has_taken(old self, server, Sample.of(at, readings))
+  claim @is_true(old @servers(), methods) and @has_taken(old self, server, Sample.of(at, values))
 
   edit track = @tracks[server]
   edit stretch = @stretches[server]
@@ -280,16 +274,16 @@ fn Recorder.add_unsteady(
     if stretch.is_in_order { @out_of_order += 1 }
     stretch.is_in_order = false
     track.steady_until = dawn
-    track.samples = proof_only(track.samples + [Sample.of(at, readings)])
+    track.samples = proof_only(track.samples + [Sample.of(at, values)])
     return
   }
 
   method = methods.for_server(server)
   edit rows = @rows[server * run_size..][..run_size]
   if track.waiting > 0 and at == track.latest {
-    track.add_repeat(proof_only(stretch), edit rows, readings, proof_only(method))
+    track.add_repeat(proof_only(stretch), edit rows, values, proof_only(method))
   } else {
-    track.add_later(edit stretch, edit rows, edit @run, at, readings, method)
+    track.add_later(edit stretch, edit rows, edit @run, at, values, method)
   }
 }
 
@@ -298,23 +292,23 @@ inline fn Track.add_repeat(
   edit self,
   stretch: ProofOnly<Stretch>,
   edit rows: [Sample],
-  readings: [Reading; 3],
+  values: [Value; 3],
   method: ProofOnly<Method>,
 ) {
   proved require @accounts_for(stretch, method),
     @has_rows(rows, 0),
     stretch.is_in_order,
     @waiting > 0
-  claim @has_added(old self, stretch, old @latest, readings, method) and @has_rows(rows, 0)
+  claim @has_added(old self, stretch, old @latest, values, method) and @has_rows(rows, 0)
 
   spec before = self
   edit row = rows[@waiting - 1]
-  row.cpu = max(row.cpu, readings[0])
-  row.memory = max(row.memory, readings[1])
-  row.disk = max(row.disk, readings[2])
-  @samples = proof_only(@samples + [Sample.of(@latest, readings)])
+  row.cpu = max(row.cpu, values[0])
+  row.memory = max(row.memory, values[1])
+  row.disk = max(row.disk, values[2])
+  @samples = proof_only(@samples + [Sample.of(@latest, values)])
   @pending = proof_only(@pending[..@waiting - 1] + [row])
-  proof repeat_is_added(before, self, stretch, readings, method)
+  proof repeat_is_added(before, self, stretch, values, method)
 }
 
 inline fn Track.add_later(
@@ -323,14 +317,14 @@ inline fn Track.add_later(
   edit rows: [Sample],
   edit run: Run,
   at: Moment,
-  readings: [Reading; 3],
+  values: [Value; 3],
   method: Method,
 ) {
   proved require @accounts_for(stretch, method),
     @has_rows(rows, 0),
     stretch.is_in_order,
     @waiting == 0 or @latest < at
-  claim @has_added(old self, stretch, at, readings, method) and @has_rows(rows, 0)
+  claim @has_added(old self, stretch, at, values, method) and @has_rows(rows, 0)
 
   ends_day = day_of(@latest) < day_of(at)
   if @waiting == run_size or (ends_day and @waiting > 0) {
@@ -338,10 +332,10 @@ inline fn Track.add_later(
   }
 
   spec before = self
-  rows[@waiting] = Sample.of(at, readings)
-  @take_row(at, readings)
+  rows[@waiting] = Sample.of(at, values)
+  @take_row(at, values)
   @steady_until = at.round_down(24h) + 24h
-  proof later_row_is_added(before, self, stretch, at, readings, method)
+  proof later_row_is_added(before, self, stretch, at, values, method)
 }
 
 fn Track.tally_waiting(
@@ -392,7 +386,7 @@ fn Track.tally_waiting(
     }
 
     var loads: Loads = [blank; run_size]
-    for at, row in rows[..@waiting] { loads[at] = row.reading(resource) }
+    for at, row in rows[..@waiting] { loads[at] = row.value(resource) }
 
     spec (pending, points) = (points_of(@pending, resource), points_of(@samples, resource))
     stretch.drafts[column].tally(
@@ -461,7 +455,7 @@ pub fn history_of(take samples: List<Sample>, method: Method) -> History {
   for at, sample in samples {
     invariant recorder.is_true(1, methods) and recorder.samples_of(0) == samples[..at]
 
-    recorder.add(0, sample.at, sample.readings(), methods)
+    recorder.add(0, sample.at, sample.values(), methods)
   }
 
   segments = [recorder.finish(methods)]

@@ -5,7 +5,7 @@ import ./catalog { Machine }
 import ./history { Excess, WorstDay }
 import ./plain
 
-fn cpu_at(timestamp: Str, cpu: Reading) -> Sample {
+fn cpu_at(timestamp: Str, cpu: Value) -> Sample {
   Sample { at: time.parse(timestamp) else panic("that's a timestamp"), cpu, memory: 1, disk: blank }
 }
 
@@ -142,8 +142,8 @@ test "a recorder matches plain loops on long histories" (seed: u32, count: u8, h
   step = rng.choice([1us, 1m, 5m, 1h]) else panic("there are choices")
   for _ in 0..Int(count) * 4 {
     at += step * if rng.below(50) == 0 { rng.below(3) * rng.below(500) } else { 1 }
-    readings = [any_reading(edit rng, top), any_reading(edit rng, top), any_reading(edit rng, top)]
-    samples.push(Sample.of(at, readings))
+    values = [any_value(edit rng, top), any_value(edit rng, top), any_value(edit rng, top)]
+    samples.push(Sample.of(at, values))
   }
 
   capacities: List<Amount> = List.filled_by(rng.between(1, 40), _ => i32(rng.below(top) + 1))
@@ -151,6 +151,6 @@ test "a recorder matches plain loops on long histories" (seed: u32, count: u8, h
   expect history_of(samples, method) == plain.history_of(samples, method)
 }
 
-fn any_reading(edit rng: random.Rng, top: Int) -> Reading {
+fn any_value(edit rng: random.Rng, top: Int) -> Value {
   if rng.below(20) == 0 { i32(rng.between(blank, nan)) } else { i32(rng.between(top / 4, top)) }
 }

@@ -2,7 +2,7 @@
 // decides what a line means. The scanner reads ordinary lines faster.
 import csv
 import time
-import ./amounts { Reading, Resource, blank, nan }
+import ./amounts { Value, Resource, blank, nan }
 import ./history { Sample }
 
 // What one column of a file of samples holds.
@@ -67,20 +67,20 @@ pub fn Layout.read_row(self, line: [u8]) -> Row {
   cells = split_cells(line)
   if cells.size != @fields.size { fail Problem.bad_csv(:wrong_cell_count) }
 
-  var server = "", moment = Moment.epoch(), readings: [Reading; 3] = [blank; 3]
+  var server = "", moment = Moment.epoch(), values: [Value; 3] = [blank; 3]
   for at, field in @fields {
     cell = cells[at].trim()
     match field {
       :time => moment = parse_time(cell) else fail Problem.bad_time
       :server => server = cell
       :load(resource) =>
-        readings[Int(resource)] = parse_reading(cell) else fail Problem.bad_load(resource)
+        values[Int(resource)] = parse_value(cell) else fail Problem.bad_load(resource)
       :ignored => {}
     }
   }
 
   if server.is_empty() { fail Problem.no_server }
-  Row { server, sample: Sample.of(moment, readings) }
+  Row { server, sample: Sample.of(moment, values) }
 }
 
 fn split_cells(line: [u8]) -> List<Text> {
@@ -90,10 +90,10 @@ fn split_cells(line: [u8]) -> List<Text> {
   reader.row
 }
 
-fn parse_reading(cell: [u8]) -> Reading? { parse_no_load(cell) else try amounts.parse(cell) }
+fn parse_value(cell: [u8]) -> Value? { parse_no_load(cell) else try amounts.parse(cell) }
 
 // Returns none unless the cell is blank or a NaN.
-pub fn parse_no_load(cell: [u8]) -> Reading? {
+pub fn parse_no_load(cell: [u8]) -> Value? {
   if cell.is_empty() { blank } else if cell.equals_no_case_ascii("nan") { nan } else { none }
 }
 

@@ -5,7 +5,7 @@
 import masks
 import cpu/simd
 import cpu/simd512
-import ./amounts { Reading, Resource, blank }
+import ./amounts { Value, Resource, blank }
 import ./history { Sample }
 import ./names { CellSize, PaddedCell, Roster, ordinary, unusable }
 import ./rows { Layout }
@@ -33,7 +33,7 @@ pub data Batch {
   size: LineCount = 0,
   servers: [u32; batch_room] = [0; batch_room],
   times: [Moment; batch_room] = [Moment.epoch(); batch_room],
-  readings: [[Reading; batch_room]; 3] = [[blank; batch_room]; 3],
+  values: [[Value; batch_room]; 3] = [[blank; batch_room]; 3],
 }
 
 const batch_room = max_lines + group_size
@@ -45,7 +45,7 @@ pub spec fn Batch.samples_of(self, server: Int, from: Int, to: Int) -> [Sample] 
 
   if to <= from { return [] }
   line = to - 1
-  sample = Sample.of(@times[line], @readings_on(line))
+  sample = Sample.of(@times[line], @values_on(line))
   @samples_of(server, from, line)
     + if @servers[line] == server and server != no_server { [sample] } else { [] }
 }
@@ -56,16 +56,16 @@ pub proof fn lines_follow(batch: Batch, server: Int, from: Int, middle: Int, to:
     == batch.samples_of(server, from, middle) + batch.samples_of(server, middle, to)
 }
 
-pub inline fn Batch.readings_on(self, line: Size) -> [Reading; 3] {
+pub inline fn Batch.values_on(self, line: Size) -> [Value; 3] {
   require line < batch_room
 
-  [@readings[0][line], @readings[1][line], @readings[2][line]]
+  [@values[0][line], @values[1][line], @values[2][line]]
 }
 
 // Passes on the listed servers' rows.
-pub inline fn Batch.each_row(self, add: fn(Size, Moment, [Reading; 3])) {
+pub inline fn Batch.each_row(self, add: fn(Size, Moment, [Value; 3])) {
   for line in 0..@size {
-    if @servers[line] != no_server { add(@servers[line], @times[line], @readings_on(line)) }
+    if @servers[line] != no_server { add(@servers[line], @times[line], @values_on(line)) }
   }
 }
 
@@ -159,7 +159,7 @@ fn Scanner.read_plainly(edit self, line: Size, text: [u8], layout: Layout, roste
   }
 
   @batch.times[line] = row.sample.at
-  for resource, reading in row.sample.readings() { @batch.readings[resource][line] = reading }
+  for resource, value in row.sample.values() { @batch.values[resource][line] = value }
   match roster.positions.get(row.server.bytes) {
     some(position) => @batch.servers[line] = position
     none => @unlisted.add(row.server)
@@ -406,7 +406,7 @@ simd fn Scanner.read_loads(edit self, window: [u8], ending: u8, resource: Resour
       for k in 0..pair_size { after_whole[k] = heads[k] >> (whole_bits[k] & 31) }
     }
 
-    var readings: [Reading; pair_size] = [0; pair_size]
+    var values: [Value; pair_size] = [0; pair_size]
     for k in 0..pair_size {
       is_blank = whole_bits[k] == 0
       has_point = (if is_blank { 0 } else { after_whole[k] & 0xff }) == ('.' ^ '0')
@@ -416,7 +416,7 @@ simd fn Scanner.read_loads(edit self, window: [u8], ending: u8, resource: Resour
       fraction_bits = if has_point { digit_bits(after_point[k]) & 31 } else { 0 }
       whole = number(heads[k] <<% ((0 -% whole_bits[k]) & 31))
       fraction = number((tail <<% 8) & ~(0xffff_ff00 <<% fraction_bits))
-      readings[k] = if is_blank { blank } else { i32(whole * 1000 + fraction) }
+      values[k] = if is_blank { blank } else { i32(whole * 1000 + fraction) }
       end = points[k] + i32(fraction_bits / 8) + if has_point { 2 } else { 1 }
       is_ended = ((tail >> fraction_bits) & 0xff) == (u32(ending) ^ '0')
       cursors[k] = if is_ended and end <= window_bytes { end } else { cursors[k] }
@@ -424,7 +424,7 @@ simd fn Scanner.read_loads(edit self, window: [u8], ending: u8, resource: Resour
 
     others[pair] = masks.bitmask_x32(k => cursors[k] == @cursors[first + k])
     for k in 0..pair_size { @cursors[first + k] = cursors[k] }
-    for k in 0..pair_size { @batch.readings[Int(resource)][first + k] = readings[k] }
+    for k in 0..pair_size { @batch.values[Int(resource)][first + k] = values[k] }
   }
 
   for pair in 0..pairs {
@@ -451,22 +451,22 @@ inline fn number(digits: u32) -> u32 {
 }
 
 inline fn Scanner.read_load(edit self, window: [u8], line: Size, ending: u8, resource: Resource) {
-  var at: Size = @cursors[line], reading: Reading = blank
+  var at: Size = @cursors[line], value: Value = blank
   if window[at].is_digit() {
-    reading = amounts.take_decimal(window, edit at) else return @refuse(line)
+    value = amounts.take_decimal(window, edit at) else return @refuse(line)
     @cursors[line] = i32(at)
   } else {
     cell = @take_cell(window, line) else return
     if rows.parse_no_load(cell) is some(no_load) {
-      reading = no_load
+      value = no_load
     } else {
       var taken: Size = 0
-      reading = amounts.take_decimal(cell, edit taken) else return @refuse(line)
+      value = amounts.take_decimal(cell, edit taken) else return @refuse(line)
       if not cell[0].is_digit() or taken < cell.size { return @refuse(line) }
     }
   }
 
-  @batch.readings[Int(resource)][line] = reading
+  @batch.values[Int(resource)][line] = value
   @take_ending(window, line, ending)
 }
 

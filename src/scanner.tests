@@ -47,7 +47,7 @@ fn scan(text: [u8], layout: Layout) -> Found {
   roster = listed()
   var scanner = Scanner.new(roster), found = List<(Int, Sample)>()
   scanner.each_batch(padded(text), text.size, layout, roster, batch => {
-    batch.each_row((server, at, readings) => found.push((server, Sample.of(at, readings))))
+    batch.each_row((server, at, values) => found.push((server, Sample.of(at, values))))
   }) catch problem {
     return Found { lines: scanner.lines, problem }
   }

@@ -1,6 +1,6 @@
 import random
 import system { FakeDisk }
-import ./amounts { Amount, Reading, blank, nan }
+import ./amounts { Amount, Value, blank, nan }
 import ./catalog { Server }
 import ./history { History }
 import ./plain
@@ -37,7 +37,7 @@ fn histories(tallied: Tallied?, method: Method) -> List<History?> {
   List.filled_by(listed.size, at => recorder.join((try tallied).segments, at, method))
 }
 
-fn readings_of(texts: [Text], segments: Int) -> List<Int?> {
+fn count_readings(texts: [Text], segments: Int) -> List<Int?> {
   method = method_for(capacities, interval: 2h)
   histories(tally_texts(texts, segments, method), method).map(history => history?.cpu.readings)
 }
@@ -47,7 +47,7 @@ fn any_load(edit rng: random.Rng) -> i32 {
   i32(if rng.below(5) == 0 { rng.between(blank, nan) } else { rng.below(4) * 3000 })
 }
 
-fn cell_of(load: Reading) -> Text {
+fn cell_of(load: Value) -> Text {
   if load == blank { "" } else if load == nan { "NaN" } else { "{load / 1000}" }
 }
 
@@ -96,7 +96,7 @@ fn expect_plain_fleet(
     at += step
     for server, name in fleet {
       if rng.below(40) == 0 { continue }
-      var loads: [Reading; 3] = [blank; 3]
+      var loads: [Value; 3] = [blank; 3]
       for edit load in loads {
         load = i32(if rng.below(15) > 0 { rng.below(99) * 1000 } else { rng.between(blank, nan) })
       }
@@ -174,7 +174,7 @@ test "a history is right or is left to intake, however clocks drift" (seed: u32,
 
 test "every row is read once, whichever byte a cut falls on" {
   text = "\u{feff}{header}\r\n1,db,1,1,1\r\n\n2,web,1,1,1\n3,db,1,1,1\n"
-  expect readings_of([header, text, header], each(1..45)) == [1, 2, 0]
+  expect count_readings([header, text, header], each(1..45)) == [1, 2, 0]
 }
 
 test "files are put in order of time, but warnings keep theirs" {
@@ -183,19 +183,19 @@ test "files are put in order of time, but warnings keep theirs" {
     "{header}1,c,,,\n1,db,1,1,1\n1,a,,,\n",
   ]
   segments = each(1, 2, 5)
-  expect readings_of(texts, segments) == [0, 2, 0]
+  expect count_readings(texts, segments) == [0, 2, 0]
   expect tally_texts(texts, segments, method_for(capacities, interval: 2h))?.unlisted.keys()
     == ["b", "a", "c"]
 }
 
 test "a server whose rows are out of order is left to intake" {
   text = "{header}1,web,1,1,1\n5,db,1,1,1\n2,web,1,1,1\n4,db,1,1,1\n"
-  expect readings_of([text], each(1..6)) == [2, none, 0]
+  expect count_readings([text], each(1..6)) == [2, none, 0]
 }
 
 test "a server whose rows step back where the grid stops is left to intake" {
   text = "{header}2,db,1,1,1\n2,web,1,1,1\n1,db,1,1,1\n1,web,1,1,1\n"
-  expect readings_of([text], 1) == [none, none, 0]
+  expect count_readings([text], 1) == [none, none, 0]
 }
 
 test "a day isn't split by a row that comes after the grid has closed that day" {
@@ -208,14 +208,14 @@ test "a day isn't split by a row that comes after the grid has closed that day" 
 
 test "a repeat is merged, unless it's in another file and segment" {
   (first, second) = ("5,db,1,1,1\n", "5,db,2,1,1\n")
-  expect readings_of([header + first + second], each(1, 2)) == [0, 1, 0]
-  expect readings_of([header + first, header + second], 1) == [0, 1, 0]
-  expect readings_of([header + first, header + second], 2) == [0, none, 0]
+  expect count_readings([header + first + second], each(1, 2)) == [0, 1, 0]
+  expect count_readings([header + first, header + second], 1) == [0, 1, 0]
+  expect count_readings([header + first, header + second], 2) == [0, none, 0]
 }
 
 test "an export with a row for each resource is tallied as it's read, wherever it's cut" {
   rows = List.filled_by(4, at => "{at},db,1,NaN,NaN\n{at},db,NaN,1,NaN\n\n{at},db,NaN,NaN,1\n")
-  expect readings_of([header + rows.join("")], each(1..20)) == [0, 4, 0]
+  expect count_readings([header + rows.join("")], each(1..20)) == [0, 4, 0]
 }
 
 test "everything is left to intake if a file is bad, or is mostly out of order" {

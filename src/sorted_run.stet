@@ -1,10 +1,10 @@
-// Tallies a run of readings against many limits. The run is laid out in 18 rows of 16, and each
+// Tallies a run of values against many limits. The run is laid out in 18 rows of 16, and each
 // column is sorted. Then 16 limits at a time, one in each lane of a vector, find how many of each
-// column's readings are above them. That takes five comparisons, where a plain loop takes 18.
+// column's values are above them. That takes five comparisons, where a plain loop takes 18.
 part proofs/sorted_run
 
 import cpu/simd512
-import ./amounts { Amount, Reading, blank, max_amount }
+import ./amounts { Amount, Value, blank, max_amount }
 import ./model { Measure, total }
 
 pub const lanes = 16
@@ -13,13 +13,13 @@ const depth = 18
 // A day of five-minute samples.
 pub const run_size = depth * lanes
 
-// Some readings of one resource, filled up with blanks.
-pub type Loads = [Reading; run_size]
+// Some values of one resource, filled up with blanks.
+pub type Loads = [Value; run_size]
 
 // Up to this peak, a run's total fits in a lane.
 pub const max_peak = ((1 << 31) - 1) / run_size
 
-// Each column is cut into six triples, from its least readings up, and is stored as four tables of
+// Each column is cut into six triples, from its least values up, and is stored as four tables of
 // eight. These have an item for each triple, and then two for triples that are above every limit.
 const highs = 0
 const lows = 8

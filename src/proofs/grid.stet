@@ -1,7 +1,7 @@
 // Why a server's drafts and cells always account for the rows that a grid has taken.
 part of grid
 
-spec fn cell(cells: [Reading], step: Int, instant: Int, offset: Int) -> Reading {
+spec fn cell(cells: [Value], step: Int, instant: Int, offset: Int) -> Value {
   cells.get(instant * step + offset) else blank
 }
 
@@ -110,21 +110,21 @@ proof fn instant_is_started(before: Grid, after: Grid, at: Moment, methods: Meth
 }
 
 // One server's highest load of one resource, in a range of lines.
-spec fn highest_in(batch: Batch, server: Int, column: Int, from: Int, to: Int) -> Reading {
+spec fn highest_in(batch: Batch, server: Int, column: Int, from: Int, to: Int) -> Value {
   require 0 <= from, to <= batch.size, 0 <= column < 3
   decreases to - from
 
   if to <= from { return blank }
   max(
     highest_in(batch, server, column, from, to - 1),
-    if batch.servers[to - 1] == server { batch.readings[column][to - 1] } else { blank },
+    if batch.servers[to - 1] == server { batch.values[column][to - 1] } else { blank },
   )
 }
 
 // One instant's cells have been raised to the loads of these lines, which are all of that instant.
 spec fn has_lines(
-  cells: [Reading],
-  before: [Reading],
+  cells: [Value],
+  before: [Value],
   width: Int,
   batch: Batch,
   from: Int,
@@ -143,8 +143,8 @@ spec fn has_lines(
 
 // The first few resources' cells have been raised, for the servers from `first` on.
 spec fn has_stored(
-  cells: [Reading],
-  before: [Reading],
+  cells: [Value],
+  before: [Value],
   width: Int,
   batch: Batch,
   line: Int,
@@ -159,7 +159,7 @@ spec fn has_stored(
       every server in 0..width {
         cells[column * width + server]
           == if column < columns and first <= server < first + count {
-            max(before[column * width + server], batch.readings[column][line + server - first])
+            max(before[column * width + server], batch.values[column][line + server - first])
           } else {
             before[column * width + server]
           }
@@ -181,7 +181,7 @@ proof fn listed_servers_are_highest(
   claim highest_in(batch, server, column, from, to) == max(
     highest_in(batch, server, column, from, line),
     if first <= server < first + to - line {
-      batch.readings[column][line + server - first]
+      batch.values[column][line + server - first]
     } else {
       blank
     },
@@ -193,9 +193,9 @@ proof fn listed_servers_are_highest(
 }
 
 proof fn lines_are_stored(
-  cells: [Reading],
-  before: [Reading],
-  start: [Reading],
+  cells: [Value],
+  before: [Value],
+  start: [Value],
   width: Int,
   batch: Batch,
   from: Int,
@@ -234,7 +234,7 @@ proof fn lines_are_repeats(batch: Batch, server: Int, column: Int, from: Int, to
   if to > from { lines_are_repeats(batch, server, column, from, to - 1, at) }
 }
 
-proof fn last_cell_is_raised(before: Grid, after: Grid, server: Int, column: Int, load: Reading) {
+proof fn last_cell_is_raised(before: Grid, after: Grid, server: Int, column: Int, load: Value) {
   require before.has_shape(), before.times.size > 0, 0 <= server < before.width, 0 <= column < 3
   require after.width == before.width,
     after.times == before.times,
@@ -308,7 +308,7 @@ spec fn are_empty_from(loads: [Loads; lanes], instants: Int) -> Bool {
 
 spec fn are_transposed(
   loads: [Loads; lanes],
-  cells: [Reading],
+  cells: [Value],
   from: Int,
   step: Int,
   instants: Int,
@@ -322,7 +322,7 @@ spec fn are_transposed(
 
 proof fn lane_is_a_run(
   grid: Grid,
-  padded: [Reading],
+  padded: [Value],
   loads: Loads,
   instants: Int,
   server: Int,

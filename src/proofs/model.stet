@@ -241,7 +241,7 @@ pub proof fn merges_later(merged: [Point], points: [Point], point: Point) {
 }
 
 // The last point's load is raised to this one, if that's higher.
-pub spec fn raised(points: [Point], load: Reading) -> [Point] {
+pub spec fn raised(points: [Point], load: Value) -> [Point] {
   require points.size > 0
 
   last = points[points.size - 1]
@@ -283,13 +283,13 @@ proof fn points_may_be_reordered(a: [Point], b: [Point]) {
 }
 
 // The loads are the points', filled up with blanks.
-pub spec fn is_run_of(loads: [Reading], points: [Point]) -> Bool {
+pub spec fn is_run_of(loads: [Value], points: [Point]) -> Bool {
   points.size <= loads.size and every at, load in loads {
     load == if at < points.size { points[at].load } else { blank }
   }
 }
 
-pub proof fn run_has_the_readings(loads: [Reading], points: [Point]) {
+pub proof fn run_has_the_readings(loads: [Value], points: [Point]) {
   require is_run_of(loads, points)
   claim without_blanks(loads) == loads_of(recorded(points))
 

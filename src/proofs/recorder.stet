@@ -65,29 +65,29 @@ spec fn Track.has_added(
   before: Track,
   stretch: Stretch,
   at: Moment,
-  readings: [Reading; 3],
+  values: [Value; 3],
   method: Method,
 ) -> Bool {
   @accounts_for(stretch, method)
     and stretch.is_in_order
     and @waiting > 0
     and @latest == at
-    and @samples == before.samples + [Sample.of(at, readings)]
+    and @samples == before.samples + [Sample.of(at, values)]
 }
 
-spec fn Track.has_taken_row(self, before: Track, at: Moment, readings: [Reading; 3]) -> Bool {
+spec fn Track.has_taken_row(self, before: Track, at: Moment, values: [Value; 3]) -> Bool {
   @latest == at
     and @waiting == before.waiting + 1
-    and @samples == before.samples + [Sample.of(at, readings)]
-    and @pending == before.pending + [Sample.of(at, readings)]
+    and @samples == before.samples + [Sample.of(at, values)]
+    and @pending == before.pending + [Sample.of(at, values)]
 }
 
-proof fn row_is_a_point(samples: [Sample], at: Moment, readings: [Reading; 3], column: Int) {
+proof fn row_is_a_point(samples: [Sample], at: Moment, values: [Value; 3], column: Int) {
   require 0 <= column < 3
 
   spec resource = Resource.all[column]
-  claim points_of(samples + [Sample.of(at, readings)], resource)
-    == points_of(samples, resource) + [Point { at, load: readings[column] }]
+  claim points_of(samples + [Sample.of(at, values)], resource)
+    == points_of(samples, resource) + [Point { at, load: values[column] }]
 }
 
 proof fn later_row_is_added(
@@ -95,11 +95,11 @@ proof fn later_row_is_added(
   after: Track,
   stretch: Stretch,
   at: Moment,
-  readings: [Reading; 3],
+  values: [Value; 3],
   method: Method,
 ) {
   require before.is_waiting(stretch, day_of(at), at.micros(), method),
-    after.has_taken_row(before, at, readings)
+    after.has_taken_row(before, at, values)
   claim after.is_waiting(stretch, day_of(at), at.micros() + 1, method)
 
   prove every column, resource in Resource.all {
@@ -112,15 +112,15 @@ proof fn later_row_is_added(
       at.micros() + 1,
     )
   } by {
-    row_is_a_point(before.samples, at, readings, column)
-    row_is_a_point(before.pending, at, readings, column)
+    row_is_a_point(before.samples, at, values, column)
+    row_is_a_point(before.pending, at, values, column)
     draft.awaits_later(
       stretch.drafts[column],
       points_of(before.pending, resource),
       points_of(before.samples, resource),
       plan_for(method, resource),
       at.micros(),
-      Point { at, load: readings[column] },
+      Point { at, load: values[column] },
     )
   }
 }
@@ -129,21 +129,21 @@ proof fn repeat_is_added(
   before: Track,
   after: Track,
   stretch: Stretch,
-  readings: [Reading; 3],
+  values: [Value; 3],
   method: Method,
 ) {
   spec at = before.latest
 
   require before.ends_at_latest(), before.is_waiting(stretch, day_of(at), at.micros() + 1, method)
   require after.latest == at, after.waiting == before.waiting, after.ends_at_latest()
-  require after.samples == before.samples + [Sample.of(at, readings)]
+  require after.samples == before.samples + [Sample.of(at, values)]
 
   spec last = before.waiting - 1
 
   require after.pending[..last] == before.pending[..last]
   require every column in 0..3 {
-    after.pending[last].readings()[column]
-      == max(before.pending[last].readings()[column], readings[column])
+    after.pending[last].values()[column]
+      == max(before.pending[last].values()[column], values[column])
   }
 
   claim after.is_waiting(stretch, day_of(at), at.micros() + 1, method)
@@ -158,10 +158,10 @@ proof fn repeat_is_added(
       at.micros() + 1,
     )
   } by {
-    point = Point { at, load: readings[column] }
-    row_is_a_point(before.samples, at, readings, column)
+    point = Point { at, load: values[column] }
+    row_is_a_point(before.samples, at, values, column)
     prove points_of(after.pending, resource)
-      == raised(points_of(before.pending, resource), readings[column])
+      == raised(points_of(before.pending, resource), values[column])
     draft.awaits_repeats(
       stretch.drafts[column],
       points_of(before.pending, resource),
@@ -179,14 +179,14 @@ proof fn steady_row_is_added(
   after: Track,
   stretch: Stretch,
   at: Moment,
-  readings: [Reading; 3],
+  values: [Value; 3],
   method: Method,
 ) {
   require before.accounts_for(stretch, method), before.latest < at < before.steady_until
-  require after.has_taken_row(before, at, readings), after.steady_until == before.steady_until
+  require after.has_taken_row(before, at, values), after.steady_until == before.steady_until
   claim after.accounts_for(stretch, method)
 
   prove day_of(at) == day_of(before.latest)
 
-  later_row_is_added(before, after, stretch, at, readings, method)
+  later_row_is_added(before, after, stretch, at, values, method)
 }
