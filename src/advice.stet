@@ -5,7 +5,7 @@ import ./amounts { Amount, Resource }
 import ./catalog { Machine, Price }
 import ./history { History, Interval, Sample, Series }
 import ./ladder { Headroom, Ladders }
-import ./model { Point, is_true_to, monitored, readings_in, time_above }
+import ./model { Point, is_true_to, monitored, events_in, time_above }
 import ./recorder { Method }
 
 pub type Percent = Decimal(2)
@@ -92,7 +92,7 @@ pub fn advise(
 
   // Rule 4: a server has too little history exactly when one resource has.
   claim (result.verdict is :too_little_history(_)) == any resource: Resource {
-    monitored(readings_in(samples, resource), method.interval) < (24h * policy.min_days).micros()
+    monitored(events_in(samples, resource), method.interval) < (24h * policy.min_days).micros()
   }
 
   // Rule 2: whatever the least saving is, an advised size is allowed and has enough. It only costs
@@ -184,7 +184,7 @@ pub proof fn memory_always_fits(
 
   prove model.describes(
     history.memory,
-    readings_in(samples, :memory),
+    events_in(samples, :memory),
     model.plan_for(method, :memory),
   )
   prove method.ladders[Int(Resource.memory)].is_for(machines, :memory, policy.headroom)
@@ -230,11 +230,7 @@ pub proof fn the_rate_never_matters(
     ladder.are_for(method.ladders, machines, policy.headroom)
   require is_true_to(rare_history, rare, method), is_true_to(frequent_history, frequent, method)
   require every resource: Resource {
-    model.are_same_load(
-      readings_in(rare, resource),
-      readings_in(frequent, resource),
-      method.interval,
-    )
+    model.are_same_load(events_in(rare, resource), events_in(frequent, resource), method.interval)
   }
 
   claim if advise(rare_history, machines, method, current, policy, rare) returns first
@@ -323,40 +319,40 @@ spec fn are_trials_of(
   interval: Interval,
 ) -> Bool {
   trials.size == machines.size and every at, machine in machines {
-    trials[at].cpu == is_enough(machine.cpu, readings_in(samples, :cpu), :cpu, policy, interval)
+    trials[at].cpu == is_enough(machine.cpu, events_in(samples, :cpu), :cpu, policy, interval)
       and trials[at].memory
-        == is_enough(machine.memory, readings_in(samples, :memory), :memory, policy, interval)
+        == is_enough(machine.memory, events_in(samples, :memory), :memory, policy, interval)
       and trials[at].disk
-        == is_enough(machine.disk, readings_in(samples, :disk), :disk, policy, interval)
+        == is_enough(machine.disk, events_in(samples, :disk), :disk, policy, interval)
   }
 }
 
 spec fn is_enough(
   capacity: Amount,
-  readings: [Point],
+  events: [Point],
   resource: Resource,
   policy: Policy,
   interval: Interval,
 ) -> Bool {
   if resource is :memory {
-    count_tight(readings, capacity, policy.headroom) == 0
+    count_tight(events, capacity, policy.headroom) == 0
   } else {
-    tight_time(readings, capacity, policy.headroom, interval) * 10_000
-      <= monitored(readings, interval) * policy.tolerance.units
+    tight_time(events, capacity, policy.headroom, interval) * 10_000
+      <= monitored(events, interval) * policy.tolerance.units
   }
 }
 
 spec fn tight_time(
-  readings: [Point],
+  events: [Point],
   capacity: Amount,
   headroom: Headroom,
   interval: Interval,
 ) -> Int {
-  time_above(readings, capacity * 100 / (100 + headroom), interval)
+  time_above(events, capacity * 100 / (100 + headroom), interval)
 }
 
-spec fn count_tight(readings: [Point], capacity: Amount, headroom: Headroom) -> Int {
-  readings.count(reading => reading.load * (100 + headroom) > capacity * 100)
+spec fn count_tight(events: [Point], capacity: Amount, headroom: Headroom) -> Int {
+  events.count(event => event.load * (100 + headroom) > capacity * 100)
 }
 
 // Rule 1: what the report looks up for a size is what plain loops find for its own capacity.
@@ -373,17 +369,17 @@ pub proof fn each_size_has_its_tallies(
   require at < machines.size, method.has_details or resource is not :memory
 
   spec (series, rung) = (history.series(resource), method.ladders[Int(resource)].rungs[at])
-  spec (readings, capacity) = (readings_in(samples, resource), machines[at].capacity(resource))
-  claim series.tight_on(rung) == tight_time(readings, capacity, headroom, method.interval)
-  claim series.overloaded_on(rung) == readings.count(reading => reading.load > capacity)
+  spec (events, capacity) = (events_in(samples, resource), machines[at].capacity(resource))
+  claim series.tight_on(rung) == tight_time(events, capacity, headroom, method.interval)
+  claim series.overloaded_on(rung) == events.count(event => event.load > capacity)
   claim if method.has_details {
     match series.excesses.get(rung) {
-      some(excess) => model.is_excess(excess, readings, capacity)
+      some(excess) => model.is_excess(excess, events, capacity)
       none => series.overloaded_on(rung) == 0
     }
   }
 
-  prove model.describes(series, readings, model.plan_for(method, resource))
+  prove model.describes(series, events, model.plan_for(method, resource))
   prove method.ladders[Int(resource)].is_for(machines, resource, headroom)
   comfortable_decides(method.ladders[Int(resource)].comfortable[rung], capacity, headroom)
 }

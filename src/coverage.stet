@@ -10,63 +10,63 @@ import ./model {
 }
 import ./overload { Run }
 
-// When the first and the last of some readings were taken. Either may be a NaN.
-pub data Ends { first: Moment, last: Moment, last_load: Value }
+// When the first and the last of some events were. An event is a reading or a NaN.
+pub data Ends { first_event: Moment, last_event: Moment, last_value: Value }
 
-// The microseconds that some readings of one resource stand for. The last one has a whole interval,
-// until a later one cuts it short.
+// The microseconds that the readings among one resource's events stand for. A reading at the end
+// has a whole interval, until a later event cuts it short.
 pub data Coverage {
   ends: Ends? = none,
-  last_reading: Moment? = none,  // of those that aren't NaNs
+  last_reading: Moment? = none,  // earlier than the last event, if that's a NaN
   micros: Int = 0,
   tight: List<Int> = [],  // for each rung, those of the readings above its comfortable load
 }
 
-pub spec fn covers(coverage: Coverage, readings: [Point], plan: Plan) -> Bool {
-  are_ends(coverage.ends, readings)
-    and coverage.last_reading == model.last_reading(readings)
-    and coverage.lasts_until(end_of_time, readings, plan)
+pub spec fn covers(coverage: Coverage, events: [Point], plan: Plan) -> Bool {
+  are_ends(coverage.ends, events)
+    and coverage.last_reading == model.last_reading(events)
+    and coverage.lasts_until(end_of_time, events, plan)
 }
 
-// The later readings come after these.
+// The later events come after these.
 pub inline fn Coverage.append(
   edit self,
   later: Coverage,
   comfortable: [Amount],
   interval: Interval,
-  readings: ProofOnly<List<Point>>,
-  later_readings: ProofOnly<List<Point>>,
+  events: ProofOnly<List<Point>>,
+  later_events: ProofOnly<List<Point>>,
   plan: ProofOnly<Plan>,
 ) {
-  proved require covers(self, readings, plan), covers(later, later_readings, plan)
+  proved require covers(self, events, plan), covers(later, later_events, plan)
   proved require comfortable == plan.ladder.comfortable, interval == plan.interval
-  claim covers(self, readings + later_readings, plan)
+  claim covers(self, events + later_events, plan)
 
   next = later.ends else return
   spec before = self
-  if @ends is some(ends) and next.first - ends.last < interval {
-    overlap = interval.micros() - (next.first.micros() - ends.last.micros())
-    if ends.last_load > nan { @micros -= overlap }
+  if @ends is some(ends) and next.first_event - ends.last_event < interval {
+    overlap = interval.micros() - (next.first_event.micros() - ends.last_event.micros())
+    if ends.last_value > nan { @micros -= overlap }
     for rung in 0..@tight.size {
-      // The overlap has been taken off each earlier rung on which the last reading was tight.
+      // The overlap has been taken off each earlier rung on which the last event was tight.
       invariant @tight.size == before.tight.size and every at, time in @tight {
         time
           == before.tight[at]
-            - if at < rung and ends.last_load > comfortable[at] { overlap } else { 0 }
+            - if at < rung and ends.last_value > comfortable[at] { overlap } else { 0 }
       }
 
-      if ends.last_load > comfortable[rung] { @tight[rung] -= overlap }
+      if ends.last_value > comfortable[rung] { @tight[rung] -= overlap }
     }
   }
 
-  // The last reading now ends where the later ones start.
-  prove @lasts_until(next.first.micros(), readings, plan)
+  // The last event now ends where the later ones start.
+  prove @lasts_until(next.first_event.micros(), events, plan)
   spec shortened = self
-  @ends = Ends { ..next, first: @ends?.first else next.first }
+  @ends = Ends { ..next, first_event: @ends?.first_event else next.first_event }
   @last_reading = later.last_reading else @last_reading
   @micros += later.micros
   add_counts(edit @tight, later.tight)
-  proof times_add_up(self, shortened, later, readings, later_readings, plan)
+  proof times_add_up(self, shortened, later, events, later_events, plan)
 }
 
 // With this limit, a run's spans can be added up in vectors, with no guard.
@@ -79,7 +79,7 @@ type Spans = [Span; run_size]
 pub type Timeline {
   pub readonly times: [Moment],
   pub readonly interval: Interval,
-  spans: Spans,     // if no reading is blank
+  spans: Spans,     // if no value is blank
   are_apart: Bool,  // whether those are all whole intervals
 }
   claim @times.size <= run_size and every instant in 0..@times.size {
@@ -99,7 +99,7 @@ pub simd fn Timeline.of(times: [Moment], interval: Interval) -> Timeline {
   Timeline { times, interval, spans, are_apart: spans.all(span => span == interval.micros()) }
 }
 
-// The next reading's instant is past the end if there's none.
+// The next event's instant is past the end if there's none.
 inline fn span_between(times: [Moment], instant: Size, next: Size, interval: Interval) -> Int {
   require instant < times.size
 
@@ -126,17 +126,17 @@ pub inline fn Timeline.coverage(
   proved require comfortable == plan.ladder.comfortable, @interval == plan.interval
   claim covers(result, recorded(points), plan)
 
-  spec readings = recorded(points)
+  spec events = recorded(points)
   first = loads[..@times.size].find_where(load => load != blank) else return Coverage {}
   last = loads[..@times.size].find_last_where(load => load != blank) else panic("there's a first")
-  ends = Ends { first: @times[first], last: @times[last], last_load: loads[last] }
+  ends = Ends { first_event: @times[first], last_event: @times[last], last_value: loads[last] }
   proof ends_are_found(points, first, last)
-  prove are_ends(ends, readings)
+  prove are_ends(ends, events)
 
   last_loaded = loads[..@times.size].find_last_where(load => load > nan)
   last_reading = last_loaded.map(instant => @times[instant])
   proof last_reading_is_found(points, last_loaded else -1)
-  prove last_reading == model.last_reading(readings)
+  prove last_reading == model.last_reading(events)
   if @are_apart {
     proof whole_intervals_are_counted(self, points)
     each = @interval.micros()
@@ -154,20 +154,19 @@ pub inline fn Timeline.coverage(
   proof spans_are_weighed(self, loads, spans, points)
   spec var limit = nan
   for rung, above in run.tight {
-    invariant tight.size == run.tight.size and every at in 0..rung {
-      tight[at] == time_above(readings, comfortable[at], @interval)
-    }
+    invariant tight.size == run.tight.size
+      and every at in 0..rung { tight[at] == time_above(events, comfortable[at], @interval) }
 
     invariant limit == (if rung == 0 { nan } else { comfortable[rung - 1] })
-    invariant count == total(loads_of(readings), :count(limit))
-      and time == time_above(readings, limit, @interval)
+    invariant count == total(loads_of(events), :count(limit))
+      and time == time_above(events, limit, @interval)
 
     // With as many readings above it as the rung before, it has the same ones.
     if above != count {
       (count, time) = (above, weigh(loads, spans, comfortable[rung]))
     }
 
-    proof model.same_count_is_same_time(end_of_time, readings, limit, comfortable[rung], @interval)
+    proof model.same_count_is_same_time(end_of_time, events, limit, comfortable[rung], @interval)
     spec limit = comfortable[rung]
     tight[rung] = time
   }

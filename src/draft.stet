@@ -19,25 +19,25 @@ type Tally { overloaded: Int = 0, excess: Int = 0 }
 type Day {
   number: time.DayNumber,
   tallies: List<Tally>,
-  readings: ProofOnly<List<Point>> = proof_only([]),
+  events: ProofOnly<List<Point>> = proof_only([]),
 }
 
 pub type Draft {
   series: Series = Series {},
   pub readonly coverage: Coverage = Coverage {},
-  // The first and the latest day, which aren't in `series` yet, since they may get more readings.
+  // The first and the latest day, which aren't in `series` yet, since they may get more events.
   open_days: List<Day> = [],
-  // The latest day that went straight into `series`, and so can't take more readings.
+  // The latest day that went straight into `series`, and so can't take more events.
   pub readonly closed_day: time.DayNumber? = none,
-  // The readings of all the runs so far, and those of them that aren't in an open day.
-  pub readonly readings: ProofOnly<List<Point>> = proof_only([]),
+  // The events of all the runs so far, and those of them that aren't in an open day.
+  pub readonly events: ProofOnly<List<Point>> = proof_only([]),
   closed: ProofOnly<List<Point>> = proof_only([]),
 }
 
 // The tallies are right for the runs so far. The coverage is kept apart from them.
 pub spec fn Draft.has_tallies(self, plan: Plan) -> Bool {
   opaque
-  loads = loads_of(@readings)
+  loads = loads_of(@events)
   @series.readings == total(loads, :count(nan))
     and is_peak(@series.peak, loads)
     and (plan.level is not :peak or @series.overloaded.is_empty())
@@ -50,16 +50,16 @@ pub spec fn Draft.has_tallies(self, plan: Plan) -> Bool {
 }
 
 pub spec fn Draft.is_complete(self, plan: Plan) -> Bool {
-  @has_tallies(plan) and covers(@coverage, @readings, plan)
+  @has_tallies(plan) and covers(@coverage, @events, plan)
 }
 
-// More readings of this day would be tallied properly.
+// More events of this day would be tallied properly.
 pub spec fn Draft.is_open_to(self, day: Int) -> Bool {
-  (@readings.is_empty() or last_day(@readings) <= day)
+  (@events.is_empty() or last_day(@events) <= day)
     and (@closed_day is not some(closed) or closed < day)
 }
 
-// The draft's readings and the pending ones merge the points. The pending ones may have blanks, and
+// The draft's events and the pending ones merge the points. The pending ones may have blanks, and
 // are of a day that the draft is open to. All of them are before `end`, which is in microseconds.
 pub spec fn Draft.awaits(
   self,
@@ -70,19 +70,19 @@ pub spec fn Draft.awaits(
   end: Int,
 ) -> Bool {
   @has_tallies(plan)
-    and has_no_blanks(@readings)
-    and merges(@readings + pending, points)
+    and has_no_blanks(@events)
+    and merges(@events + pending, points)
     and are_on(day, pending)
     and @is_open_to(day)
-    and are_before(end, @readings + pending)
+    and are_before(end, @events + pending)
 }
 
 pub spec fn Draft.is_true_to(self, points: [Point], plan: Plan) -> Bool {
-  @is_complete(plan) and has_no_blanks(@readings) and merges(@readings, points)
+  @is_complete(plan) and has_no_blanks(@events) and merges(@events, points)
 }
 
 pub spec fn Draft.is_new(self) -> Bool {
-  @readings.is_empty() and @closed_day is none and every plan: Plan { @is_complete(plan) }
+  @events.is_empty() and @closed_day is none and every plan: Plan { @is_complete(plan) }
 }
 
 pub fn Draft.new() -> Draft {
@@ -115,12 +115,12 @@ pub inline fn Draft.tally(
   spec end = waiting.end
   proved require timeline.has(pending), is_run_of(loads, pending)
   proved require plan == Plan { ladder, level, interval: timeline.interval }
-  proved require @awaits(pending, points, plan, day, end), covers(@coverage, @readings, plan)
+  proved require @awaits(pending, points, plan, day, end), covers(@coverage, @events, plan)
   proved require waiting.next_day >= day + if ends_day { 1 } else { 0 }
-  claim @awaits([], points, plan, waiting.next_day, end) and covers(@coverage, @readings, plan)
+  claim @awaits([], points, plan, waiting.next_day, end) and covers(@coverage, @events, plan)
 
   spec before = self
-  proof model.run_has_the_readings(loads, pending)
+  proof model.run_has_the_events(loads, pending)
   run.measure(loads, ladder, level)
   @cover(
     timeline.coverage(loads, run, ladder.comfortable, proof_only(pending), proof_only(plan)),
@@ -133,20 +133,20 @@ pub inline fn Draft.tally(
   proof awaits_no_more(before, self, pending, points, plan, day, waiting.next_day, end)
 }
 
-// Adds the time that some later readings stand for.
+// Adds the time that some later events stand for.
 inline fn Draft.cover(
   edit self,
   later: Coverage,
   comfortable: [Amount],
   interval: Interval,
-  readings: ProofOnly<List<Point>>,
+  events: ProofOnly<List<Point>>,
   plan: ProofOnly<Plan>,
 ) {
-  proved require covers(@coverage, @readings, plan), covers(later, readings, plan)
+  proved require covers(@coverage, @events, plan), covers(later, events, plan)
   proved require comfortable == plan.ladder.comfortable, interval == plan.interval
-  claim covers(@coverage, @readings + readings, plan) and @has_runs_of(old self)
+  claim covers(@coverage, @events + events, plan) and @has_runs_of(old self)
 
-  @coverage.append(later, comfortable, interval, @readings, readings, plan)
+  @coverage.append(later, comfortable, interval, @events, events, plan)
 }
 
 // A draft is only used once a day, so it has left the cache by then.
@@ -156,18 +156,18 @@ pub inline fn Draft.prefetch(self) {
   for rung in 0..@series.excesses.size by 2 { @series.excesses.prefetch(rung) }
 }
 
-// The run's readings are all of one day. No more of it are expected, if `ends_day` is true.
+// The run's events are all of one day. No more of it are expected, if `ends_day` is true.
 simd fn Draft.add_run(
   edit self,
   run: Run,
   day: time.DayNumber,
   ends_day: Bool,
-  readings: ProofOnly<List<Point>>,
+  events: ProofOnly<List<Point>>,
   plan: ProofOnly<Plan>,
 ) {
   proved require @has_tallies(plan), @is_open_to(day)
-  proved require run.is_tally_of(loads_of(readings), plan.ladder, plan.level), are_on(day, readings)
-  claim @has_tallies(plan) and @readings == old @readings + readings
+  proved require run.is_tally_of(loads_of(events), plan.ladder, plan.level), are_on(day, events)
+  claim @has_tallies(plan) and @events == old @events + events
   claim @is_open_to(if ends_day { day + 1 } else { day }) and @coverage == old @coverage
 
   spec before = self
@@ -176,10 +176,10 @@ simd fn Draft.add_run(
   @series.peak = max(@series.peak, run.peak)
   if run.excesses.is_empty() {
     add_counts(edit @series.overloaded, run.overloaded)
-    @closed = proof_only(@closed + readings)
-    @readings = proof_only(@readings + readings)
+    @closed = proof_only(@closed + events)
+    @events = proof_only(@events + events)
 
-    proof if plan.level is :excesses { quiet_run_is_added(before, self, readings, day, capacities) }
+    proof if plan.level is :excesses { quiet_run_is_added(before, self, events, day, capacities) }
   } else if ends_day and @open_days.last() is some(open) and open.number != day {
     add_day(
       edit @series,
@@ -189,23 +189,23 @@ simd fn Draft.add_run(
       proof_only(tallies_of(run)),
     )
     @closed_day = day
-    @closed = proof_only(@closed + readings)
-    @readings = proof_only(@readings + readings)
-    proof last_run_is_added(before, self, tallies_of(run), readings, day, capacities)
+    @closed = proof_only(@closed + events)
+    @events = proof_only(@events + events)
+    proof last_run_is_added(before, self, tallies_of(run), events, day, capacities)
   } else {
     @add_to_day(
       day,
       run.overloaded.size,
       rung => tally_on(run, rung),
       proof_only(tallies_of(run)),
-      readings,
+      events,
       proof_only(capacities),
     )
-    @readings = proof_only(@readings + readings)
-    proof open_run_is_added(before, self, readings, day, capacities)
+    @events = proof_only(@events + events)
+    proof open_run_is_added(before, self, events, day, capacities)
   }
 
-  proof model.peaks_add_up(before.series.peak, run.peak, before.readings, readings)
+  proof model.peaks_add_up(before.series.peak, run.peak, before.events, events)
 }
 
 inline fn tally_on(run: Run, rung: Size) -> Tally {
@@ -215,7 +215,7 @@ inline fn tally_on(run: Run, rung: Size) -> Tally {
 // A grid closes a day when any server has passed it, so another's rows may still be to come.
 pub fn Draft.ends_before(self, later: Draft) -> Bool {
   (some(earlier), some(next)) = (@coverage.ends, later.coverage.ends) else return true
-  earlier.last < next.first and @closed_day != day_of(next.first)
+  earlier.last_event < next.first_event and @closed_day != day_of(next.first_event)
 }
 
 pub fn Draft.append(
@@ -228,20 +228,20 @@ pub fn Draft.append(
   require @ends_before(later)
   proved require @is_complete(plan), later.is_complete(plan)
   proved require comfortable == plan.ladder.comfortable, interval == plan.interval
-  claim @is_complete(plan) and @readings == old @readings + later.readings
+  claim @is_complete(plan) and @events == old @events + later.events
 
   spec before = self
   spec capacities = plan.ladder.capacities
   if later.coverage.ends is none { return }
 
-  @coverage.append(later.coverage, comfortable, interval, @readings, later.readings, plan)
+  @coverage.append(later.coverage, comfortable, interval, @events, later.events, plan)
   @closed_day = later.closed_day else @closed_day
   @series.readings += later.series.readings
   @series.peak = max(@series.peak, later.series.peak)
   add_counts(edit @series.overloaded, later.series.overloaded)
   add_excesses(edit @series.excesses, later.series.excesses)
   @closed = proof_only(@closed + later.closed)
-  @readings = proof_only(@readings + later.readings)
+  @events = proof_only(@events + later.events)
   proof if plan.level is :excesses { closed_days_are_appended(before, later, self, capacities) }
 
   spec joined = self
@@ -259,19 +259,19 @@ pub fn Draft.append(
       day.tallies.size,
       rung => day.tallies[rung],
       proof_only(day.tallies),
-      day.readings,
+      day.events,
       proof_only(capacities),
     )
     proof next_day_is_appended(before, later, earlier, self, at, capacities)
   }
 
   proof if plan.level is :excesses { all_days_are_appended(before, later, self, capacities) }
-  proof model.peaks_add_up(before.series.peak, later.series.peak, before.readings, later.readings)
+  proof model.peaks_add_up(before.series.peak, later.series.peak, before.events, later.events)
 
   proof if plan.level is :counts {
     model.counts_add_up(
-      @series.overloaded, before.series.overloaded, later.series.overloaded, before.readings,
-      later.readings, capacities,
+      @series.overloaded, before.series.overloaded, later.series.overloaded, before.events,
+      later.events, capacities,
     )
   }
 }
@@ -290,14 +290,14 @@ inline fn Draft.add_to_day(
   rungs: Size,
   tally_of: fn(Size) -> Tally,
   tallies: ProofOnly<List<Tally>>,
-  readings: ProofOnly<List<Point>>,
+  events: ProofOnly<List<Point>>,
   capacities: ProofOnly<List<Amount>>,
 ) {
   proved require tallies.size == rungs, every rung in 0..rungs { tallies[rung] == tally_of(rung) }
   proved require @has_parts(capacities),
     @can_open(day, capacities),
-    is_day(day, tallies, readings, capacities)
-  claim @has_only_days_changed(old self) and @has_opened(old self, day, readings, capacities)
+    is_day(day, tallies, events, capacities)
+  claim @has_only_days_changed(old self) and @has_opened(old self, day, events, capacities)
 
   @open_day(day, capacities)
   spec opened = self
@@ -309,12 +309,12 @@ inline fn Draft.add_to_day(
     open.tallies[rung].excess += more.excess
   }
 
-  open.readings = proof_only(open.readings + readings)
-  proof day_gains_readings(
+  open.events = proof_only(open.events + events)
+  proof day_gains_events(
     opened.open_days[opened.open_days.size - 1],
     open,
     tallies,
-    readings,
+    events,
     capacities,
   )
 }
@@ -329,13 +329,13 @@ fn Draft.open_day(edit self, day: time.DayNumber, capacities: ProofOnly<List<Amo
 
   spec latest = @open_days[1]
   close_day(edit @series, @open_days[1], @closed, capacities)
-  @closed = proof_only(@closed + latest.readings)
+  @closed = proof_only(@closed + latest.events)
   @open_days[1].number = day
   @open_days[1].tallies.clear()
-  @open_days[1].readings = proof_only([])
+  @open_days[1].events = proof_only([])
 }
 
-// The series has the overloads of the closed readings, and gets this day's too.
+// The series has the overloads of the closed events, and gets this day's too.
 fn close_day(
   edit series: Series,
   day: Day,
@@ -344,12 +344,12 @@ fn close_day(
 ) {
   proved require has_overloads(series, closed, capacities),
     not is_busy(day.number, closed, capacities)
-  proved require is_day(day.number, day.tallies, day.readings, capacities)
-  claim has_overloads(series, closed + day.readings, capacities)
+  proved require is_day(day.number, day.tallies, day.events, capacities)
+  claim has_overloads(series, closed + day.events, capacities)
     and has_only_overloads_changed(series, old series)
   claim every other: time.DayNumber {
     if other != day.number {
-      is_busy(other, closed + day.readings, capacities) == is_busy(other, closed, capacities)
+      is_busy(other, closed + day.events, capacities) == is_busy(other, closed, capacities)
     }
   }
 
@@ -361,7 +361,7 @@ fn close_day(
     rung => day.tallies[rung],
     proof_only(day.tallies),
   )
-  proof day_is_closed(before, series, day.number, day.tallies, closed, day.readings, capacities)
+  proof day_is_closed(before, series, day.number, day.tallies, closed, day.events, capacities)
 }
 
 inline fn add_day(
@@ -403,8 +403,8 @@ inline fn add_excess(edit sum: Excess, more: Excess) {
 
 // Uses up the tallies.
 pub fn Draft.finish(edit self, plan: ProofOnly<Plan>) -> Series {
-  proved require @is_complete(plan), model.is_rising(@readings)
-  claim describes(result, old @readings, plan)
+  proved require @is_complete(plan), model.is_rising(@events)
+  claim describes(result, old @events, plan)
 
   spec before = self
   spec capacities = plan.ladder.capacities
@@ -421,14 +421,14 @@ pub fn Draft.finish(edit self, plan: ProofOnly<Plan>) -> Series {
     }
 
     close_day(edit @series, day, @closed, proof_only(capacities))
-    @closed = proof_only(@closed + day.readings)
+    @closed = proof_only(@closed + day.events)
   }
 
   proof if plan.level is :excesses {
-    overloads_ignore_order(@series, @closed, @readings, capacities)
+    overloads_ignore_order(@series, @closed, @events, capacities)
   }
 
-  proof model.covers_some_time(model.end_of_time, @readings, nan, plan.interval)
+  proof model.covers_some_time(model.end_of_time, @events, nan, plan.interval)
   @series.monitored = 1us * @coverage.micros
   @series.last_reading = @coverage.last_reading
   @series.tight = replace(edit @coverage.tight, [])

@@ -11,7 +11,7 @@ import ./recorder { Method }
 // Every figure in the history is what plain loops would find in these samples, in any order.
 pub spec fn is_true_to(history: History, samples: [Sample], method: Method) -> Bool {
   every resource: Resource {
-    describes(history.series(resource), readings_in(samples, resource), plan_for(method, resource))
+    describes(history.series(resource), events_in(samples, resource), plan_for(method, resource))
   }
 }
 
@@ -26,20 +26,20 @@ pub spec fn plan_for(method: Method, resource: Resource) -> Plan {
   }
 }
 
-pub spec fn describes(series: Series, readings: [Point], plan: Plan) -> Bool {
-  loads = loads_of(readings)
+pub spec fn describes(series: Series, events: [Point], plan: Plan) -> Bool {
+  loads = loads_of(events)
   series.readings == total(loads, :count(nan))
     and is_peak(series.peak, loads)
-    and series.monitored.micros() == monitored(readings, plan.interval)
-    and series.last_reading == last_reading(readings)
-    and are_times(series.tight, end_of_time, readings, plan)
+    and series.monitored.micros() == monitored(events, plan.interval)
+    and series.last_reading == last_reading(events)
+    and are_times(series.tight, end_of_time, events, plan)
     and (if plan.level is :peak {
       series.overloaded.is_empty()
     } else {
       are_counts(series.overloaded, loads, plan.ladder.capacities)
     })
     and if plan.level is :excesses {
-      are_excesses(series.excesses, readings, plan.ladder.capacities)
+      are_excesses(series.excesses, events, plan.ladder.capacities)
     } else {
       series.excesses.is_empty()
     }
@@ -54,15 +54,16 @@ pub spec fn points_of(samples: [Sample], resource: Resource) -> [Point] {
 
 pub spec fn loads_of(points: [Point]) -> [Int] { points.map(point => Int(point.load)) }
 
-pub spec fn readings_in(samples: [Sample], resource: Resource) -> [Point] {
-  readings_of(points_of(samples, resource))
+pub spec fn events_in(samples: [Sample], resource: Resource) -> [Point] {
+  events_of(points_of(samples, resource))
 }
 
-// There's one reading for each instant that isn't blank, and they're in order of time. A NaN is
-// among them only to end the one before it: it's below every limit, so it adds to no total.
-pub spec fn readings_of(points: [Point]) -> [Point] {
+// An *event* is a reading or a NaN. There's one for each instant that isn't blank, and they're in
+// order of time. A NaN only ends the reading before it: it's below every limit, so it adds to no
+// total.
+pub spec fn events_of(points: [Point]) -> [Point] {
   last = points.last() else return []
-  others = readings_of(points[..points.size - 1])
+  others = events_of(points[..points.size - 1])
   if last.load == blank { return others }
 
   others.filter(other => other.at < last.at)
@@ -79,44 +80,44 @@ pub spec fn highest(points: [Point], at: Moment) -> Value {
   max(highest(points[..points.size - 1], at), if last.at == at { last.load } else { blank })
 }
 
-// When the last of them that isn't a NaN was taken.
-pub spec fn last_reading(readings: [Point]) -> Moment? {
-  last = readings.last() else return none
-  if last.load > nan { last.at } else { last_reading(readings[..readings.size - 1]) }
+// When the last event that isn't a NaN was taken.
+pub spec fn last_reading(events: [Point]) -> Moment? {
+  last = events.last() else return none
+  if last.load > nan { last.at } else { last_reading(events[..events.size - 1]) }
 }
 
-// The microseconds that the readings above a limit stand for. Each one stands until the next, and
-// for one interval at most. The last one stands until `end`, which is in microseconds too.
-pub spec fn time_until(end: Int, readings: [Point], limit: Int, interval: Interval) -> Int {
-  claim result == 0 or total(loads_of(readings), :count(limit)) > 0
+// The microseconds that the readings above a limit stand for. Each one stands until the next event,
+// and for one interval at most. After the last event comes `end`, which is in microseconds too.
+pub spec fn time_until(end: Int, events: [Point], limit: Int, interval: Interval) -> Int {
+  claim result == 0 or total(loads_of(events), :count(limit)) > 0
 
-  last = readings.last() else return 0
-  time_until(last.at.micros(), readings[..readings.size - 1], limit, interval)
+  last = events.last() else return 0
+  time_until(last.at.micros(), events[..events.size - 1], limit, interval)
     + if last.load > limit { min(end - last.at.micros(), interval.micros()) } else { 0 }
 }
 
 // This is more than an interval after every moment.
 pub const end_of_time = 1 << 60
 
-// Here the last reading stands for a whole interval.
-pub spec fn time_above(readings: [Point], limit: Int, interval: Interval) -> Int {
-  time_until(end_of_time, readings, limit, interval)
+// Here a reading with no event after it stands for a whole interval.
+pub spec fn time_above(events: [Point], limit: Int, interval: Interval) -> Int {
+  time_until(end_of_time, events, limit, interval)
 }
 
 // A duration can't be longer than about 36,000 years.
-pub spec fn monitored(readings: [Point], interval: Interval) -> Int {
-  min(time_above(readings, nan, interval), 1 << 60)
+pub spec fn monitored(events: [Point], interval: Interval) -> Int {
+  min(time_above(events, nan, interval), 1 << 60)
 }
 
 // Each rung has the time that its tight readings stand for. Those after the list have none.
-pub spec fn are_times(tight: [Int], end: Int, readings: [Point], plan: Plan) -> Bool {
+pub spec fn are_times(tight: [Int], end: Int, events: [Point], plan: Plan) -> Bool {
   if plan.level is :peak { return tight.is_empty() }
 
   tight.size <= plan.ladder.comfortable.size and every rung, limit in plan.ladder.comfortable {
     if rung < tight.size {
-      tight[rung] == time_until(end, readings, limit, plan.interval)
+      tight[rung] == time_until(end, events, limit, plan.interval)
     } else {
-      total(loads_of(readings), :count(limit)) == 0
+      total(loads_of(events), :count(limit)) == 0
     }
   }
 }
@@ -142,14 +143,10 @@ pub spec fn total(loads: [Int], measure: Measure) -> Int {
   loads.sum(load => worth(load, measure))
 }
 
-pub spec fn total_on(day: Int, readings: [Point], measure: Measure) -> Int {
+pub spec fn total_on(day: Int, events: [Point], measure: Measure) -> Int {
   claim result >= 0
 
-  readings.sum(reading => if history.day_of(reading.at) == day {
-    worth(reading.load, measure)
-  } else {
-    0
-  })
+  events.sum(event => if history.day_of(event.at) == day { worth(event.load, measure) } else { 0 })
 }
 
 // The list stops at the first limit that no load is above.
@@ -164,24 +161,24 @@ pub spec fn are_counts(counts: [Int], loads: [Int], limits: [Amount]) -> Bool {
 }
 
 // So does this one.
-pub spec fn are_excesses(excesses: [Excess], readings: [Point], capacities: [Amount]) -> Bool {
+pub spec fn are_excesses(excesses: [Excess], events: [Point], capacities: [Amount]) -> Bool {
   excesses.size <= capacities.size and every rung, capacity in capacities {
     if rung < excesses.size {
-      is_excess(excesses[rung], readings, capacity)
+      is_excess(excesses[rung], events, capacity)
     } else {
-      total(loads_of(readings), :count(capacity)) == 0
+      total(loads_of(events), :count(capacity)) == 0
     }
   }
 }
 
 // No day has more excess than the worst, and no earlier day has as much.
-pub spec fn is_excess(excess: Excess, readings: [Point], capacity: Amount) -> Bool {
+pub spec fn is_excess(excess: Excess, events: [Point], capacity: Amount) -> Bool {
   worst = excess.worst_day
-  excess.total == total(loads_of(readings), :excess(capacity))
-    and worst.overloaded == total_on(worst.day, readings, :count(capacity))
-    and 0 < worst.excess == total_on(worst.day, readings, :excess(capacity))
+  excess.total == total(loads_of(events), :excess(capacity))
+    and worst.overloaded == total_on(worst.day, events, :count(capacity))
+    and 0 < worst.excess == total_on(worst.day, events, :excess(capacity))
     and every day: time.DayNumber {
-      other = total_on(day, readings, :excess(capacity))
+      other = total_on(day, events, :excess(capacity))
       other < worst.excess or (other == worst.excess and day >= worst.day)
     }
 }
@@ -206,12 +203,12 @@ pub proof fn gaps_count_for_nothing(
   claim series.monitored.micros() <= series.readings * method.interval.micros()
 
   points = points_of(samples, resource)
-  readings = readings_of(points)
-  readings_merge(points)
-  peak_is_kept(readings, points, series.peak)
+  events = events_of(points)
+  events_merge(points)
+  peak_is_kept(events, points, series.peak)
 
   readings_are_recorded(points)
-  covers_an_interval_each(end_of_time, readings, method.interval)
+  covers_an_interval_each(end_of_time, events, method.interval)
 }
 
 // No NaN, blank or order of rows makes a resource's last reading look earlier or later than it was.
@@ -233,40 +230,37 @@ pub proof fn last_reading_is_the_latest_load(
   }
 
   points = points_of(samples, resource)
-  readings_merge(points)
-  last_reading_is_kept(readings_of(points), points)
+  events_merge(points)
+  last_reading_is_kept(events_of(points), points)
 }
 
-// The load that stands for this microsecond, which is the latest reading's if that's recent enough.
+// The load that stands for this microsecond, which is the latest event's if that's recent enough.
 // It's `nan` in a gap.
-pub spec fn load_at(micros: Int, readings: [Point], interval: Interval) -> Value {
-  last = readings.last() else return nan
-  if last.at.micros() > micros {
-    return load_at(micros, readings[..readings.size - 1], interval)
-  }
+pub spec fn load_at(micros: Int, events: [Point], interval: Interval) -> Value {
+  last = events.last() else return nan
+  if last.at.micros() > micros { return load_at(micros, events[..events.size - 1], interval) }
 
   if micros - last.at.micros() < interval.micros() { max(last.load, nan) } else { nan }
 }
 
 // Counts the microseconds before `end` whose load is above the limit, one by one.
-pub spec fn micros_above(end: Int, readings: [Point], limit: Int, interval: Interval) -> Int {
+pub spec fn micros_above(end: Int, events: [Point], limit: Int, interval: Interval) -> Int {
   decreases end + end_of_time
 
   if end <= -end_of_time { return 0 }
-  micros_above(end - 1, readings, limit, interval)
-    + worth(load_at(end - 1, readings, interval), :count(limit))
+  micros_above(end - 1, events, limit, interval)
+    + worth(load_at(end - 1, events, interval), :count(limit))
 }
 
 // No gap counts as history, or as time at any load, and no other time is left out or counted twice.
 pub proof fn time_is_what_readings_stand_for(points: [Point], limit: Int, interval: Interval) {
   require limit >= nan
 
-  spec readings = readings_of(points)
-  claim time_above(readings, limit, interval)
-    == micros_above(end_of_time, readings, limit, interval)
+  spec events = events_of(points)
+  claim time_above(events, limit, interval) == micros_above(end_of_time, events, limit, interval)
 
-  readings_merge(points)
-  micros_add_up(end_of_time, readings, limit, interval)
+  events_merge(points)
+  micros_add_up(end_of_time, events, limit, interval)
 }
 
 // The same load stands for every microsecond of both, and they have the same gaps.

@@ -52,7 +52,7 @@ pub simd fn Run.measure(edit self, loads: Loads, ladder: Ladder, level: Level) {
 
   simd512.enable()
   least = @survey(loads)
-  spec readings = without_blanks(loads)
+  spec events = without_blanks(loads)
   @tight.clear()
   @overloaded.clear()
   @excesses.clear()
@@ -61,8 +61,8 @@ pub simd fn Run.measure(edit self, loads: Loads, ladder: Ladder, level: Level) {
   // Every reading is above the limits before `from`, and none is above those from `to` on.
   (tight_from, tight_to) = rungs_between(ladder.comfortable, least, @peak)
   (from, to) = rungs_between(ladder.capacities, least, @peak)
-  proof shortcuts_hold(readings, least, @peak, ladder.comfortable, tight_from, tight_to)
-  proof shortcuts_hold(readings, least, @peak, ladder.capacities, from, to)
+  proof shortcuts_hold(events, least, @peak, ladder.comfortable, tight_from, tight_to)
+  proof shortcuts_hold(events, least, @peak, ladder.capacities, from, to)
   @tight.grow_to(tight_to, @readings)
   @overloaded.grow_to(to, @readings)
   if level is :excesses {
@@ -95,7 +95,7 @@ pub simd fn Run.measure(edit self, loads: Loads, ladder: Ladder, level: Level) {
   for rung in from..to {
     invariant if level is :excesses {
       every at in 0..rung {
-        @excesses[at] == total(readings, :excess(ladder.capacities[at]))
+        @excesses[at] == total(events, :excess(ladder.capacities[at]))
       }
     }
 

@@ -124,9 +124,9 @@ fn Stretch.append(edit self, later: Stretch, method: Method) -> Bool {
       proof_only(plan_for(method, resource)),
     )
     proof model.merges_both(
-      earlier.readings,
+      earlier.events,
       points_of(@samples, resource),
-      next.readings,
+      next.events,
       points_of(later.samples, resource),
     )
     prove points_of(@samples + later.samples, resource)
@@ -166,9 +166,9 @@ inline fn series_of(
   plan: ProofOnly<Plan>,
 ) -> history.Series {
   proved require draft.is_true_to(points, plan)
-  claim model.describes(result, model.readings_of(points), plan)
+  claim model.describes(result, model.events_of(points), plan)
 
-  proof model.readings_are(draft.readings, points)
+  proof model.events_are(draft.events, points)
   draft.finish(plan)
 }
 

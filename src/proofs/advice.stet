@@ -35,10 +35,10 @@ proof fn comfortable_decides(comfortable: Amount, capacity: Amount, headroom: He
   claim comfortable == capacity * 100 / (100 + headroom)
 }
 
-proof fn peak_decides(peak: Amount, readings: [Point], capacity: Amount, headroom: Headroom) {
-  require model.is_peak(peak, model.loads_of(readings))
+proof fn peak_decides(peak: Amount, events: [Point], capacity: Amount, headroom: Headroom) {
+  require model.is_peak(peak, model.loads_of(events))
   claim (peak * (100 + headroom) <= capacity * 100)
-    == (count_tight(readings, capacity, headroom) == 0)
+    == (count_tight(events, capacity, headroom) == 0)
 }
 
 proof fn trials_are_right(
@@ -58,7 +58,7 @@ proof fn trials_are_right(
     every resource: Resource {
       trials[at].has_enough(resource) == is_enough(
         machine.capacity(resource),
-        readings_in(samples, resource),
+        events_in(samples, resource),
         resource,
         policy,
         method.interval,
@@ -68,7 +68,7 @@ proof fn trials_are_right(
     if resource is :memory {
       peak_decides(
         history.memory.peak,
-        readings_in(samples, :memory),
+        events_in(samples, :memory),
         machine.memory,
         policy.headroom,
       )
@@ -78,9 +78,9 @@ proof fn trials_are_right(
   }
 }
 
-proof fn tight_is_above(readings: [Point], capacity: Amount, headroom: Headroom) {
-  claim count_tight(readings, capacity, headroom)
-    == model.total(model.loads_of(readings), :count(capacity * 100 / (100 + headroom)))
+proof fn tight_is_above(events: [Point], capacity: Amount, headroom: Headroom) {
+  claim count_tight(events, capacity, headroom)
+    == model.total(model.loads_of(events), :count(capacity * 100 / (100 + headroom)))
 }
 
 proof fn same_load_needs_the_same(
@@ -90,7 +90,7 @@ proof fn same_load_needs_the_same(
   policy: Policy,
   interval: Interval,
 ) {
-  spec (first, second) = (readings_in(a, resource), readings_in(b, resource))
+  spec (first, second) = (events_in(a, resource), events_in(b, resource))
 
   require model.are_same_load(first, second, interval)
 

@@ -1,18 +1,17 @@
 // Why a run's spans add up to the time that its readings stand for, and why runs can be joined.
 part of coverage
 
-spec fn are_ends(ends: Ends?, readings: [Point]) -> Bool {
-  found = ends else return readings.is_empty()
-  readings.size > 0
-    and found.first == readings[0].at
-    and found.last == readings[readings.size - 1].at
-    and found.last_load == readings[readings.size - 1].load
+spec fn are_ends(ends: Ends?, events: [Point]) -> Bool {
+  found = ends else return events.is_empty()
+  events.size > 0
+    and found.first_event == events[0].at
+    and found.last_event == events[events.size - 1].at
+    and found.last_value == events[events.size - 1].load
 }
 
-// The times are right if the last reading is cut short at `end`.
-spec fn Coverage.lasts_until(self, end: Int, readings: [Point], plan: Plan) -> Bool {
-  @micros == time_until(end, readings, nan, plan.interval)
-    and are_times(@tight, end, readings, plan)
+// The times are right if the last event is cut short at `end`.
+spec fn Coverage.lasts_until(self, end: Int, events: [Point], plan: Plan) -> Bool {
+  @micros == time_until(end, events, nan, plan.interval) and are_times(@tight, end, events, plan)
 }
 
 proof fn times_add_up(
@@ -49,19 +48,19 @@ proof fn last_reading_is_found(points: [Point], last: Int) {
 }
 
 // The first instant from this one on that isn't blank, or else the size.
-spec fn next_reading(loads: Loads, from: Int, size: Int) -> Int {
+spec fn next_event(loads: Loads, from: Int, size: Int) -> Int {
   require 0 <= from <= size <= run_size
   decreases size - from
   claim from <= result <= size
 
-  if from == size or loads[from] != blank { from } else { next_reading(loads, from + 1, size) }
+  if from == size or loads[from] != blank { from } else { next_event(loads, from + 1, size) }
 }
 
 proof fn blanks_are_passed(loads: Loads, from: Int, to: Int, size: Int) {
   require 0 <= from <= to <= size <= run_size, to == size or loads[to] != blank
   require every at in from..to { loads[at] == blank }
   decreases to - from
-  claim next_reading(loads, from, size) == to
+  claim next_event(loads, from, size) == to
 
   if from < to { blanks_are_passed(loads, from + 1, to, size) }
 }
@@ -74,7 +73,7 @@ spec fn Timeline.are_spans_up_to(self, spans: Spans, loads: Loads, end: Int) -> 
   end <= @times.size and every instant in 0..end {
     loads[instant] == blank
       or spans[instant] == min(
-        @micros_at(next_reading(loads, instant + 1, @times.size)) - @times[instant].micros(),
+        @micros_at(next_event(loads, instant + 1, @times.size)) - @times[instant].micros(),
         @interval.micros(),
       )
   }
@@ -104,7 +103,7 @@ proof fn spans_add_up(
 
   spec done = min(instants, points.size)
   claim weight(loads, spans, limit, instants) == time_until(
-    timeline.micros_at(next_reading(loads, done, points.size)),
+    timeline.micros_at(next_event(loads, done, points.size)),
     recorded(points[..done]),
     limit,
     timeline.interval,
@@ -136,14 +135,14 @@ proof fn whole_intervals_add_up(
   require timeline.has(points), timeline.are_apart, 0 <= instants <= points.size
   require instants == 0 or end - points[instants - 1].at.micros() >= timeline.interval.micros()
 
-  spec readings = recorded(points[..instants])
-  claim time_until(end, readings, limit, timeline.interval)
-    == timeline.interval.micros() * total(loads_of(readings), :count(limit))
+  spec events = recorded(points[..instants])
+  claim time_until(end, events, limit, timeline.interval)
+    == timeline.interval.micros() * total(loads_of(events), :count(limit))
 
   if instants > 0 {
     point = points[instants - 1]
     prove instants == 1 or timeline.spans[instants - 2] == timeline.interval.micros()
-    prove readings
+    prove events
       == recorded(points[..instants - 1]) + if point.load == blank { [] } else { [point] }
     whole_intervals_add_up(
       timeline,

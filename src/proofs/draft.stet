@@ -1,18 +1,18 @@
-// Why a draft's days add up. Each reading is either closed or in an open day, and no day that has
+// Why a draft's days add up. Each event is either closed or in an open day, and no day that has
 // overloads is ever split between the two, so each is compared with the worst only when it's whole.
 part of draft
 
 // At most the coverage differs.
 pub spec fn Draft.has_runs_of(self, other: Draft) -> Bool {
-  @readings == other.readings
+  @events == other.events
     and @closed_day == other.closed_day
     and every plan: Plan { @has_tallies(plan) == other.has_tallies(plan) }
 }
 
-spec fn last_day(readings: [Point]) -> Int {
-  require readings.size > 0
+spec fn last_day(events: [Point]) -> Int {
+  require events.size > 0
 
-  day_of(readings[readings.size - 1].at)
+  day_of(events[events.size - 1].at)
 }
 
 spec fn starts_lowest(capacities: [Amount]) -> Bool {
@@ -20,23 +20,23 @@ spec fn starts_lowest(capacities: [Amount]) -> Bool {
 }
 
 // Whether any of the day's readings overloads the smallest capacity.
-spec fn is_busy(day: Int, readings: [Point], capacities: [Amount]) -> Bool {
-  total_on(day, readings, :count(capacities.first() else max_amount)) > 0
+spec fn is_busy(day: Int, events: [Point], capacities: [Amount]) -> Bool {
+  total_on(day, events, :count(capacities.first() else max_amount)) > 0
 }
 
-spec fn has_overloads(series: Series, readings: [Point], capacities: [Amount]) -> Bool {
+spec fn has_overloads(series: Series, events: [Point], capacities: [Amount]) -> Bool {
   starts_lowest(capacities)
-    and are_counts(series.overloaded, loads_of(readings), capacities)
-    and are_excesses(series.excesses, readings, capacities)
+    and are_counts(series.overloaded, loads_of(events), capacities)
+    and are_excesses(series.excesses, events, capacities)
 }
 
 spec fn has_only_overloads_changed(after: Series, before: Series) -> Bool {
   after.readings == before.readings and after.peak == before.peak
 }
 
-spec fn is_day(day: Int, tallies: [Tally], readings: [Point], capacities: [Amount]) -> Bool {
-  loads = loads_of(readings)
-  are_on(day, readings) and tallies.size <= capacities.size and every rung, capacity in capacities {
+spec fn is_day(day: Int, tallies: [Tally], events: [Point], capacities: [Amount]) -> Bool {
+  loads = loads_of(events)
+  are_on(day, events) and tallies.size <= capacities.size and every rung, capacity in capacities {
     if rung < tallies.size {
       0 < tallies[rung].overloaded == total(loads, :count(capacity))
         and tallies[rung].excess == total(loads, :excess(capacity))
@@ -47,35 +47,35 @@ spec fn is_day(day: Int, tallies: [Tally], readings: [Point], capacities: [Amoun
 }
 
 spec fn opened(days: [Day]) -> [Point] {
-  (if days.size > 0 { days[0].readings } else { [] })
-    + if days.size > 1 { days[1].readings } else { [] }
+  (if days.size > 0 { days[0].events } else { [] })
+    + if days.size > 1 { days[1].events } else { [] }
 }
 
-// The closed readings and each open day have their own tallies.
+// The closed events and each open day have their own tallies.
 spec fn Draft.has_parts(self, capacities: [Amount]) -> Bool {
   has_overloads(@series, @closed, capacities)
     and @open_days.size <= 2
     and (@open_days.size < 2 or @open_days[0].number < @open_days[1].number)
     and every day in @open_days {
-      is_day(day.number, day.tallies, day.readings, capacities)
+      is_day(day.number, day.tallies, day.events, capacities)
         and not is_busy(day.number, @closed, capacities)
     }
 }
 
-// The parts make up all the readings, and only days that are past have had overloads closed.
+// The parts make up all the events, and only days that are past have had overloads closed.
 spec fn Draft.has_days(self, capacities: [Amount]) -> Bool {
   @has_parts(capacities)
-    and is_permutation(@readings, @closed + opened(@open_days))
-    and every day in @open_days { is_within(day.number, @readings) }
-    and (@closed_day is not some(closed) or is_within(closed, @readings))
-    and (@readings.is_empty() or day_of(@readings[0].at) <= last_day(@readings))
+    and is_permutation(@events, @closed + opened(@open_days))
+    and every day in @open_days { is_within(day.number, @events) }
+    and (@closed_day is not some(closed) or is_within(closed, @events))
+    and (@events.is_empty() or day_of(@events[0].at) <= last_day(@events))
     and every day: time.DayNumber {
       if is_busy(day, @closed, capacities) { @is_past(day) }
     }
 }
 
-spec fn is_within(day: Int, readings: [Point]) -> Bool {
-  readings.size > 0 and day_of(readings[0].at) <= day <= last_day(readings)
+spec fn is_within(day: Int, events: [Point]) -> Bool {
+  events.size > 0 and day_of(events[0].at) <= day <= last_day(events)
 }
 
 spec fn Draft.is_past(self, day: Int) -> Bool {
@@ -89,13 +89,13 @@ spec fn Draft.can_open(self, day: Int, capacities: [Amount]) -> Bool {
   every open in @open_days { open.number <= day } and not is_busy(day, @closed, capacities)
 }
 
-// The day is now the latest open one, and has these readings too. Only a day between it and the
+// The day is now the latest open one, and has these events too. Only a day between it and the
 // first was closed.
 spec fn Draft.has_opened(
   self,
   before: Draft,
   day: Int,
-  readings: [Point],
+  events: [Point],
   capacities: [Amount],
 ) -> Bool {
   @has_parts(capacities)
@@ -104,7 +104,7 @@ spec fn Draft.has_opened(
     and @open_days[0].number == (before.open_days.first()?.number else day)
     and is_permutation(
       @closed + opened(@open_days),
-      before.closed + opened(before.open_days) + readings,
+      before.closed + opened(before.open_days) + events,
     )
     and every other: time.DayNumber {
       if is_busy(other, @closed, capacities) {
@@ -117,7 +117,7 @@ spec fn Draft.has_only_days_changed(self, before: Draft) -> Bool {
   has_only_overloads_changed(@series, before.series)
     and @coverage == before.coverage
     and @closed_day == before.closed_day
-    and @readings == before.readings
+    and @events == before.events
 }
 
 spec fn is_joined(sum: Excess, a: Excess, b: Excess) -> Bool {
@@ -155,9 +155,9 @@ spec fn are_apart(a: [Point], b: [Point], capacities: [Amount]) -> Bool {
 }
 
 // One rung's part in `are_excesses`, with `no_excess` where the list has stopped.
-spec fn is_excess_or_none(excess: Excess, readings: [Point], capacity: Amount) -> Bool {
-  is_excess(excess, readings, capacity)
-    or (excess == no_excess and total(loads_of(readings), :count(capacity)) == 0)
+spec fn is_excess_or_none(excess: Excess, events: [Point], capacity: Amount) -> Bool {
+  is_excess(excess, events, capacity)
+    or (excess == no_excess and total(loads_of(events), :count(capacity)) == 0)
 }
 
 proof fn excess_adds_up(
@@ -237,16 +237,14 @@ proof fn excesses_add_up(
 proof fn day_is_its_own_worst(
   day: time.DayNumber,
   tallies: [Tally],
-  readings: [Point],
+  events: [Point],
   capacities: [Amount],
 ) {
-  require is_day(day, tallies, readings, capacities)
-  claim are_excesses(tallies.map(tally => tally.on(day)), readings, capacities)
-  claim are_counts(tallies.map(tally => tally.overloaded), loads_of(readings), capacities)
+  require is_day(day, tallies, events, capacities)
+  claim are_excesses(tallies.map(tally => tally.on(day)), events, capacities)
+  claim are_counts(tallies.map(tally => tally.overloaded), loads_of(events), capacities)
 
-  prove every rung in 0..tallies.size {
-    is_excess(tallies[rung].on(day), readings, capacities[rung])
-  }
+  prove every rung in 0..tallies.size { is_excess(tallies[rung].on(day), events, capacities[rung]) }
 }
 
 proof fn day_is_closed(
@@ -255,51 +253,51 @@ proof fn day_is_closed(
   day: time.DayNumber,
   tallies: [Tally],
   closed: [Point],
-  readings: [Point],
+  events: [Point],
   capacities: [Amount],
 ) {
   require has_overloads(before, closed, capacities), not is_busy(day, closed, capacities)
-  require is_day(day, tallies, readings, capacities), has_day_added(after, before, day, tallies)
-  claim has_overloads(after, closed + readings, capacities)
+  require is_day(day, tallies, events, capacities), has_day_added(after, before, day, tallies)
+  claim has_overloads(after, closed + events, capacities)
   claim every other: time.DayNumber {
     if other != day {
-      is_busy(other, closed + readings, capacities) == is_busy(other, closed, capacities)
+      is_busy(other, closed + events, capacities) == is_busy(other, closed, capacities)
     }
   }
 
-  day_is_its_own_worst(day, tallies, readings, capacities)
+  day_is_its_own_worst(day, tallies, events, capacities)
   excesses_add_up(
     after.excesses,
     before.excesses,
     tallies.map(tally => tally.on(day)),
     closed,
-    readings,
+    events,
     capacities,
   )
 }
 
-proof fn day_gains_readings(
+proof fn day_gains_events(
   before: Day,
   after: Day,
   tallies: [Tally],
-  readings: [Point],
+  events: [Point],
   capacities: [Amount],
 ) {
-  require is_day(before.number, before.tallies, before.readings, capacities),
-    is_day(before.number, tallies, readings, capacities)
-  require after.readings == before.readings + readings,
+  require is_day(before.number, before.tallies, before.events, capacities),
+    is_day(before.number, tallies, events, capacities)
+  require after.events == before.events + events,
     after.tallies.size == max(before.tallies.size, tallies.size)
   require every rung, tally in after.tallies {
     (a, b) = (before.tallies.get(rung) else Tally {}, tallies.get(rung) else Tally {})
     tally.overloaded == a.overloaded + b.overloaded and tally.excess == a.excess + b.excess
   }
 
-  claim is_day(before.number, after.tallies, after.readings, capacities)
+  claim is_day(before.number, after.tallies, after.events, capacities)
 
   prove every rung, tally in after.tallies {
-    tally.excess == total(loads_of(before.readings + readings), :excess(capacities[rung]))
+    tally.excess == total(loads_of(before.events + events), :excess(capacities[rung]))
   } by {
-    model.excess_needs_overloads(loads_of(before.readings), capacities[rung])
+    model.excess_needs_overloads(loads_of(before.events), capacities[rung])
   }
 }
 
@@ -320,28 +318,28 @@ proof fn overloads_ignore_order(series: Series, a: [Point], b: [Point], capaciti
 proof fn quiet_run_is_added(
   before: Draft,
   after: Draft,
-  readings: [Point],
+  events: [Point],
   day: time.DayNumber,
   capacities: [Amount],
 ) {
   require before.has_days(capacities),
     before.is_open_to(day),
-    are_on(day, readings),
-    are_counts([], loads_of(readings), capacities)
-  require after.readings == before.readings + readings, after.closed == before.closed + readings
+    are_on(day, events),
+    are_counts([], loads_of(events), capacities)
+  require after.events == before.events + events, after.closed == before.closed + events
   require identical(after.open_days, before.open_days), after.closed_day == before.closed_day
   require is_sum(after.series.overloaded, before.series.overloaded, []),
     after.series.excesses == before.series.excesses
   claim after.has_days(capacities)
 
-  prove every other: time.DayNumber { not is_busy(other, readings, capacities) }
+  prove every other: time.DayNumber { not is_busy(other, events, capacities) }
 
   excesses_add_up(
     after.series.excesses,
     before.series.excesses,
     [],
     before.closed,
-    readings,
+    events,
     capacities,
   )
 }
@@ -351,46 +349,43 @@ proof fn last_run_is_added(
   before: Draft,
   after: Draft,
   tallies: [Tally],
-  readings: [Point],
+  events: [Point],
   day: time.DayNumber,
   capacities: [Amount],
 ) {
   require before.has_days(capacities),
     before.is_open_to(day),
-    is_day(day, tallies, readings, capacities),
-    readings.size > 0
+    is_day(day, tallies, events, capacities),
+    events.size > 0
   require before.open_days.last() is some(open) and open.number != day
-  require after.readings == before.readings + readings, after.closed == before.closed + readings
+  require after.events == before.events + events, after.closed == before.closed + events
   require identical(after.open_days, before.open_days), after.closed_day == day
   require has_day_added(after.series, before.series, day, tallies)
   claim after.has_days(capacities)
 
-  day_is_closed(before.series, after.series, day, tallies, before.closed, readings, capacities)
+  day_is_closed(before.series, after.series, day, tallies, before.closed, events, capacities)
   prove after.has_parts(capacities)
 }
 
 proof fn open_run_is_added(
   before: Draft,
   after: Draft,
-  readings: [Point],
+  events: [Point],
   day: time.DayNumber,
   capacities: [Amount],
 ) {
-  require before.has_days(capacities),
-    before.is_open_to(day),
-    are_on(day, readings),
-    readings.size > 0
-  require after.has_opened(before, day, readings, capacities)
-  require after.readings == before.readings + readings, after.closed_day == before.closed_day
+  require before.has_days(capacities), before.is_open_to(day), are_on(day, events), events.size > 0
+  require after.has_opened(before, day, events, capacities)
+  require after.events == before.events + events, after.closed_day == before.closed_day
   claim after.has_days(capacities)
 }
 
-// The later draft's readings start on a day that the earlier one can still add to.
+// The later draft's events start on a day that the earlier one can still add to.
 spec fn are_in_turn(earlier: Draft, later: Draft, capacities: [Amount]) -> Bool {
   earlier.has_days(capacities)
     and later.has_days(capacities)
-    and later.readings.size > 0
-    and earlier.is_open_to(day_of(later.readings[0].at))
+    and later.events.size > 0
+    and earlier.is_open_to(day_of(later.events[0].at))
 }
 
 // Both drafts' parts are joined, apart from the later one's open days from `days` on.
@@ -406,7 +401,7 @@ spec fn is_appended(
     and both.has_parts(capacities)
     and is_permutation(
       both.closed + opened(both.open_days),
-      earlier.readings + later.closed + opened(later.open_days[..days]),
+      earlier.events + later.closed + opened(later.open_days[..days]),
     )
     and both.open_days.first()?.number
       == (earlier.open_days.first()?.number else later.open_days[..days].first()?.number)
@@ -448,7 +443,7 @@ proof fn next_day_fits(earlier: Draft, later: Draft, both: Draft, days: Int, cap
 
   spec day = later.open_days[days]
   claim both.has_parts(capacities) and both.can_open(day.number, capacities)
-  claim is_day(day.number, day.tallies, day.readings, capacities)
+  claim is_day(day.number, day.tallies, day.events, capacities)
 }
 
 proof fn next_day_is_appended(
@@ -463,18 +458,18 @@ proof fn next_day_is_appended(
   require after.has_opened(
     before,
     later.open_days[days].number,
-    later.open_days[days].readings,
+    later.open_days[days].events,
     capacities,
   )
   claim is_appended(earlier, later, after, days + 1, capacities)
 
   prove opened(later.open_days[..days + 1])
-    == opened(later.open_days[..days]) + later.open_days[days].readings
+    == opened(later.open_days[..days]) + later.open_days[days].events
 }
 
 proof fn all_days_are_appended(earlier: Draft, later: Draft, both: Draft, capacities: [Amount]) {
   require is_appended(earlier, later, both, later.open_days.size, capacities)
-  require both.readings == earlier.readings + later.readings,
+  require both.events == earlier.events + later.events,
     both.closed_day == (later.closed_day else earlier.closed_day)
   claim both.has_days(capacities)
 }
@@ -514,7 +509,7 @@ pub proof fn awaits_repeats(
   claim draft.awaits(raised(pending, model.highest(repeats, at)), points + repeats, plan, day, end)
 }
 
-// The pending readings have been added as a run.
+// The pending events have been added as a run.
 proof fn awaits_no_more(
   before: Draft,
   after: Draft,
@@ -527,9 +522,9 @@ proof fn awaits_no_more(
 ) {
   require before.awaits(pending, points, plan, day, end)
   require after.has_tallies(plan),
-    after.readings == before.readings + recorded(pending),
+    after.events == before.events + recorded(pending),
     after.is_open_to(next_day)
   claim after.awaits([], points, plan, next_day, end)
 
-  model.merges_without_blanks(before.readings, pending, points)
+  model.merges_without_blanks(before.events, pending, points)
 }

@@ -34,7 +34,7 @@ spec fn Grid.is_new(self) -> Bool {
   }
 }
 
-// Neither a draft's tallies nor its coverage include the pending readings yet.
+// Neither a draft's tallies nor its coverage include the pending events yet.
 spec fn is_waiting(
   own: Draft,
   pending: [Point],
@@ -44,7 +44,7 @@ spec fn is_waiting(
   end: Int,
 ) -> Bool {
   opaque
-  own.awaits(pending, points, plan, day, end) and covers(own.coverage, own.readings, plan)
+  own.awaits(pending, points, plan, day, end) and covers(own.coverage, own.events, plan)
 }
 
 spec fn Grid.waits_at(
@@ -343,7 +343,7 @@ proof fn lane_is_a_run(
   claim is_run_of(loads, grid.pending(server, column))
 }
 
-// The stretches are the grid's, with its pending readings tallied for the first few resources, and
+// The stretches are the grid's, with its pending events tallied for the first few resources, and
 // for the first few servers of the next.
 spec fn Grid.is_tallied_into(
   self,

@@ -36,18 +36,18 @@ proof fn highest_of_some(points: [Point], keep: fn(Moment) -> Bool, at: Moment) 
     == if keep(at) { highest(points, at) } else { blank }
 }
 
-proof fn readings_merge(points: [Point]) {
-  claim merges(readings_of(points), points) and has_no_blanks(readings_of(points))
+proof fn events_merge(points: [Point]) {
+  claim merges(events_of(points), points) and has_no_blanks(events_of(points))
 
   if points.last() is some(last) {
     rest = points[..points.size - 1]
-    readings_merge(rest)
-    others = readings_of(rest)
+    events_merge(rest)
+    others = events_of(rest)
     earlier = others.filter(other => other.at < last.at)
     later = others.filter(other => other.at > last.at)
     prove is_rising(earlier) and is_rising(later)
-    prove is_rising(readings_of(points))
-    prove every at: Moment { highest(readings_of(points), at) == highest(points, at) } by {
+    prove is_rising(events_of(points))
+    prove every at: Moment { highest(events_of(points), at) == highest(points, at) } by {
       highest_of_some(others, it => it < last.at, at)
       highest_of_some(others, it => it > last.at, at)
       prove highest(others, at) == highest(rest, at)
@@ -55,21 +55,21 @@ proof fn readings_merge(points: [Point]) {
   }
 }
 
-// Only one list of readings merges some points.
-pub proof fn readings_are(readings: [Point], points: [Point]) {
-  require merges(readings, points), has_no_blanks(readings)
-  claim readings_of(points) == readings
+// Only one list of events merges some points.
+pub proof fn events_are(events: [Point], points: [Point]) {
+  require merges(events, points), has_no_blanks(events)
+  claim events_of(points) == events
 
-  readings_merge(points)
-  same_members_sorted(readings, readings_of(points), (a, b) => a.at < b.at)
+  events_merge(points)
+  same_members_sorted(events, events_of(points), (a, b) => a.at < b.at)
 }
 
-proof fn peak_is_kept(readings: [Point], points: [Point], peak: Amount) {
-  require merges(readings, points), is_peak(peak, loads_of(readings))
+proof fn peak_is_kept(events: [Point], points: [Point], peak: Amount) {
+  require merges(events, points), is_peak(peak, loads_of(events))
   claim is_peak(peak, loads_of(points))
 
   prove every point in points { point.load <= peak } by {
-    prove point.load <= highest(points, point.at) == highest(readings, point.at)
+    prove point.load <= highest(points, point.at) == highest(events, point.at)
   }
 }
 
@@ -79,20 +79,20 @@ spec fn is_latest_load(found: Moment?, points: [Point]) -> Bool {
   } and (found is not some(last) or any point in points { point.at == last and point.load > nan })
 }
 
-proof fn last_reading_is_kept(readings: [Point], points: [Point]) {
-  require merges(readings, points)
-  claim is_latest_load(last_reading(readings), points)
+proof fn last_reading_is_kept(events: [Point], points: [Point]) {
+  require merges(events, points)
+  claim is_latest_load(last_reading(events), points)
 }
 
 proof fn readings_are_recorded(points: [Point]) {
-  claim total(loads_of(readings_of(points)), :count(nan)) <= points.count(point => point.load > nan)
+  claim total(loads_of(events_of(points)), :count(nan)) <= points.count(point => point.load > nan)
 
   if points.last() is some(last) {
     rest = points[..points.size - 1]
     readings_are_recorded(rest)
-    readings_merge(rest)
-    instant_is_left_out(readings_of(rest), last.at)
-    prove highest(readings_of(rest), last.at) == highest(rest, last.at)
+    events_merge(rest)
+    instant_is_left_out(events_of(rest), last.at)
+    prove highest(events_of(rest), last.at) == highest(rest, last.at)
   }
 }
 
@@ -105,12 +105,12 @@ proof fn instant_is_left_out(points: [Point], at: Moment) {
   if points.size > 0 { instant_is_left_out(points[..points.size - 1], at) }
 }
 
-proof fn covers_an_interval_each(end: Int, readings: [Point], interval: Interval) {
-  claim time_until(end, readings, nan, interval)
-    <= total(loads_of(readings), :count(nan)) * interval.micros()
+proof fn covers_an_interval_each(end: Int, events: [Point], interval: Interval) {
+  claim time_until(end, events, nan, interval)
+    <= total(loads_of(events), :count(nan)) * interval.micros()
 
-  if readings.last() is some(last) {
-    covers_an_interval_each(last.at.micros(), readings[..readings.size - 1], interval)
+  if events.last() is some(last) {
+    covers_an_interval_each(last.at.micros(), events[..events.size - 1], interval)
   }
 }
 
@@ -120,12 +120,12 @@ pub spec fn are_on(day: Int, points: [Point]) -> Bool {
   every point in points { history.day_of(point.at) == day }
 }
 
-pub proof fn covers_some_time(end: Int, readings: [Point], limit: Int, interval: Interval) {
-  require is_rising(readings), are_before(end, readings)
-  claim time_until(end, readings, limit, interval) >= total(loads_of(readings), :count(limit))
+pub proof fn covers_some_time(end: Int, events: [Point], limit: Int, interval: Interval) {
+  require is_rising(events), are_before(end, events)
+  claim time_until(end, events, limit, interval) >= total(loads_of(events), :count(limit))
 
-  if readings.last() is some(last) {
-    covers_some_time(last.at.micros(), readings[..readings.size - 1], limit, interval)
+  if events.last() is some(last) {
+    covers_some_time(last.at.micros(), events[..events.size - 1], limit, interval)
   }
 }
 
@@ -141,21 +141,21 @@ pub proof fn time_of_both(end: Int, a: [Point], b: [Point], limit: Int, interval
 
 pub proof fn same_count_is_same_time(
   end: Int,
-  readings: [Point],
+  events: [Point],
   low: Int,
   high: Int,
   interval: Interval,
 ) {
   require low <= high
 
-  spec loads = loads_of(readings)
+  spec loads = loads_of(events)
   claim total(loads, :count(high)) <= total(loads, :count(low))
   claim if total(loads, :count(high)) == total(loads, :count(low)) {
-    time_until(end, readings, high, interval) == time_until(end, readings, low, interval)
+    time_until(end, events, high, interval) == time_until(end, events, low, interval)
   }
 
-  if readings.last() is some(last) {
-    same_count_is_same_time(last.at.micros(), readings[..readings.size - 1], low, high, interval)
+  if events.last() is some(last) {
+    same_count_is_same_time(last.at.micros(), events[..events.size - 1], low, high, interval)
   }
 }
 
@@ -268,7 +268,7 @@ pub proof fn samples_may_be_reordered(history: History, a: [Sample], b: [Sample]
   claim is_true_to(history, b, method)
 
   prove every resource: Resource {
-    readings_of(points_of(a, resource)) == readings_of(points_of(b, resource))
+    events_of(points_of(a, resource)) == events_of(points_of(b, resource))
   } by {
     points_may_be_reordered(points_of(a, resource), points_of(b, resource))
   }
@@ -276,10 +276,10 @@ pub proof fn samples_may_be_reordered(history: History, a: [Sample], b: [Sample]
 
 proof fn points_may_be_reordered(a: [Point], b: [Point]) {
   require is_permutation(a, b)
-  claim readings_of(a) == readings_of(b)
+  claim events_of(a) == events_of(b)
 
-  readings_merge(a)
-  readings_are(readings_of(a), b)
+  events_merge(a)
+  events_are(events_of(a), b)
 }
 
 // The loads are the points', filled up with blanks.
@@ -289,44 +289,44 @@ pub spec fn is_run_of(loads: [Value], points: [Point]) -> Bool {
   }
 }
 
-pub proof fn run_has_the_readings(loads: [Value], points: [Point]) {
+pub proof fn run_has_the_events(loads: [Value], points: [Point]) {
   require is_run_of(loads, points)
   claim without_blanks(loads) == loads_of(recorded(points))
 
   if loads.size > 0 {
-    run_has_the_readings(loads[..loads.size - 1], points[..min(points.size, loads.size - 1)])
+    run_has_the_events(loads[..loads.size - 1], points[..min(points.size, loads.size - 1)])
   }
 }
 
-// This leaves out the readings from `end` on.
-spec fn time_before(end: Int, readings: [Point], limit: Int, interval: Interval) -> Int {
-  if readings.last() is some(last) and last.at.micros() >= end {
-    return time_before(end, readings[..readings.size - 1], limit, interval)
+// This leaves out the events from `end` on.
+spec fn time_before(end: Int, events: [Point], limit: Int, interval: Interval) -> Int {
+  if events.last() is some(last) and last.at.micros() >= end {
+    return time_before(end, events[..events.size - 1], limit, interval)
   }
 
-  time_until(end, readings, limit, interval)
+  time_until(end, events, limit, interval)
 }
 
-proof fn one_micro_passes(end: Int, readings: [Point], limit: Int, interval: Interval) {
-  require is_rising(readings), limit >= nan
-  claim time_before(end + 1, readings, limit, interval)
-    == time_before(end, readings, limit, interval)
-      + worth(load_at(end, readings, interval), :count(limit))
+proof fn one_micro_passes(end: Int, events: [Point], limit: Int, interval: Interval) {
+  require is_rising(events), limit >= nan
+  claim time_before(end + 1, events, limit, interval)
+    == time_before(end, events, limit, interval)
+      + worth(load_at(end, events, interval), :count(limit))
 
-  if readings.last() is some(last) {
-    rest = readings[..readings.size - 1]
+  if events.last() is some(last) {
+    rest = events[..events.size - 1]
     one_micro_passes(end, rest, limit, interval)
   }
 }
 
-proof fn micros_add_up(end: Int, readings: [Point], limit: Int, interval: Interval) {
-  require is_rising(readings), limit >= nan, end >= -end_of_time
+proof fn micros_add_up(end: Int, events: [Point], limit: Int, interval: Interval) {
+  require is_rising(events), limit >= nan, end >= -end_of_time
   decreases end + end_of_time
-  claim time_before(end, readings, limit, interval) == micros_above(end, readings, limit, interval)
+  claim time_before(end, events, limit, interval) == micros_above(end, events, limit, interval)
 
   if end > -end_of_time {
-    micros_add_up(end - 1, readings, limit, interval)
-    one_micro_passes(end - 1, readings, limit, interval)
+    micros_add_up(end - 1, events, limit, interval)
+    one_micro_passes(end - 1, events, limit, interval)
   }
 }
 
@@ -350,7 +350,7 @@ pub proof fn same_load_has_same_time(
   limit: Int,
   interval: Interval,
 ) {
-  spec (a, b) = (readings_of(a_points), readings_of(b_points))
+  spec (a, b) = (events_of(a_points), events_of(b_points))
 
   require are_same_load(a, b, interval), limit >= nan
 
@@ -363,8 +363,8 @@ pub proof fn same_load_has_same_time(
   same_load_has_same_micros(end_of_time, a, b, limit, interval)
 
   // Every reading stands for some time, so there's none above the limit if that time is 0.
-  readings_merge(a_points)
-  readings_merge(b_points)
+  events_merge(a_points)
+  events_merge(b_points)
   covers_some_time(end_of_time, a, limit, interval)
   covers_some_time(end_of_time, b, limit, interval)
 }

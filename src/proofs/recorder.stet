@@ -15,7 +15,7 @@ spec fn Track.has_rows(self, rows: [Sample], from: Int) -> Bool {
     and every at in from..from + @waiting { rows[at] == @pending[at - from] }
 }
 
-// Neither a draft's tallies nor its coverage include the pending readings yet.
+// Neither a draft's tallies nor its coverage include the pending events yet.
 spec fn is_waiting(
   draft: Draft,
   pending: [Point],
@@ -24,7 +24,7 @@ spec fn is_waiting(
   day: Int,
   end: Int,
 ) -> Bool {
-  draft.awaits(pending, points, plan, day, end) and covers(draft.coverage, draft.readings, plan)
+  draft.awaits(pending, points, plan, day, end) and covers(draft.coverage, draft.events, plan)
 }
 
 spec fn Track.is_waiting(self, stretch: Stretch, day: Int, end: Int, method: Method) -> Bool {
