@@ -6,19 +6,17 @@ import ./list_reader { BadList, ListReader, trimmed }
 pub type Money = Decimal(2)
 pub type Price = Money where 0 <= it <= 1_000_000_000, "has to be from 0 to 1,000,000,000"
 
-pub data PriceList {
-  titles: List<Text>,  // of all its columns, including the extra ones
-  machines: List<Machine>,
+// Only `read_prices` makes one, and it takes a size and its cells from the same row.
+pub type PriceList {
+  pub readonly machines: List<Machine>,
+  pub readonly titles: List<Text>,  // of all its columns, including the extra ones
+  // For each title, each size's text. `same` goes through a whole column for each server, which
+  // takes twice as long on a long list if each size keeps its own cells.
+  pub readonly cells: List<List<Text>>,
 }
+  claim @cells.size == @titles.size and every column in @cells { column.size == @machines.size }
 
-pub data Machine {
-  name: Text,
-  cpu: Amount,
-  memory: Amount,
-  disk: Amount,
-  price: Price,
-  cells: List<Text> = [],  // its row's text under each title, which is what `same` compares
-}
+pub data Machine { name: Text, cpu: Amount, memory: Amount, disk: Amount, price: Price }
 
 pub fn Machine.capacity(self, resource: Resource) -> Amount {
   match resource {
@@ -50,6 +48,8 @@ ServerRow is csv.Csv
 pub fn read_prices(text: Str) -> PriceList {
   var reader = ListReader(text), machines = List<Machine>()
   reader.check_columns<PriceRow>()
+  titles = reader.titles.map(title => copy trimmed(title))
+  var cells = List.filled(titles.size, List<Text>())
   while reader.next() {
     if reader.is_empty_row() { continue }
     row = reader.decode<PriceRow>()
@@ -59,12 +59,13 @@ pub fn read_prices(text: Str) -> PriceList {
       memory: i32(row.memory_gib.units),
       disk: i32(row.disk_mb_s.units),
       price: row.monthly_price,
-      cells: reader.cells(),
     })
+
+    for at, edit column in cells { column.push(reader.cell(at)) }
   }
 
   refuse_repeats("size", machines.map(machine => machine.name))
-  PriceList { titles: reader.titles.map(title => copy trimmed(title)), machines }
+  PriceList { machines, titles, cells }
 }
 
 pub fn read_servers(text: Str, machines: [Machine]) -> List<Server> {

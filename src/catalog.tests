@@ -7,10 +7,7 @@ fn price_problem(text: Str) -> Text {
   "none"
 }
 
-// The sizes without their cells, which are all that an extra column changes.
-fn sizes_in(text: Str) -> List<Machine> {
-  read_prices(text).machines.map(machine => Machine { ..machine, cells: [] })
-}
+fn sizes_in(text: Str) -> List<Machine> { read_prices(text).machines }
 
 test "columns are found by name, and others are ignored" {
   text =
@@ -92,8 +89,9 @@ test "each size has its own row's cells, without spaces around them" {
     read_prices("\u{feff}\n family ,{header}\r\n m\t,a,2.0,1,1,1\n,,,,,\n\n\"c,d\",b,2,1,1,1")
   expect prices.titles
     == ["family", "size", "cpu_cores", "memory_gib", "disk_mb_s", "monthly_price"]
-  expect prices.machines.map(machine => machine.cells)
-    == [["m", "a", "2.0", "1", "1", "1"], ["c,d", "b", "2", "1", "1", "1"]]
+  expect prices.machines.map(machine => machine.name) == ["a", "b"]
+  expect prices.cells
+    == [["m", "c,d"], ["a", "b"], ["2.0", "2"], ["1", "1"], ["1", "1"], ["1", "1"]]
 }
 
 test "a size or a server that's split over two lines is refused" {

@@ -89,8 +89,8 @@ pub fn ListReader.line(self) -> Size { @lines_read }
 // A spreadsheet saves an empty row as `,,,`.
 pub fn ListReader.is_empty_row(self) -> Bool { @reader.row.all(cell => cell.is_empty()) }
 
-// Returns the current row's text for each title, without spaces around it.
-pub fn ListReader.cells(self) -> List<Text> { @reader.row.map(cell => copy trimmed(cell)) }
+// Returns the current row's text under one of the titles, without spaces around it.
+pub fn ListReader.cell(self, column: Size) -> Str { trimmed(@reader.row[column]) }
 
 pub fn ListReader.decode<Row: csv.Csv + Owned>(self, allow_missing: [Str] = []) -> Row {
   @reader.decode<Row>(csv.RecordOptions { allow_missing, trim_cells: true }) catch e {

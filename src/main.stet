@@ -118,7 +118,7 @@ fn read_policies(options: Options, prices: PriceList, servers: [Server]) -> List
 
   file = options.rules else return List.filled(servers.size, usual)
   rows = read_list(file, text => rules.read(text, prices))
-  applied = policies.apply(rows, servers, prices.machines, usual)
+  applied = policies.apply(rows, servers, prices, usual)
   for at in applied.unused {
     warn(:unused_rule(rows[at], file.text(), options.servers.text()))
   }

@@ -3,7 +3,7 @@ part proofs/policies
 
 import parallel
 import ./advice { Policy }
-import ./catalog { Machine, Server }
+import ./catalog { PriceList, Server }
 import ./patterns { NameList }
 import ./rules { Cells, Rule }
 
@@ -13,9 +13,9 @@ pub data Applied {
 }
 
 // The usual policy is the one that the options give, which allows every size.
-pub fn apply(rules: [Rule], servers: [Server], machines: [Machine], usual: Policy) -> Applied {
+pub fn apply(rules: [Rule], servers: [Server], prices: PriceList, usual: Policy) -> Applied {
   claim result.policies.size == servers.size and every at, server in servers {
-    is_policy(result.policies[at], rows_for(server, rules), server.current, machines, usual)
+    is_policy(result.policies[at], rows_for(server, rules), server.current, prices, usual)
   }
 
   claim every position, rule in rules {
@@ -53,7 +53,7 @@ pub fn apply(rules: [Rule], servers: [Server], machines: [Machine], usual: Polic
   }
 
   policies =
-    List.filled_by(servers.size, at => policy_of(winners[at], servers[at].current, machines, usual))
+    List.filled_by(servers.size, at => policy_of(winners[at], servers[at].current, prices, usual))
   Applied { policies, unused }
 }
 
@@ -63,12 +63,12 @@ pub proof fn other_rows_change_nothing(
   other_rules: [Rule],
   servers: [Server],
   at: Size,
-  machines: [Machine],
+  prices: PriceList,
   usual: Policy,
 ) {
   require at < servers.size, rows_for(servers[at], rules) == rows_for(servers[at], other_rules)
-  claim if apply(rules, servers, machines, usual) returns first
-      and apply(other_rules, servers, machines, usual) returns second {
+  claim if apply(rules, servers, prices, usual) returns first
+      and apply(other_rules, servers, prices, usual) returns second {
     first.policies[at] == second.policies[at]
   }
 }
@@ -82,7 +82,7 @@ spec fn is_policy(
   policy: Policy,
   rows: [Cells],
   current: Size,
-  machines: [Machine],
+  prices: PriceList,
   usual: Policy,
 ) -> Bool {
   sizes = rows.filter_map(row => row.sizes).last() else usual.allowed.value
@@ -93,14 +93,13 @@ spec fn is_policy(
     and policy.min_saving == usual.min_saving
     and policy.allowed.size == sizes.size
     and every at, is_matched in sizes {
-      policy.allowed[at] == (is_matched and are_alike(at, current, same, machines))
+      policy.allowed[at] == (is_matched and are_alike(at, current, same, prices))
     }
 }
 
-spec fn are_alike(at: Size, current: Size, same: [Size], machines: [Machine]) -> Bool {
+spec fn are_alike(at: Size, current: Size, same: [Size], prices: PriceList) -> Bool {
   every column in same {
-    machines.get(at)?.cells.get(column) is some(cell)
-      and machines.get(current)?.cells.get(column) == cell
+    column < prices.cells.size and prices.cells[column].get(at) == prices.cells[column].get(current)
   }
 }
 
@@ -127,15 +126,15 @@ fn override_each(edit winners: [Cells], servers: [Size], later: Cells) {
   }
 }
 
-fn policy_of(cells: Cells, current: Size, machines: [Machine], usual: Policy) -> Policy {
+fn policy_of(cells: Cells, current: Size, prices: PriceList, usual: Policy) -> Policy {
   claim every rows: [Cells] {
-    if are_winners(cells, rows) { is_policy(result, rows, current, machines, usual) }
+    if are_winners(cells, rows) { is_policy(result, rows, current, prices, usual) }
   }
 
   sizes = cells.sizes else usual.allowed.value
   same = cells.same else []
   allowed = List.filled_by(sizes.size, at => {
-    sizes[at] and same.all(column => machines[at].cells[column] == machines[current].cells[column])
+    sizes[at] and same.all(column => prices.cells[column][at] == prices.cells[column][current])
   })
 
   Policy {

@@ -21,7 +21,7 @@ fn applied(rows: [Str]) -> Applied {
   price_list = catalog.read_prices(prices)
   servers = catalog.read_servers("server,size\ndb,m.small\nweb,m.small\n", price_list.machines)
   text = "server,sizes,same,headroom,tolerance\n{rows.join("\n")}"
-  apply(rules.read(text, price_list), servers, price_list.machines, usual())
+  apply(rules.read(text, price_list), servers, price_list, usual())
 }
 
 fn allowed_by(rows: [Str]) -> List<Bool> { applied(rows).policies[0].allowed.value }
