@@ -39,7 +39,6 @@
 - A line with nothing on it is skipped, unless it's above the header of some samples. So is a row of
   empty cells, like `,,,,,`, below the header of the price list or the servers. Anywhere else such a row
   is refused, and so is one with spaces in it, or with too few or too many cells.
-- Samples of a server that isn't listed get a warning on standard error, and aren't used.
 - Rows that are added to a file of samples during a run may be left out. A file that's in the middle
   of a line when the run begins is refused as cut off, but part of a line that's added later is not.
 - If a file is cut short, overwritten, replaced or removed during a run, the run stops. A change is
@@ -50,5 +49,3 @@
 - `same` compares text, so `2` isn't `2.0`, and two blank cells are alike.
 - A `|` with nothing on one side of it is refused, and so is a column of the rules that has no name.
 - Patterns tell capitals from small letters, and have no way to ask for a real `*`.
-- The exit code is 0 whatever the advice is, and 3 if the output couldn't be written, or 141 if its
-  reader went away.

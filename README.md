@@ -1,12 +1,18 @@
 # Server Size Advisor
 
-`size-advisor` tallies how often each server's recorded load would overflow smaller machines, and
-recommends the cheapest size with enough headroom. To build it and try it on made-up samples:
+Most teams rent some machines that are larger than they need. `size-advisor` is a command that finds
+them. You give it a price list of machine sizes, a list of your servers, and samples of each server's
+use of processor, memory and disk traffic. It tells you the cheapest size that would have carried each
+server's load with room to spare, what the move would save, and what prevents going smaller.
+
+## Try it
+Run these two commands in this folder. They build the program, and give it 60 days of made-up samples
+for five servers.
 
     stet build -o tmp/size-advisor
     sh example/samples.sh | tmp/size-advisor --prices example/prices.csv --servers example/servers.csv -
 
-It prints:
+The second one prints this report:
 
     SERVER   CURRENT  ADVICE     SAVING  OVERLOADS  WHY
     web      xlarge   medium     210.24         29  small lacks memory
@@ -17,13 +23,41 @@ It prints:
 
     Monthly cost: 1,051.20 now, 630.72 as advised. Saving: 420.48.
 
-OVERLOADS counts the readings that would have exceeded the advised size, for each resource, and adds
-them up. WHY names the next size down in price, and the resources that rule it out.
+- SAVING is for a month. It's negative for `search`, which needs a dearer size than it has.
+- OVERLOADS counts the readings that would have exceeded the advised size. The three resources are
+  counted separately and added up, so a sample that overloads two of them counts twice.
+- WHY names the next size down in price, and the resources that rule it out.
 
-## Input
-The files are CSV with a header. Columns may be in any order. Extra ones are ignored, unless a
-[rule](#rules) names them. In every file, each row has to be on one line, and so does the header. So a
-quoted cell may hold commas and doubled quotes, but no line break, even in a column that's ignored.
+For your own servers, name your own [files](#the-files) in the same way, with the files of samples in
+place of the `-`.
+
+## How a size is chosen
+A *reading* is one recorded load of one resource. *Headroom* is the room to spare that you want above
+each reading, and it's 20% unless you say otherwise. A reading is *tight* on a size if it wouldn't fit
+there with the headroom added. So 7 GiB of memory in use is tight on a size that has 8 GiB.
+
+A size has *enough* memory only if no reading of memory is tight on it, since a server that runs out of
+memory crashes. One that's short of processor or disk only slows down, so those may be tight for a small
+share of the time. That share is the *tolerance*, and it's 0.5% unless you say otherwise.
+
+The advice is the cheapest size that has enough of all three. At equal prices the current size wins, and
+then the first in the price list. A server is left unchanged if no size has enough, or if it has less
+than 14 days of history for some resource. How long ago that history was makes no difference.
+
+### History and gaps
+A reading stands for the time until that server's next reading of that resource, and for one
+`--interval` at most. The last one stands for a whole interval. These times add up to the resource's
+*history*, so an export may mix several rates. Any other time is a *gap*, which counts neither as history
+nor as idle time.
+- A `NaN` isn't a reading, but marks the start of a gap. It ends the time of the reading before it, for
+  that resource. A load at the same instant, in any file, wins over it.
+- A blank cell isn't a reading either, and it ends nothing. Like a missing row, it only says that the
+  resource wasn't sampled then.
+- Several loads of one server and resource at the same instant are one reading, the highest.
+
+## The files
+The files are CSV with a header, and their columns may be in any order. Extra columns are ignored, unless
+a [rule](#rules) names them.
 
 | File | Columns |
 |-|-|
@@ -32,42 +66,26 @@ quoted cell may hold commas and doubled quotes, but no line break, even in a col
 | samples: one or more files, or `-` for standard input | `time`, `server`, `cpu_cores`, `memory_gib`, `disk_mb_s` |
 
 A sample gives what was in use, so `cpu_cores` is busy cores and not a percentage. Its time is like
-`2026-03-01T14:05:00Z`, or whole seconds since 1970. Rows may be in any order. Input that can't be
-read stops the run with exit code 2, and no advice.
+`2026-03-01T14:05:00Z`, or whole seconds since 1970. The rows may be in any order.
 
-So do samples whose last line doesn't end in a line feed, since they may have been cut off. The price
-list, the servers and the rules are often typed by hand, so they only get a warning on standard error
-for that, which changes neither the report nor the exit code. A cut just after a line ending can't be
-noticed.
+In every file, each row has to be on one line, and so does the header. So a quoted cell may hold commas
+and doubled quotes, but no line break, even in a column that's ignored. Only LF and CR LF end a line. A
+CR by itself doesn't, so it may be inside a quoted cell.
 
-A reading stands for the time until that server's next reading of that resource, and for one
-`--interval` at most. The last one stands for a whole interval. These times add up to the resource's
-history, so an export may mix several rates. Any other time is a gap, which counts neither as history
-nor as idle time.
-- `NaN` marks the start of a gap: it ends the time of the reading before it, for that resource. A load
-  at the same instant, in any file, wins over it.
-- A blank cell ends nothing. Like a missing row, it only says that the resource wasn't sampled then.
-
-A server with enough history gets a warning on standard error if its last reading of some resource is
-more than 14 days before the newest reading of any listed server. `NaN`s and blanks aren't readings, and
-today's date plays no part. The warning gives the UTC day of the earliest of its three last readings, and
-changes neither the report nor the exit code:
-
-    size-advisor: web has no reading of memory after 2026-03-01, more than 14 days before the latest of any server
-
-A gap at the same hours of every day isn't noticed. A server that's only monitored at night is judged on
-its nights alone, with no warning.
+Input that can't be read stops the run with exit code 2, and you get no advice. So do samples whose last
+line doesn't end in a line feed, since they may have been cut off. The exit code is 3 if the report
+couldn't be written, or 141 if its reader went away. Otherwise it's 0, whatever the advice is.
 
 ## Options
 | Option | Default | Meaning |
 |-|-|-|
-| `--headroom PERCENT` | 20 | A reading is *tight* on a size if it wouldn't fit with this much added. |
-| `--tolerance PERCENT` | 0.5 | The share of the processor's history, and of the disk's, that tight readings may stand for. No memory reading may be tight. |
-| `--rules FILE` | | Each server's own limits, headroom and tolerance. See [Rules](#rules). |
-| `--min-days N` | 14 | A server is left unchanged unless each resource was monitored for this long. |
-| `--min-saving AMOUNT` | 0 | The least monthly saving that's worth a move. See [Small savings](#small-savings). |
-| `--interval TIME` | 5m | The longest time that one sample stands for. Set it to the longest time between your samples. |
-| `--details` | | Also show the tallies for each smaller size and each resource. |
+| `--headroom PERCENT` | 20 | This is the room to leave above each reading. |
+| `--tolerance PERCENT` | 0.5 | Tight readings may stand for this share of the processor's history, and of the disk's. |
+| `--min-days N` | 14 | A server is left unchanged unless each resource has this much history. |
+| `--interval TIME` | 5m | One reading stands for this long at most. It isn't guessed from the samples, so set it to the longest time between yours. |
+| `--min-saving AMOUNT` | 0 | A move has to save this much a month. See [Small savings](#small-savings). |
+| `--rules FILE` | | This gives each server its own limits, headroom and tolerance. See [Rules](#rules). |
+| `--details` | | The report also shows the figures for each smaller size and each resource. |
 
 Giving `--prices`, `--servers` or `--rules` more than once stops the run with exit code 2, even if it's
 the same file. Of any other option, the last wins.
@@ -75,12 +93,12 @@ the same file. Of any other option, the last wins.
 In the details, TIGHT is the share of the history that tight readings stand for, rounded up. The other
 figures count each reading once. OVERLOADS counts the readings above the size's capacity, without
 headroom. EXCESS adds up how far above it they were, in the resource's unit. WORST DAY is the UTC day
-with the most excess.
+with the most excess, or the earliest of those that tie.
 
 ## Small savings
 `--min-saving AMOUNT` keeps a server on its current size if that has enough processor, memory and disk,
 and the move would save less than AMOUNT a month. Exactly AMOUNT is worth the move. It's from 0 to
-1,000,000,000, with at most two decimal places. With `--min-saving 150`, the command at the top prints:
+1,000,000,000, with at most two decimal places. With `--min-saving 150`, the example above prints:
 
     SERVER   CURRENT  ADVICE     SAVING  OVERLOADS  WHY
     web      xlarge   medium     210.24         29  small lacks memory
@@ -104,7 +122,7 @@ saves.
     re*,size,,,,licensed
     web,,,,0,no slow days
 
-With `--rules example/rules.csv`, the command at the top prints:
+With `--rules example/rules.csv`, the example above prints:
 
     SERVER   CURRENT  ADVICE     SAVING  OVERLOADS  WHY
     web      xlarge   large      140.16          0  medium lacks cpu
@@ -140,7 +158,24 @@ These stop the run with exit code 2, even in a row that's overridden or matches 
 - a pattern in `sizes` that matches no size
 - a column in `same` that the price list lacks or has twice
 
-Otherwise, a row that matches no listed server gets a warning on standard error.
+## Warnings
+There are four warnings. They go to standard error, and change neither the report nor the exit code.
+- **The price list, the servers or the rules don't end in a line feed.** The last line may have been cut
+  off. These files are often typed by hand, so unlike samples they aren't refused for it.
+- **A row of the rules matches no listed server.**
+- **Some samples are of a server that isn't listed.** They aren't used.
+- **A server's samples stopped long ago.** A server with enough history gets this warning if its last
+  reading of some resource is more than 14 days before the newest reading of any listed server. Today's
+  date plays no part. So one reading that's dated far in the future makes every other server with enough
+  history get the warning.
+
+The last of these gives the UTC day of the earliest of the server's three last readings:
+
+    size-advisor: web has no reading of memory after 2026-03-01, more than 14 days before the latest of any server
+
+Two things can't be noticed, and get no warning. One is a file that was cut off just after a line ending.
+The other is a gap at the same hours of every day, so a server that's only monitored at night is judged
+on its nights alone.
 
 ## Speed
 Six months of five-minute samples for 1,000 servers (52 million rows, 2.8 GB) take about 0.5 seconds
@@ -157,65 +192,75 @@ seconds and 1.3 GB, and so can finding a bad row or a cut-off line. If any sampl
 input or a pipe, all of them are kept.
 
 ## What's proved, and what's tested
+The compiler proves some things for every possible input. The others are tested on examples and on
+generated inputs, often against a slow, plain version of the same job.
+
 The proofs start from the options, lists, rules and samples as they were read, with loads rounded up to
-a thousandth, and end at each server's advice. They cover ordinary files, pipes and rows that are out of
-order alike. `src/model.stet` has the plain loops that they refer to.
+a thousandth, and end at each server's advice. They hold for ordinary files, pipes and rows that are out
+of order alike. Reading the text and printing the report are only tested.
 
-So *allowed* below means allowed by the rules and the price list as they were read. That `same` compares
-each size's own cells is only tested.
+### Proved
+These hold for every run that gets as far as giving advice.
 
-These are proved of every run that gets as far as giving advice:
-- In each column of the rules, a server gets the last cell that isn't blank among the rows that match
-  it. Without one, the option applies, or there's no limit. No other row changes its rules.
-- A recommended size is allowed, and holds every recorded use of memory, plus the server's headroom.
-- Blanks and `NaN`s add no readings, and samples at one instant are one reading, the highest. The peak
-  and the number of readings are exactly a plain loop's.
-- A resource's history is exactly the time that its readings stand for, so no gap is part of it, as
-  idle time or otherwise.
-- For every size, the overloads and the tight time of processor and disk are exactly a plain
-  loop's. With `--details` so are those of memory, and each excess and worst day. No day has more
-  excess than the worst, and no earlier day has as much. That includes all of the SIMD tallying.
-- Whether a size has enough of a resource is decided by that size's own capacity, the server's own
-  headroom, and its tolerance as an exact share of the history.
-- Sampling more or less often doesn't change the advised size, as long as the samples show the same
-  gaps, and the same load at every moment outside them.
-- A recommended size has enough of all three, whatever `--min-saving` is. No allowed size with enough
-  is cheaper, unless the recommended one is the current size and the move would save less than
-  `--min-saving`. At equal prices the current size wins, and then the first listed. A server with enough
-  history is only left without a recommendation when no allowed size has enough.
+**The advice is safe.**
+- An advised size is allowed and has enough of all three resources, whatever `--min-saving` is. It holds
+  every recorded use of memory, plus the server's headroom.
+- Whether a size has enough is decided by its own capacity, the server's own headroom, and the server's
+  tolerance as an exact share of the history.
+- A server is said to have too little history, and is advised no size, exactly when some resource has
+  less than `--min-days` of it.
+
+**The advice is the cheapest.**
+- No allowed size that has enough is cheaper than the advised one, unless that's the current size and the
+  move would save less than `--min-saving`. At equal prices the current size wins, and then the first
+  listed.
 - A server whose current size is allowed and has enough is never moved for less than `--min-saving`.
+- A server with enough history only goes without an advised size when no allowed size has enough.
 - The size that's picked for WHY is the next allowed one down in price, or the dearest allowed if none
   fits. If `--min-saving` keeps the server, it's the cheapest allowed size that has enough.
-- A server's history is called too short, and no size is recommended, exactly when some resource was
-  monitored for less than `--min-days`.
-- A resource's last reading is its latest recorded load, whatever `NaN`s and blanks follow. A server is
-  picked for a warning exactly when it has enough history, and one of its last readings is more than 14
-  days before the newest of any listed server. The time that's picked is the earliest of its three.
-- Unless some samples come from `-`, it tries to tally the files as they're read before it keeps any
-  rows in memory. If it does keep rows, it opens every file, and gives no report if one is refused.
-- The report isn't begun until every file of samples has been checked for changes, after the last read.
 
-These are only tested, mostly against plain versions:
-- **Reading.** That's the options and the two lists, turning each line into a row of the right server,
-  telling `NaN` from a blank, and stopping at a line that's bad or has no ending. A small export, the
-  lists and the rules are cut at every byte, and part of a line is added at every file operation. It's
-  also that every line is read once wherever the files are cut, that every batch of rows is handed on,
-  that the right servers' rows are kept, and that every core's tallies reach the place where they're
-  joined.
-- **Reading the rules.** That's what a pattern matches, which sizes and columns a cell names, finding
-  each size's cells for `same`, refusing slips, and printing the warnings. Every pattern of up to four
+**The figures are exact.** They're what you'd find by going through the readings one at a time.
+- That goes for each resource's peak and its number of readings. Blanks and `NaN`s add no readings, and
+  samples at one instant are one reading, the highest.
+- It goes for the overloads and the tight time of processor and disk, on every size. With `--details` it
+  also goes for those of memory, and for each excess and worst day.
+- A resource's history is exactly the time that its readings stand for, so no gap is part of it.
+- Sampling more or less often doesn't change the advised size, as long as the samples show the same
+  gaps, and the same load at every moment outside them.
+
+**Each server gets its own rules.** In each column of the rules, it gets the last cell that isn't blank
+among the rows that match it. Without one, the option applies, or there's no limit. No other row changes
+its rules.
+
+**Samples that stopped are found.** A server is picked for that warning exactly when it has enough
+history, and one of its last readings is more than 14 days before the newest of any listed server. The
+time that's picked is the earliest of its three. A `NaN` or a blank never passes for a last reading.
+
+**The report waits for the samples.**
+- It isn't begun until every file of samples has been checked for changes, after the last read.
+- Unless some samples come from `-`, the program first tries to do without keeping the rows in memory. If
+  it does keep them, it opens every file to do so, and gives no report if one is refused.
+
+### Only tested
+- **Reading the options, the two lists and the samples is tested.** That includes giving each line to the
+  right server, telling a `NaN` from a blank, and stopping at a line that's bad or has no ending. It also
+  includes that every row is counted once, however the work is shared among the cores, and whether or not
+  the rows are kept in memory. Small files are cut off at every byte.
+- **Reading the rules is tested.** That includes what a pattern matches, which sizes and columns a cell
+  names, that `same` compares each size's own cells, and refusing slips. Every pattern of up to four
   characters, from a set of five, is tried on every such name.
-- **That empty rows change nothing, and that no row of the lists or the rules is lost.** Empty rows and
-  notes with stray quotes are drawn at random places, and each option is given twice.
-- **Noticing a read that fails, or a file that changes during a run.** Failures and eight kinds of
-  change are tried at every file operation of a small run on a simulated disk.
-- **The report.** That's pairing each server with its own history and rules, looking up and printing
-  the figures, choosing the wording of WHY and the sizes in the details, rounding TIGHT, adding the
-  three resources' overloads, naming the resources that are short or were monitored least, the
-  savings, and the cost with every size allowed. It's also printing each warning about samples that
-  stopped, with its server's name and its day, in the order of the list.
-- **That a run finishes,** and that files in order of time can be tallied as they're read. The times
-  and the memory above were measured by hand.
+- **It's tested that empty rows change nothing, and that no row of the lists or the rules is lost.**
+  Empty rows and notes with stray quotes are put in at random places, and each option is given twice.
+- **Noticing a read that fails, or a file that changes during a run, is tested.** A failure, part of a
+  new line and eight kinds of change are each tried at every step of a small run on a simulated disk.
+- **Printing the report and the warnings is tested.** That includes showing each server with its own
+  history and rules, the wording of WHY, the sizes in the details, rounding TIGHT, adding up the
+  overloads and the savings, and the cost with every size allowed.
+- **It's tested that a run finishes,** and that files in order of time needn't be kept in memory. The
+  times and the memory above were measured by hand.
 
-Overflow and indexes that aren't proved safe are checked at run time, and so is the order of the list
-of capacities. The SIMD sums have no such check, and are proved not to overflow.
+Where it isn't proved that a number can't overflow, or that a position is inside its list, the program
+checks as it runs, and stops rather than give a wrong figure. It checks the order of the capacities in
+the same way. The sums in its fastest loops have no such check, and are proved not to overflow.
+
+[NOTES.md](NOTES.md) has the finer rules, and [AGENTS.md](AGENTS.md) is a guide to the code.
