@@ -13,7 +13,7 @@ import ./segments
 
 pub type Histories {
   pub readonly by_server: List<History>,
-  // each listed server's rows, as they were read
+  // Each listed server's rows, as they were read.
   pub readonly samples: ProofOnly<List<List<Sample>>>,
   pub readonly unlisted: Set<Text>,  // the other servers that had rows
 }
